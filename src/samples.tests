@@ -1,0 +1,40 @@
+// Short ways to write the changes that the tests need. They're all about the household h1.
+import format
+import time
+import ./changes { Address, Change, Effect, Household, Move, Update }
+import ./history { History }
+
+pub fn march(day: Int) -> time.Date { time.Date.of(2027, 3, day) else panic("March has that day") }
+
+pub fn address(town: Str, street: Str = "Weg 1") -> Address {
+  Address { town, postcode: "12345", street }
+}
+
+fn change(id: Str, day: Int, effect: Effect) -> Change {
+  Change { id, household: "h1", date: march(day), effect: format.Flat(effect) }
+}
+
+pub fn register(id: Str, day: Int, town: Str) -> Change {
+  var household = Household { address: address(town) }
+  household.details["name"] = "Müller"
+  household.details["religion"] = "rk"
+  change(id, day, :register(household))
+}
+
+pub fn move(id: Str, day: Int, town: Str, street: Str = "Weg 1") -> Change {
+  change(id, day, :move(Move { address: address(town, street) }))
+}
+
+pub fn update(id: Str, day: Int, name: Str, value: Str) -> Change {
+  var update = Update { details: Map() }
+  update.details[name] = value
+  change(id, day, :update(update))
+}
+
+pub fn deregister(id: Str, day: Int) -> Change { change(id, day, :deregister) }
+
+pub fn history_of(changes: [Change]) -> History {
+  var history = History.new()
+  for each_change in changes { _ = history.add(each_change) }
+  history
+}
