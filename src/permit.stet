@@ -1,0 +1,48 @@
+// What one office may know.
+import ./changes { Address, Household, Name }
+
+// A whole town, or with `district`, only that part of it.
+pub data Area { town: Name, district: Name? = none }
+
+pub data Permit { territory: List<Area>, fields: List<Name> }
+
+// A household as an office sees it.
+pub type Fields = Map<Text, Text>
+
+pub fn Permit.covers(self, address: Address) -> Bool {
+  claim result == any area in @territory {
+    area.town == address.town and (area.district is none or area.district == address.district)
+  }
+
+  for area in @territory {
+    if area.town != address.town { continue }
+    if area.district is none or area.district == address.district { return true }
+  }
+
+  false
+}
+
+// Returns what the office should hold about a household, or none if it shouldn't know of it.
+pub fn Permit.view(self, state: Household?) -> Fields? {
+  claim (result is not none) == (state is some(household) and @covers(household.address))
+
+  // The office sees each field on its list as the registry has it.
+  claim if result is some(seen) and state is some(household) {
+    every name in @fields { seen.get(name) == household.field(name) }
+  }
+
+  // It sees no other field.
+  claim if result is some(seen) {
+    every name, _ in seen { @fields.has(name) }
+  }
+
+  household = try state
+  if not @covers(household.address) { return none }
+
+  var seen = Map<Text, Text>()
+  for name in @fields {
+    if household.field(name) is some(value) { seen[name] = value }
+  }
+
+  seen
+}
