@@ -3,6 +3,7 @@ import format
 import time
 import ./changes { Address, Change, Effect, Household, Move, Update }
 import ./history { History }
+import ./permit { Area, Permit }
 
 pub fn march(day: Int) -> time.Date { time.Date.of(2027, 3, day) else panic("March has that day") }
 
@@ -37,4 +38,9 @@ pub fn history_of(changes: [Change]) -> History {
   var history = History.new()
   for each_change in changes { _ = history.add(each_change) }
   history
+}
+
+// An office that may see the street and the name of those who live in these towns.
+pub fn permit_for(towns: [Str]) -> Permit {
+  Permit { territory: towns.map(town => Area { town }), fields: ["street", "name"] }
 }
