@@ -11,22 +11,27 @@ pub type Kind = arrival | change | departure
 pub data Notice {
   household: Text,
   kind: Kind,
+  // What the office was told before was wrong, and hasn't merely gone out of date.
+  is_correction: Bool = false,
   // The date from which this has been so, or none if the household never lived in the territory.
   since: time.Date?,
   // All that the office may hold from now on, or none for a departure.
   fields: Fields?,
 }
 
-// `held` is what the office has about the household now.
+// What an office has about a household. `basis` has the positions in the household's history of the
+// changes that were in force when its last notice was written.
+pub data Knowledge { fields: Fields? = none, basis: List<Size> = [] }
+
 pub fn translate(
   household: Str,
   history: History,
   permit: Permit,
-  held: Fields?,
+  known: Knowledge,
   today: time.Date,
 ) -> Notice? {
   // There's a notice exactly when something that the office can see has changed.
-  claim (result is none) == (held == permit.view(history.state_on(today)))
+  claim (result is none) == (known.fields == permit.view(history.state_on(today)))
 
   // It leaves the office with exactly its view.
   claim if result is some(notice) {
@@ -34,26 +39,38 @@ pub fn translate(
   }
 
   claim if result is some(notice) {
-    (notice.kind is :arrival) == (held is none)
+    (notice.kind is :arrival) == (known.fields is none)
       and (notice.kind is :departure) == (notice.fields is none)
   }
 
   fields = permit.view(history.state_on(today))
-  if fields == held { return none }
+  if fields == known.fields { return none }
 
-  kind: Kind = if held is none { :arrival } else if fields is none { :departure } else { :change }
-  Notice { household, kind, since: last_visible_change(timeline(history, permit, today)), fields }
+  stages = timeline(history, permit, today)
+  Notice {
+    household,
+    kind: kind_of(was_held: known.fields is not none, is_held: fields is not none),
+    is_correction: was_misinformed(history, permit, known.basis, stages),
+    since: last_visible_change(stages),
+    fields,
+  }
+}
+
+table kind_of(was_held: Bool, is_held: Bool) -> Kind {
+  false | _     => :arrival
+  true  | true  => :change
+  true  | false => :departure
 }
 
 // The office's view after one of the changes in force.
-data Stage { date: time.Date, view: Fields? }
+data Stage { position: Size, date: time.Date, view: Fields? }
 
 fn timeline(history: History, permit: Permit, today: time.Date) -> List<Stage> {
   var state: Household? = none, stages = List<Stage>()
   for position in history.in_force(today) {
     change = history.entries[position].change
     change.effect.value.apply(edit state)
-    stages.push(Stage { date: change.date, view: permit.view(state) })
+    stages.push(Stage { position, date: change.date, view: permit.view(state) })
   }
 
   stages
@@ -67,4 +84,22 @@ fn last_visible_change(stages: [Stage]) -> time.Date? {
   }
 
   none
+}
+
+// Returns whether the office's last notice showed it something that has since been taken back.
+fn was_misinformed(history: History, permit: Permit, basis: [Size], stages: [Stage]) -> Bool {
+  in_force = Set.of(stages.map(stage => stage.position))
+  standing = basis.filter(position => in_force.has(position))
+  told = permit.view(history.replay(basis))
+  if told == permit.view(history.replay(standing)) { return false }
+
+  // A later change may have made it true after all, as when a move is retracted only to be reported
+  // again with another date.
+  later = if standing.last() is some(last) {
+    stages[(stages.find_where(stage => stage.position == last) else panic("it's in force"))..]
+  } else {
+    stages
+  }
+
+  not later.any(stage => stage.view == told)
 }

@@ -1,9 +1,17 @@
+import ./changes { Change }
 import ./samples { deregister, history_of, march, move, permit_for, register, update }
+
+fn caught_up_on(day: Int, history: History, office: Permit) -> Knowledge {
+  Knowledge {
+    fields: office.view(history.state_on(march(day))),
+    basis: history.in_force(march(day)),
+  }
+}
 
 // Returns the notice on 31 March, for an office that last caught up on `last_day`.
 fn notice_after(last_day: Int, history: History, towns: [Str]) -> Notice? {
   office = permit_for(towns)
-  translate("h1", history, office, office.view(history.state_on(march(last_day))), march(31))
+  translate("h1", history, office, caught_up_on(last_day, history, office), march(31))
 }
 
 fn seen(street: Str, name: Str = "Müller") -> Fields {
@@ -45,4 +53,70 @@ test "a backlog is condensed to one notice" {
 test "changes that undo each other give no notice" {
   history = history_of([register("c1", 1, "Au"), move("c2", 2, "Berg"), move("c3", 3, "Au")])
   expect notice_after(1, history, each(["Au"], ["Berg"])) is none
+}
+
+// The household registers in Au on the 1st, and `wrong` is reported for the 5th. After the office
+// has caught up on `last_day`, that's retracted and `later` is reported.
+fn after_retracting(wrong: Change, last_day: Int, later: [Change], towns: [Str]) -> Notice? {
+  var history = history_of([register("c1", 1, "Au"), wrong])
+  office = permit_for(towns)
+  known = caught_up_on(last_day, history, office)
+  history.retract(1)
+  for change in later { _ = history.add(change) }
+  translate("h1", history, office, known, march(31))
+}
+
+fn wrong_move() -> Change { move("c2", 5, "Berg", "Gasse 2") }
+
+test "a move that's retracted before an office hears of it leaves no notice" {
+  expect after_retracting(wrong_move(), 4, [], each(["Au"], ["Berg"])) is none
+}
+
+test "each office that heard of a retracted move gets its own correction" {
+  back = Notice {
+    household: "h1",
+    kind: :arrival,
+    is_correction: true,
+    since: march(1),
+    fields: seen("Weg 1"),
+  }
+
+  expect after_retracting(wrong_move(), 5, [], ["Au"]) == back
+  expect after_retracting(wrong_move(), 5, [], ["Au", "Berg"]) == Notice { ..back, kind: :change }
+  expect after_retracting(wrong_move(), 5, [], ["Berg"])
+    == Notice { ..back, kind: :departure, since: none, fields: none }
+  expect after_retracting(wrong_move(), 5, [], ["Celle"]) is none
+}
+
+test "a move to the wrong town is corrected only where it mattered" {
+  right = [move("c3", 5, "Celle")]
+  expect after_retracting(wrong_move(), 5, right, ["Au"]) is none
+  expect after_retracting(wrong_move(), 5, right, ["Berg"])?.is_correction == true
+  expect after_retracting(wrong_move(), 5, right, ["Celle"])?.is_correction == false
+}
+
+test "a move whose date was wrong doesn't make the next one a correction" {
+  later = [move("c3", 7, "Berg", "Gasse 2"), move("c4", 20, "Celle")]
+  expect after_retracting(wrong_move(), 5, later[..1], ["Berg"]) is none
+  expect after_retracting(wrong_move(), 5, later, ["Berg"])
+    == Notice { household: "h1", kind: :departure, since: march(20), fields: none }
+}
+
+test "the retraction of a hidden field doesn't show in the next notice" {
+  notice = after_retracting(update("c2", 5, "religion", "ev"), 5, [move("c3", 9, "Berg")], ["Au"])
+  expect notice?.is_correction == false
+}
+
+test "a change that's reported late isn't a correction" {
+  var history = history_of([register("c1", 1, "Au")])
+  known = caught_up_on(20, history, permit_for(["Au"]))
+  _ = history.add(move("c2", 5, "Berg"))
+  expect translate("h1", history, permit_for(["Au"]), known, march(31))?.is_correction == false
+}
+
+test "what was sent while the clock was ahead is corrected" {
+  history = history_of([register("c1", 1, "Au"), move("c2", 20, "Berg")])
+  known = caught_up_on(31, history, permit_for(["Berg"]))
+  notice = translate("h1", history, permit_for(["Berg"]), known, march(2))
+  expect notice?.kind == :departure and notice?.is_correction == true
 }
