@@ -1,0 +1,43 @@
+// What one office has acknowledged, and the delivery that it hasn't yet.
+import ./notices { Knowledge, Notice }
+import ./permit { Fields }
+
+// `basis` becomes the office's Knowledge if it takes the notice, and isn't sent.
+pub data Item { notice: Notice, basis: List<Size> }
+
+// An office's deliveries are numbered from 1, with no gaps.
+pub data Delivery { number: Int, sent_at: Moment, items: List<Item> }
+
+// How a delivery ended. If it was recalled, the office has promised never to take it.
+pub type Outcome = taken | recalled
+
+pub type Desk {
+  pub readonly known: Map<Text, Knowledge> = Map(),
+  pub readonly last_number: Int = 0,
+  pub readonly outstanding: Delivery? = none,
+}
+
+pub fn Desk.new() -> Desk { Desk {} }
+
+pub fn Desk.held(self, household: Str) -> Fields? { @known.get(household)?.fields }
+
+// A notice depends on what the office holds, which isn't certain while a delivery is outstanding.
+// So there's only one at a time.
+pub fn Desk.dispatch(edit self, take delivery: Delivery) {
+  require @outstanding is none and delivery.number == @last_number + 1
+
+  @last_number = delivery.number
+  @outstanding = delivery
+}
+
+// Ends the outstanding delivery, and returns the households that the office has news of.
+pub fn Desk.settle(edit self, outcome: Outcome) -> List<Text> {
+  delivery = @outstanding.take() else panic("only an outstanding delivery is settled")
+  if outcome is :recalled { return [] }
+
+  for item in delivery.items {
+    @known[item.notice.household] = Knowledge { fields: item.notice.fields, basis: item.basis }
+  }
+
+  delivery.items.map(item => item.notice.household)
+}
