@@ -1,5 +1,6 @@
 // All that has to outlast a restart, and the events that change it. It doesn't depend on the config
 // or the date, so the same events always give the same ledger.
+import bytes { Bytes }
 import ./changes { Batch }
 import ./desk { Delivery, Desk, Outcome }
 import ./registry { Registry }
@@ -8,6 +9,8 @@ pub type Event =
   | received(Batch)
   | dispatched(office: Text, Delivery)
   | settled(office: Text, Outcome)
+
+pub Event is Bytes { is_saved = true }
 
 // An office has a desk from its first delivery on.
 pub type Ledger { pub readonly registry: Registry, pub readonly desks: Map<Text, Desk> }

@@ -1,0 +1,37 @@
+// The folder where the registry leaves its batches, and the one for those that were refused.
+import io
+
+pub type Inbox { data: Path }
+
+pub fn Inbox.at(data: Path) -> Inbox { Inbox { data } }
+
+pub fn Inbox.create(self) { io.make_folders(@folder()) }
+
+// Returns the batches' names in order. A file that's still being written needs another kind of
+// name.
+pub fn Inbox.list(self) -> List<Text> { io.list_names(@folder()).filter(name => is_batch(name)) }
+
+pub fn Inbox.read(self, name: Str) -> List<u8> { io.read(@file(name)) }
+
+pub fn Inbox.remove(self, name: Str) { io.remove(@file(name)) }
+
+// Moves a batch to a numbered folder of its own, so that it can't replace another of its name.
+pub fn Inbox.refuse(self, name: Str, reason: Str) {
+  var number = 1
+  while holds_batch("{@refused()}/{number}") { number += 1 }
+
+  folder: Path = "{@refused()}/{number}"
+  io.make_private_folders(folder)
+  io.save("{folder}/reason.txt", "{reason}\n")
+  io.rename(@file(name), "{folder}/{name}")
+}
+
+fn Inbox.folder(self) -> Path { "{@data}/inbox" }
+fn Inbox.file(self, name: Str) -> Path { "{@folder()}/{name}" }
+fn Inbox.refused(self) -> Path { "{@data}/refused" }
+
+fn is_batch(name: Str) -> Bool { name.ends_with(".json") and not name.starts_with(".") }
+
+fn holds_batch(folder: Path) -> Bool {
+  io.exists(folder) and io.list_names(folder).any(name => is_batch(name))
+}
