@@ -1,6 +1,7 @@
 // Words the difference between what an office holds about a household and what it should hold.
 // Since a notice never describes a change itself, a backlog condenses to one notice, and a change
 // that's retracted in time leaves none.
+import json { Json }
 import time
 import ./changes { Household }
 import ./history { History }
@@ -18,6 +19,8 @@ pub data Notice {
   // All that the office may hold from now on, or none for a departure.
   fields: Fields?,
 }
+
+pub Notice is Json { is_correction as "correction" }
 
 // What an office has about a household. `basis` has the positions in the household's history of the
 // changes that were in force when its last notice was written.

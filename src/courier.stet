@@ -1,0 +1,64 @@
+// The call to an office. An office takes only the first body that it gets with each number, and
+// always answers with a receipt for that one. So a delivery whose fate is unknown can be settled by
+// sending its number again with no notices: the office either has it, or now never will.
+import json { Json }
+import web
+import ./config { Office }
+import ./desk { Outcome }
+import ./hours
+import ./notices { Notice }
+
+const timeout = 30s
+
+pub type Errand = deliver(List<Notice>) | recall(notice_count: Size)
+
+pub data NoReceipt { reason: LogLine }
+
+data Body is Json { office: Text, number: Int, notices: List<Notice> }
+data Receipt is Json { number: Int, notices: Int }
+
+pub fn run(office: Office, number: Int, errand: Errand) -> Outcome fails NoReceipt {
+  match errand {
+    :deliver(notices) => if post(office, number, notices) == notices.size { return :taken }
+    :recall(notice_count) => {
+      taken = post(office, number, [])
+      if taken == notice_count { return :taken }
+      if taken == 0 { return :recalled }
+    }
+  }
+
+  fail NoReceipt { reason: "its receipt has the wrong count of notices" }
+}
+
+// Returns how many notices the office has taken under this number.
+fn post(office: Office, number: Int, notices: [Notice]) -> Int fails NoReceipt {
+  // This is the last place to stop a field from leaking, so it doesn't trust its callers.
+  require notices.all(notice => is_permitted(notice, office))
+
+  body = json.encode(Body { office: office.name, number, notices })
+  if not office.hours.is_open(hours.germany().to_local(Clock.now())) {
+    fail NoReceipt { reason: "it has just closed" }
+  }
+
+  request = web.Request { method: "POST", body: :json(body), effect: :repeatable }
+  sent = web.Client { site: office.site, timeout }.send("/deliveries", request)
+  :response(response) = sent else fail NoReceipt { reason: "{sent}" }
+  if not 200 <= response.status <= 299 {
+    fail NoReceipt { reason: "it answered {response.status}" }
+  }
+
+  receipt = json.decode<Receipt>(response.body) catch _ {
+    fail NoReceipt { reason: "its answer isn't a receipt" }
+  }
+
+  if receipt.number != number {
+    fail NoReceipt { reason: "its receipt has the wrong number" }
+  }
+
+  receipt.notices
+}
+
+fn is_permitted(notice: Notice, office: Office) -> Bool {
+  fields = notice.fields else return true
+  fields.all((name, _) => office.permit.fields.has(name))
+}

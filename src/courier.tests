@@ -1,0 +1,67 @@
+import time
+import web
+import ./hours { Hours, Weekday, Window }
+import ./samples { march, permit_for }
+
+fn waste(days: [Weekday]) -> Office {
+  midnight = time.TimeOfDay.from_ms_since_midnight(0)
+  Office {
+    name: "waste",
+    site: web.site("https://waste.example/in"),
+    permit: permit_for(["Au"]),
+    hours: Hours { open: [Window { days, from: midnight, until: midnight }] },
+  }
+}
+
+fn two_notices() -> Errand {
+  fields = Map.of_pairs([(copy "name", copy "Müller")])
+  :deliver([
+    Notice { household: "h1", kind: :arrival, since: march(1), fields },
+    Notice { household: "h2", kind: :departure, is_correction: true, since: none, fields: none },
+  ])
+}
+
+fn outcome_of(errand: Errand, status: u16, reply: Str) -> Outcome? {
+  var http = web.FakeHttp { replies: [web.reply(status, reply)] }
+  with Http = edit http {
+    run(waste(Weekday.all), 7, errand) catch _ { none }
+  }
+}
+
+test outcome_of {
+  two_notices(), 200, `{"number":7,"notices":2}` => :taken
+  two_notices(), 201, `{"number":7,"notices":2}` => :taken
+  two_notices(), 200, `{"number":7,"notices":0}` => none
+  two_notices(), 200, `{"number":6,"notices":2}` => none
+  two_notices(), 500, `{"number":7,"notices":2}` => none
+  two_notices(), 200, "<h1>Wartung</h1>"         => none
+  :recall(2), 200, `{"number":7,"notices":2}`    => :taken
+  :recall(2), 200, `{"number":7,"notices":0}`    => :recalled
+  :recall(2), 200, `{"number":7,"notices":1}`    => none
+  :recall(2), 200, `{"number":7}`                => none
+}
+
+test "what an office is sent" {
+  var http = web.FakeHttp { replies: [web.reply(503), web.reply(503)] }
+  with Http = edit http {
+    expect run(waste(Weekday.all), 7, two_notices()) fails NoReceipt { .. }
+    expect run(waste(Weekday.all), 7, :recall(2)) fails NoReceipt { .. }
+  }
+
+  expect http.sent[0].body == concat([
+    `{"office":"waste","number":7,"notices":[`,
+    `{"household":"h1","kind":"arrival","correction":false,"since":"2027-03-01",`,
+    `"fields":{"name":"Müller"}},`,
+    `{"household":"h2","kind":"departure","correction":true}]}`,
+  ])
+  expect http.sent[1].body == `{"office":"waste","number":7,"notices":[]}`
+}
+
+test "a closed office isn't called" {
+  var http = web.FakeHttp { replies: [] }
+  with Http = edit http {
+    expect run(waste([:sun]), 7, two_notices()) fails NoReceipt { .. }
+  }
+
+  expect http.sent.is_empty()
+}
