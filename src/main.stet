@@ -1,5 +1,6 @@
 // distributor --config FILE --data FOLDER COMMAND
 import cli
+import client
 import io
 import settings
 import ./config { Office }
@@ -20,8 +21,19 @@ Options is cli.Cli {
 }
 
 type Command =
-  | run                 // take batches from the inbox
+  | run(Run)            // take batches from the inbox, and deliver notices
   | view(office: Text)  // print what an office should hold today
+
+data Run is cli.Cli {
+  once: Bool,  // exit when there's nothing more to do for now
+}
+
+fn run_worker(data: Path, offices: [Office], run: Run) -> u8 {
+  // The worker logs each failed call itself.
+  with Http = client.new_pool(quiet: true) {
+    if worker.run(data, offices, if run.once { :once } else { :keep_running }) { 0 } else { 3 }
+  }
+}
 
 fn print_view(data: Path, offices: [Office], name: Str) -> u8 {
   office = offices.first_where(office => office.name == name)
@@ -33,10 +45,7 @@ fn print_view(data: Path, offices: [Office], name: Str) -> u8 {
 
 fn execute(command: Command, data: Path, offices: [Office]) -> u8 {
   match command {
-    :run => {
-      worker.run(data, offices)
-      0
-    }
+    :run(run) => run_worker(data, offices, run)
     :view(name) => print_view(data, offices, name)
   }
 }

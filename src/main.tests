@@ -1,9 +1,12 @@
 // These tests run the real main on a simulated machine.
-import server/scenarios { CommandResult, read_file, write_file }
-import ./samples { move, register }
-import ./scenes { command, config_text, report, retract }
+import server/scenarios {
+  CommandResult, Peers, HostProcess, start_command, wait, set_peer, checkpoint, move_clock, day,
+  read_file, write_file,
+}
+import ./samples { move, register, update }
+import ./scenes { FakeOffices, command, options, config_text, report, retract }
 
-with scenarios
+with scenarios, Peers = FakeOffices {}
 
 fn with_tool(scene: fn()) {
   scenarios.run(main, autostart: false, files: [("offices.json", config_text())], scene)
@@ -16,7 +19,7 @@ test "batches are taken in the order of their names, and kept" {
     retract("2", "c2")
     report("1", [register("c1", 1, "Au"), move("c2", 1, "Berg")])
     write_file("data/inbox/3.part", "\{")
-    expect command("run").exit_code == 0
+    expect command("run --once").exit_code == 0
 
     expect read_file("data/inbox/1.json") is none and read_file("data/inbox/3.part") == "\{"
     expect command("view au") == CommandResult { stdout: "{at_home}\n" }
@@ -28,13 +31,13 @@ test "a bad batch is set aside whole, with the reason, and doesn't hold up the n
   with_tool(() => {
     report("1", [register("c1", 1, "Berg"), register("c1", 1, "Celle")])
     report("2", [register("c1", 1, "Au")])
-    _ = command("run")
+    _ = command("run --once")
     expect read_file("data/refused/1/reason.txt") == "another change already has the id c1\n"
     expect command("view au").stdout == "{at_home}\n"
 
     write_file("data/inbox/1.json", `{"changes": 7}`)
     write_file("data/inbox/folder.json/file", "")
-    expect command("run").stderr.contains("refused 1.json")
+    expect command("run --once").stderr.contains("refused 1.json")
     expect read_file("data/refused/1/1.json")?.contains("Celle") == true
     expect read_file("data/refused/2/1.json") == `{"changes": 7}`
     expect read_file("data/refused/3/folder.json/file") == ""
@@ -50,7 +53,7 @@ test "a mistake in the config stops the program" {
   )
   with_tool(() => {
     write_file("offices.json", config_text().replace(right, wrong))
-    result = command("run")
+    result = command("run --once")
     expect result.exit_code == 2 and result.stderr.contains(message)
   })
 }
@@ -60,5 +63,71 @@ test "a view needs a known office and a journal" {
     expect command("view zoo")
       == CommandResult { exit_code: 2, stderr: "distributor: no office is named zoo\n" }
     expect command("view au").exit_code == 1
+  })
+}
+
+fn start_worker() -> HostProcess { start_command("{options} run") }
+
+test "a move is held until midnight in Germany, and then reaches each office in its own form" {
+  with_tool(() => {
+    _ = start_worker()
+    report("1", [register("c1", 1, "Au"), move("c2", 2, "Berg")])
+    wait(5s)
+    expect Peers.au.heard == ["arrival"] and Peers.tax.holdings["h1"]["town"] == "Au"
+
+    move_clock(13h + 59m)
+    wait(45s)
+    expect Peers.berg.heard.is_empty()
+    wait(15s)
+    expect Peers.au.heard == ["arrival", "departure"] and Peers.berg.heard == ["arrival"]
+    expect Peers.tax.heard == ["arrival"]
+
+    move_clock(day + 8h)
+    wait(5s)
+    expect Peers.tax.heard == ["arrival", "change"] and Peers.tax.holdings["h1"]["town"] == "Berg"
+  })
+}
+
+test "a closed office gets its backlog condensed, and never hears of a retracted move" {
+  with_tool(() => {
+    _ = start_worker()
+    report("1", [register("c1", 1, "Au")])
+    wait(5s)
+
+    move_clock(3h)
+    since = checkpoint()
+    report("2", [move("c2", 1, "Berg"), update("c3", 1, "religion", "ev")])
+    wait(5s)
+    retract("3", "c2")
+    report("4", [update("c4", 1, "religion", "ak")])
+    wait(5s)
+    expect Peers.au.heard == ["arrival", "departure", "correcting arrival"]
+    expect Peers.berg.heard == ["arrival", "correcting departure"]
+    expect not since.outgoing_calls("POST").any(call => call.peer == "tax")
+
+    move_clock(day * 2 - 3h)
+    wait(5s)
+    expect Peers.tax.heard == ["arrival", "change"]
+    expect Peers.tax.holdings["h1"] == Map.of_pairs([("town", "Au"), ("religion", "ak")])
+  })
+}
+
+test "an office that hangs holds up neither the inbox nor the other offices" {
+  with_tool(() => {
+    set_peer("au", :stall)
+    _ = start_worker()
+    report("1", [register("c1", 1, "Au")])
+    wait(3s)
+    report("2", [move("c2", 1, "Berg")])
+    wait(3s)
+    expect Peers.berg.heard == ["arrival"] and Peers.tax.heard == ["arrival", "change"]
+  })
+}
+
+test "a second worker refuses to start" {
+  with_tool(() => {
+    _ = start_worker()
+    wait(1s)
+    expect command("run --once").exit_code == 1
   })
 }

@@ -1,7 +1,9 @@
 // Sets up the real program on a simulated machine, where it's Monday 1 March 2027, 10:00 in
 // Germany.
-import json
-import server/scenarios { CommandResult, peer_address, run_command, write_file }
+import json { Json }
+import server/scenarios {
+  CommandResult, FakeResponse, PeerRequest, Peers, peer_address, run_command, write_file,
+}
 import ./changes { Batch, Change }
 
 pub const options = "--config offices.json --data data"
@@ -36,4 +38,59 @@ pub fn report(name: Str, changes: [Change]) {
 
 pub fn retract(name: Str, id: Str) {
   write_file("data/inbox/{name}.json", json.encode(Batch { retractions: [id] }))
+}
+
+data Notice { household: Text, kind: Text, correction: Bool, fields: Map<Text, Text>? }
+data Body is Json { office: Text, number: Int, notices: List<Notice> }
+
+// `counts` has the number of notices in each delivery, and `heard` a few words for each notice.
+pub data FakeOffice {
+  counts: List<Int> = [],
+  holdings: Map<Text, Map<Text, Text>> = Map(),
+  heard: List<Text> = [],
+}
+
+// The offices, which fail the test if they get anything that they shouldn't.
+pub shared type FakeOffices {
+  pub au: FakeOffice = FakeOffice {},
+  pub berg: FakeOffice = FakeOffice {},
+  pub tax: FakeOffice = FakeOffice {},
+}
+
+pub FakeOffices is Peers {
+  fn respond(edit self, request: PeerRequest) -> FakeResponse {
+    body = json.decode<Body>(request.body) catch e { panic("{e}") }
+    expect request.route == ["POST", "deliveries"] and body.office == request.peer
+    match request.peer {
+      "au" => @au.receive(body, ["street", "name"])
+      "berg" => @berg.receive(body, ["street", "name"])
+      else => @tax.receive(body, ["town", "religion"])
+    }
+  }
+}
+
+fn FakeOffice.receive(edit self, body: Body, permitted: [Text]) -> FakeResponse {
+  expect 1 <= body.number <= @counts.size + 1
+  for notice in body.notices {
+    if notice.fields is some(fields) { expect fields.all((name, _) => permitted.has(name)) }
+  }
+
+  if body.number > @counts.size {
+    @counts.push(body.notices.size)
+    for notice in body.notices { @apply(notice) }
+  }
+
+  receipt = json.object().put("number", body.number).put("notices", @counts[body.number - 1])
+  FakeResponse { body: receipt.finish() }
+}
+
+fn FakeOffice.apply(edit self, notice: Notice) {
+  expect notice.fields != @holdings.get(notice.household)
+  expect (notice.kind == "arrival") == not @holdings.has(notice.household)
+  @heard.push(if notice.correction { "correcting {notice.kind}" } else { notice.kind })
+  if notice.fields is some(fields) {
+    @holdings[notice.household] = fields
+  } else {
+    @holdings.swap_remove(notice.household)
+  }
 }

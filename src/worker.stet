@@ -1,26 +1,113 @@
-// The loop that owns all the state.
+// One loop owns all the state, and takes in batches, follows the date and starts calls. Couriers
+// make the calls beside it, so a slow office holds up neither the inbox nor another office.
+import backoff
+import queue
 import system
+import tasks
+import zone { Zone }
 import ./changes { Batch }
 import ./config { Office }
+import ./courier { Errand }
+import ./desk { Outcome }
 import ./distributor { Distributor }
 import ./hours
 import ./inbox { Inbox }
 import ./journal { Journal }
 import ./ledger { Event }
 
-type Worker { inbox: Inbox, journal: Journal, distributor: Distributor }
+// How often the loop looks at the inbox and the clock.
+const tick = 1s
 
-pub fn run(data: Path, offices: [Office]) {
-  (opened, ledger) = journal.open(data)
-  today = hours.germany().to_local(Clock.now()).date
-  var worker = Worker {
-    inbox: Inbox.at(data),
-    journal: opened,
-    distributor: Distributor.new(ledger, config.permits(offices), today),
+const max_notices_per_delivery = 500
+const first_retry_delay = 1s
+const longest_retry_delay = 5m
+
+// With `once`, the worker doesn't retry, and ends when there's nothing more to do for now.
+pub type Mode = keep_running | once
+
+// How the calls to one office are going. A recall doesn't reset `failures`, or an office that
+// answers recalls but chokes on notices would be called without a pause.
+data Line {
+  office: Office,
+  is_busy: Bool = false,
+  failures: Int = 0,
+  next_try: MonotonicTime = MonotonicTime.distant_past(),
+}
+
+// `line` is an index into the worker's lines.
+data Call { line: Size, number: Int, errand: Errand }
+data Answer { line: Size, outcome: Outcome? }
+
+type Worker {
+  mode: Mode,
+  germany: Zone,
+  inbox: Inbox,
+  journal: Journal,
+  distributor: Distributor,
+  lines: List<Line>,
+}
+
+// Returns whether every office that was called has answered with a receipt.
+pub fn run(data: Path, offices: [Office], mode: Mode) -> Bool {
+  var worker = Worker.start(data, offices, mode)
+
+  // An office has one call at a time, so the queues never fill and no call waits for a courier.
+  room = max(offices.size, 1)
+  queue.Queue<Call>.new(room).with_handle(calls => {
+    queue.Queue<Answer>.new(room).with_handle(answers => {
+      tasks.cancel_when(
+        () => worker.work(calls, answers),
+        () => tasks.each_index(room, _ => {
+          while queue.pop(calls) is :ok(call) {
+            if not queue.put(answers, make_call(offices[call.line], call)) { break }
+          }
+        }),
+      )
+    })
+  })
+
+  worker.lines.all(line => line.failures == 0)
+}
+
+fn make_call(office: Office, call: Call) -> Answer {
+  outcome = courier.run(office, call.number, call.errand) catch e {
+    Log.line("{office.name}: no receipt for delivery {call.number}: {e.reason}")
+    return Answer { line: call.line, outcome: none }
   }
 
-  worker.inbox.create()
-  worker.empty_inbox()
+  Answer { line: call.line, outcome }
+}
+
+fn Worker.start(data: Path, offices: [Office], mode: Mode) -> Worker {
+  (opened, ledger) = journal.open(data)
+  inbox = Inbox.at(data)
+  inbox.create()
+
+  germany = hours.germany()
+  today = germany.to_local(Clock.now()).date
+  distributor = Distributor.new(ledger, config.permits(offices), today)
+  lines = offices.map(office => Line { office })
+  Worker { mode, germany, inbox, journal: opened, distributor, lines }
+}
+
+fn Worker.work(
+  edit self,
+  calls: fn(take queue.Request<Call>) -> queue.Response<Call>,
+  answers: fn(take queue.Request<Answer>) -> queue.Response<Answer>,
+) {
+  while not tasks.is_canceled() {
+    // The inbox comes first, so that a retraction that's waiting there stops its notice.
+    @empty_inbox()
+    for line in 0..@lines.size {
+      call = @next_call(line) else continue
+      @lines[line].is_busy = true
+      if not queue.put(calls, call) { return }
+    }
+
+    if @mode is :once and not @lines.any(line => line.is_busy) { return }
+    _ = tasks.limit_waits(tick, () => queue.wait_for_item(answers))
+    for answer in queue.drain(answers) { @note(answer) }
+  }
 }
 
 // Every change to the ledger goes through here, so nothing is acted on that a crash could undo.
@@ -28,6 +115,54 @@ fn Worker.record(edit self, take event: Event) {
   @journal.save(event)
   @distributor.apply(event)
 }
+
+// ## Calls
+
+fn Worker.next_call(edit self, line: Size) -> Call? {
+  now = Clock.now()
+  local = @germany.to_local(now)
+  if @lines[line].is_busy or Clock.monotonic() < @lines[line].next_try { return none }
+  if not @lines[line].office.hours.is_open(local) { return none }
+
+  // Its notices may be out of date by now, or no longer permitted, so they aren't sent again.
+  office = @lines[line].office.name
+  if @distributor.outstanding(office) is some(delivery) {
+    return Call { line, number: delivery.number, errand: :recall(delivery.items.size) }
+  }
+
+  @distributor.set_date(local.date)
+  delivery = @distributor.compose(office, max_notices_per_delivery, now) else {
+    @lines[line].failures = 0
+    return none
+  }
+
+  notices = delivery.items.map(item => item.notice)
+  call = Call { line, number: delivery.number, errand: :deliver(notices) }
+  @record(:dispatched(office, delivery))
+  call
+}
+
+fn Worker.note(edit self, answer: Answer) {
+  edit line = @lines[answer.line]
+  line.is_busy = false
+  outcome = answer.outcome else {
+    line.failures += 1
+    line.next_try = match @mode {
+      :once => MonotonicTime.distant_future()
+      :keep_running => Clock.monotonic()
+        + backoff.delay_after(line.failures, first_retry_delay, longest_retry_delay)
+    }
+
+    return
+  }
+
+  if outcome is :taken { line.failures = 0 }
+  office = copy line.office.name
+  @record(:settled(office, outcome))
+  Log.line("{office}: delivery {@distributor.ledger.desks[office].last_number} was {outcome.name}")
+}
+
+// ## The inbox
 
 fn Worker.empty_inbox(edit self) {
   for name in @inbox.list() {
