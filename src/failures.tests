@@ -1,0 +1,146 @@
+// Runs the real main while offices, the network and the machine fail.
+import server/scenarios {
+  Peers, checkpoint, read_file, set_disk_fault, set_peer, start_command, wait, write_file,
+  power_loss,
+}
+import ./main
+import ./samples { move, register, update }
+import ./scenes { FakeOffices, command, config_text, options, report, retract }
+
+with scenarios, Peers = FakeOffices {}
+
+fn with_tool(scene: fn()) {
+  scenarios.run(main.main, autostart: false, files: [("offices.json", config_text())], scene)
+}
+
+fn run_once() -> Int { command("run --once").exit_code }
+
+test "a move that's retracted while the office is failing leaves no notice" {
+  with_tool(() => {
+    set_peer("berg", each(:down, :status(503), :stall, :drop))
+    report("1", [register("c1", 1, "Au"), move("c2", 1, "Berg")])
+    expect run_once() == 3
+
+    retract("2", "c2")
+    set_peer("berg", :ok)
+    expect run_once() == 0
+    expect Peers.berg.heard.is_empty() and Peers.au.heard == ["arrival"]
+  })
+}
+
+test "an office whose receipt was lost gets a correction, and nothing twice" {
+  with_tool(() => {
+    set_peer("berg", :late(1s))
+    report("1", [register("c1", 1, "Au"), move("c2", 1, "Berg")])
+    expect run_once() == 3
+
+    wait(5s)
+    retract("2", "c2")
+    set_peer("berg", :ok)
+    expect run_once() == 0
+    expect Peers.berg.heard == ["arrival", "correcting departure"]
+  })
+}
+
+test "a delivery that turns up after its recall does no harm" {
+  with_tool(() => {
+    set_peer("au", :late(20s))
+    report("1", [register("c1", 1, "Au")])
+    expect run_once() == 3
+
+    set_peer("au", :ok)
+    report("2", [update("c2", 1, "name", "Maier")])
+    expect run_once() == 0
+    wait(30s)
+    expect Peers.au.counts == [0, 1] and Peers.au.holdings["h1"]["name"] == "Maier"
+  })
+}
+
+test "a field that's struck off the list isn't sent by a retry" {
+  with_tool(() => {
+    set_peer("tax", :down)
+    report("1", [register("c1", 1, "Au")])
+    expect run_once() == 3
+
+    write_file("offices.json", config_text().replace(`["town", "religion"]`, `["town"]`))
+    set_peer("tax", :ok)
+    since = checkpoint()
+    expect run_once() == 0
+    expect Peers.tax.holdings["h1"] == Map.of_pairs([("town", "Au")])
+    expect not since.outgoing_calls("POST").any(call => call.contains("religion"))
+  })
+}
+
+test "a failing office is tried less and less often, and catches up when it's back" {
+  with_tool(() => {
+    set_peer("au", :status(500))
+    report("1", [register("c1", 1, "Au")])
+    since = checkpoint()
+    _ = start_command("{options} run")
+    wait(100s)
+    expect since.outgoing_calls("POST").count(call => call.peer == "au") == 7
+    expect since.places_reached("Müller") == [:peer("au")]
+
+    set_peer("au", :ok)
+    wait(40s)
+    expect Peers.au.heard == ["arrival"]
+  })
+}
+
+test "a full disk stops the worker, and the batch stays in the inbox" {
+  with_tool(() => {
+    expect run_once() == 0
+    report("1", [register("c1", 1, "Au")])
+    set_disk_fault(:full)
+    expect run_once() == 1
+    expect read_file("data/inbox/1.json") is not none and Peers.au.counts.is_empty()
+
+    set_disk_fault(:ok)
+    expect run_once() == 0 and Peers.au.heard == ["arrival"]
+  })
+}
+
+test "whatever fails, each office hears of a move once and ends up with its view" {
+  set_time_limit(120s)
+  with_tool(() => {
+    report("1", [register("c1", 1, "Au")])
+    expect run_once() == 0
+    report("2", [move("c2", 1, "Berg"), update("c3", 1, "name", "Falsch")])
+    write_file("data/inbox/3.json", "nonsense")
+    retract("4", "c3")
+    _ = simulate(() => run_once())
+
+    expect run_once() == 0
+    power_loss()
+    expect run_once() == 0
+    expect Peers.au.heard == ["arrival", "departure"] and Peers.berg.heard == ["arrival"]
+    expect Peers.berg.holdings["h1"] == Map.of_pairs([("street", "Weg 1"), ("name", "Müller")])
+    expect Peers.tax.heard == ["arrival", "change"] and Peers.tax.holdings["h1"]["town"] == "Berg"
+    expect read_file("data/refused/1/3.json") == "nonsense"
+  })
+}
+
+test "batches that arrive while calls are under way reach flaky offices" {
+  set_time_limit(120s)
+  with_tool(() => {
+    for office in ["au", "berg", "tax"] { set_peer(office, :flaky(40)) }
+    _ = start_command("{options} run")
+    simulate(only: [], () => {
+      report("1", [register("c1", 1, "Au")])
+      for number in 2..=6 {
+        wait(1s)
+        report("{number}", [
+          move("c{number}", 1, if number % 2 == 0 { "Berg" } else { "Au" }, "Weg {number}"),
+        ])
+      }
+
+      retract("7", "c6")
+      wait(5s)
+    })
+
+    for office in ["au", "berg", "tax"] { set_peer(office, :ok) }
+    wait(1m)
+    expect Peers.au.holdings["h1"]["street"] == "Weg 5" and Peers.berg.holdings.is_empty()
+    expect Peers.tax.holdings["h1"]["town"] == "Au"
+  })
+}
