@@ -26,6 +26,11 @@ pub fn Inbox.refuse(self, name: Str, reason: Str) {
   io.rename(@file(name), "{folder}/{name}")
 }
 
+pub fn Inbox.count_refused(self) -> Int {
+  if not io.exists(@refused()) { return 0 }
+  io.list_names(@refused()).count(name => holds_batch("{@refused()}/{name}"))
+}
+
 fn Inbox.folder(self) -> Path { "{@data}/inbox" }
 fn Inbox.file(self, name: Str) -> Path { "{@folder()}/{name}" }
 fn Inbox.refused(self) -> Path { "{@data}/refused" }
@@ -33,5 +38,5 @@ fn Inbox.refused(self) -> Path { "{@data}/refused" }
 fn is_batch(name: Str) -> Bool { name.ends_with(".json") and not name.starts_with(".") }
 
 fn holds_batch(folder: Path) -> Bool {
-  io.exists(folder) and io.list_names(folder).any(name => is_batch(name))
+  io.stat(folder)?.kind == :folder and io.list_names(folder).any(name => is_batch(name))
 }

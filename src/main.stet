@@ -5,6 +5,7 @@ import io
 import settings
 import ./config { Office }
 import ./hours
+import ./inbox { Inbox }
 import ./journal
 import ./reports
 import ./worker
@@ -22,6 +23,7 @@ Options is cli.Cli {
 
 type Command =
   | run(Run)            // take batches from the inbox, and deliver notices
+  | status              // print how far each office has got
   | view(office: Text)  // print what an office should hold today
 
 data Run is cli.Cli {
@@ -35,6 +37,13 @@ fn run_worker(data: Path, offices: [Office], run: Run) -> u8 {
   }
 }
 
+fn print_status(data: Path, offices: [Office]) -> u8 {
+  status = reports.status(journal.read(data), offices, hours.germany().to_local(Clock.now()))
+  inbox = Inbox.at(data)
+  io.write_stdout("inbox: {inbox.list().size} waiting, {inbox.count_refused()} refused\n{status}")
+  0
+}
+
 fn print_view(data: Path, offices: [Office], name: Str) -> u8 {
   office = offices.first_where(office => office.name == name)
     else return io.report(2, "distributor: no office is named {name}")
@@ -46,6 +55,7 @@ fn print_view(data: Path, offices: [Office], name: Str) -> u8 {
 fn execute(command: Command, data: Path, offices: [Office]) -> u8 {
   match command {
     :run(run) => run_worker(data, offices, run)
+    :status => print_status(data, offices)
     :view(name) => print_view(data, offices, name)
   }
 }

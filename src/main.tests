@@ -3,6 +3,7 @@ import server/scenarios {
   CommandResult, Peers, HostProcess, start_command, wait, set_peer, checkpoint, move_clock, day,
   read_file, write_file,
 }
+import ./changes { Change }
 import ./samples { move, register, update }
 import ./scenes { FakeOffices, command, options, config_text, report, retract }
 
@@ -129,5 +130,30 @@ test "a second worker refuses to start" {
     _ = start_worker()
     wait(1s)
     expect command("run --once").exit_code == 1
+  })
+}
+
+test "the status shows what's held, behind and unacknowledged, while the worker runs" {
+  with_tool(() => {
+    move_clock(3h)
+    set_peer("berg", :down)
+    report("1", [register("c1", 1, "Au"), move("c2", 9, "Celle")])
+    report("2", [Change { ..register("c3", 1, "Berg"), household: "h2" }])
+    retract("3", "c9")
+    _ = start_worker()
+    wait(5s)
+
+    lines = command("status").stdout.lines().map(line => copy line)
+    expect lines.size == 5 and lines[0] == "inbox: 0 waiting, 1 refused"
+    expect lines[1] == "registry: 2 households, 1 change held for later"
+    expect lines[2] == "au: open, 0 behind, holds 1 household"
+    expect lines[3].starts_with(
+      "berg: open, 1 behind, holds 0 households, delivery 1 unacknowledged since 2027-03-01T12:00"
+    )
+    expect lines[4] == "tax: closed, 2 behind, holds 0 households"
+
+    write_file("offices.json", `{"offices": []}`)
+    expect command("status").stdout
+      .contains("berg: not in the config, holds 0 households, delivery 1")
   })
 }

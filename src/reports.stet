@@ -1,6 +1,10 @@
 // What the commands that only look print.
 import json { Json }
 import time
+import zone { LocalTime }
+import ./config { Office }
+import ./desk { Desk }
+import ./distributor { Distributor }
 import ./ledger { Ledger }
 import ./permit { Fields, Permit }
 
@@ -15,4 +19,38 @@ pub fn view(ledger: Ledger, permit: Permit, today: time.Date) -> Text {
   }
 
   lines
+}
+
+// Returns a line about the registry, and one for each office.
+pub fn status(take ledger: Ledger, offices: [Office], now: LocalTime) -> Text {
+  state = Distributor.new(ledger, config.permits(offices), now.date)
+  var registered = 0, future = 0
+  for _, history in state.ledger.registry.histories {
+    if history.state_on(now.date) is not none { registered += 1 }
+    future += history.entries.count(
+      entry => not entry.is_retracted and entry.change.date > now.date
+    )
+  }
+
+  var lines = "registry: {registered.with_noun("household")}, "
+  lines.add("{future.with_noun("change")} held for later\n")
+
+  for office in offices {
+    hours = if office.hours.is_open(now) { "open" } else { "closed" }
+    behind = state.backlogs[office.name].behind.size
+    desk = state.ledger.desks.get(office.name) else Desk.new()
+    lines.add("{office.name}: {hours}, {behind} behind, {describe(desk)}\n")
+  }
+
+  for name, desk in state.ledger.desks {
+    if not state.backlogs.has(name) { lines.add("{name}: not in the config, {describe(desk)}\n") }
+  }
+
+  lines
+}
+
+fn describe(desk: Desk) -> Text {
+  held = "holds {desk.known.count((_, known) => known.fields is not none).with_noun("household")}"
+  delivery = desk.outstanding else return held
+  "{held}, delivery {delivery.number} unacknowledged since {delivery.sent_at}"
 }
