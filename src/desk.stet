@@ -19,6 +19,14 @@ pub type Desk {
 
 pub fn Desk.new() -> Desk { Desk {} }
 
+pub fn Desk.resume(last_number: Int, take outstanding: Delivery?) -> Desk {
+  Desk { last_number, outstanding }
+}
+
+pub fn Desk.remember(edit self, household: Str, take knowledge: Knowledge) {
+  @known[household] = knowledge
+}
+
 pub fn Desk.held(self, household: Str) -> Fields? { @known.get(household)?.fields }
 
 // A notice depends on what the office holds, which isn't certain while a delivery is outstanding.
@@ -36,7 +44,7 @@ pub fn Desk.settle(edit self, outcome: Outcome) -> List<Text> {
   if outcome is :recalled { return [] }
 
   for item in delivery.items {
-    @known[item.notice.household] = Knowledge { fields: item.notice.fields, basis: item.basis }
+    @remember(item.notice.household, Knowledge { fields: item.notice.fields, basis: item.basis })
   }
 
   delivery.items.map(item => item.notice.household)

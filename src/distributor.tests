@@ -159,6 +159,13 @@ fn World.catch_up(edit self) {
   }
 }
 
+fn World.restart_from_snapshot(edit self) {
+  var restored = Ledger.new()
+  @distributor.ledger.snapshot(event => { _ = restored.apply(event) })
+  expect restored == @distributor.ledger
+  @distributor = Distributor.new(restored, permits(), march(@today))
+}
+
 fn World.step(edit self, step: Step) {
   match step {
     :report(family, day, report) => @report(family, day, report)
@@ -176,7 +183,7 @@ fn World.step(edit self, step: Step) {
     :dispatch(office) => @dispatch(office)
     :settle(office, is_taken) => @settle(office, is_taken)
     :catch_up => @catch_up()
-    :restart => @distributor = Distributor.new(@distributor.ledger, permits(), march(@today))
+    :restart => @restart_from_snapshot()
   }
 }
 

@@ -1,7 +1,7 @@
 // Runs the real main while offices, the network and the machine fail.
 import server/scenarios {
-  Peers, checkpoint, read_file, set_disk_fault, set_peer, start_command, wait, write_file,
-  power_loss,
+  Peers, checkpoint, read_file, read_file_bytes, set_disk_fault, set_peer, start_command, wait,
+  write_file, power_loss,
 }
 import ./main
 import ./samples { move, register, update }
@@ -142,5 +142,26 @@ test "batches that arrive while calls are under way reach flaky offices" {
     wait(1m)
     expect Peers.au.holdings["h1"]["street"] == "Weg 5" and Peers.berg.holdings.is_empty()
     expect Peers.tax.holdings["h1"]["town"] == "Au"
+  })
+}
+
+test "compacting the journal keeps what offices know, and what they haven't acknowledged" {
+  set_time_limit(120s)
+  with_tool(() => {
+    report("1", [register("c1", 1, "Au"), move("c2", 1, "Berg")])
+    expect run_once() == 0
+
+    // This batch is large enough to make the worker compact the journal while it calls Berg.
+    set_peer("berg", :down)
+    report("2", [update("c3", 1, "name", "Maier"), update("c4", 1, "note", "x".repeat(5 << 20))])
+    expect run_once() == 3
+    expect read_file_bytes("data/journal/events.1") is some(snapshot) and snapshot.size > 5 << 20
+
+    set_peer("berg", :ok)
+    retract("3", "c2")
+    expect run_once() == 0
+    expect Peers.berg.counts == [1, 0, 1]
+      and Peers.berg.heard == ["arrival", "correcting departure"]
+    expect Peers.tax.heard == ["arrival", "correcting change"]
   })
 }

@@ -1,4 +1,5 @@
 // Keeps the ledger on disk, as a log of its events.
+import backoff
 import bytes
 import error
 import io
@@ -25,13 +26,21 @@ pub fn open(data: Path) -> (Journal, Ledger) {
 
 // Reads the ledger without changing anything, even while a worker is running.
 pub fn read(data: Path) -> Ledger {
-  var ledger = Ledger.new()
-  wal.read(folder(data), log_name, record => replay(edit ledger, record))
-  ledger
+  // It's busy if the worker compacts the log meanwhile.
+  backoff.retry(should_retry: e => e.cause is :busy, attempt: () => {
+    var ledger = Ledger.new()
+    wal.read(folder(data), log_name, record => replay(edit ledger, record))
+    ledger
+  })
 }
 
 // Returns once the event is safe from a power failure.
 pub fn Journal.save(edit self, event: Event) { @log.append(bytes.encode(event)) }
+
+// Replaces the log with a snapshot once it has doubled. The ledger has to have every saved event.
+pub fn Journal.compact_if_due(edit self, ledger: Ledger) {
+  @log.checkpoint_if_due(put => ledger.snapshot(event => put(bytes.encode(event))))
+}
 
 fn folder(data: Path) -> Path { "{data}/journal" }
 

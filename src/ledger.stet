@@ -3,12 +3,16 @@
 import bytes { Bytes }
 import ./changes { Batch }
 import ./desk { Delivery, Desk, Outcome }
+import ./notices { Knowledge }
 import ./registry { Registry }
 
 pub type Event =
   | received(Batch)
   | dispatched(office: Text, Delivery)
   | settled(office: Text, Outcome)
+  // A snapshot has these two in place of the deliveries that have been settled.
+  | resumed(office: Text, last_number: Int, outstanding: Delivery?)
+  | remembered(office: Text, household: Text, Knowledge)
 
 pub Event is Bytes { is_saved = true }
 
@@ -26,5 +30,27 @@ pub fn Ledger.apply(edit self, take event: Event) -> List<Text> {
       []
     }
     :settled(office, outcome) => @desks[office].settle(outcome)
+    :resumed(office, last_number, outstanding) => {
+      @desks[office] = Desk.resume(last_number, outstanding)
+      []
+    }
+    :remembered(office, household, knowledge) => {
+      @desks[office].remember(household, knowledge)
+      []
+    }
+  }
+}
+
+// Passes on events that rebuild this ledger.
+pub fn Ledger.snapshot(self, put: fn(Event)) {
+  for _, history in @registry.histories {
+    changes = history.entries.map(entry => entry.change)
+    retractions = history.entries.filter(entry => entry.is_retracted).map(entry => entry.change.id)
+    put(:received(Batch { changes, retractions }))
+  }
+
+  for office, desk in @desks {
+    put(:resumed(office, desk.last_number, desk.outstanding))
+    for household, knowledge in desk.known { put(:remembered(office, household, knowledge)) }
   }
 }

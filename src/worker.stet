@@ -96,6 +96,8 @@ fn Worker.work(
   answers: fn(take queue.Request<Answer>) -> queue.Response<Answer>,
 ) {
   while not tasks.is_canceled() {
+    @journal.compact_if_due(@distributor.ledger)
+
     // The inbox comes first, so that a retraction that's waiting there stops its notice.
     @empty_inbox()
     for line in 0..@lines.size {
