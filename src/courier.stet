@@ -2,6 +2,7 @@
 // always answers with a receipt for that one. So a delivery whose fate is unknown can be settled by
 // sending its number again with no notices: the office either has it, or now never will.
 import json { Json }
+import system
 import web
 import ./config { Office }
 import ./desk { Outcome }
@@ -42,7 +43,7 @@ fn post(office: Office, number: Int, notices: [Notice]) -> Int fails NoReceipt {
 
   request = web.Request { method: "POST", body: :json(body), effect: :repeatable }
   sent = web.Client { site: office.site, timeout }.send("/deliveries", request)
-  :response(response) = sent else fail NoReceipt { reason: "{sent}" }
+  :response(response) = sent else fail NoReceipt { reason: system.unquoted_line(sent.describe()) }
   if not 200 <= response.status <= 299 {
     fail NoReceipt { reason: "it answered {response.status}" }
   }

@@ -3,6 +3,9 @@ import io
 
 pub type Inbox { data: Path }
 
+// The fault is the file's, and not the disk's, so trying again wouldn't help.
+pub data Unusable { reason: Text }
+
 pub fn Inbox.at(data: Path) -> Inbox { Inbox { data } }
 
 pub fn Inbox.create(self) { io.make_folders(@folder()) }
@@ -11,7 +14,17 @@ pub fn Inbox.create(self) { io.make_folders(@folder()) }
 // name.
 pub fn Inbox.list(self) -> List<Text> { io.list_names(@folder()).filter(name => is_batch(name)) }
 
-pub fn Inbox.read(self, name: Str) -> List<u8> { io.read(@file(name)) }
+// Returns none if someone has taken the file away since it was listed.
+pub fn Inbox.read(self, name: Str) -> List<u8>? {
+  file = try io.stat_no_follow(@file(name))
+  if file.kind is not :file { fail Unusable { reason: "it isn't a regular file" } }
+
+  io.read(@file(name)) catch e {
+    if e.reason is :missing { return none }
+    if e.reason is :denied | :changed { fail Unusable { reason: "{e}" } }
+    fail e
+  }
+}
 
 pub fn Inbox.remove(self, name: Str) { io.remove(@file(name)) }
 
@@ -23,7 +36,7 @@ pub fn Inbox.refuse(self, name: Str, reason: Str) {
   folder: Path = "{@refused()}/{number}"
   io.make_private_folders(folder)
   io.save("{folder}/reason.txt", "{reason}\n")
-  io.rename(@file(name), "{folder}/{name}")
+  io.rename(@file(name), "{folder}/{name}") catch io.Error { reason: :missing, .. } {}
 }
 
 pub fn Inbox.count_refused(self) -> Int {

@@ -11,7 +11,7 @@ import ./courier { Errand }
 import ./desk { Outcome }
 import ./distributor { Distributor }
 import ./hours
-import ./inbox { Inbox }
+import ./inbox { Inbox, Unusable }
 import ./journal { Journal }
 import ./ledger { Event }
 
@@ -71,7 +71,9 @@ pub fn run(data: Path, offices: [Office], mode: Mode) -> Bool {
 
 fn make_call(office: Office, call: Call) -> Answer {
   outcome = courier.run(office, call.number, call.errand) catch e {
-    Log.line("{office.name}: no receipt for delivery {call.number}: {e.reason}")
+    Log.line(
+      "{system.unquoted_line(office.name)}: no receipt for delivery {call.number}: {e.reason}"
+    )
     return Answer { line: call.line, outcome: none }
   }
 
@@ -161,37 +163,32 @@ fn Worker.note(edit self, answer: Answer) {
   if outcome is :taken { line.failures = 0 }
   office = copy line.office.name
   @record(:settled(office, outcome))
-  Log.line("{office}: delivery {@distributor.ledger.desks[office].last_number} was {outcome.name}")
+  number = @distributor.ledger.desks[office].last_number
+  Log.line("{system.unquoted_line(office)}: delivery {number} was {outcome.name}")
 }
 
 // ## The inbox
 
 fn Worker.empty_inbox(edit self) {
   for name in @inbox.list() {
-    batch = @read_batch(name) catch Unusable { reason } {
+    found = @read_batch(name) catch Unusable { reason } {
       @inbox.refuse(name, reason)
       Log.line("refused {name}: {system.unquoted_line(reason)}")
       continue
     }
 
-    (change_count, retraction_count) = (batch.changes.size, batch.retractions.size)
+    batch = found else continue
+    (changes, retractions) = (batch.changes.size, batch.retractions.size)
     @record(:received(batch))
 
     // If we crash before this, the batch is read again, and its repeats change nothing.
     @inbox.remove(name)
-    Log.line("took {name}: {change_count} changes, {retraction_count} retractions")
+    Log.line("took {name}: changes {changes}, retractions {retractions}")
   }
 }
 
-// The fault is the file's, and not the disk's, so trying again wouldn't help.
-data Unusable { reason: Text }
-
-fn Worker.read_batch(self, name: Str) -> Batch {
-  source = @inbox.read(name) catch e {
-    if e.reason is :denied | :is_folder | :not_file | :link { fail Unusable { reason: "{e}" } }
-    fail e
-  }
-
+fn Worker.read_batch(self, name: Str) -> Batch? {
+  source = try @inbox.read(name)
   batch = Batch.parse(source) catch e { fail Unusable { reason: "{e}" } }
   @distributor.ledger.registry.check(batch) catch e { fail Unusable { reason: "{e}" } }
   batch

@@ -1,0 +1,1 @@
+{"retractions": ["c3"]}

@@ -1,0 +1,50 @@
+#!/usr/bin/env python3
+"""Stands in for any number of offices, and prints each notice that one of them takes.
+
+Usage: offices.py PORT
+"""
+import json
+import sys
+import threading
+from collections import defaultdict
+from http.server import BaseHTTPRequestHandler, ThreadingHTTPServer
+
+
+def serve(port, take):
+    """Returns a server that calls take(office, notice) once for each notice."""
+    counts = defaultdict(dict)  # For each office, how many notices it took under each number.
+    lock = threading.Lock()
+
+    class Handler(BaseHTTPRequestHandler):
+        def do_POST(self):
+            body = json.loads(self.rfile.read(int(self.headers["content-length"])))
+            office, number = body["office"], body["number"]
+
+            # Only the first body with a number counts, even if it has no notices.
+            with lock:
+                if number not in counts[office]:
+                    counts[office][number] = len(body["notices"])
+                    for notice in body["notices"]:
+                        take(office, notice)
+                receipt = json.dumps({"number": number, "notices": counts[office][number]})
+
+            self.send_response(200)
+            self.send_header("content-length", str(len(receipt)))
+            self.end_headers()
+            self.wfile.write(receipt.encode())
+
+        def log_message(self, *_):
+            pass
+
+    ThreadingHTTPServer.request_queue_size = 128
+    return ThreadingHTTPServer(("127.0.0.1", port), Handler)
+
+
+def show(office, notice):
+    kind = ("correcting " if notice["correction"] else "") + notice["kind"]
+    fields = ", ".join(f"{name}={value}" for name, value in notice.get("fields", {}).items())
+    print(f"{office}: {kind} of {notice['household']} {fields}".strip(), flush=True)
+
+
+if __name__ == "__main__":
+    serve(int(sys.argv[1]), show).serve_forever()

@@ -1,0 +1,114 @@
+#!/usr/bin/env python3
+"""Feeds the built program, $PROGRAM, the registry of ten towns with three offices each, and kills it
+while it delivers. Every office has to end up with the view that's worked out here.
+
+Usage: load.py [HOUSEHOLDS]
+"""
+import json
+import os
+import random
+import subprocess
+import sys
+import threading
+import time
+
+sys.dont_write_bytecode = True
+sys.path.insert(0, os.path.join(os.path.dirname(__file__), "..", "demo"))
+from offices import serve
+
+HOUSEHOLDS = int(sys.argv[1]) if len(sys.argv) > 1 else 50_000
+PORT = int(os.environ["PORT"])
+COMMAND = [os.environ["PROGRAM"], "--config", "offices.json", "--data", "data"]
+TOWNS = [f"town{n}" for n in range(10)]
+FIELDS = {"waste": ["street", "members"], "school": ["name", "street", "children"],
+          "tax": ["name", "town", "religion"]}
+ALWAYS = {"days": "mon tue wed thu fri sat sun".split(), "from": "00:00", "until": "00:00"}
+
+rng = random.Random(1)
+holdings = {f"{kind}-{town}": {} for kind in FIELDS for town in TOWNS}
+mistakes = []
+notice_count = 0
+
+
+def take(office, notice):
+    global notice_count
+    notice_count += 1
+    held, household, fields = holdings[office], notice["household"], notice.get("fields")
+    if fields == held.get(household) or not set(fields or []) <= set(FIELDS[office.split("-")[0]]):
+        mistakes.append((office, notice))
+    elif fields is None:
+        del held[household]
+    else:
+        held[household] = fields
+
+
+def address():
+    return {"town": rng.choice(TOWNS), "postcode": "00101", "street": f"Weg {rng.randrange(999)}"}
+
+
+def submit(name, batch):
+    with open("batch", "w") as file:
+        json.dump(batch, file)
+    os.rename("batch", f"data/inbox/{name}.json")
+
+
+def timed(*arguments):
+    start = time.monotonic()
+    output = subprocess.run(COMMAND + list(arguments), check=True, capture_output=True, timeout=600)
+    print(f"{' '.join(arguments)}: {time.monotonic() - start:.1f} s")
+    return output.stdout.decode()
+
+
+def kill_while_delivering():
+    worker = subprocess.Popen(COMMAND + ["run", "--once"], stderr=subprocess.DEVNULL)
+    goal = notice_count + HOUSEHOLDS // 4
+    while notice_count < goal and worker.poll() is None:
+        time.sleep(0.005)
+    worker.kill()
+    worker.wait()
+
+
+def expected_view(office, registry):
+    kind, town = office.split("-")
+    return {household: {name: fields[name] for name in FIELDS[kind]}
+            for household, fields in registry.items() if fields["town"] == town}
+
+
+threading.Thread(target=serve(PORT, take).serve_forever, daemon=True).start()
+os.makedirs("data/inbox")
+with open("offices.json", "w") as file:
+    json.dump({"offices": [
+        {"name": f"{kind}-{town}", "url": f"http://127.0.0.1:{PORT}", "territory": [{"town": town}],
+         "fields": fields, "hours": {"open": [ALWAYS]}}
+        for kind, fields in FIELDS.items() for town in TOWNS]}, file)
+
+ids = [f"h{n}" for n in range(HOUSEHOLDS)]
+registrations = [
+    {"id": f"r-{id}", "household": id, "date": "2020-01-01", "type": "register", "address": address(),
+     "details": {"name": f"Familie {id}", "members": "3", "children": "1", "religion": "ev"}}
+    for id in ids]
+moves = [{"id": f"m-{id}", "household": id, "date": rng.choice(["2021-01-01", "2999-01-01"]),
+          "type": "move", "address": address()} for id in ids]
+retracted = {move["id"] for move in moves[::3]}
+
+submit("1", {"changes": registrations})
+timed("run", "--once")
+submit("2", {"changes": moves})
+kill_while_delivering()
+submit("3", {"retractions": sorted(retracted)})
+kill_while_delivering()
+timed("run", "--once")
+
+registry = {change["household"]: change["address"] | change["details"] for change in registrations}
+for move in moves:
+    if move["date"] == "2021-01-01" and move["id"] not in retracted:
+        registry[move["household"]] |= move["address"]
+
+assert not mistakes, mistakes[:3]
+for office, held in holdings.items():
+    assert held == expected_view(office, registry), office
+
+rows = [json.loads(line) for line in timed("view", "tax-town0").splitlines()]
+assert {row["household"]: row["fields"] for row in rows} == holdings["tax-town0"]
+assert timed("status").count(", 0 behind") == len(holdings)
+print(f"{notice_count} notices")
