@@ -1,7 +1,8 @@
 // The folder where the registry leaves its batches, and the one for those that were refused.
 import io
 
-pub type Inbox { data: Path }
+// `last_refused` saves searching from 1 for each free folder.
+pub type Inbox { data: Path, last_refused: Int = 0 }
 
 // The fault is the file's, and not the disk's, so trying again wouldn't help.
 pub data Unusable { reason: Text }
@@ -29,11 +30,11 @@ pub fn Inbox.read(self, name: Str) -> List<u8>? {
 pub fn Inbox.remove(self, name: Str) { io.remove(@file(name)) }
 
 // Moves a batch to a numbered folder of its own, so that it can't replace another of its name.
-pub fn Inbox.refuse(self, name: Str, reason: Str) {
-  var number = 1
-  while holds_batch("{@refused()}/{number}") { number += 1 }
+pub fn Inbox.refuse(edit self, name: Str, reason: Str) {
+  @last_refused += 1
+  while holds_batch("{@refused()}/{@last_refused}") { @last_refused += 1 }
 
-  folder: Path = "{@refused()}/{number}"
+  folder: Path = "{@refused()}/{@last_refused}"
   io.make_private_folders(folder)
   io.save("{folder}/reason.txt", "{reason}\n")
   io.rename(@file(name), "{folder}/{name}") catch io.Error { reason: :missing, .. } {}
