@@ -61,5 +61,5 @@ fn post(office: Office, number: Int, notices: [Notice]) -> Int fails NoReceipt {
 
 fn is_permitted(notice: Notice, office: Office) -> Bool {
   fields = notice.fields else return true
-  fields.all((name, _) => office.permit.fields.has(name))
+  fields.all((name, _) => office.permit.fields.any(permitted => permitted == name))
 }

@@ -19,8 +19,9 @@ pub type Desk {
 
 pub fn Desk.new() -> Desk { Desk {} }
 
-pub fn Desk.resume(last_number: Int, take outstanding: Delivery?) -> Desk {
-  Desk { last_number, outstanding }
+pub fn Desk.resume(edit self, last_number: Int, take outstanding: Delivery?) {
+  @last_number = last_number
+  @outstanding = outstanding
 }
 
 pub fn Desk.remember(edit self, household: Str, take knowledge: Knowledge) {
@@ -40,6 +41,10 @@ pub fn Desk.dispatch(edit self, take delivery: Delivery) {
 
 // Ends the outstanding delivery, and returns the households that the office has news of.
 pub fn Desk.settle(edit self, outcome: Outcome) -> List<Text> {
+  claim every other: Text {
+    result.has(other) or identical(@known.get(other), (old @known).get(other))
+  }
+
   delivery = @outstanding.take() else panic("only an outstanding delivery is settled")
   if outcome is :recalled { return [] }
 

@@ -14,6 +14,25 @@ pub type Distributor {
   pub readonly today: time.Date,
   pub readonly backlogs: Map<Text, Backlog>,
 }
+  claim every household: Text { is_reviewed(@backlogs, @ledger, household, @today) }
+
+spec fn due(ledger: Ledger, permit: Permit, household: Str, today: time.Date) -> Fields? {
+  history = ledger.registry.histories.get(household) else return none
+  permit.view(history.state_on(today))
+}
+
+spec fn is_reviewed(
+  backlogs: Map<Text, Backlog>,
+  ledger: Ledger,
+  household: Str,
+  today: time.Date,
+) -> Bool {
+  every office, backlog in backlogs {
+    backlog.behind.has(household)
+      == (ledger.registry.histories.has(household)
+        and ledger.held(office, household) != due(ledger, backlog.permit, household, today))
+  }
+}
 
 pub fn Distributor.new(
   take ledger: Ledger,
@@ -21,8 +40,17 @@ pub fn Distributor.new(
   today: time.Date,
 ) -> Distributor {
   var backlogs = Map<Text, Backlog>()
-  for office, permit in permits { backlogs[office] = Backlog { permit } }
-  for household in ledger.registry.histories.keys() {
+  for office, permit in permits {
+    invariant every _, backlog in backlogs { backlog.behind.is_empty() }
+
+    backlogs[office] = Backlog { permit }
+  }
+
+  for household, _ in ledger.registry.histories {
+    invariant every other: Text {
+      _rest.has(other) or is_reviewed(backlogs, ledger, other, today)
+    }
+
     review(edit backlogs, ledger, household, today)
   }
 
@@ -30,7 +58,14 @@ pub fn Distributor.new(
 }
 
 pub fn Distributor.apply(edit self, take event: Event) {
-  for household in @ledger.apply(event) { review(edit @backlogs, @ledger, household, @today) }
+  touched = @ledger.apply(event)
+  for at, household in touched {
+    invariant every other: Text {
+      touched[at..].has(other) or is_reviewed(@backlogs, @ledger, other, @today)
+    }
+
+    review(edit @backlogs, @ledger, household, @today)
+  }
 }
 
 // The date may also go back, when a clock that was wrong is set right.
@@ -38,6 +73,10 @@ pub fn Distributor.set_date(edit self, today: time.Date) {
   if today == @today { return }
 
   for household, history in @ledger.registry.histories {
+    invariant every other: Text {
+      is_reviewed(@backlogs, @ledger, other, if _rest.has(other) { @today } else { today })
+    }
+
     if history.in_force(today) != history.in_force(@today) {
       review(edit @backlogs, @ledger, household, today)
     }
@@ -49,9 +88,22 @@ pub fn Distributor.set_date(edit self, today: time.Date) {
 // Puts the household in the backlog of each office that's behind on it, and takes it out of the
 // rest.
 fn review(edit backlogs: Map<Text, Backlog>, ledger: Ledger, household: Str, today: time.Date) {
+  claim is_reviewed(backlogs, ledger, household, today)
+  claim every office: Text { backlogs.has(office) == (old backlogs).has(office) }
+  claim every office, backlog in backlogs {
+    identical(backlog.permit, (old backlogs)[office].permit) and every other: Text {
+      other == household or backlog.behind.has(other) == (old backlogs)[office].behind.has(other)
+    }
+  }
+
   state = ledger.registry.histories[household].state_on(today)
   for office, edit backlog in backlogs {
-    if ledger.desks.get(office)?.held(household) == backlog.permit.view(state) {
+    invariant every name, done in backlogs {
+      _rest.has(name)
+        or done.behind.has(household) == (ledger.held(name, household) != done.permit.view(state))
+    }
+
+    if ledger.held(office, household) == backlog.permit.view(state) {
       backlog.behind.swap_remove(household)
     } else {
       backlog.behind.add(household)
@@ -66,6 +118,21 @@ pub fn Distributor.outstanding(self, office: Str) -> read Delivery? {
 // Returns the office's next delivery, or none if it has caught up.
 pub fn Distributor.compose(self, office: Str, max_notices: Size, now: Moment) -> Delivery? {
   require @outstanding(office) is none
+
+  // Every notice is news to the office, and shows it just its view of that household today.
+  claim if result is some(delivery) {
+    every item in delivery.items {
+      item.notice.fields == due(@ledger, @backlogs[office].permit, item.notice.household, @today)
+        and item.notice.fields != @ledger.held(office, item.notice.household)
+    }
+  }
+
+  // There's nothing to send only if the office holds exactly its view of every household.
+  claim if result is none and max_notices > 0 {
+    every household, _ in @ledger.registry.histories {
+      @ledger.held(office, household) == due(@ledger, @backlogs[office].permit, household, @today)
+    }
+  }
 
   backlog = @backlogs[office]
   desk = @ledger.desks.get(office)

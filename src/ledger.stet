@@ -4,6 +4,7 @@ import bytes { Bytes }
 import ./changes { Batch }
 import ./desk { Delivery, Desk, Outcome }
 import ./notices { Knowledge }
+import ./permit { Fields }
 import ./registry { Registry }
 
 pub type Event =
@@ -21,8 +22,21 @@ pub type Ledger { pub readonly registry: Registry, pub readonly desks: Map<Text,
 
 pub fn Ledger.new() -> Ledger { Ledger { registry: Registry.new(), desks: Map() } }
 
+pub fn Ledger.held(self, office: Str, household: Str) -> Fields? {
+  @desks.get(office)?.held(household)
+}
+
 // Returns the households for which a notice may have become due, or stopped being due.
 pub fn Ledger.apply(edit self, take event: Event) -> List<Text> {
+  claim every other: Text {
+    result.has(other)
+      or identical(@registry.histories.get(other), (old @registry.histories).get(other))
+  }
+
+  claim every office: Text, other: Text {
+    result.has(other) or identical(@held(office, other), (old self).held(office, other))
+  }
+
   match take event {
     :received(batch) => @registry.add(batch).into_list()
     :dispatched(office, delivery) => {
@@ -31,12 +45,12 @@ pub fn Ledger.apply(edit self, take event: Event) -> List<Text> {
     }
     :settled(office, outcome) => @desks[office].settle(outcome)
     :resumed(office, last_number, outstanding) => {
-      @desks[office] = Desk.resume(last_number, outstanding)
+      @desks.get_or_insert(office, Desk.new()).resume(last_number, outstanding)
       []
     }
     :remembered(office, household, knowledge) => {
       @desks[office].remember(household, knowledge)
-      []
+      [household]
     }
   }
 }

@@ -53,6 +53,10 @@ fn Registry.contradicts(self, change: Change) -> Bool {
 // Adds a batch that has passed `check`, and returns the households that it's about. A repeat
 // changes nothing, so a retracted change stays retracted.
 pub fn Registry.add(edit self, batch: Batch) -> Set<Text> {
+  claim every other: Text {
+    result.has(other) or identical(@histories.get(other), (old @histories).get(other))
+  }
+
   var touched = Set<Text>()
   for change in batch.changes {
     if @places.has(change.id) { continue }
