@@ -14,8 +14,10 @@ pub type Distributor {
   pub readonly today: time.Date,
   pub readonly backlogs: Map<Text, Backlog>,
 }
+  // A backlog never misses a household, and never has one too many.
   claim every household: Text { is_reviewed(@backlogs, @ledger, household, @today) }
 
+// What an office should hold.
 spec fn due(ledger: Ledger, permit: Permit, household: Str, today: time.Date) -> Fields? {
   history = ledger.registry.histories.get(household) else return none
   permit.view(history.state_on(today))
@@ -34,11 +36,20 @@ spec fn is_reviewed(
   }
 }
 
+spec fn has_same_permits(a: Map<Text, Backlog>, b: Map<Text, Backlog>) -> Bool {
+  every office: Text { identical(a.get(office)?.permit, b.get(office)?.permit) }
+}
+
 pub fn Distributor.new(
   take ledger: Ledger,
   permits: Map<Text, Permit>,
   today: time.Date,
 ) -> Distributor {
+  claim result.today == today
+  claim every office: Text {
+    identical(result.backlogs.get(office)?.permit, permits.get(office))
+  }
+
   var backlogs = Map<Text, Backlog>()
   for office, permit in permits {
     invariant every _, backlog in backlogs { backlog.behind.is_empty() }
@@ -58,6 +69,8 @@ pub fn Distributor.new(
 }
 
 pub fn Distributor.apply(edit self, take event: Event) {
+  claim @today == old @today and has_same_permits(@backlogs, old @backlogs)
+
   touched = @ledger.apply(event)
   for at, household in touched {
     invariant every other: Text {
@@ -70,6 +83,8 @@ pub fn Distributor.apply(edit self, take event: Event) {
 
 // The date may also go back, when a clock that was wrong is set right.
 pub fn Distributor.set_date(edit self, today: time.Date) {
+  claim @today == today and has_same_permits(@backlogs, old @backlogs)
+
   if today == @today { return }
 
   for household, history in @ledger.registry.histories {
@@ -125,6 +140,11 @@ pub fn Distributor.compose(self, office: Str, max_notices: Size, now: Moment) ->
       item.notice.fields == due(@ledger, @backlogs[office].permit, item.notice.household, @today)
         and item.notice.fields != @ledger.held(office, item.notice.household)
     }
+  }
+
+  // No notice has a field that isn't on the office's list.
+  claim if result is some(delivery) {
+    every item in delivery.items { @backlogs[office].permit.allows(item.notice.fields) }
   }
 
   // There's nothing to send only if the office holds exactly its view of every household.

@@ -31,6 +31,10 @@ pub fn History.in_force(self, today: time.Date) -> List<Size> {
     if not entry.is_retracted and entry.change.date <= today { result.has(at) }
   }
 
+  claim every i in 1..result.size {
+    @entries[result[i - 1]].change.date <= @entries[result[i]].change.date
+  }
+
   var positions = List<Size>()
   for at, entry in @entries {
     if not entry.is_retracted and entry.change.date <= today { positions.push(at) }

@@ -36,6 +36,8 @@ pub fn translate(
   // There's a notice exactly when something that the office can see has changed.
   claim (result is none) == (known.fields == permit.view(history.state_on(today)))
 
+  claim if result is some(notice) { permit.allows(notice.fields) }
+
   // It leaves the office with exactly its view.
   claim if result is some(notice) {
     notice.household == household and notice.fields == permit.view(history.state_on(today))

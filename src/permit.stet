@@ -22,6 +22,13 @@ pub fn Permit.covers(self, address: Address) -> Bool {
   false
 }
 
+pub spec fn Permit.allows(self, shown: Fields?) -> Bool {
+  fields = shown else return true
+  every name, _ in fields {
+    any permitted in @fields { permitted == name }
+  }
+}
+
 // Returns what the office should hold about a household, or none if it shouldn't know of it.
 pub fn Permit.view(self, state: Household?) -> Fields? {
   claim (result is not none) == (state is some(household) and @covers(household.address))
@@ -32,9 +39,7 @@ pub fn Permit.view(self, state: Household?) -> Fields? {
   }
 
   // It sees no other field.
-  claim if result is some(seen) {
-    every name, _ in seen { @fields.has(name) }
-  }
+  claim @allows(result)
 
   household = try state
   if not @covers(household.address) { return none }

@@ -123,6 +123,11 @@ fn Worker.record(edit self, take event: Event) {
 // ## Calls
 
 fn Worker.next_call(edit self, line: Size) -> Call? {
+  // Notices only leave once their delivery is in the journal.
+  claim if succeeds and result is some(made) and made.errand is :deliver(_) {
+    Journal.save returned _
+  }
+
   now = Clock.now()
   local = @germany.to_local(now)
   if @lines[line].is_busy or Clock.monotonic() < @lines[line].next_try { return none }
