@@ -87,6 +87,20 @@ test "a failing office is tried less and less often, and catches up when it's ba
   })
 }
 
+test "an office that answers recalls but chokes on notices isn't called without a pause" {
+  with_tool(() => {
+    Peers.au.chokes_on_notices = true
+    report("1", [register("c1", 1, "Au")])
+    _ = start_command("{options} run")
+    wait(100s)
+    expect Peers.au.counts == [0, 0, 0, 0, 0, 0]
+
+    Peers.au.chokes_on_notices = false
+    wait(40s)
+    expect Peers.au.heard == ["arrival"]
+  })
+}
+
 test "a full disk stops the worker, and the batch stays in the inbox" {
   with_tool(() => {
     expect run_once() == 0

@@ -48,6 +48,7 @@ pub data FakeOffice {
   counts: List<Int> = [],
   holdings: Map<Text, Map<Text, Text>> = Map(),
   heard: List<Text> = [],
+  chokes_on_notices: Bool = false,
 }
 
 // The offices, which fail the test if they get anything that they shouldn't.
@@ -75,6 +76,7 @@ fn FakeOffice.receive(edit self, body: Body, permitted: [Text]) -> FakeResponse 
     if notice.fields is some(fields) { expect fields.all((name, _) => permitted.has(name)) }
   }
 
+  if @chokes_on_notices and not body.notices.is_empty() { return FakeResponse { status: 422 } }
   if body.number > @counts.size {
     @counts.push(body.notices.size)
     for notice in body.notices { @apply(notice) }
