@@ -8,6 +8,9 @@
   change from one past date to another sends nothing, and the office keeps the first `since`.
 - **Should an office hear of a stay that began and ended during its closure?** We say no, as the
   backlog is condensed to what differs from what it holds.
+- **How does an office know who is calling?** The spec doesn't say, so the worker sends no
+  credential. A url may be https.
+- **Is a household's history ever erased?** We say no, since any change may still be retracted.
 
 ## Rules that must always hold
 1. An office never receives a field outside its list, or the fields of a household outside its
@@ -19,3 +22,27 @@
 5. After catching up, each office holds exactly its permitted view of the registry.
 6. No change is lost and no notice is taken twice, whatever crashes or goes unanswered.
 7. No office is called outside its hours.
+
+## Other rules
+- A household's changes apply in the order of their dates, and on the same date as they arrived.
+  Batches arrive in the order of their names.
+- A move or an update has no effect if the household isn't registered on its date.
+- A batch is refused if it gives a used id to another change, names a household that was never
+  registered, or retracts an unknown change. So is anything in the inbox that's named like a batch
+  but isn't a regular file. Later batches go on, and don't wait for it to be mended.
+- A change or a retraction that comes again is ignored. A retraction is final.
+- Towns, districts and fields are matched by their exact spelling. An address with no district is
+  only in a territory that has its whole town.
+- A change that's reported late is ordinary news. A notice is a correction only if a retraction took
+  back something that the office was shown, and no later change made that true after all.
+- The date follows the clock, even backward. What was sent while the clock was ahead is corrected.
+- If an office's territory or fields are edited, it gets ordinary notices that bring it to its new
+  view. A new office gets an arrival for each household. One that's taken out of the config is told
+  nothing, and carries on from where it was if it's put back under the same name.
+- A call may begin up to the last moment of an office's hours, and has 30 s to be answered. After a
+  failure the worker waits 1 s, and twice as long each time up to 5 minutes. It never gives up.
+- The inbox is read every second, and before each round of calls.
+- Only one worker can use a data folder. It exits if it can't write there.
+- An office's delivery numbers are kept in the journal. If that's lost or put back to an older copy,
+  the office has to be emptied and given a new name.
+- The log names offices, files and changes, and never shows a field's value.
