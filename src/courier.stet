@@ -13,12 +13,34 @@ const timeout = 30s
 
 pub type Errand = deliver(List<Notice>) | recall(notice_count: Size)
 
+spec fn Errand.notice_count(self) -> Int {
+  match self {
+    :deliver(notices) => notices.size
+    :recall(count) => count
+  }
+}
+
 pub data NoReceipt { reason: LogLine }
 
 data Body is Json { office: Text, number: Int, notices: List<Notice> }
 data Receipt is Json { number: Int, notices: Int }
 
 pub fn run(office: Office, number: Int, errand: Errand) -> Outcome fails NoReceipt {
+  // A delivery is taken only on a receipt for all of its notices, and recalled only on one for
+  // none.
+  claim if succeeds {
+    last post(_, _, _) returned count
+      and if result is :taken { count == errand.notice_count() } else { count == 0 }
+  }
+
+  // The one call has this delivery's number, and a recall has no notices.
+  claim post.calls.size == 1
+  claim before post(called_office, sent_number, sent) {
+    identical(called_office, office)
+      and sent_number == number
+      and if errand is :deliver(notices) { identical(sent, notices) } else { sent.is_empty() }
+  }
+
   match errand {
     :deliver(notices) => if post(office, number, notices) == notices.size { return :taken }
     :recall(notice_count) => {

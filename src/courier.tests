@@ -32,12 +32,19 @@ test outcome_of {
   two_notices(), 200, `{"number":7,"notices":2}` => :taken
   two_notices(), 201, `{"number":7,"notices":2}` => :taken
   two_notices(), 200, `{"number":7,"notices":0}` => none
+  two_notices(), 200, `{"number":7,"notices":1}` => none
+  two_notices(), 200, `{"number":7,"notices":3}` => none
+  two_notices(), 200, `{"number":8,"notices":2}` => none
+  two_notices(), 302, `{"number":7,"notices":2}` => none
   two_notices(), 200, `{"number":6,"notices":2}` => none
   two_notices(), 500, `{"number":7,"notices":2}` => none
   two_notices(), 200, "<h1>Wartung</h1>"         => none
   :recall(2), 200, `{"number":7,"notices":2}`    => :taken
   :recall(2), 200, `{"number":7,"notices":0}`    => :recalled
   :recall(2), 200, `{"number":7,"notices":1}`    => none
+  :recall(2), 200, `{"number":7,"notices":3}`    => none
+  :recall(2), 200, `{"number":7,"notices":-1}`   => none
+  :recall(2), 200, `{"number":6,"notices":0}`    => none
   :recall(2), 200, `{"number":7}`                => none
 }
 
