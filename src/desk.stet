@@ -8,6 +8,14 @@ pub data Item { notice: Notice, basis: List<Size> }
 // An office's deliveries are numbered from 1, with no gaps.
 pub data Delivery { number: Int, sent_at: Moment, items: List<Item> }
 
+pub spec fn Delivery.has_no_household_twice(self) -> Bool {
+  every later in 0..@items.size {
+    every earlier in 0..later {
+      @items[earlier].notice.household != @items[later].notice.household
+    }
+  }
+}
+
 // How a delivery ended. If it was recalled, the office has promised never to take it.
 pub type Outcome = taken | recalled
 

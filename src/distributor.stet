@@ -147,6 +147,11 @@ pub fn Distributor.compose(self, office: Str, max_notices: Size, now: Moment) ->
     every item in delivery.items { @backlogs[office].permit.allows(item.notice.fields) }
   }
 
+  // It's never empty, as that's how a recall looks, and it has one notice at most for a household.
+  claim if result is some(delivery) {
+    1 <= delivery.items.size <= max_notices and delivery.has_no_household_twice()
+  }
+
   // There's nothing to send only if the office holds exactly its view of every household.
   claim if result is none and max_notices > 0 {
     every household, _ in @ledger.registry.histories {

@@ -87,6 +87,33 @@ test "a failing office is tried less and less often, and catches up when it's ba
   })
 }
 
+test "the wait between tries doubles from 1 s up to 5 minutes, and the tries never end" {
+  with_tool(() => {
+    set_peer("au", :status(500))
+    report("1", [register("c1", 1, "Au")])
+    since = checkpoint()
+    _ = start_command("{options} run")
+    for _ in 0..3 { wait(10m) }
+
+    // A try begins at the first look at the clock after its wait, which is up to a second later.
+    tries = since.outgoing_calls("POST").filter(call => call.peer == "au")
+    waits = [1s, 2s, 4s, 8s, 16s, 32s, 64s, 128s, 256s, 5m, 5m, 5m, 5m]
+    expect tries.size == waits.size + 1
+    for at, least in waits {
+      expect least <= Duration.from_ms(tries[at + 1].at - tries[at].at) <= least + 1s
+    }
+  })
+}
+
+test "an office has 30 s to answer" {
+  (delay, exit_code) = each((29s, 0), (31s, 3))
+  with_tool(() => {
+    set_peer("au", :slow(delay))
+    report("1", [register("c1", 1, "Au")])
+    expect run_once() == exit_code
+  })
+}
+
 test "an office that answers recalls but chokes on notices isn't called without a pause" {
   with_tool(() => {
     Peers.au.chokes_on_notices = true

@@ -113,6 +113,18 @@ test "a closed office gets its backlog condensed, and never hears of a retracted
   })
 }
 
+test "a long backlog goes out in deliveries of 500 notices" {
+  with_tool(() => {
+    report("1", List.filled_by(1001, n => Change {
+      ..register("c{n}", 1, "Au"),
+      household: "h{n}",
+    }))
+
+    expect command("run --once").exit_code == 0
+    expect Peers.au.counts == [500, 500, 1] and Peers.au.holdings.size == 1001
+  })
+}
+
 test "an office that hangs holds up neither the inbox nor the other offices" {
   with_tool(() => {
     set_peer("au", :stall)

@@ -128,6 +128,11 @@ fn Worker.next_call(edit self, line: Size) -> Call? {
     Journal.save returned _
   }
 
+  // The number is the one that offices are promised, so that a slip in the constant is caught.
+  claim if succeeds and result is some(made) and made.errand is :deliver(notices) {
+    1 <= notices.size <= 500
+  }
+
   now = Clock.now()
   local = @germany.to_local(now)
   if @lines[line].is_busy or Clock.monotonic() < @lines[line].next_try { return none }
