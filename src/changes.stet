@@ -45,8 +45,46 @@ pub fn Household.field(self, name: Str) -> Text? {
   }
 }
 
+// Whether this has anything to say about a field, even if that's to remove it.
+pub spec fn Effect.sets(self, name: Str) -> Bool {
+  match self {
+    :register(_) => true
+    :move(_) => name is "town" | "district" | "postcode" | "street"
+    :update(update) => update.details.has(name)
+    :deregister => false
+  }
+}
+
+// What this says of a field that it sets.
+pub spec fn Effect.value_of(self, name: Str) -> Text? {
+  match self {
+    :register(household) => household.address.part(name) else household.details.get(name)
+    :move(move) => move.address.part(name)
+    :update(update) => update.details.get(name) else none
+    :deregister => none
+  }
+}
+
+spec fn Address.part(self, name: Str) -> Text? {
+  if name == "town" { return @town }
+  if name == "district" { return @district }
+  if name == "postcode" { return @postcode }
+  if name == "street" { return @street }
+  none
+}
+
 // None stands for a household that isn't registered, which only a registration can change.
 pub fn Effect.apply(self, edit state: Household?) {
+  claim (state is not none)
+    == (self is :register(_) or (old state is not none and self is not :deregister))
+
+  // It sets the fields that it names, and leaves the rest.
+  claim every name: Text {
+    if state is some(household) {
+      household.field(name) == if @sets(name) { @value_of(name) } else { (old state)?.field(name) }
+    }
+  }
+
   match self {
     :register(household) => state = household
     :move(move) => if edit state is some(household) { household.address = move.address }

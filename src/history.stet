@@ -1,7 +1,7 @@
 // All that the registry has ever reported about one household. Its state on any day is worked out
 // from this, so a future change needs no timer and a retraction needs no undo.
 import time
-import ./changes { Change, Household }
+import ./changes { Change, Effect, Household }
 
 pub data Entry { change: Change, is_retracted: Bool = false }
 
@@ -19,24 +19,37 @@ pub fn History.add(edit self, take change: Change) -> Size {
 
 pub fn History.retract(edit self, position: Size) { @entries[position].is_retracted = true }
 
-// Returns the positions of the changes that count today, in the order that they apply: by date, and
-// on the same date as they arrived.
+// A change counts from its date on, unless it's retracted.
+pub spec fn History.counts(self, at: Int, today: time.Date) -> Bool {
+  0 <= at < @entries.size and not @entries[at].is_retracted and @entries[at].change.date <= today
+}
+
+// Changes apply by date, and on the same date as they arrived.
+pub spec fn History.applies_before(self, a: Int, b: Int) -> Bool {
+  0 <= a < @entries.size
+    and 0 <= b < @entries.size
+    and (@entries[a].change.date < @entries[b].change.date
+      or (@entries[a].change.date == @entries[b].change.date and a < b))
+}
+
+// Returns the positions of the changes that count today, in the order that they apply.
 pub fn History.in_force(self, today: time.Date) -> List<Size> {
-  // A change counts from its date on, unless it's retracted.
-  claim every at in result {
-    at < @entries.size and not @entries[at].is_retracted and @entries[at].change.date <= today
+  claim every at in result { @counts(at, today) }
+  claim every at in 0..@entries.size {
+    if @counts(at, today) { result.has(at) }
   }
 
-  claim every at, entry in @entries {
-    if not entry.is_retracted and entry.change.date <= today { result.has(at) }
-  }
-
-  claim every i in 1..result.size {
-    @entries[result[i - 1]].change.date <= @entries[result[i]].change.date
+  claim every later in 0..result.size {
+    every earlier in 0..later { @applies_before(result[earlier], result[later]) }
   }
 
   var positions = List<Size>()
   for at, entry in @entries {
+    invariant every earlier in positions { earlier < at }
+    invariant every later in 0..positions.size {
+      every earlier in 0..later { positions[earlier] < positions[later] }
+    }
+
     if not entry.is_retracted and entry.change.date <= today { positions.push(at) }
   }
 
@@ -46,9 +59,65 @@ pub fn History.in_force(self, today: time.Date) -> List<Size> {
 
 // Returns the household as these changes leave it, or none if it isn't registered then.
 pub fn History.replay(self, positions: [Size]) -> Household? {
+  claim @is_left_by(result, positions, positions.size)
+
   var state: Household? = none
-  for at in positions { @entries[at].change.effect.value.apply(edit state) }
+  for done, at in positions {
+    invariant @is_left_by(state, positions, done)
+
+    @entries[at].change.effect.value.apply(edit state)
+  }
+
   state
 }
 
-pub fn History.state_on(self, today: time.Date) -> Household? { @replay(@in_force(today)) }
+spec fn History.effect(self, at: Int) -> Effect {
+  @entries.get(at)?.change.effect.value else :deregister
+}
+
+// What `state_on` claims, but of the first `count` of any positions.
+spec fn History.is_left_by(self, state: Household?, positions: [Size], count: Int) -> Bool {
+  0 <= count <= positions.size
+    and (state is not none) == (any i in 0..count {
+      @effect(positions[i]) is :register(_)
+        and every j in i + 1..count { @effect(positions[j]) is not :deregister }
+    })
+    and every i in 0..count {
+      every name: Text {
+        if state is some(household)
+            and @effect(positions[i]).sets(name)
+            and (every j in i + 1..count { not @effect(positions[j]).sets(name) }) {
+          household.field(name) == @effect(positions[i]).value_of(name)
+        }
+      }
+    }
+}
+
+// Whether this change is a registration that counts, and that no deregistration has ended.
+spec fn History.keeps_registered(self, at: Int, today: time.Date) -> Bool {
+  @counts(at, today) and @effect(at) is :register(_) and every other in 0..@entries.size {
+    if @counts(other, today) and @applies_before(at, other) { @effect(other) is not :deregister }
+  }
+}
+
+// Whether this is the last of the changes that count to set this field.
+spec fn History.has_last_word(self, at: Int, name: Str, today: time.Date) -> Bool {
+  @counts(at, today) and @effect(at).sets(name) and every other in 0..@entries.size {
+    if @counts(other, today) and @applies_before(at, other) { not @effect(other).sets(name) }
+  }
+}
+
+pub fn History.state_on(self, today: time.Date) -> Household? {
+  claim (result is not none) == any at in 0..@entries.size { @keeps_registered(at, today) }
+
+  // A registration sets every field, so some change has the last word on each.
+  claim every at in 0..@entries.size {
+    every name: Text {
+      if result is some(household) and @has_last_word(at, name, today) {
+        household.field(name) == @effect(at).value_of(name)
+      }
+    }
+  }
+
+  @replay(@in_force(today))
+}
