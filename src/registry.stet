@@ -1,6 +1,6 @@
 // The history of every household, and which batches may be added to it.
-import ./changes { Batch, Change }
-import ./history { History }
+import ./changes { Batch, Change, Name }
+import ./history { Entry, History }
 
 data Place { household: Text, position: Size }
 
@@ -8,6 +8,51 @@ data Place { household: Text, position: Size }
 pub type Registry {
   pub readonly histories: Map<Text, History> = Map(),
   places: Map<Text, Place> = Map(),
+}
+  // An id leads to the change that has it, and every change is filed once, under its household.
+  claim every id, place in @places { entry_at(@histories, place)?.change.id == id }
+  claim every household, history in @histories {
+    every position, entry in history.entries {
+      entry.change.household == household
+        and @places.get(entry.change.id) == Place { household, position }
+    }
+  }
+
+spec fn entry_at(histories: Map<Text, History>, place: Place) -> Entry? {
+  history = try histories.get(place.household)
+  history.entries.get(place.position)
+}
+
+pub spec fn Registry.entry(self, id: Str) -> Entry? { entry_at(@histories, try @places.get(id)) }
+
+// Whether this has the changes of `before` where they were, and these as well, and no others.
+pub spec fn Registry.has_added(self, before: Registry, changes: [Change]) -> Bool {
+  (every change in changes { @places.has(change.id) })
+    and (every id, place in before.places {
+      @places.get(id) == place and identical(@entry(id)?.change, before.entry(id)?.change)
+    })
+    and every id, _ in @places {
+      before.places.has(id) or any change in changes { identical(@entry(id)?.change, change) }
+    }
+}
+
+// Whether what's retracted is just what was in `before`, and the changes with these ids.
+pub spec fn Registry.has_retracted(self, before: Registry, ids: [Name]) -> Bool {
+  every id, _ in @places {
+    (@entry(id)?.is_retracted == true) == (before.entry(id)?.is_retracted == true or ids.has(id))
+  }
+}
+
+// Whether each new change is filed after those of its household that came before it in the batch.
+spec fn Registry.has_kept_order(self, before: Registry, changes: [Change]) -> Bool {
+  every later, change in changes {
+    before.places.has(change.id) or every earlier in 0..later {
+      (any repeated in 0..later { changes[repeated].id == change.id })
+        or (@places.get(changes[earlier].id) is some(first)
+          and @places.get(change.id) is some(second)
+          and (first.household != second.household or first.position < second.position))
+    }
+  }
 }
 
 pub fn Registry.new() -> Registry { Registry {} }
@@ -57,15 +102,26 @@ pub fn Registry.add(edit self, batch: Batch) -> Set<Text> {
     result.has(other) or identical(@histories.get(other), (old @histories).get(other))
   }
 
+  claim @has_added(old self, batch.changes) and @has_retracted(old self, batch.retractions)
+  claim @has_kept_order(old self, batch.changes)
+
   var touched = Set<Text>()
-  for change in batch.changes {
+  for done, change in batch.changes {
+    invariant @has_added(old self, batch.changes[..done])
+    invariant @has_retracted(old self, [])
+    invariant @has_kept_order(old self, batch.changes[..done])
+
     if @places.has(change.id) { continue }
     position = @histories.get_or_insert(change.household, History.new()).add(change)
     @places[change.id] = Place { household: change.household, position }
     touched.add(change.household)
   }
 
-  for id in batch.retractions {
+  for done, id in batch.retractions {
+    invariant @has_added(old self, batch.changes)
+    invariant @has_retracted(old self, batch.retractions[..done])
+    invariant @has_kept_order(old self, batch.changes)
+
     place = @places.get(id) else panic("the batch was checked")
     @histories[place.household].retract(place.position)
     touched.add(place.household)
