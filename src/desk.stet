@@ -38,6 +38,11 @@ pub fn Desk.remember(edit self, household: Str, take knowledge: Knowledge) {
 
 pub fn Desk.held(self, household: Str) -> Fields? { @known.get(household)?.fields }
 
+// Whether this is `before` with another delivery under way, which tells the office nothing yet.
+pub spec fn Desk.has_outstanding(self, before: Desk, number: Int, delivery: Delivery?) -> Bool {
+  identical(@known, before.known) and @last_number == number and identical(@outstanding, delivery)
+}
+
 // A notice depends on what the office holds, which isn't certain while a delivery is outstanding.
 // So there's only one at a time.
 pub fn Desk.dispatch(edit self, take delivery: Delivery) {
@@ -47,8 +52,29 @@ pub fn Desk.dispatch(edit self, take delivery: Delivery) {
   @outstanding = delivery
 }
 
+// Whether this is `before` once its delivery has ended. If the office took it, each household in it
+// is known as its notice says. Nothing else is recorded, and after a recall nothing at all.
+pub spec fn Desk.has_settled(self, before: Desk, outcome: Outcome) -> Bool {
+  delivery = before.outstanding else return false
+  if @outstanding is not none or @last_number != before.last_number { return false }
+  if outcome is :recalled { return identical(@known, before.known) }
+
+  (if delivery.has_no_household_twice() {
+    every item in delivery.items {
+      @known.get(item.notice.household) is some(known)
+        and identical(known.fields, item.notice.fields)
+        and known.basis == item.basis
+    }
+  })
+    and every other: Text {
+      (any item in delivery.items { item.notice.household == other })
+        or identical(@known.get(other), before.known.get(other))
+    }
+}
+
 // Ends the outstanding delivery, and returns the households that the office has news of.
 pub fn Desk.settle(edit self, outcome: Outcome) -> List<Text> {
+  claim @has_settled(old self, outcome)
   claim every other: Text {
     result.has(other) or identical(@known.get(other), (old @known).get(other))
   }

@@ -45,7 +45,7 @@ pub fn Distributor.new(
   permits: Map<Text, Permit>,
   today: time.Date,
 ) -> Distributor {
-  claim result.today == today
+  claim result.today == today and identical(result.ledger, old ledger)
   claim every office: Text {
     identical(result.backlogs.get(office)?.permit, permits.get(office))
   }
@@ -69,6 +69,7 @@ pub fn Distributor.new(
 }
 
 pub fn Distributor.apply(edit self, take event: Event) {
+  claim @ledger.follows(old @ledger, old event)
   claim @today == old @today and has_same_permits(@backlogs, old @backlogs)
 
   touched = @ledger.apply(event)
@@ -84,6 +85,7 @@ pub fn Distributor.apply(edit self, take event: Event) {
 // The date may also go back, when a clock that was wrong is set right.
 pub fn Distributor.set_date(edit self, today: time.Date) {
   claim @today == today and has_same_permits(@backlogs, old @backlogs)
+  claim identical(@ledger, old @ledger)
 
   if today == @today { return }
 

@@ -26,8 +26,37 @@ pub fn Ledger.held(self, office: Str, household: Str) -> Fields? {
   @desks.get(office)?.held(household)
 }
 
+// An office that has no desk yet knows nothing.
+pub spec fn Ledger.desk(self, office: Str) -> Desk { @desks.get(office) else Desk.new() }
+
+// Whether this is what the event makes of `before`. Apart from a snapshot, only a delivery that was
+// taken changes what an office is known to hold.
+pub spec fn Ledger.follows(self, before: Ledger, event: Event) -> Bool {
+  match event {
+    :received(batch) => identical(@desks, before.desks)
+      and @registry.has_added(before.registry, batch.changes)
+      and @registry.has_retracted(before.registry, batch.retractions)
+    :dispatched(office, delivery) => @differs_only_at(office, before)
+      and @desk(office).has_outstanding(before.desk(office), delivery.number, delivery)
+    :settled(office, outcome) =>
+      @differs_only_at(office, before) and @desk(office).has_settled(before.desk(office), outcome)
+    :resumed(office, last_number, outstanding) => @differs_only_at(office, before)
+      and @desk(office).has_outstanding(before.desk(office), last_number, outstanding)
+    :remembered(office, household, knowledge) =>
+      @differs_only_at(office, before) and identical(@desk(office).known.get(household), knowledge)
+  }
+}
+
+spec fn Ledger.differs_only_at(self, office: Str, before: Ledger) -> Bool {
+  identical(@registry, before.registry) and every other: Text {
+    other == office or identical(@desks.get(other), before.desks.get(other))
+  }
+}
+
 // Returns the households for which a notice may have become due, or stopped being due.
 pub fn Ledger.apply(edit self, take event: Event) -> List<Text> {
+  claim @follows(old self, old event)
+
   claim every other: Text {
     result.has(other)
       or identical(@registry.histories.get(other), (old @registry.histories).get(other))

@@ -8,7 +8,7 @@ import zone { Zone }
 import ./changes { Batch }
 import ./config { Office }
 import ./courier { Errand }
-import ./desk { Outcome }
+import ./desk { Delivery, Outcome }
 import ./distributor { Distributor }
 import ./hours
 import ./inbox { Inbox, Unusable }
@@ -37,6 +37,13 @@ data Line {
 // `line` is an index into the worker's lines.
 data Call { line: Size, number: Int, errand: Errand }
 data Answer { line: Size, outcome: Outcome? }
+
+spec fn Call.is_for(self, delivery: Delivery) -> Bool {
+  @number == delivery.number and match @errand {
+    :deliver(notices) => identical(notices, delivery.items.map(item => item.notice))
+    :recall(notice_count) => notice_count == delivery.items.size
+  }
+}
 
 type Worker {
   mode: Mode,
@@ -116,6 +123,10 @@ fn Worker.work(
 
 // Every change to the ledger goes through here, so nothing is acted on that a crash could undo.
 fn Worker.record(edit self, take event: Event) {
+  claim before Distributor.apply(_, applied) {
+    last Journal.save(_, saved) returned _ and identical(saved, applied)
+  }
+
   @journal.save(event)
   @distributor.apply(event)
 }
@@ -126,6 +137,14 @@ fn Worker.next_call(edit self, line: Size) -> Call? {
   // Notices only leave once their delivery is in the journal.
   claim if succeeds and result is some(made) and made.errand is :deliver(_) {
     Journal.save returned _
+  }
+
+  // A call is for the delivery that the ledger has as outstanding, so its receipt settles just
+  // that.
+  claim if succeeds and result is some(made) {
+    made.line == line
+      and @distributor.outstanding(@lines[line].office.name) is some(delivery)
+      and made.is_for(delivery)
   }
 
   // The number is the one that offices are promised, so that a slip in the constant is caught.
@@ -157,6 +176,18 @@ fn Worker.next_call(edit self, line: Size) -> Call? {
 }
 
 fn Worker.note(edit self, answer: Answer) {
+  // Only a receipt settles a delivery, and as it says.
+  claim if succeeds {
+    if answer.outcome is some(outcome) {
+      @distributor.ledger.follows(
+        old @distributor.ledger,
+        :settled(@lines[answer.line].office.name, outcome),
+      )
+    } else {
+      identical(@distributor, old @distributor)
+    }
+  }
+
   edit line = @lines[answer.line]
   line.is_busy = false
   outcome = answer.outcome else {
@@ -180,6 +211,14 @@ fn Worker.note(edit self, answer: Answer) {
 // ## The inbox
 
 fn Worker.empty_inbox(edit self) {
+  // A batch only leaves the inbox once it's in the journal, unless it's refused.
+  claim before Inbox.remove(_, name) {
+    last Worker.read_batch(_, read_name) returned some(batch)
+      and read_name == name
+      and last Journal.save(_, saved) returned _
+      and identical(saved, :received(batch))
+  }
+
   for name in @inbox.list() {
     found = @read_batch(name) catch Unusable { reason } {
       @inbox.refuse(name, reason)
