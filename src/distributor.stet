@@ -1,5 +1,7 @@
 // Decides what each office is sent next. It keeps each office's backlog, so that writing a delivery
 // doesn't have to search the whole registry.
+part rules
+
 import time
 import ./desk { Delivery, Item }
 import ./ledger { Event, Ledger }

@@ -59,15 +59,28 @@ pub fn History.in_force(self, today: time.Date) -> List<Size> {
 
 // Returns the household as these changes leave it, or none if it isn't registered then.
 pub fn History.replay(self, positions: [Size]) -> Household? {
+  claim identical(result, @replayed(positions))
   claim @is_left_by(result, positions, positions.size)
 
   var state: Household? = none
   for done, at in positions {
+    invariant identical(state, @replayed(positions[..done]))
     invariant @is_left_by(state, positions, done)
 
     @entries[at].change.effect.value.apply(edit state)
   }
 
+  state
+}
+
+pub spec fn History.replayed(self, positions: [Size]) -> Household? {
+  last = positions.last() else return none
+  applied(@effect(last), @replayed(positions[..positions.size - 1]))
+}
+
+fn applied(effect: Effect, before: Household?) -> Household? {
+  var state = copy before
+  effect.apply(edit state)
   state
 }
 
@@ -120,4 +133,22 @@ pub fn History.state_on(self, today: time.Date) -> Household? {
   }
 
   @replay(@in_force(today))
+}
+
+// A change that's retracted, or whose date hasn't come, might as well never have been reported.
+pub proof fn only_what_counts_matters(a: History, b: History, today: time.Date) {
+  require every at: Int {
+    a.counts(at, today) == b.counts(at, today)
+      and if a.counts(at, today) { identical(a.entries[at].change, b.entries[at].change) }
+  }
+
+  claim identical(a.state_on(today), b.state_on(today))
+
+  same_members_sorted(a.in_force(today), b.in_force(today), (x, y) => a.applies_before(x, y))
+  same_effects_replay_alike(a, b, a.in_force(today))
+}
+
+proof fn same_effects_replay_alike(a: History, b: History, positions: [Size]) {
+  require every at in positions { identical(a.effect(at), b.effect(at)) }
+  claim identical(a.replayed(positions), b.replayed(positions))
 }

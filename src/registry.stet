@@ -1,4 +1,5 @@
 // The history of every household, and which batches may be added to it.
+import time
 import ./changes { Batch, Change, Name }
 import ./history { Entry, History }
 
@@ -128,4 +129,56 @@ pub fn Registry.add(edit self, batch: Batch) -> Set<Text> {
   }
 
   touched
+}
+
+// ## Lemmas
+
+// Whether this is `before` with nothing more than some changes that are retracted.
+pub spec fn Registry.adds_only_retracted(self, before: Registry) -> Bool {
+  (every id, place in before.places {
+    @places.get(id) == place and identical(@entry(id), before.entry(id))
+  }) and every id, _ in @places { before.places.has(id) or @entry(id)?.is_retracted == true }
+}
+
+pub proof fn retraction_undoes(
+  before: Registry,
+  reported: Registry,
+  after: Registry,
+  change: Change,
+) {
+  require before.entry(change.id) is none
+  require reported.has_added(before, [change]), reported.has_retracted(before, [])
+  require after.has_added(reported, []), after.has_retracted(reported, [change.id])
+  claim after.adds_only_retracted(before)
+}
+
+pub proof fn retracted_changes_dont_matter(
+  before: Registry,
+  after: Registry,
+  household: Str,
+  today: time.Date,
+) {
+  require after.adds_only_retracted(before)
+  claim identical(
+    after.history(household).state_on(today),
+    before.history(household).state_on(today),
+  )
+
+  was = before.history(household)
+  now = after.history(household)
+  prove every at, entry in was.entries {
+    before.places.get(entry.change.id) == Place { household, position: at }
+      and identical(before.entry(entry.change.id), entry)
+      and identical(now.entries.get(at), entry)
+  }
+
+  prove every at, entry in now.entries {
+    identical(after.entry(entry.change.id), entry) and (entry.is_retracted or at < was.entries.size)
+  }
+
+  history.only_what_counts_matters(now, was, today)
+}
+
+pub spec fn Registry.history(self, household: Str) -> History {
+  @histories.get(household) else History.new()
 }
