@@ -8,6 +8,9 @@
   change from one past date to another sends nothing, and the office keeps the first `since`.
 - **Should an office hear of a stay that began and ended during its closure?** We say no, as the
   backlog is condensed to what differs from what it holds.
+- **Is a change still hidden if a retraction uncovers it?** We say no. If a departure is retracted,
+  the next move, between two outside places, becomes the one by which the household left. So it can
+  decide whether the next notice is a correction, even if a late report has covered it again.
 - **How does an office know who is calling?** The spec doesn't say, so the worker sends no
   credential. A url may be https.
 - **Is a household's history ever erased?** We say no, since any change may still be retracted.
@@ -22,6 +25,8 @@
 5. After catching up, each office holds exactly its permitted view of the registry.
 6. No change is lost and no notice is taken twice, whatever crashes or goes unanswered.
 7. No office is called outside its hours.
+8. Nothing in a notice, its `since` and `correction` included, depends on fields or places that are
+   hidden from that office.
 
 ## Other rules
 - A household's changes apply in the order of their dates, and on the same date as they arrived.

@@ -5,6 +5,8 @@ import ./changes { Change, Effect, Household }
 
 pub data Entry { change: Change, is_retracted: Bool = false }
 
+fn Entry.is_in_force(self, today: time.Date) -> Bool { not @is_retracted and @change.date <= today }
+
 // The entries are in the order that they arrived. None is ever removed, so a position names the
 // same change for good.
 pub type History { pub readonly entries: List<Entry> = [] }
@@ -50,11 +52,18 @@ pub fn History.in_force(self, today: time.Date) -> List<Size> {
       every earlier in 0..later { positions[earlier] < positions[later] }
     }
 
-    if not entry.is_retracted and entry.change.date <= today { positions.push(at) }
+    if entry.is_in_force(today) { positions.push(at) }
   }
 
   positions.sort_by(at => @entries[at].change.date)
   positions
+}
+
+// Returns those of these changes that count today.
+pub fn History.still_in_force(self, positions: [Size], today: time.Date) -> List<Size> {
+  claim result == positions.filter(at => @counts(at, today))
+
+  positions.filter(at => @entries[at].is_in_force(today))
 }
 
 // Returns the household as these changes leave it, or none if it isn't registered then.

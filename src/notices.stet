@@ -51,12 +51,12 @@ pub fn translate(
   fields = permit.view(history.state_on(today))
   if fields == known.fields { return none }
 
-  stages = timeline(history, permit, today)
+  stages = timeline(history, permit, history.in_force(today))
   Notice {
     household,
     kind: kind_of(was_held: known.fields is not none, is_held: fields is not none),
-    is_correction: was_misinformed(history, permit, known.basis, stages),
-    since: last_visible_change(stages),
+    is_correction: was_misinformed(history, permit, known.basis, stages, today),
+    since: stages.last()?.date,
     fields,
   }
 }
@@ -67,44 +67,51 @@ table kind_of(was_held: Bool, is_held: Bool) -> Kind {
   true  | false => :departure
 }
 
-// The office's view after one of the changes in force.
+// A change that altered the office's view, and the view after it.
 data Stage { position: Size, date: time.Date, view: Fields? }
 
-fn timeline(history: History, permit: Permit, today: time.Date) -> List<Stage> {
+fn Stage.is_before(self, other: Stage) -> Bool {
+  @date < other.date or (@date == other.date and @position < other.position)
+}
+
+fn view_after(stages: [Stage]) -> Fields? { stages.last()?.view }
+
+// Returns these changes as the office would see them. The rest are left out here, so that neither a
+// notice's date nor its being a correction can give them away.
+fn timeline(history: History, permit: Permit, positions: [Size]) -> List<Stage> {
   var state: Household? = none, stages = List<Stage>()
-  for position in history.in_force(today) {
+  for position in positions {
     change = history.entries[position].change
     change.effect.value.apply(edit state)
-    stages.push(Stage { position, date: change.date, view: permit.view(state) })
+    view = permit.view(state)
+    if view != view_after(stages) { stages.push(Stage { position, date: change.date, view }) }
   }
 
   stages
 }
 
-// The date of any other change would tell the office of something that it may not know.
-fn last_visible_change(stages: [Stage]) -> time.Date? {
-  for at, stage in reverse stages {
-    is_visible = if at == 0 { stage.view is not none } else { stage.view != stages[at - 1].view }
-    if is_visible { return stage.date }
-  }
+// Returns whether the office's last notice showed it something that has since been taken back.
+fn was_misinformed(
+  history: History,
+  permit: Permit,
+  basis: [Size],
+  stages: [Stage],
+  today: time.Date,
+) -> Bool {
+  kept = history.still_in_force(basis, today)
+  if kept.size == basis.size { return false }
 
-  none
+  told = permit.view(history.replay(basis))
+  standing = timeline(history, permit, kept)
+  told != view_after(standing) and not came_true(told, standing, stages, Set.of(basis))
 }
 
-// Returns whether the office's last notice showed it something that has since been taken back.
-fn was_misinformed(history: History, permit: Permit, basis: [Size], stages: [Stage]) -> Bool {
-  in_force = Set.of(stages.map(stage => stage.position))
-  standing = basis.filter(position => in_force.has(position))
-  told = permit.view(history.replay(basis))
-  if told == permit.view(history.replay(standing)) { return false }
-
-  // A later change may have made it true after all, as when a move is retracted only to be reported
-  // again with another date.
-  later = if standing.last() is some(last) {
-    stages[(stages.find_where(stage => stage.position == last) else panic("it's in force"))..]
-  } else {
-    stages
-  }
-
-  not later.any(stage => stage.view == told)
+// A later change may have made it true after all, as when a move is retracted only to be reported
+// again with another date. What was so before the last change that stands doesn't count.
+fn came_true(told: Fields?, standing: [Stage], stages: [Stage], basis: Set<Size>) -> Bool {
+  last_old = stages.find_last_where(
+    stage => basis.has(stage.position) or (standing.last() is some(last) and stage.is_before(last))
+  )
+  if last_old is none and told is none { return true }
+  stages[(last_old else 0)..].any(stage => stage.view == told)
 }

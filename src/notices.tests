@@ -120,3 +120,92 @@ test "what was sent while the clock was ahead is corrected" {
   notice = translate("h1", history, permit_for(["Berg"]), known, march(2))
   expect notice?.kind == :departure and notice?.is_correction == true
 }
+
+test "a hidden change doesn't decide whether a notice is a correction" {
+  // The move to Berg is reported again for earlier days, and was already over by the 8th.
+  later = [move("c4", 3, "Berg", "Gasse 2"), move("c5", 4, "Celle")]
+  hidden = update("c3", 8, "religion", "ev")
+  var history = history_of([register("c1", 1, "Au"), wrong_move(), hidden])
+  known = caught_up_on(10, history, permit_for(["Berg"]))
+  history.retract(1)
+  for change in later { _ = history.add(change) }
+
+  expect translate("h1", history, permit_for(["Berg"]), known, march(31))
+    == after_retracting(wrong_move(), 10, later, ["Berg"])
+}
+
+test "a departure has the date on which the household left, whatever it has done since" {
+  history = history_of([
+    register("c1", 1, "Au"),
+    move("c2", 5, "Berg"),
+    each(move("c3", 9, "Celle"), update("c3", 9, "name", "Maier"), deregister("c3", 9)),
+  ])
+  expect notice_after(1, history, ["Au"])?.since == march(5)
+}
+
+test "a wrong move back to an earlier address is corrected at both offices" {
+  (out, back) = each((1, 1), (3, 3), (3, 5))
+  office = permit_for(each(["Au"], ["Berg"]))
+  var history =
+    history_of([register("c1", 1, "Au"), move("c2", out, "Berg"), move("c3", back, "Au")])
+  known = caught_up_on(9, history, office)
+  history.retract(2)
+  expect translate("h1", history, office, known, march(31))?.is_correction == true
+}
+
+// ## What's hidden
+
+// Au is the territory. A secret is told in just one of two stories that are otherwise the same.
+type Day = Int where 1 <= it <= 4
+type Deed = move_in | move_within | move_out | rename | deregister | register_again | secret
+data Act { day: Day, deed: Deed, is_wrong: Bool }
+type Acts = List<Act> where it.size <= 5
+
+fn Act.change(self, outside: Str) -> Change {
+  match @deed {
+    :move_in => move("c", @day, "Au")
+    :move_within => move("c", @day, "Au", "Gasse 2")
+    :move_out => move("c", @day, outside, "{outside}er Weg")
+    :rename => update("c", @day, "name", "Maier")
+    :deregister => deregister("c", @day)
+    :register_again => register("c", @day, "Au")
+    :secret => update("c", @day, "religion", "ev")
+  }
+}
+
+// The office catches up on the early acts. Then the wrong ones are retracted, and the late ones
+// come.
+fn notice_of_story(early: [Act], late: [Act], outside: Str) -> Notice? {
+  var history = history_of([register("c", 1, "Au")] + early.map(act => act.change(outside)))
+  known = caught_up_on(4, history, permit_for(["Au"]))
+  for at, act in early {
+    if act.is_wrong { history.retract(at + 1) }
+  }
+
+  for act in late { _ = history.add(act.change(outside)) }
+  translate("h1", history, permit_for(["Au"]), known, march(31))
+}
+
+fn without_secrets(acts: [Act]) -> List<Act> { acts.filter(act => act.deed is not :secret) }
+
+test "a notice is the same whatever is hidden from the office" (early: Acts, late: Acts) {
+  expect notice_of_story(early, late, "Berg")
+    == notice_of_story(without_secrets(early), without_secrets(late), "Celle")
+}
+
+test "in every short story, a notice is the same with a secret as without" {
+  deeds = [Deed.move_in, :move_within, :move_out, :rename]
+  wrong = Act { day: each(1..=3), deed: each(deeds), is_wrong: true }
+  secret = Act { day: each(1..=3), deed: :secret, is_wrong: each(false, true) }
+  acts = deeds.flat_map(deed => [
+    Act { day: 1, deed, is_wrong: false },
+    Act { day: 2, deed, is_wrong: false },
+  ])
+  for first in acts {
+    for second in acts {
+      plain = notice_of_story([wrong], [first, second], "Berg")
+      expect notice_of_story([wrong, secret], [first, second], "Berg") == plain
+      expect notice_of_story([wrong], [first, secret, second], "Berg") == plain
+    }
+  }
+}
