@@ -1,5 +1,6 @@
 // Compares the distributor with a plain model of the spec, which uses none of its rules.
 import format
+import time
 import ./changes { Address, Batch, Change, Effect, Household, Move, Update }
 import ./permit { Area }
 import ./samples { march, permit_for, register }
@@ -56,21 +57,29 @@ fn effect_of(report: Report) -> Effect {
 
 data Reported { family: Family, day: Day, report: Report, is_retracted: Bool = false }
 
-fn model_view(reports: [Reported], today: Day, office: Office, family: Family) -> Fields? {
-  var home: Place? = none, members: Value? = none, religion: Value? = none
+// Returns the reports that count, by their indexes, in the order that they apply.
+fn model_order(reports: [Reported], today: Day, family: Family) -> List<Size> {
+  var order = List<Size>()
   for day in 1..=today {
-    for each_report in reports {
-      if each_report.family != family or each_report.day != day or each_report.is_retracted {
-        continue
+    for at, each_report in reports {
+      if each_report.family == family and each_report.day == day and not each_report.is_retracted {
+        order.push(at)
       }
+    }
+  }
 
-      match each_report.report {
-        :register(place) => (home, members, religion) = (place, none, none)
-        :move(place) => if home is not none { home = place }
-        :update(:members, value) => members = value
-        :update(:religion, value) => religion = value
-        :deregister => home = none
-      }
+  order
+}
+
+fn model_view(reports: [Reported], order: [Size], office: Office) -> Fields? {
+  var home: Place? = none, members: Value? = none, religion: Value? = none
+  for at in order {
+    match reports[at].report {
+      :register(place) => (home, members, religion) = (place, none, none)
+      :move(place) => if home is not none { home = place }
+      :update(:members, value) => members = value
+      :update(:religion, value) => religion = value
+      :deregister => home = none
     }
   }
 
@@ -90,13 +99,54 @@ fn model_view(reports: [Reported], today: Day, office: Office, family: Family) -
   seen
 }
 
-// `holdings` is what the offices have, by the office and the household.
+// Whether the office would notice this report, among those in `order`.
+fn is_visible(reports: [Reported], order: [Size], office: Office, report: Size) -> Bool {
+  at = order.find(report) else return false
+  model_view(reports, order[..at], office) != model_view(reports, order[..at + 1], office)
+}
+
+fn model_since(reports: [Reported], order: [Size], office: Office) -> time.Date? {
+  last = try order.last_where(at => is_visible(reports, order, office, at))
+  march(reports[last].day)
+}
+
+// `earlier` has the reports that counted for the office's last notice.
+fn model_correction(reports: [Reported], earlier: [Size], order: [Size], office: Office) -> Bool {
+  told = model_view(reports, earlier, office)
+  standing = earlier.filter(at => order.has(at))
+  if told == model_view(reports, standing, office) { return false }
+
+  // It isn't one if that has been true at any time since the last visible report that stands.
+  last_visible = order.find_last_where(
+    at => standing.has(at)
+      and (is_visible(reports, standing, office, at) or is_visible(reports, order, office, at))
+  )
+  for end in (last_visible else 0)..order.size {
+    if model_view(reports, order[..end + 1], office) == told { return false }
+  }
+
+  true
+}
+
+// `holdings` is what the offices have, by the office and the household. `sent_from` has the reports
+// that counted for the last notice that was sent, and `told_from` for the last that was taken.
 type World {
   distributor: Distributor,
+  max_notices: Size,
   today: Day = 2,
   reports: List<Reported> = [],
   holdings: Map<(Office, Text), Fields> = Map(),
+  sent_from: Map<(Office, Text), List<Size>> = Map(),
+  told_from: Map<(Office, Text), List<Size>> = Map(),
   was_taken_back: Bool = false,
+}
+
+fn World.new(max_notices: Size) -> World {
+  distributor = Distributor.new(Ledger.new(), permits(), march(2))
+  var world = World { distributor, max_notices }
+  world.report(:h1, 1, :register(:au_north))
+  world.report(:h2, 1, :register(:berg))
+  world
 }
 
 fn World.receive(edit self, take batch: Batch) {
@@ -113,15 +163,21 @@ fn World.report(edit self, family: Family, day: Day, report: Report) {
 
 fn World.dispatch(edit self, office: Office) {
   if @distributor.outstanding(office.name) is not none { return }
-  delivery = @distributor.compose(office.name, 1, Moment.epoch()) else return
+  delivery = @distributor.compose(office.name, @max_notices, Moment.epoch()) else return
   for item in delivery.items {
     family = Family.from_name(item.notice.household) else panic("there are no others")
-    held = @holdings.get((office, item.notice.household))
-    expect item.notice.fields == model_view(@reports, @today, office, family)
+    key = (office, item.notice.household)
+    held = @holdings.get(key)
+    order = model_order(@reports, @today, family)
+    expect item.notice.fields == model_view(@reports, order, office)
     expect item.notice.fields != held
     expect (item.notice.kind is :arrival) == (held is none)
     expect @was_taken_back or not item.notice.is_correction
     expect item.notice.since is none or item.notice.since is some(date) and date <= march(@today)
+    expect item.notice.since == model_since(@reports, order, office)
+    expect item.notice.is_correction
+      == model_correction(@reports, @told_from.get(key) else [], order, office)
+    @sent_from[key] = order
   }
 
   @distributor.apply(:dispatched(office.name, delivery))
@@ -132,6 +188,7 @@ fn World.settle(edit self, office: Office, is_taken: Bool) {
   if is_taken {
     for item in delivery.items {
       key = (office, item.notice.household)
+      @told_from[key] = @sent_from[key]
       if item.notice.fields is some(fields) {
         @holdings[key] = fields
       } else {
@@ -154,7 +211,7 @@ fn World.catch_up(edit self) {
     expect @distributor.compose(office.name, 1, Moment.epoch()) is none
     for family in Family.all {
       expect @holdings.get((office, copy family.name))
-        == model_view(@reports, @today, office, family)
+        == model_view(@reports, model_order(@reports, @today, family), office)
     }
   }
 }
@@ -188,10 +245,30 @@ fn World.step(edit self, step: Step) {
 }
 
 test "whatever happens, offices hear only news, and end up with their views" (steps: List<Step>) {
-  var world = World { distributor: Distributor.new(Ledger.new(), permits(), march(2)) }
-  world.report(:h1, 1, :register(:au_north))
-  world.report(:h2, 1, :register(:berg))
+  var world = World.new(max_notices: each(1, 2))
   for step in steps { world.step(step) }
+  world.catch_up()
+}
+
+// Random steps seldom retract what an office has heard, so these do little else.
+data Rumor { day: Day, report: Report, is_wrong: Bool }
+type Rumors = List<Rumor> where it.size <= 5
+
+test "an office gets a correction just when a retraction took back what it was shown" (
+  first: Rumors,
+  second: Rumors,
+  third: Rumors,
+) {
+  var world = World.new(max_notices: 2)
+  world.step(:set_date(4))
+  for rumors in [first, second, third] {
+    for rumor in rumors { world.report(:h1, rumor.day, rumor.report) }
+    world.catch_up()
+    for at, rumor in rumors {
+      if rumor.is_wrong { world.step(:retract(u8(rumors.size - 1 - at))) }
+    }
+  }
+
   world.catch_up()
 }
 
