@@ -11,6 +11,10 @@
 - **Is a change still hidden if a retraction uncovers it?** We say no. If a departure is retracted,
   the next move, between two outside places, becomes the one by which the household left. So it can
   decide whether the next notice is a correction, even if a late report has covered it again.
+- **What was an office shown, once its permit has been edited?** The journal doesn't keep the old
+  permit, so we judge by the new one, leaving out values that the office doesn't hold. The first
+  notice after an edit can still be marked as a correction for a retraction that was hidden then: of
+  a field's removal, or of a change in the new territory. Its fields are right either way.
 - **How does an office know who is calling?** The spec doesn't say, so the worker sends no
   credential. A url may be https.
 - **Is a household's history ever erased?** We say no, since any change may still be retracted.

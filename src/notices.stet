@@ -55,7 +55,7 @@ pub fn translate(
   Notice {
     household,
     kind: kind_of(was_held: known.fields is not none, is_held: fields is not none),
-    is_correction: was_misinformed(history, permit, known.basis, stages, today),
+    is_correction: was_misinformed(history, permit, known, stages, today),
     since: stages.last()?.date,
     fields,
   }
@@ -94,16 +94,29 @@ fn timeline(history: History, permit: Permit, positions: [Size]) -> List<Stage> 
 fn was_misinformed(
   history: History,
   permit: Permit,
-  basis: [Size],
+  known: Knowledge,
   stages: [Stage],
   today: time.Date,
 ) -> Bool {
-  kept = history.still_in_force(basis, today)
-  if kept.size == basis.size { return false }
+  kept = history.still_in_force(known.basis, today)
+  if kept.size == known.basis.size { return false }
 
-  told = permit.view(history.replay(basis))
+  told = permit.view(history.replay(known.basis))
   standing = timeline(history, permit, kept)
-  told != view_after(standing) and not came_true(told, standing, stages, Set.of(basis))
+  loses_something(known.fields, told, view_after(standing))
+    and not came_true(told, standing, stages, Set.of(known.basis))
+}
+
+// `told` is worked out by today's permit. If that has been edited, it may have fields that the
+// office was never shown, and those don't count.
+fn loses_something(held: Fields?, told: Fields?, standing: Fields?) -> Bool {
+  claim if held == told { result == (told != standing) }
+  claim if told == standing { not result }
+
+  (some(has), some(was), some(stands)) = (held, told, standing) else return told != standing
+  (was.keys() + stands.keys()).any(
+    name => was.get(name) == has.get(name) and was.get(name) != stands.get(name)
+  )
 }
 
 // A later change may have made it true after all, as when a move is retracted only to be reported

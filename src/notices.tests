@@ -153,6 +153,17 @@ test "a wrong move back to an earlier address is corrected at both offices" {
   expect translate("h1", history, office, known, march(31))?.is_correction == true
 }
 
+test "a field that's added to the list isn't a correction for what was retracted while hidden" {
+  (wrong, is_correction) = each((update("c2", 5, "religion", "ev"), false), (wrong_move(), true))
+  var history = history_of([register("c1", 1, "Au"), wrong])
+  office = permit_for(["Au", "Berg"])
+  known = caught_up_on(9, history, office)
+  history.retract(1)
+
+  wider = Permit { ..office, fields: ["street", "name", "religion"] }
+  expect translate("h1", history, wider, known, march(31))?.is_correction == is_correction
+}
+
 // ## What's hidden
 
 // Au is the territory. A secret is told in just one of two stories that are otherwise the same.
