@@ -146,6 +146,24 @@ pub fn Distributor.compose(self, office: Str, max_notices: Size, now: Moment) ->
     }
   }
 
+  // Each is worded for what this office knows, and notes the changes that it's based on.
+  claim if result is some(delivery) {
+    every item in delivery.items {
+      @ledger.registry.histories.get(item.notice.household) is some(history)
+        and item.basis == history.in_force(@today)
+        and identical(
+          notices.translate(
+            item.notice.household,
+            history,
+            @backlogs[office].permit,
+            @ledger.desk(office).known.get(item.notice.household) else Knowledge {},
+            @today,
+          ),
+          item.notice,
+        )
+    }
+  }
+
   // No notice has a field that isn't on the office's list.
   claim if result is some(delivery) {
     every item in delivery.items { @backlogs[office].permit.allows(item.notice.fields) }

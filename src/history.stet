@@ -62,6 +62,7 @@ pub fn History.in_force(self, today: time.Date) -> List<Size> {
 // Returns those of these changes that count today.
 pub fn History.still_in_force(self, positions: [Size], today: time.Date) -> List<Size> {
   claim result == positions.filter(at => @counts(at, today))
+  claim if result.size == positions.size { result == positions }
 
   positions.filter(at => @entries[at].is_in_force(today))
 }

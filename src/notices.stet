@@ -48,6 +48,23 @@ pub fn translate(
       and (notice.kind is :departure) == (notice.fields is none)
   }
 
+  claim if result is some(notice) {
+    is_unchanged_since(notice.since, history, permit, history.in_force(today))
+  }
+
+  // It's only a correction if something that the office was shown has been taken back.
+  claim if result is some(notice) and notice.is_correction {
+    view_of(history, permit, known.basis)
+      != view_of(history, permit, history.still_in_force(known.basis, today))
+  }
+
+  // It's always one if nothing has happened since the last notice but retractions.
+  claim if result is some(notice)
+      and known.fields == view_of(history, permit, known.basis)
+      and history.in_force(today) == history.still_in_force(known.basis, today) {
+    notice.is_correction
+  }
+
   fields = permit.view(history.state_on(today))
   if fields == known.fields { return none }
 
@@ -58,6 +75,27 @@ pub fn translate(
     is_correction: was_misinformed(history, permit, known, stages, today),
     since: stages.last()?.date,
     fields,
+  }
+}
+
+// What the office would see after just these changes.
+pub spec fn view_of(history: History, permit: Permit, positions: [Size]) -> Fields? {
+  permit.view(history.replayed(positions))
+}
+
+// Whether this is the date of the last of these changes to alter the office's view, if any did.
+pub spec fn is_unchanged_since(
+  since: time.Date?,
+  history: History,
+  permit: Permit,
+  positions: [Size],
+) -> Bool {
+  last = positions.last() else return since is none
+  earlier = positions[..positions.size - 1]
+  if view_of(history, permit, positions) == view_of(history, permit, earlier) {
+    is_unchanged_since(since, history, permit, earlier)
+  } else {
+    since is not none and since == history.entries.get(last)?.change.date
   }
 }
 
@@ -79,8 +117,17 @@ fn view_after(stages: [Stage]) -> Fields? { stages.last()?.view }
 // Returns these changes as the office would see them. The rest are left out here, so that neither a
 // notice's date nor its being a correction can give them away.
 fn timeline(history: History, permit: Permit, positions: [Size]) -> List<Stage> {
+  claim view_after(result) == view_of(history, permit, positions)
+  claim is_unchanged_since(result.last()?.date, history, permit, positions)
+  claim every stage in result { positions.has(stage.position) }
+
   var state: Household? = none, stages = List<Stage>()
-  for position in positions {
+  for done, position in positions {
+    invariant identical(state, history.replayed(positions[..done]))
+    invariant view_after(stages) == view_of(history, permit, positions[..done])
+    invariant is_unchanged_since(stages.last()?.date, history, permit, positions[..done])
+    invariant every stage in stages { positions.has(stage.position) }
+
     change = history.entries[position].change
     change.effect.value.apply(edit state)
     view = permit.view(state)
@@ -98,6 +145,16 @@ fn was_misinformed(
   stages: [Stage],
   today: time.Date,
 ) -> Bool {
+  spec shown = view_of(history, permit, known.basis)
+  spec stands = view_of(history, permit, history.still_in_force(known.basis, today))
+  claim if result { shown != stands }
+  claim if known.fields == shown
+      and shown != stands
+      and view_after(stages) == stands
+      and (every stage in stages { known.basis.has(stage.position) }) {
+    result
+  }
+
   kept = history.still_in_force(known.basis, today)
   if kept.size == known.basis.size { return false }
 
@@ -122,6 +179,10 @@ fn loses_something(held: Fields?, told: Fields?, standing: Fields?) -> Bool {
 // A later change may have made it true after all, as when a move is retracted only to be reported
 // again with another date. What was so before the last change that stands doesn't count.
 fn came_true(told: Fields?, standing: [Stage], stages: [Stage], basis: Set<Size>) -> Bool {
+  claim if (every stage in stages { basis.has(stage.position) }) {
+    result == (told == view_after(stages))
+  }
+
   last_old = stages.find_last_where(
     stage => basis.has(stage.position) or (standing.last() is some(last) and stage.is_before(last))
   )
