@@ -65,7 +65,7 @@ pub spec fn Effect.value_of(self, name: Str) -> Text? {
   }
 }
 
-spec fn Address.part(self, name: Str) -> Text? {
+pub spec fn Address.part(self, name: Str) -> Text? {
   if name == "town" { return @town }
   if name == "district" { return @district }
   if name == "postcode" { return @postcode }
@@ -82,6 +82,16 @@ pub fn Effect.apply(self, edit state: Household?) {
   claim every name: Text {
     if state is some(household) {
       household.field(name) == if @sets(name) { @value_of(name) } else { (old state)?.field(name) }
+    }
+  }
+
+  // Only a registration or a move touches the address, and a move nothing else.
+  claim if state is some(household) {
+    match self {
+      :register(registered) => identical(household, registered)
+      :move(move) =>
+        household.address == move.address and identical(household.details, (old state)?.details)
+      else => household.address == (old state)?.address
     }
   }
 

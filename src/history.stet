@@ -83,6 +83,7 @@ pub fn History.replay(self, positions: [Size]) -> Household? {
   state
 }
 
+// What `replay` returns, in a form that a proof can follow a change at a time.
 pub spec fn History.replayed(self, positions: [Size]) -> Household? {
   last = positions.last() else return none
   applied(@effect(last), @replayed(positions[..positions.size - 1]))
@@ -94,7 +95,7 @@ fn applied(effect: Effect, before: Household?) -> Household? {
   state
 }
 
-spec fn History.effect(self, at: Int) -> Effect {
+pub spec fn History.effect(self, at: Int) -> Effect {
   @entries.get(at)?.change.effect.value else :deregister
 }
 

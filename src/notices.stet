@@ -1,6 +1,8 @@
 // Words the difference between what an office holds about a household and what it should hold.
 // Since a notice never describes a change itself, a backlog condenses to one notice, and a change
 // that's retracted in time leaves none.
+part secrecy
+
 import json { Json }
 import time
 import ./changes { Household }
@@ -65,6 +67,18 @@ pub fn translate(
     notice.is_correction
   }
 
+  // Its date and its being a correction come from nothing but what the office may see.
+  claim if result is some(notice) {
+    stages = stages_of(history, permit, history.in_force(today))
+    notice.since == stages.last()?.date
+      and notice.is_correction == needs_correction(
+        known,
+        view_of(history, permit, known.basis),
+        stages_of(history, permit, history.still_in_force(known.basis, today)),
+        stages,
+      )
+  }
+
   fields = permit.view(history.state_on(today))
   if fields == known.fields { return none }
 
@@ -75,27 +89,6 @@ pub fn translate(
     is_correction: was_misinformed(history, permit, known, stages, today),
     since: stages.last()?.date,
     fields,
-  }
-}
-
-// What the office would see after just these changes.
-pub spec fn view_of(history: History, permit: Permit, positions: [Size]) -> Fields? {
-  permit.view(history.replayed(positions))
-}
-
-// Whether this is the date of the last of these changes to alter the office's view, if any did.
-pub spec fn is_unchanged_since(
-  since: time.Date?,
-  history: History,
-  permit: Permit,
-  positions: [Size],
-) -> Bool {
-  last = positions.last() else return since is none
-  earlier = positions[..positions.size - 1]
-  if view_of(history, permit, positions) == view_of(history, permit, earlier) {
-    is_unchanged_since(since, history, permit, earlier)
-  } else {
-    since is not none and since == history.entries.get(last)?.change.date
   }
 }
 
@@ -117,6 +110,7 @@ fn view_after(stages: [Stage]) -> Fields? { stages.last()?.view }
 // Returns these changes as the office would see them. The rest are left out here, so that neither a
 // notice's date nor its being a correction can give them away.
 fn timeline(history: History, permit: Permit, positions: [Size]) -> List<Stage> {
+  claim identical(result, stages_of(history, permit, positions))
   claim view_after(result) == view_of(history, permit, positions)
   claim is_unchanged_since(result.last()?.date, history, permit, positions)
   claim every stage in result { positions.has(stage.position) }
@@ -124,6 +118,7 @@ fn timeline(history: History, permit: Permit, positions: [Size]) -> List<Stage> 
   var state: Household? = none, stages = List<Stage>()
   for done, position in positions {
     invariant identical(state, history.replayed(positions[..done]))
+    invariant identical(stages, stages_of(history, permit, positions[..done]))
     invariant view_after(stages) == view_of(history, permit, positions[..done])
     invariant is_unchanged_since(stages.last()?.date, history, permit, positions[..done])
     invariant every stage in stages { positions.has(stage.position) }
@@ -147,6 +142,12 @@ fn was_misinformed(
 ) -> Bool {
   spec shown = view_of(history, permit, known.basis)
   spec stands = view_of(history, permit, history.still_in_force(known.basis, today))
+  claim result == needs_correction(
+    known,
+    shown,
+    stages_of(history, permit, history.still_in_force(known.basis, today)),
+    stages,
+  )
   claim if result { shown != stands }
   claim if known.fields == shown
       and shown != stands
@@ -167,6 +168,7 @@ fn was_misinformed(
 // `told` is worked out by today's permit. If that has been edited, it may have fields that the
 // office was never shown, and those don't count.
 fn loses_something(held: Fields?, told: Fields?, standing: Fields?) -> Bool {
+  claim result == is_contradicted(held, told, standing)
   claim if held == told { result == (told != standing) }
   claim if told == standing { not result }
 
@@ -179,6 +181,12 @@ fn loses_something(held: Fields?, told: Fields?, standing: Fields?) -> Bool {
 // A later change may have made it true after all, as when a move is retracted only to be reported
 // again with another date. What was so before the last change that stands doesn't count.
 fn came_true(told: Fields?, standing: [Stage], stages: [Stage], basis: Set<Size>) -> Bool {
+  claim result == any count in 0..=stages.size {
+    stages[..count].last()?.view == told and every at in count..stages.size {
+      not basis.has(stages[at].position) and not precedes(stages[at], standing)
+    }
+  }
+
   claim if (every stage in stages { basis.has(stage.position) }) {
     result == (told == view_after(stages))
   }
@@ -188,4 +196,68 @@ fn came_true(told: Fields?, standing: [Stage], stages: [Stage], basis: Set<Size>
   )
   if last_old is none and told is none { return true }
   stages[(last_old else 0)..].any(stage => stage.view == told)
+}
+
+// ## Terms for the claims
+
+// What the office would see after just these changes.
+pub spec fn view_of(history: History, permit: Permit, positions: [Size]) -> Fields? {
+  permit.view(history.replayed(positions))
+}
+
+// Whether this is the date of the last of these changes to alter the office's view, if any did.
+pub spec fn is_unchanged_since(
+  since: time.Date?,
+  history: History,
+  permit: Permit,
+  positions: [Size],
+) -> Bool {
+  last = positions.last() else return since is none
+  earlier = positions[..positions.size - 1]
+  if view_of(history, permit, positions) == view_of(history, permit, earlier) {
+    is_unchanged_since(since, history, permit, earlier)
+  } else {
+    since is not none and since == history.entries.get(last)?.change.date
+  }
+}
+
+// Those of these changes that alter the office's view.
+spec fn stages_of(history: History, permit: Permit, positions: [Size]) -> [Stage] {
+  position = positions.last() else return []
+  earlier = stages_of(history, permit, positions[..positions.size - 1])
+  entry = history.entries.get(position) else return earlier
+  view = view_of(history, permit, positions)
+  if view == earlier.last()?.view { return earlier }
+  earlier + [Stage { position, date: entry.change.date, view }]
+}
+
+// What the office was told is contradicted by the changes that stand, and hasn't been so at any
+// time since the last of those that it can see.
+spec fn needs_correction(
+  known: Knowledge,
+  told: Fields?,
+  standing: [Stage],
+  stages: [Stage],
+) -> Bool {
+  is_contradicted(known.fields, told, standing.last()?.view) and not any count in 0..=stages.size {
+    stages[..count].last()?.view == told and every at in count..stages.size {
+      not known.basis.has(stages[at].position) and not precedes(stages[at], standing)
+    }
+  }
+}
+
+spec fn is_contradicted(held: Fields?, told: Fields?, standing: Fields?) -> Bool {
+  if held is some(has) and told is some(was) and standing is some(stands) {
+    any name: Text {
+      was.get(name) == has.get(name) and was.get(name) != stands.get(name)
+    }
+  } else {
+    told != standing
+  }
+}
+
+// Whether this comes before the last of the stages that stand.
+spec fn precedes(stage: Stage, standing: [Stage]) -> Bool {
+  last = standing.last() else return false
+  stage.date < last.date or (stage.date == last.date and stage.position < last.position)
 }

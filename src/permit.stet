@@ -41,13 +41,37 @@ pub fn Permit.view(self, state: Household?) -> Fields? {
   // It sees no other field.
   claim @allows(result)
 
+  // Even the order of the fields comes from the list.
+  claim if result is some(seen) and state is some(household) {
+    identical(seen, picked(household, @fields))
+  }
+
   household = try state
   if not @covers(household.address) { return none }
 
   var seen = Map<Text, Text>()
-  for name in @fields {
+  for done, name in @fields {
+    invariant identical(seen, picked(household, @fields[..done]))
+
     if household.field(name) is some(value) { seen[name] = value }
   }
 
   seen
+}
+
+// These fields of a household, in this order. To a proof, it's none if the Map would be too large.
+pub spec fn picked(household: Household, names: [Name]) -> Fields? {
+  name = names.last() else return Map<Text, Text>()
+  with_field(try picked(household, names[..names.size - 1]), name, household.field(name))
+}
+
+fn with_field(fields: Fields, name: Str, value: Text?) -> Fields? {
+  var more = copy fields
+  if value is some(text) { more[name] = text }
+  more
+}
+
+pub proof fn same_fields_give_one_view(a: Household, b: Household, names: [Name]) {
+  require every name in names { a.field(name) == b.field(name) }
+  claim identical(picked(a, names), picked(b, names))
 }

@@ -1,0 +1,213 @@
+// The proof that a notice doesn't depend on what's hidden from its office. The program calls none
+// of this.
+part of notices
+
+import ./changes { Address, Effect }
+import ./permit { same_fields_give_one_view }
+
+// ## What an office can't tell apart
+
+// All places outside the territory are alike.
+spec fn are_alike_places(permit: Permit, a: Address, b: Address) -> Bool {
+  permit.covers(a) == permit.covers(b)
+    and if permit.covers(a) {
+      every name in permit.fields { a.part(name) == b.part(name) }
+    }
+}
+
+spec fn are_alike_households(permit: Permit, a: Household?, b: Household?) -> Bool {
+  first = a else return b is none
+  second = b else return false
+  are_alike_places(permit, first.address, second.address)
+    and every name in permit.fields { first.details.get(name) == second.details.get(name) }
+}
+
+spec fn are_alike_effects(permit: Permit, a: Effect, b: Effect) -> Bool {
+  match a {
+    :register(first) => b is :register(second) and are_alike_households(permit, first, second)
+    :move(first) => b is :move(second) and are_alike_places(permit, first.address, second.address)
+    :update(first) => b is :update(second)
+      and every name in permit.fields { first.details.get(name) == second.details.get(name) }
+    :deregister => b is :deregister
+  }
+}
+
+// An update of nothing but fields that aren't on the office's list.
+fn is_secret(history: History, permit: Permit, at: Int) -> Bool {
+  entry = history.entries.get(at) else return false
+  entry.change.effect.value is :update(update)
+    and not permit.fields.any(name => update.details.has(name))
+}
+
+spec fn without_secrets(history: History, permit: Permit, positions: [Size]) -> [Size] {
+  positions.filter(at => not is_secret(history, permit, at))
+}
+
+// Each change is a secret in both histories, and then its date and whether it counts may differ. Or
+// else it's the same in both, but for hidden fields and places.
+pub spec fn are_alike(permit: Permit, a: History, b: History) -> Bool {
+  a.entries.size == b.entries.size and every at in 0..a.entries.size {
+    is_secret(a, permit, at) == is_secret(b, permit, at)
+      and if not is_secret(a, permit, at) {
+        a.entries[at].change.date == b.entries[at].change.date
+          and a.entries[at].is_retracted == b.entries[at].is_retracted
+          and are_alike_effects(permit, a.effect(at), b.effect(at))
+      }
+  }
+}
+
+// ## The rule
+
+// An office that was told the same about two such households gets the same notice for each, or
+// none.
+pub fn notice_hides_secrets(
+  household: Str,
+  permit: Permit,
+  a: History,
+  known_a: Knowledge,
+  b: History,
+  known_b: Knowledge,
+  today: time.Date,
+) -> Bool {
+  proved require are_alike(permit, a, b), identical(known_a.fields, known_b.fields)
+  proved require without_secrets(a, permit, known_a.basis)
+    == without_secrets(b, permit, known_b.basis)
+  claim result
+
+  (now_a, now_b) = (a.in_force(today), b.in_force(today))
+  proof same_changes_count(permit, a, b, today)
+  proof same_changes_stand(permit, a, known_a.basis, b, known_b.basis, today)
+  line_up(permit, a, now_a, b, now_b)
+  line_up(permit, a, known_a.basis, b, known_b.basis)
+  line_up(
+    permit,
+    a,
+    a.still_in_force(known_a.basis, today),
+    b,
+    b.still_in_force(known_b.basis, today),
+  )
+  spec stages = stages_of(a, permit, now_a)
+  prove every stage in stages {
+    known_a.basis.has(stage.position)
+        == without_secrets(a, permit, known_a.basis).has(stage.position)
+      and known_b.basis.has(stage.position)
+        == without_secrets(b, permit, known_b.basis).has(stage.position)
+  }
+
+  first = translate(household, a, permit, known_a, today)
+  second = translate(household, b, permit, known_b, today)
+  prove identical(permit.view(a.state_on(today)), view_of(a, permit, now_a))
+  prove identical(permit.view(b.state_on(today)), view_of(b, permit, now_b))
+  prove first?.fields == second?.fields and first?.kind == second?.kind
+  prove first?.since == second?.since
+  prove first?.is_correction == second?.is_correction
+  first == second
+}
+
+// ## Steps
+
+proof fn alike_households_have_one_view(permit: Permit, a: Household?, b: Household?) {
+  require are_alike_households(permit, a, b)
+  claim identical(permit.view(a), permit.view(b))
+
+  if a is some(first) and b is some(second) and permit.covers(first.address) {
+    same_fields_give_one_view(first, second, permit.fields)
+  }
+}
+
+fn apply_alike(
+  permit: Permit,
+  first: Effect,
+  second: Effect,
+  edit a: Household?,
+  edit b: Household?,
+) {
+  proved require are_alike_effects(permit, first, second), are_alike_households(permit, a, b)
+  claim are_alike_households(permit, a, b)
+
+  first.apply(edit a)
+  second.apply(edit b)
+}
+
+fn apply_secret(permit: Permit, secret: Effect, edit a: Household?, b: Household?) {
+  proved require are_alike_households(permit, a, b)
+  proved require secret is :update(update)
+    and every name in permit.fields { not update.details.has(name) }
+  claim are_alike_households(permit, a, b)
+
+  secret.apply(edit a)
+}
+
+// Replays both histories side by side, and skips the secrets in `b`. This is code and not a lemma,
+// since a proof only knows what `apply` and `view` do where they're really called.
+fn replay_alike(permit: Permit, a: History, b: History, positions: [Size]) {
+  proved require are_alike(permit, a, b)
+  claim agree(permit, a, positions, b, without_secrets(a, permit, positions))
+
+  var first: Household? = none, second: Household? = none, kept = List<Size>()
+  for done, at in positions {
+    invariant kept == without_secrets(a, permit, positions[..done])
+    invariant identical(first, a.replayed(positions[..done]))
+    invariant identical(second, b.replayed(kept))
+    invariant are_alike_households(permit, first, second)
+    invariant agree(permit, a, positions[..done], b, kept)
+
+    effect = a.entries[at].change.effect.value
+    if is_secret(a, permit, at) {
+      apply_secret(permit, effect, edit first, second)
+    } else {
+      apply_alike(permit, effect, b.entries[at].change.effect.value, edit first, edit second)
+      kept.push(at)
+    }
+
+    _ = (permit.view(first), permit.view(second))
+    proof alike_households_have_one_view(permit, first, second)
+    prove identical(first, a.replayed(positions[..done + 1]))
+    prove identical(second, b.replayed(kept))
+    prove identical(view_of(a, permit, positions[..done + 1]), view_of(b, permit, kept))
+  }
+}
+
+// Whether the office sees the same stages in both, and none of them is a secret.
+spec fn agree(permit: Permit, a: History, in_a: [Size], b: History, in_b: [Size]) -> Bool {
+  stages = stages_of(a, permit, in_a)
+  identical(stages, stages_of(b, permit, in_b))
+    and identical(view_of(a, permit, in_a), view_of(b, permit, in_b))
+    and stages.last()?.view == view_of(a, permit, in_a)
+    and every stage in stages { not is_secret(a, permit, stage.position) }
+}
+
+fn line_up(permit: Permit, a: History, in_a: [Size], b: History, in_b: [Size]) {
+  proved require are_alike(permit, a, b)
+  proved require without_secrets(a, permit, in_a) == without_secrets(b, permit, in_b)
+  claim agree(permit, a, in_a, b, in_b)
+
+  replay_alike(permit, a, b, in_a)
+  replay_alike(permit, b, b, in_b)
+}
+
+proof fn same_changes_count(permit: Permit, a: History, b: History, today: time.Date) {
+  require are_alike(permit, a, b)
+  claim without_secrets(a, permit, a.in_force(today))
+    == without_secrets(b, permit, b.in_force(today))
+
+  same_members_sorted(
+    without_secrets(a, permit, a.in_force(today)),
+    without_secrets(b, permit, b.in_force(today)),
+    (x, y) => a.applies_before(x, y),
+  )
+}
+
+proof fn same_changes_stand(
+  permit: Permit,
+  a: History,
+  in_a: [Size],
+  b: History,
+  in_b: [Size],
+  today: time.Date,
+) {
+  require are_alike(permit, a, b)
+  require without_secrets(a, permit, in_a) == without_secrets(b, permit, in_b)
+  claim without_secrets(a, permit, in_a.filter(at => a.counts(at, today)))
+    == without_secrets(b, permit, in_b.filter(at => b.counts(at, today)))
+}
