@@ -57,7 +57,14 @@ pub fn run(office: Office, number: Int, errand: Errand) -> Outcome fails NoRecei
 fn post(office: Office, number: Int, notices: [Notice]) -> Int fails NoReceipt {
   // This is the last place to stop a field from leaking, so it doesn't trust its callers.
   require notices.all(notice => is_permitted(notice, office))
-  claim before web.Client.send(_, _, _) { last hours.Hours.is_open returned true }
+  claim before web.Client.send(client, _, _) {
+    identical(client.site, office.site)
+      and every notice in notices { office.permit.allows(notice.fields) }
+  }
+
+  claim before web.Client.send(_, _, _) {
+    last hours.Hours.is_open(tested, _) returned true and identical(tested, office.hours)
+  }
 
   body = json.encode(Body { office: office.name, number, notices })
   if not office.hours.is_open(hours.germany().to_local(Clock.now())) {

@@ -72,3 +72,16 @@ test "a closed office isn't called" {
 
   expect http.sent.is_empty()
 }
+
+// A test begins just after 09:00 UTC, which is 10:00 in Germany.
+test "an office's hours are tested by the time in Germany" {
+  (hour, call_count) = each((9, 0), (10, 1), (11, 0))
+  from = time.TimeOfDay.from_ms_since_midnight(hour * 3_600_000)
+  hours = Hours { open: [Window { days: [:mon], from, until: from.plus(1h) }] }
+  var http = web.FakeHttp { replies: List.filled(call_count, web.reply(503)) }
+  with Http = edit http {
+    expect run(Office { ..waste([]), hours }, 7, two_notices()) fails NoReceipt { .. }
+  }
+
+  expect http.sent.size == call_count
+}

@@ -20,15 +20,31 @@ pub fn germany() -> Zone { tzdata.load("Europe/Berlin") else panic("tzdata has B
 
 pub fn Hours.is_open(self, now: LocalTime) -> Bool {
   claim if any closure in @closed { closure.from <= now.date <= closure.through } { not result }
+  claim if not any closure in @closed { closure.from <= now.date <= closure.through } {
+    result == any window in @open {
+      any day in window.days { window.is_open_from(day, now) }
+    }
+  }
 
   not @closed.any(closure => closure.from <= now.date <= closure.through)
     and @open.any(window => window.contains(now))
 }
 
 fn Window.contains(self, now: LocalTime) -> Bool {
+  claim result == any day in @days { @is_open_from(day, now) }
+
   today = now.date.weekday() - 1
   has_opened_today = @days.has(Weekday.all[today]) and @from <= now.time
   if @from < @until { return has_opened_today and now.time < @until }
 
   has_opened_today or (@days.has(Weekday.all[(today + 6) % 7]) and now.time < @until)
+}
+
+// Whether the window is still open since it last opened on this day, counted round the week.
+spec fn Window.is_open_from(self, day: Weekday, now: LocalTime) -> Bool {
+  day_ms = 86_400_000
+  opens = Int(day) * day_ms + @from.ms_since_midnight()
+  clock = (now.date.weekday() - 1) * day_ms + now.time.ms_since_midnight()
+  length = (@until.ms_since_midnight() - @from.ms_since_midnight() - 1).floor_mod(day_ms) + 1
+  (clock - opens).floor_mod(7 * day_ms) < length
 }

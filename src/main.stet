@@ -4,11 +4,15 @@ import client
 import io
 import settings
 import ./config { Office }
+import ./courier
 import ./hours
 import ./inbox { Inbox }
 import ./journal
 import ./reports
 import ./worker
+
+// So the courier's claims cover every call that the program makes.
+claim never uses network except [courier.run]
 
 // Passes dated registry changes to municipal offices.
 data Options {

@@ -147,6 +147,11 @@ fn Worker.next_call(edit self, line: Size) -> Call? {
       and made.is_for(delivery)
   }
 
+  // Notices are written for the date that it is in Germany.
+  claim before Distributor.compose(distributor, _, _, _) {
+    last Clock.now() returned time and distributor.today == (old @germany).to_local(time).date
+  }
+
   // The number is the one that offices are promised, so that a slip in the constant is caught.
   claim if succeeds and result is some(made) and made.errand is :deliver(notices) {
     1 <= notices.size <= 500
