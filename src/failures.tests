@@ -1,7 +1,7 @@
 // Runs the real main while offices, the network and the machine fail.
 import server/scenarios {
   Peers, checkpoint, read_file, read_file_bytes, set_disk_fault, set_peer, start_command, wait,
-  write_file, power_loss,
+  write_file, power_loss, move_clock, day,
 }
 import ./main
 import ./samples { move, register, update }
@@ -25,6 +25,18 @@ test "a move that's retracted while the office is failing leaves no notice" {
     set_peer("berg", :ok)
     expect run_once() == 0
     expect Peers.berg.heard.is_empty() and Peers.au.heard == ["arrival"]
+  })
+}
+
+test "a retraction that's waiting in the inbox stops a notice that was already due" {
+  with_tool(() => {
+    report("1", [register("c1", 1, "Au"), move("c2", 2, "Berg")])
+    expect run_once() == 0
+
+    move_clock(day)
+    retract("2", "c2")
+    expect run_once() == 0
+    expect Peers.au.heard == ["arrival"] and Peers.berg.counts.is_empty()
   })
 }
 

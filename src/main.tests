@@ -45,6 +45,30 @@ test "a bad batch is set aside whole, with the reason, and doesn't hold up the n
   })
 }
 
+test "the log doesn't show a field's value, even one that gets its batch refused" {
+  batch = concat([
+    `{"changes": [{"id": "c1", "household": "h1", "date": "2027-03-01", "type": "register", `,
+    `"address": {"town": "Au", "postcode": "1", "street": "Geheim"}, "details": {"name": "Geheim"}}]}`,
+  ])
+  (right, wrong) = each(
+    (`"name": "Geheim"`, `"name": ["Geheim"]`),
+    (`"name": "Geheim"`, `"name": Geheim`),
+    (`"name": "Geheim"`, `"name": "Geheim", "name": "Geheim"`),
+    (`"name": "Geheim"`, `"town": "Geheim"`),
+    (`"street": "Geheim"`, `"strasse": "Geheim"`),
+    (`{"name": "Geheim"}`, `"Geheim"`),
+    (`"register"`, `"update"`),
+    (`Geheim"}}]}`, "Geheim"),
+  )
+  with_tool(() => {
+    write_file("data/inbox/1.json", batch.replace(right, wrong))
+    write_file("data/inbox/2.json", batch)
+    log = command("run --once").stderr
+    expect log.contains("refused 1.json") and log.contains("took 2.json")
+    expect not log.contains("Geheim")
+  })
+}
+
 test "a mistake in the config stops the program" {
   (right, wrong, message) = each(
     (`"name": "berg"`, `"name": "au"`, "two offices are named au"),
@@ -110,6 +134,37 @@ test "a closed office gets its backlog condensed, and never hears of a retracted
     wait(5s)
     expect Peers.tax.heard == ["arrival", "change"]
     expect Peers.tax.holdings["h1"] == Map.of_pairs([("town", "Au"), ("religion", "ak")])
+  })
+}
+
+test "a move that was sent while the clock was ahead is corrected, and sent again on its date" {
+  with_tool(() => {
+    _ = start_worker()
+    report("1", [register("c1", 1, "Au"), move("c2", 2, "Berg")])
+    wait(5s)
+    for jump in [day, -day, day] {
+      move_clock(jump)
+      wait(5s)
+    }
+
+    expect Peers.au.heard == ["arrival", "departure", "correcting arrival", "departure"]
+    expect Peers.berg.heard == ["arrival", "correcting departure", "arrival"]
+  })
+}
+
+test "an office that's taken out of the config is told nothing, and carries on when it's back" {
+  with_tool(() => {
+    report("1", [register("c1", 1, "Au")])
+    expect command("run --once").exit_code == 0
+
+    write_file("offices.json", `{"offices": []}`)
+    report("2", [move("c2", 1, "Berg")])
+    expect command("run --once").exit_code == 0
+    expect Peers.au.heard == ["arrival"] and Peers.berg.heard.is_empty()
+
+    write_file("offices.json", config_text())
+    expect command("run --once").exit_code == 0
+    expect Peers.au.heard == ["arrival", "departure"] and Peers.berg.heard == ["arrival"]
   })
 }
 
