@@ -47,7 +47,6 @@ pub fn History.in_force(self, today: time.Date) -> List<Size> {
 
   var positions = List<Size>()
   for at, entry in @entries {
-    invariant every earlier in positions { earlier < at }
     invariant every later in 0..positions.size {
       every earlier in 0..later { positions[earlier] < positions[later] }
     }

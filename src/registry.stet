@@ -164,19 +164,7 @@ pub proof fn retracted_changes_dont_matter(
     before.history(household).state_on(today),
   )
 
-  was = before.history(household)
-  now = after.history(household)
-  prove every at, entry in was.entries {
-    before.places.get(entry.change.id) == Place { household, position: at }
-      and identical(before.entry(entry.change.id), entry)
-      and identical(now.entries.get(at), entry)
-  }
-
-  prove every at, entry in now.entries {
-    identical(after.entry(entry.change.id), entry) and (entry.is_retracted or at < was.entries.size)
-  }
-
-  history.only_what_counts_matters(now, was, today)
+  history.only_what_counts_matters(after.history(household), before.history(household), today)
 }
 
 pub spec fn Registry.history(self, household: Str) -> History {

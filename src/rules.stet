@@ -46,6 +46,18 @@ pub fn delivery_shortens_backlog(
   var after = copy before
   after.apply(:dispatched(office, copy delivery))
   after.apply(:settled(office, :taken))
+
+  // The office now holds what each notice said, and about the other households what it did before.
+  prove identical(after.ledger.registry, before.ledger.registry)
+  prove every item in delivery.items {
+    identical(after.ledger.held(office, item.notice.household), item.notice.fields)
+  }
+
+  prove every household: Text {
+    (any item in delivery.items { item.notice.household == household })
+      or identical(after.ledger.held(office, household), before.ledger.held(office, household))
+  }
+
   proof_only(
     every household: Text {
       after.backlogs[office].behind.has(household)

@@ -100,7 +100,6 @@ pub fn notice_hides_secrets(
   prove identical(permit.view(b.state_on(today)), view_of(b, permit, now_b))
   prove first?.fields == second?.fields and first?.kind == second?.kind
   prove first?.since == second?.since
-  prove first?.is_correction == second?.is_correction
   first == second
 }
 
