@@ -36,33 +36,45 @@ pub fn retraction_leaves_no_notice(
 pub fn delivery_shortens_backlog(
   before: Distributor,
   office: Str,
+  household: Str,
   max_notices: Size,
   now: Moment,
-) -> ProofOnly<Bool> {
+) -> Bool {
   require before.outstanding(office) is none
   claim result
 
-  delivery = before.compose(office, max_notices, now) else return proof_only(true)
+  backlog = before.backlogs.get(office) else return true
+  delivery = before.compose(office, max_notices, now) else return true
+  is_sent = delivery.items.any(item => item.notice.household == household)
   var after = copy before
-  after.apply(:dispatched(office, copy delivery))
+  after.apply(:dispatched(office, delivery))
   after.apply(:settled(office, :taken))
 
-  // The office now holds what each notice said, and about the other households what it did before.
+  // The office now holds its view if it was sent a notice, and otherwise what it held before.
+  spec permit = backlog.permit
   prove identical(after.ledger.registry, before.ledger.registry)
-  prove every item in delivery.items {
-    identical(after.ledger.held(office, item.notice.household), item.notice.fields)
+  prove identical(after.backlogs.get(office)?.permit, permit)
+  prove if is_sent {
+    after.ledger.held(office, household) == due(before.ledger, permit, household, before.today)
   }
 
-  prove every household: Text {
-    (any item in delivery.items { item.notice.household == household })
-      or identical(after.ledger.held(office, household), before.ledger.held(office, household))
-  }
+  prove is_sent
+    or identical(after.ledger.held(office, household), before.ledger.held(office, household))
 
-  proof_only(
-    every household: Text {
-      after.backlogs[office].behind.has(household)
-        == (before.backlogs[office].behind.has(household)
-          and not any item in delivery.items { item.notice.household == household })
-    }
-  )
+  was_behind = backlog.behind.has(household)
+  is_behind = after.backlogs[office].behind.has(household)
+
+  proof backlog_goes_by_view(before, office, household)
+  proof backlog_goes_by_view(after, office, household)
+  is_behind == (was_behind and not is_sent)
+}
+
+// The Distributor's claim, for one office and one household.
+proof fn backlog_goes_by_view(state: Distributor, office: Str, household: Str) {
+  claim if state.backlogs.get(office) is some(backlog) {
+    backlog.behind.has(household)
+      == (state.ledger.registry.histories.has(household)
+        and state.ledger.held(office, household)
+          != due(state.ledger, backlog.permit, household, state.today))
+  }
 }
