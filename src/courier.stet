@@ -57,6 +57,7 @@ pub fn run(office: Office, number: Int, errand: Errand) -> Outcome fails NoRecei
 fn post(office: Office, number: Int, notices: [Notice]) -> Int fails NoReceipt {
   // This is the last place to stop a field from leaking, so it doesn't trust its callers.
   require notices.all(notice => is_permitted(notice, office))
+  claim never uses network except [web.Client.send]
   claim before web.Client.send(client, _, _) {
     identical(client.site, office.site)
       and every notice in notices { office.permit.allows(notice.fields) }

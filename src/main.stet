@@ -12,7 +12,7 @@ import ./reports
 import ./worker
 
 // So the courier's claims cover every call that the program makes.
-claim never uses network except [courier.run]
+claim never uses network except [courier.post]
 
 // Passes dated registry changes to municipal offices.
 data Options {
