@@ -43,7 +43,8 @@
 - Towns, districts and fields are matched by their exact spelling. An address with no district is
   only in a territory that has its whole town.
 - A change that's reported late is ordinary news. A notice is a correction only if a retraction took
-  back something that the office was shown, and no later change made that true after all.
+  back something that the office was shown, and no later change made that true after all. What was
+  true only before the last standing change that the office can see doesn't count.
 - The date follows the clock, even backward. What was sent while the clock was ahead is corrected.
 - If an office's territory or fields are edited, it gets ordinary notices that bring it to its new
   view. A new office gets an arrival for each household. One that's taken out of the config is told

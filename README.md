@@ -77,24 +77,53 @@ worker writes a new delivery from the registry as it is by then.
 
 ## What's proved, and what's tested
 
-Proved, of the code that composes a delivery:
-- No notice has a field outside the office's list. That's checked again on every call.
-- A notice has just the permitted fields of a household in the territory, as they are that day, or
-  else it's a departure.
-- Every notice differs from what the office is recorded as holding.
-- There's nothing left to send only when that record equals the office's view of every household.
-- The changes that count on a day are exactly those whose date has come and that aren't retracted,
-  in the order of their dates.
+The proofs cover the calls that return, and don't rule out a panic.
 
-It's also proved that the worker saves to its journal before it hands out notices to be sent, and
-that each call to an office follows a test that it's open.
+**Proved, of the registry:**
+- Adding a batch loses, alters and reorders no change, and retracts just the changes that it names.
+- The changes that count on a day are those whose date has come and that aren't retracted. They
+  apply by date, and on the same date as they arrived. The others make no difference.
+- A household is registered if a registration counts and no deregistration follows it. Each field
+  has the value from the last change that set it.
 
-Only tested:
-- What each kind of change does to a household, and that a move retracted in time leaves no notice.
-- That the record of what an office holds matches the real office. The whole program is run against
-  lost and late replies, kills, power cuts and a failing disk.
-- Which notices are corrections, their `since` dates, and the weekly hours.
-- Reading the config and the batches, the JSON that's sent, and the journal's contents.
+**Proved, of composing a delivery:**
+- A notice has just the permitted fields of a household in the territory, as they are that day in
+  Germany, or else it's a departure.
+- Every notice differs from what the office is recorded as holding. A delivery has 1 to 500 notices,
+  and at most one for a household.
+- There's nothing left to send only when that record equals the office's view of every household,
+  and each delivery that's taken clears just its own households from the backlog.
+- A change that's reported and then retracted, with no delivery between, leaves no notice.
+- `since` is the date of the last change that altered the office's view.
+- A notice is a correction only if something that the office was shown has been taken back. It's
+  always one if there have been only retractions since its last notice. Both go by today's permit,
+  and NOTES.md says what that means after an edit.
+- A notice, with its `since` and `correction`, is the same whatever the fields off the office's list
+  hold, whenever they were updated or retracted, and whichever places outside its territory the
+  household lived in. This is about each notice, and not about their order or when they're sent.
+  NOTES.md says how a retraction can uncover a move between outside places.
+
+**Proved, of sending and settling:**
+- Every call goes through one function, which has just found that office open, and has checked at
+  run time that no notice has a field outside its list.
+- At a given local time, an office is open exactly in its weekly windows, outside its closures.
+- A delivery is taken only on a receipt for all its notices, and recalled only on one for none.
+- A delivery that's taken records just what was in it. One that's unanswered or recalled records
+  nothing.
+- The worker saves to its journal before it hands out notices to be sent, and saves a batch before
+  it deletes it from the inbox.
+
+**Only tested:**
+- That the record of what an office holds matches the real office, so that no notice is lost or
+  taken twice. The whole program is run against lost and late replies, kills, power cuts and a
+  failing disk.
+- That a call and its answer pass between the worker and the courier for the right office, and that
+  the courier reads the clock in Germany's time.
+- That a retracted change coming true after all is judged as NOTES.md says. The code is proved to
+  follow a formula for it, which is compared with a plain model.
+- The 30 s for an answer, the waits between tries, and that the log shows no field's value.
+- Which batches are refused. Reading the config, the batches and the receipts, the JSON that's sent,
+  the journal's contents and snapshots, and what `status` and `view` print.
 
 The worker keeps everything in memory. With 500,000 households, a million changes and 30 offices, it
 took about 1.5 GB and 6 s to start, and half a minute for the first 1.5 million notices.
