@@ -39,6 +39,8 @@
 - A batch is refused if it gives a used id to another change, names a household that was never
   registered, or retracts an unknown change. So is anything in the inbox that's named like a batch
   but isn't a regular file. Later batches go on, and don't wait for it to be mended.
+- A batch is moved to inbox/.picked/ before it's read, and its name is then free for another. It
+  stays there until it's in the journal or refused, and a restart begins with it.
 - A change or a retraction that comes again is ignored. A retraction is final.
 - Towns, districts and fields are matched by their exact spelling. An address with no district is
   only in a territory that has its whole town.

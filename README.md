@@ -40,9 +40,9 @@ worker after an edit.
 
 ## Batches from the registry
 
-A batch is a file in inbox/ whose name ends in .json. Write it under another name, and then rename
-it. It has `changes`, `retractions` (the ids of changes that were wrong), or both. Each change has
-an `id`, a `household`, a `date` and a `type`:
+A batch is a file in inbox/ whose name ends in .json and doesn't begin with a dot. Write it under
+another name, and then rename it. It has `changes`, `retractions` (the ids of changes that were
+wrong), or both. Each change has an `id`, a `household`, a `date` and a `type`:
 
 | `type` | Also has | Effect |
 |-|-|-|

@@ -146,9 +146,10 @@ test "a full disk stops the worker, and the batch stays in the inbox" {
     report("1", [register("c1", 1, "Au")])
     set_disk_fault(:full)
     expect run_once() == 1
-    expect read_file("data/inbox/1.json") is not none and Peers.au.counts.is_empty()
+    expect read_file("data/inbox/.picked/1.json") is not none and Peers.au.counts.is_empty()
 
     set_disk_fault(:ok)
+    expect command("status").stdout.starts_with("inbox: 1 waiting")
     expect run_once() == 0 and Peers.au.heard == ["arrival"]
   })
 }

@@ -44,7 +44,9 @@ fn run_worker(data: Path, offices: [Office], run: Run) -> u8 {
 fn print_status(data: Path, offices: [Office]) -> u8 {
   status = reports.status(journal.read(data), offices, hours.germany().to_local(Clock.now()))
   inbox = Inbox.at(data)
-  io.write_stdout("inbox: {inbox.list().size} waiting, {inbox.count_refused()} refused\n{status}")
+  io.write_stdout(
+    "inbox: {inbox.count_waiting()} waiting, {inbox.count_refused()} refused\n{status}"
+  )
   0
 }
 

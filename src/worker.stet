@@ -11,7 +11,7 @@ import ./courier { Errand }
 import ./desk { Delivery, Outcome }
 import ./distributor { Distributor }
 import ./hours
-import ./inbox { Inbox, Unusable }
+import ./inbox { Inbox, Picked, Unusable }
 import ./journal { Journal }
 import ./ledger { Event }
 
@@ -216,33 +216,38 @@ fn Worker.note(edit self, answer: Answer) {
 // ## The inbox
 
 fn Worker.empty_inbox(edit self) {
+  for file in @inbox.leftovers() { @take_in(file) }
+  for name in @inbox.list() {
+    if @inbox.pick(name) is some(file) { @take_in(file) }
+  }
+}
+
+fn Worker.take_in(edit self, file: Picked) {
   // A batch only leaves the inbox once it's in the journal, unless it's refused.
-  claim before Inbox.remove(_, name) {
-    last Worker.read_batch(_, read_name) returned some(batch)
-      and read_name == name
+  claim before Inbox.remove(_, removed) {
+    last Worker.read_batch(_, read_file) returned some(batch)
+      and read_file.name == removed.name
       and last Journal.save(_, saved) returned _
       and identical(saved, :received(batch))
   }
 
-  for name in @inbox.list() {
-    found = @read_batch(name) catch Unusable { reason } {
-      @inbox.refuse(name, reason)
-      Log.line("refused {name}: {system.unquoted_line(reason)}")
-      continue
-    }
-
-    batch = found else continue
-    (changes, retractions) = (batch.changes.size, batch.retractions.size)
-    @record(:received(batch))
-
-    // If we crash before this, the batch is read again, and its repeats change nothing.
-    @inbox.remove(name)
-    Log.line("took {name}: changes {changes}, retractions {retractions}")
+  found = @read_batch(file) catch Unusable { reason } {
+    @inbox.refuse(file, reason)
+    Log.line("refused {file.name}: {system.unquoted_line(reason)}")
+    return
   }
+
+  batch = found else return
+  (changes, retractions) = (batch.changes.size, batch.retractions.size)
+  @record(:received(batch))
+
+  // If we crash before this, the batch is read again, and its repeats change nothing.
+  @inbox.remove(file)
+  Log.line("took {file.name}: changes {changes}, retractions {retractions}")
 }
 
-fn Worker.read_batch(self, name: Str) -> Batch? {
-  source = try @inbox.read(name)
+fn Worker.read_batch(self, file: Picked) -> Batch? {
+  source = try @inbox.read(file)
   batch = Batch.parse(source) catch e { fail Unusable { reason: "{e}" } }
   @distributor.ledger.registry.check(batch) catch e { fail Unusable { reason: "{e}" } }
   batch
