@@ -15,8 +15,13 @@ pub fn Inbox.at(data: Path) -> Inbox { Inbox { data } }
 
 pub fn Inbox.create(self) { io.make_folders(@folder()) }
 
-// Returns the names of the batches that haven't been picked, in order.
-pub fn Inbox.list(self) -> List<Text> { batches_in(@folder()) }
+// Returns the names of the next batches to pick, in order. A listing may show a batch that arrives
+// meanwhile, and miss the one before it. But whatever came before a batch in one listing is there
+// for the whole of the next.
+pub fn Inbox.list(self) -> List<Text> {
+  last = batches_in(@folder()).max() else return []
+  batches_in(@folder()).filter(name => name <= last)
+}
 
 // Returns what a worker had picked when it stopped. Finish these before picking another, which may
 // have the same name.
@@ -61,7 +66,7 @@ pub fn Inbox.refuse(edit self, batch: Picked, reason: Str) {
   io.rename(@file(batch), "{folder}/{batch.name}") catch io.Error { reason: :missing, .. } {}
 }
 
-pub fn Inbox.count_waiting(self) -> Int { @list().size + @leftovers().size }
+pub fn Inbox.count_waiting(self) -> Int { batches_in(@folder()).size + @leftovers().size }
 
 pub fn Inbox.count_refused(self) -> Int {
   if not io.exists(@refused()) { return 0 }
