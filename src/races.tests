@@ -1,10 +1,10 @@
 // Runs the real main while the registry writes to the inbox.
 import sim
-import server/scenarios { Peers, kill, read_file }
+import server/scenarios { Peers, kill, read_file, set_disk_fault, start_command, wait_for }
 import ./changes { Change }
 import ./main
 import ./samples { move, register }
-import ./scenes { FakeOffices, command, config_text, report }
+import ./scenes { FakeOffices, command, config_text, options, report, retract }
 
 with scenarios, Peers = FakeOffices {}
 
@@ -55,5 +55,22 @@ test "a good batch is only ever lost if the registry replaces it" {
     expect Peers.berg.heard == ["arrival"]
     if is_first_good and not was_replaced { expect Peers.au.heard == ["arrival"] }
     expect command("status").stdout.starts_with("inbox: 0 waiting")
+  })
+}
+
+test "a retraction that arrives while its move is being taken in stops the notices" {
+  with_tool(() => {
+    report("1", [register("c1", 1, "Au")])
+    expect command("run --once").exit_code == 0
+
+    // A slow disk stands in for a large batch.
+    report("2", [move("c2", 1, "Berg")])
+    set_disk_fault(:slow(1s))
+    worker = start_command("{options} run --once")
+    wait_for(5m, () => read_file("data/inbox/2.json") is none)
+    retract("3", "c2")
+
+    expect worker.wait_for_exit(10m) == 0
+    expect Peers.au.heard == ["arrival"] and Peers.berg.heard.is_empty()
   })
 }
