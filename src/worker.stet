@@ -104,6 +104,9 @@ fn Worker.work(
   calls: fn(take queue.Request<Call>) -> queue.Response<Call>,
   answers: fn(take queue.Request<Answer>) -> queue.Response<Answer>,
 ) {
+  // Any batch may retract a change, so no call is prepared while one is waiting.
+  claim before Worker.next_call(_, _) { last Inbox.list(_) returned names and names.is_empty() }
+
   while not tasks.is_canceled() {
     @journal.compact_if_due(@distributor.ledger)
 
