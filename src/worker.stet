@@ -109,8 +109,6 @@ fn Worker.work(
 
   while not tasks.is_canceled() {
     @journal.compact_if_due(@distributor.ledger)
-
-    // The inbox comes first, so that a retraction that's waiting there stops its notice.
     @empty_inbox()
     for line in 0..@lines.size {
       call = @next_call(line) else continue
@@ -218,10 +216,15 @@ fn Worker.note(edit self, answer: Answer) {
 
 // ## The inbox
 
+// Also takes the batches that arrive meanwhile.
 fn Worker.empty_inbox(edit self) {
   for file in @inbox.leftovers() { @take_in(file) }
-  for name in @inbox.list() {
-    if @inbox.pick(name) is some(file) { @take_in(file) }
+  loop {
+    names = @inbox.list()
+    if names.is_empty() { return }
+    for name in names {
+      if @inbox.pick(name) is some(file) { @take_in(file) }
+    }
   }
 }
 
