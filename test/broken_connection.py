@@ -1,0 +1,60 @@
+#!/usr/bin/env python3
+"""Checks that the built program, $PROGRAM, doesn't send a delivery again when a connection that it
+has used before breaks. A scene can't show that, since its offices get a new one for each call.
+"""
+import json
+import os
+import subprocess
+import threading
+from http.server import BaseHTTPRequestHandler, ThreadingHTTPServer
+
+PORT = int(os.environ["PORT"])
+COMMAND = [os.environ["PROGRAM"], "--config", "offices.json", "--data", "data", "run", "--once"]
+ALWAYS = {"days": "mon tue wed thu fri sat sun".split(), "from": "00:00", "until": "00:00"}
+
+calls = []  # The number of each, and how many notices it had.
+
+
+class Office(BaseHTTPRequestHandler):
+    protocol_version = "HTTP/1.1"  # This keeps a connection open for the next call.
+
+    def do_POST(self):
+        body = json.loads(self.rfile.read(int(self.headers["content-length"])))
+        number, count = body["number"], len(body["notices"])
+        calls.append((number, count))
+
+        # The second call breaks before the office has stored anything.
+        if len(calls) == 2:
+            self.close_connection = True
+            return
+
+        receipt = json.dumps({"number": number, "notices": count}).encode()
+        self.send_response(200)
+        self.send_header("content-length", str(len(receipt)))
+        self.end_headers()
+        self.wfile.write(receipt)
+
+    def log_message(self, *_):
+        pass
+
+
+def save(path, value):
+    with open(path, "w") as file:
+        json.dump(value, file)
+
+
+threading.Thread(target=ThreadingHTTPServer(("127.0.0.1", PORT), Office).serve_forever,
+                 daemon=True).start()
+save("offices.json", {"offices": [
+    {"name": "waste", "url": f"http://127.0.0.1:{PORT}", "territory": [{"town": "Au"}],
+     "fields": ["street"], "hours": {"open": [ALWAYS]}}]})
+
+# These take two deliveries, one straight after the other.
+os.makedirs("data/inbox")
+save("data/inbox/1.json", {"changes": [
+    {"id": f"c{n}", "household": f"h{n}", "date": "2020-01-01", "type": "register",
+     "address": {"town": "Au", "postcode": "1", "street": "Weg 1"}} for n in range(501)]})
+
+exit_codes = [subprocess.run(COMMAND, timeout=120).returncode for _ in range(2)]
+assert calls == [(1, 500), (2, 1), (2, 0), (3, 1)], calls
+assert exit_codes == [3, 0], exit_codes
