@@ -67,6 +67,11 @@ fn post(office: Office, number: Int, notices: [Notice]) -> Int fails NoReceipt {
     last hours.Hours.is_open(tested, _) returned true and identical(tested, office.hours)
   }
 
+  // Neither the client nor its pool may send it again. By then, a change in it may have been
+  // retracted, or the office may have closed.
+  claim web.Http.send.calls.size <= 1
+  claim before web.Http.send(_, _, sent) { sent.effect is :once and sent.max_redirects == 0 }
+
   body = json.encode(Body { office: office.name, number, notices })
   if not office.hours.is_open(hours.germany().to_local(Clock.now())) {
     fail NoReceipt { reason: "it has just closed" }
