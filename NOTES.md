@@ -53,6 +53,7 @@
   nothing, and carries on from where it was if it's put back under the same name.
 - A call may begin up to the last moment of an office's hours, and has 30 s to be answered. After a
   failure the worker waits 1 s, and twice as long each time up to 5 minutes. It never gives up.
+- Each call has a connection of its own.
 - The inbox is read every second, and a round of calls only begins once it's empty. So offices wait
   while batches come faster than they're taken in. A retraction that comes once a round has begun is
   too late for that round.

@@ -77,8 +77,11 @@ fn post(office: Office, number: Int, notices: [Notice]) -> Int fails NoReceipt {
     fail NoReceipt { reason: "it has just closed" }
   }
 
-  request = web.Request { method: "POST", body: :json(body), effect: :repeatable }
-  sent = web.Client { site: office.site, timeout }.send("/deliveries", request)
+  request = web.Request { method: "POST", body: :json(body), effect: :once }
+
+  // The office might be closing a kept connection, and that would lose the call.
+  network = web.Network { reuse: :never }
+  sent = web.Client { site: office.site, timeout, network }.send("/deliveries", request)
   :response(response) = sent else fail NoReceipt { reason: system.unquoted_line(sent.describe()) }
   if not 200 <= response.status <= 299 {
     fail NoReceipt { reason: "it answered {response.status}" }

@@ -6,6 +6,7 @@ import json
 import os
 import subprocess
 import threading
+import time
 from http.server import BaseHTTPRequestHandler, ThreadingHTTPServer
 
 PORT = int(os.environ["PORT"])
@@ -33,6 +34,11 @@ class Office(BaseHTTPRequestHandler):
         self.send_header("content-length", str(len(receipt)))
         self.end_headers()
         self.wfile.write(receipt)
+
+        # After the recall, it hangs up without warning. That mustn't cost the next delivery.
+        if count == 0:
+            time.sleep(0.2)
+            self.close_connection = True
 
     def log_message(self, *_):
         pass
