@@ -8,6 +8,8 @@
   change from one past date to another sends nothing, and the office keeps the first `since`.
 - **Should an office hear of a stay that began and ended during its closure?** We say no, as the
   backlog is condensed to what differs from what it holds.
+- **Should an office hear that a stay it has already seen end was retracted?** We say no, since what
+  it holds is right. So it isn't told that the household never lived there.
 - **Is a change still hidden if a retraction uncovers it?** We say no. If a departure is retracted,
   the next move, between two outside places, becomes the one by which the household left. So it can
   decide whether the next notice is a correction, even if a late report has covered it again.
@@ -15,6 +17,15 @@
   permit, so we judge by the new one, leaving out values that the office doesn't hold. The first
   notice after an edit can still be marked as a correction for a retraction that was hidden then: of
   a field's removal, or of a change in the new territory. Its fields are right either way.
+- **May the order of notices depend on hidden changes?** We say yes. It follows the order of a batch,
+  where an update of a hidden field can put its household first.
+- **Should later batches wait for one that was refused?** We say no. But a retraction of one of its
+  changes is then refused too. If only the first is mended and put back, the wrong change goes out.
+- **What if an office always rejects one notice?** We keep trying the delivery, so the households
+  that share it wait too. Setting a notice aside would need the office to say which one it rejects.
+- **Should the worker notice that its journal is lost, or is an older copy?** It can't be sure to, as
+  a receipt has only a number and a count. If an old receipt has the same count, new notices are
+  recorded as taken though they weren't. A receipt that named the body would show that.
 - **How does an office know who is calling?** The spec doesn't say, so the worker sends no
   credential. A url may be https.
 - **Is a household's history ever erased?** We say no, since any change may still be retracted.
@@ -24,8 +35,8 @@
    territory.
 2. An office never receives a notice in which nothing it can see has changed.
 3. No office hears of a change before its date.
-4. A move that's retracted before sending leaves no notice. An office that was told gets a
-   correction.
+4. A move that's retracted before sending leaves no notice. An office that still holds what it
+   was told of that move gets a correction.
 5. After catching up, each office holds exactly its permitted view of the registry.
 6. No change is lost and no notice is taken twice, whatever crashes or goes unanswered.
 7. No office is called outside its hours.

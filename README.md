@@ -105,7 +105,9 @@ The proofs cover the calls that return, and don't rule out a panic.
 
 **Proved, of sending and settling:**
 - Every call goes through one function, which has just found that office open, and has checked at
-  run time that no notice has a field outside its list.
+  run time that no notice has a field outside its list. It hands the call to the HTTP client once,
+  marked as never to be repeated.
+- No call is prepared unless the last look at the inbox found no batch.
 - At a given local time, an office is open exactly in its weekly windows, outside its closures.
 - A delivery is taken only on a receipt for all its notices, and recalled only on one for none.
 - A delivery that's taken records just what was in it. One that's unanswered or recalled records
@@ -117,6 +119,7 @@ The proofs cover the calls that return, and don't rule out a panic.
 - That the record of what an office holds matches the real office, so that no notice is lost or
   taken twice. The whole program is run against lost and late replies, kills, power cuts and a
   failing disk.
+- That no batch is missed, overtaken or deleted unread while the registry writes to the inbox.
 - That a call and its answer pass between the worker and the courier for the right office, and that
   the courier reads the clock in Germany's time.
 - That a retracted change coming true after all is judged as NOTES.md says. The code is proved to
