@@ -1,4 +1,4 @@
-// Short ways to write the changes that the tests need. They're all about the household h1.
+// Short ways to write the changes that the tests need. Most are about the household h1.
 import format
 import time
 import ./changes { Address, Change, Effect, Household, Move, Update }
@@ -33,6 +33,11 @@ pub fn update(id: Str, day: Int, name: Str, value: Str) -> Change {
 }
 
 pub fn deregister(id: Str, day: Int) -> Change { change(id, day, :deregister) }
+
+// Another household's registration.
+pub fn newcomer(household: Str, town: Str) -> Change {
+  Change { ..register("r-{household}", 1, town), household }
+}
 
 pub fn history_of(changes: [Change]) -> History {
   var history = History.new()

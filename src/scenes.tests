@@ -32,6 +32,11 @@ pub fn config_text() -> Text {
 
 pub fn command(arguments: Str) -> CommandResult { run_command("{options} {arguments}") }
 
+// What `status` says of an office.
+pub fn status_of(office: Str) -> List<Text> {
+  command("status").stdout.lines().filter(line => line.starts_with(office)).map(line => copy line)
+}
+
 pub fn report(name: Str, changes: [Change]) {
   write_file("data/inbox/{name}.json", json.encode(Batch { changes }))
 }
@@ -41,13 +46,16 @@ pub fn retract(name: Str, id: Str) {
 }
 
 data Notice { household: Text, kind: Text, correction: Bool, fields: Map<Text, Text>? }
-data Body is Json { office: Text, number: Int, notices: List<Notice> }
+data Body is Json { office: Text, number: Int, stamp: Text?, notices: List<Notice> }
+data Receipt is Json { number: Int, notices: Int, stamp: Text? }
 
 // `counts` has the number of notices in each delivery, and `heard` a few words for each notice.
 pub data FakeOffice {
   counts: List<Int> = [],
+  stamps: List<Text?> = [],
   holdings: Map<Text, Map<Text, Text>> = Map(),
   heard: List<Text> = [],
+  returns_stamps: Bool = true,
   chokes_on_notices: Bool = false,
 }
 
@@ -55,7 +63,7 @@ pub data FakeOffice {
 pub shared type FakeOffices {
   pub au: FakeOffice = FakeOffice {},
   pub berg: FakeOffice = FakeOffice {},
-  pub tax: FakeOffice = FakeOffice {},
+  pub tax: FakeOffice = FakeOffice { returns_stamps: false },
 }
 
 pub FakeOffices is Peers {
@@ -79,11 +87,13 @@ fn FakeOffice.receive(edit self, body: Body, permitted: [Text]) -> FakeResponse 
   if @chokes_on_notices and not body.notices.is_empty() { return FakeResponse { status: 422 } }
   if body.number > @counts.size {
     @counts.push(body.notices.size)
+    @stamps.push(body.stamp)
     for notice in body.notices { @apply(notice) }
   }
 
-  receipt = json.object().put("number", body.number).put("notices", @counts[body.number - 1])
-  FakeResponse { body: receipt.finish() }
+  at = body.number - 1
+  stamp = if @returns_stamps { @stamps[at] } else { none }
+  FakeResponse { body: json.encode(Receipt { number: body.number, notices: @counts[at], stamp }) }
 }
 
 fn FakeOffice.apply(edit self, notice: Notice) {
