@@ -23,9 +23,6 @@
   changes is then refused too. If only the first is mended and put back, the wrong change goes out.
 - **What if an office always rejects one notice?** We keep trying the delivery, so the households
   that share it wait too. Setting a notice aside would need the office to say which one it rejects.
-- **Should the worker notice that its journal is lost, or is an older copy?** It can't be sure to, as
-  a receipt has only a number and a count. If an old receipt has the same count, new notices are
-  recorded as taken though they weren't. A receipt that named the body would show that.
 - **How does an office know who is calling?** The spec doesn't say, so the worker sends no
   credential. A url may be https.
 - **Is a household's history ever erased?** We say no, since any change may still be retracted.
@@ -42,6 +39,8 @@
 7. No office is called outside its hours.
 8. Nothing in a notice, its `since` and `correction` included, depends on fields or places that are
    hidden from that office.
+9. A notice counts as taken only if the office stored that very notice, wherever its receipts give
+   stamps.
 
 ## Other rules
 - A household's changes apply in the order of their dates, and on the same date as they arrived.
@@ -69,6 +68,7 @@
   while batches come faster than they're taken in. A retraction that comes once a round has begun is
   too late for that round.
 - Only one worker can use a data folder. It exits if it can't write there.
-- An office's delivery numbers are kept in the journal. If that's lost or put back to an older copy,
-  the office has to be emptied and given a new name.
+- A delivery that was made before there were stamps is recalled without one, and a receipt with any
+  stamp is out of step with it. A receipt whose `stamp` is null has none.
+- Any receipt that settles the delivery ends "out of step", even one without a stamp.
 - The log names offices, files and changes, and never shows a field's value.

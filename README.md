@@ -59,7 +59,8 @@ a reason.txt.
 
 It gets `POST URL/deliveries`, with up to 500 notices:
 
-    {"office": "waste-altdorf", "number": 7, "notices": [
+    {"office": "waste-altdorf", "number": 7,
+     "stamp": "0b0e7c1e-5f0a-4c4b-9d57-3c1f6a2e8b90", "notices": [
       {"household": "h1", "kind": "arrival", "correction": false, "since": "2026-01-01",
        "fields": {"street": "Lindenweg 3", "members": "4"}}]}
 
@@ -71,9 +72,32 @@ out if the household never lived there. `correction` says that what it was told 
 is stored, it answers every call with that number by a 2xx and a receipt that counts the notices in
 that first body: `{"number": 7, "notices": 1}`.
 
-If no receipt comes, the worker sends the same number with no notices until one does. That shows
-whether the office took the delivery, and shuts out a copy that turns up late. If it didn't, the
-worker writes a new delivery from the registry as it is by then.
+The receipt should also return that first body's `stamp`, which is random text that no other
+delivery has. If the stamp isn't the one that the worker sent, it counts as no receipt.
+
+If no receipt comes, the worker recalls the delivery: it sends the same number and stamp with no
+notices until one does. That shows whether the office took the delivery, and shuts out a copy that
+turns up late. If it didn't, the worker writes a new delivery from the registry as it is by then.
+
+## After a restore
+
+If the data folder is lost or put back to an older copy, the worker uses numbers that the offices
+have already had. A receipt then has another stamp. The log says so, `run --once` exits with 3, and
+the office's line in `status` ends with `, out of step` until a right receipt comes. Until then that
+office gets only recalls.
+
+**The limits.** This only shows once there's something to send to the office. Until then `status`
+may say "0 behind" of an office that holds something else. An office that returns no stamps can
+still lose notices silently, and so can one whose body with that number is from before there were
+stamps. Nothing shows that an office's own data was put back.
+
+**The cure** is to stop the worker, and put back the newest data folder, with any batches that have
+come since. If that's gone:
+1. Have the registry send all the batches since the backup again. Repeats are ignored.
+2. Have each office that was called since the backup drop all its households and receipts, even if
+   it isn't shown as out of step yet.
+3. Give each of them a new `name` in the config, and start the worker. They get an arrival for every
+   household. `status` goes on listing the old names, as not in the config.
 
 ## What's proved, and what's tested
 
@@ -110,6 +134,7 @@ The proofs cover the calls that return, and don't rule out a panic.
 - No call is prepared unless the last look at the inbox found no batch.
 - At a given local time, an office is open exactly in its weekly windows, outside its closures.
 - A delivery is taken only on a receipt for all its notices, and recalled only on one for none.
+  The receipt has the delivery's number, and its stamp if it gives one.
 - A delivery that's taken records just what was in it. One that's unanswered or recalled records
   nothing.
 - The worker saves to its journal before it hands out notices to be sent, and saves a batch before
@@ -119,6 +144,7 @@ The proofs cover the calls that return, and don't rule out a panic.
 - That the record of what an office holds matches the real office, so that no notice is lost or
   taken twice. The whole program is run against lost and late replies, kills, power cuts and a
   failing disk.
+- That no two deliveries have the same stamp, so that a restore is noticed.
 - That no batch is missed, overtaken or deleted unread while the registry writes to the inbox.
 - That a call and its answer pass between the worker and the courier for the right office, and that
   the courier reads the clock in Germany's time.

@@ -12,7 +12,7 @@ from http.server import BaseHTTPRequestHandler, ThreadingHTTPServer
 
 def serve(port, take):
     """Returns a server that calls take(office, notice) once for each notice."""
-    counts = defaultdict(dict)  # For each office, how many notices it took under each number.
+    receipts = defaultdict(dict)  # For each office, the receipt for each number.
     lock = threading.Lock()
 
     class Handler(BaseHTTPRequestHandler):
@@ -22,11 +22,12 @@ def serve(port, take):
 
             # Only the first body with a number counts, even if it has no notices.
             with lock:
-                if number not in counts[office]:
-                    counts[office][number] = len(body["notices"])
+                if number not in receipts[office]:
+                    receipts[office][number] = {
+                        "number": number, "notices": len(body["notices"]), "stamp": body.get("stamp")}
                     for notice in body["notices"]:
                         take(office, notice)
-                receipt = json.dumps({"number": number, "notices": counts[office][number]})
+                receipt = json.dumps(receipts[office][number])
 
             self.send_response(200)
             self.send_header("content-length", str(len(receipt)))

@@ -20,31 +20,43 @@ spec fn Errand.notice_count(self) -> Int {
   }
 }
 
-pub data NoReceipt { reason: LogLine }
+pub data NoReceipt { reason: LogLine, is_out_of_step: Bool = false }
 
-data Body is Json { office: Text, number: Int, notices: List<Notice> }
-data Receipt is Json { number: Int, notices: Int }
+data Body is Json { office: Text, number: Int, stamp: Text?, notices: List<Notice> }
 
-pub fn run(office: Office, number: Int, errand: Errand) -> Outcome fails NoReceipt {
+// This describes the first body that the office got with the number. It needn't give the stamp.
+data Receipt is Json { number: Int, notices: Int, stamp: Text? }
+
+pub fn run(office: Office, number: Int, stamp: Text?, errand: Errand) -> Outcome fails NoReceipt {
   // A delivery is taken only on a receipt for all of its notices, and recalled only on one for
   // none.
   claim if succeeds {
-    last post(_, _, _) returned count
-      and if result is :taken { count == errand.notice_count() } else { count == 0 }
+    last post(_, _, _, _) returned receipt
+      and receipt.notices == if result is :taken { errand.notice_count() } else { 0 }
   }
 
-  // The one call has this delivery's number, and a recall has no notices.
+  // A receipt for some other body settles nothing.
+  claim if succeeds {
+    last post(_, _, _, _) returned receipt
+      and receipt.number == number
+      and (receipt.stamp is none or receipt.stamp == stamp)
+  }
+
+  // The one call has this delivery's number and stamp, and a recall has no notices.
   claim post.calls.size == 1
-  claim before post(called_office, sent_number, sent) {
+  claim before post(called_office, sent_number, sent_stamp, sent) {
     identical(called_office, office)
       and sent_number == number
+      and sent_stamp == stamp
       and if errand is :deliver(notices) { identical(sent, notices) } else { sent.is_empty() }
   }
 
   match errand {
-    :deliver(notices) => if post(office, number, notices) == notices.size { return :taken }
+    :deliver(notices) => if post(office, number, stamp, notices).notices == notices.size {
+      return :taken
+    }
     :recall(notice_count) => {
-      taken = post(office, number, [])
+      taken = post(office, number, stamp, []).notices
       if taken == notice_count { return :taken }
       if taken == 0 { return :recalled }
     }
@@ -53,8 +65,8 @@ pub fn run(office: Office, number: Int, errand: Errand) -> Outcome fails NoRecei
   fail NoReceipt { reason: "its receipt has the wrong count of notices" }
 }
 
-// Returns how many notices the office has taken under this number.
-fn post(office: Office, number: Int, notices: [Notice]) -> Int fails NoReceipt {
+// Returns the office's receipt for this number and stamp.
+fn post(office: Office, number: Int, stamp: Text?, notices: [Notice]) -> Receipt fails NoReceipt {
   // This is the last place to stop a field from leaking, so it doesn't trust its callers.
   require notices.all(notice => is_permitted(notice, office))
   claim never uses network except [web.Client.send]
@@ -72,7 +84,7 @@ fn post(office: Office, number: Int, notices: [Notice]) -> Int fails NoReceipt {
   claim web.Http.send.calls.size <= 1
   claim before web.Http.send(_, _, sent) { sent.effect is :once and sent.max_redirects == 0 }
 
-  body = json.encode(Body { office: office.name, number, notices })
+  body = json.encode(Body { office: office.name, number, stamp, notices })
   if not office.hours.is_open(hours.germany().to_local(Clock.now())) {
     fail NoReceipt { reason: "it has just closed" }
   }
@@ -95,7 +107,14 @@ fn post(office: Office, number: Int, notices: [Notice]) -> Int fails NoReceipt {
     fail NoReceipt { reason: "its receipt has the wrong number" }
   }
 
-  receipt.notices
+  if receipt.stamp is not none and receipt.stamp != stamp {
+    fail NoReceipt {
+      reason: "its receipt has another stamp, so the data folder is out of step with it",
+      is_out_of_step: true,
+    }
+  }
+
+  receipt
 }
 
 fn is_permitted(notice: Notice, office: Office) -> Bool {

@@ -24,50 +24,79 @@ fn two_notices() -> Errand {
 fn outcome_of(errand: Errand, status: u16, reply: Str) -> Outcome? {
   var http = web.FakeHttp { replies: [web.reply(status, reply)] }
   with Http = edit http {
-    run(waste(Weekday.all), 7, errand) catch _ { none }
+    run(waste(Weekday.all), 7, "s7", errand) catch _ { none }
   }
 }
 
 test outcome_of {
-  two_notices(), 200, `{"number":7,"notices":2}` => :taken
-  two_notices(), 201, `{"number":7,"notices":2}` => :taken
-  two_notices(), 200, `{"number":7,"notices":0}` => none
-  two_notices(), 200, `{"number":7,"notices":1}` => none
-  two_notices(), 200, `{"number":7,"notices":3}` => none
-  two_notices(), 200, `{"number":8,"notices":2}` => none
-  two_notices(), 302, `{"number":7,"notices":2}` => none
-  two_notices(), 200, `{"number":6,"notices":2}` => none
-  two_notices(), 500, `{"number":7,"notices":2}` => none
-  two_notices(), 200, "<h1>Wartung</h1>"         => none
-  :recall(2), 200, `{"number":7,"notices":2}`    => :taken
-  :recall(2), 200, `{"number":7,"notices":0}`    => :recalled
-  :recall(2), 200, `{"number":7,"notices":1}`    => none
-  :recall(2), 200, `{"number":7,"notices":3}`    => none
-  :recall(2), 200, `{"number":7,"notices":-1}`   => none
-  :recall(2), 200, `{"number":6,"notices":0}`    => none
-  :recall(2), 200, `{"number":7}`                => none
+  two_notices(), 200, `{"number":7,"notices":2}`              => :taken
+  two_notices(), 201, `{"number":7,"notices":2}`              => :taken
+  two_notices(), 200, `{"number":7,"notices":0}`              => none
+  two_notices(), 200, `{"number":7,"notices":1}`              => none
+  two_notices(), 200, `{"number":7,"notices":3}`              => none
+  two_notices(), 200, `{"number":8,"notices":2}`              => none
+  two_notices(), 302, `{"number":7,"notices":2}`              => none
+  two_notices(), 200, `{"number":6,"notices":2}`              => none
+  two_notices(), 500, `{"number":7,"notices":2}`              => none
+  two_notices(), 200, "<h1>Wartung</h1>"                      => none
+  :recall(2), 200, `{"number":7,"notices":2}`                 => :taken
+  :recall(2), 200, `{"number":7,"notices":0}`                 => :recalled
+  :recall(2), 200, `{"number":7,"notices":1}`                 => none
+  :recall(2), 200, `{"number":7,"notices":3}`                 => none
+  :recall(2), 200, `{"number":7,"notices":-1}`                => none
+  :recall(2), 200, `{"number":6,"notices":0}`                 => none
+  :recall(2), 200, `{"number":7}`                             => none
+
+  two_notices(), 200, `{"number":7,"notices":2,"stamp":"s7"}` => :taken
+  two_notices(), 200, `{"number":7,"notices":2,"stamp":null}` => :taken
+  two_notices(), 200, `{"number":7,"notices":1,"stamp":"s7"}` => none
+  :recall(2), 200, `{"number":7,"notices":2,"stamp":"s7"}`    => :taken
+  :recall(2), 200, `{"number":7,"notices":0,"stamp":"s7"}`    => :recalled
+}
+
+test "a receipt with another stamp is out of step, whatever its count" {
+  (errand, count) = (each(two_notices(), :recall(2)), each(0..=3))
+
+  // A delivery from before there were stamps has none.
+  stamp: Text? = each("s7", none)
+  var http = web.FakeHttp {
+    replies: [web.reply(200, `{"number":7,"stamp":"s6","notices":` + "{count}}")],
+  }
+
+  with Http = edit http {
+    expect run(waste(Weekday.all), 7, stamp, errand) fails NoReceipt { is_out_of_step: true, .. }
+  }
+}
+
+test "a delivery from before there were stamps is recalled without one" {
+  var http = web.FakeHttp { replies: [web.reply(200, `{"number":7,"notices":2}`)] }
+  with Http = edit http {
+    expect run(waste(Weekday.all), 7, none, :recall(2)) == :taken
+  }
+
+  expect http.sent[0].body == `{"office":"waste","number":7,"notices":[]}`
 }
 
 test "what an office is sent" {
   var http = web.FakeHttp { replies: [web.reply(503), web.reply(503)] }
   with Http = edit http {
-    expect run(waste(Weekday.all), 7, two_notices()) fails NoReceipt { .. }
-    expect run(waste(Weekday.all), 7, :recall(2)) fails NoReceipt { .. }
+    expect run(waste(Weekday.all), 7, "s7", two_notices()) fails NoReceipt { .. }
+    expect run(waste(Weekday.all), 7, "s7", :recall(2)) fails NoReceipt { .. }
   }
 
   expect http.sent[0].body == concat([
-    `{"office":"waste","number":7,"notices":[`,
+    `{"office":"waste","number":7,"stamp":"s7","notices":[`,
     `{"household":"h1","kind":"arrival","correction":false,"since":"2027-03-01",`,
     `"fields":{"name":"Müller"}},`,
     `{"household":"h2","kind":"departure","correction":true}]}`,
   ])
-  expect http.sent[1].body == `{"office":"waste","number":7,"notices":[]}`
+  expect http.sent[1].body == `{"office":"waste","number":7,"stamp":"s7","notices":[]}`
 }
 
 test "a closed office isn't called" {
   var http = web.FakeHttp { replies: [] }
   with Http = edit http {
-    expect run(waste([:sun]), 7, two_notices()) fails NoReceipt { .. }
+    expect run(waste([:sun]), 7, "s7", two_notices()) fails NoReceipt { .. }
   }
 
   expect http.sent.is_empty()
@@ -80,7 +109,7 @@ test "an office's hours are tested by the time in Germany" {
   hours = Hours { open: [Window { days: [:mon], from, until: from.plus(1h) }] }
   var http = web.FakeHttp { replies: List.filled(call_count, web.reply(503)) }
   with Http = edit http {
-    expect run(Office { ..waste([]), hours }, 7, two_notices()) fails NoReceipt { .. }
+    expect run(Office { ..waste([]), hours }, 7, "s7", two_notices()) fails NoReceipt { .. }
   }
 
   expect http.sent.size == call_count

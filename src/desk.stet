@@ -5,8 +5,9 @@ import ./permit { Fields }
 // `basis` becomes the office's Knowledge if it takes the notice, and isn't sent.
 pub data Item { notice: Notice, basis: List<Size> }
 
-// An office's deliveries are numbered from 1, with no gaps.
-pub data Delivery { number: Int, sent_at: Moment, items: List<Item> }
+// An office's deliveries are numbered from 1, with no gaps. A copy of the data folder can use a
+// number again, but not a stamp. A delivery from before there were stamps has none.
+pub data Delivery { number: Int, sent_at: Moment, items: List<Item>, stamp: Text? = none }
 
 pub spec fn Delivery.has_no_household_twice(self) -> Bool {
   every later in 0..@items.size {
@@ -19,10 +20,12 @@ pub spec fn Delivery.has_no_household_twice(self) -> Bool {
 // How a delivery ended. If it was recalled, the office has promised never to take it.
 pub type Outcome = taken | recalled
 
+// An office is out of step once it has shown that it has another body under the outstanding number.
 pub type Desk {
   pub readonly known: Map<Text, Knowledge> = Map(),
   pub readonly last_number: Int = 0,
   pub readonly outstanding: Delivery? = none,
+  pub readonly is_out_of_step: Bool = false,
 }
 
 pub fn Desk.new() -> Desk { Desk {} }
@@ -36,11 +39,18 @@ pub fn Desk.remember(edit self, household: Str, take knowledge: Knowledge) {
   @known[household] = knowledge
 }
 
+pub fn Desk.mark_out_of_step(edit self) { @is_out_of_step = true }
+
+// Whether this is `before` with that mark, which settles nothing.
+pub spec fn Desk.has_fallen_out_of_step(self, before: Desk) -> Bool {
+  identical(self, Desk { ..before, is_out_of_step: true })
+}
+
 pub fn Desk.held(self, household: Str) -> Fields? { @known.get(household)?.fields }
 
 // Whether this is `before` with another delivery under way, which tells the office nothing yet.
 pub spec fn Desk.has_outstanding(self, before: Desk, number: Int, delivery: Delivery?) -> Bool {
-  identical(@known, before.known) and @last_number == number and identical(@outstanding, delivery)
+  identical(self, Desk { ..before, last_number: number, outstanding: delivery })
 }
 
 // A notice depends on what the office holds, which isn't certain while a delivery is outstanding.
@@ -57,6 +67,7 @@ pub fn Desk.dispatch(edit self, take delivery: Delivery) {
 pub spec fn Desk.has_settled(self, before: Desk, outcome: Outcome) -> Bool {
   delivery = before.outstanding else return false
   if @outstanding is not none or @last_number != before.last_number { return false }
+  if @is_out_of_step { return false }
   if outcome is :recalled { return identical(@known, before.known) }
 
   (if delivery.has_no_household_twice() {
@@ -80,6 +91,7 @@ pub fn Desk.settle(edit self, outcome: Outcome) -> List<Text> {
   }
 
   delivery = @outstanding.take() else panic("only an outstanding delivery is settled")
+  @is_out_of_step = false
   if outcome is :recalled { return [] }
 
   for item in delivery.items {

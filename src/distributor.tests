@@ -20,6 +20,7 @@ type Step =
   | set_date(Day)
   | dispatch(Office)
   | settle(Office, is_taken: Bool)
+  | fall_out_of_step(Office)
   | catch_up
   | restart
 
@@ -239,6 +240,9 @@ fn World.step(edit self, step: Step) {
     }
     :dispatch(office) => @dispatch(office)
     :settle(office, is_taken) => @settle(office, is_taken)
+    :fall_out_of_step(office) => if @distributor.outstanding(office.name) is not none {
+      @distributor.apply(:fell_out_of_step(office.name))
+    }
     :catch_up => @catch_up()
     :restart => @restart_from_snapshot()
   }

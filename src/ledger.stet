@@ -11,6 +11,7 @@ pub type Event =
   | received(Batch)
   | dispatched(office: Text, Delivery)
   | settled(office: Text, Outcome)
+  | fell_out_of_step(office: Text)
   // A snapshot has these two in place of the deliveries that have been settled.
   | resumed(office: Text, last_number: Int, outstanding: Delivery?)
   | remembered(office: Text, household: Text, Knowledge)
@@ -40,6 +41,8 @@ pub spec fn Ledger.follows(self, before: Ledger, event: Event) -> Bool {
       and @desk(office).has_outstanding(before.desk(office), delivery.number, delivery)
     :settled(office, outcome) =>
       @differs_only_at(office, before) and @desk(office).has_settled(before.desk(office), outcome)
+    :fell_out_of_step(office) =>
+      @differs_only_at(office, before) and @desk(office).has_fallen_out_of_step(before.desk(office))
     :resumed(office, last_number, outstanding) => @differs_only_at(office, before)
       and @desk(office).has_outstanding(before.desk(office), last_number, outstanding)
     :remembered(office, household, knowledge) =>
@@ -73,6 +76,10 @@ pub fn Ledger.apply(edit self, take event: Event) -> List<Text> {
       []
     }
     :settled(office, outcome) => @desks[office].settle(outcome)
+    :fell_out_of_step(office) => {
+      @desks[office].mark_out_of_step()
+      []
+    }
     :resumed(office, last_number, outstanding) => {
       @desks.get_or_insert(office, Desk.new()).resume(last_number, outstanding)
       []
@@ -94,6 +101,7 @@ pub fn Ledger.snapshot(self, put: fn(Event)) {
 
   for office, desk in @desks {
     put(:resumed(office, desk.last_number, desk.outstanding))
+    if desk.is_out_of_step { put(:fell_out_of_step(office)) }
     for household, knowledge in desk.known { put(:remembered(office, household, knowledge)) }
   }
 }

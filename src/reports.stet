@@ -52,5 +52,6 @@ pub fn status(take ledger: Ledger, offices: [Office], now: LocalTime) -> Text {
 fn describe(desk: Desk) -> Text {
   held = "holds {desk.known.count((_, known) => known.fields is not none).with_noun("household")}"
   delivery = desk.outstanding else return held
-  "{held}, delivery {delivery.number} unacknowledged since {delivery.sent_at}"
+  line = "{held}, delivery {delivery.number} unacknowledged since {delivery.sent_at}"
+  if desk.is_out_of_step { "{line}, out of step" } else { line }
 }

@@ -4,6 +4,7 @@ import backoff
 import queue
 import system
 import tasks
+import uuid
 import zone { Zone }
 import ./changes { Batch }
 import ./config { Office }
@@ -35,11 +36,13 @@ data Line {
 }
 
 // `line` is an index into the worker's lines.
-data Call { line: Size, number: Int, errand: Errand }
-data Answer { line: Size, outcome: Outcome? }
+data Call { line: Size, number: Int, stamp: Text?, errand: Errand }
+data Answer { line: Size, reply: Reply }
+
+type Reply = receipt(Outcome) | no_receipt | out_of_step
 
 spec fn Call.is_for(self, delivery: Delivery) -> Bool {
-  @number == delivery.number and match @errand {
+  @number == delivery.number and @stamp == delivery.stamp and match @errand {
     :deliver(notices) => identical(notices, delivery.items.map(item => item.notice))
     :recall(notice_count) => notice_count == delivery.items.size
   }
@@ -77,14 +80,17 @@ pub fn run(data: Path, offices: [Office], mode: Mode) -> Bool {
 }
 
 fn make_call(office: Office, call: Call) -> Answer {
-  outcome = courier.run(office, call.number, call.errand) catch e {
+  outcome = courier.run(office, call.number, call.stamp, call.errand) catch e {
     Log.line(
       "{system.unquoted_line(office.name)}: no receipt for delivery {call.number}: {e.reason}"
     )
-    return Answer { line: call.line, outcome: none }
+    return Answer {
+      line: call.line,
+      reply: if e.is_out_of_step { :out_of_step } else { :no_receipt },
+    }
   }
 
-  Answer { line: call.line, outcome }
+  Answer { line: call.line, reply: :receipt(outcome) }
 }
 
 fn Worker.start(data: Path, offices: [Office], mode: Mode) -> Worker {
@@ -148,6 +154,10 @@ fn Worker.next_call(edit self, line: Size) -> Call? {
       and made.is_for(delivery)
   }
 
+  claim if succeeds and result is some(made) and made.errand is :deliver(_) {
+    made.stamp is not none
+  }
+
   // Notices are written for the date that it is in Germany.
   claim before Distributor.compose(distributor, _, _, _) {
     last Clock.now() returned time and distributor.today == (old @germany).to_local(time).date
@@ -166,17 +176,20 @@ fn Worker.next_call(edit self, line: Size) -> Call? {
   // Its notices may be out of date by now, or no longer permitted, so they aren't sent again.
   office = @lines[line].office.name
   if @distributor.outstanding(office) is some(delivery) {
-    return Call { line, number: delivery.number, errand: :recall(delivery.items.size) }
+    errand: Errand = :recall(delivery.items.size)
+    return Call { line, number: delivery.number, stamp: delivery.stamp, errand }
   }
 
   @distributor.set_date(local.date)
-  delivery = @distributor.compose(office, max_notices_per_delivery, now) else {
+  var delivery = @distributor.compose(office, max_notices_per_delivery, now) else {
     @lines[line].failures = 0
     return none
   }
 
+  // Anything that's worked out from the journal or the clock could come again in a copy.
+  delivery.stamp = "{uuid.v4(Random.bytes(16))}"
   notices = delivery.items.map(item => item.notice)
-  call = Call { line, number: delivery.number, errand: :deliver(notices) }
+  call = Call { line, number: delivery.number, stamp: delivery.stamp, errand: :deliver(notices) }
   @record(:dispatched(office, delivery))
   call
 }
@@ -184,19 +197,23 @@ fn Worker.next_call(edit self, line: Size) -> Call? {
 fn Worker.note(edit self, answer: Answer) {
   // Only a receipt settles a delivery, and as it says.
   claim if succeeds {
-    if answer.outcome is some(outcome) {
-      @distributor.ledger.follows(
-        old @distributor.ledger,
-        :settled(@lines[answer.line].office.name, outcome),
-      )
-    } else {
-      identical(@distributor, old @distributor)
+    (was, now, name) =
+      (old @distributor.ledger, @distributor.ledger, @lines[answer.line].office.name)
+    match answer.reply {
+      :receipt(outcome) => now.follows(was, :settled(name, outcome))
+      :out_of_step => now.follows(was, :fell_out_of_step(name))
+      :no_receipt => identical(@distributor, old @distributor)
     }
+  }
+
+  office = copy @lines[answer.line].office.name
+  if answer.reply is :out_of_step and not @distributor.ledger.desks[office].is_out_of_step {
+    @record(:fell_out_of_step(office))
   }
 
   edit line = @lines[answer.line]
   line.is_busy = false
-  outcome = answer.outcome else {
+  :receipt(outcome) = answer.reply else {
     line.failures += 1
     line.next_try = match @mode {
       :once => MonotonicTime.distant_future()
@@ -208,7 +225,6 @@ fn Worker.note(edit self, answer: Answer) {
   }
 
   if outcome is :taken { line.failures = 0 }
-  office = copy line.office.name
   @record(:settled(office, outcome))
   number = @distributor.ledger.desks[office].last_number
   Log.line("{system.unquoted_line(office)}: delivery {number} was {outcome.name}")

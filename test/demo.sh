@@ -23,6 +23,8 @@ catch_up() {
 }
 
 for batch in 1-households 2-move 3-retraction; do
+  rm -rf backup
+  cp -R data backup
   cp "$demo/$batch.json" data/inbox/
   catch_up
 done
@@ -47,3 +49,12 @@ timeout 20 "$PROGRAM" --config offices.json --data data run --once
 distributor status > status
 grep -qx 'inbox: 0 waiting, 5 refused' status
 grep -qx 'registry: 1 household, 1 change held for later' status
+
+# The backup is from before the retraction. It would send the same notices, but with other stamps.
+rm -rf data
+mv backup data
+cp "$demo/3-retraction.json" data/inbox/
+code=0
+distributor run --once || code=$?
+[ $code = 3 ]
+distributor status | grep -q '^waste-altdorf: .*, out of step$'
