@@ -1,0 +1,110 @@
+// Runs the real main on retractions that come before their changes.
+import server/scenarios { CommandResult, Peers, write_file }
+import ./main
+import ./samples { move, register }
+import ./scenes { FakeOffices, command, config_text, report, retract }
+
+with scenarios, Peers = FakeOffices {}
+
+fn with_config(config: Str, scene: fn()) {
+  scenarios.run(main.main, autostart: false, files: [("offices.json", config)], scene)
+}
+
+const never_open = """
+  \{"offices": [\{"name": "waste", "url": "http://127.0.0.1:9", "territory": [\{"town": "Altdorf"}],
+    "fields": ["street"], "hours": \{"open": []}}]}
+  """
+
+fn change(id: Str, household: Str, kind: Str, date: Str, street: Str) -> Text {
+  """
+    \{"id": "{id}", "household": "{household}", "type": "{kind}", "date": "{date}",
+     "address": \{"town": "Altdorf", "postcode": "90518", "street": "{street}"}}
+    """
+}
+
+fn write_batch(number: Int, changes: [Text], retractions: Str = "") {
+  write_file(
+    "data/inbox/{number}.json",
+    "\{\"changes\": [{changes.join(",")}], \"retractions\": [{retractions}]}",
+  )
+}
+
+fn run_and_refuse_one() {
+  result = command("run --once")
+  expect result.exit_code == 0 and result.stdout == "" and result.stderr.count("refused") == 1
+}
+
+fn prints(arguments: Str, lines: [Str]) {
+  expect command(arguments) == CommandResult { stdout: "{lines.join("\n")}\n" }
+}
+
+fn first_household() -> Text { change("r1", "h1", "register", "2026-01-01", "Lindenweg 3") }
+
+test "a move in a refused batch is retracted when the batch is mended" {
+  is_mended_at_once = each(false, true)
+  wrong_move = change("m1", "h1", "move", "2026-02-01", "Markt 1")
+  with_config(never_open, () => {
+    write_batch(1, [first_household()])
+    write_batch(2, [wrong_move, change("r2", "h2", "register", "2026-02-30", "Am Bach 2")])
+    write_batch(3, [], `"m1"`)
+    if not is_mended_at_once {
+      run_and_refuse_one()
+      prints("status", [
+        "inbox: 0 waiting, 1 refused",
+        "registry: 1 household, 0 changes held for later",
+        `retraction waits for "m1"`,
+        "waste: closed, 1 behind, holds 0 households",
+      ])
+    }
+
+    write_batch(4, [wrong_move, change("r2", "h2", "register", "2026-02-28", "Am Bach 2")])
+    expect command("run --once").exit_code == 0
+    prints("view waste", [
+      `{"household":"h1","fields":{"street":"Lindenweg 3"}}`,
+      `{"household":"h2","fields":{"street":"Am Bach 2"}}`,
+    ])
+    prints("status", [
+      "inbox: 0 waiting, 1 refused",
+      "registry: 2 households, 0 changes held for later",
+      "waste: closed, 2 behind, holds 0 households",
+    ])
+  })
+}
+
+test "each retraction that waits is listed once and in order, unless its batch was refused" {
+  with_config(never_open, () => {
+    write_batch(1, [first_household()], `"z9", "r2", "m5", "f1"`)
+    write_batch(2, [], `"m5"`)
+    write_batch(3, [
+      change("r2", "h2", "register", "2026-01-01", "Am Bach 2"),
+      change("m2", "h2", "move", "2026-03-01", "Markt 1"),
+      change("f1", "h1", "move", "2099-01-01", "Markt 2"),
+      change("f2", "h1", "move", "2099-02-01", "Markt 3"),
+    ])
+    write_batch(4, [change("m7", "nobody", "move", "2026-03-01", "Markt 4")], `"a1"`)
+    run_and_refuse_one()
+    prints("status", [
+      "inbox: 0 waiting, 1 refused",
+      "registry: 1 household, 1 change held for later",
+      `retraction waits for "m5"`,
+      `retraction waits for "z9"`,
+      "waste: closed, 1 behind, holds 0 households",
+    ])
+    prints("view waste", [`{"household":"h1","fields":{"street":"Lindenweg 3"}}`])
+  })
+}
+
+test "no office hears of a move whose retraction came first" {
+  id = "m\"1\n"
+  with_config(config_text(), () => {
+    report("1", [register("c1", 1, "Au")])
+    retract("2", id)
+    expect command("run --once").exit_code == 0
+    waiting = command("status").stdout
+
+    report("3", [move(id, 1, "Berg")])
+    expect command("run --once").exit_code == 0
+    expect Peers.au.heard == ["arrival"] and Peers.berg.counts.is_empty()
+    expect waiting.lines()[2] == `retraction waits for "m\"1\n"`
+  })
+}
