@@ -11,12 +11,14 @@ type Detail = members | religion
 type Value = one | two
 type Office = waste | school | tax
 type Day = Int where 1 <= it <= 4
+type Ahead = Int where 0 <= it <= 2  // How many other reports come first.
 
 type Report = register(Place) | move(Place) | update(Detail, Value?) | deregister
 
 type Step =
   | report(Family, Day, Report)
   | retract(steps_back: u8)
+  | retract_early(Ahead)
   | set_date(Day)
   | dispatch(Office)
   | settle(Office, is_taken: Bool)
@@ -139,6 +141,7 @@ type World {
   holdings: Map<(Office, Text), Fields> = Map(),
   sent_from: Map<(Office, Text), List<Size>> = Map(),
   told_from: Map<(Office, Text), List<Size>> = Map(),
+  retracted_early: Set<Int> = Set(),
   was_taken_back: Bool = false,
 }
 
@@ -159,7 +162,8 @@ fn World.report(edit self, family: Family, day: Day, report: Report) {
   effect = format.Flat(effect_of(report))
   change = Change { id: "c{@reports.size}", household: family.name, date: march(day), effect }
   @receive(Batch { changes: [change] })
-  @reports.push(Reported { family, day, report })
+  is_retracted = @retracted_early.has(@reports.size)
+  @reports.push(Reported { family, day, report, is_retracted })
 }
 
 fn World.dispatch(edit self, office: Office) {
@@ -232,6 +236,10 @@ fn World.step(edit self, step: Step) {
       @receive(Batch { retractions: ["c{at}"] })
       @reports[at].is_retracted = true
       @was_taken_back = true
+    }
+    :retract_early(ahead) => {
+      @receive(Batch { retractions: ["c{@reports.size + ahead}"] })
+      @retracted_early.add(@reports.size + ahead)
     }
     :set_date(day) => {
       if day < @today { @was_taken_back = true }

@@ -73,6 +73,9 @@ pub Refusal is Shown {
 
 // Fails if the batch doesn't fit what the registry has reported so far. Repeats are fine.
 pub fn Registry.check(self, batch: Batch) fails Refusal {
+  // A retraction is never lost for coming at the wrong time.
+  claim if batch.changes.is_empty() { succeeds }
+
   var firsts = Map<Text, Size>(), registered = Set<Text>()
   for at, change in batch.changes {
     first = firsts.get_or_insert(change.id, at)
