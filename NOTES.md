@@ -19,8 +19,6 @@
   a field's removal, or of a change in the new territory. Its fields are right either way.
 - **May the order of notices depend on hidden changes?** We say yes. It follows the order of a batch,
   where an update of a hidden field can put its household first.
-- **Should later batches wait for one that was refused?** We say no. But a retraction of one of its
-  changes is then refused too. If only the first is mended and put back, the wrong change goes out.
 - **What if an office always rejects one notice?** We keep trying the delivery, so the households
   that share it wait too. Setting a notice aside would need the office to say which one it rejects.
 - **How does an office know who is calling?** The spec doesn't say, so the worker sends no
@@ -32,8 +30,8 @@
    territory.
 2. An office never receives a notice in which nothing it can see has changed.
 3. No office hears of a change before its date.
-4. A move that's retracted before sending leaves no notice. An office that still holds what it
-   was told of that move gets a correction.
+4. A change whose retraction was accepted before sending leaves no notice, whichever arrived first.
+   An office that still holds what it was told of a retracted move gets a correction.
 5. After catching up, each office holds exactly its permitted view of the registry.
 6. No change is lost and no notice is taken twice, whatever crashes or goes unanswered.
 7. No office is called outside its hours.
@@ -46,9 +44,11 @@
 - A household's changes apply in the order of their dates, and on the same date as they arrived.
   Batches arrive in the order of their names.
 - A move or an update has no effect if the household isn't registered on its date.
-- A batch is refused if it gives a used id to another change, names a household that was never
-  registered, or retracts an unknown change. So is anything in the inbox that's named like a batch
-  but isn't a regular file. Later batches go on, and don't wait for it to be mended.
+- A batch is refused if it gives a used id to another change, or names a household that was never
+  registered. So is anything in the inbox that's named like a batch but isn't a regular file. Later
+  batches go on, and don't wait for it to be mended. The retractions in a refused batch don't count.
+- A retraction waits for its change with no time limit. That change is checked like any other, and a
+  retracted registration still lets a batch name its household.
 - A batch is moved to inbox/.picked/ before it's read, and its name is then free for another. It
   stays there until it's in the journal or refused, and a restart begins with it.
 - A change or a retraction that comes again is ignored. A retraction is final.

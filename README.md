@@ -55,6 +55,9 @@ An address has the fields `town`, `postcode`, `street` and perhaps `district`. D
 fields, and their values are text. A batch with a mistake goes whole to a folder in refused/, beside
 a reason.txt.
 
+A retraction may come before its change. It's kept, and the change is retracted as it arrives. Until
+then `status` prints `retraction waits for "m1"`.
+
 ## What an office has to do
 
 It gets `POST URL/deliveries`, with up to 500 notices:
@@ -104,7 +107,8 @@ come since. If that's gone:
 The proofs cover the calls that return, and don't rule out a panic.
 
 **Proved, of the registry:**
-- Adding a batch loses, alters and reorders no change, and retracts just the changes that it names.
+- Adding a batch loses, alters and reorders no change, and retracts just the changes that it names,
+  now or as they arrive. A batch that has only retractions passes the registry's check.
 - The changes that count on a day are those whose date has come and that aren't retracted. They
   apply by date, and on the same date as they arrived. The others make no difference.
 - A household is registered if a registration counts and no deregistration follows it. Each field
@@ -117,7 +121,7 @@ The proofs cover the calls that return, and don't rule out a panic.
   and at most one for a household.
 - There's nothing left to send only when that record equals the office's view of every household,
   and each delivery that's taken clears just its own households from the backlog.
-- A change that's reported and then retracted, with no delivery between, leaves no notice.
+- A change and its retraction, in either order and with no delivery between, leave no notice.
 - `since` is the date of the last change that altered the office's view.
 - A notice is a correction only if something that the office was shown has been taken back. It's
   always one if there have been only retractions since its last notice. Both go by today's permit,

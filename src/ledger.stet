@@ -35,8 +35,7 @@ pub spec fn Ledger.desk(self, office: Str) -> Desk { @desks.get(office) else Des
 pub spec fn Ledger.follows(self, before: Ledger, event: Event) -> Bool {
   match event {
     :received(batch) => identical(@desks, before.desks)
-      and @registry.has_added(before.registry, batch.changes)
-      and @registry.has_retracted(before.registry, batch.retractions)
+      and @registry.follows(before.registry, batch.changes, batch.retractions)
     :dispatched(office, delivery) => @differs_only_at(office, before)
       and @desk(office).has_outstanding(before.desk(office), delivery.number, delivery)
     :settled(office, outcome) =>
@@ -98,6 +97,8 @@ pub fn Ledger.snapshot(self, put: fn(Event)) {
     retractions = history.entries.filter(entry => entry.is_retracted).map(entry => entry.change.id)
     put(:received(Batch { changes, retractions }))
   }
+
+  put(:received(Batch { retractions: @registry.awaited.keys() }))
 
   for office, desk in @desks {
     put(:resumed(office, desk.last_number, desk.outstanding))

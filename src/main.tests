@@ -206,7 +206,7 @@ test "the status shows what's held, behind and unacknowledged, while the worker 
     set_peer("berg", :down)
     report("1", [register("c1", 1, "Au"), move("c2", 9, "Celle")])
     report("2", [Change { ..register("c3", 1, "Berg"), household: "h2" }])
-    retract("3", "c9")
+    write_file("data/inbox/3.json", "nonsense")
     _ = start_worker()
     wait(5s)
 

@@ -5,11 +5,16 @@ import ./history { Entry, History }
 
 data Place { household: Text, position: Size }
 
-// `places` says where each change is, by its id.
+// `places` says where each change is, by its id. `awaited` has the ids of changes that have been
+// retracted, but haven't arrived.
 pub type Registry {
   pub readonly histories: Map<Text, History> = Map(),
   places: Map<Text, Place> = Map(),
+  pub readonly awaited: Set<Name> = Set(),
 }
+  // A change that has arrived is no longer awaited.
+  claim every id in @awaited { not @places.has(id) }
+
   // An id leads to the change that has it, and every change is filed once, under its household.
   claim every id, place in @places { entry_at(@histories, place)?.change.id == id }
   claim every household, history in @histories {
@@ -27,7 +32,7 @@ spec fn entry_at(histories: Map<Text, History>, place: Place) -> Entry? {
 pub spec fn Registry.entry(self, id: Str) -> Entry? { entry_at(@histories, try @places.get(id)) }
 
 // Whether this has the changes of `before` where they were, and these as well, and no others.
-pub spec fn Registry.has_added(self, before: Registry, changes: [Change]) -> Bool {
+spec fn Registry.has_added(self, before: Registry, changes: [Change]) -> Bool {
   (every change in changes { @places.has(change.id) })
     and (every id, place in before.places {
       @places.get(id) == place and identical(@entry(id)?.change, before.entry(id)?.change)
@@ -37,11 +42,20 @@ pub spec fn Registry.has_added(self, before: Registry, changes: [Change]) -> Boo
     }
 }
 
-// Whether what's retracted is just what was in `before`, and the changes with these ids.
-pub spec fn Registry.has_retracted(self, before: Registry, ids: [Name]) -> Bool {
-  every id, _ in @places {
-    (@entry(id)?.is_retracted == true) == (before.entry(id)?.is_retracted == true or ids.has(id))
+spec fn Registry.is_retracted(self, id: Str) -> Bool {
+  @awaited.has(id) or @entry(id)?.is_retracted == true
+}
+
+// Whether what's retracted is just what was in `before`, and the changes with these ids, whether or
+// not they have arrived.
+spec fn Registry.has_retracted(self, before: Registry, ids: [Name]) -> Bool {
+  every id: Text {
+    @is_retracted(id) == (before.is_retracted(id) or any named in ids { named == id })
   }
+}
+
+pub spec fn Registry.follows(self, before: Registry, changes: [Change], ids: [Name]) -> Bool {
+  @has_added(before, changes) and @has_retracted(before, ids)
 }
 
 // Whether each new change is filed after those of its household that came before it in the batch.
@@ -59,14 +73,13 @@ spec fn Registry.has_kept_order(self, before: Registry, changes: [Change]) -> Bo
 pub fn Registry.new() -> Registry { Registry {} }
 
 // Each case holds the id of a change.
-pub type Refusal = id_reused(Text) | never_registered(Text) | nothing_to_retract(Text)
+pub type Refusal = id_reused(Text) | never_registered(Text)
 
 pub Refusal is Shown {
   fn text(self) -> LogLine {
     match self {
       :id_reused(id) => "another change already has the id {id}"
       :never_registered(id) => "the change {id} is for a household that was never registered"
-      :nothing_to_retract(id) => "there's no change {id} to retract"
     }
   }
 }
@@ -88,10 +101,6 @@ pub fn Registry.check(self, batch: Batch) fails Refusal {
       fail Refusal.never_registered(change.id)
     }
   }
-
-  for id in batch.retractions {
-    if not @places.has(id) and not firsts.has(id) { fail Refusal.nothing_to_retract(id) }
-  }
 }
 
 fn Registry.contradicts(self, change: Change) -> Bool {
@@ -106,7 +115,7 @@ pub fn Registry.add(edit self, batch: Batch) -> Set<Text> {
     result.has(other) or identical(@histories.get(other), (old @histories).get(other))
   }
 
-  claim @has_added(old self, batch.changes) and @has_retracted(old self, batch.retractions)
+  claim @follows(old self, batch.changes, batch.retractions)
   claim @has_kept_order(old self, batch.changes)
 
   var touched = Set<Text>()
@@ -118,6 +127,7 @@ pub fn Registry.add(edit self, batch: Batch) -> Set<Text> {
     if @places.has(change.id) { continue }
     position = @histories.get_or_insert(change.household, History.new()).add(change)
     @places[change.id] = Place { household: change.household, position }
+    if @awaited.swap_remove(change.id) { @histories[change.household].retract(position) }
     touched.add(change.household)
   }
 
@@ -126,9 +136,12 @@ pub fn Registry.add(edit self, batch: Batch) -> Set<Text> {
     invariant @has_retracted(old self, batch.retractions[..done])
     invariant @has_kept_order(old self, batch.changes)
 
-    place = @places.get(id) else panic("the batch was checked")
-    @histories[place.household].retract(place.position)
-    touched.add(place.household)
+    if @places.get(id) is some(place) {
+      @histories[place.household].retract(place.position)
+      touched.add(place.household)
+    } else {
+      @awaited.add(id)
+    }
   }
 
   touched
@@ -145,13 +158,13 @@ pub spec fn Registry.adds_only_retracted(self, before: Registry) -> Bool {
 
 pub proof fn retraction_undoes(
   before: Registry,
-  reported: Registry,
+  between: Registry,
   after: Registry,
   change: Change,
 ) {
   require before.entry(change.id) is none
-  require reported.has_added(before, [change]), reported.has_retracted(before, [])
-  require after.has_added(reported, []), after.has_retracted(reported, [change.id])
+  require (between.follows(before, [change], []) and after.follows(between, [], [change.id]))
+    or (between.follows(before, [], [change.id]) and after.follows(between, [change], []))
   claim after.adds_only_retracted(before)
 }
 

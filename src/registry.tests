@@ -40,8 +40,18 @@ test "an id can't stand for two changes" {
   expect registry.check(Batch { changes: [other] }) fails :id_reused("c2")
 }
 
-test "a batch can't name a household or a change that nobody has heard of" {
+test "a batch can't name a household that nobody has heard of" {
   registry = Registry.new()
   expect registry.check(Batch { changes: [move("c2", 5, "Berg")] }) fails :never_registered("c2")
-  expect registry.check(Batch { ..moved(), retractions: ["c9"] }) fails :nothing_to_retract("c9")
+}
+
+test "a retraction waits for its change, and a repeat of either changes nothing" {
+  var registry = Registry.new()
+  expect registry.accept(Batch { retractions: ["c2", "c2"] }).is_empty()
+  expect registry.awaited.keys() == ["c2"]
+
+  for batch in [moved(), Batch { retractions: ["c2"] }, moved()] {
+    _ = registry.accept(batch)
+    expect registry.town() == "Au" and registry.awaited.is_empty()
+  }
 }

@@ -21,7 +21,7 @@ pub fn view(ledger: Ledger, permit: Permit, today: time.Date) -> Text {
   lines
 }
 
-// Returns a line about the registry, and one for each office.
+// Returns the lines about the registry, and those about each office.
 pub fn status(take ledger: Ledger, offices: [Office], now: LocalTime) -> Text {
   state = Distributor.new(ledger, config.permits(offices), now.date)
   var registered = 0, future = 0
@@ -34,6 +34,9 @@ pub fn status(take ledger: Ledger, offices: [Office], now: LocalTime) -> Text {
 
   var lines = "registry: {registered.with_noun("household")}, "
   lines.add("{future.with_noun("change")} held for later\n")
+  for id in state.ledger.registry.awaited.keys().sorted() {
+    lines.add("retraction waits for {json.quote(id)}\n")
+  }
 
   for office in offices {
     hours = if office.hours.is_open(now) { "open" } else { "closed" }

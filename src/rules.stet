@@ -5,11 +5,12 @@ part of distributor
 import ./changes { Batch, Change }
 import ./registry
 
-// A change that's reported and then retracted, with no delivery between, makes no difference to
+// A change and its retraction, in either order and with no delivery between, make no difference to
 // what any office should hold about any household, or to whether it's due a notice.
 pub fn retraction_leaves_no_notice(
   before: Distributor,
   change: Change,
+  is_retraction_first: Bool,
   office: Str,
   household: Str,
 ) -> Bool {
@@ -17,14 +18,15 @@ pub fn retraction_leaves_no_notice(
   claim result
 
   var after = copy before
-  after.apply(:received(Batch { changes: [change] }))
-  spec reported = after.ledger.registry
-  after.apply(:received(Batch { retractions: [change.id] }))
+  (report, retraction) = (Batch { changes: [change] }, Batch { retractions: [change.id] })
+  after.apply(:received(if is_retraction_first { retraction } else { report }))
+  spec between = after.ledger.registry
+  after.apply(:received(if is_retraction_first { report } else { retraction }))
 
   (was, now) = (before.ledger.registry, after.ledger.registry)
   history = was.histories.get(household) else return true
   backlog = before.backlogs.get(office) else return true
-  proof registry.retraction_undoes(was, reported, now, change)
+  proof registry.retraction_undoes(was, between, now, change)
   proof registry.retracted_changes_dont_matter(was, now, household, before.today)
 
   now.histories[household].state_on(before.today) == history.state_on(before.today)
