@@ -49,6 +49,7 @@ test "after a restore, an office is out of step until a right receipt comes" {
     // The office is put back to the same day.
     Peers.au.counts.truncate(1)
     Peers.au.stamps.truncate(1)
+    Peers.au.rejected.truncate(1)
     expect run_once() == 0 and Peers.au.holdings.has("h2")
     expect status_of("au") == ["au: open, 0 behind, holds 2 households"]
   })

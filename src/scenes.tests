@@ -47,14 +47,17 @@ pub fn retract(name: Str, id: Str) {
 
 data Notice { household: Text, kind: Text, correction: Bool, fields: Map<Text, Text>? }
 data Body is Json { office: Text, number: Int, stamp: Text?, notices: List<Notice> }
-data Receipt is Json { number: Int, notices: Int, stamp: Text? }
+data Receipt is Json { number: Int, notices: Int, stamp: Text?, rejected: List<Text>? }
 
-// `counts` has the number of notices in each delivery, and `heard` a few words for each notice.
+// `counts` has the number of notices in each delivery, and `heard` a few words for each notice that
+// was stored. The office rejects a notice with a value that's in `unstorable`.
 pub data FakeOffice {
   counts: List<Int> = [],
   stamps: List<Text?> = [],
+  rejected: List<List<Text>> = [],
   holdings: Map<Text, Map<Text, Text>> = Map(),
   heard: List<Text> = [],
+  unstorable: List<Text> = [],
   returns_stamps: Bool = true,
   chokes_on_notices: Bool = false,
 }
@@ -88,12 +91,24 @@ fn FakeOffice.receive(edit self, body: Body, permitted: [Text]) -> FakeResponse 
   if body.number > @counts.size {
     @counts.push(body.notices.size)
     @stamps.push(body.stamp)
-    for notice in body.notices { @apply(notice) }
+    var rejected = List<Text>()
+    for notice in body.notices {
+      if @can_store(notice) { @apply(notice) } else { rejected.push(notice.household) }
+    }
+
+    @rejected.push(rejected)
   }
 
   at = body.number - 1
   stamp = if @returns_stamps { @stamps[at] } else { none }
-  FakeResponse { body: json.encode(Receipt { number: body.number, notices: @counts[at], stamp }) }
+  rejected = if @rejected[at].is_empty() { none } else { some(copy @rejected[at]) }
+  receipt = Receipt { number: body.number, notices: @counts[at], stamp, rejected }
+  FakeResponse { body: json.encode(receipt) }
+}
+
+fn FakeOffice.can_store(self, notice: Notice) -> Bool {
+  fields = notice.fields else return true
+  not fields.any((_, value) => @unstorable.has(value))
 }
 
 fn FakeOffice.apply(edit self, notice: Notice) {

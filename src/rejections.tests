@@ -1,0 +1,151 @@
+// Runs the real main with an office that can't store some of its notices.
+import server/scenarios {
+  HostProcess, Peers, day, move_clock, set_peer, start_command, wait, write_file,
+}
+import ./changes { Change }
+import ./main
+import ./samples { deregister, move, newcomer, register, update }
+import ./scenes { FakeOffices, command, config_text, options, report, retract, status_of }
+
+with scenarios, Peers = FakeOffices {}
+
+fn with_tool(scene: fn()) {
+  scenarios.run(main.main, autostart: false, files: [("offices.json", config_text())], () => {
+    Peers.au.unstorable = ["Bad 1", "Bad 2"]
+    scene()
+  })
+}
+
+fn run_once() -> Int { command("run --once").exit_code }
+
+fn start_worker() -> HostProcess { start_command("{options} run") }
+
+// A household that comes to Au, at a street that its office can't store.
+fn bad_newcomer(household: Str) -> List<Change> {
+  [newcomer(household, "Au"), Change { ..move("m-{household}", 1, "Au", "Bad 1"), household }]
+}
+
+// Waits for the running worker to act on a batch.
+fn report_live(name: Str, changes: [Change]) {
+  report(name, changes)
+  wait(5s)
+}
+
+test "an office that rejects one notice of 21 holds the other 20" {
+  with_tool(() => {
+    report("1", List.filled_by(21, n => newcomer("h{n + 1}", "Au")) + bad_newcomer("h7"))
+    for _ in 0..4 {
+      result = command("run --once")
+      expect result.exit_code == 3 and Peers.au.holdings.size == 20
+      expect status_of("au") == ["au: open, 1 behind, holds 20 households", `au rejected "h7"`]
+      expect result.stderr.contains("au: rejected h7") and not result.stderr.contains("Bad")
+    }
+
+    Peers.au.unstorable = []
+    expect run_once() == 0 and Peers.au.counts == [21, 1, 1, 1, 1]
+    expect status_of("au") == ["au: open, 0 behind, holds 21 households"]
+  })
+}
+
+test "a recall's receipt rejects too" {
+  with_tool(() => {
+    set_peer("au", :late(1s))
+    report("1", bad_newcomer("h9") + bad_newcomer("h10") + [newcomer("h2", "Au")])
+    expect run_once() == 3
+
+    wait(5s)
+    set_peer("au", :ok)
+    expect run_once() == 3 and Peers.au.counts == [3]
+    expect status_of("au")
+      == ["au: open, 2 behind, holds 1 household", `au rejected "h10"`, `au rejected "h9"`]
+  })
+}
+
+test "a rejected household is offered afresh only when the office's view of it changes" {
+  with_tool(() => {
+    _ = start_worker()
+    report_live("1", bad_newcomer("h1"))
+    report_live("2", [update("c2", 1, "religion", "ev"), newcomer("h2", "Au")])
+    wait(10m)
+    expect Peers.au.counts == [1, 1] and Peers.au.holdings.keys() == ["h2"]
+
+    report_live("3", [move("c3", 1, "Au", "Bad 2"), move("c4", 2, "Au", "Gasse 2")])
+    expect Peers.au.rejected == [["h1"], [], ["h1"]]
+
+    move_clock(day)
+    wait(5s)
+    expect Peers.au.heard == ["arrival", "arrival"] and Peers.au.holdings.has("h1")
+    expect status_of("au") == ["au: open, 0 behind, holds 2 households"]
+  })
+}
+
+test "a rejected move that's retracted needs no correction" {
+  with_tool(() => {
+    report("1", [register("c1", 1, "Au")])
+    expect run_once() == 0
+    report("2", [move("c2", 1, "Au", "Bad 1")])
+    expect run_once() == 3
+
+    retract("3", "c2")
+    expect run_once() == 0 and Peers.au.counts == [1, 1]
+    expect status_of("au") == ["au: open, 0 behind, holds 1 household"]
+  })
+}
+
+test "a rejection is over once the office needs no notice, even if it needs one again later" {
+  (leaves_on, returns_on) = each((1, 2), (2, 3))
+  with_tool(() => {
+    _ = start_worker()
+    report_live("1", bad_newcomer("h1"))
+    report_live("2", [move("c2", leaves_on, "Celle"), move("c3", returns_on, "Au", "Bad 1")])
+    set_peer("au", :down)
+    for _ in 1..returns_on {
+      move_clock(day)
+      wait(5s)
+    }
+
+    expect status_of("au") is [line] and line.starts_with("au: open, 1 behind")
+    set_peer("au", :ok)
+    wait(1m)
+    expect Peers.au.rejected == [["h1"], [], ["h1"]]
+  })
+}
+
+test "the status leaves out a rejection that needs no notice by now, though no worker has run" {
+  with_tool(() => {
+    report("1", bad_newcomer("h1") + [deregister("c2", 2)])
+    expect run_once() == 3
+    move_clock(day)
+    expect status_of("au") == ["au: open, 0 behind, holds 0 households"]
+
+    // Nothing says what an office needs if it isn't in the config.
+    write_file("offices.json", `{"offices": []}`)
+    expect status_of("au") == ["au: not in the config, holds 0 households", `au rejected "h1"`]
+  })
+}
+
+test "a change that's retracted while the office is closed doesn't bring a rejected notice back" {
+  with_tool(() => {
+    Peers.tax.unstorable = ["rk"]
+    _ = start_worker()
+    report_live("1", [register("c1", 1, "Au")])
+    move_clock(3h)
+    report_live("2", [move("c2", 1, "Berg")])
+    retract("3", "c2")
+    wait(5s)
+
+    move_clock(day * 2 - 3h)
+    wait(5s)
+    expect Peers.tax.counts == [1]
+    expect status_of("tax") == ["tax: open, 1 behind, holds 0 households", `tax rejected "h1"`]
+  })
+}
+
+test "more rejected notices than a delivery holds don't keep out the next one" {
+  with_tool(() => {
+    bad = List.filled_by(501, n => bad_newcomer("h{n}")).flat_map(changes => changes)
+    report("1", bad + [newcomer("last", "Au")])
+    expect run_once() == 3
+    expect Peers.au.counts == [500, 2] and Peers.au.holdings.keys() == ["last"]
+  })
+}
