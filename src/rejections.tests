@@ -149,3 +149,76 @@ test "more rejected notices than a delivery holds don't keep out the next one" {
     expect Peers.au.counts == [500, 2] and Peers.au.holdings.keys() == ["last"]
   })
 }
+
+type Family = h1 | h2 | h3
+
+table Home | town: Str | street: Str {
+  good_1   | "Au"      | "Weg 1"
+  good_2   | "Au"      | "Weg 2"
+  bad_1    | "Au"      | "Bad 1"
+  bad_2    | "Au"      | "Bad 2"
+  away     | "Celle"   | "Weg 1"
+}
+
+fn Home.is_bad(self) -> Bool { self is :bad_1 | :bad_2 }
+
+// Where each family lives after a batch.
+data Homes { h1: Home, h2: Home, h3: Home }
+
+fn Homes.of(self, family: Family) -> Home {
+  match family {
+    :h1 => @h1
+    :h2 => @h2
+    :h3 => @h3
+  }
+}
+
+type Step = report(Homes, loses_receipt: Bool) | restart
+type Steps = List<Step> where it.size <= 6
+
+test "whatever an office rejects, it holds all the rest, and the status names what it lacks" (
+  steps: Steps,
+) {
+  set_time_limit(120s)
+  with_tool(() => {
+    var worker = start_worker(), homes = Homes { h1: :away, h2: :away, h3: :away }, bad_offers = 0
+    report_live("0", Family.all.map(family => newcomer(family.name, "Celle")))
+    for at, step in steps {
+      match step {
+        :report(next, loses_receipt) => {
+          bad_offers += Family.all.count(
+            family => next.of(family).is_bad() and next.of(family) != homes.of(family)
+          )
+          homes = next
+          if loses_receipt { set_peer("au", :late(100ms), optional: true) }
+          report_live("{at + 1}", Family.all.map(family => Change {
+            ..move("c{at}-{family}", 1, next.of(family).town, next.of(family).street),
+            household: family.name,
+          }))
+
+          set_peer("au", :ok)
+        }
+        :restart => {
+          bad_offers += Family.all.count(family => homes.of(family).is_bad())
+          worker.signal(:kill)
+          _ = worker.wait_for_exit(1s)
+          worker = start_worker()
+        }
+      }
+
+      wait(20s)
+      for family in Family.all.filter(family => not homes.of(family).is_bad()) {
+        home = homes.of(family)
+        street = Peers.au.holdings.get(family.name)?.get("street")
+        expect if home is :away { street is none } else { street == home.street }
+      }
+
+      lacking = Family.all.filter(family => homes.of(family).is_bad())
+      lines = status_of("au")
+      expect lines[0]
+        == "au: open, {lacking.size} behind, holds {Peers.au.holdings.size.with_noun("household")}"
+      expect lines[1..] == lacking.map(family => "au rejected \"{family}\"")
+      expect Peers.au.rejected.sum(households => households.size) == bad_offers
+    }
+  })
+}
