@@ -19,8 +19,6 @@
   a field's removal, or of a change in the new territory. Its fields are right either way.
 - **May the order of notices depend on hidden changes?** We say yes. It follows the order of a batch,
   where an update of a hidden field can put its household first.
-- **What if an office always rejects one notice?** We keep trying the delivery, so the households
-  that share it wait too. Setting a notice aside would need the office to say which one it rejects.
 - **How does an office know who is calling?** The spec doesn't say, so the worker sends no
   credential. A url may be https.
 - **Is a household's history ever erased?** We say no, since any change may still be retracted.
@@ -32,13 +30,15 @@
 3. No office hears of a change before its date.
 4. A change whose retraction was accepted before sending leaves no notice, whichever arrived first.
    An office that still holds what it was told of a retracted move gets a correction.
-5. After catching up, each office holds exactly its permitted view of the registry.
+5. After catching up, each office holds exactly its permitted view of the registry. One that has
+   rejected a household is still behind on it.
 6. No change is lost and no notice is taken twice, whatever crashes or goes unanswered.
 7. No office is called outside its hours.
 8. Nothing in a notice, its `since` and `correction` included, depends on fields or places that are
    hidden from that office.
 9. A notice counts as taken only if the office stored that very notice, wherever its receipts give
-   stamps.
+   stamps and name what it rejects.
+10. A rejected notice keeps no other household from its office.
 
 ## Other rules
 - A household's changes apply in the order of their dates, and on the same date as they arrived.
@@ -70,5 +70,12 @@
 - Only one worker can use a data folder. It exits if it can't write there.
 - A delivery that was made before there were stamps is recalled without one, and a receipt with any
   stamp is out of step with it. A receipt whose `stamp` is null has none.
+- A rejected household is offered afresh while its view differs from the one that was rejected. So a
+  change that's undone before the office can be called doesn't bring it back. But once the office
+  needs no notice of it, the rejection is over, and whatever is due after that is offered.
+- A rejection belongs to the run that gets its receipt, even by recalling an earlier run's delivery.
+  That run sets the household aside, and exits with 3 even if the office takes a later notice of it.
+- A receipt that rejects notices isn't a failure, so the next delivery doesn't wait. It may name a
+  household twice. `status` still lists the rejections of an office that's out of the config.
 - Any receipt that settles the delivery ends "out of step", even one without a stamp.
-- The log names offices, files and changes, and never shows a field's value.
+- The log names offices, files, changes and rejected households, and never shows a field's value.

@@ -25,11 +25,12 @@ what they're told.
 |-|-|
 | `run` | Takes batches and delivers notices until it's stopped. It's safe to kill at any time |
 | `run --once` | The same, but it doesn't retry, and exits when there's nothing more to do for now |
-| `status` | Prints what's held for later, how far behind each office is, and what's unacknowledged |
+| `status` | Prints what's held for later, how far behind each office is, and what's unacknowledged or rejected |
 | `view OFFICE` | Prints what that office should hold today, as a line of JSON for each household |
 
 `status` and `view` also work while a worker runs. The exit code is 1 if the data folder can't be
-used, 2 for a wrong option or config, and 3 if `run --once` got no receipt from an office.
+used, 2 for a wrong option or config, and 3 if `run --once` got no receipt from an office, or had a
+notice rejected.
 
 ## The config
 
@@ -82,6 +83,17 @@ If no receipt comes, the worker recalls the delivery: it sends the same number a
 notices until one does. That shows whether the office took the delivery, and shuts out a copy that
 turns up late. If it didn't, the worker writes a new delivery from the registry as it is by then.
 
+**An office that can't store a notice** stores the rest, and names that household in every receipt
+for the number, a recall's too: `{"number": 7, "notices": 21, "rejected": ["h7"]}`. `notices` still
+counts it. A list that names a household outside the first body is no receipt.
+
+A rejected notice counts as never sent. Its household stays behind and delays no other. It's offered
+afresh when the office's view of it changes, or the worker restarts. After the office's line, `status`
+prints `waste-altdorf rejected "h7"` until the office takes a notice of it or needs none.
+
+An office that refuses a delivery without naming anyone, as by a 422, has given no receipt. The worker
+goes on recalling and offering the same households, so one bad notice can still hold up the others.
+
 ## After a restore
 
 If the data folder is lost or put back to an older copy, the worker uses numbers that the offices
@@ -120,7 +132,8 @@ The proofs cover the calls that return, and don't rule out a panic.
 - Every notice differs from what the office is recorded as holding. A delivery has 1 to 500 notices,
   and at most one for a household.
 - There's nothing left to send only when that record equals the office's view of every household,
-  and each delivery that's taken clears just its own households from the backlog.
+  but for views that it has rejected since the worker started. Those are in no delivery.
+- Each delivery that's taken clears just its own households from the backlog, whichever are rejected.
 - A change and its retraction, in either order and with no delivery between, leave no notice.
 - `since` is the date of the last change that altered the office's view.
 - A notice is a correction only if something that the office was shown has been taken back. It's
@@ -139,8 +152,8 @@ The proofs cover the calls that return, and don't rule out a panic.
 - At a given local time, an office is open exactly in its weekly windows, outside its closures.
 - A delivery is taken only on a receipt for all its notices, and recalled only on one for none.
   The receipt has the delivery's number, and its stamp if it gives one.
-- A delivery that's taken records just what was in it. One that's unanswered or recalled records
-  nothing.
+- A delivery that's taken records just what was in it, less the households that its receipt rejects,
+  which all have to be in it. One that's unanswered or recalled records no notice.
 - The worker saves to its journal before it hands out notices to be sent, and saves a batch before
   it deletes it from the inbox.
 
@@ -149,6 +162,7 @@ The proofs cover the calls that return, and don't rule out a panic.
   taken twice. The whole program is run against lost and late replies, kills, power cuts and a
   failing disk.
 - That no two deliveries have the same stamp, so that a restore is noticed.
+- That a restart offers rejected households afresh, and that a rejection ends when no notice is needed.
 - That no batch is missed, overtaken or deleted unread while the registry writes to the inbox.
 - That a call and its answer pass between the worker and the courier for the right office, and that
   the courier reads the clock in Germany's time.

@@ -11,12 +11,13 @@ import ./notices { Notice }
 
 const timeout = 30s
 
-pub type Errand = deliver(List<Notice>) | recall(notice_count: Size)
+pub type Errand = deliver(List<Notice>) | recall(households: List<Text>)
 
-spec fn Errand.notice_count(self) -> Int {
+// Those that the delivery has a notice for.
+fn Errand.households(self) -> List<Text> {
   match self {
-    :deliver(notices) => notices.size
-    :recall(count) => count
+    :deliver(notices) => notices.map(notice => notice.household)
+    :recall(households) => households
   }
 }
 
@@ -25,14 +26,22 @@ pub data NoReceipt { reason: LogLine, is_out_of_step: Bool = false }
 data Body is Json { office: Text, number: Int, stamp: Text?, notices: List<Notice> }
 
 // This describes the first body that the office got with the number. It needn't give the stamp.
-data Receipt is Json { number: Int, notices: Int, stamp: Text? }
+data Receipt is Json { number: Int, notices: Int, stamp: Text?, rejected: List<Text> = [] }
 
 pub fn run(office: Office, number: Int, stamp: Text?, errand: Errand) -> Outcome fails NoReceipt {
   // A delivery is taken only on a receipt for all of its notices, and recalled only on one for
   // none.
   claim if succeeds {
     last post(_, _, _, _) returned receipt
-      and receipt.notices == if result is :taken { errand.notice_count() } else { 0 }
+      and receipt.notices == if result is :recalled { 0 } else { errand.households().size }
+  }
+
+  // The households that count as rejected are just those that it names, and all were in the body.
+  claim if succeeds {
+    last post(_, _, _, _) returned receipt and every household: Text {
+      result.rejects(household) == receipt.rejected.has(household)
+        and if result.rejects(household) { errand.households().has(household) }
+    }
   }
 
   // A receipt for some other body settles nothing.
@@ -51,18 +60,29 @@ pub fn run(office: Office, number: Int, stamp: Text?, errand: Errand) -> Outcome
       and if errand is :deliver(notices) { identical(sent, notices) } else { sent.is_empty() }
   }
 
-  match errand {
-    :deliver(notices) => if post(office, number, stamp, notices).notices == notices.size {
-      return :taken
-    }
-    :recall(notice_count) => {
-      taken = post(office, number, stamp, []).notices
-      if taken == notice_count { return :taken }
-      if taken == 0 { return :recalled }
-    }
+  receipt = match errand {
+    :deliver(notices) => post(office, number, stamp, notices)
+    :recall(_) => post(office, number, stamp, [])
   }
 
-  fail NoReceipt { reason: "its receipt has the wrong count of notices" }
+  is_recalled = errand is :recall(_) and receipt.notices == 0
+  first_body: List<Text> = if is_recalled { [] } else { errand.households() }
+  if receipt.notices != first_body.size {
+    fail NoReceipt { reason: "its receipt has the wrong count of notices" }
+  }
+
+  rejected = Set.of(receipt.rejected)
+  if not rejected.all(household => first_body.has(household)) {
+    fail NoReceipt { reason: "its receipt rejects a household that wasn't in the delivery" }
+  }
+
+  if is_recalled {
+    :recalled
+  } else if rejected.is_empty() {
+    :taken
+  } else {
+    :taken_except(rejected)
+  }
 }
 
 // Returns the office's receipt for this number and stamp.

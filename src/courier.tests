@@ -21,6 +21,8 @@ fn two_notices() -> Errand {
   ])
 }
 
+fn recall() -> Errand { :recall(["h1", "h2"]) }
+
 fn outcome_of(errand: Errand, status: u16, reply: Str) -> Outcome? {
   var http = web.FakeHttp { replies: [web.reply(status, reply)] }
   with Http = edit http {
@@ -39,23 +41,42 @@ test outcome_of {
   two_notices(), 200, `{"number":6,"notices":2}`              => none
   two_notices(), 500, `{"number":7,"notices":2}`              => none
   two_notices(), 200, "<h1>Wartung</h1>"                      => none
-  :recall(2), 200, `{"number":7,"notices":2}`                 => :taken
-  :recall(2), 200, `{"number":7,"notices":0}`                 => :recalled
-  :recall(2), 200, `{"number":7,"notices":1}`                 => none
-  :recall(2), 200, `{"number":7,"notices":3}`                 => none
-  :recall(2), 200, `{"number":7,"notices":-1}`                => none
-  :recall(2), 200, `{"number":6,"notices":0}`                 => none
-  :recall(2), 200, `{"number":7}`                             => none
+  recall(), 200, `{"number":7,"notices":2}`                   => :taken
+  recall(), 200, `{"number":7,"notices":0}`                   => :recalled
+  recall(), 200, `{"number":7,"notices":1}`                   => none
+  recall(), 200, `{"number":7,"notices":3}`                   => none
+  recall(), 200, `{"number":7,"notices":-1}`                  => none
+  recall(), 200, `{"number":6,"notices":0}`                   => none
+  recall(), 200, `{"number":7}`                               => none
 
   two_notices(), 200, `{"number":7,"notices":2,"stamp":"s7"}` => :taken
   two_notices(), 200, `{"number":7,"notices":2,"stamp":null}` => :taken
   two_notices(), 200, `{"number":7,"notices":1,"stamp":"s7"}` => none
-  :recall(2), 200, `{"number":7,"notices":2,"stamp":"s7"}`    => :taken
-  :recall(2), 200, `{"number":7,"notices":0,"stamp":"s7"}`    => :recalled
+  recall(), 200, `{"number":7,"notices":2,"stamp":"s7"}`      => :taken
+  recall(), 200, `{"number":7,"notices":0,"stamp":"s7"}`      => :recalled
+}
+
+fn all_but(rejected: [Text]) -> Outcome { :taken_except(Set.of(rejected)) }
+
+test "a receipt may reject the households of the first body, and no others" {
+  (errand, stamp) = (each(two_notices(), recall()), each("", `,"stamp":"s7"`))
+  (count, rejected, outcome) = each(
+    (2, `[]`, some(Outcome.taken)),
+    (2, `null`, some(Outcome.taken)),
+    (2, `["h2"]`, some(all_but(["h2"]))),
+    (2, `["h2","h1","h2"]`, some(all_but(["h1", "h2"]))),
+    (2, `["h1","h3"]`, none),
+    (2, `["H1"]`, none),
+    (2, `"h1"`, none),
+    (1, `["h1"]`, none),
+    (0, `["h1"]`, none),
+  )
+  reply = "\{\"number\":7,\"notices\":{count},\"rejected\":{rejected}{stamp}}"
+  expect outcome_of(errand, 200, reply) == outcome
 }
 
 test "a receipt with another stamp is out of step, whatever its count" {
-  (errand, count) = (each(two_notices(), :recall(2)), each(0..=3))
+  (errand, count) = (each(two_notices(), recall()), each(0..=3))
 
   // A delivery from before there were stamps has none.
   stamp: Text? = each("s7", none)
@@ -70,9 +91,7 @@ test "a receipt with another stamp is out of step, whatever its count" {
 
 test "a delivery from before there were stamps is recalled without one" {
   var http = web.FakeHttp { replies: [web.reply(200, `{"number":7,"notices":2}`)] }
-  with Http = edit http {
-    expect run(waste(Weekday.all), 7, none, :recall(2)) == :taken
-  }
+  with Http = edit http { expect run(waste(Weekday.all), 7, none, recall()) == :taken }
 
   expect http.sent[0].body == `{"office":"waste","number":7,"notices":[]}`
 }
@@ -81,7 +100,7 @@ test "what an office is sent" {
   var http = web.FakeHttp { replies: [web.reply(503), web.reply(503)] }
   with Http = edit http {
     expect run(waste(Weekday.all), 7, "s7", two_notices()) fails NoReceipt { .. }
-    expect run(waste(Weekday.all), 7, "s7", :recall(2)) fails NoReceipt { .. }
+    expect run(waste(Weekday.all), 7, "s7", recall()) fails NoReceipt { .. }
   }
 
   expect http.sent[0].body == concat([

@@ -18,7 +18,14 @@ pub spec fn Delivery.has_no_household_twice(self) -> Bool {
 }
 
 // How a delivery ended. If it was recalled, the office has promised never to take it.
-pub type Outcome = taken | recalled
+pub type Outcome = taken | recalled | taken_except(rejected: Set<Text>)
+
+pub fn Outcome.rejects(self, household: Str) -> Bool {
+  self is :taken_except(rejected) and rejected.has(household)
+}
+
+// A notice that the office didn't store, and the number of its delivery.
+pub data Rejection { number: Int, fields: Fields? }
 
 // An office is out of step once it has shown that it has another body under the outstanding number.
 pub type Desk {
@@ -26,6 +33,7 @@ pub type Desk {
   pub readonly last_number: Int = 0,
   pub readonly outstanding: Delivery? = none,
   pub readonly is_out_of_step: Bool = false,
+  pub readonly rejections: Map<Text, Rejection> = Map(),
 }
 
 pub fn Desk.new() -> Desk { Desk {} }
@@ -37,6 +45,31 @@ pub fn Desk.resume(edit self, last_number: Int, take outstanding: Delivery?) {
 
 pub fn Desk.remember(edit self, household: Str, take knowledge: Knowledge) {
   @known[household] = knowledge
+}
+
+pub fn Desk.note_rejection(edit self, household: Str, take rejection: Rejection) {
+  @rejections[household] = rejection
+}
+
+pub fn Desk.end_rejections(edit self, households: [Text]) {
+  claim @has_ended_rejections(old self, households)
+
+  for household in households { @rejections.swap_remove(household) }
+}
+
+// Whether this is `before` without the rejections of just these households.
+pub spec fn Desk.has_ended_rejections(self, before: Desk, households: [Text]) -> Bool {
+  identical(self, Desk { ..before, rejections: @rejections }) and every other: Text {
+    if households.has(other) {
+      not @rejections.has(other)
+    } else {
+      identical(@rejections.get(other), before.rejections.get(other))
+    }
+  }
+}
+
+pub fn Desk.last_settled(self) -> Int {
+  if @outstanding is none { @last_number } else { @last_number - 1 }
 }
 
 pub fn Desk.mark_out_of_step(edit self) { @is_out_of_step = true }
@@ -63,39 +96,76 @@ pub fn Desk.dispatch(edit self, take delivery: Delivery) {
 }
 
 // Whether this is `before` once its delivery has ended. If the office took it, each household in it
-// is known as its notice says. Nothing else is recorded, and after a recall nothing at all.
+// is known as its notice says, or as before if that was rejected. Nothing else is recorded, and
+// after a recall nothing at all.
 pub spec fn Desk.has_settled(self, before: Desk, outcome: Outcome) -> Bool {
   delivery = before.outstanding else return false
   if @outstanding is not none or @last_number != before.last_number { return false }
   if @is_out_of_step { return false }
-  if outcome is :recalled { return identical(@known, before.known) }
+  if outcome is :recalled {
+    return identical(@known, before.known) and identical(@rejections, before.rejections)
+  }
 
-  (if delivery.has_no_household_twice() {
-    every item in delivery.items {
-      @known.get(item.notice.household) is some(known)
-        and identical(known.fields, item.notice.fields)
-        and known.basis == item.basis
-    }
-  })
+  @has_recorded(before, delivery, outcome, delivery.items.size)
+}
+
+// Whether this is `before` with what became of the first `count` notices.
+spec fn Desk.has_recorded(
+  self,
+  before: Desk,
+  delivery: Delivery,
+  outcome: Outcome,
+  count: Int,
+) -> Bool {
+  0 <= count <= delivery.items.size
+    and (if delivery.has_no_household_twice() {
+      every at in 0..count {
+        item = delivery.items[at]
+        household = item.notice.household
+        if outcome.rejects(household) {
+          identical(@known.get(household), before.known.get(household))
+            and @rejections.get(household) is some(rejection)
+            and rejection.number == delivery.number
+            and identical(rejection.fields, item.notice.fields)
+        } else {
+          @known.get(household) is some(known)
+            and identical(known.fields, item.notice.fields)
+            and known.basis == item.basis
+            and not @rejections.has(household)
+        }
+      }
+    })
     and every other: Text {
-      (any item in delivery.items { item.notice.household == other })
-        or identical(@known.get(other), before.known.get(other))
+      (any at in 0..count { delivery.items[at].notice.household == other })
+        or @is_same_for(other, before)
     }
 }
 
-// Ends the outstanding delivery, and returns the households that the office has news of.
+spec fn Desk.is_same_for(self, household: Str, before: Desk) -> Bool {
+  identical(@known.get(household), before.known.get(household))
+    and identical(@rejections.get(household), before.rejections.get(household))
+}
+
+// Ends the outstanding delivery, and returns the households that it was about, unless it was
+// recalled.
 pub fn Desk.settle(edit self, outcome: Outcome) -> List<Text> {
   claim @has_settled(old self, outcome)
-  claim every other: Text {
-    result.has(other) or identical(@known.get(other), (old @known).get(other))
-  }
+  claim every other: Text { result.has(other) or @is_same_for(other, old self) }
 
   delivery = @outstanding.take() else panic("only an outstanding delivery is settled")
   @is_out_of_step = false
   if outcome is :recalled { return [] }
 
-  for item in delivery.items {
-    @remember(item.notice.household, Knowledge { fields: item.notice.fields, basis: item.basis })
+  for done, item in delivery.items {
+    invariant @has_recorded(old self, delivery, outcome, done)
+
+    (household, fields) = (item.notice.household, item.notice.fields)
+    if outcome.rejects(household) {
+      @note_rejection(household, Rejection { number: delivery.number, fields })
+    } else {
+      @remember(household, Knowledge { fields, basis: item.basis })
+      @rejections.swap_remove(household)
+    }
   }
 
   delivery.items.map(item => item.notice.household)

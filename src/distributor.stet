@@ -3,13 +3,25 @@
 part rules
 
 import time
-import ./desk { Delivery, Item }
+import ./desk { Delivery, Item, Rejection }
 import ./ledger { Event, Ledger }
 import ./notices { Knowledge }
 import ./permit { Fields, Permit }
 
-// `behind` has the households for which the office doesn't hold its view.
-pub data Backlog { permit: Permit, behind: Set<Text> = Set() }
+pub data Backlog {
+  permit: Permit,
+  // The last delivery that was settled before this distributor started.
+  settled_at_start: Int,
+  // The households for which the office doesn't hold its view, apart from those set aside.
+  behind: Set<Text> = Set(),
+  // Those that it rejected, but for which it now holds its view.
+  needless: Set<Text> = Set(),
+}
+
+// A household is set aside if the office has rejected this very view of it since the start.
+fn sets_aside(rejection: Rejection?, view: Fields?, settled_at_start: Int) -> Bool {
+  rejection is some(last) and last.number > settled_at_start and last.fields == view
+}
 
 pub type Distributor {
   pub readonly ledger: Ledger,
@@ -32,14 +44,32 @@ spec fn is_reviewed(
   today: time.Date,
 ) -> Bool {
   every office, backlog in backlogs {
-    backlog.behind.has(household)
-      == (ledger.registry.histories.has(household)
-        and ledger.held(office, household) != due(ledger, backlog.permit, household, today))
+    if ledger.registry.histories.has(household) {
+      backlog.is_right_for(ledger, office, household, due(ledger, backlog.permit, household, today))
+    } else {
+      not backlog.behind.has(household) and not backlog.needless.has(household)
+    }
   }
 }
 
-spec fn has_same_permits(a: Map<Text, Backlog>, b: Map<Text, Backlog>) -> Bool {
-  every office: Text { identical(a.get(office)?.permit, b.get(office)?.permit) }
+spec fn Backlog.is_right_for(
+  self,
+  ledger: Ledger,
+  office: Str,
+  household: Str,
+  view: Fields?,
+) -> Bool {
+  (is_current, rejection) =
+    (ledger.held(office, household) == view, ledger.rejection(office, household))
+  @behind.has(household) == (not is_current and not sets_aside(rejection, view, @settled_at_start))
+    and @needless.has(household) == (is_current and rejection is not none)
+}
+
+spec fn has_same_terms(a: Map<Text, Backlog>, b: Map<Text, Backlog>) -> Bool {
+  every office: Text {
+    identical(a.get(office)?.permit, b.get(office)?.permit)
+      and a.get(office)?.settled_at_start == b.get(office)?.settled_at_start
+  }
 }
 
 pub fn Distributor.new(
@@ -54,9 +84,12 @@ pub fn Distributor.new(
 
   var backlogs = Map<Text, Backlog>()
   for office, permit in permits {
-    invariant every _, backlog in backlogs { backlog.behind.is_empty() }
+    invariant every _, backlog in backlogs {
+      backlog.behind.is_empty() and backlog.needless.is_empty()
+    }
 
-    backlogs[office] = Backlog { permit }
+    settled_at_start = ledger.desks.get(office)?.last_settled() else 0
+    backlogs[office] = Backlog { permit, settled_at_start }
   }
 
   for household, _ in ledger.registry.histories {
@@ -72,7 +105,7 @@ pub fn Distributor.new(
 
 pub fn Distributor.apply(edit self, take event: Event) {
   claim @ledger.follows(old @ledger, old event)
-  claim @today == old @today and has_same_permits(@backlogs, old @backlogs)
+  claim @today == old @today and has_same_terms(@backlogs, old @backlogs)
 
   touched = @ledger.apply(event)
   for at, household in touched {
@@ -86,7 +119,7 @@ pub fn Distributor.apply(edit self, take event: Event) {
 
 // The date may also go back, when a clock that was wrong is set right.
 pub fn Distributor.set_date(edit self, today: time.Date) {
-  claim @today == today and has_same_permits(@backlogs, old @backlogs)
+  claim @today == today and has_same_terms(@backlogs, old @backlogs)
   claim identical(@ledger, old @ledger)
 
   if today == @today { return }
@@ -110,22 +143,35 @@ fn review(edit backlogs: Map<Text, Backlog>, ledger: Ledger, household: Str, tod
   claim is_reviewed(backlogs, ledger, household, today)
   claim every office: Text { backlogs.has(office) == (old backlogs).has(office) }
   claim every office, backlog in backlogs {
-    identical(backlog.permit, (old backlogs)[office].permit) and every other: Text {
-      other == household or backlog.behind.has(other) == (old backlogs)[office].behind.has(other)
-    }
+    was = (old backlogs)[office]
+    identical(backlog.permit, was.permit)
+      and backlog.settled_at_start == was.settled_at_start
+      and every other: Text {
+        other == household
+          or (backlog.behind.has(other) == was.behind.has(other)
+            and backlog.needless.has(other) == was.needless.has(other))
+      }
   }
 
   state = ledger.registry.histories[household].state_on(today)
   for office, edit backlog in backlogs {
     invariant every name, done in backlogs {
-      _rest.has(name)
-        or done.behind.has(household) == (ledger.held(name, household) != done.permit.view(state))
+      _rest.has(name) or done.is_right_for(ledger, name, household, done.permit.view(state))
     }
 
-    if ledger.held(office, household) == backlog.permit.view(state) {
+    view = backlog.permit.view(state)
+    is_current = ledger.held(office, household) == view
+    rejection = ledger.rejection(office, household)
+    if is_current or sets_aside(rejection, view, backlog.settled_at_start) {
       backlog.behind.swap_remove(household)
     } else {
       backlog.behind.add(household)
+    }
+
+    if is_current and rejection is not none {
+      backlog.needless.add(household)
+    } else {
+      backlog.needless.swap_remove(household)
     }
   }
 }
@@ -134,7 +180,14 @@ pub fn Distributor.outstanding(self, office: Str) -> read Delivery? {
   @ledger.desks.get(office)?.outstanding
 }
 
-// Returns the office's next delivery, or none if it has caught up.
+spec fn Distributor.is_set_aside(self, office: Str, household: Str) -> Bool {
+  backlog = @backlogs.get(office) else return false
+  @ledger.rejection(office, household) is some(rejection)
+    and rejection.number > backlog.settled_at_start
+    and rejection.fields == due(@ledger, backlog.permit, household, @today)
+}
+
+// Returns the office's next delivery, or none if it has caught up on all that it will take.
 pub fn Distributor.compose(self, office: Str, max_notices: Size, now: Moment) -> Delivery? {
   require @outstanding(office) is none
 
@@ -174,10 +227,16 @@ pub fn Distributor.compose(self, office: Str, max_notices: Size, now: Moment) ->
     1 <= delivery.items.size <= max_notices and delivery.has_no_household_twice()
   }
 
-  // There's nothing to send only if the office holds exactly its view of every household.
+  // What it has rejected since the start takes no room from another household.
+  claim if result is some(delivery) {
+    every item in delivery.items { not @is_set_aside(office, item.notice.household) }
+  }
+
+  // There's nothing to send only if the office holds exactly its view of every other household.
   claim if result is none and max_notices > 0 {
     every household, _ in @ledger.registry.histories {
       @ledger.held(office, household) == due(@ledger, @backlogs[office].permit, household, @today)
+        or @is_set_aside(office, household)
     }
   }
 

@@ -22,6 +22,7 @@ type Step =
   | set_date(Day)
   | dispatch(Office)
   | settle(Office, is_taken: Bool)
+  | reject(Office, Family)
   | fall_out_of_step(Office)
   | catch_up
   | restart
@@ -133,6 +134,7 @@ fn model_correction(reports: [Reported], earlier: [Size], order: [Size], office:
 
 // `holdings` is what the offices have, by the office and the household. `sent_from` has the reports
 // that counted for the last notice that was sent, and `told_from` for the last that was taken.
+// `set_aside` has the views that were rejected since the last restart.
 type World {
   distributor: Distributor,
   max_notices: Size,
@@ -141,6 +143,7 @@ type World {
   holdings: Map<(Office, Text), Fields> = Map(),
   sent_from: Map<(Office, Text), List<Size>> = Map(),
   told_from: Map<(Office, Text), List<Size>> = Map(),
+  set_aside: Map<(Office, Text), Fields?> = Map(),
   retracted_early: Set<Int> = Set(),
   was_taken_back: Bool = false,
 }
@@ -166,6 +169,14 @@ fn World.report(edit self, family: Family, day: Day, report: Report) {
   @reports.push(Reported { family, day, report, is_retracted })
 }
 
+fn World.view(self, office: Office, family: Family) -> Fields? {
+  model_view(@reports, model_order(@reports, @today, family), office)
+}
+
+fn World.is_set_aside(self, office: Office, family: Family) -> Bool {
+  @set_aside.get((office, copy family.name)) is some(rejected) and rejected == @view(office, family)
+}
+
 fn World.dispatch(edit self, office: Office) {
   if @distributor.outstanding(office.name) is not none { return }
   delivery = @distributor.compose(office.name, @max_notices, Moment.epoch()) else return
@@ -175,7 +186,7 @@ fn World.dispatch(edit self, office: Office) {
     held = @holdings.get(key)
     order = model_order(@reports, @today, family)
     expect item.notice.fields == model_view(@reports, order, office)
-    expect item.notice.fields != held
+    expect item.notice.fields != held and not @is_set_aside(office, family)
     expect (item.notice.kind is :arrival) == (held is none)
     expect @was_taken_back or not item.notice.is_correction
     expect item.notice.since is none or item.notice.since is some(date) and date <= march(@today)
@@ -188,11 +199,17 @@ fn World.dispatch(edit self, office: Office) {
   @distributor.apply(:dispatched(office.name, delivery))
 }
 
-fn World.settle(edit self, office: Office, is_taken: Bool) {
+fn World.settle(edit self, office: Office, outcome: Outcome) {
   delivery = @distributor.outstanding(office.name) else return
-  if is_taken {
+  if outcome is not :recalled {
     for item in delivery.items {
       key = (office, item.notice.household)
+      if outcome is :taken_except(rejected) and rejected.has(item.notice.household) {
+        @set_aside[key] = item.notice.fields
+        continue
+      }
+
+      @set_aside.swap_remove(key)
       @told_from[key] = @sent_from[key]
       if item.notice.fields is some(fields) {
         @holdings[key] = fields
@@ -202,21 +219,36 @@ fn World.settle(edit self, office: Office, is_taken: Bool) {
     }
   }
 
-  @distributor.apply(:settled(office.name, if is_taken { :taken } else { :recalled }))
+  @distributor.apply(:settled(office.name, outcome))
+}
+
+// The worker does this after each step.
+fn World.end_needless_rejections(edit self) {
+  for office in Office.all {
+    households = @distributor.backlogs[office.name].needless.keys()
+    if not households.is_empty() {
+      @distributor.apply(:ended_rejections(office.name, households))
+    }
+
+    for family in Family.all {
+      key = (office, copy family.name)
+      if @holdings.get(key) == @view(office, family) { @set_aside.swap_remove(key) }
+    }
+  }
 }
 
 fn World.catch_up(edit self) {
   for office in Office.all {
-    @settle(office, true)
+    @settle(office, :taken)
     for _ in Family.all {
       @dispatch(office)
-      @settle(office, true)
+      @settle(office, :taken)
     }
 
     expect @distributor.compose(office.name, 1, Moment.epoch()) is none
     for family in Family.all {
-      expect @holdings.get((office, copy family.name))
-        == model_view(@reports, model_order(@reports, @today, family), office)
+      expect @holdings.get((office, copy family.name)) == @view(office, family)
+        or @is_set_aside(office, family)
     }
   }
 }
@@ -226,6 +258,7 @@ fn World.restart_from_snapshot(edit self) {
   @distributor.ledger.snapshot(event => { _ = restored.apply(event) })
   expect restored == @distributor.ledger
   @distributor = Distributor.new(restored, permits(), march(@today))
+  @set_aside.clear()
 }
 
 fn World.step(edit self, step: Step) {
@@ -247,18 +280,28 @@ fn World.step(edit self, step: Step) {
       @distributor.set_date(march(day))
     }
     :dispatch(office) => @dispatch(office)
-    :settle(office, is_taken) => @settle(office, is_taken)
+    :settle(office, is_taken) => @settle(office, if is_taken { :taken } else { :recalled })
+    :reject(office, family) => {
+      @dispatch(office)
+      @settle(office, :taken_except(Set.of([copy family.name])))
+    }
     :fall_out_of_step(office) => if @distributor.outstanding(office.name) is not none {
       @distributor.apply(:fell_out_of_step(office.name))
     }
     :catch_up => @catch_up()
     :restart => @restart_from_snapshot()
   }
+
+  @end_needless_rejections()
 }
 
 test "whatever happens, offices hear only news, and end up with their views" (steps: List<Step>) {
   var world = World.new(max_notices: each(1, 2))
   for step in steps { world.step(step) }
+  world.catch_up()
+
+  // After a restart nothing is set aside, so each office has to end up with all of its view.
+  world.step(:restart)
   world.catch_up()
 }
 

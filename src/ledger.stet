@@ -2,7 +2,7 @@
 // or the date, so the same events always give the same ledger.
 import bytes { Bytes }
 import ./changes { Batch }
-import ./desk { Delivery, Desk, Outcome }
+import ./desk { Delivery, Desk, Outcome, Rejection }
 import ./notices { Knowledge }
 import ./permit { Fields }
 import ./registry { Registry }
@@ -12,9 +12,12 @@ pub type Event =
   | dispatched(office: Text, Delivery)
   | settled(office: Text, Outcome)
   | fell_out_of_step(office: Text)
-  // A snapshot has these two in place of the deliveries that have been settled.
+  // The office no longer needs a notice of these households.
+  | ended_rejections(office: Text, households: List<Text>)
+  // A snapshot has these in place of the deliveries that have been settled.
   | resumed(office: Text, last_number: Int, outstanding: Delivery?)
   | remembered(office: Text, household: Text, Knowledge)
+  | rejected(office: Text, household: Text, Rejection)
 
 pub Event is Bytes { is_saved = true }
 
@@ -25,6 +28,10 @@ pub fn Ledger.new() -> Ledger { Ledger { registry: Registry.new(), desks: Map() 
 
 pub fn Ledger.held(self, office: Str, household: Str) -> Fields? {
   @desks.get(office)?.held(household)
+}
+
+pub fn Ledger.rejection(self, office: Str, household: Str) -> read Rejection? {
+  @desks.get(office)?.rejections.get(household)
 }
 
 // An office that has no desk yet knows nothing.
@@ -42,10 +49,14 @@ pub spec fn Ledger.follows(self, before: Ledger, event: Event) -> Bool {
       @differs_only_at(office, before) and @desk(office).has_settled(before.desk(office), outcome)
     :fell_out_of_step(office) =>
       @differs_only_at(office, before) and @desk(office).has_fallen_out_of_step(before.desk(office))
+    :ended_rejections(office, households) => @differs_only_at(office, before)
+      and @desk(office).has_ended_rejections(before.desk(office), households)
     :resumed(office, last_number, outstanding) => @differs_only_at(office, before)
       and @desk(office).has_outstanding(before.desk(office), last_number, outstanding)
     :remembered(office, household, knowledge) =>
       @differs_only_at(office, before) and identical(@desk(office).known.get(household), knowledge)
+    :rejected(office, household, rejection) =>
+      @differs_only_at(office, before) and identical(@rejection(office, household), rejection)
   }
 }
 
@@ -65,7 +76,9 @@ pub fn Ledger.apply(edit self, take event: Event) -> List<Text> {
   }
 
   claim every office: Text, other: Text {
-    result.has(other) or identical(@held(office, other), (old self).held(office, other))
+    result.has(other)
+      or (identical(@held(office, other), (old self).held(office, other))
+        and identical(@rejection(office, other), (old self).rejection(office, other)))
   }
 
   match take event {
@@ -79,12 +92,20 @@ pub fn Ledger.apply(edit self, take event: Event) -> List<Text> {
       @desks[office].mark_out_of_step()
       []
     }
+    :ended_rejections(office, households) => {
+      @desks[office].end_rejections(households)
+      households
+    }
     :resumed(office, last_number, outstanding) => {
       @desks.get_or_insert(office, Desk.new()).resume(last_number, outstanding)
       []
     }
     :remembered(office, household, knowledge) => {
       @desks[office].remember(household, knowledge)
+      [household]
+    }
+    :rejected(office, household, rejection) => {
+      @desks[office].note_rejection(household, rejection)
       [household]
     }
   }
@@ -104,5 +125,6 @@ pub fn Ledger.snapshot(self, put: fn(Event)) {
     put(:resumed(office, desk.last_number, desk.outstanding))
     if desk.is_out_of_step { put(:fell_out_of_step(office)) }
     for household, knowledge in desk.known { put(:remembered(office, household, knowledge)) }
+    for household, rejection in desk.rejections { put(:rejected(office, household, rejection)) }
   }
 }

@@ -1,6 +1,6 @@
 // Runs the real main with an office that can't store some of its notices.
 import server/scenarios {
-  HostProcess, Peers, day, move_clock, set_peer, start_command, wait, write_file,
+  HostProcess, Peers, day, move_clock, power_loss, set_peer, start_command, wait, write_file,
 }
 import ./changes { Change }
 import ./main
@@ -147,6 +147,18 @@ test "more rejected notices than a delivery holds don't keep out the next one" {
     report("1", bad + [newcomer("last", "Au")])
     expect run_once() == 3
     expect Peers.au.counts == [500, 2] and Peers.au.holdings.keys() == ["last"]
+  })
+}
+
+test "whatever fails, a rejected notice isn't counted as taken, and the rest arrive once" {
+  set_time_limit(120s)
+  with_tool(() => {
+    report("1", bad_newcomer("h1") + [newcomer("h2", "Au")])
+    _ = simulate(() => run_once())
+
+    expect run_once() == 3 and Peers.au.heard == ["arrival"]
+    power_loss()
+    expect status_of("au") == ["au: open, 1 behind, holds 1 household", `au rejected "h1"`]
   })
 }
 

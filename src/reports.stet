@@ -23,6 +23,7 @@ pub fn view(ledger: Ledger, permit: Permit, today: time.Date) -> Text {
 
 // Returns the lines about the registry, and those about each office.
 pub fn status(take ledger: Ledger, offices: [Office], now: LocalTime) -> Text {
+  // A distributor that has just started has set nothing aside.
   state = Distributor.new(ledger, config.permits(offices), now.date)
   var registered = 0, future = 0
   for _, history in state.ledger.registry.histories {
@@ -40,16 +41,24 @@ pub fn status(take ledger: Ledger, offices: [Office], now: LocalTime) -> Text {
 
   for office in offices {
     hours = if office.hours.is_open(now) { "open" } else { "closed" }
-    behind = state.backlogs[office.name].behind.size
+    backlog = state.backlogs[office.name]
     desk = state.ledger.desks.get(office.name) else Desk.new()
-    lines.add("{office.name}: {hours}, {behind} behind, {describe(desk)}\n")
+    lines.add("{office.name}: {hours}, {backlog.behind.size} behind, {describe(desk)}\n")
+    lines.add(list_rejections(office.name, desk, backlog.needless))
   }
 
   for name, desk in state.ledger.desks {
-    if not state.backlogs.has(name) { lines.add("{name}: not in the config, {describe(desk)}\n") }
+    if state.backlogs.has(name) { continue }
+    lines.add("{name}: not in the config, {describe(desk)}\n")
+    lines.add(list_rejections(name, desk, Set()))
   }
 
   lines
+}
+
+fn list_rejections(office: Str, desk: Desk, needless: Set<Text>) -> Text {
+  households = desk.rejections.keys().filter(household => not needless.has(household)).sorted()
+  households.map(household => "{office} rejected {json.quote(household)}\n").join("")
 }
 
 fn describe(desk: Desk) -> Text {

@@ -3,6 +3,7 @@
 part of distributor
 
 import ./changes { Batch, Change }
+import ./desk { Outcome }
 import ./registry
 
 // A change and its retraction, in either order and with no delivery between, make no difference to
@@ -33,33 +34,41 @@ pub fn retraction_leaves_no_notice(
     and after.backlogs[office].behind.has(household) == backlog.behind.has(household)
 }
 
-// A delivery that's taken clears just its own households from the office's backlog. It's never
-// empty, so an office that keeps taking them catches up.
+// A delivery that's taken clears just its own households from the office's backlog, whichever of
+// them it rejects. It's never empty, so an office that keeps taking them catches up on the rest.
 pub fn delivery_shortens_backlog(
   before: Distributor,
   office: Str,
   household: Str,
   max_notices: Size,
   now: Moment,
+  outcome: Outcome,
 ) -> Bool {
-  require before.outstanding(office) is none
+  require before.outstanding(office) is none, outcome is not :recalled
   claim result
 
   backlog = before.backlogs.get(office) else return true
   delivery = before.compose(office, max_notices, now) else return true
+  if delivery.number <= backlog.settled_at_start { return true }  // Numbers only go up.
   is_sent = delivery.items.any(item => item.notice.household == household)
   var after = copy before
   after.apply(:dispatched(office, delivery))
-  after.apply(:settled(office, :taken))
+  after.apply(:settled(office, outcome))
 
-  // The office now holds its view if it was sent a notice, and otherwise what it held before.
+  // The office now holds its view if it stored a notice, and otherwise what it held before.
   spec permit = backlog.permit
   prove identical(after.ledger.registry, before.ledger.registry)
   prove identical(after.backlogs.get(office)?.permit, permit)
-  prove if is_sent {
+  prove if is_sent and not outcome.rejects(household) {
     after.ledger.held(office, household) == due(before.ledger, permit, household, before.today)
   }
 
+  prove if is_sent and outcome.rejects(household) { after.is_set_aside(office, household) }
+  prove is_sent
+    or identical(
+      after.ledger.rejection(office, household),
+      before.ledger.rejection(office, household),
+    )
   prove is_sent
     or identical(after.ledger.held(office, household), before.ledger.held(office, household))
 
@@ -77,6 +86,7 @@ proof fn backlog_goes_by_view(state: Distributor, office: Str, household: Str) {
     backlog.behind.has(household)
       == (state.ledger.registry.histories.has(household)
         and state.ledger.held(office, household)
-          != due(state.ledger, backlog.permit, household, state.today))
+          != due(state.ledger, backlog.permit, household, state.today)
+        and not state.is_set_aside(office, household))
   }
 }

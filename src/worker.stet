@@ -32,6 +32,7 @@ data Line {
   office: Office,
   is_busy: Bool = false,
   failures: Int = 0,
+  has_rejected: Bool = false,
   next_try: MonotonicTime = MonotonicTime.distant_past(),
 }
 
@@ -44,7 +45,7 @@ type Reply = receipt(Outcome) | no_receipt | out_of_step
 spec fn Call.is_for(self, delivery: Delivery) -> Bool {
   @number == delivery.number and @stamp == delivery.stamp and match @errand {
     :deliver(notices) => identical(notices, delivery.items.map(item => item.notice))
-    :recall(notice_count) => notice_count == delivery.items.size
+    :recall(households) => households == delivery.items.map(item => item.notice.household)
   }
 }
 
@@ -57,7 +58,7 @@ type Worker {
   lines: List<Line>,
 }
 
-// Returns whether every office that was called has answered with a receipt.
+// Returns whether every office that was called has answered with a receipt, and rejected nothing.
 pub fn run(data: Path, offices: [Office], mode: Mode) -> Bool {
   var worker = Worker.start(data, offices, mode)
 
@@ -76,7 +77,7 @@ pub fn run(data: Path, offices: [Office], mode: Mode) -> Bool {
     })
   })
 
-  worker.lines.all(line => line.failures == 0)
+  worker.lines.all(line => line.failures == 0 and not line.has_rejected)
 }
 
 fn make_call(office: Office, call: Call) -> Answer {
@@ -115,6 +116,8 @@ fn Worker.work(
 
   while not tasks.is_canceled() {
     @journal.compact_if_due(@distributor.ledger)
+    @distributor.set_date(@germany.to_local(Clock.now()).date)
+    @end_needless_rejections()
     @empty_inbox()
     for line in 0..@lines.size {
       call = @next_call(line) else continue
@@ -136,6 +139,16 @@ fn Worker.record(edit self, take event: Event) {
 
   @journal.save(event)
   @distributor.apply(event)
+}
+
+// The ledger knows neither the permits nor the date, so it has to be told. Otherwise a rejection
+// would come back when its household next needed a notice.
+fn Worker.end_needless_rejections(edit self) {
+  for line in 0..@lines.size {
+    office = @lines[line].office.name
+    households = @distributor.backlogs[office].needless.keys()
+    if not households.is_empty() { @record(:ended_rejections(office, households)) }
+  }
 }
 
 // ## Calls
@@ -176,7 +189,7 @@ fn Worker.next_call(edit self, line: Size) -> Call? {
   // Its notices may be out of date by now, or no longer permitted, so they aren't sent again.
   office = @lines[line].office.name
   if @distributor.outstanding(office) is some(delivery) {
-    errand: Errand = :recall(delivery.items.size)
+    errand: Errand = :recall(delivery.items.map(item => item.notice.household))
     return Call { line, number: delivery.number, stamp: delivery.stamp, errand }
   }
 
@@ -224,10 +237,17 @@ fn Worker.note(edit self, answer: Answer) {
     return
   }
 
-  if outcome is :taken { line.failures = 0 }
+  if outcome is not :recalled { line.failures = 0 }
+  if outcome is :taken_except(_) { line.has_rejected = true }
   @record(:settled(office, outcome))
   number = @distributor.ledger.desks[office].last_number
-  Log.line("{system.unquoted_line(office)}: delivery {number} was {outcome.name}")
+  fate: LogLine = if outcome is :recalled { "recalled" } else { "taken" }
+  Log.line("{system.unquoted_line(office)}: delivery {number} was {fate}")
+  if outcome is :taken_except(rejected) {
+    for household in rejected {
+      Log.line("{system.unquoted_line(office)}: rejected {household} in delivery {number}")
+    }
+  }
 }
 
 // ## The inbox
@@ -266,6 +286,7 @@ fn Worker.take_in(edit self, file: Picked) {
   // If we crash before this, the batch is read again, and its repeats change nothing.
   @inbox.remove(file)
   Log.line("took {file.name}: changes {changes}, retractions {retractions}")
+  @end_needless_rejections()
 }
 
 fn Worker.read_batch(self, file: Picked) -> Batch? {
