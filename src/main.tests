@@ -168,6 +168,28 @@ test "an office that's taken out of the config is told nothing, and carries on w
   })
 }
 
+test "after the territory grows, only a move that the office could see needs a correction" {
+  (wrong, arrival) = each((["c3"], "arrival"), (["c2", "c3"], "correcting arrival"))
+  with_tool(() => {
+    report("1", [register("c1", 1, "Au")])
+    expect command("run --once").exit_code == 0
+
+    // The receipt is lost, so the departure is only settled under the new permit.
+    set_peer("au", each(:ok, :late(1s)))
+    report("2", [move("c2", 1, "Berg", "y"), move("c3", 1, "Berg", "z")])
+    _ = command("run --once")
+    wait(5s)
+    set_peer("au", :ok)
+
+    for id in wrong { retract(id, id) }
+    wider = config_text().replace(`[{"town": "Au"}]`, `[{"town": "Au"}, {"town": "Berg"}]`)
+    write_file("offices.json", wider)
+    expect command("run --once").exit_code == 0
+    expect Peers.au.heard == ["arrival", "departure", arrival]
+    expect Peers.au.holdings["h1"]["street"] == if wrong.size == 1 { "y" } else { "Weg 1" }
+  })
+}
+
 test "a long backlog goes out in deliveries of 500 notices" {
   with_tool(() => {
     report("1", List.filled_by(1001, n => Change {
