@@ -26,6 +26,7 @@ type Step =
   | fall_out_of_step(Office)
   | catch_up
   | restart
+  | edit_permit(Office, like: Office)
 
 table address_of(place: Place) -> Address {
   :au_north => Address { town: "Au", district: "Nord", postcode: "1", street: "au_north" }
@@ -114,11 +115,33 @@ fn model_since(reports: [Reported], order: [Size], office: Office) -> time.Date?
   march(reports[last].day)
 }
 
-// `earlier` has the reports that counted for the office's last notice.
-fn model_correction(reports: [Reported], earlier: [Size], order: [Size], office: Office) -> Bool {
-  told = model_view(reports, earlier, office)
-  standing = earlier.filter(at => order.has(at))
-  if told == model_view(reports, standing, office) { return false }
+// The reports that counted for a notice, and whose permit its office had then.
+data Basis { order: List<Size>, permit: Office }
+
+// Whether the office could see, when it was told, that these aren't the same. A field that has been
+// struck off since is hidden, and doesn't count.
+fn differed_then(reports: [Reported], last: Basis, standing: [Size], office: Office) -> Bool {
+  (a, b) =
+    (model_view(reports, last.order, last.permit), model_view(reports, standing, last.permit))
+  (some(was), some(stands)) = (a, b) else return a != b
+  permits()[office.name].fields.any(name => was.get(name) != stands.get(name))
+}
+
+// Whether they differ by today's permit, leaving out values that the office doesn't hold.
+fn differs_now(reports: [Reported], last: Basis, standing: [Size], office: Office) -> Bool {
+  (a, b) = (model_view(reports, last.order, office), model_view(reports, standing, office))
+  (some(held), some(was), some(stands)) =
+    (model_view(reports, last.order, last.permit), a, b) else return a != b
+  permits()[office.name].fields
+    .any(name => was.get(name) == held.get(name) and was.get(name) != stands.get(name))
+}
+
+// `last` is for the last notice that the office took.
+fn model_correction(reports: [Reported], last: Basis, order: [Size], office: Office) -> Bool {
+  told = model_view(reports, last.order, office)
+  standing = last.order.filter(at => order.has(at))
+  if not differed_then(reports, last, standing, office) { return false }
+  if not differs_now(reports, last, standing, office) { return false }
 
   // It isn't one if that has been true at any time since the last visible report that stands.
   last_visible = order.find_last_where(
@@ -132,18 +155,20 @@ fn model_correction(reports: [Reported], earlier: [Size], order: [Size], office:
   true
 }
 
-// `holdings` is what the offices have, by the office and the household. `sent_from` has the reports
-// that counted for the last notice that was sent, and `told_from` for the last that was taken.
-// `set_aside` has the views that were rejected since the last restart.
+// `holdings` is what the offices have, by the office and the household. `sent_from` has the basis
+// of the last notice that was sent, and `told_from` of the last that was taken.
+// `set_aside` has the views that were rejected since the last restart. An office in `edited` has
+// the permit that another began with.
 type World {
   distributor: Distributor,
   max_notices: Size,
   today: Day = 2,
   reports: List<Reported> = [],
   holdings: Map<(Office, Text), Fields> = Map(),
-  sent_from: Map<(Office, Text), List<Size>> = Map(),
-  told_from: Map<(Office, Text), List<Size>> = Map(),
+  sent_from: Map<(Office, Text), Basis> = Map(),
+  told_from: Map<(Office, Text), Basis> = Map(),
   set_aside: Map<(Office, Text), Fields?> = Map(),
+  edited: Map<Office, Office> = Map(),
   retracted_early: Set<Int> = Set(),
   was_taken_back: Bool = false,
 }
@@ -169,8 +194,10 @@ fn World.report(edit self, family: Family, day: Day, report: Report) {
   @reports.push(Reported { family, day, report, is_retracted })
 }
 
+fn World.permit(self, office: Office) -> Office { @edited.get(office) else office }
+
 fn World.view(self, office: Office, family: Family) -> Fields? {
-  model_view(@reports, model_order(@reports, @today, family), office)
+  model_view(@reports, model_order(@reports, @today, family), @permit(office))
 }
 
 fn World.is_set_aside(self, office: Office, family: Family) -> Bool {
@@ -185,15 +212,20 @@ fn World.dispatch(edit self, office: Office) {
     key = (office, item.notice.household)
     held = @holdings.get(key)
     order = model_order(@reports, @today, family)
-    expect item.notice.fields == model_view(@reports, order, office)
+    permit = @permit(office)
+    expect item.notice.fields == model_view(@reports, order, permit)
     expect item.notice.fields != held and not @is_set_aside(office, family)
     expect (item.notice.kind is :arrival) == (held is none)
     expect @was_taken_back or not item.notice.is_correction
     expect item.notice.since is none or item.notice.since is some(date) and date <= march(@today)
-    expect item.notice.since == model_since(@reports, order, office)
-    expect item.notice.is_correction
-      == model_correction(@reports, @told_from.get(key) else [], order, office)
-    @sent_from[key] = order
+    expect item.notice.since == model_since(@reports, order, permit)
+    expect item.notice.is_correction == model_correction(
+      @reports,
+      @told_from.get(key) else Basis { order: [], permit },
+      order,
+      permit,
+    )
+    @sent_from[key] = Basis { order, permit }
   }
 
   @distributor.apply(:dispatched(office.name, delivery))
@@ -257,7 +289,8 @@ fn World.restart_from_snapshot(edit self) {
   var restored = Ledger.new()
   @distributor.ledger.snapshot(event => { _ = restored.apply(event) })
   expect restored == @distributor.ledger
-  @distributor = Distributor.new(restored, permits(), march(@today))
+  config = Map.of(Office.all, office => (copy office.name, permits()[@permit(office).name]))
+  @distributor = Distributor.new(restored, config, march(@today))
   @set_aside.clear()
 }
 
@@ -290,6 +323,10 @@ fn World.step(edit self, step: Step) {
     }
     :catch_up => @catch_up()
     :restart => @restart_from_snapshot()
+    :edit_permit(office, like) => {
+      @edited[office] = like
+      @restart_from_snapshot()
+    }
   }
 
   @end_needless_rejections()
@@ -321,6 +358,29 @@ test "an office gets a correction just when a retraction took back what it was s
     world.catch_up()
     for at, rumor in rumors {
       if rumor.is_wrong { world.step(:retract(u8(rumors.size - 1 - at))) }
+    }
+  }
+
+  world.catch_up()
+}
+
+test "after its permit is edited, an office is only corrected on what it could see" (
+  first: Rumors,
+  second: Rumors,
+) {
+  var world = World.new(max_notices: 2)
+  world.step(:set_date(4))
+  for rumors in [first, second] {
+    for rumor in rumors { world.report(:h1, rumor.day, rumor.report) }
+    world.catch_up()
+    for at, rumor in rumors {
+      if rumor.is_wrong { world.step(:retract(u8(rumors.size - 1 - at))) }
+    }
+
+    // Each office gets the permit of the next, or the one after that.
+    shift = each(1, 2)
+    for office in Office.all {
+      world.step(:edit_permit(office, Office.all[(Int(world.permit(office)) + shift) % 3]))
     }
   }
 
