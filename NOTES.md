@@ -13,10 +13,11 @@
 - **Is a change still hidden if a retraction uncovers it?** We say no. If a departure is retracted,
   the next move, between two outside places, becomes the one by which the household left. So it can
   decide whether the next notice is a correction, even if a late report has covered it again.
-- **What was an office shown, once its permit has been edited?** The journal doesn't keep the old
-  permit, so we judge by the new one, leaving out values that the office doesn't hold. The first
-  notice after an edit can still be marked as a correction for a retraction that was hidden then: of
-  a field's removal, or of a change in the new territory. Its fields are right either way.
+- **After a permit edit, which permit says whether a later change made it true after all?** We say
+  today's, as the ticket adds just one condition. Suppose that an office took a departure to B, street
+  y, and that move is retracted and reported again with street z. If B is then added to its territory,
+  the arrival is a correction, though the departure was right. Judging that by the old permit would
+  let later changes to fields and places that the office has lost decide the flag, against rule 8.
 - **May the order of notices depend on hidden changes?** We say yes. It follows the order of a batch,
   where an update of a hidden field can put its household first.
 - **How does an office know who is calling?** The spec doesn't say, so the worker sends no
@@ -35,7 +36,8 @@
 6. No change is lost and no notice is taken twice, whatever crashes or goes unanswered.
 7. No office is called outside its hours.
 8. Nothing in a notice, its `since` and `correction` included, depends on fields or places that are
-   hidden from that office.
+   hidden from that office. For `correction`, the territory that it had for its last notice of that
+   household isn't hidden.
 9. A notice counts as taken only if the office stored that very notice, wherever its receipts give
    stamps and name what it rejects.
 10. A rejected notice keeps no other household from its office.
@@ -57,6 +59,9 @@
 - A change that's reported late is ordinary news. A notice is a correction only if a retraction took
   back something that the office was shown, and no later change made that true after all. What was
   true only before the last standing change that the office can see doesn't count.
+- What was taken back has to be visible both under today's permit and under the one that the office's
+  last notice was written for, so a field has to be on both lists. A notice from before the journal
+  kept permits is judged by today's alone, leaving out values that the office doesn't hold.
 - The date follows the clock, even backward. What was sent while the clock was ahead is corrected.
 - If an office's territory or fields are edited, it gets ordinary notices that bring it to its new
   view. A new office gets an arrival for each household. One that's taken out of the config is told

@@ -136,13 +136,14 @@ The proofs cover the calls that return, and don't rule out a panic.
 - Each delivery that's taken clears just its own households from the backlog, whichever are rejected.
 - A change and its retraction, in either order and with no delivery between, leave no notice.
 - `since` is the date of the last change that altered the office's view.
-- A notice is a correction only if something that the office was shown has been taken back. It's
-  always one if there have been only retractions since its last notice. Both go by today's permit,
-  and NOTES.md says what that means after an edit.
+- A notice is a correction only if something that the office was shown has been taken back, both
+  by today's permit and by the one that's recorded for its last notice. If the permit is the same,
+  it's always one when there have been only retractions since.
 - A notice, with its `since` and `correction`, is the same whatever the fields off the office's list
   hold, whenever they were updated or retracted, and whichever places outside its territory the
-  household lived in. This is about each notice, and not about their order or when they're sent.
-  NOTES.md says how a retraction can uncover a move between outside places.
+  household lived in. After an edit, those are the places outside both its old territory and its new
+  one. This is about each notice, and not about their order or when they're sent. NOTES.md says
+  how a retraction can uncover a move between outside places.
 
 **Proved, of sending and settling:**
 - Every call goes through one function, which has just found that office open, and has checked at

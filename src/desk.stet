@@ -1,13 +1,20 @@
 // What one office has acknowledged, and the delivery that it hasn't yet.
 import ./notices { Knowledge, Notice }
-import ./permit { Fields }
+import ./permit { Fields, Permit }
 
 // `basis` becomes the office's Knowledge if it takes the notice, and isn't sent.
 pub data Item { notice: Notice, basis: List<Size> }
 
 // An office's deliveries are numbered from 1, with no gaps. A copy of the data folder can use a
-// number again, but not a stamp. A delivery from before there were stamps has none.
-pub data Delivery { number: Int, sent_at: Moment, items: List<Item>, stamp: Text? = none }
+// number again, but not a stamp. `permit` is the one that it was written for, and isn't sent. Older
+// journals have neither a stamp nor a permit.
+pub data Delivery {
+  number: Int,
+  sent_at: Moment,
+  items: List<Item>,
+  stamp: Text? = none,
+  permit: Permit? = none,
+}
 
 pub spec fn Delivery.has_no_household_twice(self) -> Bool {
   every later in 0..@items.size {
@@ -34,6 +41,8 @@ pub type Desk {
   pub readonly outstanding: Delivery? = none,
   pub readonly is_out_of_step: Bool = false,
   pub readonly rejections: Map<Text, Rejection> = Map(),
+  // Each permit that the office has taken a delivery under, so that no household needs a copy.
+  pub readonly permits: List<Permit> = [],
 }
 
 pub fn Desk.new() -> Desk { Desk {} }
@@ -45,6 +54,25 @@ pub fn Desk.resume(edit self, last_number: Int, take outstanding: Delivery?) {
 
 pub fn Desk.remember(edit self, household: Str, take knowledge: Knowledge) {
   @known[household] = knowledge
+}
+
+// Returns the permit's position, which never changes.
+pub fn Desk.file_permit(edit self, permit: Permit) -> Size {
+  claim @permits.get(result) == permit
+  claim @has_kept_permits(old self) and identical(self, Desk { ..old self, permits: @permits })
+
+  if @permits.find(permit) is some(position) { return position }
+  @permits.push(permit)
+  @permits.size - 1
+}
+
+pub spec fn Desk.has_kept_permits(self, before: Desk) -> Bool {
+  every at, permit in before.permits { @permits.get(at) == permit }
+}
+
+// Returns the permit that the office had for the last notice that it took of this household.
+pub fn Desk.told_under(self, household: Str) -> read Permit? {
+  @permits.get(try @known.get(household)?.permit_at)
 }
 
 pub fn Desk.note_rejection(edit self, household: Str, take rejection: Rejection) {
@@ -101,7 +129,7 @@ pub fn Desk.dispatch(edit self, take delivery: Delivery) {
 pub spec fn Desk.has_settled(self, before: Desk, outcome: Outcome) -> Bool {
   delivery = before.outstanding else return false
   if @outstanding is not none or @last_number != before.last_number { return false }
-  if @is_out_of_step { return false }
+  if @is_out_of_step or not @has_kept_permits(before) { return false }
   if outcome is :recalled {
     return identical(@known, before.known) and identical(@rejections, before.rejections)
   }
@@ -131,6 +159,7 @@ spec fn Desk.has_recorded(
           @known.get(household) is some(known)
             and identical(known.fields, item.notice.fields)
             and known.basis == item.basis
+            and @told_under(household) == delivery.permit
             and not @rejections.has(household)
         }
       }
@@ -156,6 +185,7 @@ pub fn Desk.settle(edit self, outcome: Outcome) -> List<Text> {
   @is_out_of_step = false
   if outcome is :recalled { return [] }
 
+  permit_at: Size? = if delivery.permit is some(permit) { @file_permit(permit) } else { none }
   for done, item in delivery.items {
     invariant @has_recorded(old self, delivery, outcome, done)
 
@@ -163,7 +193,7 @@ pub fn Desk.settle(edit self, outcome: Outcome) -> List<Text> {
     if outcome.rejects(household) {
       @note_rejection(household, Rejection { number: delivery.number, fields })
     } else {
-      @remember(household, Knowledge { fields, basis: item.basis })
+      @remember(household, Knowledge { fields, basis: item.basis, permit_at })
       @rejections.swap_remove(household)
     }
   }

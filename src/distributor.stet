@@ -211,11 +211,14 @@ pub fn Distributor.compose(self, office: Str, max_notices: Size, now: Moment) ->
             @backlogs[office].permit,
             @ledger.desk(office).known.get(item.notice.household) else Knowledge {},
             @today,
+            @ledger.desk(office).told_under(item.notice.household),
           ),
           item.notice,
         )
     }
   }
+
+  claim if result is some(delivery) { delivery.permit == @backlogs[office].permit }
 
   // No notice has a field that isn't on the office's list.
   claim if result is some(delivery) {
@@ -244,14 +247,34 @@ pub fn Distributor.compose(self, office: Str, max_notices: Size, now: Moment) ->
   desk = @ledger.desks.get(office)
   var items = List<Item>()
   for household in backlog.behind {
+    invariant every item in items {
+      backlog.behind.has(item.notice.household) and not _rest.has(item.notice.household)
+    }
+
+    invariant every later in 0..items.size {
+      every earlier in 0..later {
+        items[earlier].notice.household != items[later].notice.household
+      }
+    }
+
+    invariant every item in items {
+      item.notice.fields == due(@ledger, backlog.permit, item.notice.household, @today)
+        and item.notice.fields != @ledger.held(office, item.notice.household)
+    }
+
     if items.size == max_notices { break }
     history = @ledger.registry.histories[household]
     known = desk?.known.get(household) else Knowledge {}
-    notice = notices.translate(household, history, backlog.permit, known, @today)
+    told_under = desk?.told_under(household)
+    notice = notices.translate(household, history, backlog.permit, known, @today, told_under)
       else panic("a backlog only has households with news")
     items.push(Item { notice, basis: history.in_force(@today) })
   }
 
+  prove every item in items { not @is_set_aside(office, item.notice.household) } by {
+    backlog_goes_by_view(self, office, item.notice.household)
+  }
+
   if items.is_empty() { return none }
-  Delivery { number: (desk?.last_number else 0) + 1, sent_at: now, items }
+  Delivery { number: (desk?.last_number else 0) + 1, sent_at: now, items, permit: backlog.permit }
 }

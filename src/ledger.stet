@@ -4,7 +4,7 @@ import bytes { Bytes }
 import ./changes { Batch }
 import ./desk { Delivery, Desk, Outcome, Rejection }
 import ./notices { Knowledge }
-import ./permit { Fields }
+import ./permit { Fields, Permit }
 import ./registry { Registry }
 
 pub type Event =
@@ -18,6 +18,7 @@ pub type Event =
   | resumed(office: Text, last_number: Int, outstanding: Delivery?)
   | remembered(office: Text, household: Text, Knowledge)
   | rejected(office: Text, household: Text, Rejection)
+  | had_permit(office: Text, Permit)
 
 pub Event is Bytes { is_saved = true }
 
@@ -57,6 +58,9 @@ pub spec fn Ledger.follows(self, before: Ledger, event: Event) -> Bool {
       @differs_only_at(office, before) and identical(@desk(office).known.get(household), knowledge)
     :rejected(office, household, rejection) =>
       @differs_only_at(office, before) and identical(@rejection(office, household), rejection)
+    :had_permit(office, permit) => @differs_only_at(office, before)
+      and @desk(office).has_kept_permits(before.desk(office))
+      and @desk(office).permits.has(permit)
   }
 }
 
@@ -108,6 +112,10 @@ pub fn Ledger.apply(edit self, take event: Event) -> List<Text> {
       @desks[office].note_rejection(household, rejection)
       [household]
     }
+    :had_permit(office, permit) => {
+      _ = @desks[office].file_permit(permit)
+      []
+    }
   }
 }
 
@@ -124,6 +132,7 @@ pub fn Ledger.snapshot(self, put: fn(Event)) {
   for office, desk in @desks {
     put(:resumed(office, desk.last_number, desk.outstanding))
     if desk.is_out_of_step { put(:fell_out_of_step(office)) }
+    for permit in desk.permits { put(:had_permit(office, permit)) }
     for household, knowledge in desk.known { put(:remembered(office, household, knowledge)) }
     for household, rejection in desk.rejections { put(:rejected(office, household, rejection)) }
   }

@@ -7,7 +7,7 @@ import json { Json }
 import time
 import ./changes { Household }
 import ./history { History }
-import ./permit { Fields, Permit }
+import ./permit { Fields, Permit, fewer_fields_show_less }
 
 pub type Kind = arrival | change | departure
 
@@ -25,15 +25,19 @@ pub data Notice {
 pub Notice is Json { is_correction as "correction" }
 
 // What an office has about a household. `basis` has the positions in the household's history of the
-// changes that were in force when its last notice was written.
-pub data Knowledge { fields: Fields? = none, basis: List<Size> = [] }
+// changes that were in force when its last notice was written. `permit_at` is the position on the
+// office's desk of the permit that it had then, if that was recorded.
+pub data Knowledge { fields: Fields? = none, basis: List<Size> = [], permit_at: Size? = none }
 
+// `told_under` is the permit that the office had for its last notice. If that isn't known, it's
+// taken to be today's.
 pub fn translate(
   household: Str,
   history: History,
   permit: Permit,
   known: Knowledge,
   today: time.Date,
+  told_under: Permit? = none,
 ) -> Notice? {
   // There's a notice exactly when something that the office can see has changed.
   claim (result is none) == (known.fields == permit.view(history.state_on(today)))
@@ -60,8 +64,17 @@ pub fn translate(
       != view_of(history, permit, history.still_in_force(known.basis, today))
   }
 
+  // That was visible under the permit that it had then, too.
+  claim if result is some(notice) and notice.is_correction and told_under is some(earlier) {
+    kept = history.still_in_force(known.basis, today)
+    if earlier.view(history.replayed(known.basis)) returns shown {
+      if earlier.view(history.replayed(kept)) returns stands { shown != stands }
+    }
+  }
+
   // It's always one if nothing has happened since the last notice but retractions.
   claim if result is some(notice)
+      and (told_under is none or identical(told_under, permit))
       and known.fields == view_of(history, permit, known.basis)
       and history.in_force(today) == history.still_in_force(known.basis, today) {
     notice.is_correction
@@ -70,13 +83,15 @@ pub fn translate(
   // Its date and its being a correction come from nothing but what the office may see.
   claim if result is some(notice) {
     stages = stages_of(history, permit, history.in_force(today))
+    (kept, then) = (history.still_in_force(known.basis, today), permit_then(told_under, permit))
     notice.since == stages.last()?.date
-      and notice.is_correction == needs_correction(
-        known,
-        view_of(history, permit, known.basis),
-        stages_of(history, permit, history.still_in_force(known.basis, today)),
-        stages,
-      )
+      and notice.is_correction
+        == (needs_correction(
+          known,
+          view_of(history, permit, known.basis),
+          stages_of(history, permit, kept),
+          stages,
+        ) and view_of(history, then, known.basis) != view_of(history, then, kept))
   }
 
   fields = permit.view(history.state_on(today))
@@ -86,7 +101,8 @@ pub fn translate(
   Notice {
     household,
     kind: kind_of(was_held: known.fields is not none, is_held: fields is not none),
-    is_correction: was_misinformed(history, permit, known, stages, today),
+    is_correction: was_misinformed(history, permit, known, stages, today)
+      and could_see_mistake(history, told_under, permit, known, today),
     since: stages.last()?.date,
     fields,
   }
@@ -163,6 +179,43 @@ fn was_misinformed(
   standing = timeline(history, permit, kept)
   loses_something(known.fields, told, view_after(standing))
     and not came_true(told, standing, stages, Set.of(known.basis))
+}
+
+// The permit that the office had, less the fields that have been struck off since. Those are hidden
+// now, so they mustn't decide whether a notice is a correction.
+fn permit_then(told_under: Permit?, permit: Permit) -> Permit {
+  claim if told_under is none or identical(told_under, permit) { identical(result, permit) }
+  claim if told_under is some(earlier) {
+    identical(result.territory, earlier.territory)
+      and every name in result.fields { earlier.fields.has(name) }
+  }
+
+  earlier = told_under else return permit
+  Permit { ..earlier, fields: permit.fields.filter(name => earlier.fields.has(name)) }
+}
+
+// Returns whether what has been taken back was visible to the office when it got its last notice.
+fn could_see_mistake(
+  history: History,
+  told_under: Permit?,
+  permit: Permit,
+  known: Knowledge,
+  today: time.Date,
+) -> Bool {
+  spec shown = history.replayed(known.basis)
+  spec stands = history.replayed(history.still_in_force(known.basis, today))
+  claim result
+    == (permit_then(told_under, permit).view(shown) != permit_then(told_under, permit).view(stands))
+  claim if result and told_under is some(earlier) {
+    if earlier.view(shown) returns was {
+      if earlier.view(stands) returns now { was != now }
+    }
+  }
+
+  then = permit_then(told_under, permit)
+  kept = history.still_in_force(known.basis, today)
+  proof fewer_fields_show_less(told_under else permit, then, shown, stands)
+  then.view(history.replay(known.basis)) != then.view(history.replay(kept))
 }
 
 // `told` is worked out by today's permit. If that has been edited, it may have fields that the

@@ -1,4 +1,5 @@
-import ./changes { Change }
+import format
+import ./changes { Change, Effect, Update }
 import ./samples { deregister, history_of, march, move, permit_for, register, update }
 
 fn caught_up_on(day: Int, history: History, office: Permit) -> Knowledge {
@@ -162,6 +163,24 @@ test "a field that's added to the list isn't a correction for what was retracted
 
   wider = Permit { ..office, fields: ["street", "name", "religion"] }
   expect translate("h1", history, wider, known, march(31))?.is_correction == is_correction
+}
+
+test "a field that has been struck off doesn't decide whether a notice is a correction" {
+  // The name's removal was hidden then, and the religion is hidden now.
+  var removal = Update { details: Map() }
+  removal.details["name"] = none
+  var history = history_of([
+    register("c1", 1, "Au"),
+    Change { ..deregister("c2", 5), effect: format.Flat(Effect.update(removal)) },
+    update("c3", 5, "religion", "ev"),
+  ])
+  earlier = Permit { ..permit_for(["Au"]), fields: ["street", "religion"] }
+  known = caught_up_on(9, history, earlier)
+  history.retract(1)
+  if each(false, true) { history.retract(2) }
+
+  expect translate("h1", history, permit_for(["Au"]), known, march(31), earlier)?.is_correction
+    == false
 }
 
 // ## What's hidden

@@ -75,3 +75,16 @@ pub proof fn same_fields_give_one_view(a: Household, b: Household, names: [Name]
   require every name in names { a.field(name) == b.field(name) }
   claim identical(picked(a, names), picked(b, names))
 }
+
+// Leaving fields off the list can't make two households look different.
+pub proof fn fewer_fields_show_less(wide: Permit, narrow: Permit, a: Household?, b: Household?) {
+  require identical(narrow.territory, wide.territory)
+  require every name in narrow.fields { wide.fields.has(name) }
+  claim if wide.view(a) == wide.view(b) { identical(narrow.view(a), narrow.view(b)) }
+
+  if a is some(first)
+      and b is some(second)
+      and (every name in narrow.fields { first.field(name) == second.field(name) }) {
+    same_fields_give_one_view(first, second, narrow.fields)
+  }
+}

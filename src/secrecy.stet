@@ -59,10 +59,12 @@ pub spec fn are_alike(permit: Permit, a: History, b: History) -> Bool {
 // ## The rule
 
 // An office that was told the same about two such households gets the same notice for each, or
-// none.
+// none. If its permit has been edited since, they also have to be alike in the territory that it
+// had.
 pub fn notice_hides_secrets(
   household: Str,
   permit: Permit,
+  told_under: Permit?,
   a: History,
   known_a: Knowledge,
   b: History,
@@ -72,20 +74,17 @@ pub fn notice_hides_secrets(
   proved require are_alike(permit, a, b), identical(known_a.fields, known_b.fields)
   proved require without_secrets(a, permit, known_a.basis)
     == without_secrets(b, permit, known_b.basis)
+  proved require are_alike(permit_then(told_under, permit), a, b)
+  proved require without_secrets(a, permit_then(told_under, permit), known_a.basis)
+    == without_secrets(b, permit_then(told_under, permit), known_b.basis)
   claim result
 
   (now_a, now_b) = (a.in_force(today), b.in_force(today))
   proof same_changes_count(permit, a, b, today)
-  proof same_changes_stand(permit, a, known_a.basis, b, known_b.basis, today)
   line_up(permit, a, now_a, b, now_b)
-  line_up(permit, a, known_a.basis, b, known_b.basis)
-  line_up(
-    permit,
-    a,
-    a.still_in_force(known_a.basis, today),
-    b,
-    b.still_in_force(known_b.basis, today),
-  )
+  line_up_bases(permit, a, known_a.basis, b, known_b.basis, today)
+  then = permit_then(told_under, permit)
+  line_up_bases(then, a, known_a.basis, b, known_b.basis, today)
   spec stages = stages_of(a, permit, now_a)
   prove every stage in stages {
     known_a.basis.has(stage.position)
@@ -94,12 +93,30 @@ pub fn notice_hides_secrets(
         == without_secrets(b, permit, known_b.basis).has(stage.position)
   }
 
-  first = translate(household, a, permit, known_a, today)
-  second = translate(household, b, permit, known_b, today)
+  spec kept_a = a.still_in_force(known_a.basis, today)
+  spec kept_b = b.still_in_force(known_b.basis, today)
+  prove needs_correction(
+    known_a,
+    view_of(a, permit, known_a.basis),
+    stages_of(a, permit, kept_a),
+    stages,
+  )
+    == needs_correction(
+      known_b,
+      view_of(b, permit, known_b.basis),
+      stages_of(b, permit, kept_b),
+      stages_of(b, permit, now_b),
+    )
+  prove (view_of(a, then, known_a.basis) == view_of(a, then, kept_a))
+    == (view_of(b, then, known_b.basis) == view_of(b, then, kept_b))
+
+  first = translate(household, a, permit, known_a, today, told_under)
+  second = translate(household, b, permit, known_b, today, told_under)
   prove identical(permit.view(a.state_on(today)), view_of(a, permit, now_a))
   prove identical(permit.view(b.state_on(today)), view_of(b, permit, now_b))
   prove first?.fields == second?.fields and first?.kind == second?.kind
   prove first?.since == second?.since
+  prove first?.is_correction == second?.is_correction
   first == second
 }
 
@@ -183,6 +200,25 @@ fn line_up(permit: Permit, a: History, in_a: [Size], b: History, in_b: [Size]) {
 
   replay_alike(permit, a, b, in_a)
   replay_alike(permit, b, b, in_b)
+}
+
+// The same for what the last notices were based on, and for what still stands of that.
+fn line_up_bases(
+  permit: Permit,
+  a: History,
+  in_a: [Size],
+  b: History,
+  in_b: [Size],
+  today: time.Date,
+) {
+  proved require are_alike(permit, a, b)
+  proved require without_secrets(a, permit, in_a) == without_secrets(b, permit, in_b)
+  claim agree(permit, a, in_a, b, in_b)
+  claim agree(permit, a, a.still_in_force(in_a, today), b, b.still_in_force(in_b, today))
+
+  proof same_changes_stand(permit, a, in_a, b, in_b, today)
+  line_up(permit, a, in_a, b, in_b)
+  line_up(permit, a, a.still_in_force(in_a, today), b, b.still_in_force(in_b, today))
 }
 
 proof fn same_changes_count(permit: Permit, a: History, b: History, today: time.Date) {
