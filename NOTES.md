@@ -1,28 +1,14 @@
 # Notes
 
 ## Open questions about the spec
-- **When does a notice count as sent?** We say: when the office has taken it. A delivery with no
-  receipt is never sent again. The worker asks the office whether it took it, and if not, writes a
-  new one. So a retraction also cancels a notice that was tried while the office was down.
-- **Is a change's date something that an office can see?** We say no: only fields are. So moving a
-  change from one past date to another sends nothing, and the office keeps the first `since`.
-- **Should an office hear of a stay that began and ended during its closure?** We say no, as the
-  backlog is condensed to what differs from what it holds.
-- **Should an office hear that a stay it has already seen end was retracted?** We say no, since what
-  it holds is right. So it isn't told that the household never lived there.
-- **Is a change still hidden if a retraction uncovers it?** We say no. If a departure is retracted,
-  the next move, between two outside places, becomes the one by which the household left. So it can
-  decide whether the next notice is a correction, even if a late report has covered it again.
 - **After a permit edit, which permit says whether a later change made it true after all?** We say
-  today's, as the ticket adds just one condition. Suppose that an office took a departure to B, street
-  y, and that move is retracted and reported again with street z. If B is then added to its territory,
-  the arrival is a correction, though the departure was right. Judging that by the old permit would
-  let later changes to fields and places that the office has lost decide the flag, against rule 8.
-- **May the order of notices depend on hidden changes?** We say yes. It follows the order of a batch,
-  where an update of a hidden field can put its household first.
-- **How does an office know who is calling?** The spec doesn't say, so the worker sends no
-  credential. A url may be https.
-- **Is a household's history ever erased?** We say no, since any change may still be retracted.
+  today's, as the ticket adds just one condition. Suppose that an office took a departure to B,
+  street y, and that move is retracted and reported again with street z. If B is then added to its
+  territory, the arrival is a correction, though the departure was right. Judging that by the old
+  permit would let later changes in places that the office has lost decide the flag, against rule 8.
+- **Is a place that an office has lost hidden from it, for `correction`?** We say no, as long as it
+  had that place for its last notice of the household. Otherwise we couldn't tell what it saw then.
+  A field that it has lost is hidden.
 
 ## Rules that must always hold
 1. An office never receives a field outside its list, or the fields of a household outside its
@@ -59,16 +45,28 @@
 - A change that's reported late is ordinary news. A notice is a correction only if a retraction took
   back something that the office was shown, and no later change made that true after all. What was
   true only before the last standing change that the office can see doesn't count.
-- What was taken back has to be visible both under today's permit and under the one that the office's
-  last notice was written for, so a field has to be on both lists. A notice from before the journal
-  kept permits is judged by today's alone, leaving out values that the office doesn't hold.
+- What was taken back has to be visible both under today's permit and under the one that the last
+  notice was written for, so a field has to be on both lists. A notice from before the journal kept
+  permits is judged by today's alone, leaving out values that the office doesn't hold.
+- A notice counts as sent when the office has taken it. So a retraction also cancels one that was
+  tried while the office was down.
+- An office can see only fields, and not dates. So moving a change from one past date to another
+  sends nothing, and the office keeps the first `since`.
+- An office doesn't hear of a stay that began and ended during its closure. Nor does it hear that a
+  stay which it has already seen end was retracted.
+- A change isn't hidden once a retraction uncovers it. If a departure is retracted, the next move,
+  between two outside places, becomes the one by which the household left. So it can decide whether
+  the next notice is a correction, even if a late report has covered it again.
+- The order of notices may depend on hidden changes. It follows the order of a batch, where an
+  update of a hidden field can put its household first.
+- A household's history is never erased, since any change may still be retracted.
 - The date follows the clock, even backward. What was sent while the clock was ahead is corrected.
 - If an office's territory or fields are edited, it gets ordinary notices that bring it to its new
   view. A new office gets an arrival for each household. One that's taken out of the config is told
   nothing, and carries on from where it was if it's put back under the same name.
 - A call may begin up to the last moment of an office's hours, and has 30 s to be answered. After a
   failure the worker waits 1 s, and twice as long each time up to 5 minutes. It never gives up.
-- Each call has a connection of its own.
+- Each call has a connection of its own, and carries no credential. A url may be https.
 - The inbox is read every second, and a round of calls only begins once it's empty. So offices wait
   while batches come faster than they're taken in. A retraction that comes once a round has begun is
   too late for that round.
