@@ -13,11 +13,17 @@ const timeout = 30s
 
 pub type Errand = deliver(List<Notice>) | recall(households: List<Text>)
 
-// Those that the delivery has a notice for.
-fn Errand.households(self) -> List<Text> {
+spec fn Errand.notice_count(self) -> Int {
   match self {
-    :deliver(notices) => notices.map(notice => notice.household)
-    :recall(households) => households
+    :deliver(notices) => notices.size
+    :recall(households) => households.size
+  }
+}
+
+spec fn Errand.is_about(self, household: Str) -> Bool {
+  match self {
+    :deliver(notices) => any notice in notices { notice.household == household }
+    :recall(households) => households.has(household)
   }
 }
 
@@ -33,14 +39,14 @@ pub fn run(office: Office, number: Int, stamp: Text?, errand: Errand) -> Outcome
   // none.
   claim if succeeds {
     last post(_, _, _, _) returned receipt
-      and receipt.notices == if result is :recalled { 0 } else { errand.households().size }
+      and receipt.notices == if result is :recalled { 0 } else { errand.notice_count() }
   }
 
   // The households that count as rejected are just those that it names, and all were in the body.
   claim if succeeds {
     last post(_, _, _, _) returned receipt and every household: Text {
       result.rejects(household) == receipt.rejected.has(household)
-        and if result.rejects(household) { errand.households().has(household) }
+        and if result.rejects(household) { errand.is_about(household) }
     }
   }
 
@@ -60,13 +66,14 @@ pub fn run(office: Office, number: Int, stamp: Text?, errand: Errand) -> Outcome
       and if errand is :deliver(notices) { identical(sent, notices) } else { sent.is_empty() }
   }
 
-  receipt = match errand {
-    :deliver(notices) => post(office, number, stamp, notices)
-    :recall(_) => post(office, number, stamp, [])
+  (receipt, households) = match errand {
+    :deliver(notices) =>
+      (post(office, number, stamp, notices), notices.map(notice => notice.household))
+    :recall(recalled) => (post(office, number, stamp, []), copy recalled)
   }
 
   is_recalled = errand is :recall(_) and receipt.notices == 0
-  first_body: List<Text> = if is_recalled { [] } else { errand.households() }
+  first_body: List<Text> = if is_recalled { [] } else { households }
   if receipt.notices != first_body.size {
     fail NoReceipt { reason: "its receipt has the wrong count of notices" }
   }

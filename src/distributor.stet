@@ -82,6 +82,10 @@ pub fn Distributor.new(
     identical(result.backlogs.get(office)?.permit, permits.get(office))
   }
 
+  claim every office, backlog in result.backlogs {
+    backlog.settled_at_start == result.ledger.desk(office).last_settled()
+  }
+
   var backlogs = Map<Text, Backlog>()
   for office, permit in permits {
     invariant every _, backlog in backlogs {

@@ -49,7 +49,9 @@ pub fn delivery_shortens_backlog(
 
   backlog = before.backlogs.get(office) else return true
   delivery = before.compose(office, max_notices, now) else return true
-  if delivery.number <= backlog.settled_at_start { return true }  // Numbers only go up.
+
+  // Numbers only go up, though nothing here says so.
+  if outcome is :taken_except(_) and delivery.number <= backlog.settled_at_start { return true }
   is_sent = delivery.items.any(item => item.notice.household == household)
   var after = copy before
   after.apply(:dispatched(office, delivery))

@@ -167,6 +167,7 @@ fn Worker.next_call(edit self, line: Size) -> Call? {
       and made.is_for(delivery)
   }
 
+  // Every new delivery has a stamp.
   claim if succeeds and result is some(made) and made.errand is :deliver(_) {
     made.stamp is not none
   }
