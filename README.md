@@ -25,7 +25,7 @@ what they're told.
 |-|-|
 | `run` | Takes batches and delivers notices until it's stopped. It's safe to kill at any time |
 | `run --once` | The same, but it doesn't retry, and exits when there's nothing more to do for now |
-| `status` | Prints what's held for later, how far behind each office is, and what's unacknowledged or rejected |
+| `status` | Prints what's held for later, how far behind each office is, and what it hasn't taken |
 | `view OFFICE` | Prints what that office should hold today, as a line of JSON for each household |
 
 `status` and `view` also work while a worker runs. The exit code is 1 if the data folder can't be
@@ -88,11 +88,12 @@ for the number, a recall's too: `{"number": 7, "notices": 21, "rejected": ["h7"]
 counts it. A list that names a household outside the first body is no receipt.
 
 A rejected notice counts as never sent. Its household stays behind and delays no other. It's offered
-afresh when the office's view of it changes, or the worker restarts. After the office's line, `status`
-prints `waste-altdorf rejected "h7"` until the office takes a notice of it or needs none.
+afresh when the office's view of it changes, or the worker restarts. After the office's line,
+`status` prints `waste-altdorf rejected "h7"` until the office takes a notice of it or needs none.
 
-An office that refuses a delivery without naming anyone, as by a 422, has given no receipt. The worker
-goes on recalling and offering the same households, so one bad notice can still hold up the others.
+An office that refuses a delivery without naming anyone, as by a 422, has given no receipt. The
+worker goes on recalling and offering the same households, so one bad notice can still hold up the
+others.
 
 ## After a restore
 
@@ -107,7 +108,8 @@ still lose notices silently, and so can one whose body with that number is from 
 stamps. Nothing shows that an office's own data was put back.
 
 **The cure** is to stop the worker, and put back the newest data folder, with any batches that have
-come since. If that's gone:
+come since. An office that took a delivery from the older copy meanwhile still needs steps 2 and 3.
+If the newest folder is gone:
 1. Have the registry send all the batches since the backup again. Repeats are ignored.
 2. Have each office that was called since the backup drop all its households and receipts, even if
    it isn't shown as out of step yet.
@@ -132,8 +134,11 @@ The proofs cover the calls that return, and don't rule out a panic.
 - Every notice differs from what the office is recorded as holding. A delivery has 1 to 500 notices,
   and at most one for a household.
 - There's nothing left to send only when that record equals the office's view of every household,
-  but for views that it has rejected since the worker started. Those are in no delivery.
-- Each delivery that's taken clears just its own households from the backlog, whichever are rejected.
+  but for those set aside: it last rejected this very view of them, since the worker started. They
+  are in no delivery.
+- Each delivery that's taken clears just its own households from the backlog, even if some are
+  rejected. For that case, the proof assumes that delivery numbers haven't gone down since the
+  start.
 - A change and its retraction, in either order and with no delivery between, leave no notice.
 - `since` is the date of the last change that altered the office's view.
 - A notice is a correction only if something that the office was shown has been taken back, both
@@ -163,7 +168,8 @@ The proofs cover the calls that return, and don't rule out a panic.
   taken twice. The whole program is run against lost and late replies, kills, power cuts and a
   failing disk.
 - That no two deliveries have the same stamp, so that a restore is noticed.
-- That a restart offers rejected households afresh, and that a rejection ends when no notice is needed.
+- That a restart offers rejected households afresh, that a rejection ends when no notice is needed,
+  and the exit codes.
 - That no batch is missed, overtaken or deleted unread while the registry writes to the inbox.
 - That a call and its answer pass between the worker and the courier for the right office, and that
   the courier reads the clock in Germany's time.
@@ -172,6 +178,9 @@ The proofs cover the calls that return, and don't rule out a panic.
 - The 30 s for an answer, the waits between tries, and that the log shows no field's value.
 - Which batches are refused. Reading the config, the batches and the receipts, the JSON that's sent,
   the journal's contents and snapshots, and what `status` and `view` print.
+
+A data folder from an earlier release opens as it is, but that release can't open it again
+afterward.
 
 The worker keeps everything in memory. With 500,000 households, a million changes and 30 offices, it
 took about 1.5 GB and 6 s to start, and half a minute for the first 1.5 million notices.

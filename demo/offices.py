@@ -23,8 +23,8 @@ def serve(port, take):
             # Only the first body with a number counts, even if it has no notices.
             with lock:
                 if number not in receipts[office]:
-                    receipts[office][number] = {
-                        "number": number, "notices": len(body["notices"]), "stamp": body.get("stamp")}
+                    receipts[office][number] = {"number": number, "notices": len(body["notices"]),
+                                                "stamp": body.get("stamp")}
                     for notice in body["notices"]:
                         take(office, notice)
                 receipt = json.dumps(receipts[office][number])
