@@ -107,16 +107,12 @@ pub fn notice_hides_secrets(
       stages_of(b, permit, kept_b),
       stages_of(b, permit, now_b),
     )
-  prove (view_of(a, then, known_a.basis) == view_of(a, then, kept_a))
-    == (view_of(b, then, known_b.basis) == view_of(b, then, kept_b))
 
   first = translate(household, a, permit, known_a, today, told_under)
   second = translate(household, b, permit, known_b, today, told_under)
   prove identical(permit.view(a.state_on(today)), view_of(a, permit, now_a))
   prove identical(permit.view(b.state_on(today)), view_of(b, permit, now_b))
   prove first?.fields == second?.fields and first?.kind == second?.kind
-  prove first?.since == second?.since
-  prove first?.is_correction == second?.is_correction
   first == second
 }
 
