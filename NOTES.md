@@ -1,14 +1,17 @@
 # Notes
 
 ## Open questions about the spec
-- **After a permit edit, which permit says whether a later change made it true after all?** We say
-  today's, as the ticket adds just one condition. Suppose that an office took a departure to B,
-  street y, and that move is retracted and reported again with street z. If B is then added to its
-  territory, the arrival is a correction, though the departure was right. Judging that by the old
-  permit would let later changes in places that the office has lost decide the flag, against rule 8.
-- **Is a place that an office has lost hidden from it, for `correction`?** We say no, as long as it
-  had that place for its last notice of the household. Otherwise we couldn't tell what it saw then.
-  A field that it has lost is hidden.
+- **Is a date that's corrected to an earlier one a correction, for an office with periods?** We say
+  yes, as the ticket calls a corrected date one. Its day-by-day test alone would say no: if a move
+  of 1 September becomes one of 1 June, the days taken back begin in September, and those that
+  differ end in August.
+- **Can there be a correction while `periods_from` is in the future?** We say yes. There's no day to
+  judge, but rule 4 asks for one. So a notice whose fields differ is also a correction whenever it
+  would be one without periods. That matters only if one of the two lists was written with no day in
+  its range, or the clock has gone back.
+- **Should a change that's retracted, and reported again just as the office saw it, count as taken
+  back?** We say yes, by the ticket's day-by-day test. It sends nothing itself, but the household's
+  next notice with periods is a correction if it differs on a day that rested on that change.
 
 ## Rules that must always hold
 1. An office never receives a field outside its list, or the fields of a household outside its
@@ -27,6 +30,11 @@
 9. A notice counts as taken only if the office stored that very notice, wherever its receipts give
    stamps and name what it rejects.
 10. A rejected notice keeps no other household from its office.
+11. After catching up, an office with `periods_from` holds exactly its permitted view for every day
+    from then through today, however late or often the registry was corrected.
+12. Periods reveal no hidden field or place, no future change, and no day before `periods_from`.
+13. An office that never had `periods_from` gets the same notices as before there were periods, as
+    fast.
 
 ## Other rules
 - A household's changes apply in the order of their dates, and on the same date as they arrived.
@@ -42,18 +50,30 @@
 - A change or a retraction that comes again is ignored. A retraction is final.
 - Towns, districts and fields are matched by their exact spelling. An address with no district is
   only in a territory that has its whole town.
-- A change that's reported late is ordinary news. A notice is a correction only if a retraction took
-  back something that the office was shown, and no later change made that true after all. What was
-  true only before the last standing change that the office can see doesn't count.
+- A change that's reported late is ordinary news. Judged by its fields, a notice is a correction only
+  if a retraction took back something that the office was shown, and no later change made that true
+  after all. What was true only before the last standing change that the office can see doesn't
+  count.
+- If a notice and the household's last both have `periods`, it's a correction if the lists differ on
+  a day for which a retraction took back what the held one shows, even an absence. So it is if a
+  retraction took back a day on which something began, and the new list has that on the day before
+  too. If the fields differ, it's also judged by them.
 - What was taken back has to be visible both under today's permit and under the one that the last
   notice was written for, so a field has to be on both lists. A notice from before the journal kept
-  permits is judged by today's alone, leaving out values that the office doesn't hold.
+  permits is judged by today's alone, leaving out values that the office doesn't hold. A day only
+  counts if both permits have a `periods_from` that isn't after it.
+- After a permit edit, today's permit says whether a later change made it true after all. Suppose
+  that an office took a departure to B, street y, and that move is retracted and reported again with
+  street z. If B is then added to its territory, the arrival is a correction.
+- For `correction`, a place that an office has lost isn't hidden from it, as long as it had that
+  place for its last notice of the household. A field that it has lost is hidden.
 - A notice counts as sent when the office has taken it. So a retraction also cancels one that was
   tried while the office was down.
-- An office can see only fields, and not dates. So moving a change from one past date to another
-  sends nothing, and the office keeps the first `since`.
-- An office doesn't hear of a stay that began and ended during its closure. Nor does it hear that a
-  stay which it has already seen end was retracted.
+- An office without `periods_from` can see only fields, and not dates. So moving a change from one
+  past date to another sends it nothing, and it keeps the first `since`. It doesn't hear of a stay
+  that began and ended during its closure, or that a stay which it has seen end was retracted.
+- `since` isn't cut to `periods_from`, and a `history` notice has it like any other. It can be the
+  date of changes that undo each other within a day, which begin no period.
 - A change isn't hidden once a retraction uncovers it. If a departure is retracted, the next move,
   between two outside places, becomes the one by which the household left. So it can decide whether
   the next notice is a correction, even if a late report has covered it again.
