@@ -2,6 +2,7 @@
 import json { Json }
 import settings
 import system
+import time
 import web
 import ./changes { Name }
 import ./hours { Hours }
@@ -15,7 +16,10 @@ data OfficeEntry {
   territory: List<Area>,
   fields: List<Name>,
   hours: Hours,
+  periods_from: time.Date?,
 }
+
+OfficeEntry is Json { null_is_none = false }
 
 data ConfigFile is Json { offices: List<OfficeEntry> }
 
@@ -37,7 +41,12 @@ pub fn read(file: Path) -> List<Office> {
     if offices.any(office => office.name == entry.name) { fail Mistake.repeated_name(entry.name) }
     url = settings.parse_url(entry.url) else fail Mistake.bad_url(entry.name)
     site = web.site(url) catch _ { fail Mistake.bad_url(entry.name) }
-    permit = Permit { territory: entry.territory, fields: entry.fields }
+    permit = Permit {
+      territory: entry.territory,
+      fields: entry.fields,
+      periods_from: entry.periods_from,
+    }
+
     offices.push(Office { name: entry.name, site, permit, hours: entry.hours })
   }
 

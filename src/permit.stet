@@ -1,10 +1,17 @@
 // What one office may know.
+import time
 import ./changes { Address, Household, Name }
 
 // A whole town, or with `district`, only that part of it.
 pub data Area { town: Name, district: Name? = none }
 
-pub data Permit { territory: List<Area>, fields: List<Name> }
+pub data Permit { territory: List<Area>, fields: List<Name>, periods_from: time.Date? = none }
+
+// Returns the first day that the office's periods cover, or none if they cover no day yet.
+pub fn Permit.first_day(self, today: time.Date) -> time.Date? {
+  from = try @periods_from
+  if from <= today { from } else { none }
+}
 
 // A household as an office sees it.
 pub type Fields = Map<Text, Text>

@@ -6,16 +6,25 @@ import ./config { Office }
 import ./desk { Desk }
 import ./distributor { Distributor }
 import ./ledger { Ledger }
+import ./notices { View }
+import ./periods { Period }
 import ./permit { Fields, Permit }
 
-data Row is Json { household: Text, fields: Fields }
+data Row is Json { household: Text, fields: Fields?, periods: List<Period>? }
 
 // Returns a line of JSON for each household that an office should hold, in the order of their ids.
 pub fn view(ledger: Ledger, permit: Permit, today: time.Date) -> Text {
   var lines = ""
   for household in ledger.registry.histories.keys().sorted() {
-    fields = permit.view(ledger.registry.histories[household].state_on(today)) else continue
-    lines.add("{json.encode(Row { household, fields })}\n")
+    View { fields, periods } = notices.view_on(ledger.registry.histories[household], permit, today)
+    if fields is none and periods.is_empty() { continue }
+    row = Row {
+      household,
+      fields,
+      periods: if permit.periods_from is none { none } else { periods },
+    }
+
+    lines.add("{json.encode(row)}\n")
   }
 
   lines

@@ -1,0 +1,163 @@
+// Runs the real main's commands for an office that has periods, and is never open.
+import format
+import json
+import time
+import server/scenarios { CommandResult, Peers, write_file }
+import ./changes { Batch, Change, Effect, Household, Move, Update }
+import ./main
+import ./samples { address }
+import ./scenes { FakeOffices, command, report }
+
+with scenarios, Peers = FakeOffices {}
+
+fn config(periods_from: Str) -> Text {
+  rest = """
+    "url": "http://127.0.0.1:9", "territory": [\{"town": "Altdorf"}],
+    "fields": ["street", "members"], "hours": \{"open": []}
+    """
+  """
+    \{"offices": [\{"name": "waste", {rest}, "periods_from": {periods_from}},
+                 \{"name": "school", {rest}}]}
+    """
+}
+
+fn with_periods_from(date: Str, scene: fn()) {
+  scenarios.run(main.main, autostart: false, files: [("offices.json", config(date))], scene)
+}
+
+// The digit in a change's id is its household's.
+fn change(id: Str, day: Str, effect: Effect) -> Change {
+  date = time.Date.parse(day) else panic("it's a date")
+  Change { id, household: "h{id[1..2]}", date, effect: format.Flat(effect) }
+}
+
+fn register(id: Str, day: Str, town: Str, street: Str, members: Str) -> Change {
+  var household = Household { address: address(town, street) }
+  household.details["members"] = members
+  household.details["religion"] = "rk"
+  change(id, day, :register(household))
+}
+
+fn move(id: Str, day: Str, town: Str, street: Str) -> Change {
+  change(id, day, :move(Move { address: address(town, street) }))
+}
+
+fn update(id: Str, day: Str, name: Str, value: Text?) -> Change {
+  var update = Update { details: Map() }
+  update.details[name] = value
+  change(id, day, :update(update))
+}
+
+fn with_five_households(scene: fn()) {
+  with_periods_from(`"2026-01-01"`, () => {
+    report("1", [
+      register("r1", "2025-01-01", "Neustadt", "Ring 1", "2"),
+      update("u1", "2026-12-01", "members", "3"),
+      move("m1", "2026-09-01", "Altdorf", "Lindenweg 3"),
+      register("r2", "2020-05-05", "Altdorf", "Am Bach 2", "1"),
+      update("u2", "2026-04-01", "religion", none),
+      move("m2", "2099-01-01", "Neustadt", "Ring 2"),
+      register("r3", "2026-02-01", "Altdorf", "Markt 5", "4"),
+      move("m3", "2026-03-01", "Neustadt", "Ring 3"),
+      move("n3", "2026-03-02", "Altdorf", "Markt 5"),
+      change("d3", "2026-07-01", :deregister),
+      register("r4", "2025-06-01", "Altdorf", "Markt 6", "1"),
+      move("m4", "2026-01-01", "Neustadt", "Ring 4"),
+      register("r5", "2025-06-01", "Neustadt", "Ring 5", "2"),
+      move("m5", "2026-05-10", "Altdorf", "Markt 7"),
+      move("n5", "2026-05-11", "Neustadt", "Ring 5"),
+    ])
+    run_once()
+    scene()
+  })
+}
+
+fn run_once() {
+  expect command("run --once") is CommandResult { exit_code: 0, stdout: "", .. }
+}
+
+// An indented line continues the one above.
+fn prints(arguments: Str, lines: [Str]) {
+  expect command(arguments) == CommandResult { stdout: "{lines.join("\n").replace("\n  ", "")}\n" }
+}
+
+test "a view lists each household that has fields or periods" {
+  with_five_households(() => prints("view waste", [
+    `{"household":"h1","fields":{"street":"Lindenweg 3","members":"3"},"periods":[`,
+    `  {"from":"2026-09-01","through":"2026-11-30",`,
+    `  "fields":{"street":"Lindenweg 3","members":"2"}},`,
+    `  {"from":"2026-12-01","fields":{"street":"Lindenweg 3","members":"3"}}]}`,
+    `{"household":"h2","fields":{"street":"Am Bach 2","members":"1"},"periods":[`,
+    `  {"from":"2026-01-01","fields":{"street":"Am Bach 2","members":"1"}}]}`,
+    `{"household":"h3","periods":[`,
+    `  {"from":"2026-02-01","through":"2026-02-28","fields":{"street":"Markt 5","members":"4"}},`,
+    `  {"from":"2026-03-02","through":"2026-06-30","fields":{"street":"Markt 5","members":"4"}}]}`,
+    `{"household":"h5","periods":[`,
+    `  {"from":"2026-05-10","through":"2026-05-10","fields":{"street":"Markt 7","members":"2"}}]}`,
+  ]))
+}
+
+fn correct_the_registry() {
+  write_file("data/inbox/2.json", json.encode(Batch {
+    changes: [
+      move("m1b", "2026-06-01", "Altdorf", "Lindenweg 3"),
+      move("o2", "2026-08-08", "Neustadt", "Ring 9"),
+      move("p2", "2026-08-08", "Altdorf", "Am Bach 2"),
+    ],
+    retractions: ["m1", "m3", "m4", "m5"],
+  }))
+
+  run_once()
+}
+
+test "periods follow a corrected registry, and only the office that asks for them has any" {
+  with_five_households(() => {
+    correct_the_registry()
+    prints("view waste", [
+      `{"household":"h1","fields":{"street":"Lindenweg 3","members":"3"},"periods":[`,
+      `  {"from":"2026-06-01","through":"2026-11-30",`,
+      `  "fields":{"street":"Lindenweg 3","members":"2"}},`,
+      `  {"from":"2026-12-01","fields":{"street":"Lindenweg 3","members":"3"}}]}`,
+      `{"household":"h2","fields":{"street":"Am Bach 2","members":"1"},"periods":[`,
+      `  {"from":"2026-01-01","fields":{"street":"Am Bach 2","members":"1"}}]}`,
+      `{"household":"h3","periods":[{"from":"2026-02-01","through":"2026-06-30",`,
+      `  "fields":{"street":"Markt 5","members":"4"}}]}`,
+      `{"household":"h4","fields":{"street":"Markt 6","members":"1"},"periods":[`,
+      `  {"from":"2026-01-01","fields":{"street":"Markt 6","members":"1"}}]}`,
+    ])
+    prints("view school", [
+      `{"household":"h1","fields":{"street":"Lindenweg 3","members":"3"}}`,
+      `{"household":"h2","fields":{"street":"Am Bach 2","members":"1"}}`,
+      `{"household":"h4","fields":{"street":"Markt 6","members":"1"}}`,
+    ])
+  })
+}
+
+test "while periods_from is in the future, every list is empty" {
+  with_five_households(() => {
+    correct_the_registry()
+    write_file("offices.json", config(`"2098-01-01"`))
+    prints("view waste", [
+      `{"household":"h1","fields":{"street":"Lindenweg 3","members":"3"},"periods":[]}`,
+      `{"household":"h2","fields":{"street":"Am Bach 2","members":"1"},"periods":[]}`,
+      `{"household":"h4","fields":{"street":"Markt 6","members":"1"},"periods":[]}`,
+    ])
+  })
+}
+
+test "a periods_from that isn't a date is a mistake in the config" {
+  wrong = each(
+    `"2026-02-30"`,
+    `"2026-1-1"`,
+    `"2026-01-01T00:00:00Z"`,
+    `""`,
+    "20260101",
+    "true",
+    "null",
+    "[]",
+  )
+  with_periods_from(wrong, () => {
+    result = command("status")
+    expect result.exit_code == 2 and result.stdout == "" and result.stderr.contains("periods_from")
+  })
+}
