@@ -97,6 +97,15 @@ test "a view lists each household that has fields or periods" {
   ]))
 }
 
+test "a household is behind if just its periods differ" {
+  with_five_households(() => prints("status", [
+    "inbox: 0 waiting, 0 refused",
+    "registry: 4 households, 1 change held for later",
+    "waste: closed, 4 behind, holds 0 households",
+    "school: closed, 2 behind, holds 0 households",
+  ]))
+}
+
 fn correct_the_registry() {
   write_file("data/inbox/2.json", json.encode(Batch {
     changes: [

@@ -8,6 +8,7 @@ import ./config { Office }
 import ./desk { Outcome }
 import ./hours
 import ./notices { Notice }
+import ./permit { Fields }
 
 const timeout = 30s
 
@@ -145,6 +146,11 @@ fn post(office: Office, number: Int, stamp: Text?, notices: [Notice]) -> Receipt
 }
 
 fn is_permitted(notice: Notice, office: Office) -> Bool {
-  fields = notice.fields else return true
+  (notice.periods else []).all(period => are_permitted(period.fields, office))
+    and are_permitted(notice.fields, office)
+}
+
+fn are_permitted(shown: Fields?, office: Office) -> Bool {
+  fields = shown else return true
   fields.all((name, _) => office.permit.fields.any(permitted => permitted == name))
 }

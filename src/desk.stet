@@ -1,5 +1,6 @@
 // What one office has acknowledged, and the delivery that it hasn't yet.
-import ./notices { Knowledge, Notice }
+import ./notices { Knowledge, Notice, View }
+import ./periods { Period }
 import ./permit { Fields, Permit }
 
 // `basis` becomes the office's Knowledge if it takes the notice, and isn't sent.
@@ -32,7 +33,9 @@ pub fn Outcome.rejects(self, household: Str) -> Bool {
 }
 
 // A notice that the office didn't store, and the number of its delivery.
-pub data Rejection { number: Int, fields: Fields? }
+pub data Rejection { number: Int, fields: Fields?, periods: List<Period> = [] }
+
+pub fn Rejection.view(self) -> View { View { fields: @fields, periods: @periods } }
 
 // An office is out of step once it has shown that it has another body under the outstanding number.
 pub type Desk {
@@ -107,7 +110,7 @@ pub spec fn Desk.has_fallen_out_of_step(self, before: Desk) -> Bool {
   identical(self, Desk { ..before, is_out_of_step: true })
 }
 
-pub fn Desk.held(self, household: Str) -> Fields? { @known.get(household)?.fields }
+pub fn Desk.held(self, household: Str) -> View { @known.get(household)?.view() else View {} }
 
 // Whether this is `before` with another delivery under way, which tells the office nothing yet.
 pub spec fn Desk.has_outstanding(self, before: Desk, number: Int, delivery: Delivery?) -> Bool {
@@ -154,10 +157,11 @@ spec fn Desk.has_recorded(
           identical(@known.get(household), before.known.get(household))
             and @rejections.get(household) is some(rejection)
             and rejection.number == delivery.number
-            and identical(rejection.fields, item.notice.fields)
+            and identical(rejection.view(), item.notice.view())
         } else {
           @known.get(household) is some(known)
             and identical(known.fields, item.notice.fields)
+            and identical(known.periods, item.notice.periods)
             and known.basis == item.basis
             and @told_under(household) == delivery.permit
             and not @rejections.has(household)
@@ -189,11 +193,15 @@ pub fn Desk.settle(edit self, outcome: Outcome) -> List<Text> {
   for done, item in delivery.items {
     invariant @has_recorded(old self, delivery, outcome, done)
 
-    (household, fields) = (item.notice.household, item.notice.fields)
+    Notice { household, fields, periods, .. } = item.notice
     if outcome.rejects(household) {
-      @note_rejection(household, Rejection { number: delivery.number, fields })
+      @note_rejection(household, Rejection {
+        number: delivery.number,
+        fields,
+        periods: periods else [],
+      })
     } else {
-      @remember(household, Knowledge { fields, basis: item.basis, permit_at })
+      @remember(household, Knowledge { fields, basis: item.basis, permit_at, periods })
       @rejections.swap_remove(household)
     }
   }

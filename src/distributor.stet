@@ -5,8 +5,8 @@ part rules
 import time
 import ./desk { Delivery, Item, Rejection }
 import ./ledger { Event, Ledger }
-import ./notices { Knowledge }
-import ./permit { Fields, Permit }
+import ./notices { Knowledge, View }
+import ./permit { Permit }
 
 pub data Backlog {
   permit: Permit,
@@ -19,8 +19,8 @@ pub data Backlog {
 }
 
 // A household is set aside if the office has rejected this very view of it since the start.
-fn sets_aside(rejection: Rejection?, view: Fields?, settled_at_start: Int) -> Bool {
-  rejection is some(last) and last.number > settled_at_start and last.fields == view
+fn sets_aside(rejection: Rejection?, view: View, settled_at_start: Int) -> Bool {
+  rejection is some(last) and last.number > settled_at_start and last.view() == view
 }
 
 pub type Distributor {
@@ -32,9 +32,9 @@ pub type Distributor {
   claim every household: Text { is_reviewed(@backlogs, @ledger, household, @today) }
 
 // What an office should hold.
-spec fn due(ledger: Ledger, permit: Permit, household: Str, today: time.Date) -> Fields? {
-  history = ledger.registry.histories.get(household) else return none
-  permit.view(history.state_on(today))
+spec fn due(ledger: Ledger, permit: Permit, household: Str, today: time.Date) -> View {
+  history = ledger.registry.histories.get(household) else return View {}
+  notices.view_on(history, permit, today)
 }
 
 spec fn is_reviewed(
@@ -57,7 +57,7 @@ spec fn Backlog.is_right_for(
   ledger: Ledger,
   office: Str,
   household: Str,
-  view: Fields?,
+  view: View,
 ) -> Bool {
   (is_current, rejection) =
     (ledger.held(office, household) == view, ledger.rejection(office, household))
@@ -128,12 +128,16 @@ pub fn Distributor.set_date(edit self, today: time.Date) {
 
   if today == @today { return }
 
+  // Periods begin on `periods_from` even for a household that has no change then.
+  has_crossed_first_day = @backlogs.any(
+    (_, backlog) => backlog.permit.first_day(today) != backlog.permit.first_day(@today)
+  )
   for household, history in @ledger.registry.histories {
     invariant every other: Text {
       is_reviewed(@backlogs, @ledger, other, if _rest.has(other) { @today } else { today })
     }
 
-    if history.in_force(today) != history.in_force(@today) {
+    if has_crossed_first_day or history.in_force(today) != history.in_force(@today) {
       review(edit @backlogs, @ledger, household, today)
     }
   }
@@ -157,13 +161,16 @@ fn review(edit backlogs: Map<Text, Backlog>, ledger: Ledger, household: Str, tod
       }
   }
 
-  state = ledger.registry.histories[household].state_on(today)
+  history = ledger.registry.histories[household]
+  state = history.state_on(today)
   for office, edit backlog in backlogs {
     invariant every name, done in backlogs {
-      _rest.has(name) or done.is_right_for(ledger, name, household, done.permit.view(state))
+      _rest.has(name)
+        or done.is_right_for(ledger, name, household, notices.view_on(history, done.permit, today))
     }
 
-    view = backlog.permit.view(state)
+    periods = notices.periods_on(history, backlog.permit, today)
+    view = View { fields: backlog.permit.view(state), periods }
     is_current = ledger.held(office, household) == view
     rejection = ledger.rejection(office, household)
     if is_current or sets_aside(rejection, view, backlog.settled_at_start) {
@@ -188,7 +195,7 @@ spec fn Distributor.is_set_aside(self, office: Str, household: Str) -> Bool {
   backlog = @backlogs.get(office) else return false
   @ledger.rejection(office, household) is some(rejection)
     and rejection.number > backlog.settled_at_start
-    and rejection.fields == due(@ledger, backlog.permit, household, @today)
+    and rejection.view() == due(@ledger, backlog.permit, household, @today)
 }
 
 // Returns the office's next delivery, or none if it has caught up on all that it will take.
@@ -198,8 +205,8 @@ pub fn Distributor.compose(self, office: Str, max_notices: Size, now: Moment) ->
   // Every notice is news to the office, and shows it just its view of that household today.
   claim if result is some(delivery) {
     every item in delivery.items {
-      item.notice.fields == due(@ledger, @backlogs[office].permit, item.notice.household, @today)
-        and item.notice.fields != @ledger.held(office, item.notice.household)
+      item.notice.view() == due(@ledger, @backlogs[office].permit, item.notice.household, @today)
+        and item.notice.view() != @ledger.held(office, item.notice.household)
     }
   }
 
@@ -262,8 +269,8 @@ pub fn Distributor.compose(self, office: Str, max_notices: Size, now: Moment) ->
     }
 
     invariant every item in items {
-      item.notice.fields == due(@ledger, backlog.permit, item.notice.household, @today)
-        and item.notice.fields != @ledger.held(office, item.notice.household)
+      item.notice.view() == due(@ledger, backlog.permit, item.notice.household, @today)
+        and item.notice.view() != @ledger.held(office, item.notice.household)
     }
 
     if items.size == max_notices { break }

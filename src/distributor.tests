@@ -2,7 +2,8 @@
 import format
 import time
 import ./changes { Address, Batch, Change, Effect, Household, Move, Update }
-import ./permit { Area }
+import ./periods { Period }
+import ./permit { Area, Fields }
 import ./samples { march, permit_for, register }
 
 type Family = h1 | h2
@@ -27,6 +28,7 @@ type Step =
   | catch_up
   | restart
   | edit_permit(Office, like: Office)
+  | set_periods_from(Office, Day?)
 
 table address_of(place: Place) -> Address {
   :au_north => Address { town: "Au", district: "Nord", postcode: "1", street: "au_north" }
@@ -104,6 +106,24 @@ fn model_view(reports: [Reported], order: [Size], office: Office) -> Fields? {
   seen
 }
 
+fn model_day(reports: [Reported], order: [Size], office: Office, day: Int) -> Fields? {
+  model_view(reports, order.filter(at => reports[at].day <= day), office)
+}
+
+// `days` has the view on each day from `first_day` through today.
+fn model_periods(days: [Fields?], first_day: Day) -> List<Period> {
+  var periods = List<Period>()
+  for start, view in days {
+    fields = view else continue
+    if start > 0 and days[start - 1] == view { continue }
+    length = days[start..].find_where(later => later != view)
+    through = length.map(count => march(first_day + start + count - 1))
+    periods.push(Period { from: march(first_day + start), through, fields })
+  }
+
+  periods
+}
+
 // Whether the office would notice this report, among those in `order`.
 fn is_visible(reports: [Reported], order: [Size], office: Office, report: Size) -> Bool {
   at = order.find(report) else return false
@@ -155,8 +175,8 @@ fn model_correction(reports: [Reported], last: Basis, order: [Size], office: Off
   true
 }
 
-// `holdings` is what the offices have, by the office and the household. `sent_from` has the basis
-// of the last notice that was sent, and `told_from` of the last that was taken.
+// `holdings` and `lists` are what the offices have, by the office and the household. `sent_from`
+// has the basis of the last notice that was sent, and `told_from` of the last that was taken.
 // `set_aside` has the views that were rejected since the last restart. An office in `edited` has
 // the permit that another began with.
 type World {
@@ -165,10 +185,12 @@ type World {
   today: Day = 2,
   reports: List<Reported> = [],
   holdings: Map<(Office, Text), Fields> = Map(),
+  lists: Map<(Office, Text), List<Period>> = Map(),
   sent_from: Map<(Office, Text), Basis> = Map(),
   told_from: Map<(Office, Text), Basis> = Map(),
-  set_aside: Map<(Office, Text), Fields?> = Map(),
+  set_aside: Map<(Office, Text), View> = Map(),
   edited: Map<Office, Office> = Map(),
+  periods_from: Map<Office, Day> = Map(),
   retracted_early: Set<Int> = Set(),
   was_taken_back: Bool = false,
 }
@@ -196,8 +218,22 @@ fn World.report(edit self, family: Family, day: Day, report: Report) {
 
 fn World.permit(self, office: Office) -> Office { @edited.get(office) else office }
 
-fn World.view(self, office: Office, family: Family) -> Fields? {
-  model_view(@reports, model_order(@reports, @today, family), @permit(office))
+fn World.view(self, office: Office, family: Family) -> View {
+  order = model_order(@reports, @today, family)
+  fields = model_view(@reports, order, @permit(office))
+  from = @periods_from.get(office) else return View { fields }
+  days = @billed_days(office).map(day => model_day(@reports, order, @permit(office), day))
+  View { fields, periods: model_periods(days, from) }
+}
+
+fn World.billed_days(self, office: Office) -> List<Int> {
+  from = @periods_from.get(office) else return []
+  [1, 2, 3, 4].filter(day => from <= day <= @today)
+}
+
+fn World.held(self, office: Office, family: Family) -> View {
+  key = (office, copy family.name)
+  View { fields: @holdings.get(key), periods: @lists.get(key) else [] }
 }
 
 fn World.is_set_aside(self, office: Office, family: Family) -> Bool {
@@ -210,12 +246,15 @@ fn World.dispatch(edit self, office: Office) {
   for item in delivery.items {
     family = Family.from_name(item.notice.household) else panic("there are no others")
     key = (office, item.notice.household)
-    held = @holdings.get(key)
+    (held, view) = (@held(office, family), @view(office, family))
     order = model_order(@reports, @today, family)
     permit = @permit(office)
+    has_list = @periods_from.has(office) or not held.periods.is_empty()
     expect item.notice.fields == model_view(@reports, order, permit)
-    expect item.notice.fields != held and not @is_set_aside(office, family)
-    expect (item.notice.kind is :arrival) == (held is none)
+    expect item.notice.periods == if has_list { some(view.periods) } else { none }
+    expect view != held and not @is_set_aside(office, family)
+    expect (item.notice.kind is :history) == (view.fields == held.fields)
+    expect (item.notice.kind is :arrival) == (held.fields is none and view.fields is not none)
     expect @was_taken_back or not item.notice.is_correction
     expect item.notice.since is none or item.notice.since is some(date) and date <= march(@today)
     expect item.notice.since == model_since(@reports, order, permit)
@@ -237,7 +276,7 @@ fn World.settle(edit self, office: Office, outcome: Outcome) {
     for item in delivery.items {
       key = (office, item.notice.household)
       if outcome is :taken_except(rejected) and rejected.has(item.notice.household) {
-        @set_aside[key] = item.notice.fields
+        @set_aside[key] = View { fields: item.notice.fields, periods: item.notice.periods else [] }
         continue
       }
 
@@ -248,6 +287,9 @@ fn World.settle(edit self, office: Office, outcome: Outcome) {
       } else {
         @holdings.swap_remove(key)
       }
+
+      @lists.swap_remove(key)
+      if item.notice.periods is some(periods) { @lists[key] = periods }
     }
   }
 
@@ -264,7 +306,7 @@ fn World.end_needless_rejections(edit self) {
 
     for family in Family.all {
       key = (office, copy family.name)
-      if @holdings.get(key) == @view(office, family) { @set_aside.swap_remove(key) }
+      if @held(office, family) == @view(office, family) { @set_aside.swap_remove(key) }
     }
   }
 }
@@ -279,8 +321,7 @@ fn World.catch_up(edit self) {
 
     expect @distributor.compose(office.name, 1, Moment.epoch()) is none
     for family in Family.all {
-      expect @holdings.get((office, copy family.name)) == @view(office, family)
-        or @is_set_aside(office, family)
+      expect @held(office, family) == @view(office, family) or @is_set_aside(office, family)
     }
   }
 }
@@ -289,7 +330,11 @@ fn World.restart_from_snapshot(edit self) {
   var restored = Ledger.new()
   @distributor.ledger.snapshot(event => { _ = restored.apply(event) })
   expect restored == @distributor.ledger
-  config = Map.of(Office.all, office => (copy office.name, permits()[@permit(office).name]))
+  config = Map.of(Office.all, office => {
+    periods_from = @periods_from.get(office).map(day => march(day))
+    (copy office.name, Permit { ..permits()[@permit(office).name], periods_from })
+  })
+
   @distributor = Distributor.new(restored, config, march(@today))
   @set_aside.clear()
 }
@@ -327,13 +372,23 @@ fn World.step(edit self, step: Step) {
       @edited[office] = like
       @restart_from_snapshot()
     }
+    :set_periods_from(office, day) => {
+      @periods_from.swap_remove(office)
+      if day is some(from) { @periods_from[office] = from }
+      @restart_from_snapshot()
+    }
   }
 
   @end_needless_rejections()
 }
 
+fn World.give_all_periods(edit self, from: Day?) {
+  for office in Office.all { @step(:set_periods_from(office, from)) }
+}
+
 test "whatever happens, offices hear only news, and end up with their views" (steps: List<Step>) {
   var world = World.new(max_notices: each(1, 2))
+  if each(false, true) { world.give_all_periods(from: 2) }
   for step in steps { world.step(step) }
   world.catch_up()
 

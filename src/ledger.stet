@@ -3,8 +3,8 @@
 import bytes { Bytes }
 import ./changes { Batch }
 import ./desk { Delivery, Desk, Outcome, Rejection }
-import ./notices { Knowledge }
-import ./permit { Fields, Permit }
+import ./notices { Knowledge, View }
+import ./permit { Permit }
 import ./registry { Registry }
 
 pub type Event =
@@ -27,8 +27,8 @@ pub type Ledger { pub readonly registry: Registry, pub readonly desks: Map<Text,
 
 pub fn Ledger.new() -> Ledger { Ledger { registry: Registry.new(), desks: Map() } }
 
-pub fn Ledger.held(self, office: Str, household: Str) -> Fields? {
-  @desks.get(office)?.held(household)
+pub fn Ledger.held(self, office: Str, household: Str) -> View {
+  @desks.get(office)?.held(household) else View {}
 }
 
 pub fn Ledger.rejection(self, office: Str, household: Str) -> read Rejection? {

@@ -7,9 +7,10 @@ import json { Json }
 import time
 import ./changes { Household }
 import ./history { History }
+import ./periods { Period }
 import ./permit { Fields, Permit, fewer_fields_show_less }
 
-pub type Kind = arrival | change | departure
+pub type Kind = arrival | change | departure | history
 
 pub data Notice {
   household: Text,
@@ -18,16 +19,24 @@ pub data Notice {
   is_correction: Bool = false,
   // The date from which this has been so, or none if the household never lived in the territory.
   since: time.Date?,
-  // All that the office may hold from now on, or none for a departure.
+  // The household as the office may see it today, or none if it doesn't live in the territory.
   fields: Fields?,
+  // Replaces the list that the office holds.
+  periods: List<Period>? = none,
 }
 
 pub Notice is Json { is_correction as "correction" }
 
 // What an office has about a household. `basis` has the positions in the household's history of the
 // changes that were in force when its last notice was written. `permit_at` is the position on the
-// office's desk of the permit that it had then, if that was recorded.
-pub data Knowledge { fields: Fields? = none, basis: List<Size> = [], permit_at: Size? = none }
+// office's desk of the permit that it had then, if that was recorded. `periods` is none if that
+// notice had no list.
+pub data Knowledge {
+  fields: Fields? = none,
+  basis: List<Size> = [],
+  permit_at: Size? = none,
+  periods: List<Period>? = none,
+}
 
 // `told_under` is the permit that the office had for its last notice. If that isn't known, it's
 // taken to be today's.
@@ -40,18 +49,24 @@ pub fn translate(
   told_under: Permit? = none,
 ) -> Notice? {
   // There's a notice exactly when something that the office can see has changed.
-  claim (result is none) == (known.fields == permit.view(history.state_on(today)))
+  claim (result is none) == (known.view() == view_on(history, permit, today))
 
   claim if result is some(notice) { permit.allows(notice.fields) }
 
   // It leaves the office with exactly its view.
   claim if result is some(notice) {
-    notice.household == household and notice.fields == permit.view(history.state_on(today))
+    notice.household == household and notice.view() == view_on(history, permit, today)
+  }
+
+  // It only has a list for an office that asks for periods, or still holds some.
+  claim if result is some(notice) {
+    (notice.periods is none) == (permit.periods_from is none and known.view().periods.is_empty())
   }
 
   claim if result is some(notice) {
-    (notice.kind is :arrival) == (known.fields is none)
-      and (notice.kind is :departure) == (notice.fields is none)
+    (notice.kind is :history) == (notice.fields == known.fields)
+      and (notice.kind is :arrival) == (known.fields is none and notice.fields is not none)
+      and (notice.kind is :departure) == (known.fields is not none and notice.fields is none)
   }
 
   claim if result is some(notice) {
@@ -95,23 +110,31 @@ pub fn translate(
   }
 
   fields = permit.view(history.state_on(today))
-  if fields == known.fields { return none }
+  periods = periods_on(history, permit, today)
+  are_periods_held = periods == (known.periods else [])
+  if fields == known.fields and are_periods_held { return none }
 
   stages = timeline(history, permit, history.in_force(today))
   Notice {
     household,
-    kind: kind_of(was_held: known.fields is not none, is_held: fields is not none),
+    kind: kind_of(
+      is_same: fields == known.fields,
+      was_held: known.fields is not none,
+      is_held: fields is not none,
+    ),
     is_correction: was_misinformed(history, permit, known, stages, today)
       and could_see_mistake(history, told_under, permit, known, today),
     since: stages.last()?.date,
     fields,
+    periods: if permit.periods_from is none and are_periods_held { none } else { periods },
   }
 }
 
-table kind_of(was_held: Bool, is_held: Bool) -> Kind {
-  false | _     => :arrival
-  true  | true  => :change
-  true  | false => :departure
+table kind_of(is_same: Bool, was_held: Bool, is_held: Bool) -> Kind {
+  true  | _     | _     => :history
+  false | false | _     => :arrival
+  false | true  | true  => :change
+  false | true  | false => :departure
 }
 
 // A change that altered the office's view, and the view after it.

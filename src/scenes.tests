@@ -45,7 +45,16 @@ pub fn retract(name: Str, id: Str) {
   write_file("data/inbox/{name}.json", json.encode(Batch { retractions: [id] }))
 }
 
-data Notice { household: Text, kind: Text, correction: Bool, fields: Map<Text, Text>? }
+pub data Period { from: Text, through: Text?, fields: Map<Text, Text> }
+
+data Notice {
+  household: Text,
+  kind: Text,
+  correction: Bool,
+  fields: Map<Text, Text>?,
+  periods: List<Period>?,
+}
+
 data Body is Json { office: Text, number: Int, stamp: Text?, notices: List<Notice> }
 data Receipt is Json { number: Int, notices: Int, stamp: Text?, rejected: List<Text>? }
 
@@ -56,6 +65,7 @@ pub data FakeOffice {
   stamps: List<Text?> = [],
   rejected: List<List<Text>> = [],
   holdings: Map<Text, Map<Text, Text>> = Map(),
+  lists: Map<Text, List<Period>> = Map(),
   heard: List<Text> = [],
   unstorable: List<Text> = [],
   returns_stamps: Bool = true,
@@ -84,7 +94,7 @@ pub FakeOffices is Peers {
 fn FakeOffice.receive(edit self, body: Body, permitted: [Text]) -> FakeResponse {
   expect 1 <= body.number <= @counts.size + 1
   for notice in body.notices {
-    if notice.fields is some(fields) { expect fields.all((name, _) => permitted.has(name)) }
+    for fields in notice.shown() { expect fields.all((name, _) => permitted.has(name)) }
   }
 
   if @chokes_on_notices and not body.notices.is_empty() { return FakeResponse { status: 422 } }
@@ -106,14 +116,26 @@ fn FakeOffice.receive(edit self, body: Body, permitted: [Text]) -> FakeResponse 
   FakeResponse { body: json.encode(receipt) }
 }
 
+fn Notice.shown(self) -> List<Map<Text, Text>> {
+  var shown = (@periods else []).map(period => period.fields)
+  if @fields is some(fields) { shown.push(fields) }
+  shown
+}
+
 fn FakeOffice.can_store(self, notice: Notice) -> Bool {
-  fields = notice.fields else return true
-  not fields.any((_, value) => @unstorable.has(value))
+  not notice.shown().any(fields => fields.any((_, value) => @unstorable.has(value)))
 }
 
 fn FakeOffice.apply(edit self, notice: Notice) {
-  expect notice.fields != @holdings.get(notice.household)
-  expect (notice.kind == "arrival") == not @holdings.has(notice.household)
+  if notice.kind == "history" {
+    expect notice.fields == @holdings.get(notice.household)
+    expect notice.periods is some(periods) and periods != (@lists.get(notice.household) else [])
+  } else {
+    expect notice.fields != @holdings.get(notice.household)
+    expect (notice.kind == "arrival") == not @holdings.has(notice.household)
+  }
+
+  if notice.periods is some(periods) { @lists[notice.household] = periods }
   @heard.push(if notice.correction { "correcting {notice.kind}" } else { notice.kind })
   if notice.fields is some(fields) {
     @holdings[notice.household] = fields

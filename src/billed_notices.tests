@@ -1,0 +1,167 @@
+// Runs the real main while Au's office has periods.
+import json
+import server/scenarios {
+  Peers, checkpoint, day, move_clock, power_loss, set_peer, start_command, wait, write_file,
+}
+import ./main
+import ./samples { move, register, update }
+import ./scenes { FakeOffices, command, config_text, options, report, retract, status_of }
+
+with scenarios, Peers = FakeOffices {}
+
+fn set_periods_from(date: Str) {
+  office = `"name": "au"`
+  write_file(
+    "offices.json",
+    config_text().replace(office, "{office}, \"periods_from\": \"{date}\""),
+  )
+}
+
+// It's 20 March, and the periods begin on the 2nd.
+fn with_tool(scene: fn()) {
+  scenarios.run(main.main, autostart: false, () => {
+    set_periods_from("2027-03-02")
+    move_clock(day * 19)
+    scene()
+  })
+}
+
+fn run_once() -> Int { command("run --once").exit_code }
+
+// Catches up, and returns the JSON of the notices that Au's office is sent.
+fn next_notices() -> List<Text> {
+  since = checkpoint()
+  expect run_once() == 0
+  var notices = List<Text>()
+  for call in since.outgoing_calls("POST").filter(call => call.peer == "au") {
+    body = json.parse(call.body)
+    for notice in body.at("notices").items() { notices.push("{notice.json()}") }
+  }
+
+  notices
+}
+
+// The periods that it holds of h1, by their days in March and their streets.
+fn held_periods() -> List<Text> {
+  Peers.au.lists["h1"].map(period => {
+    through = if period.through is some(date) { date[8..] } else { "" }
+    "{period.from[8..]}-{through} {period.fields["street"]}"
+  })
+}
+
+test "a move that's reported after a later update is billed from its own date" {
+  with_tool(() => {
+    report("1", [register("c1", 1, "Berg"), update("c2", 15, "name", "Maier")])
+    expect next_notices().is_empty()
+
+    report("2", [move("c3", 5, "Au"), move("c4", 21, "Berg")])
+    expect next_notices() is [notice]
+      and notice == concat([
+        `{"household":"h1","kind":"arrival","correction":false,"since":"2027-03-15",`,
+        `"fields":{"street":"Weg 1","name":"Maier"},"periods":[`,
+        `{"from":"2027-03-05","through":"2027-03-14","fields":{"street":"Weg 1","name":"Müller"}},`,
+        `{"from":"2027-03-15","fields":{"street":"Weg 1","name":"Maier"}}]}`,
+      ])
+  })
+}
+
+test "a stay that's over before the office hears of it is history, with no fields" {
+  with_tool(() => {
+    report("1", [register("c1", 1, "Berg"), move("c2", 5, "Au"), move("c3", 9, "Berg")])
+    expect next_notices() is [notice]
+      and notice == concat([
+        `{"household":"h1","kind":"history","correction":false,"since":"2027-03-09","periods":[`,
+        `{"from":"2027-03-05","through":"2027-03-08","fields":{"street":"Weg 1","name":"Müller"}}]}`,
+      ])
+    expect status_of("au") == ["au: open, 0 behind, holds 0 households"]
+    expect Peers.berg.heard == ["arrival"] and Peers.berg.lists.is_empty()
+  })
+}
+
+test "periods begin at midnight on periods_from, and a day that only passes is no news" {
+  with_tool(() => {
+    set_periods_from("2027-03-21")
+    _ = start_command("{options} run")
+    report("1", [register("c1", 1, "Au")])
+    for (days, periods) in [(0, ""), (1, "21- Weg 1"), (1, "21- Weg 1"), (-2, "")] {
+      move_clock(day * days)
+      wait(5s)
+      expect held_periods().join("") == periods
+    }
+
+    expect Peers.au.heard == ["arrival", "history", "history"]
+  })
+}
+
+test "ordinary notices follow periods_from as it's added, edited and removed" {
+  with_tool(() => {
+    write_file("offices.json", config_text())
+    report("1", [register("c1", 1, "Au"), move("c2", 5, "Au", "Weg 2")])
+    expect run_once() == 0 and Peers.au.lists.is_empty()
+
+    set_periods_from("2027-03-02")
+    expect run_once() == 0 and held_periods() == ["02-04 Weg 1", "05- Weg 2"]
+    set_periods_from("2027-03-09")
+    expect run_once() == 0 and held_periods() == ["09- Weg 2"]
+
+    write_file("offices.json", config_text())
+    expect next_notices() is [last]
+      and last == concat([
+        `{"household":"h1","kind":"history","correction":false,"since":"2027-03-05",`,
+        `"fields":{"street":"Weg 2","name":"Müller"},"periods":[]}`,
+      ])
+    report("2", [move("c3", 9, "Berg")])
+    expect next_notices()
+      == [`{"household":"h1","kind":"departure","correction":false,"since":"2027-03-09"}`]
+    expect Peers.au.heard == ["arrival", "history", "history", "history", "departure"]
+  })
+}
+
+test "a rejected household is offered afresh when just its periods change" {
+  with_tool(() => {
+    Peers.au.unstorable = ["Bad 1"]
+    _ = start_command("{options} run")
+    report("1", [register("c1", 1, "Au"), move("c2", 5, "Au", "Bad 1"), move("c3", 9, "Au")])
+    wait(5s)
+    move_clock(day)
+    wait(5s)
+    expect Peers.au.rejected == [["h1"]]
+
+    report("2", [move("c4", 7, "Au")])
+    wait(5s)
+    expect status_of("au") == ["au: open, 1 behind, holds 0 households", `au rejected "h1"`]
+
+    retract("3", "c2")
+    wait(5s)
+    expect Peers.au.rejected == [["h1"], ["h1"], []] and held_periods() == ["02- Weg 1"]
+  })
+}
+
+test "a list whose receipt was lost is emptied too, once periods_from is removed" {
+  with_tool(() => {
+    set_peer("au", :late(1s))
+    report("1", [register("c1", 1, "Au")])
+    expect run_once() == 3
+
+    wait(5s)
+    set_peer("au", :ok)
+    write_file("offices.json", config_text())
+    expect run_once() == 0
+    expect Peers.au.heard == ["arrival", "history"] and held_periods().is_empty()
+  })
+}
+
+test "whatever fails, the office hears of a past absence once" {
+  set_time_limit(120s)
+  with_tool(() => {
+    report("1", [register("c1", 1, "Au")])
+    expect run_once() == 0
+    report("2", [move("c2", 5, "Celle"), move("c3", 9, "Au")])
+    _ = simulate(() => run_once())
+
+    expect run_once() == 0
+    power_loss()
+    expect run_once() == 0 and Peers.au.heard == ["arrival", "history"]
+    expect held_periods() == ["02-04 Weg 1", "09- Weg 1"]
+  })
+}
