@@ -60,7 +60,8 @@ test "a move that's reported after a later update is billed from its own date" {
         `{"household":"h1","kind":"arrival","correction":false,"since":"2027-03-15",`,
         `"fields":{"street":"Weg 1","name":"Maier"},"periods":[`,
         `{"from":"2027-03-05","through":"2027-03-14","fields":{"street":"Weg 1","name":"Müller"}},`,
-        `{"from":"2027-03-15","fields":{"street":"Weg 1","name":"Maier"}}]}`,
+        `{"from":"2027-03-15","fields":{"street":"Weg 1","name":"Maier"}}],`,
+        `"differs_from":"2027-03-05"}`,
       ])
   })
 }
@@ -71,7 +72,8 @@ test "a stay that's over before the office hears of it is history, with no field
     expect next_notices() is [notice]
       and notice == concat([
         `{"household":"h1","kind":"history","correction":false,"since":"2027-03-09","periods":[`,
-        `{"from":"2027-03-05","through":"2027-03-08","fields":{"street":"Weg 1","name":"Müller"}}]}`,
+        `{"from":"2027-03-05","through":"2027-03-08","fields":{"street":"Weg 1","name":"Müller"}}],`,
+        `"differs_from":"2027-03-05"}`,
       ])
     expect status_of("au") == ["au: open, 0 behind, holds 0 households"]
     expect Peers.berg.heard == ["arrival"] and Peers.berg.lists.is_empty()

@@ -124,6 +124,12 @@ fn model_periods(days: [Fields?], first_day: Day) -> List<Period> {
   periods
 }
 
+fn listed_on(periods: [Period], day: Int) -> Fields? {
+  periods.first_where(
+    period => period.from <= march(day) <= (period.through else march(31))
+  )?.fields
+}
+
 // Whether the office would notice this report, among those in `order`.
 fn is_visible(reports: [Reported], order: [Size], office: Office, report: Size) -> Bool {
   at = order.find(report) else return false
@@ -249,9 +255,12 @@ fn World.dispatch(edit self, office: Office) {
     (held, view) = (@held(office, family), @view(office, family))
     order = model_order(@reports, @today, family)
     permit = @permit(office)
+    differing_days = @billed_days(office)
+      .filter(day => listed_on(held.periods, day) != listed_on(view.periods, day))
     has_list = @periods_from.has(office) or not held.periods.is_empty()
     expect item.notice.fields == model_view(@reports, order, permit)
     expect item.notice.periods == if has_list { some(view.periods) } else { none }
+    expect item.notice.differs_from == differing_days.first().map(day => march(day))
     expect view != held and not @is_set_aside(office, family)
     expect (item.notice.kind is :history) == (view.fields == held.fields)
     expect (item.notice.kind is :arrival) == (held.fields is none and view.fields is not none)

@@ -7,7 +7,7 @@ import json { Json }
 import time
 import ./changes { Household }
 import ./history { History }
-import ./periods { Period }
+import ./periods { Period, first_difference }
 import ./permit { Fields, Permit, fewer_fields_show_less }
 
 pub type Kind = arrival | change | departure | history
@@ -23,6 +23,8 @@ pub data Notice {
   fields: Fields?,
   // Replaces the list that the office holds.
   periods: List<Period>? = none,
+  // The first day for which those two lists differ, where the office starts billing again.
+  differs_from: time.Date? = none,
 }
 
 pub Notice is Json { is_correction as "correction" }
@@ -111,8 +113,8 @@ pub fn translate(
 
   fields = permit.view(history.state_on(today))
   periods = periods_on(history, permit, today)
-  are_periods_held = periods == (known.periods else [])
-  if fields == known.fields and are_periods_held { return none }
+  held = known.periods else []
+  if fields == known.fields and periods == held { return none }
 
   stages = timeline(history, permit, history.in_force(today))
   Notice {
@@ -126,7 +128,12 @@ pub fn translate(
       and could_see_mistake(history, told_under, permit, known, today),
     since: stages.last()?.date,
     fields,
-    periods: if permit.periods_from is none and are_periods_held { none } else { periods },
+    periods: if permit.periods_from is none and held.is_empty() { none } else { periods },
+    differs_from: if permit.periods_from is some(from) {
+      first_difference(held, periods, from, today)
+    } else {
+      none
+    },
   }
 }
 
