@@ -119,6 +119,20 @@ test "ordinary notices follow periods_from as it's added, edited and removed" {
   })
 }
 
+test "a retracted stay that had ended is corrected, but only at the office with periods" {
+  with_tool(() => {
+    report("1", [register("c1", 1, "Berg"), move("c2", 5, "Au"), move("c3", 9, "Berg")])
+    expect run_once() == 0
+    retract("2", "c2")
+    expect next_notices() is [notice]
+      and notice == concat([
+        `{"household":"h1","kind":"history","correction":true,"periods":[],`,
+        `"differs_from":"2027-03-05"}`,
+      ])
+    expect Peers.berg.heard == ["arrival"]
+  })
+}
+
 test "a rejected household is offered afresh when just its periods change" {
   with_tool(() => {
     Peers.au.unstorable = ["Bad 1"]

@@ -1,7 +1,7 @@
 // What a household's history means, day by day, to an office that has `periods_from`.
 part of notices
 
-import ./periods { set_from }
+import ./periods { fields_on, set_from, turning_days }
 
 // All that an office holds about a household, or should. No list is the same as an empty one.
 pub data View { fields: Fields? = none, periods: List<Period> = [] }
@@ -26,4 +26,77 @@ fn periods_of(stages: [Stage], first_day: time.Date) -> List<Period> {
   }
 
   periods
+}
+
+// ## Corrections
+
+// The periods by the changes that a notice was based on, and by those of them that still stand.
+data Revision { told: List<Period>, standing: List<Period> }
+
+fn revision_of(
+  history: History,
+  permit: Permit,
+  basis: [Size],
+  first_day: time.Date,
+  today: time.Date,
+) -> Revision {
+  Revision {
+    told: periods_of(timeline(history, permit, basis), first_day),
+    standing: periods_of(
+      timeline(history, permit, history.still_in_force(basis, today)),
+      first_day,
+    ),
+  }
+}
+
+// Returns whether `new` puts right a day of the office's list. `then` is the permit that it had for
+// that list, and only the days that both permits cover count.
+fn corrects_periods(
+  history: History,
+  permit: Permit,
+  then: Permit,
+  known: Knowledge,
+  new: [Period],
+  today: time.Date,
+) -> Bool {
+  (some(from), some(from_then)) = (permit.periods_from, then.periods_from) else return false
+  first_day = max(from, from_then)
+  lists = Lists {
+    held: known.periods else [],
+    new,
+    now: revision_of(history, permit, known.basis, first_day, today),
+    then: revision_of(history, then, known.basis, first_day, today),
+  }
+
+  lists.has_corrected_day(first_day, today)
+}
+
+// All that a correction is judged by. `now` is by today's permit, and `then` by the earlier one.
+data Lists { held: List<Period>, new: List<Period>, now: Revision, then: Revision }
+
+// A day on which no list turns is judged like the one before it, so it needn't be looked at.
+fn Lists.has_corrected_day(self, first_day: time.Date, today: time.Date) -> Bool {
+  days = [first_day]
+    + turning_days(@held)
+    + turning_days(@new)
+    + @now.turning_days()
+    + @then.turning_days()
+  days.any(day => first_day <= day <= today and @is_corrected_on(day))
+}
+
+fn Revision.turning_days(self) -> List<time.Date> { turning_days(@told) + turning_days(@standing) }
+
+fn Lists.is_corrected_on(self, day: time.Date) -> Bool {
+  @is_taken_back_on(day) and @differ_on(day)
+}
+
+fn Lists.differ_on(self, day: time.Date) -> Bool { fields_on(@held, day) != fields_on(@new, day) }
+
+fn Lists.is_taken_back_on(self, day: time.Date) -> Bool {
+  (held, shown) = (fields_on(@held, day), fields_on(@then.told, day))
+
+  // A list from before `periods_from` is empty, whatever its changes say.
+  (held is none) == (shown is none)
+    and shown != fields_on(@then.standing, day)
+    and loses_something(held, fields_on(@now.told, day), fields_on(@now.standing, day))
 }

@@ -142,7 +142,7 @@ fn model_since(reports: [Reported], order: [Size], office: Office) -> time.Date?
 }
 
 // The reports that counted for a notice, and whose permit its office had then.
-data Basis { order: List<Size>, permit: Office }
+data Basis { order: List<Size>, permit: Office, periods_from: Day? = none }
 
 // Whether the office could see, when it was told, that these aren't the same. A field that has been
 // struck off since is hidden, and doesn't count.
@@ -179,6 +179,23 @@ fn model_correction(reports: [Reported], last: Basis, order: [Size], office: Off
   }
 
   true
+}
+
+// Whether a retraction took back what the office's list shows for this day.
+fn is_taken_back(
+  reports: [Reported],
+  last: Basis,
+  held: [Period],
+  office: Office,
+  day: Int,
+) -> Bool {
+  from = last.periods_from else return false
+  told = Basis { ..last, order: last.order.filter(at => reports[at].day <= day) }
+  standing = told.order.filter(at => not reports[at].is_retracted)
+  from <= day
+    and listed_on(held, day) == model_view(reports, told.order, told.permit)
+    and differed_then(reports, told, standing, office)
+    and differs_now(reports, told, standing, office)
 }
 
 // `holdings` and `lists` are what the offices have, by the office and the household. `sent_from`
@@ -246,6 +263,17 @@ fn World.is_set_aside(self, office: Office, family: Family) -> Bool {
   @set_aside.get((office, copy family.name)) is some(rejected) and rejected == @view(office, family)
 }
 
+fn World.needs_correction(self, office: Office, family: Family, differing_days: [Int]) -> Bool {
+  key = (office, copy family.name)
+  permit = @permit(office)
+  last = @told_from.get(key) else Basis { order: [], permit }
+  by_fields = model_correction(@reports, last, model_order(@reports, @today, family), permit)
+  if not @periods_from.has(office) or not @lists.has(key) { return by_fields }
+
+  (by_fields and @holdings.get(key) != @view(office, family).fields)
+    or differing_days.any(day => is_taken_back(@reports, last, @lists[key], permit, day))
+}
+
 fn World.dispatch(edit self, office: Office) {
   if @distributor.outstanding(office.name) is not none { return }
   delivery = @distributor.compose(office.name, @max_notices, Moment.epoch()) else return
@@ -267,13 +295,8 @@ fn World.dispatch(edit self, office: Office) {
     expect @was_taken_back or not item.notice.is_correction
     expect item.notice.since is none or item.notice.since is some(date) and date <= march(@today)
     expect item.notice.since == model_since(@reports, order, permit)
-    expect item.notice.is_correction == model_correction(
-      @reports,
-      @told_from.get(key) else Basis { order: [], permit },
-      order,
-      permit,
-    )
-    @sent_from[key] = Basis { order, permit }
+    expect item.notice.is_correction == @needs_correction(office, family, differing_days)
+    @sent_from[key] = Basis { order, permit, periods_from: @periods_from.get(office) }
   }
 
   @distributor.apply(:dispatched(office.name, delivery))
@@ -417,6 +440,7 @@ test "an office gets a correction just when a retraction took back what it was s
 ) {
   var world = World.new(max_notices: 2)
   world.step(:set_date(4))
+  world.give_all_periods(from: each(none, 1, 3))
   for rumors in [first, second, third] {
     for rumor in rumors { world.report(:h1, rumor.day, rumor.report) }
     world.catch_up()
@@ -434,6 +458,7 @@ test "after its permit is edited, an office is only corrected on what it could s
 ) {
   var world = World.new(max_notices: 2)
   world.step(:set_date(4))
+  world.give_all_periods(from: each(none, 1))
   for rumors in [first, second] {
     for rumor in rumors { world.report(:h1, rumor.day, rumor.report) }
     world.catch_up()
@@ -448,6 +473,26 @@ test "after its permit is edited, an office is only corrected on what it could s
     }
   }
 
+  world.catch_up()
+}
+
+test "after periods_from is edited, an office is only corrected on days that it could see" (
+  rumors: Rumors,
+  before: Day?,
+  after: Day?,
+  told_on: Day,
+) {
+  var world = World.new(max_notices: 2)
+  world.step(:set_date(told_on))
+  world.give_all_periods(from: before)
+  for rumor in rumors { world.report(:h1, rumor.day, rumor.report) }
+  world.catch_up()
+  for at, rumor in rumors {
+    if rumor.is_wrong { world.step(:retract(u8(rumors.size - 1 - at))) }
+  }
+
+  world.step(:set_date(4))
+  world.give_all_periods(from: after)
   world.catch_up()
 }
 

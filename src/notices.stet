@@ -117,6 +117,16 @@ pub fn translate(
   if fields == known.fields and periods == held { return none }
 
   stages = timeline(history, permit, history.in_force(today))
+  corrects_fields = was_misinformed(history, permit, known, stages, today)
+    and could_see_mistake(history, told_under, permit, known, today)
+  is_correction = if permit.periods_from is none or known.periods is none {
+    corrects_fields
+  } else {
+    // Before `periods_from` there's no day to judge, but a retracted move still needs correcting.
+    (corrects_fields and fields != known.fields)
+      or corrects_periods(history, permit, permit_then(told_under, permit), known, periods, today)
+  }
+
   Notice {
     household,
     kind: kind_of(
@@ -124,8 +134,7 @@ pub fn translate(
       was_held: known.fields is not none,
       is_held: fields is not none,
     ),
-    is_correction: was_misinformed(history, permit, known, stages, today)
-      and could_see_mistake(history, told_under, permit, known, today),
+    is_correction,
     since: stages.last()?.date,
     fields,
     periods: if permit.periods_from is none and held.is_empty() { none } else { periods },

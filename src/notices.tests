@@ -6,6 +6,7 @@ fn caught_up_on(day: Int, history: History, office: Permit) -> Knowledge {
   Knowledge {
     fields: office.view(history.state_on(march(day))),
     basis: history.in_force(march(day)),
+    periods: office.periods_from.map(_ => periods_on(history, office, march(day))),
   }
 }
 
@@ -183,6 +184,48 @@ test "a field that has been struck off doesn't decide whether a notice is a corr
     == false
 }
 
+// ## Corrections of periods
+
+fn billing_from(day: Int) -> Permit { Permit { ..permit_for(["Au"]), periods_from: march(day) } }
+
+// The office catches up on `early` on the 20th. Then the second change is retracted, and `later` is
+// reported.
+fn is_corrected(early: [Change], later: [Change], office: Permit, today: Int = 20) -> Bool? {
+  var history = history_of(early)
+  known = caught_up_on(20, history, office)
+  history.retract(1)
+  for change in later { _ = history.add(change) }
+  translate("h1", history, office, known, march(today))?.is_correction
+}
+
+test "a corrected date is a correction" {
+  (from, to) = each(("Berg", "Au"), ("Au", "Berg"), ("Au", "Au"))
+  early = [register("c1", 1, from), move("c2", 9, to, "Gasse 2")]
+  expect is_corrected(early, [move("c3", each(10, 25), to, "Gasse 2")], billing_from(3)) == true
+  expect is_corrected(early, [move("c3", 9, to, "Gasse 2")], billing_from(3)) is none
+  expect is_corrected(early, [move("c3", 11, to, "Gasse 2")], billing_from(11)) is none
+}
+
+test "a retracted stay or absence is a correction, even if it was over" {
+  (home, away) = each(("Berg", "Au"), ("Au", "Berg"))
+  early = [register("c1", 1, home), move("c2", 5, away), move("c3", 6, home)]
+  expect is_corrected(early, [], billing_from(5)) == true
+
+  // What was taken back before periods_from doesn't show in the next notice.
+  expect is_corrected(early, [move("c4", 9, away)], billing_from(6)) == false
+}
+
+test "a late report is ordinary news, also beside a retraction that changed no day" {
+  early = [register("c1", 1, "Au"), move("c2", 9, "Berg")]
+  later = [move("c3", 9, "Celle"), update("c4", 5, "name", "Maier")]
+  expect is_corrected(early, later, billing_from(3)) == false
+}
+
+test "a retracted move is corrected even if it was sent before periods_from" {
+  early = [register("c1", 1, each("Au", "Berg")), move("c2", 5, "Au", "Gasse 2")]
+  expect is_corrected(early, [], billing_from(25), today: each(20, 26)) == true
+}
+
 // ## What's hidden
 
 // Au is the territory. A secret is told in just one of two stories that are otherwise the same.
@@ -205,25 +248,27 @@ fn Act.change(self, outside: Str) -> Change {
 
 // The office catches up on the early acts. Then the wrong ones are retracted, and the late ones
 // come.
-fn notice_of_story(early: [Act], late: [Act], outside: Str) -> Notice? {
+fn notice_of_story(early: [Act], late: [Act], outside: Str, office: Permit) -> Notice? {
   var history = history_of([register("c", 1, "Au")] + early.map(act => act.change(outside)))
-  known = caught_up_on(4, history, permit_for(["Au"]))
+  known = caught_up_on(4, history, office)
   for at, act in early {
     if act.is_wrong { history.retract(at + 1) }
   }
 
   for act in late { _ = history.add(act.change(outside)) }
-  translate("h1", history, permit_for(["Au"]), known, march(31))
+  translate("h1", history, office, known, march(31))
 }
 
 fn without_secrets(acts: [Act]) -> List<Act> { acts.filter(act => act.deed is not :secret) }
 
 test "a notice is the same whatever is hidden from the office" (early: Acts, late: Acts) {
-  expect notice_of_story(early, late, "Berg")
-    == notice_of_story(without_secrets(early), without_secrets(late), "Celle")
+  office = each(permit_for(["Au"]), billing_from(2))
+  expect notice_of_story(early, late, "Berg", office)
+    == notice_of_story(without_secrets(early), without_secrets(late), "Celle", office)
 }
 
 test "in every short story, a notice is the same with a secret as without" {
+  office = each(permit_for(["Au"]), billing_from(1))
   deeds = [Deed.move_in, :move_within, :move_out, :rename]
   wrong = Act { day: each(1..=3), deed: each(deeds), is_wrong: true }
   secret = Act { day: each(1..=3), deed: :secret, is_wrong: each(false, true) }
@@ -233,9 +278,9 @@ test "in every short story, a notice is the same with a secret as without" {
   ])
   for first in acts {
     for second in acts {
-      plain = notice_of_story([wrong], [first, second], "Berg")
-      expect notice_of_story([wrong, secret], [first, second], "Berg") == plain
-      expect notice_of_story([wrong], [first, secret, second], "Berg") == plain
+      plain = notice_of_story([wrong], [first, second], "Berg", office)
+      expect notice_of_story([wrong, secret], [first, second], "Berg", office) == plain
+      expect notice_of_story([wrong], [first, secret, second], "Berg", office) == plain
     }
   }
 }
