@@ -81,13 +81,13 @@ fn Lists.has_corrected_day(self, first_day: time.Date, today: time.Date) -> Bool
     + turning_days(@new)
     + @now.turning_days()
     + @then.turning_days()
-  days.any(day => first_day <= day <= today and @is_corrected_on(day))
+  days.any(day => first_day <= day <= today and @is_corrected_on(day, first_day))
 }
 
 fn Revision.turning_days(self) -> List<time.Date> { turning_days(@told) + turning_days(@standing) }
 
-fn Lists.is_corrected_on(self, day: time.Date) -> Bool {
-  @is_taken_back_on(day) and @differ_on(day)
+fn Lists.is_corrected_on(self, day: time.Date, first_day: time.Date) -> Bool {
+  @is_taken_back_on(day) and (@differ_on(day) or (first_day < day and @is_brought_forward(day)))
 }
 
 fn Lists.differ_on(self, day: time.Date) -> Bool { fields_on(@held, day) != fields_on(@new, day) }
@@ -99,4 +99,22 @@ fn Lists.is_taken_back_on(self, day: time.Date) -> Bool {
   (held is none) == (shown is none)
     and shown != fields_on(@then.standing, day)
     and loses_something(held, fields_on(@now.told, day), fields_on(@now.standing, day))
+}
+
+// Whether something that the office was told began on this day is now so on the day before. A date
+// that's corrected to an earlier one changes none of the days that were taken back.
+fn Lists.is_brought_forward(self, day: time.Date) -> Bool {
+  eve = day.plus_days(-1) else return false
+  @differ_on(eve)
+    and has_begun(fields_on(@new, eve), fields_on(@now.told, eve), fields_on(@now.told, day))
+}
+
+// Whether `view` has any part of the change from `before` to `after`.
+fn has_begun(view: Fields?, before: Fields?, after: Fields?) -> Bool {
+  (some(has), some(was), some(became)) = (view, before, after)
+    else return (view is none) == (after is none) and (before is none) != (after is none)
+
+  (was.keys() + became.keys()).any(
+    name => has.get(name) == became.get(name) and was.get(name) != became.get(name)
+  )
 }

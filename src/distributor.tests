@@ -198,6 +198,26 @@ fn is_taken_back(
     and differs_now(reports, told, standing, office)
 }
 
+// Whether the household is there, and each of its fields.
+fn facts_of(view: Fields?) -> List<Text> {
+  fields = view else return ["away"]
+  ["here"] + ["street", "members", "religion"].map(name => "{name}={fields.get(name) else ""}")
+}
+
+// Whether something that the office was told began on the next day is now so on this one.
+fn begins_earlier(
+  reports: [Reported],
+  last: Basis,
+  order: [Size],
+  office: Office,
+  day: Int,
+) -> Bool {
+  before = facts_of(model_day(reports, last.order, office, day))
+  after = facts_of(model_day(reports, last.order, office, day + 1))
+  facts_of(model_day(reports, order, office, day))
+    .any(fact => after.has(fact) and not before.has(fact))
+}
+
 // `holdings` and `lists` are what the offices have, by the office and the household. `sent_from`
 // has the basis of the last notice that was sent, and `told_from` of the last that was taken.
 // `set_aside` has the views that were rejected since the last restart. An office in `edited` has
@@ -267,11 +287,18 @@ fn World.needs_correction(self, office: Office, family: Family, differing_days: 
   key = (office, copy family.name)
   permit = @permit(office)
   last = @told_from.get(key) else Basis { order: [], permit }
-  by_fields = model_correction(@reports, last, model_order(@reports, @today, family), permit)
+  order = model_order(@reports, @today, family)
+  by_fields = model_correction(@reports, last, order, permit)
   if not @periods_from.has(office) or not @lists.has(key) { return by_fields }
 
   (by_fields and @holdings.get(key) != @view(office, family).fields)
     or differing_days.any(day => is_taken_back(@reports, last, @lists[key], permit, day))
+    or differing_days.any(
+      day => day < @today
+        and is_taken_back(@reports, last, @lists[key], permit, day + 1)
+        and last.periods_from != day + 1
+        and begins_earlier(@reports, last, order, permit, day)
+    )
 }
 
 fn World.dispatch(edit self, office: Office) {

@@ -201,9 +201,19 @@ fn is_corrected(early: [Change], later: [Change], office: Permit, today: Int = 2
 test "a corrected date is a correction" {
   (from, to) = each(("Berg", "Au"), ("Au", "Berg"), ("Au", "Au"))
   early = [register("c1", 1, from), move("c2", 9, to, "Gasse 2")]
-  expect is_corrected(early, [move("c3", each(10, 25), to, "Gasse 2")], billing_from(3)) == true
+  expect is_corrected(early, [move("c3", each(2, 8, 10, 25), to, "Gasse 2")], billing_from(3))
+    == true
   expect is_corrected(early, [move("c3", 9, to, "Gasse 2")], billing_from(3)) is none
   expect is_corrected(early, [move("c3", 11, to, "Gasse 2")], billing_from(11)) is none
+}
+
+test "an arrival that's brought forward past another change is a correction" {
+  early = [
+    register("c1", 1, "Berg"),
+    move("c2", 9, "Au"),
+    update("c3", each(7, 9), "name", "Maier"),
+  ]
+  expect is_corrected(early, [move("c4", 5, "Au")], billing_from(3)) == true
 }
 
 test "a retracted stay or absence is a correction, even if it was over" {
