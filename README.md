@@ -3,7 +3,8 @@
 A worker that passes dated changes in a household registry to municipal offices. Each office hears
 only of its own territory, gets only its permitted fields, and is called only in its hours. A future
 change waits for its date, a backlog is condensed to one notice for each household, and a retraction
-cancels an unsent notice or produces a correction.
+cancels an unsent notice or produces a correction. An office that bills by the day can also have each
+household's dated periods.
 
 ## Try it
 
@@ -17,6 +18,7 @@ what they're told.
     cp demo/1-households.json data/inbox/; sleep 2    # h1 arrives in Altdorf
     cp demo/2-move.json data/inbox/; sleep 2          # it departs, and arrives in Neustadt
     cp demo/3-retraction.json data/inbox/; sleep 2    # both offices get a correction
+    cp demo/4-late-report.json data/inbox/; sleep 2   # the waste office has 2025 to bill again
 
     tmp/main --config demo/offices.json --data data status
     tmp/main --config demo/offices.json --data data view waste-altdorf
@@ -36,8 +38,8 @@ notice rejected.
 
 demo/offices.json shows all of it. Each office has a `name`, a `url`, a `territory` of towns or
 districts, a list of `fields`, and `hours`. All dates and times are Germany's. A window whose
-`until` isn't after its `from` ends on the next day, and `closed` lists whole days off. Restart the
-worker after an edit.
+`until` isn't after its `from` ends on the next day, and `closed` lists whole days off. An office
+may also have a date `periods_from` (see Periods). Restart the worker after an edit.
 
 ## Batches from the registry
 
@@ -94,6 +96,36 @@ afresh when the office's view of it changes, or the worker restarts. After the o
 An office that refuses a delivery without naming anyone, as by a 422, has given no receipt. The
 worker goes on recalling and offering the same households, so one bad notice can still hold up the
 others.
+
+## Periods
+
+With `"periods_from": "2026-01-01"` in its config, an office gets each household's periods from that
+date through today. Every notice has the whole list, perhaps empty, which replaces the one it holds:
+
+    {"household": "h1", "kind": "history", "correction": true, "since": "2026-09-01",
+     "fields": {"street": "Lindenweg 3"},
+     "periods": [{"from": "2026-01-01", "through": "2026-08-31", "fields": {"street": "Am Bach 2"}},
+                 {"from": "2026-09-01", "fields": {"street": "Lindenweg 3"}}],
+     "differs_from": "2026-08-01"}
+
+A period is a longest run of days in the territory with the same permitted fields, and includes both
+ends. A day counts by the state after all its changes, and today's permit applies to every day. A
+period that began earlier is cut to `periods_from`, and one that includes today has no `through`.
+While `periods_from` is in the future, every list is empty.
+
+- A notice is due whenever the fields or the periods differ from what the office holds. If only the
+  periods do, its `kind` is `history`, and it has `fields` if the household lives there today.
+- `differs_from` is where to start billing again: the first day from `periods_from` through today on
+  which the new list and the held one differ. It's left out if there's none.
+- `correction` is true if a retraction took back what the held list shows for such a day, even an
+  absence. So a late report is ordinary news, while a corrected date or a retracted stay is a
+  correction. NOTES.md has the whole rule.
+
+If `periods_from` is added or edited, ordinary notices bring the office to its new view. If it's
+removed, each household for which it holds periods gets one notice with `"periods": []`.
+
+For such an office, `view` lists each household that has fields or periods. In `status`, "behind"
+counts those whose periods differ too, and "holds" counts those with fields.
 
 ## After a restore
 

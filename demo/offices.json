@@ -2,6 +2,7 @@
   {"name": "waste-altdorf", "url": "http://127.0.0.1:8471/waste-altdorf",
    "territory": [{"town": "Altdorf"}],
    "fields": ["street", "members"],
+   "periods_from": "2025-01-01",
    "hours": {"open": [{"days": ["mon", "tue", "wed", "thu", "fri", "sat", "sun"],
                        "from": "00:00", "until": "00:00"}]}},
 

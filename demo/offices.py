@@ -41,10 +41,20 @@ def serve(port, take):
     return ThreadingHTTPServer(("127.0.0.1", port), Handler)
 
 
+def describe(fields):
+    return ", ".join(f"{name}={value}" for name, value in fields.items())
+
+
 def show(office, notice):
     kind = ("correcting " if notice["correction"] else "") + notice["kind"]
-    fields = ", ".join(f"{name}={value}" for name, value in notice.get("fields", {}).items())
-    print(f"{office}: {kind} of {notice['household']} {fields}".strip(), flush=True)
+    fields = describe(notice.get("fields", {}))
+    print(f"{office}: {kind} of {notice['household']} {fields}".strip())
+    for period in notice.get("periods", []):
+        days = f"{period['from']} through {period.get('through', 'today')}"
+        print(f"{office}:   {days} {describe(period['fields'])}")
+    if "differs_from" in notice:
+        print(f"{office}:   bill again from {notice['differs_from']}")
+    sys.stdout.flush()
 
 
 if __name__ == "__main__":

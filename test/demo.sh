@@ -28,6 +28,8 @@ for batch in 1-households 2-move 3-retraction; do
   cp "$demo/$batch.json" data/inbox/
   catch_up
 done
+cp "$demo/4-late-report.json" data/inbox/
+catch_up
 
 # What the tax office hears depends on when this runs.
 grep -v '^tax' heard | sort -s -t: -k1,1 > actual
@@ -35,8 +37,19 @@ diff - actual <<END
 school-neustadt-nord: arrival of h1 name=Mustermann, street=Am Wall 8, children=2
 school-neustadt-nord: correcting departure of h1
 waste-altdorf: arrival of h1 street=Lindenweg 3, members=4
+waste-altdorf:   2025-01-01 through today street=Lindenweg 3, members=4
+waste-altdorf:   bill again from 2025-01-01
 waste-altdorf: departure of h1
+waste-altdorf:   2025-01-01 through 2025-12-31 street=Lindenweg 3, members=4
+waste-altdorf:   bill again from 2026-01-01
 waste-altdorf: correcting arrival of h1 street=Lindenweg 3, members=4
+waste-altdorf:   2025-01-01 through today street=Lindenweg 3, members=4
+waste-altdorf:   bill again from 2026-01-01
+waste-altdorf: history of h1 street=Lindenweg 3, members=4
+waste-altdorf:   2025-01-01 through 2025-05-31 street=Lindenweg 3, members=4
+waste-altdorf:   2025-06-01 through 2025-08-31 street=Lindenweg 3, members=5
+waste-altdorf:   2025-09-01 through today street=Lindenweg 3, members=4
+waste-altdorf:   bill again from 2025-06-01
 END
 
 # None of these can be read as a batch, and none may stop or hang the worker.

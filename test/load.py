@@ -1,6 +1,7 @@
 #!/usr/bin/env python3
 """Feeds the built program, $PROGRAM, the registry of ten towns with three offices each, and kills it
-while it delivers. Every office has to end up with the view that's worked out here.
+while it delivers. Every office has to end up with the view that's worked out here. The waste offices
+have periods.
 
 Usage: load.py [HOUSEHOLDS]
 """
@@ -26,6 +27,7 @@ ALWAYS = {"days": "mon tue wed thu fri sat sun".split(), "from": "00:00", "until
 
 rng = random.Random(1)
 holdings = {f"{kind}-{town}": {} for kind in FIELDS for town in TOWNS}
+lists = {office: {} for office in holdings}
 mistakes = []
 notice_count = 0
 
@@ -34,12 +36,17 @@ def take(office, notice):
     global notice_count
     notice_count += 1
     held, household, fields = holdings[office], notice["household"], notice.get("fields")
-    if fields == held.get(household) or not set(fields or []) <= set(FIELDS[office.split("-")[0]]):
+    periods = notice.get("periods", [])
+    old_fields, old_periods = held.pop(household, None), lists[office].pop(household, [])
+    if ((fields, periods) == (old_fields, old_periods)
+            or (notice["kind"] == "history") != (fields == old_fields)
+            or ("periods" in notice) != office.startswith("waste")
+            or not set(fields or []) <= set(FIELDS[office.split("-")[0]])):
         mistakes.append((office, notice))
-    elif fields is None:
-        del held[household]
-    else:
+    if fields is not None:
         held[household] = fields
+    if periods:
+        lists[office][household] = periods
 
 
 def address():
@@ -74,12 +81,22 @@ def expected_view(office, registry):
             for household, fields in registry.items() if fields["town"] == town}
 
 
+def expected_periods(before, after):
+    """Takes the office's view of a household before the day of the moves, and after."""
+    if before == after:
+        return [{"from": "2020-07-01", "fields": after}]
+    periods = [{"from": "2020-07-01", "through": "2020-12-31", "fields": before},
+               {"from": "2021-01-01", "fields": after}]
+    return [period for period in periods if period["fields"]]
+
+
 threading.Thread(target=serve(PORT, take).serve_forever, daemon=True).start()
 os.makedirs("data/inbox")
 with open("offices.json", "w") as file:
     json.dump({"offices": [
         {"name": f"{kind}-{town}", "url": f"http://127.0.0.1:{PORT}", "territory": [{"town": town}],
          "fields": fields, "hours": {"open": [ALWAYS]}}
+        | ({"periods_from": "2020-07-01"} if kind == "waste" else {})
         for kind, fields in FIELDS.items() for town in TOWNS]}, file)
 
 ids = [f"h{n}" for n in range(HOUSEHOLDS)]
@@ -100,6 +117,7 @@ kill_while_delivering()
 timed("run", "--once")
 
 registry = {change["household"]: change["address"] | change["details"] for change in registrations}
+unmoved = {household: dict(fields) for household, fields in registry.items()}
 for move in moves:
     if move["date"] == "2021-01-01" and move["id"] not in retracted:
         registry[move["household"]] |= move["address"]
@@ -107,6 +125,11 @@ for move in moves:
 assert not mistakes, mistakes[:3]
 for office, held in holdings.items():
     assert held == expected_view(office, registry), office
+
+for office in (f"waste-{town}" for town in TOWNS):
+    before, after = expected_view(office, unmoved), holdings[office]
+    assert lists[office] == {household: expected_periods(before.get(household), after.get(household))
+                             for household in before | after}, office
 
 rows = [json.loads(line) for line in timed("view", "tax-town0").splitlines()]
 assert {row["household"]: row["fields"] for row in rows} == holdings["tax-town0"]
