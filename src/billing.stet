@@ -1,6 +1,7 @@
 // What a household's history means, day by day, to an office that has `periods_from`.
 part of notices
 
+import ./history { only_what_counts_matters }
 import ./periods { fields_on, set_from, turning_days }
 
 // All that an office holds about a household, or should. No list is the same as an empty one.
@@ -11,10 +12,14 @@ pub fn Knowledge.view(self) -> View { View { fields: @fields, periods: @periods 
 pub fn Notice.view(self) -> View { View { fields: @fields, periods: @periods else [] } }
 
 pub fn view_on(history: History, permit: Permit, today: time.Date) -> View {
+  claim identical(result, due_view(history, permit, today))
+
   View { fields: permit.view(history.state_on(today)), periods: periods_on(history, permit, today) }
 }
 
 pub fn periods_on(history: History, permit: Permit, today: time.Date) -> List<Period> {
+  claim identical(result, due_periods(history, permit, today))
+
   first_day = permit.first_day(today) else return []
   periods_of(timeline(history, permit, history.in_force(today)), first_day)
 }
@@ -40,6 +45,12 @@ fn revision_of(
   first_day: time.Date,
   today: time.Date,
 ) -> Revision {
+  claim identical(result.told, built_from(stages_of(history, permit, basis), first_day))
+  claim identical(
+    result.standing,
+    built_from(stages_of(history, permit, history.still_in_force(basis, today)), first_day),
+  )
+
   Revision {
     told: periods_of(timeline(history, permit, basis), first_day),
     standing: periods_of(
@@ -117,4 +128,48 @@ fn has_begun(view: Fields?, before: Fields?, after: Fields?) -> Bool {
   (was.keys() + became.keys()).any(
     name => has.get(name) == became.get(name) and was.get(name) != became.get(name)
   )
+}
+
+// ## Terms for the claims
+
+// What `view_on` returns, in a form that a proof can use where the code doesn't call it.
+pub spec fn due_view(history: History, permit: Permit, today: time.Date) -> View {
+  View {
+    fields: permit.view(history.state_on(today)),
+    periods: due_periods(history, permit, today) else [],
+  }
+}
+
+pub spec fn due_periods(history: History, permit: Permit, today: time.Date) -> List<Period>? {
+  first_day = permit.first_day(today) else return List<Period>()
+  built_from(stages_of(history, permit, history.in_force(today)), first_day)
+}
+
+// To a proof, this is none if the list would be too large.
+fn built_from(stages: [Stage], first_day: time.Date) -> List<Period>? {
+  periods_of(stages, first_day)
+}
+
+// ## Lemmas
+
+pub proof fn same_changes_give_same_periods(
+  a: History,
+  b: History,
+  permit: Permit,
+  today: time.Date,
+) {
+  require a.has_same_in_force(b, today)
+  claim identical(due_periods(a, permit, today), due_periods(b, permit, today))
+
+  only_what_counts_matters(a, b, today)
+  same_changes_give_same_stages(a, b, permit, a.in_force(today))
+}
+
+proof fn same_changes_give_same_stages(a: History, b: History, permit: Permit, positions: [Size]) {
+  require every at in positions {
+    identical(a.entries.get(at)?.change, b.entries.get(at)?.change)
+  }
+
+  claim identical(a.replayed(positions), b.replayed(positions))
+    and identical(stages_of(a, permit, positions), stages_of(b, permit, positions))
 }

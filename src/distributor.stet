@@ -34,7 +34,7 @@ pub type Distributor {
 // What an office should hold.
 spec fn due(ledger: Ledger, permit: Permit, household: Str, today: time.Date) -> View {
   history = ledger.registry.histories.get(household) else return View {}
-  notices.view_on(history, permit, today)
+  notices.due_view(history, permit, today)
 }
 
 spec fn is_reviewed(
@@ -166,7 +166,7 @@ fn review(edit backlogs: Map<Text, Backlog>, ledger: Ledger, household: Str, tod
   for office, edit backlog in backlogs {
     invariant every name, done in backlogs {
       _rest.has(name)
-        or done.is_right_for(ledger, name, household, notices.view_on(history, done.permit, today))
+        or done.is_right_for(ledger, name, household, notices.due_view(history, done.permit, today))
     }
 
     periods = notices.periods_on(history, backlog.permit, today)
@@ -205,8 +205,10 @@ pub fn Distributor.compose(self, office: Str, max_notices: Size, now: Moment) ->
   // Every notice is news to the office, and shows it just its view of that household today.
   claim if result is some(delivery) {
     every item in delivery.items {
-      item.notice.view() == due(@ledger, @backlogs[office].permit, item.notice.household, @today)
-        and item.notice.view() != @ledger.held(office, item.notice.household)
+      identical(
+        item.notice.view(),
+        due(@ledger, @backlogs[office].permit, item.notice.household, @today),
+      ) and @ledger.held(office, item.notice.household) != item.notice.view()
     }
   }
 
@@ -269,14 +271,15 @@ pub fn Distributor.compose(self, office: Str, max_notices: Size, now: Moment) ->
     }
 
     invariant every item in items {
-      item.notice.view() == due(@ledger, backlog.permit, item.notice.household, @today)
-        and item.notice.view() != @ledger.held(office, item.notice.household)
+      identical(item.notice.view(), due(@ledger, backlog.permit, item.notice.household, @today))
+        and @ledger.held(office, item.notice.household) != item.notice.view()
     }
 
     if items.size == max_notices { break }
     history = @ledger.registry.histories[household]
     known = desk?.known.get(household) else Knowledge {}
     told_under = desk?.told_under(household)
+    prove identical(known.view(), @ledger.held(office, household))
     notice = notices.translate(household, history, backlog.permit, known, @today, told_under)
       else panic("a backlog only has households with news")
     items.push(Item { notice, basis: history.in_force(@today) })

@@ -145,13 +145,17 @@ pub fn History.state_on(self, today: time.Date) -> Household? {
   @replay(@in_force(today))
 }
 
+pub spec fn History.has_same_in_force(self, other: History, today: time.Date) -> Bool {
+  every at: Int {
+    @counts(at, today) == other.counts(at, today)
+      and if @counts(at, today) { identical(@entries[at].change, other.entries[at].change) }
+  }
+}
+
 // A change that's retracted, or whose date hasn't come, might as well never have been reported.
 pub proof fn only_what_counts_matters(a: History, b: History, today: time.Date) {
-  require every at: Int {
-    a.counts(at, today) == b.counts(at, today)
-      and if a.counts(at, today) { identical(a.entries[at].change, b.entries[at].change) }
-  }
-
+  require a.has_same_in_force(b, today)
+  claim a.in_force(today) == b.in_force(today)
   claim identical(a.state_on(today), b.state_on(today))
 
   same_members_sorted(a.in_force(today), b.in_force(today), (x, y) => a.applies_before(x, y))

@@ -51,13 +51,13 @@ pub fn translate(
   told_under: Permit? = none,
 ) -> Notice? {
   // There's a notice exactly when something that the office can see has changed.
-  claim (result is none) == (known.view() == view_on(history, permit, today))
+  claim (result is none) == (known.view() == due_view(history, permit, today))
 
   claim if result is some(notice) { permit.allows(notice.fields) }
 
   // It leaves the office with exactly its view.
   claim if result is some(notice) {
-    notice.household == household and notice.view() == view_on(history, permit, today)
+    notice.household == household and identical(notice.view(), due_view(history, permit, today))
   }
 
   // It only has a list for an office that asks for periods, or still holds some.
@@ -75,25 +75,30 @@ pub fn translate(
     is_unchanged_since(notice.since, history, permit, history.in_force(today))
   }
 
-  // It's only a correction if something that the office was shown has been taken back.
-  claim if result is some(notice) and notice.is_correction {
+  // Judged by its fields, it's only a correction if something that the office was shown has been
+  // taken back.
+  spec has_two_lists = permit.periods_from is not none and known.periods is not none
+  claim if result is some(notice) and notice.is_correction and not has_two_lists {
     view_of(history, permit, known.basis)
       != view_of(history, permit, history.still_in_force(known.basis, today))
   }
 
   // That was visible under the permit that it had then, too.
-  claim if result is some(notice) and notice.is_correction and told_under is some(earlier) {
+  claim if result is some(notice)
+      and notice.is_correction
+      and not has_two_lists
+      and told_under is some(earlier) {
     kept = history.still_in_force(known.basis, today)
     if earlier.view(history.replayed(known.basis)) returns shown {
       if earlier.view(history.replayed(kept)) returns stands { shown != stands }
     }
   }
 
-  // It's always one if nothing has happened since the last notice but retractions.
-  claim if result is some(notice)
-      and (told_under is none or identical(told_under, permit))
-      and known.fields == view_of(history, permit, known.basis)
-      and history.in_force(today) == history.still_in_force(known.basis, today) {
+  // New fields are always one if nothing has happened since the last notice but retractions.
+  spec has_only_retractions = (told_under is none or identical(told_under, permit))
+    and known.fields == view_of(history, permit, known.basis)
+    and history.in_force(today) == history.still_in_force(known.basis, today)
+  claim if result is some(notice) and notice.kind is not :history and has_only_retractions {
     notice.is_correction
   }
 
@@ -101,24 +106,46 @@ pub fn translate(
   claim if result is some(notice) {
     stages = stages_of(history, permit, history.in_force(today))
     (kept, then) = (history.still_in_force(known.basis, today), permit_then(told_under, permit))
+    by_fields = needs_correction(
+      known,
+      view_of(history, permit, known.basis),
+      stages_of(history, permit, kept),
+      stages,
+    ) and view_of(history, then, known.basis) != view_of(history, then, kept)
     notice.since == stages.last()?.date
       and notice.is_correction
-        == (needs_correction(
-          known,
-          view_of(history, permit, known.basis),
-          stages_of(history, permit, kept),
-          stages,
-        ) and view_of(history, then, known.basis) != view_of(history, then, kept))
+        == if has_two_lists {
+          (by_fields and notice.kind is not :history)
+            or corrects_periods(
+              history,
+              permit,
+              then,
+              known,
+              periods_on(history, permit, today),
+              today,
+            )
+        } else {
+          by_fields
+        }
   }
 
   fields = permit.view(history.state_on(today))
   periods = periods_on(history, permit, today)
   held = known.periods else []
-  if fields == known.fields and periods == held { return none }
+  prove identical(due_view(history, permit, today), View { fields, periods })
+  prove identical(known.view(), View { fields: known.fields, periods: held })
+  if known.fields == fields and held == periods { return none }
 
   stages = timeline(history, permit, history.in_force(today))
+  prove identical(fields, view_of(history, permit, history.in_force(today)))
+  prove if history.in_force(today) == history.still_in_force(known.basis, today) {
+    identical(fields, view_of(history, permit, history.still_in_force(known.basis, today)))
+      and every stage in stages { known.basis.has(stage.position) }
+  }
+
   corrects_fields = was_misinformed(history, permit, known, stages, today)
     and could_see_mistake(history, told_under, permit, known, today)
+  prove if fields != known.fields and has_only_retractions { corrects_fields }
   is_correction = if permit.periods_from is none or known.periods is none {
     corrects_fields
   } else {
@@ -315,6 +342,8 @@ pub spec fn is_unchanged_since(
 
 // Those of these changes that alter the office's view.
 spec fn stages_of(history: History, permit: Permit, positions: [Size]) -> [Stage] {
+  claim result.size <= positions.size
+
   position = positions.last() else return []
   earlier = stages_of(history, permit, positions[..positions.size - 1])
   entry = history.entries.get(position) else return earlier

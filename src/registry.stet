@@ -175,6 +175,7 @@ pub proof fn retracted_changes_dont_matter(
   today: time.Date,
 ) {
   require after.adds_only_retracted(before)
+  claim after.history(household).has_same_in_force(before.history(household), today)
   claim identical(
     after.history(household).state_on(today),
     before.history(household).state_on(today),

@@ -29,8 +29,18 @@ pub fn retraction_leaves_no_notice(
   backlog = before.backlogs.get(office) else return true
   proof registry.retraction_undoes(was, between, now, change)
   proof registry.retracted_changes_dont_matter(was, now, household, before.today)
+  proof notices.same_changes_give_same_periods(
+    now.history(household),
+    history,
+    backlog.permit,
+    before.today,
+  )
+  proof backlog_goes_by_view(before, office, household)
+  proof backlog_goes_by_view(after, office, household)
 
   now.histories[household].state_on(before.today) == history.state_on(before.today)
+    and notices.view_on(now.histories[household], backlog.permit, before.today)
+      == notices.view_on(history, backlog.permit, before.today)
     and after.backlogs[office].behind.has(household) == backlog.behind.has(household)
 }
 

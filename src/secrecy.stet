@@ -72,6 +72,7 @@ pub fn notice_hides_secrets(
   today: time.Date,
 ) -> Bool {
   proved require are_alike(permit, a, b), identical(known_a.fields, known_b.fields)
+  proved require identical(known_a.periods, known_b.periods)
   proved require without_secrets(a, permit, known_a.basis)
     == without_secrets(b, permit, known_b.basis)
   proved require are_alike(permit_then(told_under, permit), a, b)
@@ -108,11 +109,19 @@ pub fn notice_hides_secrets(
       stages_of(b, permit, now_b),
     )
 
+  (new_a, new_b) = (periods_on(a, permit, today), periods_on(b, permit, today))
+  prove identical(new_a, new_b)
+  by_days_a = corrects_periods(a, permit, then, known_a, new_a, today)
+  by_days_b = corrects_periods(b, permit, then, known_b, new_b, today)
+  prove by_days_a == by_days_b
+
   first = translate(household, a, permit, known_a, today, told_under)
   second = translate(household, b, permit, known_b, today, told_under)
   prove identical(permit.view(a.state_on(today)), view_of(a, permit, now_a))
   prove identical(permit.view(b.state_on(today)), view_of(b, permit, now_b))
   prove first?.fields == second?.fields and first?.kind == second?.kind
+  prove first?.periods == second?.periods and first?.differs_from == second?.differs_from
+  prove first?.is_correction == second?.is_correction
   first == second
 }
 
