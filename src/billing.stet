@@ -1,8 +1,11 @@
 // What a household's history means, day by day, to an office that has `periods_from`.
 part of notices
 
-import ./history { only_what_counts_matters }
-import ./periods { fields_on, set_from, turning_days }
+import ./history { earlier_changes_counted_then, only_what_counts_matters }
+import ./periods {
+  are_longest, day_before, fields_on, has_no_change_after, is_in_order, listed_on, set_from,
+  turning_days,
+}
 
 // All that an office holds about a household, or should. No list is the same as an empty one.
 pub data View { fields: Fields? = none, periods: List<Period> = [] }
@@ -19,14 +22,48 @@ pub fn view_on(history: History, permit: Permit, today: time.Date) -> View {
 
 pub fn periods_on(history: History, permit: Permit, today: time.Date) -> List<Period> {
   claim identical(result, due_periods(history, permit, today))
+  claim is_in_order(result) and are_longest(result)
+
+  // For each day, they give just what the office may see of the household as it was then.
+  claim every day: time.Date {
+    if permit.periods_from is some(from) and from <= day <= today {
+      listed_on(result, day) == view_of(history, permit, history.in_force(day))
+    }
+  }
+
+  // They show no future change, no earlier day, and no field that's off the list.
+  claim has_no_change_after(result, today)
+  claim every period in result { permit.periods_from is some(from) and from <= period.from }
+  claim every period in result { permit.allows(period.fields) }
 
   first_day = permit.first_day(today) else return []
+  spec stages = stages_of(history, permit, history.in_force(today))
+  proof stages_follow_dates(history, permit, history.in_force(today), today)
+  prove every day: time.Date {
+    if day <= today {
+      staged_on(stages, day) == view_of(history, permit, history.in_force(day))
+    }
+  } by {
+    stages_give_each_day(history, permit, history.in_force(today), day)
+    earlier_changes_counted_then(history, day, today)
+  }
+
   periods_of(timeline(history, permit, history.in_force(today)), first_day)
 }
 
 fn periods_of(stages: [Stage], first_day: time.Date) -> List<Period> {
+  claim if are_by_date(stages) { follow(result, stages, first_day) }
+  claim every period in result {
+    first_day <= period.from and any stage in stages { identical(period.fields, stage.view) }
+  }
+
   var periods = List<Period>()
-  for stage in stages {
+  for done, stage in stages {
+    invariant if are_by_date(stages) { follow(periods, stages[..done], first_day) }
+    invariant every period in periods {
+      first_day <= period.from and any source in stages { identical(period.fields, source.view) }
+    }
+
     set_from(edit periods, max(stage.date, first_day), stage.view)
   }
 
@@ -115,7 +152,7 @@ fn Lists.is_taken_back_on(self, day: time.Date) -> Bool {
 // Whether something that the office was told began on this day is now so on the day before. A date
 // that's corrected to an earlier one changes none of the days that were taken back.
 fn Lists.is_brought_forward(self, day: time.Date) -> Bool {
-  eve = day.plus_days(-1) else return false
+  eve = day_before(day) else return false
   @differ_on(eve)
     and has_begun(fields_on(@new, eve), fields_on(@now.told, eve), fields_on(@now.told, day))
 }
@@ -150,7 +187,66 @@ fn built_from(stages: [Stage], first_day: time.Date) -> List<Period>? {
   periods_of(stages, first_day)
 }
 
+spec fn are_by_date(stages: [Stage]) -> Bool {
+  every later in 0..stages.size {
+    every earlier in 0..later { stages[earlier].date <= stages[later].date }
+  }
+}
+
+// The view after all the stages up to the end of this day.
+spec fn staged_on(stages: [Stage], day: time.Date) -> Fields? {
+  last = try stages.last()
+  if last.date <= day { last.view } else { staged_on(stages[..stages.size - 1], day) }
+}
+
+spec fn follow(periods: [Period], stages: [Stage], first_day: time.Date) -> Bool {
+  is_in_order(periods)
+    and are_longest(periods)
+    and has_no_change_after(periods, max(stages.last()?.date else first_day, first_day))
+    and every day: time.Date {
+      if first_day <= day { listed_on(periods, day) == staged_on(stages, day) }
+    }
+}
+
 // ## Lemmas
+
+proof fn stages_follow_dates(
+  history: History,
+  permit: Permit,
+  positions: [Size],
+  today: time.Date,
+) {
+  require history.are_by_date(positions)
+  require every at in positions { history.is_dated_by(at, today) }
+  claim are_by_date(stages_of(history, permit, positions))
+    and every stage in stages_of(history, permit, positions) { stage.date <= today }
+
+  if positions.last() is some(last) {
+    stages_follow_dates(
+      history,
+      permit,
+      positions[..positions.size - 1],
+      history.entries[last].change.date,
+    )
+  }
+}
+
+proof fn stages_give_each_day(history: History, permit: Permit, positions: [Size], day: time.Date) {
+  require history.are_by_date(positions)
+  claim staged_on(stages_of(history, permit, positions), day)
+    == view_of(history, permit, history.dated_by(positions, day))
+
+  if positions.last() is some(last) {
+    if history.is_dated_by(last, day) {
+      stages_follow_dates(history, permit, positions, day)
+      prove history.dated_by(positions, day) == positions
+    } else {
+      stages_give_each_day(history, permit, positions[..positions.size - 1], day)
+      prove history.dated_by(positions, day)
+        == history.dated_by(positions[..positions.size - 1], day)
+    }
+  }
+}
 
 pub proof fn same_changes_give_same_periods(
   a: History,

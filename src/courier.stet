@@ -100,7 +100,7 @@ fn post(office: Office, number: Int, stamp: Text?, notices: [Notice]) -> Receipt
   claim never uses network except [web.Client.send]
   claim before web.Client.send(client, _, _) {
     identical(client.site, office.site)
-      and every notice in notices { office.permit.allows(notice.fields) }
+      and every notice in notices { notice.is_allowed_by(office.permit) }
   }
 
   claim before web.Client.send(_, _, _) {

@@ -235,7 +235,7 @@ pub fn Distributor.compose(self, office: Str, max_notices: Size, now: Moment) ->
 
   // No notice has a field that isn't on the office's list.
   claim if result is some(delivery) {
-    every item in delivery.items { @backlogs[office].permit.allows(item.notice.fields) }
+    every item in delivery.items { item.notice.is_allowed_by(@backlogs[office].permit) }
   }
 
   // It's never empty, as that's how a recall looks, and it has one notice at most for a household.

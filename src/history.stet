@@ -166,3 +166,30 @@ proof fn same_effects_replay_alike(a: History, b: History, positions: [Size]) {
   require every at in positions { identical(a.effect(at), b.effect(at)) }
   claim identical(a.replayed(positions), b.replayed(positions))
 }
+
+pub spec fn History.is_dated_by(self, at: Int, day: time.Date) -> Bool {
+  0 <= at < @entries.size and @entries[at].change.date <= day
+}
+
+// Those of these changes whose date has come on this day.
+pub spec fn History.dated_by(self, positions: [Size], day: time.Date) -> [Size] {
+  positions.filter(at => @is_dated_by(at, day))
+}
+
+pub spec fn History.are_by_date(self, positions: [Size]) -> Bool {
+  every later in 0..positions.size {
+    positions[later] < @entries.size
+      and every earlier in 0..later { @applies_before(positions[earlier], positions[later]) }
+  }
+}
+
+pub proof fn earlier_changes_counted_then(history: History, day: time.Date, today: time.Date) {
+  require day <= today
+  claim history.dated_by(history.in_force(today), day) == history.in_force(day)
+
+  same_members_sorted(
+    history.dated_by(history.in_force(today), day),
+    history.in_force(day),
+    (x, y) => history.applies_before(x, y),
+  )
+}

@@ -53,7 +53,7 @@ pub fn translate(
   // There's a notice exactly when something that the office can see has changed.
   claim (result is none) == (known.view() == due_view(history, permit, today))
 
-  claim if result is some(notice) { permit.allows(notice.fields) }
+  claim if result is some(notice) { notice.is_allowed_by(permit) }
 
   // It leaves the office with exactly its view.
   claim if result is some(notice) {
@@ -196,6 +196,7 @@ fn timeline(history: History, permit: Permit, positions: [Size]) -> List<Stage> 
   claim view_after(result) == view_of(history, permit, positions)
   claim is_unchanged_since(result.last()?.date, history, permit, positions)
   claim every stage in result { positions.has(stage.position) }
+  claim every stage in result { permit.allows(stage.view) }
 
   var state: Household? = none, stages = List<Stage>()
   for done, position in positions {
@@ -204,6 +205,7 @@ fn timeline(history: History, permit: Permit, positions: [Size]) -> List<Stage> 
     invariant view_after(stages) == view_of(history, permit, positions[..done])
     invariant is_unchanged_since(stages.last()?.date, history, permit, positions[..done])
     invariant every stage in stages { positions.has(stage.position) }
+    invariant every stage in stages { permit.allows(stage.view) }
 
     change = history.entries[position].change
     change.effect.value.apply(edit state)
@@ -318,6 +320,13 @@ fn came_true(told: Fields?, standing: [Stage], stages: [Stage], basis: Set<Size>
 }
 
 // ## Terms for the claims
+
+pub spec fn Notice.is_allowed_by(self, permit: Permit) -> Bool {
+  permit.allows(@fields)
+    and if @periods is some(periods) {
+      every period in periods { permit.allows(period.fields) }
+    }
+}
 
 // What the office would see after just these changes.
 pub spec fn view_of(history: History, permit: Permit, positions: [Size]) -> Fields? {
