@@ -88,13 +88,48 @@ fn revision_of(
     built_from(stages_of(history, permit, history.still_in_force(basis, today)), first_day),
   )
 
-  Revision {
-    told: periods_of(timeline(history, permit, basis), first_day),
-    standing: periods_of(
-      timeline(history, permit, history.still_in_force(basis, today)),
-      first_day,
-    ),
+  claim if history.are_by_date(basis) {
+    give_each_day(result.told, history, permit, basis, first_day)
+      and give_each_day(
+        result.standing,
+        history,
+        permit,
+        history.still_in_force(basis, today),
+        first_day,
+      )
   }
+
+  Revision {
+    told: periods_by(history, permit, basis, first_day),
+    standing: periods_by(history, permit, history.still_in_force(basis, today), first_day),
+  }
+}
+
+fn periods_by(
+  history: History,
+  permit: Permit,
+  positions: [Size],
+  first_day: time.Date,
+) -> List<Period> {
+  claim identical(result, built_from(stages_of(history, permit, positions), first_day))
+  claim if history.are_by_date(positions) {
+    give_each_day(result, history, permit, positions, first_day)
+  }
+
+  spec stages = stages_of(history, permit, positions)
+  prove if history.are_by_date(positions) { are_by_date(stages) } by {
+    stages_follow_dates(history, permit, positions, first_day)
+  }
+
+  prove every day: time.Date {
+    if history.are_by_date(positions) {
+      staged_on(stages, day) == view_of(history, permit, history.dated_by(positions, day))
+    }
+  } by {
+    stages_give_each_day(history, permit, positions, day)
+  }
+
+  periods_of(timeline(history, permit, positions), first_day)
 }
 
 // Returns whether `new` puts right a day of the office's list. `then` is the permit that it had for
@@ -107,6 +142,16 @@ fn corrects_periods(
   new: [Period],
   today: time.Date,
 ) -> Bool {
+  // It only does if a retraction has changed some day, in a way that both permits show.
+  spec kept = history.still_in_force(known.basis, today)
+  claim if result and history.are_by_date(known.basis) {
+    any day: time.Date {
+      day <= today
+        and shows_difference(history, permit, known.basis, kept, day)
+        and shows_difference(history, then, known.basis, kept, day)
+    }
+  }
+
   (some(from), some(from_then)) = (permit.periods_from, then.periods_from) else return false
   first_day = max(from, from_then)
   lists = Lists {
@@ -116,20 +161,31 @@ fn corrects_periods(
     then: revision_of(history, then, known.basis, first_day, today),
   }
 
-  lists.has_corrected_day(first_day, today)
+  day = lists.find_corrected_day(first_day, today) else return false
+  proof revision_shows_difference(lists.now, history, permit, known.basis, kept, first_day, day)
+  proof revision_shows_difference(lists.then, history, then, known.basis, kept, first_day, day)
+  true
 }
 
 // All that a correction is judged by. `now` is by today's permit, and `then` by the earlier one.
 data Lists { held: List<Period>, new: List<Period>, now: Revision, then: Revision }
 
 // A day on which no list turns is judged like the one before it, so it needn't be looked at.
-fn Lists.has_corrected_day(self, first_day: time.Date, today: time.Date) -> Bool {
+fn Lists.find_corrected_day(self, first_day: time.Date, today: time.Date) -> time.Date? {
+  claim if result is some(day) {
+    first_day <= day <= today and @now.is_revised_on(day) and @then.is_revised_on(day)
+  }
+
   days = [first_day]
     + turning_days(@held)
     + turning_days(@new)
     + @now.turning_days()
     + @then.turning_days()
-  days.any(day => first_day <= day <= today and @is_corrected_on(day, first_day))
+  for day in days {
+    if first_day <= day <= today and @is_corrected_on(day, first_day) { return day }
+  }
+
+  none
 }
 
 fn Revision.turning_days(self) -> List<time.Date> { turning_days(@told) + turning_days(@standing) }
@@ -141,6 +197,8 @@ fn Lists.is_corrected_on(self, day: time.Date, first_day: time.Date) -> Bool {
 fn Lists.differ_on(self, day: time.Date) -> Bool { fields_on(@held, day) != fields_on(@new, day) }
 
 fn Lists.is_taken_back_on(self, day: time.Date) -> Bool {
+  claim if result { @now.is_revised_on(day) and @then.is_revised_on(day) }
+
   (held, shown) = (fields_on(@held, day), fields_on(@then.told, day))
 
   // A list from before `periods_from` is empty, whatever its changes say.
@@ -208,6 +266,41 @@ spec fn follow(periods: [Period], stages: [Stage], first_day: time.Date) -> Bool
     }
 }
 
+spec fn give_each_day(
+  periods: [Period],
+  history: History,
+  permit: Permit,
+  positions: [Size],
+  first_day: time.Date,
+) -> Bool {
+  is_in_order(periods) and every day: time.Date {
+    if first_day <= day {
+      listed_on(periods, day) == view_of(history, permit, history.dated_by(positions, day))
+    }
+  }
+}
+
+spec fn Revision.is_revised_on(self, day: time.Date) -> Bool {
+  if is_in_order(@told) and is_in_order(@standing) {
+    listed_on(@told, day) != listed_on(@standing, day)
+  }
+}
+
+// Whether the permit's periods cover this day, and give another view of it by the changes `a` than
+// by `b`.
+spec fn shows_difference(
+  history: History,
+  permit: Permit,
+  a: [Size],
+  b: [Size],
+  day: time.Date,
+) -> Bool {
+  permit.periods_from is some(from)
+    and from <= day
+    and view_of(history, permit, history.dated_by(a, day))
+      != view_of(history, permit, history.dated_by(b, day))
+}
+
 // ## Lemmas
 
 proof fn stages_follow_dates(
@@ -217,9 +310,10 @@ proof fn stages_follow_dates(
   today: time.Date,
 ) {
   require history.are_by_date(positions)
-  require every at in positions { history.is_dated_by(at, today) }
   claim are_by_date(stages_of(history, permit, positions))
-    and every stage in stages_of(history, permit, positions) { stage.date <= today }
+  claim if (every at in positions { history.is_dated_by(at, today) }) {
+    every stage in stages_of(history, permit, positions) { stage.date <= today }
+  }
 
   if positions.last() is some(last) {
     stages_follow_dates(
@@ -268,4 +362,32 @@ proof fn same_changes_give_same_stages(a: History, b: History, permit: Permit, p
 
   claim identical(a.replayed(positions), b.replayed(positions))
     and identical(stages_of(a, permit, positions), stages_of(b, permit, positions))
+}
+
+proof fn revision_shows_difference(
+  revision: Revision,
+  history: History,
+  permit: Permit,
+  basis: [Size],
+  kept: [Size],
+  first_day: time.Date,
+  day: time.Date,
+) {
+  require permit.periods_from is some(from) and from <= first_day <= day
+  require revision.is_revised_on(day)
+  claim if give_each_day(revision.told, history, permit, basis, first_day)
+      and give_each_day(revision.standing, history, permit, kept, first_day) {
+    shows_difference(history, permit, basis, kept, day)
+  } by {
+    equals_differ_alike(
+      listed_on(revision.told, day),
+      listed_on(revision.standing, day),
+      view_of(history, permit, history.dated_by(basis, day)),
+      view_of(history, permit, history.dated_by(kept, day)),
+    )
+  }
+}
+
+proof fn equals_differ_alike(a: Fields?, b: Fields?, like_a: Fields?, like_b: Fields?) {
+  claim if a != b and a == like_a and b == like_b { like_a != like_b }
 }

@@ -60,6 +60,15 @@ pub fn translate(
     notice.household == household and identical(notice.view(), due_view(history, permit, today))
   }
 
+  claim if result is some(notice) {
+    notice.differs_from
+      == if permit.periods_from is some(from) {
+        first_difference(known.view().periods, notice.view().periods, from, today)
+      } else {
+        none
+      }
+  }
+
   // It only has a list for an office that asks for periods, or still holds some.
   claim if result is some(notice) {
     (notice.periods is none) == (permit.periods_from is none and known.view().periods.is_empty())

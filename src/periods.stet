@@ -46,6 +46,8 @@ pub fn set_from(edit periods: List<Period>, day: time.Date, view: Fields?) {
 }
 
 pub fn fields_on(periods: [Period], day: time.Date) -> read Fields? {
+  claim if is_in_order(periods) { identical(result, listed_on(periods, day)) }
+
   period = try periods.get(periods.partition_point(each_period => each_period.from <= day) - 1)
   if period.through is some(last_day) and last_day < day { return none }
   period.fields
@@ -53,6 +55,8 @@ pub fn fields_on(periods: [Period], day: time.Date) -> read Fields? {
 
 // Returns the days for which the list may not give what it gives for the day before.
 pub fn turning_days(periods: [Period]) -> List<time.Date> {
+  claim has_turns_of(result, periods)
+
   periods.map(period => period.from) + periods.filter_map(period => day_after(try period.through))
 }
 
@@ -62,8 +66,45 @@ pub fn first_difference(
   first_day: time.Date,
   today: time.Date,
 ) -> time.Date? {
+  spec are_in_order = is_in_order(a) and is_in_order(b)
+  claim if result is some(day) { first_day <= day <= today }
+  claim if are_in_order and result is some(day) { listed_on(a, day) != listed_on(b, day) }
+  claim every day: time.Date {
+    if are_in_order and first_day <= day <= today and listed_on(a, day) != listed_on(b, day) {
+      result is some(found) and found <= day
+    }
+  }
+
   days = [first_day] + turning_days(a) + turning_days(b)
-  days.filter(day => first_day <= day <= today and fields_on(a, day) != fields_on(b, day)).min()
+  prove has_turns_of(days, a) and has_turns_of(days, b) and days.has(first_day)
+  prove every day: time.Date {
+    if first_day <= day and listed_on(a, day) != listed_on(b, day) {
+      turn = last_turn(days, day, first_day)
+      days.has(turn) and first_day <= turn <= day and listed_on(a, turn) != listed_on(b, turn)
+    }
+  } by {
+    nothing_changes_between_turns(a, days, day, first_day)
+    nothing_changes_between_turns(b, days, day, first_day)
+  }
+
+  var first: time.Date? = none
+  for done, day in days {
+    invariant if first is some(found) {
+      first_day <= found <= today and if are_in_order { listed_on(a, found) != listed_on(b, found) }
+    }
+
+    invariant every turn in days[..done] {
+      if are_in_order and first_day <= turn <= today and listed_on(a, turn) != listed_on(b, turn) {
+        first is some(found) and found <= turn
+      }
+    }
+
+    if first_day <= day <= (first else today) and fields_on(a, day) != fields_on(b, day) {
+      first = day
+    }
+  }
+
+  first
 }
 
 pub fn day_before(day: time.Date) -> time.Date? {
@@ -93,6 +134,8 @@ spec fn Period.includes(self, day: time.Date) -> Bool { @from <= day <= (@throug
 // What an office reads from the list for this day.
 pub spec fn listed_on(periods: [Period], day: time.Date) -> Fields? {
   claim (result is none) == every period in periods { not period.includes(day) }
+  claim result is none
+    or any period in periods { period.includes(day) and identical(result, period.fields) }
 
   last = periods.last() else return none
   if last.includes(day) { last.fields } else { listed_on(periods[..periods.size - 1], day) }
@@ -119,5 +162,36 @@ pub spec fn are_longest(periods: [Period]) -> Bool {
 pub spec fn has_no_change_after(periods: [Period], day: time.Date) -> Bool {
   every period in periods {
     period.from <= day and if period.through is some(end) { end < day }
+  }
+}
+
+spec fn has_turns_of(days: [time.Date], periods: [Period]) -> Bool {
+  every period in periods {
+    days.has(period.from)
+      and if period.through is some(end) and day_after(end) is some(next) { days.has(next) }
+  }
+}
+
+// The latest of these days that isn't after `day`, or else `first_day`.
+spec fn last_turn(days: [time.Date], day: time.Date, first_day: time.Date) -> time.Date {
+  claim result == first_day or (days.has(result) and first_day <= result <= day)
+  claim every turn in days { turn <= result or day < turn }
+
+  last = days.last() else return first_day
+  earlier = last_turn(days[..days.size - 1], day, first_day)
+  if earlier < last <= day { last } else { earlier }
+}
+
+proof fn nothing_changes_between_turns(
+  periods: [Period],
+  days: [time.Date],
+  day: time.Date,
+  first_day: time.Date,
+) {
+  require has_turns_of(days, periods), first_day <= day
+  claim identical(listed_on(periods, day), listed_on(periods, last_turn(days, day, first_day)))
+
+  if not periods.is_empty() {
+    nothing_changes_between_turns(periods[..periods.size - 1], days, day, first_day)
   }
 }
