@@ -1,7 +1,7 @@
 // What a household's history means, day by day, to an office that has `periods_from`.
 part of notices
 
-import ./history { earlier_changes_counted_then, only_what_counts_matters }
+import ./history { earlier_changes_counted_then }
 import ./periods {
   are_longest, day_before, fields_on, has_no_change_after, is_in_order, listed_on, set_from,
   turning_days,
@@ -299,95 +299,4 @@ spec fn shows_difference(
     and from <= day
     and view_of(history, permit, history.dated_by(a, day))
       != view_of(history, permit, history.dated_by(b, day))
-}
-
-// ## Lemmas
-
-proof fn stages_follow_dates(
-  history: History,
-  permit: Permit,
-  positions: [Size],
-  today: time.Date,
-) {
-  require history.are_by_date(positions)
-  claim are_by_date(stages_of(history, permit, positions))
-  claim if (every at in positions { history.is_dated_by(at, today) }) {
-    every stage in stages_of(history, permit, positions) { stage.date <= today }
-  }
-
-  if positions.last() is some(last) {
-    stages_follow_dates(
-      history,
-      permit,
-      positions[..positions.size - 1],
-      history.entries[last].change.date,
-    )
-  }
-}
-
-proof fn stages_give_each_day(history: History, permit: Permit, positions: [Size], day: time.Date) {
-  require history.are_by_date(positions)
-  claim staged_on(stages_of(history, permit, positions), day)
-    == view_of(history, permit, history.dated_by(positions, day))
-
-  if positions.last() is some(last) {
-    if history.is_dated_by(last, day) {
-      stages_follow_dates(history, permit, positions, day)
-      prove history.dated_by(positions, day) == positions
-    } else {
-      stages_give_each_day(history, permit, positions[..positions.size - 1], day)
-      prove history.dated_by(positions, day)
-        == history.dated_by(positions[..positions.size - 1], day)
-    }
-  }
-}
-
-pub proof fn same_changes_give_same_periods(
-  a: History,
-  b: History,
-  permit: Permit,
-  today: time.Date,
-) {
-  require a.has_same_in_force(b, today)
-  claim identical(due_periods(a, permit, today), due_periods(b, permit, today))
-
-  only_what_counts_matters(a, b, today)
-  same_changes_give_same_stages(a, b, permit, a.in_force(today))
-}
-
-proof fn same_changes_give_same_stages(a: History, b: History, permit: Permit, positions: [Size]) {
-  require every at in positions {
-    identical(a.entries.get(at)?.change, b.entries.get(at)?.change)
-  }
-
-  claim identical(a.replayed(positions), b.replayed(positions))
-    and identical(stages_of(a, permit, positions), stages_of(b, permit, positions))
-}
-
-proof fn revision_shows_difference(
-  revision: Revision,
-  history: History,
-  permit: Permit,
-  basis: [Size],
-  kept: [Size],
-  first_day: time.Date,
-  day: time.Date,
-) {
-  require permit.periods_from is some(from) and from <= first_day <= day
-  require revision.is_revised_on(day)
-  claim if give_each_day(revision.told, history, permit, basis, first_day)
-      and give_each_day(revision.standing, history, permit, kept, first_day) {
-    shows_difference(history, permit, basis, kept, day)
-  } by {
-    equals_differ_alike(
-      listed_on(revision.told, day),
-      listed_on(revision.standing, day),
-      view_of(history, permit, history.dated_by(basis, day)),
-      view_of(history, permit, history.dated_by(kept, day)),
-    )
-  }
-}
-
-proof fn equals_differ_alike(a: Fields?, b: Fields?, like_a: Fields?, like_b: Fields?) {
-  claim if a != b and a == like_a and b == like_b { like_a != like_b }
 }

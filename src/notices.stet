@@ -1,7 +1,7 @@
 // Words the difference between what an office holds about a household and what it should hold.
 // Since a notice never describes a change itself, a backlog condenses to one notice, and a change
 // that's retracted in time leaves none.
-part billing, secrecy
+part billing, billing_lemmas, secrecy
 
 import json { Json }
 import time
