@@ -60,9 +60,6 @@ fn periods_of(stages: [Stage], first_day: time.Date) -> List<Period> {
   var periods = List<Period>()
   for done, stage in stages {
     invariant if are_by_date(stages) { follow(periods, stages[..done], first_day) }
-    invariant every period in periods {
-      first_day <= period.from and any source in stages { identical(period.fields, source.view) }
-    }
 
     set_from(edit periods, max(stage.date, first_day), stage.view)
   }

@@ -142,7 +142,6 @@ pub fn translate(
   periods = periods_on(history, permit, today)
   held = known.periods else []
   prove identical(due_view(history, permit, today), View { fields, periods })
-  prove identical(known.view(), View { fields: known.fields, periods: held })
   if known.fields == fields and held == periods { return none }
 
   stages = timeline(history, permit, history.in_force(today))

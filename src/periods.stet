@@ -77,6 +77,8 @@ pub fn first_difference(
 
   days = [first_day] + turning_days(a) + turning_days(b)
   prove has_turns_of(days, a) and has_turns_of(days, b) and days.has(first_day)
+
+  // If the lists differ on any day, they did on the last of these days before it.
   prove every day: time.Date {
     if first_day <= day and listed_on(a, day) != listed_on(b, day) {
       turn = last_turn(days, day, first_day)
@@ -109,8 +111,6 @@ pub fn first_difference(
 
 pub fn day_before(day: time.Date) -> time.Date? {
   claim every other: time.Date { (other < day) == (result is some(eve) and other <= eve) } by {
-    time.date_round_trip_from_day(time.epoch_day(day) - 1)
-    time.epoch_day_round_trip(day)
     time.epoch_day_round_trip(other)
   }
 
@@ -119,8 +119,6 @@ pub fn day_before(day: time.Date) -> time.Date? {
 
 fn day_after(day: time.Date) -> time.Date? {
   claim every other: time.Date { (day < other) == (result is some(next) and next <= other) } by {
-    time.date_round_trip_from_day(time.epoch_day(day) + 1)
-    time.epoch_day_round_trip(day)
     time.epoch_day_round_trip(other)
   }
 

@@ -94,23 +94,7 @@ pub fn notice_hides_secrets(
         == without_secrets(b, permit, known_b.basis).has(stage.position)
   }
 
-  spec kept_a = a.still_in_force(known_a.basis, today)
-  spec kept_b = b.still_in_force(known_b.basis, today)
-  prove needs_correction(
-    known_a,
-    view_of(a, permit, known_a.basis),
-    stages_of(a, permit, kept_a),
-    stages,
-  )
-    == needs_correction(
-      known_b,
-      view_of(b, permit, known_b.basis),
-      stages_of(b, permit, kept_b),
-      stages_of(b, permit, now_b),
-    )
-
   (new_a, new_b) = (periods_on(a, permit, today), periods_on(b, permit, today))
-  prove identical(new_a, new_b)
   by_days_a = corrects_periods(a, permit, then, known_a, new_a, today)
   by_days_b = corrects_periods(b, permit, then, known_b, new_b, today)
   prove by_days_a == by_days_b
@@ -119,9 +103,6 @@ pub fn notice_hides_secrets(
   second = translate(household, b, permit, known_b, today, told_under)
   prove identical(permit.view(a.state_on(today)), view_of(a, permit, now_a))
   prove identical(permit.view(b.state_on(today)), view_of(b, permit, now_b))
-  prove first?.fields == second?.fields and first?.kind == second?.kind
-  prove first?.periods == second?.periods and first?.differs_from == second?.differs_from
-  prove first?.is_correction == second?.is_correction
   first == second
 }
 
