@@ -162,7 +162,7 @@ The proofs cover the calls that return, and don't rule out a panic.
 
 **Proved, of composing a delivery:**
 - A notice has just the permitted fields of a household in the territory, as they are that day in
-  Germany, or else it's a departure.
+  Germany, or else no `fields`. It's `history` just if those are what the office holds.
 - Every notice differs from what the office is recorded as holding. A delivery has 1 to 500 notices,
   and at most one for a household.
 - There's nothing left to send only when that record equals the office's view of every household,
@@ -173,14 +173,28 @@ The proofs cover the calls that return, and don't rule out a panic.
   start.
 - A change and its retraction, in either order and with no delivery between, leave no notice.
 - `since` is the date of the last change that altered the office's view.
-- A notice is a correction only if something that the office was shown has been taken back, both
-  by today's permit and by the one that's recorded for its last notice. If the permit is the same,
-  it's always one when there have been only retractions since.
-- A notice, with its `since` and `correction`, is the same whatever the fields off the office's list
-  hold, whenever they were updated or retracted, and whichever places outside its territory the
-  household lived in. After an edit, those are the places outside both its old territory and its new
-  one. This is about each notice, and not about their order or when they're sent. NOTES.md says
-  how a retraction can uncover a move between outside places.
+- Judged by its fields, a notice is a correction only if something that the office was shown has
+  been taken back, both by today's permit and by the one that's recorded for its last notice. If the
+  permit is the same, new fields are always one when there have been only retractions since.
+- A notice, with its dates, periods and `correction`, is the same whatever the fields off the
+  office's list hold, whenever they were updated or retracted, and whichever places outside its
+  territory the household lived in. After an edit, those are the places outside both its old
+  territory and its new one. This is about each notice, and not about their order or when they're
+  sent. NOTES.md says how a retraction can uncover a move between outside places.
+
+**Proved, of periods,** which are part of the view above:
+- For each day from `periods_from` through today, the list gives just the office's view of the
+  household on that day. Its periods are in order, none overlap, and no two could be joined.
+- No period begins before `periods_from` or after today, or has a field that's off the list. One that
+  includes today has no `through`.
+- A notice has `periods` just if its office has `periods_from`, or still holds periods of that
+  household.
+- `differs_from` is the first day in that range on which the two lists differ.
+- Judged day by day, a notice is a correction only if a retraction has changed a day that both
+  permits cover, in a way that both show.
+
+The last two assume that the journal gives back the last notice's periods and changes in the order
+that they were written in.
 
 **Proved, of sending and settling:**
 - Every call goes through one function, which has just found that office open, and has checked at
@@ -207,6 +221,8 @@ The proofs cover the calls that return, and don't rule out a panic.
   the courier reads the clock in Germany's time.
 - That a retracted change coming true after all is judged as NOTES.md says. The code is proved to
   follow a formula for it, which is compared with a plain model.
+- Just when a notice with periods is a correction. That's compared with a plain model, which looks
+  at every day.
 - The 30 s for an answer, the waits between tries, and that the log shows no field's value.
 - Which batches are refused. Reading the config, the batches and the receipts, the JSON that's sent,
   the journal's contents and snapshots, and what `status` and `view` print.
@@ -215,4 +231,5 @@ A data folder from an earlier release opens as it is, but that release can't ope
 afterward.
 
 The worker keeps everything in memory. With 500,000 households, a million changes and 30 offices, it
-took about 1.5 GB and 6 s to start, and half a minute for the first 1.5 million notices.
+took about 1.5 GB and 6 s to start, and half a minute for the first 1.5 million notices. With
+periods for ten of the offices, it took about 1.7 GB and 8 s.
