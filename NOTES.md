@@ -50,9 +50,9 @@
 - A change or a retraction that comes again is ignored. A retraction is final.
 - Towns, districts and fields are matched by their exact spelling. An address with no district is
   only in a territory that has its whole town.
-- A change that's reported late is ordinary news. Judged by its fields, a notice is a correction only
-  if a retraction took back something that the office was shown, and no later change made that true
-  after all. What was true only before the last standing change that the office can see doesn't
+- A change that's reported late is ordinary news. Judged by its fields, a notice is a correction
+  only if a retraction took back something that the office was shown, and no later change made that
+  true after all. What was true only before the last standing change that the office can see doesn't
   count.
 - If a notice and the household's last both have `periods`, it's a correction if the lists differ on
   a day for which a retraction took back what the held one shows, even an absence. So it is if a

@@ -3,8 +3,8 @@
 A worker that passes dated changes in a household registry to municipal offices. Each office hears
 only of its own territory, gets only its permitted fields, and is called only in its hours. A future
 change waits for its date, a backlog is condensed to one notice for each household, and a retraction
-cancels an unsent notice or produces a correction. An office that bills by the day can also have each
-household's dated periods.
+cancels an unsent notice or produces a correction. An office that bills by the day can also have
+each household's dated periods.
 
 ## Try it
 
@@ -73,6 +73,7 @@ It gets `POST URL/deliveries`, with up to 500 notices:
 `kind` is `arrival`, `change` or `departure`. `fields` replaces all that the office holds about the
 household, and a departure has none. `since` is the date from which that has been so, and is left
 out if the household never lived there. `correction` says that what it was told before was wrong.
+An office with `periods_from` gets more (see Periods).
 
 **The office takes only the first body that it gets with each number, even an empty one.** Once that
 is stored, it answers every call with that number by a 2xx and a receipt that counts the notices in
@@ -185,8 +186,8 @@ The proofs cover the calls that return, and don't rule out a panic.
 **Proved, of periods,** which are part of the view above:
 - For each day from `periods_from` through today, the list gives just the office's view of the
   household on that day. Its periods are in order, none overlap, and no two could be joined.
-- No period begins before `periods_from` or after today, or has a field that's off the list. One that
-  includes today has no `through`.
+- No period begins before `periods_from` or after today, or has a field that's off the list. One
+  that includes today has no `through`.
 - A notice has `periods` just if its office has `periods_from`, or still holds periods of that
   household.
 - `differs_from` is the first day in that range on which the two lists differ.
