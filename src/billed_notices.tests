@@ -3,6 +3,7 @@ import json
 import server/scenarios {
   Peers, checkpoint, day, move_clock, power_loss, set_peer, start_command, wait, write_file,
 }
+import ./changes { Batch, Change }
 import ./main
 import ./samples { move, register, update }
 import ./scenes { FakeOffices, command, config_text, options, report, retract, status_of }
@@ -179,5 +180,81 @@ test "whatever fails, the office hears of a past absence once" {
     power_loss()
     expect run_once() == 0 and Peers.au.heard == ["arrival", "history"]
     expect held_periods() == ["02-04 Weg 1", "09- Weg 1"]
+  })
+}
+
+// ## Mends
+
+// Reports the changes in place of the one with this id.
+fn mend(name: Str, id: Str, changes: [Change]) {
+  write_file("data/inbox/{name}.json", json.encode(Batch { changes, retractions: [id] }))
+}
+
+test "a move after a mend that sent nothing is ordinary news" {
+  with_tool(() => {
+    report("1", [register("r1", 1, "Au")])
+    expect run_once() == 0
+    mend("2", "r1", [register("r2", 1, "Au")])
+    expect next_notices().is_empty()
+
+    report("3", [move("m1", 9, "Au", "Weg 2")])
+    expect next_notices() is [notice]
+      and notice == concat([
+        `{"household":"h1","kind":"change","correction":false,"since":"2027-03-09",`,
+        `"fields":{"street":"Weg 2","name":"Müller"},"periods":[`,
+        `{"from":"2027-03-02","through":"2027-03-08","fields":{"street":"Weg 1","name":"Müller"}},`,
+        `{"from":"2027-03-09","fields":{"street":"Weg 2","name":"Müller"}}],`,
+        `"differs_from":"2027-03-09"}`,
+      ])
+
+    retract("4", "r2")
+    expect run_once() == 0 and Peers.au.heard == ["arrival", "change", "correcting departure"]
+  })
+}
+
+test "so is a late report in the mend's own batch, after a mended date before periods_from" {
+  with_tool(() => {
+    report("1", [register("r1", 1, "Au"), move("m1", 9, "Au", "Weg 2")])
+    expect run_once() == 0
+    mend("2", "r1", [register("r2", 2, "Au"), update("u1", 5, "name", "Maier")])
+    expect run_once() == 0 and Peers.au.heard == ["arrival", "change"]
+  })
+}
+
+test "so is a move that was held for later when the mend came" {
+  with_tool(() => {
+    report("1", [register("r1", 1, "Au"), move("m1", 21, "Berg")])
+    expect run_once() == 0
+    mend("2", "r1", [register("r2", 1, "Au")])
+    expect next_notices().is_empty()
+
+    move_clock(day)
+    expect run_once() == 0 and Peers.au.heard == ["arrival", "departure"]
+  })
+}
+
+test "so is a move after a mend that came while the receipt was missing" {
+  with_tool(() => {
+    set_peer("au", :late(1s))
+    report("1", [register("r1", 1, "Au")])
+    expect run_once() == 3
+
+    wait(5s)
+    set_peer("au", :ok)
+    mend("2", "r1", [register("r2", 1, "Au")])
+    report("3", [move("m1", 9, "Berg")])
+    expect run_once() == 0 and Peers.au.heard == ["arrival", "departure"]
+  })
+}
+
+test "retracting what mended a change is a correction" {
+  with_tool(() => {
+    report("1", [register("r1", 1, "Au")])
+    expect run_once() == 0
+    mend("2", "r1", [register("r2", 1, "Au")])
+    expect next_notices().is_empty()
+
+    retract("3", "r2")
+    expect run_once() == 0 and Peers.au.heard == ["arrival", "correcting departure"]
   })
 }

@@ -6,7 +6,7 @@ import server/scenarios { CommandResult, Peers, write_file }
 import ./changes { Batch, Change, Effect, Household, Move, Update }
 import ./main
 import ./samples { address }
-import ./scenes { FakeOffices, command, report }
+import ./scenes { FakeOffices, command, report, retract }
 
 with scenarios, Peers = FakeOffices {}
 
@@ -31,9 +31,17 @@ fn change(id: Str, day: Str, effect: Effect) -> Change {
   Change { id, household: "h{id[1..2]}", date, effect: format.Flat(effect) }
 }
 
-fn register(id: Str, day: Str, town: Str, street: Str, members: Str) -> Change {
+fn register(
+  id: Str,
+  day: Str,
+  town: Str,
+  street: Str,
+  members: Str,
+  name: Str = "Maier",
+) -> Change {
   var household = Household { address: address(town, street) }
   household.details["members"] = members
+  household.details["name"] = name
   household.details["religion"] = "rk"
   change(id, day, :register(household))
 }
@@ -150,6 +158,45 @@ test "while periods_from is in the future, every list is empty" {
       `{"household":"h1","fields":{"street":"Lindenweg 3","members":"3"},"periods":[]}`,
       `{"household":"h2","fields":{"street":"Am Bach 2","members":"1"},"periods":[]}`,
       `{"household":"h4","fields":{"street":"Markt 6","members":"1"},"periods":[]}`,
+    ])
+  })
+}
+
+test "a mended typo leaves the periods as they were, and later reports build on it" {
+  with_periods_from(`"2026-01-01"`, () => {
+    report("1", [register("r1", "2025-01-01", "Altdorf", "Am Bach 2", "2")])
+    mended = register("s1", "2025-01-01", "Altdorf", "Am Bach 2", "2", "Meier")
+    write_file("data/inbox/2.json", json.encode(Batch { changes: [mended], retractions: ["r1"] }))
+    run_once()
+    prints("view waste", [
+      `{"household":"h1","fields":{"street":"Am Bach 2","members":"2"},"periods":[`,
+      `  {"from":"2026-01-01","fields":{"street":"Am Bach 2","members":"2"}}]}`,
+    ])
+
+    report("3", [move("m1", "2026-09-01", "Altdorf", "Lindenweg 3")])
+    run_once()
+    prints("view waste", [
+      `{"household":"h1","fields":{"street":"Lindenweg 3","members":"2"},"periods":[`,
+      `  {"from":"2026-01-01","through":"2026-08-31","fields":{"street":"Am Bach 2","members":"2"}},`,
+      `  {"from":"2026-09-01","fields":{"street":"Lindenweg 3","members":"2"}}]}`,
+    ])
+
+    report("4", [update("u1", "2026-03-01", "members", "3")])
+    run_once()
+    prints("view waste", [
+      `{"household":"h1","fields":{"street":"Lindenweg 3","members":"3"},"periods":[`,
+      `  {"from":"2026-01-01","through":"2026-02-28","fields":{"street":"Am Bach 2","members":"2"}},`,
+      `  {"from":"2026-03-01","through":"2026-08-31","fields":{"street":"Am Bach 2","members":"3"}},`,
+      `  {"from":"2026-09-01","fields":{"street":"Lindenweg 3","members":"3"}}]}`,
+    ])
+
+    retract("5", "s1")
+    run_once()
+    prints("status", [
+      "inbox: 0 waiting, 0 refused",
+      "registry: 0 households, 0 changes held for later",
+      "waste: closed, 0 behind, holds 0 households",
+      "school: closed, 0 behind, holds 0 households",
     ])
   })
 }
