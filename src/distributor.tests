@@ -19,6 +19,7 @@ type Report = register(Place) | move(Place) | update(Detail, Value?) | deregiste
 type Step =
   | report(Family, Day, Report)
   | retract(steps_back: u8)
+  | mend(steps_back: u8)  // It's retracted, and reported again.
   | retract_early(Ahead)
   | set_date(Day)
   | dispatch(Office)
@@ -221,7 +222,8 @@ fn begins_earlier(
 // `holdings` and `lists` are what the offices have, by the office and the household. `sent_from`
 // has the basis of the last notice that was sent, and `told_from` of the last that was taken.
 // `set_aside` has the views that were rejected since the last restart. An office in `edited` has
-// the permit that another began with.
+// the permit that another began with. One that's in `was_right` has periods, and has held just its
+// view of that household at some time since anything was last taken back.
 type World {
   distributor: Distributor,
   max_notices: Size,
@@ -236,6 +238,7 @@ type World {
   periods_from: Map<Office, Day> = Map(),
   retracted_early: Set<Int> = Set(),
   was_taken_back: Bool = false,
+  was_right: Set<(Office, Text)> = Set(),
 }
 
 fn World.new(max_notices: Size) -> World {
@@ -257,6 +260,38 @@ fn World.report(edit self, family: Family, day: Day, report: Report) {
   @receive(Batch { changes: [change] })
   is_retracted = @retracted_early.has(@reports.size)
   @reports.push(Reported { family, day, report, is_retracted })
+  @note_who_is_right()
+}
+
+fn World.retract(edit self, at: Size) {
+  @receive(Batch { retractions: ["c{at}"] })
+  @reports[at].is_retracted = true
+  @was_taken_back = true
+  for office in Office.all {
+    @was_right.swap_remove((office, copy @reports[at].family.name))
+  }
+
+  @note_who_is_right()
+}
+
+fn World.note_who_is_right(edit self) {
+  for office in @periods_from.keys() {
+    for family in Family.all {
+      if @held(office, family) == @view(office, family) {
+        @was_right.add((office, copy family.name))
+      }
+    }
+  }
+}
+
+// The journal only has the permits that notices were written for. So under any other, being right
+// is only known for as long as the office is due the same fields and days.
+fn World.forget_unrecorded_terms(edit self) {
+  for key, last in @told_from {
+    if last.permit != @permit(key.0) or last.periods_from != @periods_from.get(key.0) {
+      @was_right.swap_remove(key)
+    }
+  }
 }
 
 fn World.permit(self, office: Office) -> Office { @edited.get(office) else office }
@@ -320,6 +355,7 @@ fn World.dispatch(edit self, office: Office) {
     expect (item.notice.kind is :history) == (view.fields == held.fields)
     expect (item.notice.kind is :arrival) == (held.fields is none and view.fields is not none)
     expect @was_taken_back or not item.notice.is_correction
+    expect not (@was_right.has(key) and item.notice.is_correction)
     expect item.notice.since is none or item.notice.since is some(date) and date <= march(@today)
     expect item.notice.since == model_since(@reports, order, permit)
     expect item.notice.is_correction == @needs_correction(office, family, differing_days)
@@ -340,6 +376,7 @@ fn World.settle(edit self, office: Office, outcome: Outcome) {
       }
 
       @set_aside.swap_remove(key)
+      @was_right.swap_remove(key)
       @told_from[key] = @sent_from[key]
       if item.notice.fields is some(fields) {
         @holdings[key] = fields
@@ -353,6 +390,7 @@ fn World.settle(edit self, office: Office, outcome: Outcome) {
   }
 
   @distributor.apply(:settled(office.name, outcome))
+  @note_who_is_right()
 }
 
 // The worker does this after each step.
@@ -401,18 +439,24 @@ fn World.restart_from_snapshot(edit self) {
 fn World.step(edit self, step: Step) {
   match step {
     :report(family, day, report) => @report(family, day, report)
-    :retract(steps_back) => {
+    :retract(steps_back) => @retract(@reports.size - 1 - steps_back % @reports.size)
+    :mend(steps_back) => {
       at = @reports.size - 1 - steps_back % @reports.size
-      @receive(Batch { retractions: ["c{at}"] })
-      @reports[at].is_retracted = true
-      @was_taken_back = true
+      Reported { family, day, report, .. } = @reports[at]
+      @retract(at)
+      @report(family, day, report)
     }
     :retract_early(ahead) => {
       @receive(Batch { retractions: ["c{@reports.size + ahead}"] })
       @retracted_early.add(@reports.size + ahead)
     }
     :set_date(day) => {
-      if day < @today { @was_taken_back = true }
+      if day < @today {
+        @was_taken_back = true
+        @was_right.clear()
+      }
+
+      if @periods_from.any((_, from) => @today < from <= day) { @forget_unrecorded_terms() }
       @today = day
       @distributor.set_date(march(day))
     }
@@ -428,10 +472,12 @@ fn World.step(edit self, step: Step) {
     :catch_up => @catch_up()
     :restart => @restart_from_snapshot()
     :edit_permit(office, like) => {
+      @forget_unrecorded_terms()
       @edited[office] = like
       @restart_from_snapshot()
     }
     :set_periods_from(office, day) => {
+      @forget_unrecorded_terms()
       @periods_from.swap_remove(office)
       if day is some(from) { @periods_from[office] = from }
       @restart_from_snapshot()
@@ -439,6 +485,7 @@ fn World.step(edit self, step: Step) {
   }
 
   @end_needless_rejections()
+  @note_who_is_right()
 }
 
 fn World.give_all_periods(edit self, from: Day?) {
@@ -476,6 +523,38 @@ test "an office gets a correction just when a retraction took back what it was s
     }
   }
 
+  world.catch_up()
+}
+
+// A report that's retracted. In its place comes the same, but for the parts that are given.
+data Mend { steps_back: u8, day: Day?, report: Report? }
+type Mends = List<Mend> where 1 <= it.size <= 3
+
+// `early` is reported before the mends, and may take effect after them.
+test "once an office with periods is in the right again, what follows is ordinary news" (
+  known: Rumors,
+  mends: Mends,
+  early: Rumor?,
+  news: Rumors,
+  last_step: Step?,
+) {
+  var world = World.new(max_notices: 2)
+  world.step(:set_date(each(2, 4)))
+  world.give_all_periods(from: each(1, 2, 4))
+  for rumor in known { world.report(:h1, rumor.day, rumor.report) }
+  world.catch_up()
+
+  if early is some(rumor) { world.report(:h1, rumor.day, rumor.report) }
+  for mend in mends {
+    at = world.reports.size - 1 - mend.steps_back % world.reports.size
+    Reported { family, day, report, .. } = world.reports[at]
+    world.retract(at)
+    world.report(family, mend.day else day, mend.report else report)
+  }
+
+  for rumor in news { world.report(:h1, rumor.day, rumor.report) }
+  world.step(:set_date(4))
+  if last_step is some(step) { world.step(step) }
   world.catch_up()
 }
 
