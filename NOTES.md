@@ -1,17 +1,7 @@
 # Notes
 
 ## Open questions about the spec
-- **Is a date that's corrected to an earlier one a correction, for an office with periods?** We say
-  yes, as the ticket calls a corrected date one. Its day-by-day test alone would say no: if a move
-  of 1 September becomes one of 1 June, the days taken back begin in September, and those that
-  differ end in August.
-- **Can there be a correction while `periods_from` is in the future?** We say yes. There's no day to
-  judge, but rule 4 asks for one. So a notice whose fields differ is also a correction whenever it
-  would be one without periods. That matters only if one of the two lists was written with no day in
-  its range, or the clock has gone back.
-- **Should a change that's retracted, and reported again just as the office saw it, count as taken
-  back?** We say yes, by the ticket's day-by-day test. It sends nothing itself, but the household's
-  next notice with periods is a correction if it differs on a day that rested on that change.
+None.
 
 ## Rules that must always hold
 1. An office never receives a field outside its list, or the fields of a household outside its
@@ -35,6 +25,9 @@
 12. Periods reveal no hidden field or place, no future change, and no day before `periods_from`.
 13. An office that never had `periods_from` gets the same notices as before there were periods, as
     fast.
+14. A mend that changes nothing for an office with periods never makes later news a correction.
+15. A retraction that alters an office's periods, and isn't made good, gives a correction wherever
+    the rules below call for one.
 
 ## Other rules
 - A household's changes apply in the order of their dates, and on the same date as they arrived.
@@ -55,16 +48,26 @@
   true after all. What was true only before the last standing change that the office can see doesn't
   count.
 - If a notice and the household's last both have `periods`, it's a correction if the lists differ on
-  a day for which a retraction took back what the held one shows, even an absence. So it is if a
-  retraction took back a day on which something began, and the new list has that on the day before
-  too. If the fields differ, it's also judged by them.
+  a day for which a retraction took back what the held one shows, even an absence.
+- A date that's corrected to an earlier one is a correction too: a retraction took back a day on
+  which something began, and the new list has that on the day before as well.
+- A notice with periods whose fields differ is also a correction whenever it would be one without
+  periods. So there can be one while `periods_from` is in the future, or after the clock goes back.
+- Despite all of those, nothing has been taken back from an office with periods if the retractions
+  were made good. That's so if the changes that still stand of its last notice, with those reported
+  since up to some point, give just its fields and periods. Of the latter, those that take effect
+  after the view was last right are left out. README.md gives the limit.
+- A mend counts if it's right by today's permit, or by that of the last notice less any fields that
+  have been struck off since. The journal has no record of a permit that came and went between them.
+  If the last notice had no list, only today's counts, with the days that it covers today.
 - What was taken back has to be visible both under today's permit and under the one that the last
   notice was written for, so a field has to be on both lists. A notice from before the journal kept
   permits is judged by today's alone, leaving out values that the office doesn't hold. A day only
   counts if both permits have a `periods_from` that isn't after it.
 - After a permit edit, today's permit says whether a later change made it true after all. Suppose
   that an office took a departure to B, street y, and that move is retracted and reported again with
-  street z. If B is then added to its territory, the arrival is a correction.
+  street z. If B is then added to its territory, the arrival is a correction, unless the office had
+  periods.
 - For `correction`, a place that an office has lost isn't hidden from it, as long as it had that
   place for its last notice of the household. A field that it has lost is hidden.
 - A notice counts as sent when the office has taken it. So a retraction also cancels one that was

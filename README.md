@@ -121,6 +121,14 @@ While `periods_from` is in the future, every list is empty.
 - `correction` is true if a retraction took back what the held list shows for such a day, even an
   absence. So a late report is ordinary news, while a corrected date or a retracted stay is a
   correction. NOTES.md has the whole rule.
+- A retraction takes nothing back if, with any changes in its place, it leaves the office holding
+  just the right fields and periods. So it is with a typo in a hidden field, or a mended date before
+  `periods_from`. What's reported after that is ordinary news, even in the same batch.
+
+**The limit:** changes are taken in the order that they arrive, so report a replacement before any
+other news of its household. News that comes first, with no notice between, is still ordinary if
+it's dated after the replacement and after every change that the office's last notice was based on.
+Otherwise the notice may be a correction.
 
 If `periods_from` is added or edited, ordinary notices bring the office to its new view. If it's
 removed, each household for which it holds periods gets one notice with `"periods": []`.

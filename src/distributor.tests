@@ -154,6 +154,13 @@ fn differed_then(reports: [Reported], last: Basis, standing: [Size], office: Off
   permits()[office.name].fields.any(name => was.get(name) != stands.get(name))
 }
 
+// The view by the permit of the last notice, less the fields that have been struck off since.
+fn model_view_then(reports: [Reported], order: [Size], last: Basis, office: Office) -> Fields? {
+  var view = try model_view(reports, order, last.permit)
+  view.retain((name, _) => permits()[office.name].fields.has(name))
+  view
+}
+
 // Whether they differ by today's permit, leaving out values that the office doesn't hold.
 fn differs_now(reports: [Reported], last: Basis, standing: [Size], office: Office) -> Bool {
   (a, b) = (model_view(reports, last.order, office), model_view(reports, standing, office))
@@ -219,6 +226,52 @@ fn begins_earlier(
     .any(fact => after.has(fact) and not before.has(fact))
 }
 
+// Takes the reports that are new to the office as they arrived. Returns whether at some point they
+// give `held`, or did until one of them took effect. It has a view for each of these days.
+fn model_restores(
+  reports: [Reported],
+  last: Basis,
+  order: [Size],
+  days: [Int],
+  held: [Fields?],
+  view: fn([Size]) -> Fields?,
+) -> Bool {
+  for count in 0..=reports.size {
+    arrived = order.filter(at => last.order.has(at) or at < count)
+    wrong = first_wrong(reports, arrived, days, held, view) else return true
+
+    // The news begins with the first visible report after that day's view was last right.
+    var news: Size? = none
+    for end, at in arrived {
+      if reports[at].day <= days[wrong] and view(arrived[..end + 1]) == held[wrong] {
+        news = none
+      } else if news is none and view(arrived[..end + 1]) != view(arrived[..end]) {
+        news = end
+      }
+    }
+
+    cut = news else arrived.size
+    earlier = arrived[..cut] + arrived[cut..].filter(at => last.order.has(at))
+    if first_wrong(reports, earlier, days, held, view) is none { return true }
+  }
+
+  false
+}
+
+fn first_wrong(
+  reports: [Reported],
+  order: [Size],
+  days: [Int],
+  held: [Fields?],
+  view: fn([Size]) -> Fields?,
+) -> Size? {
+  for index, day in days {
+    if view(order.filter(at => reports[at].day <= day)) != held[index] { return index }
+  }
+
+  none
+}
+
 // `holdings` and `lists` are what the offices have, by the office and the household. `sent_from`
 // has the basis of the last notice that was sent, and `told_from` of the last that was taken.
 // `set_aside` has the views that were rejected since the last restart. An office in `edited` has
@@ -277,9 +330,14 @@ fn World.retract(edit self, at: Size) {
 fn World.note_who_is_right(edit self) {
   for office in @periods_from.keys() {
     for family in Family.all {
-      if @held(office, family) == @view(office, family) {
-        @was_right.add((office, copy family.name))
+      key = (office, copy family.name)
+
+      // While the clock is behind what the office was told, its view leaves some of that out.
+      if @told_from.get(key) is some(last) and last.order.any(at => @reports[at].day > @today) {
+        continue
       }
+
+      if @held(office, family) == @view(office, family) { @was_right.add(key) }
     }
   }
 }
@@ -318,7 +376,54 @@ fn World.is_set_aside(self, office: Office, family: Family) -> Bool {
   @set_aside.get((office, copy family.name)) is some(rejected) and rejected == @view(office, family)
 }
 
+// The days that periods reach to, or just the last if they haven't begun and only fields count.
+fn World.days_from(self, from: Day) -> List<Int> {
+  if from <= @today { [1, 2, 3, 4].filter(day => from <= day) } else { [4] }
+}
+
+fn World.is_made_good(self, office: Office, family: Family) -> Bool {
+  key = (office, copy family.name)
+  last = @told_from.get(key) else return false
+  (order, permit) = (model_order(@reports, @today, family), @permit(office))
+  if last.periods_from is some(from) {
+    days = @days_from(from)
+    shown = days.map(
+      day => model_view_then(
+        @reports,
+        last.order.filter(at => @reports[at].day <= day),
+        last,
+        permit,
+      )
+    )
+    if model_restores(
+      @reports,
+      last,
+      order,
+      days,
+      shown,
+      some_of => model_view_then(@reports, some_of, last, permit),
+    ) {
+      return true
+    }
+  }
+
+  from = @periods_from.get(office) else return false
+  (held, days) = (@held(office, family), @days_from(from))
+  views = days.map(day => if day == 4 { held.fields } else { listed_on(held.periods, day) })
+  held.periods == (if from <= @today { model_periods(views, from) } else { [] })
+    and model_restores(
+      @reports,
+      last,
+      order,
+      days,
+      views,
+      some_of => model_view(@reports, some_of, permit),
+    )
+}
+
 fn World.needs_correction(self, office: Office, family: Family, differing_days: [Int]) -> Bool {
+  if @is_made_good(office, family) { return false }
+
   key = (office, copy family.name)
   permit = @permit(office)
   last = @told_from.get(key) else Basis { order: [], permit }
@@ -556,6 +661,19 @@ test "once an office with periods is in the right again, what follows is ordinar
   world.step(:set_date(4))
   if last_step is some(step) { world.step(step) }
   world.catch_up()
+}
+
+test "a retraction isn't made good by coming while the clock is set back" {
+  var world = World.new(max_notices: 2)
+  world.step(:set_date(4))
+  world.give_all_periods(from: 2)
+  world.report(:h1, 3, :move(:abroad))
+  world.report(:h1, 3, :move(:au_north))
+  world.catch_up()
+
+  for step in [Step.set_date(2), :retract(0), :set_date(4)] { world.step(step) }
+  world.dispatch(:school)
+  expect world.distributor.outstanding("school")?.items[0].notice.is_correction == true
 }
 
 test "after its permit is edited, an office is only corrected on what it could see" (

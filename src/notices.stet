@@ -1,7 +1,7 @@
 // Words the difference between what an office holds about a household and what it should hold.
 // Since a notice never describes a change itself, a backlog condenses to one notice, and a change
 // that's retracted in time leaves none.
-part billing, billing_lemmas, secrecy
+part billing, billing_lemmas, mends, secrecy
 
 import json { Json }
 import time
@@ -121,21 +121,16 @@ pub fn translate(
       stages_of(history, permit, kept),
       stages,
     ) and view_of(history, then, known.basis) != view_of(history, then, kept)
+    is_taken_back = if has_two_lists {
+      (by_fields and notice.kind is not :history)
+        or corrects_periods(history, permit, then, known, periods_on(history, permit, today), today)
+    } else {
+      by_fields
+    }
+
     notice.since == stages.last()?.date
       and notice.is_correction
-        == if has_two_lists {
-          (by_fields and notice.kind is not :history)
-            or corrects_periods(
-              history,
-              permit,
-              then,
-              known,
-              periods_on(history, permit, today),
-              today,
-            )
-        } else {
-          by_fields
-        }
+        == (is_taken_back and not is_made_good(history, permit, then, known, today))
   }
 
   fields = permit.view(history.state_on(today))
@@ -154,12 +149,13 @@ pub fn translate(
   corrects_fields = was_misinformed(history, permit, known, stages, today)
     and could_see_mistake(history, told_under, permit, known, today)
   prove if fields != known.fields and has_only_retractions { corrects_fields }
-  is_correction = if permit.periods_from is none or known.periods is none {
+  then = permit_then(told_under, permit)
+  is_taken_back = if permit.periods_from is none or known.periods is none {
     corrects_fields
   } else {
     // Before `periods_from` there's no day to judge, but a retracted move still needs correcting.
     (corrects_fields and fields != known.fields)
-      or corrects_periods(history, permit, permit_then(told_under, permit), known, periods, today)
+      or corrects_periods(history, permit, then, known, periods, today)
   }
 
   Notice {
@@ -169,7 +165,7 @@ pub fn translate(
       was_held: known.fields is not none,
       is_held: fields is not none,
     ),
-    is_correction,
+    is_correction: is_taken_back and not is_made_good(history, permit, then, known, today),
     since: stages.last()?.date,
     fields,
     periods: if permit.periods_from is none and held.is_empty() { none } else { periods },

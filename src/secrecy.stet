@@ -32,13 +32,6 @@ spec fn are_alike_effects(permit: Permit, a: Effect, b: Effect) -> Bool {
   }
 }
 
-// An update of nothing but fields that aren't on the office's list.
-fn is_secret(history: History, permit: Permit, at: Int) -> Bool {
-  entry = history.entries.get(at) else return false
-  entry.change.effect.value is :update(update)
-    and not permit.fields.any(name => update.details.has(name))
-}
-
 spec fn without_secrets(history: History, permit: Permit, positions: [Size]) -> [Size] {
   positions.filter(at => not is_secret(history, permit, at))
 }
