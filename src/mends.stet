@@ -33,7 +33,7 @@ fn is_restored(
   reports = reports_of(history, permit, basis, today)
   if not reports.any(report => report.is_new) { return false }
 
-  var count = 0
+  var count = first_count(reports, held.periods, from) else return false
   loop {
     arrived = reports.filter(report => not report.is_new or report.position < count)
     wrong_day = find_wrong_day(held, history, permit, arrived, from, today) else return true
@@ -80,6 +80,20 @@ fn without_news(reports: [Report], first: Stage?) -> List<Size> {
       not report.is_new or (report.date, report.position) < (stage.date, stage.position)
     })
     .map(report => report.position)
+}
+
+// Periods only begin or end on the date of a change. Returns how many changes have arrived by the
+// time that there's one for each such day, or none if there never is.
+fn first_count(reports: [Report], held: [Period], from: time.Date) -> Int? {
+  var count = 0
+  for day in turning_days(held) {
+    if day == from { continue }
+    first = try reports.get(reports.partition_point(report => report.date < day))
+    if first.date != day { return none }
+    if first.is_new { count = max(count, first.position + 1) }
+  }
+
+  count
 }
 
 // Returns how many changes have arrived with the next new one that's dated by this day.
