@@ -275,6 +275,22 @@ pub fn Distributor.compose(self, office: Str, max_notices: Size, now: Moment) ->
         and @ledger.held(office, item.notice.household) != item.notice.view()
     }
 
+    invariant every item in items {
+      @ledger.registry.histories.get(item.notice.household) is some(history)
+        and item.basis == history.in_force(@today)
+        and identical(
+          notices.translate(
+            item.notice.household,
+            history,
+            backlog.permit,
+            @ledger.desk(office).known.get(item.notice.household) else Knowledge {},
+            @today,
+            @ledger.desk(office).told_under(item.notice.household),
+          ),
+          item.notice,
+        )
+    }
+
     if items.size == max_notices { break }
     history = @ledger.registry.histories[household]
     known = desk?.known.get(household) else Knowledge {}

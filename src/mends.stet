@@ -12,14 +12,20 @@ fn is_made_good(
   known: Knowledge,
   today: time.Date,
 ) -> Bool {
-  // What it holds may have fields that have been struck off since, and those mustn't decide.
-  shown = view_by(history, then, known.basis, today)
-  (known.periods is not none and is_restored(shown, history, then, known.basis, today))
-    or is_restored(known.view(), history, permit, known.basis, today)
-}
+  // It takes periods, and a change that the last notice wasn't based on.
+  claim if result { permit.periods_from is not none or known.periods is not none }
+  claim if result {
+    any at in history.in_force(today) { not known.basis.has(at) }
+  }
 
-// A change that counts today. It's new if the office's last notice wasn't based on it.
-data Report { position: Size, date: time.Date, is_new: Bool }
+  // What it holds may have fields that have been struck off since, and those mustn't decide.
+  if known.periods is not none {
+    shown = view_by(history, then, known.basis, today)
+    if is_restored(shown, history, then, known.basis, today) { return true }
+  }
+
+  is_restored(known.view(), history, permit, known.basis, today)
+}
 
 // Takes the new changes as they arrived, and returns whether at some point they give `held` again.
 fn is_restored(
@@ -29,22 +35,27 @@ fn is_restored(
   basis: [Size],
   today: time.Date,
 ) -> Bool {
+  claim if result { permit.periods_from is not none }
+  claim if result {
+    any at in history.in_force(today) { not basis.has(at) }
+  }
+
   from = permit.periods_from else return false
   reports = reports_of(history, permit, basis, today)
-  if not reports.any(report => report.is_new) { return false }
-
-  var count = first_count(reports, held.periods, from) else return false
-  loop {
-    arrived = reports.filter(report => not report.is_new or report.position < count)
-    wrong_day = find_wrong_day(held, history, permit, arrived, from, today) else return true
-
-    // A change that's dated after that day can't put it right.
-    count = next_count(reports, count, wrong_day) else return false
-  }
+  Search { held, reports, from, today }.finds_mend(history, permit)
 }
+
+// A change that counts today. It's new if the office's last notice wasn't based on it.
+data Report { position: Size, date: time.Date, is_new: Bool }
 
 // Leaves out the updates of hidden fields, so that they can't sway the search.
 fn reports_of(history: History, permit: Permit, basis: [Size], today: time.Date) -> List<Report> {
+  spec positions = without_secrets(history, permit, history.in_force(today))
+  claim result.size == positions.size and every index, at in positions {
+    result[index]
+      == Report { position: at, date: history.entries[at].change.date, is_new: not basis.has(at) }
+  }
+
   told = Set.of(basis)
   history.in_force(today).filter(at => not is_secret(history, permit, at)).map(at => Report {
     position: at,
@@ -53,42 +64,43 @@ fn reports_of(history: History, permit: Permit, basis: [Size], today: time.Date)
   })
 }
 
-// Returns the first day on which these changes don't give `held`. It's none if they gave all of it
-// until a new one took effect, since that may have been held for later when the mend came.
-fn find_wrong_day(
-  held: View,
-  history: History,
-  permit: Permit,
-  arrived: [Report],
-  from: time.Date,
-  today: time.Date,
-) -> time.Date? {
-  stages = timeline(history, permit, arrived.map(report => report.position))
-  day = first_difference(held.periods, view_from(stages, permit, today).periods, from, today)
-    else today
-  right: Fields? = if day == today { held.fields } else { fields_on(held.periods, day) }
-  last_right = stages.find_last_where(stage => stage.date <= day and stage.view == right)
-  earlier = without_news(arrived, stages.get((last_right else -1) + 1))
-  if view_by(history, permit, earlier, today) == held { none } else { day }
+// An update of nothing but fields that aren't on the office's list.
+fn is_secret(history: History, permit: Permit, at: Int) -> Bool {
+  entry = history.entries.get(at) else return false
+  entry.change.effect.value is :update(update)
+    and not permit.fields.any(name => update.details.has(name))
 }
 
-// Leaves out the new changes that apply at this stage or after it.
-fn without_news(reports: [Report], first: Stage?) -> List<Size> {
-  reports
-    .filter(report => {
-      stage = first else return true
-      not report.is_new or (report.date, report.position) < (stage.date, stage.position)
-    })
-    .map(report => report.position)
+// The reports are in the order that they apply. A `count` is how many of the household's changes
+// had arrived at some point.
+data Search { held: View, reports: List<Report>, from: time.Date, today: time.Date }
+
+fn Search.finds_mend(self, history: History, permit: Permit) -> Bool {
+  claim result == (@first_count() is some(first) and @finds_mend_from(first, history, permit))
+
+  first = @first_count() else return false
+  var count = first
+  loop {
+    invariant @finds_mend_from(count, history, permit) == @finds_mend_from(first, history, permit)
+
+    day = @wrong_day(count, history, permit) else return true
+    count = @next_count(count, day) else return false
+  }
 }
 
-// Periods only begin or end on the date of a change. Returns how many changes have arrived by the
-// time that there's one for each such day, or none if there never is.
-fn first_count(reports: [Report], held: [Period], from: time.Date) -> Int? {
+// Periods only begin or end on the date of a change. Returns the count by which there's one for
+// each such day, or none if there never is or nothing is new.
+fn Search.first_count(self) -> Int? {
+  claim if result is not none {
+    any report in @reports { report.is_new }
+  }
+
+  if not @reports.any(report => report.is_new) { return none }
+
   var count = 0
-  for day in turning_days(held) {
-    if day == from { continue }
-    first = try reports.get(reports.partition_point(report => report.date < day))
+  for day in turning_days(@held.periods) {
+    if day == @from { continue }
+    first = try @reports.get(@reports.partition_point(report => report.date < day))
     if first.date != day { return none }
     if first.is_new { count = max(count, first.position + 1) }
   }
@@ -96,11 +108,43 @@ fn first_count(reports: [Report], held: [Period], from: time.Date) -> Int? {
   count
 }
 
-// Returns how many changes have arrived with the next new one that's dated by this day.
-fn next_count(reports: [Report], count: Int, day: time.Date) -> Int? {
+// Returns the count with the next new change that could put this day right.
+fn Search.next_count(self, count: Int, day: time.Date) -> Int? {
+  claim if result is some(next) { count < next <= Size.largest() + 1 }
+
   later =
-    reports.filter(report => report.is_new and report.position >= count and report.date <= day)
+    @reports.filter(report => report.is_new and report.position >= count and report.date <= day)
   (try later.map(report => report.position).min()) + 1
+}
+
+// Returns the first day that's wrong at this count. It's none if all was right until a new change
+// took effect, since that one may have been held for later when the mend came.
+fn Search.wrong_day(self, count: Int, history: History, permit: Permit) -> time.Date? {
+  stages = timeline(history, permit, @arrived(count))
+  (day, news) = @divergence(stages, permit)
+  if view_by(history, permit, @arrived(count, news), @today) == @held { none } else { day }
+}
+
+// Returns the first day on which these stages don't give what's held, or else today. With it comes
+// the stage after the last that gave what's held for that day.
+fn Search.divergence(self, stages: [Stage], permit: Permit) -> (time.Date, Stage?) {
+  periods = view_from(stages, permit, @today).periods
+  day = first_difference(@held.periods, periods, @from, @today) else @today
+  right: Fields? = if day == @today { @held.fields } else { fields_on(@held.periods, day) }
+  last_right = stages.find_last_where(stage => stage.date <= day and stage.view == right)
+  (day, stages.get((last_right else -1) + 1))
+}
+
+// Returns the changes at this count, less the new ones that apply at `news` or after it.
+fn Search.arrived(self, count: Int, news: Stage? = none) -> List<Size> {
+  @reports
+    .filter(report => not report.is_new or (report.position < count and report.is_before(news)))
+    .map(report => report.position)
+}
+
+fn Report.is_before(self, end: Stage?) -> Bool {
+  stage = end else return true
+  (@date, @position) < (stage.date, stage.position)
 }
 
 // All that the office would be due after just these changes.
@@ -113,9 +157,13 @@ fn view_from(stages: [Stage], permit: Permit, today: time.Date) -> View {
   View { fields: view_after(stages), periods: periods_of(stages, first_day) }
 }
 
-// An update of nothing but fields that aren't on the office's list.
-fn is_secret(history: History, permit: Permit, at: Int) -> Bool {
-  entry = history.entries.get(at) else return false
-  entry.change.effect.value is :update(update)
-    and not permit.fields.any(name => update.details.has(name))
+// ## Terms for the claims
+
+// What the loop in `finds_mend` returns from this count on.
+spec fn Search.finds_mend_from(self, count: Int, history: History, permit: Permit) -> Bool {
+  decreases Size.largest() + 1 - count
+
+  day = @wrong_day(count, history, permit) else return true
+  next = @next_count(count, day) else return false
+  count < next <= Size.largest() + 1 and @finds_mend_from(next, history, permit)
 }

@@ -91,6 +91,7 @@ pub fn notice_hides_secrets(
   by_days_a = corrects_periods(a, permit, then, known_a, new_a, today)
   by_days_b = corrects_periods(b, permit, then, known_b, new_b, today)
   prove by_days_a == by_days_b
+  mend_alike(permit, then, a, known_a, b, known_b, today)
 
   first = translate(household, a, permit, known_a, today, told_under)
   second = translate(household, b, permit, known_b, today, told_under)
@@ -224,4 +225,90 @@ proof fn same_changes_stand(
   require without_secrets(a, permit, in_a) == without_secrets(b, permit, in_b)
   claim without_secrets(a, permit, in_a.filter(at => a.counts(at, today)))
     == without_secrets(b, permit, in_b.filter(at => b.counts(at, today)))
+}
+
+// ## Steps for mends
+
+// Each of these makes the calls that its claim compares, so that they're known to return.
+fn mend_alike(
+  permit: Permit,
+  then: Permit,
+  a: History,
+  known_a: Knowledge,
+  b: History,
+  known_b: Knowledge,
+  today: time.Date,
+) {
+  proved require are_alike(permit, a, b), are_alike(then, a, b)
+  proved require identical(known_a.fields, known_b.fields),
+    identical(known_a.periods, known_b.periods)
+  proved require without_secrets(a, permit, known_a.basis)
+    == without_secrets(b, permit, known_b.basis)
+  proved require without_secrets(a, then, known_a.basis) == without_secrets(b, then, known_b.basis)
+  claim is_made_good(a, permit, then, known_a, today)
+    == is_made_good(b, permit, then, known_b, today)
+
+  line_up(then, a, known_a.basis, b, known_b.basis)
+  (shown_a, shown_b) =
+    (view_by(a, then, known_a.basis, today), view_by(b, then, known_b.basis, today))
+  prove identical(shown_a, shown_b)
+  restore_alike(shown_a, then, a, known_a.basis, b, known_b.basis, today)
+  restore_alike(known_a.view(), permit, a, known_a.basis, b, known_b.basis, today)
+  _ = (is_made_good(a, permit, then, known_a, today), is_made_good(b, permit, then, known_b, today))
+}
+
+fn restore_alike(
+  held: View,
+  permit: Permit,
+  a: History,
+  in_a: [Size],
+  b: History,
+  in_b: [Size],
+  today: time.Date,
+) {
+  proved require are_alike(permit, a, b)
+  proved require without_secrets(a, permit, in_a) == without_secrets(b, permit, in_b)
+  claim is_restored(held, a, permit, in_a, today) == is_restored(held, b, permit, in_b, today)
+
+  from = permit.periods_from else return
+  proof same_changes_count(permit, a, b, today)
+  (reports, same) = (reports_of(a, permit, in_a, today), reports_of(b, permit, in_b, today))
+  prove every at in without_secrets(a, permit, a.in_force(today)) {
+    in_a.has(at) == without_secrets(a, permit, in_a).has(at)
+      and in_b.has(at) == without_secrets(b, permit, in_b).has(at)
+  }
+
+  prove reports == same
+  search = Search { held, reports, from, today }
+  if search.first_count() is some(first) { search_alike(search, first, permit, a, b) }
+  _ = (is_restored(held, a, permit, in_a, today), is_restored(held, b, permit, in_b, today))
+}
+
+fn search_alike(search: Search, count: Int, permit: Permit, a: History, b: History) {
+  proved require are_alike(permit, a, b)
+  claim search.finds_mend_from(count, a, permit) == search.finds_mend_from(count, b, permit)
+
+  day = wrong_day_alike(search, count, permit, a, b) else return
+  next = search.next_count(count, day) else return
+  search_alike(search, next, permit, a, b)
+}
+
+fn wrong_day_alike(
+  search: Search,
+  count: Int,
+  permit: Permit,
+  a: History,
+  b: History,
+) -> time.Date? {
+  proved require are_alike(permit, a, b)
+  claim result == search.wrong_day(count, a, permit)
+    and result == search.wrong_day(count, b, permit)
+
+  arrived = search.arrived(count)
+  line_up(permit, a, arrived, b, arrived)
+  (_, news) = search.divergence(timeline(a, permit, arrived), permit)
+  earlier = search.arrived(count, news)
+  line_up(permit, a, earlier, b, earlier)
+  _ = search.wrong_day(count, b, permit)
+  search.wrong_day(count, a, permit)
 }
