@@ -201,9 +201,12 @@ The proofs cover the calls that return, and don't rule out a panic.
 - `differs_from` is the first day in that range on which the two lists differ.
 - Judged day by day, a notice is a correction only if a retraction has changed a day that both
   permits cover, in a way that both show.
+- A retraction only counts as made good for an office that has periods, or had them in its last
+  notice of the household. There has to be a change that this notice wasn't based on, and some of
+  the changes that count today have to give just what it showed. That is checked on every call.
 
-The last two assume that the journal gives back the last notice's periods and changes in the order
-that they were written in.
+The rules for `differs_from` and for judging day by day assume that the journal gives back the last
+notice's periods and changes in the order that they were written in.
 
 **Proved, of sending and settling:**
 - Every call goes through one function, which has just found that office open, and has checked at
@@ -232,6 +235,7 @@ that they were written in.
   follow a formula for it, which is compared with a plain model.
 - Just when a notice with periods is a correction. That's compared with a plain model, which looks
   at every day.
+- That a mend is always found, so that the news after it is ordinary.
 - The 30 s for an answer, the waits between tries, and that the log shows no field's value.
 - Which batches are refused. Reading the config, the batches and the receipts, the JSON that's sent,
   the journal's contents and snapshots, and what `status` and `view` print.

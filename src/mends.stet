@@ -18,6 +18,13 @@ fn is_made_good(
     any at in history.in_force(today) { not known.basis.has(at) }
   }
 
+  // Changes that still count give all that the office holds, or was shown of what it may still see.
+  claim if result {
+    is_borne_out(known.view(), history, permit, today)
+      or (known.periods is not none
+        and is_borne_out(view_by(history, then, known.basis, today), history, then, today))
+  }
+
   // What it holds may have fields that have been struck off since, and those mustn't decide.
   if known.periods is not none {
     shown = view_by(history, then, known.basis, today)
@@ -35,7 +42,10 @@ fn is_restored(
   basis: [Size],
   today: time.Date,
 ) -> Bool {
-  claim if result { permit.periods_from is not none }
+  claim if result {
+    permit.periods_from is not none and is_borne_out(held, history, permit, today)
+  }
+
   claim if result {
     any at in history.in_force(today) { not basis.has(at) }
   }
@@ -77,6 +87,9 @@ data Search { held: View, reports: List<Report>, from: time.Date, today: time.Da
 
 fn Search.finds_mend(self, history: History, permit: Permit) -> Bool {
   claim result == (@first_count() is some(first) and @finds_mend_from(first, history, permit))
+  claim if result and @has_only_what_counts(history) {
+    is_borne_out(@held, history, permit, @today)
+  }
 
   first = @first_count() else return false
   var count = first
@@ -120,9 +133,14 @@ fn Search.next_count(self, count: Int, day: time.Date) -> Int? {
 // Returns the first day that's wrong at this count. It's none if all was right until a new change
 // took effect, since that one may have been held for later when the mend came.
 fn Search.wrong_day(self, count: Int, history: History, permit: Permit) -> time.Date? {
+  claim if result is none and @has_only_what_counts(history) {
+    is_borne_out(@held, history, permit, @today)
+  }
+
   stages = timeline(history, permit, @arrived(count))
   (day, news) = @divergence(stages, permit)
-  if view_by(history, permit, @arrived(count, news), @today) == @held { none } else { day }
+  earlier = @arrived(count, news)
+  if view_by(history, permit, earlier, @today) == @held { none } else { day }
 }
 
 // Returns the first day on which these stages don't give what's held, or else today. With it comes
@@ -137,6 +155,10 @@ fn Search.divergence(self, stages: [Stage], permit: Permit) -> (time.Date, Stage
 
 // Returns the changes at this count, less the new ones that apply at `news` or after it.
 fn Search.arrived(self, count: Int, news: Stage? = none) -> List<Size> {
+  claim every at in result {
+    any report in @reports { report.position == at }
+  }
+
   @reports
     .filter(report => not report.is_new or (report.position < count and report.is_before(news)))
     .map(report => report.position)
@@ -158,6 +180,18 @@ fn view_from(stages: [Stage], permit: Permit, today: time.Date) -> View {
 }
 
 // ## Terms for the claims
+
+// Whether some of the changes that count today give just this view.
+spec fn is_borne_out(view: View, history: History, permit: Permit, today: time.Date) -> Bool {
+  any positions: List<Size> {
+    (every at in positions { history.counts(at, today) })
+      and view_by(history, permit, positions, today) == view
+  }
+}
+
+spec fn Search.has_only_what_counts(self, history: History) -> Bool {
+  every report in @reports { history.counts(report.position, @today) }
+}
 
 // What the loop in `finds_mend` returns from this count on.
 spec fn Search.finds_mend_from(self, count: Int, history: History, permit: Permit) -> Bool {
