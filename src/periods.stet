@@ -86,6 +86,8 @@ pub fn first_difference(
     }
   } by {
     nothing_changes_between_turns(a, days, day, first_day)
+
+    // The same goes for the other list.
     nothing_changes_between_turns(b, days, day, first_day)
   }
 

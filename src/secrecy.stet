@@ -97,6 +97,9 @@ pub fn notice_hides_secrets(
   second = translate(household, b, permit, known_b, today, told_under)
   prove identical(permit.view(a.state_on(today)), view_of(a, permit, now_a))
   prove identical(permit.view(b.state_on(today)), view_of(b, permit, now_b))
+
+  // The flag is the hard part, and the proof is steadier if it comes first.
+  prove if first is some(one) and second is some(other) { one.is_correction == other.is_correction }
   first == second
 }
 
@@ -273,11 +276,6 @@ fn restore_alike(
   from = permit.periods_from else return
   proof same_changes_count(permit, a, b, today)
   (reports, same) = (reports_of(a, permit, in_a, today), reports_of(b, permit, in_b, today))
-  prove every at in without_secrets(a, permit, a.in_force(today)) {
-    in_a.has(at) == without_secrets(a, permit, in_a).has(at)
-      and in_b.has(at) == without_secrets(b, permit, in_b).has(at)
-  }
-
   prove reports == same
   search = Search { held, reports, from, today }
   if search.first_count() is some(first) { search_alike(search, first, permit, a, b) }
