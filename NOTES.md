@@ -58,8 +58,9 @@ None.
   since up to some point, give just its fields and periods. Of the latter, those that take effect
   after the view was last right are left out. README.md gives the limit.
 - A mend counts if it's right by today's permit, or by that of the last notice less any fields that
-  have been struck off since. The journal has no record of a permit that came and went between them.
-  If the last notice had no list, only today's counts, with the days that it covers today.
+  have been struck off since. By rule 8, which outranks rule 15, a mend may be wrong in those. The
+  journal has no record of a permit that came and went between the two. If the last notice had no
+  list, only today's permit counts, with the days that it covers today.
 - What was taken back has to be visible both under today's permit and under the one that the last
   notice was written for, so a field has to be on both lists. A notice from before the journal kept
   permits is judged by today's alone, leaving out values that the office doesn't hold. A day only

@@ -203,7 +203,8 @@ The proofs cover the calls that return, and don't rule out a panic.
   permits cover, in a way that both show.
 - A retraction only counts as made good for an office that has periods, or had them in its last
   notice of the household. There has to be a change that this notice wasn't based on, and some of
-  the changes that count today have to give just what it showed. That is checked on every call.
+  the changes that count today have to give just what it showed, but for fields that have been
+  struck off since. That is checked on every call.
 
 The rules for `differs_from` and for judging day by day assume that the journal gives back the last
 notice's periods and changes in the order that they were written in.
@@ -235,7 +236,7 @@ notice's periods and changes in the order that they were written in.
   follow a formula for it, which is compared with a plain model.
 - Just when a notice with periods is a correction. That's compared with a plain model, which looks
   at every day.
-- That a mend is always found, so that the news after it is ordinary.
+- That each retraction which is made good is found, so that the news after it is ordinary.
 - The 30 s for an answer, the waits between tries, and that the log shows no field's value.
 - Which batches are refused. Reading the config, the batches and the receipts, the JSON that's sent,
   the journal's contents and snapshots, and what `status` and `view` print.
@@ -246,3 +247,7 @@ afterward.
 The worker keeps everything in memory. With 500,000 households, a million changes and 30 offices, it
 took about 1.5 GB and 6 s to start, and half a minute for the first 1.5 million notices. With
 periods for ten of the offices, it took about 1.7 GB and 8 s.
+
+Looking for what made a retraction good may replay a household's history once for each new change.
+With 200,000 changes reported again, a run took 2 s. But if they're all dated before `periods_from`,
+5,000 took 1.4 s and 20,000 took 23 s.
