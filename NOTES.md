@@ -1,11 +1,13 @@
 # Notes
 
 ## Open questions about the spec
-None.
+- May `previous` repeat what an office took, but may no longer see since its permit was edited? The
+  ticket asks for the fields as it last took them, and rules 1 and 8 forbid these. The rules win for
+  now, so a waste office that loses a district gets `"previous": {}` in those departures.
 
 ## Rules that must always hold
 1. An office never receives a field outside its list, or the fields of a household outside its
-   territory.
+   territory. A departure's `previous` only has those from when the household was inside.
 2. An office never receives a notice in which nothing it can see has changed.
 3. No office hears of a change before its date.
 4. A change whose retraction was accepted before sending leaves no notice, whichever arrived first.
@@ -28,6 +30,10 @@ None.
 14. A mend that changes nothing for an office with periods never makes later news a correction.
 15. A retraction that alters an office's periods, and isn't made good, gives a correction wherever
     the rules below call for one.
+16. Every value in `previous` comes from the last notice of that household that this office took.
+17. `with_previous` changes nothing else in a notice, nor when one is due.
+18. An office without `with_previous` gets the same notices as before there was that option, as
+    fast.
 
 ## Other rules
 - A household's changes apply in the order of their dates, and on the same date as they arrived.
@@ -71,6 +77,10 @@ None.
   periods.
 - For `correction`, a place that an office has lost isn't hidden from it, as long as it had that
   place for its last notice of the household. A field that it has lost is hidden.
+- `previous` leaves out the fields that have been struck off the office's list. It's empty if the
+  last notice was about a place that the office has since lost, unless the household has also had
+  all those values at once in today's territory, as after a move that changed none of them.
+- If the clock goes back, the correction's `previous` repeats what the office was told too early.
 - A notice counts as sent when the office has taken it. So a retraction also cancels one that was
   tried while the office was down.
 - An office without `periods_from` can see only fields, and not dates. So moving a change from one
