@@ -8,7 +8,13 @@ import ./changes { Name }
 import ./hours { Hours }
 import ./permit { Area, Permit }
 
-pub data Office { name: Text, site: web.Site, permit: Permit, hours: Hours }
+pub data Office {
+  name: Text,
+  site: web.Site,
+  permit: Permit,
+  hours: Hours,
+  with_previous: Bool = false,
+}
 
 data OfficeEntry {
   name: Name,
@@ -17,6 +23,7 @@ data OfficeEntry {
   fields: List<Name>,
   hours: Hours,
   periods_from: time.Date?,
+  with_previous: Bool = false,
 }
 
 OfficeEntry is Json { null_is_none = false }
@@ -47,7 +54,13 @@ pub fn read(file: Path) -> List<Office> {
       periods_from: entry.periods_from,
     }
 
-    offices.push(Office { name: entry.name, site, permit, hours: entry.hours })
+    offices.push(Office {
+      name: entry.name,
+      site,
+      permit,
+      hours: entry.hours,
+      with_previous: entry.with_previous,
+    })
   }
 
   offices

@@ -148,6 +148,7 @@ fn post(office: Office, number: Int, stamp: Text?, notices: [Notice]) -> Receipt
 fn is_permitted(notice: Notice, office: Office) -> Bool {
   (notice.periods else []).all(period => are_permitted(period.fields, office))
     and are_permitted(notice.fields, office)
+    and are_permitted(notice.previous, office)
 }
 
 fn are_permitted(shown: Fields?, office: Office) -> Bool {

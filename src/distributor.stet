@@ -199,7 +199,13 @@ spec fn Distributor.is_set_aside(self, office: Str, household: Str) -> Bool {
 }
 
 // Returns the office's next delivery, or none if it has caught up on all that it will take.
-pub fn Distributor.compose(self, office: Str, max_notices: Size, now: Moment) -> Delivery? {
+pub fn Distributor.compose(
+  self,
+  office: Str,
+  max_notices: Size,
+  now: Moment,
+  with_previous: Bool = false,
+) -> Delivery? {
   require @outstanding(office) is none
 
   // Every notice is news to the office, and shows it just its view of that household today.
@@ -225,6 +231,7 @@ pub fn Distributor.compose(self, office: Str, max_notices: Size, now: Moment) ->
             @ledger.desk(office).known.get(item.notice.household) else Knowledge {},
             @today,
             @ledger.desk(office).told_under(item.notice.household),
+            with_previous,
           ),
           item.notice,
         )
@@ -286,6 +293,7 @@ pub fn Distributor.compose(self, office: Str, max_notices: Size, now: Moment) ->
             @ledger.desk(office).known.get(item.notice.household) else Knowledge {},
             @today,
             @ledger.desk(office).told_under(item.notice.household),
+            with_previous,
           ),
           item.notice,
         )
@@ -296,8 +304,9 @@ pub fn Distributor.compose(self, office: Str, max_notices: Size, now: Moment) ->
     known = desk?.known.get(household) else Knowledge {}
     told_under = desk?.told_under(household)
     prove identical(known.view(), @ledger.held(office, household))
-    notice = notices.translate(household, history, backlog.permit, known, @today, told_under)
-      else panic("a backlog only has households with news")
+    notice = notices.translate(
+      household, history, backlog.permit, known, @today, told_under, with_previous,
+    ) else panic("a backlog only has households with news")
     items.push(Item { notice, basis: history.in_force(@today) })
   }
 

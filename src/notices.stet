@@ -21,6 +21,8 @@ pub data Notice {
   since: time.Date?,
   // The household as the office may see it today, or none if it doesn't live in the territory.
   fields: Fields?,
+  // The fields that a change or a departure replaces, if the office asks for them.
+  previous: Fields? = none,
   // Replaces the list that the office holds.
   periods: List<Period>? = none,
   // The first day for which those two lists differ, where the office starts billing again.
@@ -49,6 +51,7 @@ pub fn translate(
   known: Knowledge,
   today: time.Date,
   told_under: Permit? = none,
+  with_previous: Bool = false,
 ) -> Notice? {
   // There's a notice exactly when something that the office can see has changed.
   claim (result is none) == (known.view() == due_view(history, permit, today))
@@ -158,16 +161,22 @@ pub fn translate(
       or corrects_periods(history, permit, then, known, periods, today)
   }
 
+  kind = kind_of(
+    is_same: fields == known.fields,
+    was_held: known.fields is not none,
+    is_held: fields is not none,
+  )
   Notice {
     household,
-    kind: kind_of(
-      is_same: fields == known.fields,
-      was_held: known.fields is not none,
-      is_held: fields is not none,
-    ),
+    kind,
     is_correction: is_taken_back and not is_made_good(history, permit, then, known, today),
     since: stages.last()?.date,
     fields,
+    previous: if with_previous and kind is :change | :departure {
+      repeatable_fields(history, permit, known, stages)
+    } else {
+      none
+    },
     periods: if permit.periods_from is none and held.is_empty() { none } else { periods },
     differs_from: if permit.periods_from is some(from) {
       first_difference(held, periods, from, today)
@@ -184,11 +193,31 @@ table kind_of(is_same: Bool, was_held: Bool, is_held: Bool) -> Kind {
   false | true  | false => :departure
 }
 
+// Returns the fields that the office holds, less any that an edit of its permit has hidden since.
+fn repeatable_fields(
+  history: History,
+  permit: Permit,
+  known: Knowledge,
+  stages: [Stage],
+) -> Fields? {
+  var held = try known.fields
+  held.retain((name, _) => permit.fields.any(permitted => permitted == name))
+
+  // A move that changes no field gives no notice, so they may be true of more than one place.
+  is_from_territory =
+    permit.view(history.replay(known.basis)) is not none or stages.any(stage => stage.shows(held))
+  if is_from_territory { held } else { Map<Text, Text>() }
+}
+
 // A change that altered the office's view, and the view after it.
 data Stage { position: Size, date: time.Date, view: Fields? }
 
 fn Stage.is_before(self, other: Stage) -> Bool {
   @date < other.date or (@date == other.date and @position < other.position)
+}
+
+fn Stage.shows(self, fields: Fields) -> Bool {
+  @view is some(view) and fields.all((name, value) => view.get(name) == value)
 }
 
 fn view_after(stages: [Stage]) -> Fields? { stages.last()?.view }
@@ -327,6 +356,7 @@ fn came_true(told: Fields?, standing: [Stage], stages: [Stage], basis: Set<Size>
 
 pub spec fn Notice.is_allowed_by(self, permit: Permit) -> Bool {
   permit.allows(@fields)
+    and permit.allows(@previous)
     and if @periods is some(periods) {
       every period in periods { permit.allows(period.fields) }
     }

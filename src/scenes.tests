@@ -52,6 +52,7 @@ data Notice {
   kind: Text,
   correction: Bool,
   fields: Map<Text, Text>?,
+  previous: Map<Text, Text>?,
   periods: List<Period>?,
 }
 
@@ -59,7 +60,8 @@ data Body is Json { office: Text, number: Int, stamp: Text?, notices: List<Notic
 data Receipt is Json { number: Int, notices: Int, stamp: Text?, rejected: List<Text>? }
 
 // `counts` has the number of notices in each delivery, and `heard` a few words for each notice that
-// was stored. The office rejects a notice with a value that's in `unstorable`.
+// was stored. `replaced` has the `previous` of those that had one. The office rejects a notice that
+// would have it hold a value that's in `unstorable`.
 pub data FakeOffice {
   counts: List<Int> = [],
   stamps: List<Text?> = [],
@@ -67,6 +69,7 @@ pub data FakeOffice {
   holdings: Map<Text, Map<Text, Text>> = Map(),
   lists: Map<Text, List<Period>> = Map(),
   heard: List<Text> = [],
+  replaced: List<Map<Text, Text>> = [],
   unstorable: List<Text> = [],
   returns_stamps: Bool = true,
   chokes_on_notices: Bool = false,
@@ -133,6 +136,11 @@ fn FakeOffice.apply(edit self, notice: Notice) {
   } else {
     expect notice.fields != @holdings.get(notice.household)
     expect (notice.kind == "arrival") == not @holdings.has(notice.household)
+  }
+
+  if notice.previous is some(previous) {
+    expect previous.all((name, value) => @holdings[notice.household].get(name) == value)
+    @replaced.push(previous)
   }
 
   if notice.periods is some(periods) { @lists[notice.household] = periods }

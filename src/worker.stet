@@ -195,7 +195,8 @@ fn Worker.next_call(edit self, line: Size) -> Call? {
   }
 
   @distributor.set_date(local.date)
-  var delivery = @distributor.compose(office, max_notices_per_delivery, now) else {
+  with_previous = @lines[line].office.with_previous
+  var delivery = @distributor.compose(office, max_notices_per_delivery, now, with_previous) else {
     @lines[line].failures = 0
     return none
   }

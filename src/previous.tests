@@ -1,0 +1,256 @@
+// Runs the real main while Au's office asks what each notice replaces.
+import json
+import server/scenarios {
+  CommandResult, Peers, checkpoint, day, move_clock, set_peer, start_command, wait, write_file,
+}
+import ./changes { Change }
+import ./main
+import ./permit { Fields }
+import ./samples { deregister, move, register, update }
+import ./scenes { FakeOffices, command, config_text, options, report, retract }
+
+with scenarios, Peers = FakeOffices {}
+
+fn config_with(setting: Str = `"with_previous": true`, office: Str = "au") -> Text {
+  name = "\"name\": \"{office}\""
+  config_text().replace(name, "{name}, {setting}")
+}
+
+fn catch_up() { expect command("run --once").exit_code == 0 }
+
+fn deliver(name: Str, changes: [Change]) {
+  report(name, changes)
+  catch_up()
+}
+
+// The offices have taken h1's arrival at Weg 1 in Au, before any of them had the option.
+fn with_tool(scene: fn()) {
+  scenarios.run(main.main, autostart: false, files: [("offices.json", config_text())], () => {
+    deliver("1", [register("c1", 1, "Au")])
+    write_file("offices.json", config_with())
+    scene()
+  })
+}
+
+fn at(street: Str) -> Fields { Map.of_pairs([("street", copy street), ("name", "Müller")]) }
+
+test "a change says what it replaces, just to an office that asks" {
+  (setting, previous) = each(
+    (`"with_previous": true`, `,"previous":{"street":"Weg 1","name":"Müller"}`),
+    (`"with_previous": false`, ""),
+  )
+  with_tool(() => {
+    write_file("offices.json", config_with(setting))
+    since = checkpoint()
+    deliver("2", [move("c2", 1, "Au", "Weg 2"), update("c3", 1, "religion", "ev")])
+    expect since.outgoing_calls("POST").filter(call => call.peer == "au") is [sent]
+      and json.parse(sent.body).at("notices").json() == concat([
+        `[{"household":"h1","kind":"change","correction":false,"since":"2027-03-01",`,
+        `"fields":{"street":"Weg 2","name":"Müller"}`,
+        previous,
+        `}]`,
+      ])
+    expect Peers.tax.heard == ["arrival", "change"] and Peers.tax.replaced.is_empty()
+  })
+}
+
+test "a departure has previous, and an arrival hasn't" {
+  with_tool(() => {
+    deliver("2", [each(move("c2", 1, "Berg", "Gasse 2"), deregister("c2", 1))])
+    deliver("3", [register("c3", 1, "Au")])
+    expect Peers.au.heard == ["arrival", "departure", "arrival"]
+    expect Peers.au.replaced == [at("Weg 1")]
+  })
+}
+
+test "with periods, previous has just the fields, and a history notice has none" {
+  with_tool(() => {
+    write_file("offices.json", config_with(`"with_previous": true, "periods_from": "2027-03-01"`))
+    catch_up()
+    move_clock(day)
+    deliver("2", [move("c2", 2, "Au", "Weg 2")])
+    expect Peers.au.heard == ["arrival", "history", "change"] and Peers.au.lists["h1"].size == 2
+    expect Peers.au.replaced == [at("Weg 1")]
+  })
+}
+
+test "a correction shows what the office was wrongly told" {
+  with_tool(() => {
+    move_clock(day)
+    deliver("2", [move("c2", 2, "Au", "Weg 2")])
+    if each(true, false) { retract("3", "c2") } else { move_clock(-day) }
+    catch_up()
+    expect Peers.au.heard == ["arrival", "change", "correcting change"]
+    expect Peers.au.replaced == [at("Weg 1"), at("Weg 2")]
+  })
+}
+
+test "after a closure, previous is from before it" {
+  with_tool(() => {
+    write_file("offices.json", config_with(office: "tax"))
+    move_clock(3h)
+    _ = start_command("{options} run")
+    for town in ["Berg", "Celle"] {
+      report(town, [move(town, 1, town)])
+      wait(5s)
+    }
+
+    move_clock(day * 2 - 3h)
+    wait(5s)
+    expect Peers.tax.heard == ["arrival", "departure"]
+    expect Peers.tax.replaced == [Map.of_pairs([("town", "Au"), ("religion", "rk")])]
+  })
+}
+
+test "a notice that the office rejected doesn't count" {
+  with_tool(() => {
+    Peers.au.unstorable = ["Weg 2"]
+    report("2", [move("c2", 1, "Au", "Weg 2")])
+    expect command("run --once").exit_code == 3
+
+    deliver("3", [move("c3", 1, "Au", "Weg 3")])
+    expect Peers.au.replaced == [at("Weg 1")]
+  })
+}
+
+test "a notice that got no receipt counts just if the office took it" {
+  is_taken = each(false, true)
+  with_tool(() => {
+    set_peer("au", if is_taken { :late(1s) } else { :down })
+    report("2", [move("c2", 1, "Au", "Weg 2")])
+    expect command("run --once").exit_code == 3
+
+    wait(5s)
+    set_peer("au", :ok)
+    deliver("3", [move("c3", 1, "Au", "Weg 3")])
+    expect Peers.au.replaced[0] == at("Weg 1")
+    expect Peers.au.replaced.get(1) == if is_taken { some(at("Weg 2")) } else { none }
+  })
+}
+
+test "switching the option on or off sends nothing" {
+  with_tool(() => {
+    since = checkpoint()
+    catch_up()
+    write_file("offices.json", config_text())
+    catch_up()
+    expect since.outgoing_calls("POST").is_empty()
+  })
+}
+
+test "previous has neither a field that's been struck off, nor one that's been added" {
+  with_tool(() => {
+    config = config_with(office: "tax")
+    write_file("offices.json", config.replace(`["town", "religion"]`, `["town"]`))
+    catch_up()
+    write_file("offices.json", config)
+    catch_up()
+    town: Fields = Map.of_pairs([("town", "Au")])
+    expect Peers.tax.replaced == [town, town]
+  })
+}
+
+// Au's office has Berg too during the scene, and then loses it.
+fn while_it_has_berg(scene: fn()) {
+  write_file(
+    "offices.json",
+    config_with().replace(`[{"town": "Au"}]`, `[{"town": "Au"}, {"town": "Berg"}]`),
+  )
+  scene()
+  write_file("offices.json", config_with())
+}
+
+test "previous shows nothing of a place that the office has lost" {
+  (town, kind) = each(("Berg", "departure"), ("Au", "change"))
+  with_tool(() => {
+    while_it_has_berg(() => deliver("2", [move("c2", 1, "Berg", "Gasse 2")]))
+    deliver("3", [move("c3", 1, town, "Weg 3")])
+    expect Peers.au.heard == ["arrival", "change", kind]
+    expect Peers.au.replaced == [at("Weg 1"), Map()]
+  })
+}
+
+test "what the office took of a lost place is repeated if it was true in its territory too" {
+  with_tool(() => {
+    while_it_has_berg(() => {
+      deliver("2", [move("c2", 1, "Berg", "Grenzweg 2")])
+      deliver("3", [move("c3", 1, "Au", "Grenzweg 2")])
+    })
+
+    deliver("4", [move("c4", 1, "Au", "Weg 4")])
+    expect Peers.au.replaced == [at("Weg 1"), at("Grenzweg 2")]
+  })
+}
+
+test "whatever fails, previous is what the office last took" {
+  set_time_limit(120s)
+  with_tool(() => {
+    report("2", [move("c2", 1, "Au", "Weg 2")])
+    _ = simulate(() => command("run --once"))
+
+    deliver("3", [move("c3", 1, "Berg")])
+    if Peers.au.heard == ["arrival", "departure"] {
+      expect Peers.au.replaced == [at("Weg 1")]
+    } else {
+      expect Peers.au.heard == ["arrival", "change", "departure"]
+      expect Peers.au.replaced == [at("Weg 1"), at("Weg 2")]
+    }
+  })
+}
+
+test "with_previous has to be true or false" {
+  value = each(`"yes"`, `"true"`, "null", "1", "[]")
+  with_tool(() => {
+    write_file("offices.json", config_with("\"with_previous\": {value}"))
+    for arguments in ["status", "run --once", "view au"] {
+      result = command(arguments)
+      expect result.exit_code == 2
+        and result.stdout == ""
+        and result.stderr.contains("with_previous")
+    }
+  })
+}
+
+fn configure_closed_office(settings: Str) {
+  write_file("offices.json", concat([
+    `{"offices": [{"name": "waste", "url": "http://127.0.0.1:9", "hours": {"open": []},`,
+    `"territory": [{"town": "Altdorf"}], "fields": ["street", "members"], `,
+    settings,
+    "}]}",
+  ]))
+}
+
+test "view and status don't show the option" {
+  scenarios.run(main.main, autostart: false, () => {
+    configure_closed_office(`"with_previous": true`)
+    write_file("data/inbox/1.json", concat([
+      `{"changes": [{"id": "r1", "household": "h1", "type": "register", "date": "2025-01-01",`,
+      `"address": {"town": "Altdorf", "postcode": "90518", "street": "Am Bach 2"},`,
+      `"details": {"members": "2", "name": "Meier"}},`,
+      `{"id": "m1", "household": "h1", "type": "move", "date": "2026-09-01",`,
+      `"address": {"town": "Altdorf", "postcode": "90518", "street": "Lindenweg 3"}}]}`,
+    ]))
+    expect command("run --once") is CommandResult { exit_code: 0, stdout: "", .. }
+
+    row = `{"household":"h1","fields":{"street":"Lindenweg 3","members":"2"}`
+    for value in [true, false] {
+      configure_closed_office("\"with_previous\": {value}")
+      expect command("view waste") == CommandResult { stdout: "{row}}\n" }
+      expect command("status") == CommandResult {
+        stdout: """
+          inbox: 0 waiting, 0 refused
+          registry: 1 household, 0 changes held for later
+          waste: closed, 1 behind, holds 0 households\n
+          """,
+      }
+    }
+
+    configure_closed_office(`"periods_from": "2026-01-01", "with_previous": true`)
+    periods = [
+      `{"from":"2026-01-01","through":"2026-08-31","fields":{"street":"Am Bach 2","members":"2"}}`,
+      `{"from":"2026-09-01","fields":{"street":"Lindenweg 3","members":"2"}}`,
+    ]
+    expect command("view waste")
+      == CommandResult { stdout: "{row},\"periods\":[{periods.join(",")}]}\n" }
+  })
+}
