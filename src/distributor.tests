@@ -161,6 +161,18 @@ fn model_view_then(reports: [Reported], order: [Size], last: Basis, office: Offi
   view
 }
 
+// What the office last took, as far as today's permit lets it see that.
+fn model_previous(reports: [Reported], last: Basis, order: [Size], office: Office) -> Fields? {
+  taken = try model_view_then(reports, last.order, last, office)
+  if model_view(reports, last.order, office) is not none { return taken }
+  for end in 0..=order.size {
+    view = model_view(reports, order[..end], office) else continue
+    if taken.keys().all(name => view.get(name) == taken[name]) { return taken }
+  }
+
+  Map<Text, Text>()
+}
+
 // Whether they differ by today's permit, leaving out values that the office doesn't hold.
 fn differs_now(reports: [Reported], last: Basis, standing: [Size], office: Office) -> Bool {
   (a, b) = (model_view(reports, last.order, office), model_view(reports, standing, office))
@@ -441,8 +453,29 @@ fn World.needs_correction(self, office: Office, family: Family, differing_days: 
     )
 }
 
+// With the option, the next delivery would be the same but for `previous`.
+fn World.check_previous(self, office: Office) {
+  var expected = @distributor.compose(office.name, @max_notices, Moment.epoch())
+  if edit expected is some(delivery) {
+    for edit item in delivery.items {
+      expect item.notice.previous is none
+      if item.notice.kind is :arrival | :history { continue }
+
+      family = Family.from_name(item.notice.household) else panic("there are no others")
+      (last, permit) = (@told_from[(office, copy family.name)], @permit(office))
+      order = model_order(@reports, @today, family)
+      item.notice.previous = model_previous(@reports, last, order, permit)
+      if last.permit == permit { expect item.notice.previous == @held(office, family).fields }
+    }
+  }
+
+  expect @distributor.compose(office.name, @max_notices, Moment.epoch(), with_previous: true)
+    == expected
+}
+
 fn World.dispatch(edit self, office: Office) {
   if @distributor.outstanding(office.name) is not none { return }
+  @check_previous(office)
   delivery = @distributor.compose(office.name, @max_notices, Moment.epoch()) else return
   for item in delivery.items {
     family = Family.from_name(item.notice.household) else panic("there are no others")
