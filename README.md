@@ -39,7 +39,8 @@ notice rejected.
 demo/offices.json shows all of it. Each office has a `name`, a `url`, a `territory` of towns or
 districts, a list of `fields`, and `hours`. All dates and times are Germany's. A window whose
 `until` isn't after its `from` ends on the next day, and `closed` lists whole days off. An office
-may also have a date `periods_from` (see Periods). Restart the worker after an edit.
+may also have a date `periods_from` (see Periods), and `with_previous`, which is `true` or `false`
+(see What a notice replaces). Restart the worker after an edit.
 
 ## Batches from the registry
 
@@ -73,7 +74,7 @@ It gets `POST URL/deliveries`, with up to 500 notices:
 `kind` is `arrival`, `change` or `departure`. `fields` replaces all that the office holds about the
 household, and a departure has none. `since` is the date from which that has been so, and is left
 out if the household never lived there. `correction` says that what it was told before was wrong.
-An office with `periods_from` gets more (see Periods).
+An office with `with_previous` or `periods_from` gets more, as the next two sections say.
 
 **The office takes only the first body that it gets with each number, even an empty one.** Once that
 is stored, it answers every call with that number by a 2xx and a receipt that counts the notices in
@@ -97,6 +98,24 @@ afresh when the office's view of it changes, or the worker restarts. After the o
 An office that refuses a delivery without naming anyone, as by a 422, has given no receipt. The
 worker goes on recalling and offering the same households, so one bad notice can still hold up the
 others.
+
+## What a notice replaces
+
+With `"with_previous": true` in its config, an office also gets `previous` in each `change` and
+`departure`. It has the fields that the notice replaces, changed or not, as the office last took
+them, and never periods:
+
+    {"household": "h1", "kind": "change", "correction": false, "since": "2026-09-01",
+     "fields": {"street": "Lindenweg 3", "members": "2"},
+     "previous": {"street": "Am Bach 2", "members": "2"}}
+
+So a correction shows what the office was wrongly told, and a notice that it rejected or never took
+doesn't count. The option works at once for households that the office already holds. Switching it
+on or off sends nothing.
+
+**After a permit is narrowed,** `previous` doesn't repeat what the office may no longer see. It
+leaves out fields that have been struck off, and is `{}` for a place that the office has lost.
+NOTES.md has the whole rule.
 
 ## Periods
 

@@ -3,6 +3,7 @@
    "territory": [{"town": "Altdorf"}],
    "fields": ["street", "members"],
    "periods_from": "2025-01-01",
+   "with_previous": true,
    "hours": {"open": [{"days": ["mon", "tue", "wed", "thu", "fri", "sat", "sun"],
                        "from": "00:00", "until": "00:00"}]}},
 

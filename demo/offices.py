@@ -49,6 +49,8 @@ def show(office, notice):
     kind = ("correcting " if notice["correction"] else "") + notice["kind"]
     fields = describe(notice.get("fields", {}))
     print(f"{office}: {kind} of {notice['household']} {fields}".strip())
+    if "previous" in notice:
+        print(f"{office}:   replaces {describe(notice['previous'])}")
     for period in notice.get("periods", []):
         days = f"{period['from']} through {period.get('through', 'today')}"
         print(f"{office}:   {days} {describe(period['fields'])}")

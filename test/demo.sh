@@ -40,6 +40,7 @@ waste-altdorf: arrival of h1 street=Lindenweg 3, members=4
 waste-altdorf:   2025-01-01 through today street=Lindenweg 3, members=4
 waste-altdorf:   bill again from 2025-01-01
 waste-altdorf: departure of h1
+waste-altdorf:   replaces street=Lindenweg 3, members=4
 waste-altdorf:   2025-01-01 through 2025-12-31 street=Lindenweg 3, members=4
 waste-altdorf:   bill again from 2026-01-01
 waste-altdorf: correcting arrival of h1 street=Lindenweg 3, members=4

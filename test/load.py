@@ -1,7 +1,7 @@
 #!/usr/bin/env python3
 """Feeds the built program, $PROGRAM, the registry of ten towns with three offices each, and kills it
 while it delivers. Every office has to end up with the view that's worked out here. The waste offices
-have periods.
+have periods, and the offices of every second town have with_previous.
 
 Usage: load.py [HOUSEHOLDS]
 """
@@ -23,6 +23,7 @@ COMMAND = [os.environ["PROGRAM"], "--config", "offices.json", "--data", "data"]
 TOWNS = [f"town{n}" for n in range(10)]
 FIELDS = {"waste": ["street", "members"], "school": ["name", "street", "children"],
           "tax": ["name", "town", "religion"]}
+WITH_PREVIOUS = {f"{kind}-{town}" for kind in FIELDS for town in TOWNS[::2]}
 ALWAYS = {"days": "mon tue wed thu fri sat sun".split(), "from": "00:00", "until": "00:00"}
 
 rng = random.Random(1)
@@ -38,8 +39,10 @@ def take(office, notice):
     held, household, fields = holdings[office], notice["household"], notice.get("fields")
     periods = notice.get("periods", [])
     old_fields, old_periods = held.pop(household, None), lists[office].pop(household, [])
+    previous = old_fields if office in WITH_PREVIOUS and fields != old_fields else None
     if ((fields, periods) == (old_fields, old_periods)
             or (notice["kind"] == "history") != (fields == old_fields)
+            or notice.get("previous") != previous
             or ("periods" in notice) != office.startswith("waste")
             or not set(fields or []) <= set(FIELDS[office.split("-")[0]])):
         mistakes.append((office, notice))
@@ -97,6 +100,7 @@ with open("offices.json", "w") as file:
         {"name": f"{kind}-{town}", "url": f"http://127.0.0.1:{PORT}", "territory": [{"town": town}],
          "fields": fields, "hours": {"open": [ALWAYS]}}
         | ({"periods_from": "2020-07-01"} if kind == "waste" else {})
+        | ({"with_previous": True} if f"{kind}-{town}" in WITH_PREVIOUS else {})
         for kind, fields in FIELDS.items() for town in TOWNS]}, file)
 
 ids = [f"h{n}" for n in range(HOUSEHOLDS)]
