@@ -228,6 +228,14 @@ The proofs cover the calls that return, and don't rule out a panic.
 The rules for `differs_from` and for judging day by day assume that the journal gives back the last
 notice's periods and changes in the order that they were written in.
 
+**Proved, of `previous`:**
+- A notice has it just if it's a `change` or a `departure`, and its office has `with_previous`.
+- Each of its values is one that the office is recorded as holding of that household, in a field
+  that's on its list today.
+- If the changes recorded for the last notice put the household in today's territory, none of those
+  values is left out. If they don't, it only has values that the household has also had there.
+- The option changes nothing else in a notice, nor whether there is one.
+
 **Proved, of sending and settling:**
 - Every call goes through one function, which has just found that office open, and has checked at
   run time that no notice has a field outside its list. It hands the call to the HTTP client once,
@@ -256,6 +264,7 @@ notice's periods and changes in the order that they were written in.
 - Just when a notice with periods is a correction. That's compared with a plain model, which looks
   at every day.
 - That each retraction which is made good is found, so that the news after it is ordinary.
+- Just when `previous` is empty for a place that the office has lost.
 - The 30 s for an answer, the waits between tries, and that the log shows no field's value.
 - Which batches are refused. Reading the config, the batches and the receipts, the JSON that's sent,
   the journal's contents and snapshots, and what `status` and `view` print.

@@ -83,6 +83,30 @@ pub fn translate(
       and (notice.kind is :departure) == (known.fields is not none and notice.fields is none)
   }
 
+  // Just a change or a departure says what it replaces, and only to an office that asks.
+  claim if result is some(notice) {
+    (notice.previous is not none) == (with_previous and notice.kind is :change | :departure)
+  }
+
+  // That never tells the office anything that it doesn't hold.
+  claim if result is some(notice) and notice.previous is some(previous) {
+    known.fields is some(taken) and every name, value in previous { taken.get(name) == value }
+  }
+
+  // It's all that the office holds, if the office still has that place and those fields.
+  claim if result is some(notice)
+      and notice.previous is not none
+      and view_of(history, permit, known.basis) is not none
+      and permit.allows(known.fields) {
+    notice.previous == known.fields
+  }
+
+  claim if result is some(notice) and notice.previous is not none {
+    stages = stages_of(history, permit, history.in_force(today))
+    has_place = view_of(history, permit, known.basis) is not none
+    identical(notice.previous, repeatable_fields(known.fields, permit, has_place, stages))
+  }
+
   claim if result is some(notice) {
     is_unchanged_since(notice.since, history, permit, history.in_force(today))
   }
@@ -173,7 +197,8 @@ pub fn translate(
     since: stages.last()?.date,
     fields,
     previous: if with_previous and kind is :change | :departure {
-      repeatable_fields(history, permit, known, stages)
+      has_place = permit.view(history.replay(known.basis)) is not none
+      repeatable_fields(known.fields, permit, has_place, stages)
     } else {
       none
     },
@@ -194,19 +219,32 @@ table kind_of(is_same: Bool, was_held: Bool, is_held: Bool) -> Kind {
 }
 
 // Returns the fields that the office holds, less any that an edit of its permit has hidden since.
-fn repeatable_fields(
-  history: History,
-  permit: Permit,
-  known: Knowledge,
-  stages: [Stage],
-) -> Fields? {
-  var held = try known.fields
-  held.retain((name, _) => permit.fields.any(permitted => permitted == name))
+// `has_place` says whether it still has the place that its last notice was about.
+fn repeatable_fields(held: Fields?, permit: Permit, has_place: Bool, stages: [Stage]) -> Fields? {
+  claim (result is none) == (held is none)
+  claim permit.allows(result)
+  claim if result is some(repeated) and held is some(taken) {
+    every name, value in repeated { taken.get(name) == value }
+  }
+
+  // Of a place that the office still has, no field on its list is left out.
+  claim if has_place and permit.allows(held) { result == held }
+  claim if has_place and result is some(repeated) and held is some(taken) {
+    every name in permit.fields { repeated.get(name) == taken.get(name) }
+  }
+
+  // Of one that it has lost, it gets no value that the household didn't also have in its territory.
+  claim if not has_place and result is some(repeated) {
+    every name, value in repeated {
+      any stage in stages { stage.view?.get(name) == value }
+    }
+  }
+
+  var fields = try held
+  fields.retain((name, _) => permit.fields.any(permitted => permitted == name))
 
   // A move that changes no field gives no notice, so they may be true of more than one place.
-  is_from_territory =
-    permit.view(history.replay(known.basis)) is not none or stages.any(stage => stage.shows(held))
-  if is_from_territory { held } else { Map<Text, Text>() }
+  if has_place or stages.any(stage => stage.shows(fields)) { fields } else { Map<Text, Text>() }
 }
 
 // A change that altered the office's view, and the view after it.
@@ -350,6 +388,23 @@ fn came_true(told: Fields?, standing: [Stage], stages: [Stage], basis: Set<Size>
   )
   if last_old is none and told is none { return true }
   stages[(last_old else 0)..].any(stage => stage.view == told)
+}
+
+// `with_previous` changes nothing else in a notice, nor whether there is one. Nothing calls this.
+pub fn previous_changes_nothing_else(
+  household: Str,
+  history: History,
+  permit: Permit,
+  known: Knowledge,
+  today: time.Date,
+  told_under: Permit?,
+) -> Bool {
+  claim result
+
+  plain = translate(household, history, permit, known, today, told_under, with_previous: false)
+  notice = translate(household, history, permit, known, today, told_under, with_previous: true)
+    else return plain is none
+  plain == Notice { ..notice, previous: none }
 }
 
 // ## Terms for the claims

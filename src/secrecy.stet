@@ -63,6 +63,7 @@ pub fn notice_hides_secrets(
   b: History,
   known_b: Knowledge,
   today: time.Date,
+  with_previous: Bool,
 ) -> Bool {
   proved require are_alike(permit, a, b), identical(known_a.fields, known_b.fields)
   proved require identical(known_a.periods, known_b.periods)
@@ -93,8 +94,8 @@ pub fn notice_hides_secrets(
   prove by_days_a == by_days_b
   mend_alike(permit, then, a, known_a, b, known_b, today)
 
-  first = translate(household, a, permit, known_a, today, told_under)
-  second = translate(household, b, permit, known_b, today, told_under)
+  first = translate(household, a, permit, known_a, today, told_under, with_previous)
+  second = translate(household, b, permit, known_b, today, told_under, with_previous)
   prove identical(permit.view(a.state_on(today)), view_of(a, permit, now_a))
   prove identical(permit.view(b.state_on(today)), view_of(b, permit, now_b))
 

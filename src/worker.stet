@@ -173,8 +173,13 @@ fn Worker.next_call(edit self, line: Size) -> Call? {
   }
 
   // Notices are written for the date that it is in Germany.
-  claim before Distributor.compose(distributor, _, _, _) {
+  claim before Distributor.compose(distributor, _, _, _, _) {
     last Clock.now() returned time and distributor.today == (old @germany).to_local(time).date
+  }
+
+  // They have `previous` by that office's own setting.
+  claim before Distributor.compose(_, name, _, _, asks) {
+    name == (old @lines)[line].office.name and asks == (old @lines)[line].office.with_previous
   }
 
   // The number is the one that offices are promised, so that a slip in the constant is caught.
