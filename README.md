@@ -181,8 +181,10 @@ If the newest folder is gone:
 The proofs cover the calls that return, and don't rule out a panic.
 
 **Proved, of the registry:**
-- Adding a batch loses, alters and reorders no change, and retracts just the changes that it names,
-  now or as they arrive. A batch that has only retractions passes the registry's check.
+- Adding a batch loses, alters and reorders no change, as long as no two changes share an id.
+  Refusing a batch that reuses one is only tested.
+- A batch retracts just the changes that it names, now or as they arrive. One that has only
+  retractions passes the registry's check.
 - The changes that count on a day are those whose date has come and that aren't retracted. They
   apply by date, and on the same date as they arrived. The others make no difference.
 - A household is registered if a registration counts and no deregistration follows it. Each field
@@ -193,22 +195,24 @@ The proofs cover the calls that return, and don't rule out a panic.
   Germany, or else no `fields`. It's `history` just if those are what the office holds.
 - Every notice differs from what the office is recorded as holding. A delivery has 1 to 500 notices,
   and at most one for a household.
-- There's nothing left to send only when that record equals the office's view of every household,
-  but for those set aside: it last rejected this very view of them, since the worker started. They
-  are in no delivery.
-- Each delivery that's taken clears just its own households from the backlog, even if some are
-  rejected. For that case, the proof assumes that delivery numbers haven't gone down since the
-  start.
+- A household is set aside, and in no delivery, while the office's view of it is the one that it
+  last rejected since the worker started.
+- There's nothing left to send only when the office is recorded as holding its view of every other
+  household.
+- Once a delivery is taken, its households are up to date or set aside, and the others that were due
+  still are. If some are rejected, this assumes that delivery numbers haven't gone down.
 - A change and its retraction, in either order and with no delivery between, leave no notice.
 - `since` is the date of the last change that altered the office's view.
-- Judged by its fields, a notice is a correction only if something that the office was shown has
-  been taken back, both by today's permit and by the one that's recorded for its last notice. If the
-  permit is the same, new fields are always one when there have been only retractions since.
 - A notice, with its dates, periods and `correction`, is the same whatever the fields off the
-  office's list hold, whenever they were updated or retracted, and whichever places outside its
-  territory the household lived in. After an edit, those are the places outside both its old
-  territory and its new one. This is about each notice, and not about their order or when they're
-  sent. NOTES.md says how a retraction can uncover a move between outside places.
+  office's list hold, and whichever places outside its territory the household lived in. An `update`
+  of only such fields makes no difference, whatever its date, and retracted or not.
+
+That last rule has three limits:
+- It doesn't hide that a registration or a move was reported or retracted. Replacing one can change
+  a later notice's `correction`, even if only a hidden field or place was mended.
+- After a permit is edited, it covers the places outside both territories. That a struck-off field
+  can't decide `correction` is only tested.
+- It says nothing of the order of notices, or of when they're sent.
 
 **Proved, of periods,** which are part of the view above:
 - For each day from `periods_from` through today, the list gives just the office's view of the
@@ -218,22 +222,29 @@ The proofs cover the calls that return, and don't rule out a panic.
 - A notice has `periods` just if its office has `periods_from`, or still holds periods of that
   household.
 - `differs_from` is the first day in that range on which the two lists differ.
-- Judged day by day, a notice is a correction only if a retraction has changed a day that both
-  permits cover, in a way that both show.
-- A retraction only counts as made good for an office that has periods, or had them in its last
-  notice of the household. There has to be a change that this notice wasn't based on, and some of
-  the changes that count today have to give just what it showed, but for fields that have been
-  struck off since. That is checked on every call.
 
-The rules for `differs_from` and for judging day by day assume that the journal gives back the last
-notice's periods and changes in the order that they were written in.
+**Proved, of `correction`:**
+- A notice is a correction only if changes behind the office's last notice of that household no
+  longer count, and the rest of them give other fields, today or on a day of its periods. Both
+  today's permit and that notice's have to show the difference.
+- New fields are always a correction if the permit is the same, and nothing but retractions has
+  happened to the household since that notice.
+- A retraction only counts as made good for an office that has periods, or had them in that notice.
+  There has to be a new change, and some of the changes that count today have to give just what the
+  notice showed, less any fields struck off since. That is checked on every call.
+
+So once a household has both a retraction and a new change, even a hidden one, it isn't proved that
+`correction` is right. REVIEWS.md has two cases in which it's wrong.
+
+The rules for `differs_from` and `correction` assume that the journal gives back the last notice,
+and the changes behind it, just as they were written.
 
 **Proved, of `previous`:**
 - A notice has it just if it's a `change` or a `departure`, and its office has `with_previous`.
 - Each of its values is one that the office is recorded as holding of that household, in a field
   that's on its list today.
-- If the changes recorded for the last notice put the household in today's territory, none of those
-  values is left out. If they don't, it only has values that the household has also had there.
+- It has all of those values if the last notice was about a place that's still in the office's
+  territory. Otherwise it only has values that the household has also had in today's territory.
 - The option changes nothing else in a notice, nor whether there is one.
 
 **Proved, of sending and settling:**
