@@ -1,0 +1,102 @@
+// Runs the real main with slips in its config. The offices are never open.
+import server/scenarios { CommandResult, Peers, run_command, write_file }
+import ./main
+import ./scenes { FakeOffices, command, options }
+
+with scenarios, Peers = FakeOffices {}
+
+const north = `{"town": "Altdorf", "district": "Nord"}`
+
+fn set_area(area: Str) {
+  rest = `"url": "http://127.0.0.1:9", "fields": ["street", "members"], "hours": {"open": []}`
+  write_file(
+    "offices.json",
+    """
+      \{"offices": [
+        \{"name": "waste", "territory": [{area}], {rest}},
+        \{"name": "tax", "territory": [\{"town": "Altdorf"}], {rest}, "periods_from": "2026-01-01"}]}
+      """,
+  )
+}
+
+// `district` is JSON.
+fn address(district: Str, street: Str) -> Text {
+  """
+    "address": \{"town": "Altdorf", "district": {district}, "postcode": "90518", "street": "{street}"}
+    """
+}
+
+fn register(number: Int, district: Str, street: Str) -> Text {
+  """
+    \{"id": "r{number}", "household": "h{number}", "type": "register", "date": "2025-01-01",
+     {address(district, street)}, "details": \{"members": "2", "name": "Maier"}}
+    """
+}
+
+fn report(name: Str, changes: [Text]) {
+  write_file("data/inbox/{name}.json", "\{\"changes\": [{changes.join(",")}]}")
+}
+
+fn with_three_households(scene: fn()) {
+  scenarios.run(main.main, autostart: false, () => {
+    set_area(north)
+    move = `"household": "h1", "type": "move", "date": "2026-09-01"`
+    away = `"address": {"town": "Neustadt", "postcode": "91413", "street": "Am Wall 8"}`
+    home = address(`"Nord"`, "Am Bach 2")
+    report("1", [
+      register(1, `"Nord"`, "Am Bach 2"),
+      register(2, `"West"`, "Lindenweg 3"),
+      register(3, "null", "Markt 1"),
+      "\{\"id\": \"m1\", {move}, {away}}",
+      "\{\"id\": \"m2\", {move}, {home}}",
+    ])
+    expect command("run --once") is CommandResult { exit_code: 0, stdout: "", .. }
+    scene()
+  })
+}
+
+test "an address whose district is null is only in a territory that has its whole town" {
+  with_three_households(() => {
+    expect command("view waste") == CommandResult {
+      stdout: `{"household":"h1","fields":{"street":"Am Bach 2","members":"2"}}` + "\n",
+    }
+
+    rows = [("h1", "Am Bach 2"), ("h2", "Lindenweg 3"), ("h3", "Markt 1")].map(((id, street)) => {
+      fields = "\"fields\":\{\"street\":\"{street}\",\"members\":\"2\"}"
+      "\{\"household\":\"{id}\",{fields},\"periods\":[\{\"from\":\"2026-01-01\",{fields}}]}\n"
+    })
+
+    expect command("view tax") == CommandResult { stdout: rows.join("") }
+  })
+}
+
+fn expect_refusal(arguments: Str, key: Str) {
+  for variable in ["", "STET_UNKNOWN_KEYS=warn"] {
+    result = run_command("{variable} {options} {arguments}")
+    expect result.exit_code == 2 and result.stdout == ""
+    expect result.stderr.contains(key) and not result.stderr.contains("STET_UNKNOWN_KEYS")
+  }
+}
+
+test "a slip in a district stops every command, whatever the environment says" {
+  (area, key) = each(
+    (`{"town": "Altdorf", "district": null}`, "district"),
+    (`{"town": "Altdorf", "distrikt": "Nord"}`, "distrikt"),
+  )
+  with_three_households(() => {
+    set_area(area)
+    report("2", [register(4, `"West"`, "Ring 5")])
+    for arguments in ["view waste", "run --once", "status"] { expect_refusal(arguments, key) }
+
+    set_area(north)
+    expect command("status") == CommandResult {
+      stdout: """
+        inbox: 1 waiting, 0 refused
+        registry: 3 households, 0 changes held for later
+        waste: closed, 1 behind, holds 0 households
+        tax: closed, 3 behind, holds 0 households
+
+        """,
+    }
+  })
+}
