@@ -100,3 +100,43 @@ test "a slip in a district stops every command, whatever the environment says" {
     }
   })
 }
+
+// This has every key that a config may have.
+const full_config = """
+  \{"offices": [\{"name": "waste", "url": "http://127.0.0.1:9", "fields": ["street"],
+    "territory": [\{"town": "Altdorf", "district": "Nord"}, \{"town": "Neustadt"}],
+    "periods_from": "2026-01-01", "with_previous": true,
+    "hours": \{"open": [\{"days": ["sun"], "from": "08:00", "until": "09:00"}],
+              "closed": [\{"from": "2027-12-24", "through": "2028-01-02"}]}}]}
+  """
+
+// Returns each position in the full config that comes straight after this text.
+fn positions_after(text: Str) -> List<Size> {
+  var positions = List<Size>()
+  for at in 0..full_config.size {
+    if full_config[..at].ends_with(text) { positions.push(at) }
+  }
+
+  positions
+}
+
+fn expect_wrong_config(text: Str, key: Str) {
+  scenarios.run(main.main, autostart: false, files: [("offices.json", full_config)], () => {
+    expect command("run --once").exit_code == 0
+    write_file("offices.json", text)
+    expect_refusal("run --once", key)
+  })
+}
+
+test "no object in the config takes an unknown key" {
+  (at, value) = (each(positions_after("\{")), each(`"Nord"`, "null"))
+  expect_wrong_config("{full_config[..at]}\"ward\": {value}, {full_config[at..]}", "ward")
+}
+
+test "no key in the config takes null" {
+  at = each(positions_after(`": `))
+  key = full_config[..at - 3].cut_last('"').1 else panic("a key is in quotes")
+  var end = at + 1
+  while json.find_error(full_config[at..end], from_request: false) is not none { end += 1 }
+  expect_wrong_config("{full_config[..at]}null{full_config[end..]}", key)
+}
