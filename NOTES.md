@@ -34,6 +34,7 @@
 17. `with_previous` changes nothing else in a notice, nor when one is due.
 18. An office without `with_previous` gets the same notices as before there was that option, as
     fast.
+19. Only an area with nothing but its `town` gives an office a whole town.
 
 ## Other rules
 - A household's changes apply in the order of their dates, and on the same date as they arrived.

@@ -42,6 +42,10 @@ districts, a list of `fields`, and `hours`. All dates and times are Germany's. A
 may also have a date `periods_from` (see Periods), and `with_previous`, which is `true` or `false`
 (see What a notice replaces). Restart the worker after an edit.
 
+An area of a territory is a whole town if it has only `town`, and a part of it if it also has
+`district`. A null or an unknown key anywhere makes the config wrong: every command then names the
+key, does nothing and exits with 2.
+
 ## Batches from the registry
 
 A batch is a file in inbox/ whose name ends in .json and doesn't begin with a dot. Write it under
