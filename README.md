@@ -87,6 +87,9 @@ that first body: `{"number": 7, "notices": 1}`.
 The receipt should also return that first body's `stamp`, which is random text that no other
 delivery has. If the stamp isn't the one that the worker sent, it counts as no receipt.
 
+A call has 30 s in all. Over https, the handshake can have at most 25 s of those, which is the limit
+of Stet's HTTP client.
+
 If no receipt comes, the worker recalls the delivery: it sends the same number and stamp with no
 notices until one does. That shows whether the office took the delivery, and shuts out a copy that
 turns up late. If it didn't, the worker writes a new delivery from the registry as it is by then.

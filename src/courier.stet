@@ -119,8 +119,9 @@ fn post(office: Office, number: Int, stamp: Text?, notices: [Notice]) -> Receipt
 
   request = web.Request { method: "POST", body: :json(body), effect: :once }
 
-  // The office might be closing a kept connection, and that would lose the call.
-  network = web.Network { reuse: :never }
+  // The office might be closing a kept connection, and that would lose the call. Without
+  // `connect_timeout`, a TLS handshake would only get 10 s.
+  network = web.Network { reuse: :never, connect_timeout: timeout }
   sent = web.Client { site: office.site, timeout, network }.send("/deliveries", request)
   :response(response) = sent else fail NoReceipt { reason: system.unquoted_line(sent.describe()) }
   if not 200 <= response.status <= 299 {
