@@ -81,6 +81,14 @@ test "a stay that's over before the office hears of it is history, with no field
   })
 }
 
+test "a move away and back on one day doesn't show in since" {
+  with_tool(() => {
+    if each(false, true) { write_file("offices.json", config_text()) }
+    report("1", [register("c1", 1, "Au"), move("c2", 9, "Berg"), move("c3", 9, "Au")])
+    expect next_notices() is [notice] and notice.contains(`"since":"2027-03-01"`)
+  })
+}
+
 test "periods begin at midnight on periods_from, and a day that only passes is no news" {
   with_tool(() => {
     set_periods_from("2027-03-21")

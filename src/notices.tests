@@ -90,6 +90,11 @@ test "each office that heard of a retracted move gets its own correction" {
   expect after_retracting(wrong_move(), 5, [], ["Celle"]) is none
 }
 
+test "there's no since if the household never ended a day in the territory" {
+  later = [move("c3", 2, "Berg"), move("c4", 2, "Au")]
+  expect after_retracting(wrong_move(), 5, later, ["Berg"]) is some(notice) and notice.since is none
+}
+
 test "a move to the wrong town is corrected only where it mattered" {
   right = [move("c3", 5, "Celle")]
   expect after_retracting(wrong_move(), 5, right, ["Au"]) is none
