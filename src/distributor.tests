@@ -138,8 +138,13 @@ fn is_visible(reports: [Reported], order: [Size], office: Office, report: Size) 
 }
 
 fn model_since(reports: [Reported], order: [Size], office: Office) -> time.Date? {
-  last = try order.last_where(at => is_visible(reports, order, office, at))
-  march(reports[last].day)
+  for day in reverse 1..=4 {
+    if model_day(reports, order, office, day) != model_day(reports, order, office, day - 1) {
+      return march(day)
+    }
+  }
+
+  none
 }
 
 // The reports that counted for a notice, and whose permit its office had then.

@@ -108,7 +108,7 @@ pub fn translate(
   }
 
   claim if result is some(notice) {
-    is_unchanged_since(notice.since, history, permit, history.in_force(today))
+    is_last_turn(notice.since, history, permit, today)
   }
 
   // Judged by its fields, it's only a correction if something that the office was shown has been
@@ -420,6 +420,24 @@ pub spec fn Notice.is_allowed_by(self, permit: Permit) -> Bool {
 // What the office would see after just these changes.
 pub spec fn view_of(history: History, permit: Permit, positions: [Size]) -> Fields? {
   permit.view(history.replayed(positions))
+}
+
+// Whether this is the last day whose view differs from the day before's, or none if no day's does.
+spec fn is_last_turn(since: time.Date?, history: History, permit: Permit, today: time.Date) -> Bool {
+  view = view_of(history, permit, history.in_force(today))
+  first = since else return every day: time.Date {
+    if day <= today { view_of(history, permit, history.in_force(day)) is none }
+  }
+
+  first <= today
+    and (every day: time.Date {
+      if first <= day <= today { view_of(history, permit, history.in_force(day)) == view }
+    })
+    and if day_before(first) is some(eve) {
+      view_of(history, permit, history.in_force(eve)) != view
+    } else {
+      view is not none
+    }
 }
 
 // Whether this is the date of the last of these changes to alter the office's view, if any did.
