@@ -87,8 +87,7 @@
 - An office without `periods_from` can see only fields, and not dates. So moving a change from one
   past date to another sends it nothing, and it keeps the first `since`. It doesn't hear of a stay
   that began and ended during its closure, or that a stay which it has seen end was retracted.
-- `since` isn't cut to `periods_from`, and a `history` notice has it like any other. It can be the
-  date of changes that undo each other within a day, which begin no period.
+- `since` isn't cut to `periods_from`, and a `history` notice has it like any other.
 - A change isn't hidden once a retraction uncovers it. If a departure is retracted, the next move,
   between two outside places, becomes the one by which the household left. So it can decide whether
   the next notice is a correction, even if a late report has covered it again.

@@ -76,8 +76,9 @@ It gets `POST URL/deliveries`, with up to 500 notices:
        "fields": {"street": "Lindenweg 3", "members": "4"}}]}
 
 `kind` is `arrival`, `change` or `departure`. `fields` replaces all that the office holds about the
-household, and a departure has none. `since` is the date from which that has been so, and is left
-out if the household never lived there. `correction` says that what it was told before was wrong.
+household, and a departure has none. `since` is the date from which that has been so: the last day
+whose view, after all its changes, differs from the day before's. It's left out if there's none, as
+when the household never lived there. `correction` says that what it was told before was wrong.
 An office with `with_previous` or `periods_from` gets more, as the next two sections say.
 
 **The office takes only the first body that it gets with each number, even an empty one.** Once that
@@ -209,7 +210,7 @@ The proofs cover the calls that return, and don't rule out a panic.
 - Once a delivery is taken, its households are up to date or set aside, and the others that were due
   still are. If some are rejected, this assumes that delivery numbers haven't gone down.
 - A change and its retraction, in either order and with no delivery between, leave no notice.
-- `since` is the date of the last change that altered the office's view.
+- `since` is the last day whose view differs from the day before's, and is left out if there's none.
 - A notice, with its dates, periods and `correction`, is the same whatever the fields off the
   office's list hold, and whichever places outside its territory the household lived in. An `update`
   of only such fields makes no difference, whatever its date, and retracted or not.

@@ -250,6 +250,12 @@ spec fn are_by_date(stages: [Stage]) -> Bool {
 
 // The view after all the stages up to the end of this day.
 spec fn staged_on(stages: [Stage], day: time.Date) -> Fields? {
+  claim (result is none and every stage in stages { day < stage.date }) or any at, stage in stages {
+    stage.date <= day
+      and identical(result, stage.view)
+      and every later in at + 1..stages.size { day < stages[later].date }
+  }
+
   last = try stages.last()
   if last.date <= day { last.view } else { staged_on(stages[..stages.size - 1], day) }
 }

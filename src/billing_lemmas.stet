@@ -42,6 +42,31 @@ proof fn stages_give_each_day(history: History, permit: Permit, positions: [Size
   }
 }
 
+proof fn since_is_last_turn(since: time.Date?, history: History, permit: Permit, today: time.Date) {
+  spec stages = stages_of(history, permit, history.in_force(today))
+  claim are_by_date(stages)
+  claim if has_held_since(since, stages) { is_last_turn(since, history, permit, today) }
+
+  stages_follow_dates(history, permit, history.in_force(today), today)
+  spec view = view_of(history, permit, history.in_force(today))
+  prove stages.last()?.view == view
+  prove every day: time.Date {
+    if day <= today {
+      (staged_on(stages, day) == stages.last()?.view)
+        == (view_of(history, permit, history.in_force(day)) == view)
+    }
+  } by {
+    stages_give_each_day(history, permit, history.in_force(today), day)
+    earlier_changes_counted_then(history, day, today)
+    equals_differ_alike(
+      staged_on(stages, day),
+      stages.last()?.view,
+      view_of(history, permit, history.in_force(day)),
+      view,
+    )
+  }
+}
+
 pub proof fn same_changes_give_same_periods(
   a: History,
   b: History,
@@ -89,5 +114,5 @@ proof fn revision_shows_difference(
 }
 
 proof fn equals_differ_alike(a: Fields?, b: Fields?, like_a: Fields?, like_b: Fields?) {
-  claim if a != b and a == like_a and b == like_b { like_a != like_b }
+  claim if a == like_a and b == like_b { (a == b) == (like_a == like_b) }
 }

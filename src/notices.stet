@@ -17,7 +17,7 @@ pub data Notice {
   kind: Kind,
   // What the office was told before was wrong, and hasn't merely gone out of date.
   is_correction: Bool = false,
-  // The date from which this has been so, or none if the household never lived in the territory.
+  // The last day whose view differs from the day before's, if there is one.
   since: time.Date?,
   // The household as the office may see it today, or none if it doesn't live in the territory.
   fields: Fields?,
@@ -107,9 +107,7 @@ pub fn translate(
     identical(notice.previous, repeatable_fields(known.fields, permit, has_place, stages))
   }
 
-  claim if result is some(notice) {
-    is_last_turn(notice.since, history, permit, today)
-  }
+  claim if result is some(notice) { is_last_turn(notice.since, history, permit, today) }
 
   // Judged by its fields, it's only a correction if something that the office was shown has been
   // taken back.
@@ -155,7 +153,7 @@ pub fn translate(
       by_fields
     }
 
-    notice.since == stages.last()?.date
+    notice.since == since_of(stages)
       and notice.is_correction
         == (is_taken_back and not is_made_good(history, permit, then, known, today))
   }
@@ -185,6 +183,7 @@ pub fn translate(
       or corrects_periods(history, permit, then, known, periods, today)
   }
 
+  proof since_is_last_turn(since_of(stages), history, permit, today)
   kind = kind_of(
     is_same: fields == known.fields,
     was_held: known.fields is not none,
@@ -194,7 +193,7 @@ pub fn translate(
     household,
     kind,
     is_correction: is_taken_back and not is_made_good(history, permit, then, known, today),
-    since: stages.last()?.date,
+    since: since_of(stages),
     fields,
     previous: if with_previous and kind is :change | :departure {
       has_place = permit.view(history.replay(known.basis)) is not none
@@ -260,12 +259,23 @@ fn Stage.shows(self, fields: Fields) -> Bool {
 
 fn view_after(stages: [Stage]) -> Fields? { stages.last()?.view }
 
+// Returns the last day that ends with another view than the day before.
+fn since_of(stages: [Stage]) -> time.Date? {
+  claim if are_by_date(stages) { has_held_since(result, stages) }
+
+  for at, stage in reverse stages {
+    before = stages.get(at - 1)
+    if before?.date != stage.date and before?.view != stages.last()?.view { return stage.date }
+  }
+
+  none
+}
+
 // Returns these changes as the office would see them. The rest are left out here, so that neither a
 // notice's date nor its being a correction can give them away.
 fn timeline(history: History, permit: Permit, positions: [Size]) -> List<Stage> {
   claim identical(result, stages_of(history, permit, positions))
   claim view_after(result) == view_of(history, permit, positions)
-  claim is_unchanged_since(result.last()?.date, history, permit, positions)
   claim every stage in result { positions.has(stage.position) }
   claim every stage in result { permit.allows(stage.view) }
 
@@ -274,7 +284,6 @@ fn timeline(history: History, permit: Permit, positions: [Size]) -> List<Stage> 
     invariant identical(state, history.replayed(positions[..done]))
     invariant identical(stages, stages_of(history, permit, positions[..done]))
     invariant view_after(stages) == view_of(history, permit, positions[..done])
-    invariant is_unchanged_since(stages.last()?.date, history, permit, positions[..done])
     invariant every stage in stages { positions.has(stage.position) }
     invariant every stage in stages { permit.allows(stage.view) }
 
@@ -423,7 +432,12 @@ pub spec fn view_of(history: History, permit: Permit, positions: [Size]) -> Fiel
 }
 
 // Whether this is the last day whose view differs from the day before's, or none if no day's does.
-spec fn is_last_turn(since: time.Date?, history: History, permit: Permit, today: time.Date) -> Bool {
+spec fn is_last_turn(
+  since: time.Date?,
+  history: History,
+  permit: Permit,
+  today: time.Date,
+) -> Bool {
   view = view_of(history, permit, history.in_force(today))
   first = since else return every day: time.Date {
     if day <= today { view_of(history, permit, history.in_force(day)) is none }
@@ -440,20 +454,19 @@ spec fn is_last_turn(since: time.Date?, history: History, permit: Permit, today:
     }
 }
 
-// Whether this is the date of the last of these changes to alter the office's view, if any did.
-pub spec fn is_unchanged_since(
-  since: time.Date?,
-  history: History,
-  permit: Permit,
-  positions: [Size],
-) -> Bool {
-  last = positions.last() else return since is none
-  earlier = positions[..positions.size - 1]
-  if view_of(history, permit, positions) == view_of(history, permit, earlier) {
-    is_unchanged_since(since, history, permit, earlier)
-  } else {
-    since is not none and since == history.entries.get(last)?.change.date
-  }
+// The same, in terms of stages.
+spec fn has_held_since(since: time.Date?, stages: [Stage]) -> Bool {
+  view = stages.last()?.view
+  first = since else return every day: time.Date { staged_on(stages, day) is none }
+  (any stage in stages { stage.date == first })
+    and (every day: time.Date {
+      if first <= day { staged_on(stages, day) == view }
+    })
+    and if day_before(first) is some(eve) {
+      staged_on(stages, eve) != view
+    } else {
+      view is not none
+    }
 }
 
 // Those of these changes that alter the office's view.
