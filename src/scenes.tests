@@ -63,6 +63,7 @@ data Receipt is Json { number: Int, notices: Int, stamp: Text?, rejected: List<T
 // was stored. `replaced` has the `previous` of those that had one. The office rejects a notice that
 // would have it hold a value that's in `unstorable`.
 pub data FakeOffice {
+  permitted: List<Text> = ["street", "name"],
   counts: List<Int> = [],
   stamps: List<Text?> = [],
   rejected: List<List<Text>> = [],
@@ -79,7 +80,7 @@ pub data FakeOffice {
 pub shared type FakeOffices {
   pub au: FakeOffice = FakeOffice {},
   pub berg: FakeOffice = FakeOffice {},
-  pub tax: FakeOffice = FakeOffice { returns_stamps: false },
+  pub tax: FakeOffice = FakeOffice { permitted: ["town", "religion"], returns_stamps: false },
 }
 
 pub FakeOffices is Peers {
@@ -87,17 +88,17 @@ pub FakeOffices is Peers {
     body = json.decode<Body>(request.body) catch e { panic("{e}") }
     expect request.route == ["POST", "deliveries"] and body.office == request.peer
     match request.peer {
-      "au" => @au.receive(body, ["street", "name"])
-      "berg" => @berg.receive(body, ["street", "name"])
-      else => @tax.receive(body, ["town", "religion"])
+      "au" => @au.receive(body)
+      "berg" => @berg.receive(body)
+      else => @tax.receive(body)
     }
   }
 }
 
-fn FakeOffice.receive(edit self, body: Body, permitted: [Text]) -> FakeResponse {
+fn FakeOffice.receive(edit self, body: Body) -> FakeResponse {
   expect 1 <= body.number <= @counts.size + 1
   for notice in body.notices {
-    for fields in notice.shown() { expect fields.all((name, _) => permitted.has(name)) }
+    for fields in notice.shown() { expect fields.all((name, _) => @permitted.has(name)) }
   }
 
   if @chokes_on_notices and not body.notices.is_empty() { return FakeResponse { status: 422 } }

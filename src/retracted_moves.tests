@@ -1,0 +1,95 @@
+// Runs the real main through stories that end in a notice, and looks at its `correction`.
+import format
+import json
+import time
+import server/scenarios { Peers, write_file }
+import ./changes { Batch, Change, Effect, Household, Move, Update }
+import ./main
+import ./samples { address }
+import ./scenes { FakeOffices, command, config_text }
+
+with scenarios, Peers = FakeOffices {}
+
+fn change(id: Str, day: Str, effect: Effect) -> Change {
+  date = time.Date.parse(day) else panic("it's a date")
+  Change { id, household: "h1", date, effect: format.Flat(effect) }
+}
+
+fn register(id: Str, day: Str = "2025-01-01", members: Str = "2", name: Str = "Maier") -> Change {
+  var household = Household { address: address("Altdorf", "Am Bach 2") }
+  household.details["members"] = members
+  household.details["name"] = name
+  change(id, day, :register(household))
+}
+
+fn move(id: Str, day: Str, town: Str, street: Str) -> Change {
+  change(id, day, :move(Move { address: address(town, street) }))
+}
+
+fn set_members(id: Str, day: Str, members: Str) -> Change {
+  var update = Update { details: Map() }
+  update.details["members"] = members
+  change(id, day, :update(update))
+}
+
+fn departure(id: Str, day: Str = "2026-09-01") -> Change { move(id, day, "Neustadt", "Am Wall 8") }
+
+fn way_back(id: Str, day: Str) -> Change { move(id, day, "Altdorf", "Am Bach 2") }
+
+fn batch(changes: [Change], retracted: [Str] = []) -> Batch {
+  var batch = Batch { changes }
+  for id in retracted { batch.retractions.push(id) }
+  batch
+}
+
+// Each batch is followed by `run --once`. Returns what an office hears that has Altdorf, and the
+// fields `street` and `members`.
+fn heard_after(batches: [Batch], periods_from: Str? = none) -> List<Text> {
+  var terms: Text = `["street", "members"]`
+  if periods_from is some(date) { terms.add(", \"periods_from\": \"{date}\"") }
+  config = config_text().replace(`"Au"`, `"Altdorf"`).replace(`["street", "name"]`, terms)
+  scenarios.run(main.main, autostart: false, files: [("offices.json", config)], () => {
+    Peers.au.permitted = ["street", "members"]
+    for each_batch in batches {
+      write_file("data/inbox/batch.json", json.encode(each_batch))
+      expect command("run --once").exit_code == 0
+    }
+  })
+
+  Peers.au.heard
+}
+
+// ## Late reports
+
+// The office takes h1's arrival, and then `wrong`. That's retracted after `late`, in the same batch
+// or the next.
+fn heard_after_late(wrong: Change, late: [Change]) -> List<Text> {
+  told: List<Batch> = [batch([register("r1")]), batch([wrong])]
+  if each(false, true) { return heard_after(told + [batch(late, [wrong.id])]) }
+  heard_after(told + [batch(late), batch([], [wrong.id])])
+}
+
+test "an earlier month away doesn't make a retracted departure true" {
+  late = [move("m2", "2025-03-01", "Burgthann", "Ring 1"), way_back("m3", "2025-04-01")]
+  expect heard_after_late(departure("m1"), late) == ["arrival", "departure", "correcting arrival"]
+}
+
+test "an earlier month with the same value doesn't make a retracted update true" {
+  late = [set_members("u2", "2025-03-01", "3"), set_members("u3", "2025-04-01", "2")]
+  expect heard_after_late(set_members("u1", "2026-09-01", "3"), late)
+    == ["arrival", "change", "correcting change"]
+}
+
+test "an absence makes it true if it includes the date that the office was told, or begins later" {
+  (out, back, arrival) = each(
+    ("2026-08-01", "2026-09-01", "correcting arrival"),
+    ("2026-08-01", "2026-09-02", "arrival"),
+    ("2026-09-01", "2026-09-02", "arrival"),
+    ("2026-10-01", "2026-11-01", "arrival"),
+  )
+  expect heard_after([
+    batch([register("r1")]),
+    batch([departure("m1")]),
+    batch([departure("m2", out), way_back("m3", back)], ["m1"]),
+  ]) == ["arrival", "departure", arrival]
+}
