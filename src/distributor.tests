@@ -458,6 +458,34 @@ fn World.needs_correction(self, office: Office, family: Family, differing_days: 
     )
 }
 
+// Whether the office holds fields that a retracted report brought about, and that haven't been true
+// at any time from its date on. This takes nothing from the rules for corrections.
+fn World.holds_retracted_report(self, office: Office, family: Family) -> Bool {
+  last = @told_from.get((office, copy family.name)) else return false
+  if last.permit != @permit(office) { return false }
+  if last.periods_from is not none or @periods_from.has(office) { return false }
+
+  order = model_order(@reports, @today, family)
+  [wrong] = last.order.filter(at => not order.has(at)) else return false
+  (held, day) = (@held(office, family).fields, @reports[wrong].day)
+  if model_since(@reports, last.order, last.permit) != march(day) { return false }
+
+  // It was told that because of this report, and with it that would still be so on its date.
+  with_it = (order + [wrong]).sorted_by(at => (@reports[at].day, at))
+  if model_view(@reports, last.order.filter(at => at != wrong), last.permit) == held
+      or model_day(@reports, with_it, last.permit, day) != held {
+    return false
+  }
+
+  for end, at in order {
+    if @reports[at].day >= day and model_view(@reports, order[..end + 1], last.permit) == held {
+      return false
+    }
+  }
+
+  model_day(@reports, order, last.permit, day) != held
+}
+
 // With the option, the next delivery would be the same but for `previous`.
 fn World.check_previous(self, office: Office) {
   var expected = @distributor.compose(office.name, @max_notices, Moment.epoch())
@@ -499,6 +527,7 @@ fn World.dispatch(edit self, office: Office) {
     expect (item.notice.kind is :arrival) == (held.fields is none and view.fields is not none)
     expect @was_taken_back or not item.notice.is_correction
     expect not (@was_right.has(key) and item.notice.is_correction)
+    if @holds_retracted_report(office, family) { expect item.notice.is_correction }
     expect item.notice.since is none or item.notice.since is some(date) and date <= march(@today)
     expect item.notice.since == model_since(@reports, order, permit)
     expect item.notice.is_correction == @needs_correction(office, family, differing_days)
@@ -666,6 +695,21 @@ test "an office gets a correction just when a retraction took back what it was s
     }
   }
 
+  world.catch_up()
+}
+
+test "no late report hides a correction" (known: Rumors, wrong: Rumor, late: Rumors) {
+  var world = World.new(max_notices: 2)
+  world.step(:set_date(4))
+  for rumor in known { world.report(:h1, rumor.day, rumor.report) }
+  world.report(:h1, wrong.day, wrong.report)
+  world.catch_up()
+
+  // The same was so for a while, from an earlier day.
+  at = world.reports.size - 1
+  world.report(:h1, each(1, 2), wrong.report)
+  for rumor in late { world.report(:h1, rumor.day, rumor.report) }
+  world.retract(at)
   world.catch_up()
 }
 
