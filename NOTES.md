@@ -11,7 +11,8 @@
 2. An office never receives a notice in which nothing it can see has changed.
 3. No office hears of a change before its date.
 4. A change whose retraction was accepted before sending leaves no notice, whichever arrived first.
-   An office that still holds what it was told of a retracted move gets a correction.
+   An office that still holds what it was told of a retracted move gets a correction, unless it
+   proved true after all.
 5. After catching up, each office holds exactly its permitted view of the registry. One that has
    rejected a household is still behind on it.
 6. No change is lost and no notice is taken twice, whatever crashes or goes unanswered.
@@ -25,15 +26,15 @@
 11. After catching up, an office with `periods_from` holds exactly its permitted view for every day
     from then through today, however late or often the registry was corrected.
 12. Periods reveal no hidden field or place, no future change, and no day before `periods_from`.
-13. An office that never had `periods_from` gets the same notices as before there were periods, as
-    fast.
+13. An office that never had `periods_from` gets the notices that it would if there were no periods,
+    as fast.
 14. A mend that changes nothing for an office with periods never makes later news a correction.
 15. A retraction that alters an office's periods, and isn't made good, gives a correction wherever
     the rules below call for one.
 16. Every value in `previous` comes from the last notice of that household that this office took.
 17. `with_previous` changes nothing else in a notice, nor when one is due.
-18. An office without `with_previous` gets the same notices as before there was that option, as
-    fast.
+18. An office without `with_previous` gets the notices that it would if there were no such option,
+    as fast.
 19. Only an area with nothing but its `town` gives an office a whole town.
 
 ## Other rules
@@ -53,7 +54,8 @@
 - A change that's reported late is ordinary news. Judged by its fields, a notice is a correction
   only if a retraction took back something that the office was shown, and no later change made that
   true after all. What was true only before the last standing change that the office can see doesn't
-  count.
+  count, and nor does a stretch whose last day is before the `since` that it was told. That `since`
+  is worked out afresh, without any fields that have been struck off.
 - If a notice and the household's last both have `periods`, it's a correction if the lists differ on
   a day for which a retraction took back what the held one shows, even an absence.
 - A date that's corrected to an earlier one is a correction too: a retraction took back a day on

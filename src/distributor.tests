@@ -137,14 +137,15 @@ fn is_visible(reports: [Reported], order: [Size], office: Office, report: Size) 
   model_view(reports, order[..at], office) != model_view(reports, order[..at + 1], office)
 }
 
-fn model_since(reports: [Reported], order: [Size], office: Office) -> time.Date? {
-  for day in reverse 1..=4 {
-    if model_day(reports, order, office, day) != model_day(reports, order, office, day - 1) {
-      return march(day)
-    }
-  }
+fn last_turn(reports: [Reported], order: [Size], view: fn([Size]) -> Fields?) -> Int? {
+  [1, 2, 3, 4].last_where(
+    day => view(order.filter(at => reports[at].day <= day))
+      != view(order.filter(at => reports[at].day < day))
+  )
+}
 
-  none
+fn model_since(reports: [Reported], order: [Size], office: Office) -> time.Date? {
+  march(try last_turn(reports, order, some_of => model_view(reports, some_of, office)))
 }
 
 // The reports that counted for a notice, and whose permit its office had then.
@@ -199,8 +200,14 @@ fn model_correction(reports: [Reported], last: Basis, order: [Size], office: Off
     at => standing.has(at)
       and (is_visible(reports, standing, office, at) or is_visible(reports, order, office, at))
   )
-  for end in (last_visible else 0)..order.size {
-    if model_view(reports, order[..end + 1], office) == told { return false }
+  since = last_turn(reports, last.order, some_of => model_view_then(reports, some_of, last, office))
+    else 0
+  for count in (last_visible else -1) + 1..=order.size {
+    // That has to be on the date that the office was told, or later.
+    is_over = order[..count].all(
+      at => reports[at].day < since or not is_visible(reports, order, office, at)
+    ) and order[count..].any(at => reports[at].day <= since)
+    if not is_over and model_view(reports, order[..count], office) == told { return false }
   }
 
   true
@@ -478,9 +485,8 @@ fn World.holds_retracted_report(self, office: Office, family: Family) -> Bool {
   }
 
   for end, at in order {
-    if @reports[at].day >= day and model_view(@reports, order[..end + 1], last.permit) == held {
-      return false
-    }
+    if @reports[at].day < day or not is_visible(@reports, order, last.permit, at) { continue }
+    if model_view(@reports, order[..end + 1], last.permit) == held { return false }
   }
 
   model_day(@reports, order, last.permit, day) != held

@@ -143,6 +143,7 @@ pub fn translate(
     by_fields = needs_correction(
       known,
       view_of(history, permit, known.basis),
+      since_of(stages_of(history, then, known.basis)),
       stages_of(history, permit, kept),
       stages,
     ) and view_of(history, then, known.basis) != view_of(history, then, kept)
@@ -171,10 +172,10 @@ pub fn translate(
       and every stage in stages { known.basis.has(stage.position) }
   }
 
-  corrects_fields = was_misinformed(history, permit, known, stages, today)
+  then = permit_then(told_under, permit)
+  corrects_fields = was_misinformed(history, permit, then, known, stages, today)
     and could_see_mistake(history, told_under, permit, known, today)
   prove if fields != known.fields and has_only_retractions { corrects_fields }
-  then = permit_then(told_under, permit)
   is_taken_back = if permit.periods_from is none or known.periods is none {
     corrects_fields
   } else {
@@ -300,6 +301,7 @@ fn timeline(history: History, permit: Permit, positions: [Size]) -> List<Stage> 
 fn was_misinformed(
   history: History,
   permit: Permit,
+  then: Permit,
   known: Knowledge,
   stages: [Stage],
   today: time.Date,
@@ -309,6 +311,7 @@ fn was_misinformed(
   claim result == needs_correction(
     known,
     shown,
+    since_of(stages_of(history, then, known.basis)),
     stages_of(history, permit, history.still_in_force(known.basis, today)),
     stages,
   )
@@ -324,9 +327,10 @@ fn was_misinformed(
   if kept.size == known.basis.size { return false }
 
   told = permit.view(history.replay(known.basis))
+  since = since_of(timeline(history, then, known.basis))
   standing = timeline(history, permit, kept)
   loses_something(known.fields, told, view_after(standing))
-    and not came_true(told, standing, stages, Set.of(known.basis))
+    and not came_true(told, since, standing, stages, Set.of(known.basis))
 }
 
 // The permit that the office had, less the fields that have been struck off since. Those are hidden
@@ -380,10 +384,17 @@ fn loses_something(held: Fields?, told: Fields?, standing: Fields?) -> Bool {
 }
 
 // A later change may have made it true after all, as when a move is retracted only to be reported
-// again with another date. What was so before the last change that stands doesn't count.
-fn came_true(told: Fields?, standing: [Stage], stages: [Stage], basis: Set<Size>) -> Bool {
+// again with another date. What was only so before the last change that stands doesn't count, and
+// nor does what was over by `since`.
+fn came_true(
+  told: Fields?,
+  since: time.Date?,
+  standing: [Stage],
+  stages: [Stage],
+  basis: Set<Size>,
+) -> Bool {
   claim result == any count in 0..=stages.size {
-    stages[..count].last()?.view == told and every at in count..stages.size {
+    bears_out(stages, count, told, since) and every at in count..stages.size {
       not basis.has(stages[at].position) and not precedes(stages[at], standing)
     }
   }
@@ -395,8 +406,20 @@ fn came_true(told: Fields?, standing: [Stage], stages: [Stage], basis: Set<Size>
   last_old = stages.find_last_where(
     stage => basis.has(stage.position) or (standing.last() is some(last) and stage.is_before(last))
   )
-  if last_old is none and told is none { return true }
-  stages[(last_old else 0)..].any(stage => stage.view == told)
+  for count in (last_old else -1) + 1..stages.size + 1 {
+    if bears_out(stages, count, told, since) { return true }
+  }
+
+  false
+}
+
+// Whether the view after the first `count` stages is `told`, and isn't over before `since`.
+fn bears_out(stages: [Stage], count: Int, told: Fields?, since: time.Date?) -> Bool {
+  start = stages.get(count - 1)
+  if start?.view != told { return false }
+
+  (some(day), some(end)) = (since, stages.get(count)?.date) else return true
+  day < end or start?.date == day
 }
 
 // `with_previous` changes nothing else in a notice, nor whether there is one. Nothing calls this.
@@ -482,15 +505,16 @@ spec fn stages_of(history: History, permit: Permit, positions: [Size]) -> [Stage
 }
 
 // What the office was told is contradicted by the changes that stand, and hasn't been so at any
-// time since the last of those that it can see.
+// time from `since` on, after the last of those that it can see.
 spec fn needs_correction(
   known: Knowledge,
   told: Fields?,
+  since: time.Date?,
   standing: [Stage],
   stages: [Stage],
 ) -> Bool {
   is_contradicted(known.fields, told, standing.last()?.view) and not any count in 0..=stages.size {
-    stages[..count].last()?.view == told and every at in count..stages.size {
+    bears_out(stages, count, told, since) and every at in count..stages.size {
       not known.basis.has(stages[at].position) and not precedes(stages[at], standing)
     }
   }
