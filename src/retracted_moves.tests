@@ -93,3 +93,64 @@ test "an absence makes it true if it includes the date that the office was told,
     batch([departure("m2", out), way_back("m3", back)], ["m1"]),
   ]) == ["arrival", "departure", arrival]
 }
+
+// ## Mends
+
+fn mend(day: Str = "2025-01-01") -> Batch { batch([register("r2", day, name: "Meier")], ["r1"]) }
+
+fn with_and_without_periods() -> Str? { each(none, "2026-01-01") }
+
+test "a retracted departure is corrected after a mended name or date" {
+  wrong = each(departure("m1"), change("m1", "2026-09-01", :deregister))
+  day = each("2025-01-01", "2025-02-01", "2024-12-01")
+  story = [batch([register("r1")]), batch([wrong]), mend(day), batch([], ["m1"])]
+  expect heard_after(story, with_and_without_periods())
+    == ["arrival", "departure", "correcting arrival"]
+}
+
+test "so it is if the mend comes in the same batch" {
+  story = [batch([register("r1")]), batch([departure("m1")]), batch(mend().changes, ["r1", "m1"])]
+  expect heard_after(story, with_and_without_periods())
+    == ["arrival", "departure", "correcting arrival"]
+}
+
+test "a departure's date is corrected after a mend" {
+  story = [
+    batch([register("r1")]),
+    batch([departure("m1")]),
+    mend(each("2025-01-01", "2025-02-01")),
+    batch([departure("m2", each("2026-10-01", "2026-08-01"))], ["m1"]),
+  ]
+  expect heard_after(story, "2026-01-01") == ["arrival", "departure", "correcting history"]
+}
+
+test "a retracted return is corrected after a mended street outside the territory" {
+  story = [
+    batch([register("r1")]),
+    batch([departure("m1")]),
+    batch([way_back("m2", "2026-11-01")]),
+    batch([move("m3", "2026-09-01", "Neustadt", "Am Wall 9")], ["m1"]),
+    batch([], ["m2"]),
+  ]
+  expect heard_after(story, with_and_without_periods())
+    == ["arrival", "departure", "arrival", "correcting departure"]
+}
+
+test "a late report after a mend is ordinary news" {
+  lindenweg = move("m1", "2026-09-01", "Altdorf", "Lindenweg 3")
+  (held, late) = each(
+    (set_members("u1", "2026-12-01", "3"), lindenweg),
+    (lindenweg, set_members("u1", "2026-03-01", "3")),
+  )
+  story = [batch([register("r1"), held]), mend(each("2025-01-01", "2025-02-01")), batch([late])]
+  expect heard_after(story, with_and_without_periods()) == ["arrival", "change"]
+}
+
+test "a date that the office was told isn't mended by reporting another" {
+  story = [
+    batch([register("r1"), set_members("u1", "2026-12-01", "3")]),
+    batch([set_members("u2", each("2026-11-01", "2026-12-15"), "3")], ["u1"]),
+    batch([move("m1", "2026-09-01", "Altdorf", "Lindenweg 3")]),
+  ]
+  expect heard_after(story) == ["arrival", "correcting change"]
+}
