@@ -1,0 +1,97 @@
+// Tells each story twice. In one the office hears of a household before a mend, and in the other
+// only after it. Few stories have a mend that can't be seen and then matters, so this draws many.
+import random
+import ./changes { Change }
+import ./history { History }
+import ./notices { Knowledge, Notice }
+import ./permit { Fields, Permit }
+import ./samples { deregister, history_of, march, move, permit_for, register, update }
+
+const last_day = 6
+
+fn draw_change(edit rng: random.Rng) -> Change {
+  day = 1 + rng.below(last_day)
+  match rng.below(10) {
+    0 => register("c", day, "Au")
+    1 => register("c", day, "Berg")
+    2 => move("c", day, "Au")
+    3 => move("c", day, "Au", "Gasse 2")
+    4 => move("c", day, "Berg")
+    5 => move("c", day, "Berg", "Gasse 2")
+    6 => update("c", day, "name", "Maier")
+    7 => update("c", day, "name", "Müller")
+    8 => update("c", day, "religion", "ev")
+    else => deregister("c", day)
+  }
+}
+
+fn is_hidden(change: Change) -> Bool {
+  change.effect.value is :update(hidden) and hidden.details.has("religion")
+}
+
+// Replaces a change, and returns whether that leaves the office's view of every day as it was. The
+// replacement may have another date, another effect or both, and may take two changes.
+fn draw_mend(edit history: History, office: Permit, edit rng: random.Rng) -> Bool {
+  views = daily_views(history, office)
+  at = rng.below(history.entries.size)
+  wrong = history.entries[at].change
+  var first = draw_change(edit rng)
+  if rng.below(2) == 0 { first.date = wrong.date }
+  if rng.below(2) == 0 { first.effect = wrong.effect }
+
+  // An update of a hidden field mustn't sway a notice, so it can't pair with any other change.
+  if is_hidden(wrong) != is_hidden(first) { return false }
+
+  history.retract(at)
+  var without_first = copy history
+  _ = history.add(first)
+  if daily_views(history, office) == views { return true }
+
+  second = draw_change(edit rng)
+  _ = (history.add(second), without_first.add(second))
+  daily_views(history, office) == views and daily_views(without_first, office) != views
+}
+
+// Periods leave out the days before them, but for those that decide `since`.
+fn daily_views(history: History, office: Permit) -> List<Fields?> {
+  views = List.filled_by(last_day, at => office.view(history.state_on(march(at + 1))))
+  eve_of_since = views.find_last_where(view => view != views[last_day - 1]) else 0
+  views[min((office.periods_from?.day else 1) - 1, eve_of_since)..]
+}
+
+fn caught_up(history: History, office: Permit) -> Knowledge {
+  view = notices.view_on(history, office, march(last_day))
+  Knowledge {
+    fields: view.fields,
+    basis: history.in_force(march(last_day)),
+    periods: office.periods_from.map(_ => view.periods),
+  }
+}
+
+fn next_notice(history: History, office: Permit, known: Knowledge) -> Notice? {
+  notices.translate("h1", history, office, known, march(last_day))
+}
+
+fn check_story(office: Permit, edit rng: random.Rng) {
+  var history = history_of([register("c", 1, "Au")])
+  for _ in 0..rng.below(5) { _ = history.add(draw_change(edit rng)) }
+  told_before = caught_up(history, office)
+  if not draw_mend(edit history, office, edit rng) { return }
+
+  told_after = caught_up(history, office)
+  for _ in 0..4 {
+    if rng.below(2) == 0 {
+      history.retract(rng.below(history.entries.size))
+    } else {
+      _ = history.add(draw_change(edit rng))
+    }
+
+    expect next_notice(history, office, told_before) == next_notice(history, office, told_after)
+  }
+}
+
+test "after a mend that an office can't see, its notices are as if all had been right at once" {
+  office = Permit { ..permit_for(["Au"]), periods_from: each(none, march(1), march(3), march(9)) }
+  var rng = random.new(each(1..=4))
+  for _ in 0..2000 { check_story(office, edit rng) }
+}
