@@ -1,9 +1,13 @@
 // All that the registry has ever reported about one household. Its state on any day is worked out
 // from this, so a future change needs no timer and a retraction needs no undo.
 import time
-import ./changes { Change, Effect, Household }
+import ./changes { Batch, Change, Effect, Household, Name }
 
-pub data Entry { change: Change, is_retracted: Bool = false }
+// Where a batch came in a history. Its changes of that household have the positions `start..end`.
+pub data Span { start: Size = 0, end: Size = 0 }
+
+// `retracted_in` is for the batch with the retraction, or is `0..0` if that came before the change.
+pub data Entry { change: Change, is_retracted: Bool = false, retracted_in: Span = Span {} }
 
 fn Entry.is_in_force(self, today: time.Date) -> Bool { not @is_retracted and @change.date <= today }
 
@@ -19,7 +23,40 @@ pub fn History.add(edit self, take change: Change) -> Size {
   @entries.size - 1
 }
 
-pub fn History.retract(edit self, position: Size) { @entries[position].is_retracted = true }
+// With no `batch`, the retraction comes alone. One that comes again changes nothing.
+pub fn History.retract(edit self, position: Size, batch: Span? = none) {
+  if @entries[position].is_retracted { return }
+
+  @entries[position].is_retracted = true
+  @entries[position].retracted_in = batch else Span { start: @entries.size, end: @entries.size }
+}
+
+// Returns batches that rebuild this history, with each retraction where it came.
+pub fn History.batches(self) -> List<Batch> {
+  var retractions = Map<Span, List<Name>>()
+  for entry in @entries {
+    if entry.is_retracted {
+      retractions.get_or_insert(entry.retracted_in, []).push(entry.change.id)
+    }
+  }
+
+  var batches = List<Batch>(), done: Size = 0
+  for span in retractions.keys().sorted_by(key => (key.start, key.end)) {
+    if done < span.start { batches.push(Batch { changes: @changes(done, span.start) }) }
+    batches.push(Batch { changes: @changes(span.start, span.end), retractions: retractions[span] })
+    done = span.end
+  }
+
+  if done < @entries.size {
+    batches.push(Batch { changes: @changes(done, @entries.size) })
+  }
+
+  batches
+}
+
+fn History.changes(self, start: Size, end: Size) -> List<Change> {
+  @entries[start..end].map(entry => entry.change)
+}
 
 // A change counts from its date on, unless it's retracted.
 pub spec fn History.counts(self, at: Int, today: time.Date) -> Bool {

@@ -122,9 +122,7 @@ pub fn Ledger.apply(edit self, take event: Event) -> List<Text> {
 // Passes on events that rebuild this ledger.
 pub fn Ledger.snapshot(self, put: fn(Event)) {
   for _, history in @registry.histories {
-    changes = history.entries.map(entry => entry.change)
-    retractions = history.entries.filter(entry => entry.is_retracted).map(entry => entry.change.id)
-    put(:received(Batch { changes, retractions }))
+    for batch in take history.batches() { put(:received(batch)) }
   }
 
   put(:received(Batch { retractions: @registry.awaited.keys() }))

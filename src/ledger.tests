@@ -1,6 +1,6 @@
 import ./desk { Item }
 import ./notices { Notice }
-import ./samples { march }
+import ./samples { march, move, register }
 
 fn arrival(number: Int) -> Delivery {
   fields = Map.of_pairs([(copy "street", copy "Weg 1")])
@@ -24,4 +24,23 @@ test "a recalled delivery uses up its number, and tells the office nothing" {
   _ = ledger.apply(:dispatched("waste", arrival(1)))
   expect ledger.apply(:settled("waste", :recalled)).is_empty()
   expect ledger.desks["waste"].held("h1") == View {} and ledger.desks["waste"].last_number == 1
+}
+
+test "a snapshot keeps where each retraction came" {
+  var ledger = Ledger.new()
+  for batch in [
+    Batch { changes: [register("c0", 1, "Au"), move("c1", 2, "Berg")], retractions: ["c4"] },
+    Batch { retractions: ["c1"] },
+    Batch { changes: [register("c2", 1, "Au"), move("c3", 3, "Berg")], retractions: ["c0", "c3"] },
+    Batch { changes: [move("c4", 4, "Berg"), move("c5", 5, "Berg")], retractions: ["c1"] },
+  ] {
+    _ = ledger.apply(:received(batch))
+  }
+
+  spans = ledger.registry.histories["h1"].entries.map(entry => entry.retracted_in)
+  expect spans.map(span => "{span.start}..{span.end}").join(" ") == "2..4 2..2 0..0 2..4 0..0 0..0"
+
+  var restored = Ledger.new()
+  ledger.snapshot(event => { _ = restored.apply(event) })
+  expect restored == ledger
 }

@@ -1,7 +1,7 @@
 // The history of every household, and which batches may be added to it.
 import time
 import ./changes { Batch, Change, Name }
-import ./history { Entry, History }
+import ./history { Entry, History, Span }
 
 data Place { household: Text, position: Size }
 
@@ -118,7 +118,8 @@ pub fn Registry.add(edit self, batch: Batch) -> Set<Text> {
   claim @follows(old self, batch.changes, batch.retractions)
   claim @has_kept_order(old self, batch.changes)
 
-  var touched = Set<Text>()
+  // `starts` has the position of each household's first new change.
+  var touched = Set<Text>(), starts = Map<Text, Size>()
   for done, change in batch.changes {
     invariant @has_added(old self, batch.changes[..done])
     invariant @has_retracted(old self, [])
@@ -127,7 +128,8 @@ pub fn Registry.add(edit self, batch: Batch) -> Set<Text> {
     if @places.has(change.id) { continue }
     position = @histories.get_or_insert(change.household, History.new()).add(change)
     @places[change.id] = Place { household: change.household, position }
-    if @awaited.swap_remove(change.id) { @histories[change.household].retract(position) }
+    if @awaited.swap_remove(change.id) { @histories[change.household].retract(position, Span {}) }
+    if not batch.retractions.is_empty() { _ = starts.get_or_insert(change.household, position) }
     touched.add(change.household)
   }
 
@@ -137,7 +139,9 @@ pub fn Registry.add(edit self, batch: Batch) -> Set<Text> {
     invariant @has_kept_order(old self, batch.changes)
 
     if @places.get(id) is some(place) {
-      @histories[place.household].retract(place.position)
+      end = @histories[place.household].entries.size
+      span = Span { start: starts.get(place.household) else end, end }
+      @histories[place.household].retract(place.position, span)
       touched.add(place.household)
     } else {
       @awaited.add(id)
