@@ -1,0 +1,206 @@
+// The registry doesn't say which change replaces which. This finds the new changes that can take
+// the place of retracted ones, without altering an office's view of any day. It's only given what
+// that office may see.
+import time
+import ./changes { Address, Effect, Household }
+import ./history { Span }
+import ./permit { Permit }
+
+// From this many changes on, a history is too long to go through once for each new one.
+const long_history = 300
+
+// A value for each field on the office's list.
+pub type Values = List<Text?>
+
+// What an office sees of a household, or would if it moved in. `place` is none outside the
+// territory.
+pub data Outline { place: Values?, details: Values }
+
+// An effect, less all that's hidden. An update has none for a field that it leaves alone.
+pub type Deed = register(Outline) | move(place: Values?) | update(List<Text??>) | deregister
+
+pub fn deed_of(effect: Effect, permit: Permit) -> Deed {
+  match effect {
+    :register(household) => :register(Outline {
+      place: place_of(household.address, permit),
+      details: permit.fields.map(name => copy household.details.get(name)),
+    })
+    :move(move) => :move(place_of(move.address, permit))
+    :update(update) => :update(permit.fields.map(name => copy update.details.get(name)))
+    :deregister => :deregister
+  }
+}
+
+fn place_of(address: Address, permit: Permit) -> Values? {
+  if not permit.covers(address) { return none }
+
+  resident = Household { address }
+  permit.fields.map(name => resident.field(name))
+}
+
+fn Deed.apply(self, edit state: Outline?) {
+  match self {
+    :register(outline) => state = outline
+    :move(place) => if edit state is some(outline) { outline.place = place }
+    :update(details) => if edit state is some(outline) {
+      for at, detail in details {
+        if detail is some(value) { outline.details[at] = value }
+      }
+    }
+    :deregister => state = none
+  }
+}
+
+fn look_alike(a: Outline?, b: Outline?) -> Bool {
+  a == b or (a?.place is none and b?.place is none)
+}
+
+// A change is new if the office's last notice wasn't based on it.
+pub data Candidate {
+  position: Size,
+  date: time.Date,
+  deed: Deed,
+  is_new: Bool,
+  retracted_in: Span?,
+}
+
+// A retraction counts from the first change of its batch on.
+fn Candidate.is_retracted_by(self, arrival: Size) -> Bool {
+  @retracted_in is some(batch) and batch.start <= arrival
+}
+
+fn Candidate.is_new_at(self, arrival: Size) -> Bool {
+  @is_new and @position <= arrival and not @is_retracted_by(arrival)
+}
+
+// `basis` is what the last notice would have been based on, had the replacements come before it.
+// `timely` leaves out those that came after other news. `count_at_retraction` is how many changes
+// had arrived by the end of the last batch that retracted any.
+pub data Mends { basis: List<Size>, timely: List<Size>, count_at_retraction: Size }
+
+// The candidates are in the order that they arrived. A day before `first_day` needn't keep its
+// view.
+pub fn find(candidates: [Candidate], first_day: time.Date?) -> Mends {
+  var story = Story {
+    candidates: candidates.sorted_by(candidate => candidate.date),
+    chosen: Set.of(positions_of(candidates, candidate => not candidate.is_new)),
+    first_day,
+  }
+
+  // Each round goes through the whole history, so a very long one takes several changes at once.
+  var timely = story.basis()
+  arrivals = positions_of(candidates, candidate => candidate.is_new)
+  for round in arrivals.chunks(1 + (candidates.size / long_history).pow(2)) {
+    story.mend(first: round[0], last: round[round.size - 1])
+    if not story.has_news { timely = story.basis() }
+  }
+
+  // A retraction may also come after its replacement.
+  story.mend(first: Size.largest(), last: Size.largest())
+  Mends {
+    basis: story.basis(),
+    timely: if story.has_news { timely } else { story.basis() },
+    count_at_retraction: candidates.filter_map(one => one.retracted_in?.end).max() else 0,
+  }
+}
+
+fn positions_of(candidates: [Candidate], is_wanted: fn(Candidate) -> Bool) -> List<Size> {
+  candidates.filter_map(candidate => if is_wanted(candidate) {
+    some(candidate.position)
+  } else {
+    none
+  })
+}
+
+data Story {
+  // These are in the order that they apply. A replacement is no longer new once it's been found.
+  candidates: List<Candidate>,
+  // The changes with these positions always give each day the view that it had in the last notice.
+  chosen: Set<Size>,
+  first_day: time.Date?,
+  // How many changes have been dropped with nothing in their place.
+  vacancies: Int = 0,
+  // Whether a new change alters the view, and isn't dated after all those that are chosen.
+  has_news: Bool = false,
+}
+
+fn Story.has(self, candidate: Candidate) -> Bool { @chosen.has(candidate.position) }
+
+fn Story.basis(self) -> List<Size> { positions_of(@candidates, candidate => @has(candidate)) }
+
+// Makes the replacements that are possible once the changes from `first` through `last` have come.
+fn Story.mend(edit self, first: Size, last: Size) {
+  gone = @drop_unseen(one => one.retracted_in is some(batch) and batch.end <= first)
+  added = @add_unseen(one => one.is_new_at(last))
+  news = @candidates.first_where(one => one.is_new_at(last) and not @has(one))?.date
+  replaced = @drop_unseen(one => one.is_retracted_by(last))
+
+  // A new change that no day needs may only be unseen because a retracted one still covers it. So
+  // it only counts as a replacement if it fills a vacancy.
+  needless = @drop_unseen(one => one.is_new).sorted()
+  vacancies = max(@vacancies + gone.size + replaced.size - (added - needless.size), 0)
+  spares = Set.of(needless.first_items(vacancies))
+  @vacancies = vacancies - @add_unseen(one => spares.has(one.position))
+
+  for edit candidate in @candidates {
+    if @chosen.has(candidate.position) { candidate.is_new = false }
+  }
+
+  @has_news = news is some(day) and @candidates.any(one => @has(one) and day <= one.date)
+}
+
+// Chooses each wanted change that alters no day's view, and returns how many. It goes backward,
+// since one change may need a later one to cover it.
+fn Story.add_unseen(edit self, is_wanted: fn(Candidate) -> Bool) -> Int {
+  var wanted = List<(Size, Outline?)>(), state: Outline? = none
+  for at, candidate in @candidates {
+    if @has(candidate) {
+      candidate.deed.apply(edit state)
+    } else if is_wanted(candidate) {
+      wanted.push((at, state))
+    }
+  }
+
+  count = @chosen.size
+  for (at, before) in reverse wanted {
+    if not @is_seen(at, before) { @chosen.add(@candidates[at].position) }
+  }
+
+  @chosen.size - count
+}
+
+// Drops each unwanted change that no day's view needs, and returns their positions.
+fn Story.drop_unseen(edit self, is_unwanted: fn(Candidate) -> Bool) -> List<Size> {
+  var dropped = List<Size>(), state: Outline? = none
+  for at, candidate in @candidates {
+    if not @has(candidate) { continue }
+    if is_unwanted(candidate) and not @is_seen(at, state) {
+      @chosen.swap_remove(candidate.position)
+      dropped.push(candidate.position)
+    } else {
+      candidate.deed.apply(edit state)
+    }
+  }
+
+  dropped
+}
+
+// Whether some day ends with another view if this candidate is chosen than if it isn't.
+fn Story.is_seen(self, at: Size, before: Outline?) -> Bool {
+  var with_it = copy before, without_it = copy before
+  @candidates[at].deed.apply(edit with_it)
+  for next in at + 1..@candidates.size {
+    if with_it == without_it { return false }
+
+    candidate = @candidates[next]
+    day = @candidates[next - 1].date
+    is_another_day = max(day, @first_day else day) < candidate.date
+    if is_another_day and not look_alike(with_it, without_it) { return true }
+    if @has(candidate) {
+      candidate.deed.apply(edit with_it)
+      candidate.deed.apply(edit without_it)
+    }
+  }
+
+  not look_alike(with_it, without_it)
+}
