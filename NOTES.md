@@ -36,6 +36,8 @@
 18. An office without `with_previous` gets the notices that it would if there were no such option,
     as fast.
 19. Only an area with nothing but its `town` gives an office a whole town.
+20. A mend that an office can't see never changes a later `correction`, within README.md's limit on
+    news that comes before a replacement.
 
 ## Other rules
 - A household's changes apply in the order of their dates, and on the same date as they arrived.
@@ -62,12 +64,19 @@
   which something began, and the new list has that on the day before as well.
 - A notice with periods whose fields differ is also a correction whenever it would be one without
   periods. So there can be one while `periods_from` is in the future, or after the clock goes back.
+- In all of those, a replacement counts as if the last notice had been based on it, if it leaves the
+  office's view of every day as it was. That's by the permit of that notice, less any fields struck
+  off since. It may alter the days before `periods_from`, or without periods the date of the first
+  registration, as long as that notice's `since` stays.
+- The registry doesn't say what replaces what. A new change is a replacement if a retracted one can
+  be left out with it, and not without it. If a retracted change made no difference to the office, the
+  next new one that makes none takes its place. An update of only hidden fields plays no part.
 - Despite all of those, nothing has been taken back from an office with periods if the retractions
   were made good. That's so if the changes that still stand of its last notice, with those reported
   since up to some point, give just its fields and periods. Of the latter, those that take effect
   after the view was last right are left out. README.md gives the limit.
-- A mend counts if it's right by today's permit, or by that of the last notice less any fields that
-  have been struck off since. By rule 8, which outranks rule 15, a mend may be wrong in those. The
+- A mend makes good if it's right by today's permit, or by that of the last notice less any fields
+  since struck off. By rule 8, which outranks rule 15, a mend may be wrong in those. The
   journal has no record of a permit that came and went between the two. If the last notice had no
   list, only today's permit counts, with the days that it covers today.
 - What was taken back has to be visible both under today's permit and under the one that the last
@@ -76,8 +85,8 @@
   counts if both permits have a `periods_from` that isn't after it.
 - After a permit edit, today's permit says whether a later change made it true after all. Suppose
   that an office took a departure to B, street y, and that move is retracted and reported again with
-  street z. If B is then added to its territory, the arrival is a correction, unless the office had
-  periods.
+  street z. If B is then added to its territory, the arrival is ordinary news. It's a correction if
+  the move was also given another date, and the office had no periods.
 - For `correction`, a place that an office has lost isn't hidden from it, as long as it had that
   place for its last notice of the household. A field that it has lost is hidden.
 - `previous` leaves out the fields that have been struck off the office's list. It's empty if the

@@ -63,7 +63,14 @@ fn effect_of(report: Report) -> Effect {
   }
 }
 
-data Reported { family: Family, day: Day, report: Report, is_retracted: Bool = false }
+// `retracted_at` is how many reports had come before the retraction.
+data Reported {
+  family: Family,
+  day: Day,
+  report: Report,
+  is_retracted: Bool = false,
+  retracted_at: Size = 0,
+}
 
 // Returns the reports that count, by their indexes, in the order that they apply.
 fn model_order(reports: [Reported], today: Day, family: Family) -> List<Size> {
@@ -225,7 +232,7 @@ fn is_taken_back(
   told = Basis { ..last, order: last.order.filter(at => reports[at].day <= day) }
   standing = told.order.filter(at => not reports[at].is_retracted)
   from <= day
-    and listed_on(held, day) == model_view(reports, told.order, told.permit)
+    and (listed_on(held, day) is none) == (model_view(reports, told.order, told.permit) is none)
     and differed_then(reports, told, standing, office)
     and differs_now(reports, told, standing, office)
 }
@@ -254,14 +261,14 @@ fn begins_earlier(
 // give `held`, or did until one of them took effect. It has a view for each of these days.
 fn model_restores(
   reports: [Reported],
-  last: Basis,
+  given: [Size],
   order: [Size],
   days: [Int],
   held: [Fields?],
   view: fn([Size]) -> Fields?,
 ) -> Bool {
   for count in 0..=reports.size {
-    arrived = order.filter(at => last.order.has(at) or at < count)
+    arrived = order.filter(at => given.has(at) or at < count)
     wrong = first_wrong(reports, arrived, days, held, view) else return true
 
     // The news begins with the first visible report after that day's view was last right.
@@ -275,7 +282,7 @@ fn model_restores(
     }
 
     cut = news else arrived.size
-    earlier = arrived[..cut] + arrived[cut..].filter(at => last.order.has(at))
+    earlier = arrived[..cut] + arrived[cut..].filter(at => given.has(at))
     if first_wrong(reports, earlier, days, held, view) is none { return true }
   }
 
@@ -342,6 +349,7 @@ fn World.report(edit self, family: Family, day: Day, report: Report) {
 
 fn World.retract(edit self, at: Size) {
   @receive(Batch { retractions: ["c{at}"] })
+  if not @reports[at].is_retracted { @reports[at].retracted_at = @reports.size }
   @reports[at].is_retracted = true
   @was_taken_back = true
   for office in Office.all {
@@ -405,7 +413,7 @@ fn World.days_from(self, from: Day) -> List<Int> {
   if from <= @today { [1, 2, 3, 4].filter(day => from <= day) } else { [4] }
 }
 
-fn World.is_made_good(self, office: Office, family: Family) -> Bool {
+fn World.is_made_good(self, office: Office, family: Family, settled: [Size]) -> Bool {
   key = (office, copy family.name)
   last = @told_from.get(key) else return false
   (order, permit) = (model_order(@reports, @today, family), @permit(office))
@@ -421,7 +429,7 @@ fn World.is_made_good(self, office: Office, family: Family) -> Bool {
     )
     if model_restores(
       @reports,
-      last,
+      last.order + settled,
       order,
       days,
       shown,
@@ -437,7 +445,7 @@ fn World.is_made_good(self, office: Office, family: Family) -> Bool {
   held.periods == (if from <= @today { model_periods(views, from) } else { [] })
     and model_restores(
       @reports,
-      last,
+      last.order + settled,
       order,
       days,
       views,
@@ -445,12 +453,121 @@ fn World.is_made_good(self, office: Office, family: Family) -> Bool {
     )
 }
 
-fn World.needs_correction(self, office: Office, family: Family, differing_days: [Int]) -> Bool {
-  if @is_made_good(office, family) { return false }
+fn is_hidden(report: Report, permit: Office) -> Bool {
+  report is :update(detail, _) and not permits()[permit.name].fields.has(detail.name)
+}
 
+// Replaces reports in the basis of a notice. `pool` has all that the office could come to know of,
+// in the order that they apply, and `new` those that have never been in the basis.
+data Mender {
+  reports: [Reported],
+  last: Basis,
+  permit: Office,
+  pool: List<Size>,
+  days: List<Int>,
+  basis: List<Size>,
+  new: List<Size>,
+  vacancies: Int = 0,
+}
+
+// Puts each of these into the basis or takes it out, unless that alters a day. Returns those it
+// did.
+fn Mender.toggle(edit self, candidates: [Size]) -> List<Size> {
+  var done = List<Size>()
+  for candidate in candidates {
+    other = @pool.filter(at => @basis.has(at) != (at == candidate))
+    if @days.all(day => @view(other, day) == @view(@last.order, day)) {
+      @basis = other
+      done.push(candidate)
+    }
+  }
+
+  done
+}
+
+fn Mender.view(self, order: [Size], day: Int) -> Fields? {
+  model_view_then(@reports, order.filter(at => @reports[at].day <= day), @last, @permit)
+}
+
+// Mends what it can as this report arrives. Returns whether there's news of a day in the basis.
+fn Mender.mend(edit self, arrival: Size, today: Day) -> Bool {
+  gone = @pool.filter(
+    at => (@reports[at].is_retracted or @reports[at].day > today)
+      and @reports[at].retracted_at <= arrival
+  )
+  waiting = @new.filter(at => at <= arrival and not gone.has(at))
+  before = @basis.size
+  _ = @toggle(@basis.filter(at => gone.has(at)))
+  unseen = @toggle(waiting.reversed()).reversed()
+  _ = @toggle(@basis.filter(at => gone.has(at)))
+  needless = @toggle(unseen)
+  @vacancies = max(@vacancies + before - @basis.size, 0)
+  spares = needless.filter(at => needless.count(other => other < at) < @vacancies)
+  filled = @toggle(spares.reversed())
+  @vacancies -= filled.size
+  @new = @new.filter(at => not @basis.has(at))
+  waiting.any(
+    news => not unseen.has(news) and @basis.any(at => @reports[news].day <= @reports[at].day)
+  )
+}
+
+// Returns the basis with all its replacements and with the timely ones, and how many reports had
+// come before the last retraction.
+fn World.mends(self, family: Family, last: Basis, permit: Office) -> (Basis, Basis, Size) {
+  var pool = List<Size>()
+  for at, reported in @reports {
+    if reported.family == family
+        and not is_hidden(reported.report, permit)
+        and (last.order.has(at) or reported.day <= @today) {
+      pool.push(at)
+    }
+  }
+
+  pool.sort_by(at => @reports[at].day)
+  registrations = pool.filter(at => @reports[at].report is :register(_))
+  var start = last.periods_from else 1
+  if last.periods_from is none
+      and registrations.first_where(at => last.order.has(at)) is some(was)
+      and registrations.first_where(at => model_order(@reports, @today, family).has(at))
+        is some(now) {
+    start = max(@reports[was].day, @reports[now].day)
+  }
+
+  since = last_turn(@reports, last.order, order => model_view_then(@reports, order, last, permit))
+  days = [1, 2, 3, 4].filter(day => day >= start or day + 1 >= (since else 0))
+  new = pool.filter(at => not last.order.has(at))
+  var timely = pool.filter(at => last.order.has(at))
+  var mender = Mender { reports: @reports, last, permit, pool, days, basis: timely, new }
+  for arrival in new.sorted() + [@reports.size] {
+    if not mender.mend(arrival, @today) { timely = mender.basis }
+  }
+
+  count = pool.map(at => @reports[at].retracted_at).max() else 0
+  (Basis { ..last, order: mender.basis }, Basis { ..last, order: timely }, count)
+}
+
+fn World.needs_correction(self, office: Office, family: Family, differing_days: [Int]) -> Bool {
+  last = @told_from.get((office, copy family.name)) else return false
+  order = model_order(@reports, @today, family)
+  if last.order.all(at => order.has(at)) { return false }
+  if order.all(at => last.order.has(at) or is_hidden(@reports[at].report, @permit(office))) {
+    return @takes_back(office, family, last, differing_days)
+  }
+
+  (mended, timely, count) = @mends(family, last, @permit(office))
+  [mended, timely].any(basis => @takes_back(office, family, basis, differing_days))
+    and not @is_made_good(office, family, timely.order.filter(at => at < count))
+}
+
+fn World.takes_back(
+  self,
+  office: Office,
+  family: Family,
+  last: Basis,
+  differing_days: [Int],
+) -> Bool {
   key = (office, copy family.name)
   permit = @permit(office)
-  last = @told_from.get(key) else Basis { order: [], permit }
   order = model_order(@reports, @today, family)
   by_fields = model_correction(@reports, last, order, permit)
   if not @periods_from.has(office) or not @lists.has(key) { return by_fields }

@@ -9,7 +9,9 @@ pub data Span { start: Size = 0, end: Size = 0 }
 // `retracted_in` is for the batch with the retraction, or is `0..0` if that came before the change.
 pub data Entry { change: Change, is_retracted: Bool = false, retracted_in: Span = Span {} }
 
-fn Entry.is_in_force(self, today: time.Date) -> Bool { not @is_retracted and @change.date <= today }
+pub fn Entry.is_in_force(self, today: time.Date) -> Bool {
+  not @is_retracted and @change.date <= today
+}
 
 // The entries are in the order that they arrived. None is ever removed, so a position names the
 // same change for good.

@@ -4,12 +4,14 @@
 part of notices
 
 // Returns whether an office with periods has been in the right since the last retraction, by the
-// permit of its last notice or by today's.
+// permit of its last notice or by today's. The `settled` changes had arrived by then, so they
+// aren't new.
 fn is_made_good(
   history: History,
   permit: Permit,
   then: Permit,
   known: Knowledge,
+  settled: [Size],
   today: time.Date,
 ) -> Bool {
   // It takes periods, and a change that the last notice wasn't based on.
@@ -25,13 +27,15 @@ fn is_made_good(
         and is_borne_out(view_by(history, then, known.basis, today), history, then, today))
   }
 
+  given = known.basis + settled
+
   // What it holds may have fields that have been struck off since, and those mustn't decide.
   if known.periods is not none {
     shown = view_by(history, then, known.basis, today)
-    if is_restored(shown, history, then, known.basis, today) { return true }
+    if is_restored(shown, history, then, given, today) { return true }
   }
 
-  is_restored(known.view(), history, permit, known.basis, today)
+  is_restored(known.view(), history, permit, given, today)
 }
 
 // Takes the new changes as they arrived, and returns whether at some point they give `held` again.

@@ -1,7 +1,7 @@
 // Words the difference between what an office holds about a household and what it should hold.
 // Since a notice never describes a change itself, a backlog condenses to one notice, and a change
 // that's retracted in time leaves none.
-part billing, billing_lemmas, mends, secrecy
+part billing, billing_lemmas, corrections, mends, secrecy
 
 import json { Json }
 import time
@@ -109,54 +109,17 @@ pub fn translate(
 
   claim if result is some(notice) { is_last_turn(notice.since, history, permit, today) }
 
-  // Judged by its fields, it's only a correction if something that the office was shown has been
-  // taken back.
-  spec has_two_lists = permit.periods_from is not none and known.periods is not none
-  claim if result is some(notice) and notice.is_correction and not has_two_lists {
-    view_of(history, permit, known.basis)
-      != view_of(history, permit, history.still_in_force(known.basis, today))
-  }
-
-  // That was visible under the permit that it had then, too.
+  // New fields are always a correction if nothing has happened since the last notice but
+  // retractions.
   claim if result is some(notice)
-      and notice.is_correction
-      and not has_two_lists
-      and told_under is some(earlier) {
-    kept = history.still_in_force(known.basis, today)
-    if earlier.view(history.replayed(known.basis)) returns shown {
-      if earlier.view(history.replayed(kept)) returns stands { shown != stands }
-    }
-  }
-
-  // New fields are always one if nothing has happened since the last notice but retractions.
-  spec has_only_retractions = (told_under is none or identical(told_under, permit))
-    and known.fields == view_of(history, permit, known.basis)
-    and history.in_force(today) == history.still_in_force(known.basis, today)
-  claim if result is some(notice) and notice.kind is not :history and has_only_retractions {
+      and notice.kind is not :history
+      and has_only_retractions(history, permit, told_under, known, today) {
     notice.is_correction
   }
 
-  // Its date and its being a correction come from nothing but what the office may see.
   claim if result is some(notice) {
-    stages = stages_of(history, permit, history.in_force(today))
-    (kept, then) = (history.still_in_force(known.basis, today), permit_then(told_under, permit))
-    by_fields = needs_correction(
-      known,
-      view_of(history, permit, known.basis),
-      since_of(stages_of(history, then, known.basis)),
-      stages_of(history, permit, kept),
-      stages,
-    ) and view_of(history, then, known.basis) != view_of(history, then, kept)
-    is_taken_back = if has_two_lists {
-      (by_fields and notice.kind is not :history)
-        or corrects_periods(history, permit, then, known, periods_on(history, permit, today), today)
-    } else {
-      by_fields
-    }
-
-    notice.since == since_of(stages)
-      and notice.is_correction
-        == (is_taken_back and not is_made_good(history, permit, then, known, today))
+    notice.since == since_of(stages_of(history, permit, history.in_force(today)))
+      and notice.is_correction == is_correction(history, permit, told_under, known, today)
   }
 
   fields = permit.view(history.state_on(today))
@@ -167,23 +130,6 @@ pub fn translate(
 
   stages = timeline(history, permit, history.in_force(today))
   prove identical(fields, view_of(history, permit, history.in_force(today)))
-  prove if history.in_force(today) == history.still_in_force(known.basis, today) {
-    identical(fields, view_of(history, permit, history.still_in_force(known.basis, today)))
-      and every stage in stages { known.basis.has(stage.position) }
-  }
-
-  then = permit_then(told_under, permit)
-  corrects_fields = was_misinformed(history, permit, then, known, stages, today)
-    and could_see_mistake(history, told_under, permit, known, today)
-  prove if fields != known.fields and has_only_retractions { corrects_fields }
-  is_taken_back = if permit.periods_from is none or known.periods is none {
-    corrects_fields
-  } else {
-    // Before `periods_from` there's no day to judge, but a retracted move still needs correcting.
-    (corrects_fields and fields != known.fields)
-      or corrects_periods(history, permit, then, known, periods, today)
-  }
-
   proof since_is_last_turn(since_of(stages), history, permit, today)
   kind = kind_of(
     is_same: fields == known.fields,
@@ -193,7 +139,7 @@ pub fn translate(
   Notice {
     household,
     kind,
-    is_correction: is_taken_back and not is_made_good(history, permit, then, known, today),
+    is_correction: is_correction(history, permit, told_under, known, today),
     since: since_of(stages),
     fields,
     previous: if with_previous and kind is :change | :departure {

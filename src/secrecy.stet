@@ -249,8 +249,8 @@ fn mend_alike(
   proved require without_secrets(a, permit, known_a.basis)
     == without_secrets(b, permit, known_b.basis)
   proved require without_secrets(a, then, known_a.basis) == without_secrets(b, then, known_b.basis)
-  claim is_made_good(a, permit, then, known_a, today)
-    == is_made_good(b, permit, then, known_b, today)
+  claim is_made_good(a, permit, then, known_a, [], today)
+    == is_made_good(b, permit, then, known_b, [], today)
 
   line_up(then, a, known_a.basis, b, known_b.basis)
   (shown_a, shown_b) =
@@ -258,7 +258,10 @@ fn mend_alike(
   prove identical(shown_a, shown_b)
   restore_alike(shown_a, then, a, known_a.basis, b, known_b.basis, today)
   restore_alike(known_a.view(), permit, a, known_a.basis, b, known_b.basis, today)
-  _ = (is_made_good(a, permit, then, known_a, today), is_made_good(b, permit, then, known_b, today))
+  _ = (
+    is_made_good(a, permit, then, known_a, [], today),
+    is_made_good(b, permit, then, known_b, [], today),
+  )
 }
 
 fn restore_alike(

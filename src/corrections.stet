@@ -1,0 +1,196 @@
+// Decides whether a notice is a correction.
+part of notices
+
+import ./replacements { Candidate, Mends, deed_of }
+
+// Returns whether the office's next notice of this household is a correction.
+fn is_correction(
+  history: History,
+  permit: Permit,
+  told_under: Permit?,
+  known: Knowledge,
+  today: time.Date,
+) -> Bool {
+  // It takes a change behind the last notice that no longer counts.
+  claim if result {
+    any at in known.basis { not history.counts(at, today) }
+  }
+
+  // Judged by its fields and with no new change, the office has to have seen what was taken back.
+  claim if result
+      and (permit.periods_from is none or known.periods is none)
+      and (every at in history.in_force(today) { known.basis.has(at) }) {
+    has_lost_what_it_saw(history, permit, told_under, known.basis, today)
+  }
+
+  claim if has_only_retractions(history, permit, told_under, known, today)
+      and known.fields != view_of(history, permit, history.in_force(today)) {
+    result
+  }
+
+  if known.basis.all(
+    at => history.entries[at].is_in_force(today) or is_secret(history, permit, at)
+  ) {
+    return false
+  }
+
+  then = permit_then(told_under, permit)
+  mends = find_mends(history, permit, then, known, today)
+    else return is_taken_back(history, permit, told_under, known, today)
+
+  // A replacement that came after other news is too late to spare the office a correction.
+  mended = Knowledge { ..known, basis: mends.basis }
+  timely = Knowledge { ..known, basis: mends.timely }
+  is_wrong = is_taken_back(history, permit, told_under, mended, today)
+    or is_taken_back(history, permit, told_under, timely, today)
+
+  // The office was never in the right without a replacement that came before the last retraction.
+  settled = mends.timely.filter(at => at < mends.count_at_retraction)
+  is_wrong and not is_made_good(history, permit, then, known, settled, today)
+}
+
+// Returns whether the next notice puts right something that rests on a retracted part of the basis.
+fn is_taken_back(
+  history: History,
+  permit: Permit,
+  told_under: Permit?,
+  known: Knowledge,
+  today: time.Date,
+) -> Bool {
+  spec kept = history.still_in_force(known.basis, today)
+  spec has_two_lists = permit.periods_from is not none and known.periods is not none
+  claim if result and not has_two_lists {
+    has_lost_what_it_saw(history, permit, told_under, known.basis, today)
+  }
+
+  claim if has_only_retractions(history, permit, told_under, known, today)
+      and known.fields != view_of(history, permit, kept) {
+    result
+  }
+
+  // It comes from nothing but what the office may see.
+  spec then_permit = permit_then(told_under, permit)
+  spec now = stages_of(history, permit, history.in_force(today))
+  spec by_fields = needs_correction(
+    known,
+    view_of(history, permit, known.basis),
+    since_of(stages_of(history, then_permit, known.basis)),
+    stages_of(history, permit, kept),
+    now,
+  ) and view_of(history, then_permit, known.basis) != view_of(history, then_permit, kept)
+  claim result
+    == if has_two_lists {
+      (by_fields and now.last()?.view != known.fields)
+        or corrects_periods(
+          history,
+          permit,
+          then_permit,
+          known,
+          periods_on(history, permit, today),
+          today,
+        )
+    } else {
+      by_fields
+    }
+
+  then = permit_then(told_under, permit)
+  stages = timeline(history, permit, history.in_force(today))
+  corrects_fields = was_misinformed(history, permit, then, known, stages, today)
+    and could_see_mistake(history, told_under, permit, known, today)
+  if permit.periods_from is none or known.periods is none { return corrects_fields }
+
+  // Before `periods_from` there's no day to judge, but a retracted move still needs correcting.
+  (corrects_fields and view_after(stages) != known.fields)
+    or corrects_periods(history, permit, then, known, periods_on(history, permit, today), today)
+}
+
+// ## Replacements
+
+// Returns none if no change is new. A replacement is judged by what the office could see when it
+// got its last notice.
+fn find_mends(
+  history: History,
+  permit: Permit,
+  then: Permit,
+  known: Knowledge,
+  today: time.Date,
+) -> Mends? {
+  candidates = candidates_of(history, permit, then, known.basis, today)
+  if not candidates.any(one => one.is_new and one.retracted_in is none) { return none }
+
+  since = since_of(timeline(history, then, known.basis))
+  had_periods = known.periods is not none and then.periods_from is not none
+  start = if had_periods { then.periods_from } else { first_registration(candidates) }
+  replacements.find(candidates, first_day_seen(start, since))
+}
+
+fn candidates_of(
+  history: History,
+  permit: Permit,
+  then: Permit,
+  basis: [Size],
+  today: time.Date,
+) -> List<Candidate> {
+  told = Set.of(basis)
+  var candidates = List<Candidate>()
+  for position, entry in history.entries {
+    is_new = not told.has(position)
+    if is_secret(history, permit, position) or (is_new and today < entry.change.date) { continue }
+
+    candidates.push(Candidate {
+      position,
+      date: entry.change.date,
+      deed: deed_of(entry.change.effect.value, then),
+      is_new,
+      retracted_in: if entry.is_in_force(today) { none } else { entry.retracted_in },
+    })
+  }
+
+  candidates
+}
+
+// Returns the date of the first registration, as it was or as it's been mended, whichever is later.
+fn first_registration(candidates: [Candidate]) -> time.Date? {
+  registrations = candidates.filter(candidate => candidate.deed is :register(_))
+  was = registrations.filter(one => not one.is_new).map(one => one.date)
+  now = registrations.filter(one => one.retracted_in is none).map(one => one.date)
+  max(try was.min(), try now.min())
+}
+
+// A mend may alter the days before `start`, unless that would move the `since` that the office
+// holds.
+fn first_day_seen(start: time.Date?, since: time.Date?) -> time.Date? {
+  min(try start, try day_before(try since))
+}
+
+// ## Terms for the claims
+
+// Whether the permit is the same, and nothing but retractions has happened since the last notice.
+spec fn has_only_retractions(
+  history: History,
+  permit: Permit,
+  told_under: Permit?,
+  known: Knowledge,
+  today: time.Date,
+) -> Bool {
+  (told_under is none or identical(told_under, permit))
+    and known.fields == view_of(history, permit, known.basis)
+    and history.in_force(today) == history.still_in_force(known.basis, today)
+}
+
+// Whether what stands of the basis gives other fields, by today's permit and by the earlier one.
+spec fn has_lost_what_it_saw(
+  history: History,
+  permit: Permit,
+  told_under: Permit?,
+  basis: [Size],
+  today: time.Date,
+) -> Bool {
+  kept = basis.filter(at => history.counts(at, today))
+  view_of(history, permit, basis) != view_of(history, permit, kept)
+    and if told_under is some(earlier) {
+      if earlier.view(history.replayed(basis)) returns shown {
+        if earlier.view(history.replayed(kept)) returns stands { shown != stands }
+      }
+    }
+}
