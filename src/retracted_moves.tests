@@ -136,6 +136,16 @@ test "a retracted return is corrected after a mended street outside the territor
     == ["arrival", "departure", "arrival", "correcting departure"]
 }
 
+test "a retracted departure is corrected even if the registration was wrong in what the office saw" {
+  story = [
+    batch([register("r1")]),
+    batch([departure("m1")]),
+    batch([register("r2", members: "3")], ["r1"]),
+    batch([], ["m1"]),
+  ]
+  expect heard_after(story) == ["arrival", "departure", "correcting arrival"]
+}
+
 test "a late report after a mend is ordinary news" {
   lindenweg = move("m1", "2026-09-01", "Altdorf", "Lindenweg 3")
   (held, late) = each(
@@ -153,4 +163,31 @@ test "a date that the office was told isn't mended by reporting another" {
     batch([move("m1", "2026-09-01", "Altdorf", "Lindenweg 3")]),
   ]
   expect heard_after(story) == ["arrival", "correcting change"]
+}
+
+// ## Periods that begin after the move
+
+fn later_periods() -> Str { each("2026-10-01", "2098-01-01") }
+
+test "an empty list of periods doesn't hide a correction" {
+  late: List<Change> = [departure("m2", "2025-03-01"), way_back("m3", "2025-04-01")]
+  ending: List<Batch> = each(
+    [mend(), batch([], ["m1"])],
+    [batch(mend().changes, ["r1", "m1"])],
+    [batch([register("r2", members: "3")], ["r1"]), batch([], ["m1"])],
+    [batch(late), batch([], ["m1"])],
+    [batch(late, ["m1"])],
+  )
+  expect heard_after([batch([register("r1")]), batch([departure("m1")])] + ending, later_periods())
+    == ["arrival", "departure", "correcting arrival"]
+}
+
+test "a return is ordinary news once a mended date has left the periods right" {
+  story = [
+    batch([register("r1")]),
+    batch([departure("m1")]),
+    batch([departure("m2", "2025-03-01")], ["m1"]),
+    batch([way_back("m3", "2025-04-01")]),
+  ]
+  expect heard_after(story, later_periods()) == ["arrival", "departure", "arrival"]
 }
