@@ -586,12 +586,13 @@ fn World.takes_back(
 // at any time from its date on. This takes nothing from the rules for corrections.
 fn World.holds_retracted_report(self, office: Office, family: Family) -> Bool {
   last = @told_from.get((office, copy family.name)) else return false
-  if last.permit != @permit(office) { return false }
-  if last.periods_from is not none or @periods_from.has(office) { return false }
-
   order = model_order(@reports, @today, family)
-  [wrong] = last.order.filter(at => not order.has(at)) else return false
-  (held, day) = (@held(office, family).fields, @reports[wrong].day)
+  last.permit == @permit(office)
+    and last.order.any(at => not order.has(at) and @is_misled_by(at, last, order))
+}
+
+fn World.is_misled_by(self, wrong: Size, last: Basis, order: [Size]) -> Bool {
+  (held, day) = (model_view(@reports, last.order, last.permit), @reports[wrong].day)
   if model_since(@reports, last.order, last.permit) != march(day) { return false }
 
   // It was told that because of this report, and with it that would still be so on its date.
@@ -650,7 +651,10 @@ fn World.dispatch(edit self, office: Office) {
     expect (item.notice.kind is :arrival) == (held.fields is none and view.fields is not none)
     expect @was_taken_back or not item.notice.is_correction
     expect not (@was_right.has(key) and item.notice.is_correction)
-    if @holds_retracted_report(office, family) { expect item.notice.is_correction }
+    if @holds_retracted_report(office, family) and not @was_right.has(key) {
+      expect item.notice.is_correction
+    }
+
     expect item.notice.since is none or item.notice.since is some(date) and date <= march(@today)
     expect item.notice.since == model_since(@reports, order, permit)
     expect item.notice.is_correction == @needs_correction(office, family, differing_days)
@@ -821,16 +825,27 @@ test "an office gets a correction just when a retraction took back what it was s
   world.catch_up()
 }
 
-test "no late report hides a correction" (known: Rumors, wrong: Rumor, late: Rumors) {
+test "no late report or mend hides a correction" (
+  known: Rumors,
+  wrong: Rumor,
+  late: Rumors,
+  home: Place?,
+) {
   var world = World.new(max_notices: 2)
   world.step(:set_date(4))
+  world.give_all_periods(from: each(none, 1, 4))
   for rumor in known { world.report(:h1, rumor.day, rumor.report) }
   world.report(:h1, wrong.day, wrong.report)
   world.catch_up()
 
-  // The same was so for a while, from an earlier day.
   at = world.reports.size - 1
-  world.report(:h1, each(1, 2), wrong.report)
+  if home is some(place) {
+    world.retract(0)
+    world.report(:h1, 1, :register(place))
+  }
+
+  // The same was so for a while, from an earlier day.
+  if each(none, 1, 2) is some(day) { world.report(:h1, day, wrong.report) }
   for rumor in late { world.report(:h1, rumor.day, rumor.report) }
   world.retract(at)
   world.catch_up()
