@@ -58,6 +58,9 @@
   true after all. What was true only before the last standing change that the office can see doesn't
   count, and nor does a stretch whose last day is before the `since` that it was told. That `since`
   is worked out afresh, without any fields that have been struck off.
+- It's also one if a change behind that `since` was retracted, that matters beside the late reports
+  up to that day, and the told fields haven't been true from then on. So a retracted departure is
+  corrected even if the registration before it was wrong too.
 - If a notice and the household's last both have `periods`, it's a correction if the lists differ on
   a day for which a retraction took back what the held one shows, even an absence.
 - A date that's corrected to an earlier one is a correction too: a retraction took back a day on
@@ -75,6 +78,9 @@
   were made good. That's so if the changes that still stand of its last notice, with those reported
   since up to some point, give just its fields and periods. Of the latter, those that take effect
   after the view was last right are left out. README.md gives the limit.
+- That never leaves out a replacement that came by the end of the last retraction's batch. If nothing
+  but a retraction makes the last change that the office was told of wrong, it leaves out no change
+  that came by then.
 - A mend makes good if it's right by today's permit, or by that of the last notice less any fields
   since struck off. By rule 8, which outranks rule 15, a mend may be wrong in those. The
   journal has no record of a permit that came and went between the two. If the last notice had no

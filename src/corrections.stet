@@ -41,11 +41,14 @@ fn is_correction(
   // A replacement that came after other news is too late to spare the office a correction.
   mended = Knowledge { ..known, basis: mends.basis }
   timely = Knowledge { ..known, basis: mends.timely }
-  is_wrong = is_taken_back(history, permit, told_under, mended, today)
+  turn = fate_of_last_turn(history, permit, then, mended, today)
+  is_wrong = turn is not :upheld
+    or is_taken_back(history, permit, told_under, mended, today)
     or is_taken_back(history, permit, told_under, timely, today)
 
-  // The office was never in the right without a replacement that came before the last retraction.
-  settled = mends.timely.filter(at => at < mends.count_at_retraction)
+  // The office mustn't seem to have been right just by leaving out what came before the retraction.
+  needed = if turn is :misleading { history.in_force(today) } else { mends.timely }
+  settled = needed.filter(at => at < mends.count_at_retraction)
   is_wrong and not is_made_good(history, permit, then, known, settled, today)
 }
 
@@ -102,6 +105,50 @@ fn is_taken_back(
   // Before `periods_from` there's no day to judge, but a retracted move still needs correcting.
   (corrects_fields and view_after(stages) != known.fields)
     or corrects_periods(history, permit, then, known, periods_on(history, permit, today), today)
+}
+
+// What has become of the change that the office was last told of, on the day of its `since`.
+type Fate =
+  | upheld      // It stands, or it came true after all.
+  | withdrawn   // It doesn't, though a late report would have altered that day anyway.
+  | misleading  // Nothing but the retraction makes the notice wrong.
+
+// What stands of a basis may give the told fields by chance, as when a departure and the
+// registration before it have both gone. So this judges a retraction beside the late reports.
+fn fate_of_last_turn(
+  history: History,
+  permit: Permit,
+  then: Permit,
+  known: Knowledge,
+  today: time.Date,
+) -> Fate {
+  since = since_of(timeline(history, then, known.basis)) else return :upheld
+  told = permit.view(history.replay(known.basis))
+  stages = timeline(history, permit, history.in_force(today))
+  if came_true(told, since, [], stages, Set()) { return :upheld }
+
+  basis = with_late_reports(history, permit, known.basis, min(since, today))
+  kept = history.still_in_force(basis, today)
+  (with_it, without_it) = (history.replay(basis), history.replay(kept))
+  if then.view(with_it) == then.view(without_it)
+      or not loses_something(known.fields, permit.view(with_it), permit.view(without_it)) {
+    return :upheld
+  }
+
+  if permit.view(with_it) == told { :misleading } else { :withdrawn }
+}
+
+// Returns the changes of the basis from this day on, after all the others that count on it.
+fn with_late_reports(
+  history: History,
+  permit: Permit,
+  basis: [Size],
+  day: time.Date,
+) -> List<Size> {
+  recent = basis.filter(at => day <= history.entries[at].change.date)
+  is_recent = Set.of(recent)
+  history.in_force(day).filter(at => not is_recent.has(at) and not is_secret(history, permit, at))
+    + recent
 }
 
 // ## Replacements

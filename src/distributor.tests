@@ -187,8 +187,14 @@ fn model_previous(reports: [Reported], last: Basis, order: [Size], office: Offic
 }
 
 // Whether they differ by today's permit, leaving out values that the office doesn't hold.
-fn differs_now(reports: [Reported], last: Basis, standing: [Size], office: Office) -> Bool {
-  (a, b) = (model_view(reports, last.order, office), model_view(reports, standing, office))
+fn differs_now(
+  reports: [Reported],
+  last: Basis,
+  told: [Size],
+  standing: [Size],
+  office: Office,
+) -> Bool {
+  (a, b) = (model_view(reports, told, office), model_view(reports, standing, office))
   (some(held), some(was), some(stands)) =
     (model_view(reports, last.order, last.permit), a, b) else return a != b
   permits()[office.name].fields
@@ -200,24 +206,64 @@ fn model_correction(reports: [Reported], last: Basis, order: [Size], office: Off
   told = model_view(reports, last.order, office)
   standing = last.order.filter(at => order.has(at))
   if not differed_then(reports, last, standing, office) { return false }
-  if not differs_now(reports, last, standing, office) { return false }
+  if not differs_now(reports, last, last.order, standing, office) { return false }
 
   // It isn't one if that has been true at any time since the last visible report that stands.
   last_visible = order.find_last_where(
     at => standing.has(at)
       and (is_visible(reports, standing, office, at) or is_visible(reports, order, office, at))
   )
-  since = last_turn(reports, last.order, some_of => model_view_then(reports, some_of, last, office))
-    else 0
-  for count in (last_visible else -1) + 1..=order.size {
-    // That has to be on the date that the office was told, or later.
+  not is_borne_out(reports, last, order, office, from: (last_visible else -1) + 1)
+}
+
+fn told_since(reports: [Reported], last: Basis, office: Office) -> Int? {
+  last_turn(reports, last.order, order => model_view_then(reports, order, last, office))
+}
+
+// Whether `from` or more of the reports give what the office was told, on its date or later.
+fn is_borne_out(
+  reports: [Reported],
+  last: Basis,
+  order: [Size],
+  office: Office,
+  from: Int,
+) -> Bool {
+  (told, since) =
+    (model_view(reports, last.order, office), told_since(reports, last, office) else 0)
+  for count in from..=order.size {
     is_over = order[..count].all(
       at => reports[at].day < since or not is_visible(reports, order, office, at)
     ) and order[count..].any(at => reports[at].day <= since)
-    if not is_over and model_view(reports, order[..count], office) == told { return false }
+    if not is_over and model_view(reports, order[..count], office) == told { return true }
   }
 
-  true
+  false
+}
+
+// If the last change that the office was told of has been taken back, and never came true, returns
+// the view that the late reports would give with it.
+fn view_but_for_retraction(
+  reports: [Reported],
+  last: Basis,
+  order: [Size],
+  office: Office,
+  today: Day,
+) -> Fields?? {
+  day = min(try told_since(reports, last, office), today)
+  recent = last.order.filter(at => reports[at].day >= day)
+  updated = Basis {
+    ..last,
+    order: order.filter(at => reports[at].day <= day and not recent.has(at)) + recent,
+  }
+
+  standing = updated.order.filter(at => order.has(at))
+  if is_borne_out(reports, last, order, office, from: 0)
+      or not differed_then(reports, updated, standing, office)
+      or not differs_now(reports, last, updated.order, standing, office) {
+    return none
+  }
+
+  some(model_view(reports, updated.order, office))
 }
 
 // Whether a retraction took back what the office's list shows for this day.
@@ -234,7 +280,7 @@ fn is_taken_back(
   from <= day
     and (listed_on(held, day) is none) == (model_view(reports, told.order, told.permit) is none)
     and differed_then(reports, told, standing, office)
-    and differs_now(reports, told, standing, office)
+    and differs_now(reports, told, told.order, standing, office)
 }
 
 // Whether the household is there, and each of its fields.
@@ -533,7 +579,7 @@ fn World.mends(self, family: Family, last: Basis, permit: Office) -> (Basis, Bas
     start = max(@reports[was].day, @reports[now].day)
   }
 
-  since = last_turn(@reports, last.order, order => model_view_then(@reports, order, last, permit))
+  since = told_since(@reports, last, permit)
   days = [1, 2, 3, 4].filter(day => day >= start or day + 1 >= (since else 0))
   new = pool.filter(at => not last.order.has(at))
   var timely = pool.filter(at => last.order.has(at))
@@ -555,8 +601,12 @@ fn World.needs_correction(self, office: Office, family: Family, differing_days: 
   }
 
   (mended, timely, count) = @mends(family, last, @permit(office))
-  [mended, timely].any(basis => @takes_back(office, family, basis, differing_days))
-    and not @is_made_good(office, family, timely.order.filter(at => at < count))
+  but_for_retraction = view_but_for_retraction(@reports, mended, order, @permit(office), @today)
+  is_misled = but_for_retraction == some(model_view(@reports, mended.order, @permit(office)))
+  settled = (if is_misled { order } else { timely.order }).filter(at => at < count)
+  (but_for_retraction is not none
+      or [mended, timely].any(basis => @takes_back(office, family, basis, differing_days)))
+    and not @is_made_good(office, family, settled)
 }
 
 fn World.takes_back(
@@ -583,12 +633,21 @@ fn World.takes_back(
 }
 
 // Whether the office holds fields that a retracted report brought about, and that haven't been true
-// at any time from its date on. This takes nothing from the rules for corrections.
+// at any time from its date on. With periods, what's reported after the retraction may make it
+// good.
 fn World.holds_retracted_report(self, office: Office, family: Family) -> Bool {
   last = @told_from.get((office, copy family.name)) else return false
   order = model_order(@reports, @today, family)
   last.permit == @permit(office)
-    and last.order.any(at => not order.has(at) and @is_misled_by(at, last, order))
+    and last.order.any(
+      at => not order.has(at)
+        and @is_misled_by(at, last, order)
+        and not @is_made_good(
+          office,
+          family,
+          order.filter(other => other < @reports[at].retracted_at),
+        )
+    )
 }
 
 fn World.is_misled_by(self, wrong: Size, last: Basis, order: [Size]) -> Bool {
@@ -651,9 +710,7 @@ fn World.dispatch(edit self, office: Office) {
     expect (item.notice.kind is :arrival) == (held.fields is none and view.fields is not none)
     expect @was_taken_back or not item.notice.is_correction
     expect not (@was_right.has(key) and item.notice.is_correction)
-    if @holds_retracted_report(office, family) and not @was_right.has(key) {
-      expect item.notice.is_correction
-    }
+    if @holds_retracted_report(office, family) { expect item.notice.is_correction }
 
     expect item.notice.since is none or item.notice.since is some(date) and date <= march(@today)
     expect item.notice.since == model_since(@reports, order, permit)
