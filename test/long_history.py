@@ -1,6 +1,7 @@
 #!/usr/bin/env python3
 """Gives the built program, $PROGRAM, a household that moves every day, and retracts parts of its
-history. The office with periods has to hear rightly whether that's a correction, and in good time.
+history. Offices with and without periods have to hear rightly whether that's a correction, and in
+good time.
 
 Usage: long_history.py [MOVES]
 """
@@ -37,20 +38,22 @@ def is_correction(title, reported, retracted):
     batch = {"changes": reported, "retractions": [change["id"] for change in retracted]}
     with open("data/inbox/batch.json", "w") as file:
         json.dump(batch, file)
+    heard.clear()
     start = time.monotonic()
     subprocess.run(COMMAND, check=True, capture_output=True, timeout=30)
     print(f"{title}: {time.monotonic() - start:.1f} s", flush=True)
-    assert len(heard) == 1, title
-    return heard.pop()
+    assert heard in ([False, False], [True, True]), title
+    return heard[0]
 
 
 server = serve(PORT, lambda _, notice: heard.append(notice["correction"]))
 threading.Thread(target=server.serve_forever, daemon=True).start()
 os.makedirs("data/inbox")
+school = {"name": "school", "url": f"http://127.0.0.1:{PORT}", "territory": [{"town": "Au"}],
+          "fields": ["street"], "hours": {"open": [ALWAYS]}}
+waste = school | {"name": "waste", "periods_from": str(FIRST_DAY)}
 with open("offices.json", "w") as file:
-    json.dump({"offices": [
-        {"name": "waste", "url": f"http://127.0.0.1:{PORT}", "territory": [{"town": "Au"}],
-         "fields": ["street"], "hours": {"open": [ALWAYS]}, "periods_from": str(FIRST_DAY)}]}, file)
+    json.dump({"offices": [school, waste]}, file)
 
 first, second, third = (changes(prefix, range(MOVES)) for prefix in "abc")
 late = changes("late", [MOVES], "Gasse")
