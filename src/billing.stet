@@ -141,6 +141,7 @@ fn corrects_periods(
 ) -> Bool {
   // It only does if a retraction has changed some day, in a way that both permits show.
   spec kept = history.still_in_force(known.basis, today)
+  claim if result { kept != known.basis }
   claim if result and history.are_by_date(known.basis) {
     any day: time.Date {
       day <= today
@@ -284,9 +285,10 @@ spec fn give_each_day(
 }
 
 spec fn Revision.is_revised_on(self, day: time.Date) -> Bool {
-  if is_in_order(@told) and is_in_order(@standing) {
-    listed_on(@told, day) != listed_on(@standing, day)
-  }
+  not identical(@told, @standing)
+    and if is_in_order(@told) and is_in_order(@standing) {
+      listed_on(@told, day) != listed_on(@standing, day)
+    }
 }
 
 // Whether the permit's periods cover this day, and give another view of it by the changes `a` than

@@ -28,15 +28,32 @@ fn is_correction(
     result
   }
 
-  if known.basis.all(
-    at => history.entries[at].is_in_force(today) or is_secret(history, permit, at)
-  ) {
-    return false
+  claim if any at in known.basis { not history.counts(at, today) } {
+    found = find_mends(history, permit, permit_then(told_under, permit), known, today)
+    result
+      == if found is some(made) {
+        is_correction_after(made, history, permit, told_under, known, today)
+      } else {
+        is_taken_back(history, permit, told_under, known, today)
+      }
   }
 
-  then = permit_then(told_under, permit)
-  mends = find_mends(history, permit, then, known, today)
+  if known.basis.all(at => history.entries[at].is_in_force(today)) { return false }
+
+  mends = find_mends(history, permit, permit_then(told_under, permit), known, today)
     else return is_taken_back(history, permit, told_under, known, today)
+  is_correction_after(mends, history, permit, told_under, known, today)
+}
+
+fn is_correction_after(
+  mends: Mends,
+  history: History,
+  permit: Permit,
+  told_under: Permit?,
+  known: Knowledge,
+  today: time.Date,
+) -> Bool {
+  then = permit_then(told_under, permit)
 
   // A replacement that came after other news is too late to spare the office a correction.
   mended = Knowledge { ..known, basis: mends.basis }
@@ -46,9 +63,7 @@ fn is_correction(
     or is_taken_back(history, permit, told_under, mended, today)
     or is_taken_back(history, permit, told_under, timely, today)
 
-  // The office mustn't seem to have been right just by leaving out what came before the retraction.
-  needed = if turn is :misleading { history.in_force(today) } else { mends.timely }
-  settled = needed.filter(at => at < mends.count_at_retraction)
+  settled = settled_changes(history, permit, mends, turn, today)
   is_wrong and not is_made_good(history, permit, then, known, settled, today)
 }
 
@@ -62,6 +77,10 @@ fn is_taken_back(
 ) -> Bool {
   spec kept = history.still_in_force(known.basis, today)
   spec has_two_lists = permit.periods_from is not none and known.periods is not none
+  claim if result {
+    any at in known.basis { not history.counts(at, today) }
+  }
+
   claim if result and not has_two_lists {
     has_lost_what_it_saw(history, permit, told_under, known.basis, today)
   }
@@ -98,6 +117,11 @@ fn is_taken_back(
 
   then = permit_then(told_under, permit)
   stages = timeline(history, permit, history.in_force(today))
+  prove if history.in_force(today) == kept {
+    identical(view_of(history, permit, history.in_force(today)), view_of(history, permit, kept))
+      and every stage in stages { known.basis.has(stage.position) }
+  }
+
   corrects_fields = was_misinformed(history, permit, then, known, stages, today)
     and could_see_mistake(history, told_under, permit, known, today)
   if permit.periods_from is none or known.periods is none { return corrects_fields }
@@ -145,16 +169,39 @@ fn with_late_reports(
   basis: [Size],
   day: time.Date,
 ) -> List<Size> {
-  recent = basis.filter(at => day <= history.entries[at].change.date)
+  spec later = dated_from(history, permit, basis, day)
+  claim result
+    == without_secrets(history, permit, history.in_force(day)).filter(at => not later.has(at))
+      + later
+
+  recent = dated_from(history, permit, basis, day)
   is_recent = Set.of(recent)
-  history.in_force(day).filter(at => not is_recent.has(at) and not is_secret(history, permit, at))
-    + recent
+  visible_changes(history, permit, day).filter(at => not is_recent.has(at)) + recent
+}
+
+fn dated_from(history: History, permit: Permit, basis: [Size], day: time.Date) -> List<Size> {
+  claim result == basis.filter(at => is_seen_from(history, permit, at, day))
+
+  basis.filter(at => not is_secret(history, permit, at) and day <= history.entries[at].change.date)
+}
+
+// An office mustn't seem to have been in the right just because something is left out that had come
+// by the last retraction. Returns the changes that can't be.
+fn settled_changes(
+  history: History,
+  permit: Permit,
+  mends: Mends,
+  turn: Fate,
+  today: time.Date,
+) -> List<Size> {
+  needed = if turn is :misleading { visible_changes(history, permit, today) } else { mends.timely }
+  needed.filter(at => at < mends.count_at_retraction)
 }
 
 // ## Replacements
 
-// Returns none if no change is new. A replacement is judged by what the office could see when it
-// got its last notice.
+// Returns none unless one change has gone from the basis, and another is new. A replacement is
+// judged by what the office could see when it got its last notice.
 fn find_mends(
   history: History,
   permit: Permit,
@@ -162,7 +209,16 @@ fn find_mends(
   known: Knowledge,
   today: time.Date,
 ) -> Mends? {
+  claim if result is not none {
+    any at in known.basis { not history.counts(at, today) }
+  }
+
+  claim if result is not none {
+    any at in history.in_force(today) { not known.basis.has(at) }
+  }
+
   candidates = candidates_of(history, permit, then, known.basis, today)
+  if not candidates.any(one => not one.is_new and one.retracted_in is not none) { return none }
   if not candidates.any(one => one.is_new and one.retracted_in is none) { return none }
 
   since = since_of(timeline(history, then, known.basis))
@@ -178,22 +234,47 @@ fn candidates_of(
   basis: [Size],
   today: time.Date,
 ) -> List<Candidate> {
+  claim identical(
+    result,
+    candidates_among(history, permit, then, basis, today, history.entries.size),
+  )
+  claim every one in result {
+    one.is_new == not basis.has(one.position)
+      and (one.retracted_in is none) == history.counts(one.position, today)
+  }
+
   told = Set.of(basis)
   var candidates = List<Candidate>()
-  for position, entry in history.entries {
-    is_new = not told.has(position)
-    if is_secret(history, permit, position) or (is_new and today < entry.change.date) { continue }
+  for position in 0..history.entries.size {
+    invariant identical(candidates, candidates_among(history, permit, then, basis, today, position))
 
-    candidates.push(Candidate {
-      position,
-      date: entry.change.date,
-      deed: deed_of(entry.change.effect.value, then),
-      is_new,
-      retracted_in: if entry.is_in_force(today) { none } else { entry.retracted_in },
-    })
+    if candidate_at(history, permit, then, position, not told.has(position), today) is some(one) {
+      candidates.push(one)
+    }
   }
 
   candidates
+}
+
+// Returns none for an update of hidden fields, and for a new change whose date hasn't come.
+fn candidate_at(
+  history: History,
+  permit: Permit,
+  then: Permit,
+  position: Size,
+  is_new: Bool,
+  today: time.Date,
+) -> Candidate? {
+  entry = history.entries[position]
+  if is_secret(history, permit, position) or (is_new and today < entry.change.date) { return none }
+
+  Candidate {
+    position,
+    date: entry.change.date,
+    deed: deed_of(entry.change.effect.value, then),
+    is_new,
+    retracted_in: if entry.is_in_force(today) { none } else { entry.retracted_in },
+  }
 }
 
 // Returns the date of the first registration, as it was or as it's been mended, whichever is later.
@@ -240,4 +321,27 @@ spec fn has_lost_what_it_saw(
         if earlier.view(history.replayed(kept)) returns stands { shown != stands }
       }
     }
+}
+
+// The candidates among the first `count` changes.
+spec fn candidates_among(
+  history: History,
+  permit: Permit,
+  then: Permit,
+  basis: [Size],
+  today: time.Date,
+  count: Int,
+) -> [Candidate] {
+  if not 0 < count <= history.entries.size { return [] }
+
+  earlier = candidates_among(history, permit, then, basis, today, count - 1)
+  last = candidate_at(history, permit, then, count - 1, not basis.has(count - 1), today)
+    else return earlier
+  earlier + [last]
+}
+
+spec fn is_seen_from(history: History, permit: Permit, at: Int, day: time.Date) -> Bool {
+  not is_secret(history, permit, at)
+    and history.entries.get(at) is some(entry)
+    and day <= entry.change.date
 }

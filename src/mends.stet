@@ -71,11 +71,17 @@ fn reports_of(history: History, permit: Permit, basis: [Size], today: time.Date)
   }
 
   told = Set.of(basis)
-  history.in_force(today).filter(at => not is_secret(history, permit, at)).map(at => Report {
+  visible_changes(history, permit, today).map(at => Report {
     position: at,
     date: history.entries[at].change.date,
     is_new: not told.has(at),
   })
+}
+
+fn visible_changes(history: History, permit: Permit, today: time.Date) -> List<Size> {
+  claim result == without_secrets(history, permit, history.in_force(today))
+
+  history.in_force(today).filter(at => not is_secret(history, permit, at))
 }
 
 // An update of nothing but fields that aren't on the office's list.

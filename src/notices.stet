@@ -361,6 +361,8 @@ fn came_true(
 
 // Whether the view after the first `count` stages is `told`, and isn't over before `since`.
 fn bears_out(stages: [Stage], count: Int, told: Fields?, since: time.Date?) -> Bool {
+  claim result == (stages.get(count - 1)?.view == told and not is_over_by(since, stages, count))
+
   start = stages.get(count - 1)
   if start?.view != told { return false }
 
@@ -480,4 +482,12 @@ spec fn is_contradicted(held: Fields?, told: Fields?, standing: Fields?) -> Bool
 spec fn precedes(stage: Stage, standing: [Stage]) -> Bool {
   last = standing.last() else return false
   stage.date < last.date or (stage.date == last.date and stage.position < last.position)
+}
+
+// Whether the stretch after the first `count` stages began before this day, and ended before it
+// too.
+spec fn is_over_by(since: time.Date?, stages: [Stage], count: Int) -> Bool {
+  (some(day), some(next)) = (since, stages.get(count)) else return false
+  stages.get(count - 1)?.date != day
+    and if day_before(next.date) is some(last_day) { last_day < day }
 }

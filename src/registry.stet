@@ -156,7 +156,9 @@ pub fn Registry.add(edit self, batch: Batch) -> Set<Text> {
 // Whether this is `before` with nothing more than some changes that are retracted.
 pub spec fn Registry.adds_only_retracted(self, before: Registry) -> Bool {
   (every id, place in before.places {
-    @places.get(id) == place and identical(@entry(id), before.entry(id))
+    @places.get(id) == place
+      and identical(@entry(id)?.change, before.entry(id)?.change)
+      and @entry(id)?.is_retracted == before.entry(id)?.is_retracted
   }) and every id, _ in @places { before.places.has(id) or @entry(id)?.is_retracted == true }
 }
 

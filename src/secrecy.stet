@@ -44,6 +44,7 @@ pub spec fn are_alike(permit: Permit, a: History, b: History) -> Bool {
       and if not is_secret(a, permit, at) {
         a.entries[at].change.date == b.entries[at].change.date
           and a.entries[at].is_retracted == b.entries[at].is_retracted
+          and a.entries[at].retracted_in == b.entries[at].retracted_in
           and are_alike_effects(permit, a.effect(at), b.effect(at))
       }
   }
@@ -77,22 +78,8 @@ pub fn notice_hides_secrets(
   (now_a, now_b) = (a.in_force(today), b.in_force(today))
   proof same_changes_count(permit, a, b, today)
   line_up(permit, a, now_a, b, now_b)
-  line_up_bases(permit, a, known_a.basis, b, known_b.basis, today)
-  then = permit_then(told_under, permit)
-  line_up_bases(then, a, known_a.basis, b, known_b.basis, today)
-  spec stages = stages_of(a, permit, now_a)
-  prove every stage in stages {
-    known_a.basis.has(stage.position)
-        == without_secrets(a, permit, known_a.basis).has(stage.position)
-      and known_b.basis.has(stage.position)
-        == without_secrets(b, permit, known_b.basis).has(stage.position)
-  }
-
-  (new_a, new_b) = (periods_on(a, permit, today), periods_on(b, permit, today))
-  by_days_a = corrects_periods(a, permit, then, known_a, new_a, today)
-  by_days_b = corrects_periods(b, permit, then, known_b, new_b, today)
-  prove by_days_a == by_days_b
-  mend_alike(permit, then, a, known_a, b, known_b, today)
+  line_up(permit, a, known_a.basis, b, known_b.basis)
+  correct_alike(permit, told_under, a, known_a, b, known_b, today)
 
   first = translate(household, a, permit, known_a, today, told_under, with_previous)
   second = translate(household, b, permit, known_b, today, told_under, with_previous)
@@ -231,10 +218,111 @@ proof fn same_changes_stand(
     == without_secrets(b, permit, in_b.filter(at => b.counts(at, today)))
 }
 
-// ## Steps for mends
+// ## Steps for corrections
+
+spec fn were_told_alike(
+  permit: Permit,
+  a: History,
+  known_a: Knowledge,
+  b: History,
+  known_b: Knowledge,
+) -> Bool {
+  are_alike(permit, a, b)
+    and identical(known_a.fields, known_b.fields)
+    and identical(known_a.periods, known_b.periods)
+    and without_secrets(a, permit, known_a.basis) == without_secrets(b, permit, known_b.basis)
+}
+
+proof fn same_secrets(permit: Permit, a: History, b: History, positions: [Size]) {
+  require are_alike(permit, a, b)
+  claim without_secrets(a, permit, positions) == without_secrets(b, permit, positions)
+}
+
+proof fn same_dates(permit: Permit, a: History, b: History, basis: [Size], day: time.Date) {
+  require are_alike(permit, a, b)
+  claim basis.filter(at => is_seen_from(a, permit, at, day))
+    == basis.filter(at => is_seen_from(b, permit, at, day))
+}
 
 // Each of these makes the calls that its claim compares, so that they're known to return.
-fn mend_alike(
+fn correct_alike(
+  permit: Permit,
+  told_under: Permit?,
+  a: History,
+  known_a: Knowledge,
+  b: History,
+  known_b: Knowledge,
+  today: time.Date,
+) {
+  proved require were_told_alike(permit, a, known_a, b, known_b)
+  proved require were_told_alike(permit_then(told_under, permit), a, known_a, b, known_b)
+  claim is_correction(a, permit, told_under, known_a, today)
+    == is_correction(b, permit, told_under, known_b, today)
+
+  _ = is_correction(a, permit, told_under, known_a, today)
+  _ = is_correction(b, permit, told_under, known_b, today)
+  then = permit_then(told_under, permit)
+  take_back_alike(permit, told_under, a, known_a, b, known_b, today)
+  mends = find_mends_alike(permit, then, a, known_a, b, known_b, today) else return
+
+  (mended_a, mended_b) =
+    (Knowledge { ..known_a, basis: mends.basis }, Knowledge { ..known_b, basis: mends.basis })
+  proof same_secrets(permit, a, b, mends.basis)
+  proof same_secrets(then, a, b, mends.basis)
+  take_back_alike(permit, told_under, a, mended_a, b, mended_b, today)
+
+  (timely_a, timely_b) =
+    (Knowledge { ..known_a, basis: mends.timely }, Knowledge { ..known_b, basis: mends.timely })
+  proof same_secrets(permit, a, b, mends.timely)
+  proof same_secrets(then, a, b, mends.timely)
+  take_back_alike(permit, told_under, a, timely_a, b, timely_b, today)
+
+  turn = fate_alike(permit, then, a, mended_a, b, mended_b, today)
+  proof same_changes_count(permit, a, b, today)
+  (settled, same) =
+    (settled_changes(a, permit, mends, turn, today), settled_changes(b, permit, mends, turn, today))
+  prove settled == same
+  mend_alike(permit, then, a, known_a, b, known_b, settled, today)
+  first = is_correction_after(mends, a, permit, told_under, known_a, today)
+  second = is_correction_after(mends, b, permit, told_under, known_b, today)
+  prove first == second
+}
+
+fn take_back_alike(
+  permit: Permit,
+  told_under: Permit?,
+  a: History,
+  known_a: Knowledge,
+  b: History,
+  known_b: Knowledge,
+  today: time.Date,
+) {
+  proved require were_told_alike(permit, a, known_a, b, known_b)
+  proved require were_told_alike(permit_then(told_under, permit), a, known_a, b, known_b)
+  claim is_taken_back(a, permit, told_under, known_a, today)
+    == is_taken_back(b, permit, told_under, known_b, today)
+
+  proof same_changes_count(permit, a, b, today)
+  line_up(permit, a, a.in_force(today), b, b.in_force(today))
+  line_up_bases(permit, a, known_a.basis, b, known_b.basis, today)
+  then = permit_then(told_under, permit)
+  line_up_bases(then, a, known_a.basis, b, known_b.basis, today)
+  prove every stage in stages_of(a, permit, a.in_force(today)) {
+    known_a.basis.has(stage.position)
+        == without_secrets(a, permit, known_a.basis).has(stage.position)
+      and known_b.basis.has(stage.position)
+        == without_secrets(b, permit, known_b.basis).has(stage.position)
+  }
+
+  (new_a, new_b) = (periods_on(a, permit, today), periods_on(b, permit, today))
+  by_days_a = corrects_periods(a, permit, then, known_a, new_a, today)
+  by_days_b = corrects_periods(b, permit, then, known_b, new_b, today)
+  prove by_days_a == by_days_b
+  _ = is_taken_back(a, permit, told_under, known_a, today)
+  _ = is_taken_back(b, permit, told_under, known_b, today)
+}
+
+fn find_mends_alike(
   permit: Permit,
   then: Permit,
   a: History,
@@ -242,26 +330,130 @@ fn mend_alike(
   b: History,
   known_b: Knowledge,
   today: time.Date,
+) -> Mends? {
+  proved require were_told_alike(permit, a, known_a, b, known_b)
+  proved require were_told_alike(then, a, known_a, b, known_b)
+  claim result == find_mends(a, permit, then, known_a, today)
+    and result == find_mends(b, permit, then, known_b, today)
+
+  candidates_alike(permit, then, a, known_a.basis, b, known_b.basis, today)
+  line_up(then, a, known_a.basis, b, known_b.basis)
+  _ = find_mends(b, permit, then, known_b, today)
+  find_mends(a, permit, then, known_a, today)
+}
+
+fn candidates_alike(
+  permit: Permit,
+  then: Permit,
+  a: History,
+  in_a: [Size],
+  b: History,
+  in_b: [Size],
+  today: time.Date,
 ) {
   proved require are_alike(permit, a, b), are_alike(then, a, b)
-  proved require identical(known_a.fields, known_b.fields),
-    identical(known_a.periods, known_b.periods)
-  proved require without_secrets(a, permit, known_a.basis)
-    == without_secrets(b, permit, known_b.basis)
-  proved require without_secrets(a, then, known_a.basis) == without_secrets(b, then, known_b.basis)
-  claim is_made_good(a, permit, then, known_a, [], today)
-    == is_made_good(b, permit, then, known_b, [], today)
+  proved require without_secrets(a, permit, in_a) == without_secrets(b, permit, in_b)
+  claim candidates_among(a, permit, then, in_a, today, a.entries.size)
+    == candidates_among(b, permit, then, in_b, today, b.entries.size)
+
+  for at in 0..a.entries.size {
+    invariant candidates_among(a, permit, then, in_a, today, at)
+      == candidates_among(b, permit, then, in_b, today, at)
+
+    prove is_secret(a, permit, at)
+      or (in_a.has(at) == without_secrets(a, permit, in_a).has(at)
+        and in_b.has(at) == without_secrets(b, permit, in_b).has(at))
+    deeds_alike(then, a.entries[at].change.effect.value, b.entries[at].change.effect.value)
+    first = candidate_at(a, permit, then, at, not in_a.has(at), today)
+    second = candidate_at(b, permit, then, at, not in_b.has(at), today)
+    prove first == second
+  }
+}
+
+fn deeds_alike(permit: Permit, a: Effect, b: Effect) {
+  proved require are_alike_effects(permit, a, b)
+  claim deed_of(a, permit) == deed_of(b, permit)
+
+  _ = (deed_of(a, permit), deed_of(b, permit))
+}
+
+fn fate_alike(
+  permit: Permit,
+  then: Permit,
+  a: History,
+  known_a: Knowledge,
+  b: History,
+  known_b: Knowledge,
+  today: time.Date,
+) -> Fate {
+  proved require are_alike(permit, a, b), are_alike(then, a, b)
+  proved require identical(known_a.fields, known_b.fields), known_a.basis == known_b.basis
+  claim result == fate_of_last_turn(a, permit, then, known_a, today)
+    and result == fate_of_last_turn(b, permit, then, known_b, today)
+
+  proof same_changes_count(permit, a, b, today)
+  line_up(permit, a, a.in_force(today), b, b.in_force(today))
+  proof same_secrets(permit, a, b, known_a.basis)
+  proof same_secrets(then, a, b, known_a.basis)
+  line_up(permit, a, known_a.basis, b, known_b.basis)
+  line_up(then, a, known_a.basis, b, known_b.basis)
+  if since_of(timeline(a, then, known_a.basis)) is some(since) {
+    basis = late_reports_alike(permit, a, b, known_a.basis, min(since, today))
+    proof same_secrets(permit, a, b, basis)
+    proof same_secrets(then, a, b, basis)
+    line_up_bases(permit, a, basis, b, basis, today)
+    line_up_bases(then, a, basis, b, basis, today)
+  }
+
+  _ = fate_of_last_turn(b, permit, then, known_b, today)
+  fate_of_last_turn(a, permit, then, known_a, today)
+}
+
+fn late_reports_alike(
+  permit: Permit,
+  a: History,
+  b: History,
+  basis: [Size],
+  day: time.Date,
+) -> List<Size> {
+  proved require are_alike(permit, a, b)
+  claim result == with_late_reports(a, permit, basis, day)
+    and result == with_late_reports(b, permit, basis, day)
+
+  proof same_changes_count(permit, a, b, day)
+  (recent, same) = (dated_from(a, permit, basis, day), dated_from(b, permit, basis, day))
+  proof same_dates(permit, a, b, basis, day)
+  prove recent == same
+  _ = with_late_reports(b, permit, basis, day)
+  with_late_reports(a, permit, basis, day)
+}
+
+fn mend_alike(
+  permit: Permit,
+  then: Permit,
+  a: History,
+  known_a: Knowledge,
+  b: History,
+  known_b: Knowledge,
+  settled: [Size],
+  today: time.Date,
+) {
+  proved require were_told_alike(permit, a, known_a, b, known_b)
+  proved require were_told_alike(then, a, known_a, b, known_b)
+  claim is_made_good(a, permit, then, known_a, settled, today)
+    == is_made_good(b, permit, then, known_b, settled, today)
 
   line_up(then, a, known_a.basis, b, known_b.basis)
   (shown_a, shown_b) =
     (view_by(a, then, known_a.basis, today), view_by(b, then, known_b.basis, today))
   prove identical(shown_a, shown_b)
-  restore_alike(shown_a, then, a, known_a.basis, b, known_b.basis, today)
-  restore_alike(known_a.view(), permit, a, known_a.basis, b, known_b.basis, today)
-  _ = (
-    is_made_good(a, permit, then, known_a, [], today),
-    is_made_good(b, permit, then, known_b, [], today),
-  )
+  (given_a, given_b) = (known_a.basis + settled, known_b.basis + settled)
+  proof same_secrets(permit, a, b, settled)
+  proof same_secrets(then, a, b, settled)
+  restore_alike(shown_a, then, a, given_a, b, given_b, today)
+  restore_alike(known_a.view(), permit, a, given_a, b, given_b, today)
+  _ = is_made_good(a, permit, then, known_a, settled, today)
+  _ = is_made_good(b, permit, then, known_b, settled, today)
 }
 
 fn restore_alike(
