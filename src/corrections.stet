@@ -124,6 +124,7 @@ fn is_taken_back(
 
   corrects_fields = was_misinformed(history, permit, then, known, stages, today)
     and could_see_mistake(history, told_under, permit, known, today)
+  prove if (every at in known.basis { history.counts(at, today) }) { kept == known.basis }
   if permit.periods_from is none or known.periods is none { return corrects_fields }
 
   // Before `periods_from` there's no day to judge, but a retracted move still needs correcting.

@@ -198,12 +198,6 @@ pub proof fn only_what_counts_matters(a: History, b: History, today: time.Date) 
   claim identical(a.state_on(today), b.state_on(today))
 
   same_members_sorted(a.in_force(today), b.in_force(today), (x, y) => a.applies_before(x, y))
-  same_effects_replay_alike(a, b, a.in_force(today))
-}
-
-proof fn same_effects_replay_alike(a: History, b: History, positions: [Size]) {
-  require every at in positions { identical(a.effect(at), b.effect(at)) }
-  claim identical(a.replayed(positions), b.replayed(positions))
 }
 
 pub spec fn History.is_dated_by(self, at: Int, day: time.Date) -> Bool {

@@ -268,13 +268,10 @@ fn correct_alike(
   (mended_a, mended_b) =
     (Knowledge { ..known_a, basis: mends.basis }, Knowledge { ..known_b, basis: mends.basis })
   proof same_secrets(permit, a, b, mends.basis)
-  proof same_secrets(then, a, b, mends.basis)
   take_back_alike(permit, told_under, a, mended_a, b, mended_b, today)
 
   (timely_a, timely_b) =
     (Knowledge { ..known_a, basis: mends.timely }, Knowledge { ..known_b, basis: mends.timely })
-  proof same_secrets(permit, a, b, mends.timely)
-  proof same_secrets(then, a, b, mends.timely)
   take_back_alike(permit, told_under, a, timely_a, b, timely_b, today)
 
   turn = fate_alike(permit, then, a, mended_a, b, mended_b, today)
@@ -357,12 +354,10 @@ fn candidates_alike(
     == candidates_among(b, permit, then, in_b, today, b.entries.size)
 
   for at in 0..a.entries.size {
+    // Each change gives the same candidate in both, or none.
     invariant candidates_among(a, permit, then, in_a, today, at)
       == candidates_among(b, permit, then, in_b, today, at)
 
-    prove is_secret(a, permit, at)
-      or (in_a.has(at) == without_secrets(a, permit, in_a).has(at)
-        and in_b.has(at) == without_secrets(b, permit, in_b).has(at))
     deeds_alike(then, a.entries[at].change.effect.value, b.entries[at].change.effect.value)
     first = candidate_at(a, permit, then, at, not in_a.has(at), today)
     second = candidate_at(b, permit, then, at, not in_b.has(at), today)
@@ -394,13 +389,10 @@ fn fate_alike(
   proof same_changes_count(permit, a, b, today)
   line_up(permit, a, a.in_force(today), b, b.in_force(today))
   proof same_secrets(permit, a, b, known_a.basis)
-  proof same_secrets(then, a, b, known_a.basis)
   line_up(permit, a, known_a.basis, b, known_b.basis)
   line_up(then, a, known_a.basis, b, known_b.basis)
   if since_of(timeline(a, then, known_a.basis)) is some(since) {
     basis = late_reports_alike(permit, a, b, known_a.basis, min(since, today))
-    proof same_secrets(permit, a, b, basis)
-    proof same_secrets(then, a, b, basis)
     line_up_bases(permit, a, basis, b, basis, today)
     line_up_bases(then, a, basis, b, basis, today)
   }
