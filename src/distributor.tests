@@ -535,15 +535,15 @@ fn Mender.view(self, order: [Size], day: Int) -> Fields? {
   model_view_then(@reports, order.filter(at => @reports[at].day <= day), @last, @permit)
 }
 
-// Mends what it can as this report arrives. Returns whether there's news of a day in the basis.
-fn Mender.mend(edit self, arrival: Size, today: Day) -> Bool {
+// Mends what it can after `count` reports, and the retractions that came before report `horizon`.
+// Returns whether there's news of a day in the basis.
+fn Mender.mend(edit self, count: Size, horizon: Size, today: Day) -> Bool {
   gone = @pool.filter(
     at => (@reports[at].is_retracted or @reports[at].day > today)
-      and @reports[at].retracted_at <= arrival
+      and @reports[at].retracted_at <= horizon
   )
-  waiting = @new.filter(at => at <= arrival and not gone.has(at))
+  waiting = @new.filter(at => at < count and not gone.has(at))
   before = @basis.size
-  _ = @toggle(@basis.filter(at => gone.has(at)))
   unseen = @toggle(waiting.reversed()).reversed()
   _ = @toggle(@basis.filter(at => gone.has(at)))
   needless = @toggle(unseen)
@@ -585,7 +585,9 @@ fn World.mends(self, family: Family, last: Basis, permit: Office) -> (Basis, Bas
   var timely = pool.filter(at => last.order.has(at))
   var mender = Mender { reports: @reports, last, permit, pool, days, basis: timely, new }
   for arrival in new.sorted() + [@reports.size] {
-    if not mender.mend(arrival, @today) { timely = mender.basis }
+    for count in arrival..=arrival + 1 {
+      if not mender.mend(count, arrival, @today) { timely = mender.basis }
+    }
   }
 
   count = pool.map(at => @reports[at].retracted_at).max() else 0
@@ -633,21 +635,21 @@ fn World.takes_back(
 }
 
 // Whether the office holds fields that a retracted report brought about, and that haven't been true
-// at any time from its date on. With periods, what's reported after the retraction may make it
-// good.
+// at any time from its date on. A report that has been replaced or made good is let off.
 fn World.holds_retracted_report(self, office: Office, family: Family) -> Bool {
   last = @told_from.get((office, copy family.name)) else return false
   order = model_order(@reports, @today, family)
-  last.permit == @permit(office)
-    and last.order.any(
-      at => not order.has(at)
-        and @is_misled_by(at, last, order)
-        and not @is_made_good(
-          office,
-          family,
-          order.filter(other => other < @reports[at].retracted_at),
-        )
-    )
+  if last.permit != @permit(office) { return false }
+
+  for at in last.order {
+    if order.has(at) or not @is_misled_by(at, last, order) { continue }
+
+    (mended, _, _) = @mends(family, last, last.permit)
+    earlier = order.filter(other => other < @reports[at].retracted_at)
+    if mended.order.has(at) and not @is_made_good(office, family, earlier) { return true }
+  }
+
+  false
 }
 
 fn World.is_misled_by(self, wrong: Size, last: Basis, order: [Size]) -> Bool {
@@ -938,6 +940,18 @@ test "once an office with periods is in the right again, what follows is ordinar
   world.step(:set_date(4))
   if last_step is some(step) { world.step(step) }
   world.catch_up()
+}
+
+test "a late report is ordinary even if it voids a replacement, and wouldn't have voided the original" {
+  var world = World.new(max_notices: 2)
+  world.report(:h1, 2, :register(:au_south))
+  world.catch_up()
+
+  world.step(:retract(0))
+  world.report(:h1, 2, :move(:au_south))
+  world.report(:h1, 1, :deregister)
+  world.dispatch(:waste)
+  expect world.distributor.outstanding("waste")?.items[0].notice.is_correction == false
 }
 
 test "a retraction isn't made good by coming while the clock is set back" {

@@ -282,6 +282,7 @@ test "a mend still counts once the office may see more" {
   wider = Permit { ..billing_from(3), territory: permit_for(["Au", "Berg"]).territory }
   expect is_corrected_after_edit(move("c3", 5, "Berg"), billing_from(3), wider) == false
   expect is_corrected_after_edit(move("c3", 5, "Berg"), permit_for(["Au"]), wider) == false
+  expect is_corrected_after_edit(move("c3", 6, "Berg"), permit_for(["Au"]), wider) == true
 }
 
 test "a wrong move isn't made good by the office's losing that place" {

@@ -64,13 +64,25 @@ pub data Candidate {
   retracted_in: Span?,
 }
 
+// A point in a household's history: just before the change at this position came, or just after.
+type Point = before(Size) | after(Size)
+
 // A retraction counts from the first change of its batch on.
-fn Candidate.is_retracted_by(self, arrival: Size) -> Bool {
-  @retracted_in is some(batch) and batch.start <= arrival
+fn Candidate.is_retracted_at(self, point: Point) -> Bool {
+  batch = @retracted_in else return false
+  match point {
+    :before(position) => batch.end <= position
+    :after(position) => batch.start <= position
+  }
 }
 
-fn Candidate.is_new_at(self, arrival: Size) -> Bool {
-  @is_new and @position <= arrival and not @is_retracted_by(arrival)
+fn Candidate.is_new_at(self, point: Point) -> Bool {
+  has_arrived = match point {
+    :before(position) => @position < position
+    :after(position) => @position <= position
+  }
+
+  @is_new and has_arrived and not @is_retracted_at(point)
 }
 
 // `basis` is what the last notice would have been based on, had the replacements come before it.
@@ -81,25 +93,21 @@ pub data Mends { basis: List<Size>, timely: List<Size>, count_at_retraction: Siz
 // The candidates are in the order that they arrived. A day before `first_day` needn't keep its
 // view.
 pub fn find(candidates: [Candidate], first_day: time.Date?) -> Mends {
-  var story = Story {
-    candidates: candidates.sorted_by(candidate => candidate.date),
-    chosen: Set.of(positions_of(candidates, candidate => not candidate.is_new)),
-    first_day,
-  }
+  in_order = candidates.sorted_by(candidate => candidate.date)
+  told = positions_of(in_order, candidate => not candidate.is_new)
+  var story = Story { candidates: in_order, chosen: Set.of(told), first_day, timely: told }
 
   // Each round goes through the whole history, so a very long one takes several changes at once.
-  var timely = story.basis()
   arrivals = positions_of(candidates, candidate => candidate.is_new)
   for round in arrivals.chunks(1 + (candidates.size / long_history).pow(2)) {
-    story.mend(first: round[0], last: round[round.size - 1])
-    if not story.has_news { timely = story.basis() }
+    story.mend(:before(round[0]))
+    story.mend(:after(round[round.size - 1]))
   }
 
-  // A retraction may also come after its replacement.
-  story.mend(first: Size.largest(), last: Size.largest())
+  story.mend(:after(Size.largest()))
   Mends {
     basis: story.basis(),
-    timely: if story.has_news { timely } else { story.basis() },
+    timely: story.timely,
     count_at_retraction: candidates.filter_map(one => one.retracted_in?.end).max() else 0,
   }
 }
@@ -120,25 +128,24 @@ data Story {
   first_day: time.Date?,
   // How many changes have been dropped with nothing in their place.
   vacancies: Int = 0,
-  // Whether a new change alters the view, and isn't dated after all those that are chosen.
-  has_news: Bool = false,
+  // What was chosen when there was last no news, or none but for days after all of that.
+  timely: List<Size>,
 }
 
 fn Story.has(self, candidate: Candidate) -> Bool { @chosen.has(candidate.position) }
 
 fn Story.basis(self) -> List<Size> { positions_of(@candidates, candidate => @has(candidate)) }
 
-// Makes the replacements that are possible once the changes from `first` through `last` have come.
-fn Story.mend(edit self, first: Size, last: Size) {
-  gone = @drop_unseen(one => one.retracted_in is some(batch) and batch.end <= first)
-  added = @add_unseen(one => one.is_new_at(last))
-  news = @candidates.first_where(one => one.is_new_at(last) and not @has(one))?.date
-  replaced = @drop_unseen(one => one.is_retracted_by(last))
+// Makes the replacements that are possible at this point.
+fn Story.mend(edit self, point: Point) {
+  added = @add_unseen(one => one.is_new_at(point))
+  news = @candidates.first_where(one => one.is_new_at(point) and not @has(one))?.date
+  replaced = @drop_unseen(one => one.is_retracted_at(point))
 
   // A new change that no day needs may only be unseen because a retracted one still covers it. So
   // it only counts as a replacement if it fills a vacancy.
   needless = @drop_unseen(one => one.is_new).sorted()
-  vacancies = max(@vacancies + gone.size + replaced.size - (added - needless.size), 0)
+  vacancies = max(@vacancies + replaced.size - (added - needless.size), 0)
   spares = Set.of(needless.first_items(vacancies))
   @vacancies = vacancies - @add_unseen(one => spares.has(one.position))
 
@@ -146,7 +153,8 @@ fn Story.mend(edit self, first: Size, last: Size) {
     if @chosen.has(candidate.position) { candidate.is_new = false }
   }
 
-  @has_news = news is some(day) and @candidates.any(one => @has(one) and day <= one.date)
+  is_late = news is some(day) and @candidates.any(one => @has(one) and day <= one.date)
+  if not is_late { @timely = @basis() }
 }
 
 // Chooses each wanted change that alters no day's view, and returns how many. It goes backward,

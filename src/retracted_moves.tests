@@ -156,6 +156,16 @@ test "a late report after a mend is ordinary news" {
   expect heard_after(story, with_and_without_periods()) == ["arrival", "change"]
 }
 
+test "so it is if the replacement came a batch before the retraction" {
+  story = [
+    batch([register("r1"), set_members("u1", "2026-12-01", "3")]),
+    batch(mend().changes),
+    batch([], ["r1"]),
+    batch([move("m1", "2026-09-01", "Altdorf", "Lindenweg 3")]),
+  ]
+  expect heard_after(story, with_and_without_periods()) == ["arrival", "change"]
+}
+
 test "a date that the office was told isn't mended by reporting another" {
   story = [
     batch([register("r1"), set_members("u1", "2026-12-01", "3")]),

@@ -2,7 +2,7 @@
 // only after it. Few stories have a mend that can't be seen and then matters, so this draws many.
 import random
 import ./changes { Change }
-import ./history { History }
+import ./history { History, Span }
 import ./notices { Knowledge, Notice }
 import ./permit { Fields, Permit }
 import ./samples { deregister, history_of, march, move, permit_for, register, update }
@@ -42,14 +42,31 @@ fn draw_mend(edit history: History, office: Permit, edit rng: random.Rng) -> Boo
   // An update of a hidden field mustn't sway a notice, so it can't pair with any other change.
   if is_hidden(wrong) != is_hidden(first) { return false }
 
-  history.retract(at)
-  var without_first = copy history
-  _ = history.add(first)
-  if daily_views(history, office) == views { return true }
-
   second = draw_change(edit rng)
-  _ = (history.add(second), without_first.add(second))
-  daily_views(history, office) == views and daily_views(without_first, office) != views
+  parts: List<List<Change>> = [[first], [second], [first, second]]
+  replacement = parts.first_where(
+    changes => daily_views(replaced(history, at, changes, :same_batch), office) == views
+  ) else return false
+  if replacement == [second] { return false }
+
+  history = replaced(history, at, replacement, Timing.all[rng.below(3)])
+  true
+}
+
+// When the retraction comes.
+type Timing = batch_before | same_batch | batch_after
+
+fn replaced(history: History, at: Size, replacement: [Change], timing: Timing) -> History {
+  var mended = copy history
+  for change in replacement { _ = mended.add(change) }
+  (start, end) = (history.entries.size, mended.entries.size)
+  mended.retract(at, match timing {
+    :batch_before => Span { start, end: start }
+    :same_batch => Span { start, end }
+    :batch_after => Span { start: end, end }
+  })
+
+  mended
 }
 
 // Periods leave out the days before them, but for those that decide `since`.
