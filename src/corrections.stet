@@ -152,7 +152,7 @@ fn fate_of_last_turn(
   stages = timeline(history, permit, history.in_force(today))
   if came_true(told, since, [], stages, Set()) { return :upheld }
 
-  basis = with_late_reports(history, permit, known.basis, min(since, today))
+  basis = with_late_reports(history, permit, known.basis, since, today)
   kept = history.still_in_force(basis, today)
   (with_it, without_it) = (history.replay(basis), history.replay(kept))
   if then.view(with_it) == then.view(without_it)
@@ -163,21 +163,21 @@ fn fate_of_last_turn(
   if permit.view(with_it) == told { :misleading } else { :withdrawn }
 }
 
-// Returns the changes of the basis from this day on, after all the others that count on it.
+// Returns the changes of the basis from `since` on, after all the others that count by then.
 fn with_late_reports(
   history: History,
   permit: Permit,
   basis: [Size],
-  day: time.Date,
+  since: time.Date,
+  today: time.Date,
 ) -> List<Size> {
-  spec later = dated_from(history, permit, basis, day)
-  claim result
-    == without_secrets(history, permit, history.in_force(day)).filter(at => not later.has(at))
-      + later
+  spec earlier = without_secrets(history, permit, history.in_force(min(since, today)))
+  spec later = dated_from(history, permit, basis, since)
+  claim result == earlier.filter(at => not later.has(at)) + later
 
-  recent = dated_from(history, permit, basis, day)
+  recent = dated_from(history, permit, basis, since)
   is_recent = Set.of(recent)
-  visible_changes(history, permit, day).filter(at => not is_recent.has(at)) + recent
+  visible_changes(history, permit, min(since, today)).filter(at => not is_recent.has(at)) + recent
 }
 
 fn dated_from(history: History, permit: Permit, basis: [Size], day: time.Date) -> List<Size> {

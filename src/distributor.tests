@@ -247,9 +247,8 @@ fn view_but_for_retraction(
   last: Basis,
   order: [Size],
   office: Office,
-  today: Day,
 ) -> Fields?? {
-  day = min(try told_since(reports, last, office), today)
+  day = try told_since(reports, last, office)
   recent = last.order.filter(at => reports[at].day >= day)
   updated = Basis {
     ..last,
@@ -603,7 +602,7 @@ fn World.needs_correction(self, office: Office, family: Family, differing_days: 
   }
 
   (mended, timely, count) = @mends(family, last, @permit(office))
-  but_for_retraction = view_but_for_retraction(@reports, mended, order, @permit(office), @today)
+  but_for_retraction = view_but_for_retraction(@reports, mended, order, @permit(office))
   is_misled = but_for_retraction == some(model_view(@reports, mended.order, @permit(office)))
   settled = (if is_misled { order } else { timely.order }).filter(at => at < count)
   (but_for_retraction is not none
@@ -952,6 +951,21 @@ test "a late report is ordinary even if it voids a replacement, and wouldn't hav
   world.report(:h1, 1, :deregister)
   world.dispatch(:waste)
   expect world.distributor.outstanding("waste")?.items[0].notice.is_correction == false
+}
+
+test "a departure that was sent too early is corrected, also beside a late report" {
+  var world = World.new(max_notices: 2)
+  world.catch_up()
+  world.step(:set_date(4))
+  world.report(:h1, 2, :deregister)
+  world.report(:h1, 3, :register(:berg))
+  world.report(:h1, 4, :deregister)
+  world.catch_up()
+
+  world.report(:h1, 2, :register(:berg))
+  world.step(:set_date(2))
+  world.dispatch(:tax)
+  expect world.distributor.outstanding("tax")?.items[0].notice.is_correction == true
 }
 
 test "a retraction isn't made good by coming while the clock is set back" {

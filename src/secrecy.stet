@@ -392,7 +392,7 @@ fn fate_alike(
   line_up(permit, a, known_a.basis, b, known_b.basis)
   line_up(then, a, known_a.basis, b, known_b.basis)
   if since_of(timeline(a, then, known_a.basis)) is some(since) {
-    basis = late_reports_alike(permit, a, b, known_a.basis, min(since, today))
+    basis = late_reports_alike(permit, a, b, known_a.basis, since, today)
     line_up_bases(permit, a, basis, b, basis, today)
     line_up_bases(then, a, basis, b, basis, today)
   }
@@ -406,18 +406,19 @@ fn late_reports_alike(
   a: History,
   b: History,
   basis: [Size],
-  day: time.Date,
+  since: time.Date,
+  today: time.Date,
 ) -> List<Size> {
   proved require are_alike(permit, a, b)
-  claim result == with_late_reports(a, permit, basis, day)
-    and result == with_late_reports(b, permit, basis, day)
+  claim result == with_late_reports(a, permit, basis, since, today)
+    and result == with_late_reports(b, permit, basis, since, today)
 
-  proof same_changes_count(permit, a, b, day)
-  (recent, same) = (dated_from(a, permit, basis, day), dated_from(b, permit, basis, day))
-  proof same_dates(permit, a, b, basis, day)
+  proof same_changes_count(permit, a, b, min(since, today))
+  (recent, same) = (dated_from(a, permit, basis, since), dated_from(b, permit, basis, since))
+  proof same_dates(permit, a, b, basis, since)
   prove recent == same
-  _ = with_late_reports(b, permit, basis, day)
-  with_late_reports(a, permit, basis, day)
+  _ = with_late_reports(b, permit, basis, since, today)
+  with_late_reports(a, permit, basis, since, today)
 }
 
 fn mend_alike(
