@@ -14,11 +14,8 @@ fn is_made_good(
   settled: [Size],
   today: time.Date,
 ) -> Bool {
-  // It takes periods, and a change that the last notice wasn't based on.
+  // It takes periods.
   claim if result { permit.periods_from is not none or known.periods is not none }
-  claim if result {
-    any at in history.in_force(today) { not known.basis.has(at) }
-  }
 
   // Changes that still count give all that the office holds, or was shown of what it may still see.
   claim if result {
@@ -48,10 +45,6 @@ fn is_restored(
 ) -> Bool {
   claim if result {
     permit.periods_from is not none and is_borne_out(held, history, permit, today)
-  }
-
-  claim if result {
-    any at in history.in_force(today) { not basis.has(at) }
   }
 
   from = permit.periods_from else return false
@@ -112,14 +105,8 @@ fn Search.finds_mend(self, history: History, permit: Permit) -> Bool {
 }
 
 // Periods only begin or end on the date of a change. Returns the count by which there's one for
-// each such day, or none if there never is or nothing is new.
+// each such day, or none if there never is.
 fn Search.first_count(self) -> Int? {
-  claim if result is not none {
-    any report in @reports { report.is_new }
-  }
-
-  if not @reports.any(report => report.is_new) { return none }
-
   var count = 0
   for day in turning_days(@held.periods) {
     if day == @from { continue }

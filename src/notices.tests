@@ -285,6 +285,15 @@ test "a mend still counts once the office may see more" {
   expect is_corrected_after_edit(move("c3", 6, "Berg"), permit_for(["Au"]), wider) == true
 }
 
+test "a mended date still counts after a permit edit, if it came before the retraction" {
+  wider = Permit { ..billing_from(3), territory: permit_for(["Au", "Berg"]).territory }
+  var history = history_of([register("c1", 1, "Au")])
+  known = caught_up_on(20, history, wider)
+  _ = history.add(register("c2", 2, "Berg"))
+  history.retract(0)
+  expect translate("h1", history, billing_from(3), known, march(20), wider)?.is_correction == false
+}
+
 test "a wrong move isn't made good by the office's losing that place" {
   wider = Permit { ..billing_from(3), territory: permit_for(["Au", "Berg"]).territory }
   expect is_corrected_after_edit(move("c3", 5, "Celle"), wider, billing_from(3)) == true
