@@ -113,11 +113,7 @@ pub fn find(candidates: [Candidate], first_day: time.Date?) -> Mends {
 }
 
 fn positions_of(candidates: [Candidate], is_wanted: fn(Candidate) -> Bool) -> List<Size> {
-  candidates.filter_map(candidate => if is_wanted(candidate) {
-    some(candidate.position)
-  } else {
-    none
-  })
+  candidates.filter_map(one => if is_wanted(one) { some(one.position) } else { none })
 }
 
 data Story {
@@ -128,7 +124,7 @@ data Story {
   first_day: time.Date?,
   // How many changes have been dropped with nothing in their place.
   vacancies: Int = 0,
-  // What was chosen when there was last no news, or none but for days after all of that.
+  // The basis at the last point when any news so far was dated after all of it.
   timely: List<Size>,
 }
 
@@ -160,29 +156,39 @@ fn Story.mend(edit self, point: Point) {
 // Chooses each wanted change that alters no day's view, and returns how many. It goes backward,
 // since one change may need a later one to cover it.
 fn Story.add_unseen(edit self, is_wanted: fn(Candidate) -> Bool) -> Int {
-  var wanted = List<(Size, Outline?)>(), state: Outline? = none
+  var states = Map<Size, Outline?>(), state: Outline? = none
   for at, candidate in @candidates {
     if @has(candidate) {
       candidate.deed.apply(edit state)
     } else if is_wanted(candidate) {
-      wanted.push((at, state))
+      states[at] = state
     }
   }
 
-  count = @chosen.size
-  for (at, before) in reverse wanted {
-    if not @is_seen(at, before) { @chosen.add(@candidates[at].position) }
+  var later = List<Size>(), count = 0
+  for at, candidate in reverse @candidates {
+    if states.get(at) is some(before) and not @is_seen(candidate, before, later) {
+      @chosen.add(candidate.position)
+      count += 1
+    }
+
+    if @has(candidate) { later.push(at) }
   }
 
-  @chosen.size - count
+  count
 }
 
 // Drops each unwanted change that no day's view needs, and returns their positions.
 fn Story.drop_unseen(edit self, is_unwanted: fn(Candidate) -> Bool) -> List<Size> {
+  var later = List<Size>()
+  for at, candidate in reverse @candidates {
+    if @has(candidate) { later.push(at) }
+  }
+
   var dropped = List<Size>(), state: Outline? = none
-  for at, candidate in @candidates {
-    if not @has(candidate) { continue }
-    if is_unwanted(candidate) and not @is_seen(at, state) {
+  while later.pop() is some(at) {
+    candidate = @candidates[at]
+    if is_unwanted(candidate) and not @is_seen(candidate, state, later) {
       @chosen.swap_remove(candidate.position)
       dropped.push(candidate.position)
     } else {
@@ -193,21 +199,20 @@ fn Story.drop_unseen(edit self, is_unwanted: fn(Candidate) -> Bool) -> List<Size
   dropped
 }
 
-// Whether some day ends with another view if this candidate is chosen than if it isn't.
-fn Story.is_seen(self, at: Size, before: Outline?) -> Bool {
+// Whether some day ends with another view if this candidate is chosen than if it isn't. `later` has
+// the indexes of the chosen ones that apply after it, with the last first.
+fn Story.is_seen(self, candidate: Candidate, before: Outline?, later: [Size]) -> Bool {
   var with_it = copy before, without_it = copy before
-  @candidates[at].deed.apply(edit with_it)
-  for next in at + 1..@candidates.size {
+  var day = max(candidate.date, @first_day else candidate.date)
+  candidate.deed.apply(edit with_it)
+  for at in reverse later {
+    next = @candidates[at]
     if with_it == without_it { return false }
+    if day < next.date and not look_alike(with_it, without_it) { return true }
 
-    candidate = @candidates[next]
-    day = @candidates[next - 1].date
-    is_another_day = max(day, @first_day else day) < candidate.date
-    if is_another_day and not look_alike(with_it, without_it) { return true }
-    if @has(candidate) {
-      candidate.deed.apply(edit with_it)
-      candidate.deed.apply(edit without_it)
-    }
+    day = max(day, next.date)
+    next.deed.apply(edit with_it)
+    next.deed.apply(edit without_it)
   }
 
   not look_alike(with_it, without_it)
