@@ -74,13 +74,15 @@
 - The registry doesn't say what replaces what. A new change is a replacement if a retracted one can
   be left out with it, and not without it. If a retracted change made no difference to the office, the
   next new one that makes none takes its place. An update of only hidden fields plays no part.
+- A move into the territory while the household isn't registered may count as news, even if it was a
+  replacement. It looks like one that was held for later, and rule 14 outranks rule 20.
 - Despite all of those, nothing has been taken back from an office with periods if the retractions
   were made good. That's so if the changes that still stand of its last notice, with those reported
   since up to some point, give just its fields and periods. Of the latter, those that take effect
   after the view was last right are left out. README.md gives the limit.
 - That never leaves out a replacement that came by the end of the last retraction's batch. If nothing
   but a retraction makes the last change that the office was told of wrong, it leaves out no change
-  that came by then.
+  that came by then and isn't dated after that one.
 - A mend makes good if it's right by today's permit, or by that of the last notice less any fields
   since struck off. By rule 8, which outranks rule 15, a mend may be wrong in those. The
   journal has no record of a permit that came and went between the two. If the last notice had no

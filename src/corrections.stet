@@ -63,7 +63,7 @@ fn is_correction_after(
     or is_taken_back(history, permit, told_under, mended, today)
     or is_taken_back(history, permit, told_under, timely, today)
 
-  settled = settled_changes(history, permit, mends, turn, today)
+  settled = settled_changes(history, permit, mends, turn)
   is_wrong and not is_made_good(history, permit, then, known, settled, today)
 }
 
@@ -134,9 +134,9 @@ fn is_taken_back(
 
 // What has become of the change that the office was last told of, on the day of its `since`.
 type Fate =
-  | upheld      // It stands, or it came true after all.
-  | withdrawn   // It doesn't, though a late report would have altered that day anyway.
-  | misleading  // Nothing but the retraction makes the notice wrong.
+  | upheld                      // It stands, or it came true after all.
+  | withdrawn                   // It doesn't, but a late report alters that day anyway.
+  | misleading(day: time.Date)  // Nothing but the retraction makes the notice wrong on that day.
 
 // What stands of a basis may give the told fields by chance, as when a departure and the
 // registration before it have both gone. So this judges a retraction beside the late reports.
@@ -160,7 +160,7 @@ fn fate_of_last_turn(
     return :upheld
   }
 
-  if permit.view(with_it) == told { :misleading } else { :withdrawn }
+  if permit.view(with_it) == told { :misleading(min(since, today)) } else { :withdrawn }
 }
 
 // Returns the changes of the basis from `since` on, after all the others that count by then.
@@ -188,14 +188,9 @@ fn dated_from(history: History, permit: Permit, basis: [Size], day: time.Date) -
 
 // An office mustn't seem to have been in the right just because something is left out that had come
 // by the last retraction. Returns the changes that can't be.
-fn settled_changes(
-  history: History,
-  permit: Permit,
-  mends: Mends,
-  turn: Fate,
-  today: time.Date,
-) -> List<Size> {
-  needed = if turn is :misleading { visible_changes(history, permit, today) } else { mends.timely }
+fn settled_changes(history: History, permit: Permit, mends: Mends, turn: Fate) -> List<Size> {
+  needed = if turn is :misleading(day) { visible_changes(history, permit, day) } else { mends.due }
+
   needed.filter(at => at < mends.count_at_retraction)
 }
 

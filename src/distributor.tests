@@ -604,7 +604,15 @@ fn World.needs_correction(self, office: Office, family: Family, differing_days: 
   (mended, timely, count) = @mends(family, last, @permit(office))
   but_for_retraction = view_but_for_retraction(@reports, mended, order, @permit(office))
   is_misled = but_for_retraction == some(model_view(@reports, mended.order, @permit(office)))
-  settled = (if is_misled { order } else { timely.order }).filter(at => at < count)
+  since = told_since(@reports, mended, @permit(office)) else 0
+  late = order.filter(at => @reports[at].day <= since)
+  due = timely.order.filter(
+    at => last.order.any(
+      told => @reports[at].day <= @reports[told].day
+        and not is_hidden(@reports[told].report, @permit(office))
+    )
+  )
+  settled = (if is_misled { late } else { due }).filter(at => at < count)
   (but_for_retraction is not none
       or [mended, timely].any(basis => @takes_back(office, family, basis, differing_days)))
     and not @is_made_good(office, family, settled)
@@ -644,7 +652,9 @@ fn World.holds_retracted_report(self, office: Office, family: Family) -> Bool {
     if order.has(at) or not @is_misled_by(at, last, order) { continue }
 
     (mended, _, _) = @mends(family, last, last.permit)
-    earlier = order.filter(other => other < @reports[at].retracted_at)
+    earlier = order.filter(
+      other => other < @reports[at].retracted_at and @reports[other].day <= @reports[at].day
+    )
     if mended.order.has(at) and not @is_made_good(office, family, earlier) { return true }
   }
 
@@ -966,6 +976,34 @@ test "a departure that was sent too early is corrected, also beside a late repor
   world.step(:set_date(2))
   world.dispatch(:tax)
   expect world.distributor.outstanding("tax")?.items[0].notice.is_correction == true
+}
+
+test "a change that was held for later doesn't hide that an office had been in the right" {
+  var world = World.new(max_notices: 2)
+  world.give_all_periods(from: 2)
+  world.report(:h1, 3, :deregister)
+  world.report(:h1, 1, :deregister)
+  world.report(:h1, 2, :register(:berg))
+  world.catch_up()
+
+  for step in [Step.retract(0), :mend(1), :set_date(4)] { world.step(step) }
+  world.dispatch(:tax)
+  expect world.distributor.outstanding("tax")?.items[0].notice.is_correction == false
+}
+
+test "nor does one that could pass for a replacement" {
+  var world = World.new(max_notices: 2)
+  world.give_all_periods(from: 1)
+  world.report(:h1, 3, :move(:berg))
+  world.report(:h1, 2, :deregister)
+  world.report(:h1, 2, :deregister)
+  world.catch_up()
+
+  world.step(:retract(0))
+  world.report(:h1, 2, :register(:abroad))
+  for step in [Step.retract(2), :set_date(4)] { world.step(step) }
+  world.dispatch(:tax)
+  expect world.distributor.outstanding("tax")?.items[0].notice.is_correction == false
 }
 
 test "a retraction isn't made good by coming while the clock is set back" {

@@ -85,16 +85,23 @@ fn Candidate.is_new_at(self, point: Point) -> Bool {
   @is_new and has_arrived and not @is_retracted_at(point)
 }
 
-// `basis` is what the last notice would have been based on, had the replacements come before it.
-// `timely` leaves out those that came after other news. `count_at_retraction` is how many changes
-// had arrived by the end of the last batch that retracted any.
-pub data Mends { basis: List<Size>, timely: List<Size>, count_at_retraction: Size }
+pub data Mends {
+  // What the last notice would have been based on, had the replacements come before it.
+  basis: List<Size>,
+  // The same, but without the replacements that came after other news.
+  timely: List<Size>,
+  // Those of them whose date had surely come by the last notice.
+  due: List<Size>,
+  // How many changes had arrived by the end of the last batch that retracted any.
+  count_at_retraction: Size,
+}
 
 // The candidates are in the order that they arrived. A day before `first_day` needn't keep its
 // view.
 pub fn find(candidates: [Candidate], first_day: time.Date?) -> Mends {
   in_order = candidates.sorted_by(candidate => candidate.date)
   told = positions_of(in_order, candidate => not candidate.is_new)
+  last_day = in_order.last_where(candidate => not candidate.is_new)?.date
   var story = Story { candidates: in_order, chosen: Set.of(told), first_day, timely: told }
 
   // Each round goes through the whole history, so a very long one takes several changes at once.
@@ -105,9 +112,14 @@ pub fn find(candidates: [Candidate], first_day: time.Date?) -> Mends {
   }
 
   story.mend(:after(Size.largest()))
+  timely = Set.of(story.timely)
   Mends {
     basis: story.basis(),
     timely: story.timely,
+    due: positions_of(
+      candidates,
+      one => timely.has(one.position) and last_day is some(day) and one.date <= day,
+    ),
     count_at_retraction: candidates.filter_map(one => one.retracted_in?.end).max() else 0,
   }
 }

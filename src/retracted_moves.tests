@@ -192,6 +192,15 @@ test "an empty list of periods doesn't hide a correction" {
     == ["arrival", "departure", "correcting arrival"]
 }
 
+test "a later return is ordinary news if it comes with a date that's mended before the periods" {
+  story = [
+    batch([register("r1")]),
+    batch([departure("m1")]),
+    batch([departure("m2", "2025-03-01"), way_back("m3", "2026-11-01")], ["m1"]),
+  ]
+  expect heard_after(story, later_periods()) == ["arrival", "departure", "arrival"]
+}
+
 test "a return is ordinary news once a mended date has left the periods right" {
   story = [
     batch([register("r1")]),

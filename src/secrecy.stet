@@ -275,9 +275,12 @@ fn correct_alike(
   take_back_alike(permit, told_under, a, timely_a, b, timely_b, today)
 
   turn = fate_alike(permit, then, a, mended_a, b, mended_b, today)
-  proof same_changes_count(permit, a, b, today)
+  if turn is :misleading(day) {
+    proof same_changes_count(permit, a, b, day)
+  }
+
   (settled, same) =
-    (settled_changes(a, permit, mends, turn, today), settled_changes(b, permit, mends, turn, today))
+    (settled_changes(a, permit, mends, turn), settled_changes(b, permit, mends, turn))
   prove settled == same
   mend_alike(permit, then, a, known_a, b, known_b, settled, today)
   first = is_correction_after(mends, a, permit, told_under, known_a, today)

@@ -50,7 +50,19 @@ fn draw_mend(edit history: History, office: Permit, edit rng: random.Rng) -> Boo
   if replacement == [second] { return false }
 
   history = replaced(history, at, replacement, Timing.all[rng.below(3)])
-  true
+  not has_void_arrival(history, from: history.entries.size - replacement.size)
+}
+
+// Whether a change from this position on is a move into the territory, of a household that isn't
+// registered then. That may be news which was held for later, and rule 14 keeps that ordinary.
+fn has_void_arrival(history: History, from: Int) -> Bool {
+  order = history.in_force(march(last_day))
+  for done, at in order {
+    is_arrival = history.entries[at].change.effect.value is :move(to) and to.address.town == "Au"
+    if at >= from and is_arrival and history.replay(order[..done]) is none { return true }
+  }
+
+  false
 }
 
 // When the retraction comes.
