@@ -73,7 +73,9 @@
   registration, as long as that notice's `since` stays.
 - The registry doesn't say what replaces what. A new change is a replacement if a retracted one can
   be left out with it, and not without it. If a retracted change made no difference to the office, the
-  next new one that makes none takes its place. An update of only hidden fields plays no part.
+  next new one that makes none takes its place. That needs the same date while another retraction
+  isn't mended. An update of only hidden fields plays no part.
+- Retractions with no change of their household between them count as one batch.
 - A move into the territory while the household isn't registered may count as news, even if it was a
   replacement. It looks like one that was held for later, and rule 14 outranks rule 20.
 - Despite all of those, nothing has been taken back from an office with periods if the retractions

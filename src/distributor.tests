@@ -545,7 +545,12 @@ fn Mender.mend(edit self, count: Size, horizon: Size, today: Day) -> Bool {
   before = @basis.size
   unseen = @toggle(waiting.reversed()).reversed()
   _ = @toggle(@basis.filter(at => gone.has(at)))
-  needless = @toggle(unseen)
+  dropped = @pool.filter(at => not @new.has(at) and not @basis.has(at))
+  has_cover = @basis.any(at => gone.has(at))
+  var needless = @toggle(unseen)
+  needless.retain(
+    at => not has_cover or dropped.any(other => @reports[other].day == @reports[at].day)
+  )
   @vacancies = max(@vacancies + before - @basis.size, 0)
   spares = needless.filter(at => needless.count(other => other < at) < @vacancies)
   filled = @toggle(spares.reversed())

@@ -150,11 +150,10 @@ fn Story.mend(edit self, point: Point) {
   news = @candidates.first_where(one => one.is_new_at(point) and not @has(one))?.date
   replaced = @drop_unseen(one => one.is_retracted_at(point))
 
-  // A new change that no day needs may only be unseen because a retracted one still covers it. So
-  // it only counts as a replacement if it fills a vacancy.
-  needless = @drop_unseen(one => one.is_new).sorted()
+  // A new change that no day needs only counts as a replacement if it fills a vacancy.
+  needless = @drop_unseen(one => one.is_new)
   vacancies = max(@vacancies + replaced.size - (added - needless.size), 0)
-  spares = Set.of(needless.first_items(vacancies))
+  spares = Set.of(@spares_among(Set.of(needless), point).first_items(vacancies))
   @vacancies = vacancies - @add_unseen(one => spares.has(one.position))
 
   for edit candidate in @candidates {
@@ -163,6 +162,21 @@ fn Story.mend(edit self, point: Point) {
 
   is_late = news is some(day) and @candidates.any(one => @has(one) and day <= one.date)
   if not is_late { @timely = @basis() }
+}
+
+// Returns those that may fill a vacancy, as they arrived. While a retracted change is still chosen,
+// they may only be unseen because it covers them. So they then need the date of a dropped one.
+fn Story.spares_among(self, needless: Set<Size>, point: Point) -> List<Size> {
+  has_cover = @candidates.any(one => @has(one) and one.is_retracted_at(point))
+  var dates = Set<time.Date>()
+  for candidate in @candidates {
+    if not candidate.is_new and not @has(candidate) { dates.add(candidate.date) }
+  }
+
+  positions_of(
+    @candidates,
+    one => needless.has(one.position) and (not has_cover or dates.has(one.date)),
+  ).sorted()
 }
 
 // Chooses each wanted change that alters no day's view, and returns how many. It goes backward,

@@ -40,6 +40,12 @@ test "another date only replaces a change if no day that counts shows it" {
   expect mends_of(moved_on, [2], [move("c3", 8, "Celle"), move("c4", 9, "Berg")]).basis == [0, 1, 3]
 }
 
+test "a move that's reported again for a later day doesn't replace some other retracted change" {
+  told = moved_out() + [move("c2", 7, "Celle")]
+  expect mends_of(told, [1, 2], [move("c3", 6, "Berg")]).basis == [0, 1]
+  expect mends_of(told, [1, 2], [move("c3", 7, "Celle", "Gasse 2")]).basis == [0, 1, 3]
+}
+
 test "a replacement is only timely if any news before it is dated after the basis" {
   (day, timely) = each((6, [3, 1]), (3, [0, 1]))
   mends = mends_of(moved_out(), [0], [move("c2", day, "Au", "Gasse 2"), register("c3", 2, "Au")])

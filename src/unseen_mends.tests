@@ -108,8 +108,11 @@ fn check_story(office: Permit, edit rng: random.Rng) {
   if not draw_mend(edit history, office, edit rng) { return }
 
   told_after = caught_up(history, office)
-  for _ in 0..4 {
-    if rng.below(2) == 0 {
+  for step in 0..4 {
+    // With no change since the mend's own retraction, another would count as part of its batch.
+    is_mend_open =
+      step == 0 and history.entries.any(entry => entry.retracted_in.start == history.entries.size)
+    if rng.below(2) == 0 and not is_mend_open {
       history.retract(rng.below(history.entries.size))
     } else {
       _ = history.add(draw_change(edit rng))
