@@ -1,9 +1,9 @@
 # Notes
 
 ## Open questions about the spec
-- May `previous` repeat what an office took, but may no longer see since its permit was edited? The
-  ticket asks for the fields as it last took them, and rules 1 and 8 forbid these. The rules win for
-  now, so a waste office that loses a district gets `"previous": {}` in those departures.
+- One batch retracts a departure from before `periods_from`, and reports an earlier absence that was
+  over by that date. Is that a mended date and then news (rule 14), or a late report (rule 4)? It's a
+  correction for now, as it is without periods. A return that comes in a later batch is ordinary.
 
 ## Rules that must always hold
 1. An office never receives a field outside its list, or the fields of a household outside its
@@ -58,9 +58,9 @@
   true after all. What was true only before the last standing change that the office can see doesn't
   count, and nor does a stretch whose last day is before the `since` that it was told. That `since`
   is worked out afresh, without any fields that have been struck off.
-- It's also one if a change behind that `since` was retracted, that matters beside the late reports
-  up to that day, and the told fields haven't been true from then on. So a retracted departure is
-  corrected even if the registration before it was wrong too.
+- It's also one if the change behind that `since` was retracted, the told fields haven't been true
+  from then on, and the retraction alters the view once late reports up to that day are counted. So a
+  retracted departure is corrected even if the registration before it was wrong too.
 - If a notice and the household's last both have `periods`, it's a correction if the lists differ on
   a day for which a retraction took back what the held one shows, even an absence.
 - A date that's corrected to an earlier one is a correction too: a retraction took back a day on
@@ -82,9 +82,9 @@
   were made good. That's so if the changes that still stand of its last notice, with those reported
   since up to some point, give just its fields and periods. Of the latter, those that take effect
   after the view was last right are left out. README.md gives the limit.
-- That never leaves out a replacement that came by the end of the last retraction's batch. If nothing
-  but a retraction makes the last change that the office was told of wrong, it leaves out no change
-  that came by then and isn't dated after that one.
+- Some changes are never left out, if they came by the end of the last retraction's batch. Those are
+  the replacements dated no later than the last notice's changes. If only a retraction makes that
+  notice wrong on the day of its `since`, they're all the changes up to that day instead.
 - A mend makes good if it's right by today's permit, or by that of the last notice less any fields
   since struck off. By rule 8, which outranks rule 15, a mend may be wrong in those. The
   journal has no record of a permit that came and went between the two. If the last notice had no
@@ -99,7 +99,7 @@
   the move was also given another date, and the office had no periods.
 - For `correction`, a place that an office has lost isn't hidden from it, as long as it had that
   place for its last notice of the household. A field that it has lost is hidden.
-- `previous` leaves out the fields that have been struck off the office's list. It's empty if the
+- By rules 1 and 8, `previous` leaves out the fields that have been struck off. It's empty if the
   last notice was about a place that the office has since lost, unless the household has also had
   all those values at once in today's territory, as after a move that changed none of them.
 - If the clock goes back, the correction's `previous` repeats what the office was told too early.

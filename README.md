@@ -149,19 +149,34 @@ While `periods_from` is in the future, every list is empty.
   absence. So a late report is ordinary news, while a corrected date or a retracted stay is a
   correction. NOTES.md has the whole rule.
 - A retraction takes nothing back if, with any changes in its place, it leaves the office holding
-  just the right fields and periods. So it is with a typo in a hidden field, or a mended date before
-  `periods_from`. What's reported after that is ordinary news, even in the same batch.
-
-**The limit:** changes are taken in the order that they arrive, so report a replacement before any
-other news of its household. News that comes first, with no notice between, is still ordinary if
-it's dated after the replacement and after every change that the office's last notice was based on.
-Otherwise the notice may be a correction.
+  just the right fields and periods, as a mended date before `periods_from` does (see Mends).
 
 If `periods_from` is added or edited, ordinary notices bring the office to its new view. If it's
 removed, each household for which it holds periods gets one notice with `"periods": []`.
 
 For such an office, `view` lists each household that has fields or periods. In `status`, "behind"
 counts those whose periods differ too, and "holds" counts those with fields.
+
+## Mends
+
+The registry mends a change by retracting it and reporting another, in one batch or in two. If that
+leaves an office's view of every day as it was, the office hears nothing, and each later
+`correction` is as if the registry had been right from the start. So it is with a typo in a hidden
+field, or in a street outside the territory. A late report after it is ordinary news, even in the
+same batch, and a retracted move is still corrected.
+
+An office that holds a retracted move gets no correction if the move proved true after all. A
+stretch that was over before the `since` that it was told doesn't make it so.
+
+**The limit:** changes are taken in the order that they arrive, so report a replacement before any
+other news of its household. News that comes first, with no notice between, is still ordinary if
+it's dated after the replacement and after every change that the office's last notice was based on.
+Otherwise the notice may be a correction.
+
+A batch doesn't say what replaces what, so the worker works that out, by the rules in NOTES.md. It
+can pair them wrongly where several changes that an office can't see are retracted with no notice
+between. That changed the flag in about one in 100,000 drawn stories. For a household with 300 or
+more changes, it takes several new ones at a time, so news may also seem to have come first.
 
 ## After a restore
 
@@ -216,8 +231,8 @@ The proofs cover the calls that return, and don't rule out a panic.
   of only such fields makes no difference, whatever its date, and retracted or not.
 
 That last rule has three limits:
-- It doesn't hide that a registration or a move was reported or retracted. Replacing one can change
-  a later notice's `correction`, even if only a hidden field or place was mended.
+- It doesn't hide that a registration or a move was reported or retracted, or in which batch. That
+  mending a hidden field or place in one changes no later `correction` is only tested.
 - After a permit is edited, it covers the places outside both territories. That a struck-off field
   can't decide `correction` is only tested.
 - It says nothing of the order of notices, or of when they're sent.
@@ -232,17 +247,18 @@ That last rule has three limits:
 - `differs_from` is the first day in that range on which the two lists differ.
 
 **Proved, of `correction`:**
-- A notice is a correction only if changes behind the office's last notice of that household no
-  longer count, and the rest of them give other fields, today or on a day of its periods. Both
-  today's permit and that notice's have to show the difference.
+- A notice is a correction only if a change behind the office's last notice of that household no
+  longer counts.
+- If there's no new change, the rest of them also have to give other fields, today or on a day of
+  its periods. Both today's permit and that notice's have to show the difference.
 - New fields are always a correction if the permit is the same, and nothing but retractions has
   happened to the household since that notice.
 - A retraction only counts as made good for an office that has periods, or had them in that notice.
   There has to be a new change, and some of the changes that count today have to give just what the
   notice showed, less any fields struck off since. That is checked on every call.
 
-So once a household has both a retraction and a new change, even a hidden one, it isn't proved that
-`correction` is right. REVIEWS.md has two cases in which it's wrong.
+So once a household has both a retraction and a new change, even a hidden one, it's only tested that
+`correction` is right.
 
 The rules for `differs_from` and `correction` assume that the journal gives back the last notice,
 and the changes behind it, just as they were written.
@@ -282,9 +298,12 @@ and the changes behind it, just as they were written.
   follow a formula for it, which is compared with a plain model.
 - Just when a notice with periods is a correction. That's compared with a plain model, which looks
   at every day.
+- That a mend which an office can't see changes none of its later notices, and that an office which
+  holds a retracted move gets a correction. Both are checked on drawn stories.
 - That each retraction which is made good is found, so that the news after it is ordinary.
 - Just when `previous` is empty for a place that the office has lost.
-- The 30 s for an answer, the waits between tries, and that the log shows no field's value.
+- The 30 s for an answer, a slow handshake, the waits between tries, and that the log shows no
+  field's value.
 - Which batches are refused. Reading the config, the batches and the receipts, the JSON that's sent,
   the journal's contents and snapshots, and what `status` and `view` print.
 
@@ -295,6 +314,6 @@ The worker keeps everything in memory. With 500,000 households, a million change
 took about 1.5 GB and 6 s to start, and half a minute for the first 1.5 million notices. With
 periods for ten of the offices, it took about 1.7 GB and 8 s.
 
-Looking for what made a retraction good may replay a household's history once for each new change.
-With 200,000 changes reported again, a run took 2 s. But if they're all dated before `periods_from`,
-5,000 took 1.4 s and 20,000 took 23 s.
+With a household's 200,000 changes all reported again, a run for two offices took 6 s. But looking
+for what made a retraction good may replay the history once for each new change that's dated before
+`periods_from`, and 20,000 such replays take about 25 s.
