@@ -54,7 +54,7 @@ fn draw_mend(edit history: History, office: Permit, edit rng: random.Rng) -> Boo
 }
 
 // Whether a change from this position on is a move into the territory, of a household that isn't
-// registered then. That may be news which was held for later, and rule 14 keeps that ordinary.
+// registered then. That may be news which was held for later, and rule 11 keeps that ordinary.
 fn has_void_arrival(history: History, from: Int) -> Bool {
   order = history.in_force(march(last_day))
   for done, at in order {
