@@ -214,8 +214,8 @@ fn find_mends(
   }
 
   candidates = candidates_of(history, permit, then, known.basis, today)
-  if not candidates.any(one => not one.is_new and one.retracted_in is not none) { return none }
-  if not candidates.any(one => one.is_new and one.retracted_in is none) { return none }
+  if not candidates.any(one => not one.is_new and one.retraction is not none) { return none }
+  if not candidates.any(one => one.is_new and one.retraction is none) { return none }
 
   since = since_of(timeline(history, then, known.basis))
   had_periods = known.periods is not none and then.periods_from is not none
@@ -236,7 +236,7 @@ fn candidates_of(
   )
   claim every one in result {
     one.is_new == not basis.has(one.position)
-      and (one.retracted_in is none) == history.counts(one.position, today)
+      and (one.retraction is none) == history.counts(one.position, today)
   }
 
   told = Set.of(basis)
@@ -264,12 +264,18 @@ fn candidate_at(
   entry = history.entries[position]
   if is_secret(history, permit, position) or (is_new and today < entry.change.date) { return none }
 
+  // A change that the office was told while the clock was ahead is in the future again. It's gone
+  // as if it were retracted, but nothing records when the clock went back. So it's gone from the
+  // outset.
+  var retraction = entry.retraction
+  if retraction is none and today < entry.change.date { retraction = :in_advance }
+
   Candidate {
     position,
     date: entry.change.date,
     deed: deed_of(entry.change.effect.value, then),
     is_new,
-    retracted_in: if entry.is_in_force(today) { none } else { entry.retracted_in },
+    retraction,
   }
 }
 
@@ -277,7 +283,7 @@ fn candidate_at(
 fn first_registration(candidates: [Candidate]) -> time.Date? {
   registrations = candidates.filter(candidate => candidate.deed is :register(_))
   was = registrations.filter(one => not one.is_new).map(one => one.date)
-  now = registrations.filter(one => one.retracted_in is none).map(one => one.date)
+  now = registrations.filter(one => one.retraction is none).map(one => one.date)
   max(try was.min(), try now.min())
 }
 

@@ -4,13 +4,26 @@ import time
 import ./changes { Batch, Change, Effect, Household, Name }
 
 // Where a batch came in a history. Its changes of that household have the positions `start..end`.
-pub data Span { start: Size = 0, end: Size = 0 }
+pub data Span { start: Size, end: Size }
 
-// `retracted_in` is for the batch with the retraction, or is `0..0` if that came before the change.
-pub data Entry { change: Change, is_retracted: Bool = false, retracted_in: Span = Span {} }
+// When a retraction came: in advance of its change, or in a batch that has or follows it. That
+// tells the changes which may replace it from news that came first.
+pub type Retraction = in_advance | in_batch(Span)
+
+// Where it counts in the history. One that came in advance counts from before the first change.
+pub fn Retraction.span(self) -> Span {
+  match self {
+    :in_advance => Span { start: 0, end: 0 }
+    :in_batch(span) => span
+  }
+}
+
+pub data Entry { change: Change, retraction: Retraction? = none }
+
+pub fn Entry.is_retracted(self) -> Bool { @retraction is not none }
 
 pub fn Entry.is_in_force(self, today: time.Date) -> Bool {
-  not @is_retracted and @change.date <= today
+  not @is_retracted() and @change.date <= today
 }
 
 // The entries are in the order that they arrived. None is ever removed, so a position names the
@@ -25,20 +38,20 @@ pub fn History.add(edit self, take change: Change) -> Size {
   @entries.size - 1
 }
 
-// With no `batch`, the retraction comes alone. One that comes again changes nothing.
-pub fn History.retract(edit self, position: Size, batch: Span? = none) {
-  if @entries[position].is_retracted { return }
+// By default, it comes now, in a batch with no changes. One that comes again changes nothing.
+pub fn History.retract(edit self, position: Size, retraction: Retraction? = none) {
+  if @entries[position].is_retracted() { return }
 
-  @entries[position].is_retracted = true
-  @entries[position].retracted_in = batch else Span { start: @entries.size, end: @entries.size }
+  alone = Retraction.in_batch(Span { start: @entries.size, end: @entries.size })
+  @entries[position].retraction = retraction else alone
 }
 
 // Returns batches that rebuild this history, with each retraction where it came.
 pub fn History.batches(self) -> List<Batch> {
   var retractions = Map<Span, List<Name>>()
   for entry in @entries {
-    if entry.is_retracted {
-      retractions.get_or_insert(entry.retracted_in, []).push(entry.change.id)
+    if entry.retraction is some(retraction) {
+      retractions.get_or_insert(retraction.span(), []).push(entry.change.id)
     }
   }
 
@@ -62,7 +75,7 @@ fn History.changes(self, start: Size, end: Size) -> List<Change> {
 
 // A change counts from its date on, unless it's retracted.
 pub spec fn History.counts(self, at: Int, today: time.Date) -> Bool {
-  0 <= at < @entries.size and not @entries[at].is_retracted and @entries[at].change.date <= today
+  0 <= at < @entries.size and not @entries[at].is_retracted() and @entries[at].change.date <= today
 }
 
 // Changes apply by date, and on the same date as they arrived.

@@ -37,8 +37,13 @@ test "a snapshot keeps where each retraction came" {
     _ = ledger.apply(:received(batch))
   }
 
-  spans = ledger.registry.histories["h1"].entries.map(entry => entry.retracted_in)
-  expect spans.map(span => "{span.start}..{span.end}").join(" ") == "2..4 2..2 0..0 2..4 0..0 0..0"
+  places = ledger.registry.histories["h1"].entries.map(entry => match entry.retraction {
+    some(:in_batch(span)) => "{span.start}..{span.end}"
+    some(:in_advance) => "in advance"
+    none => "never"
+  })
+
+  expect places == ["2..4", "2..2", "never", "2..4", "in advance", "never"]
 
   var restored = Ledger.new()
   ledger.snapshot(event => { _ = restored.apply(event) })

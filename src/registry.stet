@@ -43,7 +43,7 @@ spec fn Registry.has_added(self, before: Registry, changes: [Change]) -> Bool {
 }
 
 spec fn Registry.is_retracted(self, id: Str) -> Bool {
-  @awaited.has(id) or @entry(id)?.is_retracted == true
+  @awaited.has(id) or @entry(id)?.is_retracted() == true
 }
 
 // Whether what's retracted is just what was in `before`, and the changes with these ids, whether or
@@ -128,7 +128,10 @@ pub fn Registry.add(edit self, batch: Batch) -> Set<Text> {
     if @places.has(change.id) { continue }
     position = @histories.get_or_insert(change.household, History.new()).add(change)
     @places[change.id] = Place { household: change.household, position }
-    if @awaited.swap_remove(change.id) { @histories[change.household].retract(position, Span {}) }
+    if @awaited.swap_remove(change.id) {
+      @histories[change.household].retract(position, :in_advance)
+    }
+
     if not batch.retractions.is_empty() { _ = starts.get_or_insert(change.household, position) }
     touched.add(change.household)
   }
@@ -141,7 +144,7 @@ pub fn Registry.add(edit self, batch: Batch) -> Set<Text> {
     if @places.get(id) is some(place) {
       end = @histories[place.household].entries.size
       span = Span { start: starts.get(place.household) else end, end }
-      @histories[place.household].retract(place.position, span)
+      @histories[place.household].retract(place.position, :in_batch(span))
       touched.add(place.household)
     } else {
       @awaited.add(id)
@@ -158,8 +161,8 @@ pub spec fn Registry.adds_only_retracted(self, before: Registry) -> Bool {
   (every id, place in before.places {
     @places.get(id) == place
       and identical(@entry(id)?.change, before.entry(id)?.change)
-      and @entry(id)?.is_retracted == before.entry(id)?.is_retracted
-  }) and every id, _ in @places { before.places.has(id) or @entry(id)?.is_retracted == true }
+      and @entry(id)?.is_retracted() == before.entry(id)?.is_retracted()
+  }) and every id, _ in @places { before.places.has(id) or @entry(id)?.is_retracted() == true }
 }
 
 pub proof fn retraction_undoes(

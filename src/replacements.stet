@@ -3,7 +3,7 @@
 // that office may see.
 import time
 import ./changes { Address, Effect, Household }
-import ./history { Span }
+import ./history { Retraction }
 import ./permit { Permit }
 
 // From this many changes on, a history is too long to go through once for each new one.
@@ -61,7 +61,7 @@ pub data Candidate {
   date: time.Date,
   deed: Deed,
   is_new: Bool,
-  retracted_in: Span?,
+  retraction: Retraction?,
 }
 
 // A point in a household's history: just before the change at this position came, or just after.
@@ -69,7 +69,7 @@ type Point = before(Size) | after(Size)
 
 // A retraction counts from the first change of its batch on.
 fn Candidate.is_retracted_at(self, point: Point) -> Bool {
-  batch = @retracted_in else return false
+  batch = @retraction?.span() else return false
   match point {
     :before(position) => batch.end <= position
     :after(position) => batch.start <= position
@@ -120,7 +120,7 @@ pub fn find(candidates: [Candidate], first_day: time.Date?) -> Mends {
       candidates,
       one => timely.has(one.position) and last_day is some(day) and one.date <= day,
     ),
-    count_at_retraction: candidates.filter_map(one => one.retracted_in?.end).max() else 0,
+    count_at_retraction: candidates.filter_map(one => one.retraction?.span().end).max() else 0,
   }
 }
 

@@ -1,4 +1,5 @@
 import ./changes { Change }
+import ./history { Span }
 import ./permit { Fields }
 import ./samples { deregister, history_of, march, move, permit_for, register, update }
 
@@ -12,7 +13,7 @@ fn mends_of(told: [Change], retracted: [Size], new: [Change], first_day: Int = 1
       date: change.date,
       deed: deed_of(change.effect.value, permit_for(["Au"])),
       is_new: position >= told.size,
-      retracted_in: if retracted.has(position) { batch } else { none },
+      retraction: if retracted.has(position) { :in_batch(batch) } else { none },
     })
   }
 

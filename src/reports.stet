@@ -38,7 +38,7 @@ pub fn status(take ledger: Ledger, offices: [Office], now: LocalTime) -> Text {
   for _, history in state.ledger.registry.histories {
     if history.state_on(now.date) is not none { registered += 1 }
     future += history.entries.count(
-      entry => not entry.is_retracted and entry.change.date > now.date
+      entry => not entry.is_retracted() and entry.change.date > now.date
     )
   }
 

@@ -43,8 +43,7 @@ pub spec fn are_alike(permit: Permit, a: History, b: History) -> Bool {
     is_secret(a, permit, at) == is_secret(b, permit, at)
       and if not is_secret(a, permit, at) {
         a.entries[at].change.date == b.entries[at].change.date
-          and a.entries[at].is_retracted == b.entries[at].is_retracted
-          and a.entries[at].retracted_in == b.entries[at].retracted_in
+          and a.entries[at].retraction == b.entries[at].retraction
           and are_alike_effects(permit, a.effect(at), b.effect(at))
       }
   }

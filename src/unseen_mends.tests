@@ -72,11 +72,11 @@ fn replaced(history: History, at: Size, replacement: [Change], timing: Timing) -
   var mended = copy history
   for change in replacement { _ = mended.add(change) }
   (start, end) = (history.entries.size, mended.entries.size)
-  mended.retract(at, match timing {
+  mended.retract(at, :in_batch(match timing {
     :batch_before => Span { start, end: start }
     :same_batch => Span { start, end }
     :batch_after => Span { start: end, end }
-  })
+  }))
 
   mended
 }
@@ -110,8 +110,8 @@ fn check_story(office: Permit, edit rng: random.Rng) {
   told_after = caught_up(history, office)
   for step in 0..4 {
     // With no change since the mend's own retraction, another would count as part of its batch.
-    is_mend_open =
-      step == 0 and history.entries.any(entry => entry.retracted_in.start == history.entries.size)
+    is_mend_open = step == 0
+      and history.entries.any(entry => entry.retraction?.span().start == history.entries.size)
     if rng.below(2) == 0 and not is_mend_open {
       history.retract(rng.below(history.entries.size))
     } else {
