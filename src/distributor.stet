@@ -161,6 +161,8 @@ fn review(edit backlogs: Map<Text, Backlog>, ledger: Ledger, household: Str, tod
       }
   }
 
+  // Each view is what `notices.view_on` returns. But that would work out the household's state
+  // again for every office, in a loop that runs for each office and each household.
   history = ledger.registry.histories[household]
   state = history.state_on(today)
   for office, edit backlog in backlogs {

@@ -64,8 +64,9 @@ pub data Candidate {
   retraction: Retraction?,
 }
 
-// A point in a household's history: just before the change at this position came, or just after.
-type Point = before(Size) | after(Size)
+// A point in a household's history: just before the change at this position came, just after it, or
+// after all the changes and retractions so far.
+type Point = before(Size) | after(Size) | end
 
 // A retraction counts from the first change of its batch on.
 fn Candidate.is_retracted_at(self, point: Point) -> Bool {
@@ -73,6 +74,7 @@ fn Candidate.is_retracted_at(self, point: Point) -> Bool {
   match point {
     :before(position) => batch.end <= position
     :after(position) => batch.start <= position
+    :end => true
   }
 }
 
@@ -80,6 +82,7 @@ fn Candidate.is_new_at(self, point: Point) -> Bool {
   has_arrived = match point {
     :before(position) => @position < position
     :after(position) => @position <= position
+    :end => true
   }
 
   @is_new and has_arrived and not @is_retracted_at(point)
@@ -104,14 +107,17 @@ pub fn find(candidates: [Candidate], first_day: time.Date?) -> Mends {
   last_day = in_order.last_where(candidate => not candidate.is_new)?.date
   var story = Story { candidates: in_order, chosen: Set.of(told), first_day, timely: told }
 
-  // Each round goes through the whole history, so a very long one takes several changes at once.
   arrivals = positions_of(candidates, candidate => candidate.is_new)
-  for round in arrivals.chunks(1 + (candidates.size / long_history).pow(2)) {
-    story.mend(:before(round[0]))
-    story.mend(:after(round[round.size - 1]))
+  for round in arrivals.chunks(round_size(candidates.size)) {
+    // A replacement may come a batch before its retraction. It has to be found before the next
+    // change is looked at, or that would seem to be news that came first.
+    story.replace_at(:before(round[0]))
+    story.replace_at(:after(round[round.size - 1]))
   }
 
-  story.mend(:after(Size.largest()))
+  // There may be retractions after the last new change.
+  story.replace_at(:end)
+
   timely = Set.of(story.timely)
   Mends {
     basis: story.basis(),
@@ -123,6 +129,11 @@ pub fn find(candidates: [Candidate], first_day: time.Date?) -> Mends {
     count_at_retraction: candidates.filter_map(one => one.retraction?.span().end).max() else 0,
   }
 }
+
+// Returns how many new changes to take at a time. One at a time is exact, but each round goes
+// through all the candidates, so that takes up to count² steps. Dividing by a size that grows with
+// the square keeps them near `long_history`², until there's just one round.
+fn round_size(count: Size) -> Int { 1 + (count / long_history).pow(2) }
 
 fn positions_of(candidates: [Candidate], is_wanted: fn(Candidate) -> Bool) -> List<Size> {
   candidates.filter_map(one => if is_wanted(one) { some(one.position) } else { none })
@@ -144,23 +155,44 @@ fn Story.has(self, candidate: Candidate) -> Bool { @chosen.has(candidate.positio
 
 fn Story.basis(self) -> List<Size> { positions_of(@candidates, candidate => @has(candidate)) }
 
-// Makes the replacements that are possible at this point.
-fn Story.mend(edit self, point: Point) {
+// Makes the replacements that are possible at this point. With all the new changes that the office
+// can't see, some retracted ones can go. The new ones that are needed after that have replaced
+// them.
+fn Story.replace_at(edit self, point: Point) {
   added = @add_unseen(one => one.is_new_at(point))
-  news = @candidates.first_where(one => one.is_new_at(point) and not @has(one))?.date
-  replaced = @drop_unseen(one => one.is_retracted_at(point))
-
-  // A new change that no day needs only counts as a replacement if it fills a vacancy.
+  first_news = @candidates.first_where(one => one.is_new_at(point) and not @has(one))?.date
+  dropped = @drop_unseen(one => one.is_retracted_at(point))
   needless = @drop_unseen(one => one.is_new)
-  vacancies = max(@vacancies + replaced.size - (added - needless.size), 0)
-  spares = Set.of(@spares_among(Set.of(needless), point).first_items(vacancies))
-  @vacancies = vacancies - @add_unseen(one => spares.has(one.position))
 
+  @count_vacancies(dropped: dropped.size, needed: added - needless.size)
+  @fill_vacancies(needless, point)
+  @accept_replacements()
+  @note_if_timely(first_news)
+}
+
+// A replacement may have several parts, so more changes may be needed than were dropped. The extra
+// parts don't make up for a later vacancy.
+fn Story.count_vacancies(edit self, dropped: Int, needed: Int) {
+  @vacancies = max(@vacancies + dropped - needed, 0)
+}
+
+// A change that no day needs, such as a second move outside the territory, may be replaced by
+// another such. That has to be in the basis, since a later retraction may uncover it.
+fn Story.fill_vacancies(edit self, needless: [Size], point: Point) {
+  spares = Set.of(@spares_among(Set.of(needless), point).first_items(@vacancies))
+  filled = @add_unseen(one => spares.has(one.position))
+  @vacancies -= filled
+}
+
+fn Story.accept_replacements(edit self) {
   for edit candidate in @candidates {
     if @chosen.has(candidate.position) { candidate.is_new = false }
   }
+}
 
-  is_late = news is some(day) and @candidates.any(one => @has(one) and day <= one.date)
+// `first_news` is the earliest date of a new change that the office can see.
+fn Story.note_if_timely(edit self, first_news: time.Date?) {
+  is_late = first_news is some(day) and @candidates.any(one => @has(one) and day <= one.date)
   if not is_late { @timely = @basis() }
 }
 
