@@ -71,19 +71,6 @@ fn reports_of(history: History, permit: Permit, basis: [Size], today: time.Date)
   })
 }
 
-fn visible_changes(history: History, permit: Permit, today: time.Date) -> List<Size> {
-  claim result == without_secrets(history, permit, history.in_force(today))
-
-  history.in_force(today).filter(at => not is_secret(history, permit, at))
-}
-
-// An update of nothing but fields that aren't on the office's list.
-fn is_secret(history: History, permit: Permit, at: Int) -> Bool {
-  entry = history.entries.get(at) else return false
-  entry.change.effect.value is :update(update)
-    and not permit.fields.any(name => update.details.has(name))
-}
-
 // The reports are in the order that they apply. A `count` is how many of the household's changes
 // had arrived at some point.
 data Search { held: View, reports: List<Report>, from: time.Date, today: time.Date }

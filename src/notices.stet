@@ -9,6 +9,7 @@ import ./changes { Household }
 import ./history { History }
 import ./periods { Period, first_difference }
 import ./permit { Fields, Permit, fewer_fields_show_less }
+import ./secrets { is_secret, visible_changes, without_secrets }
 
 pub type Kind = arrival | change | departure | history
 

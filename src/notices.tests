@@ -338,12 +338,12 @@ fn notice_of_story(early: [Act], late: [Act], outside: Str, office: Permit) -> N
   translate("h1", history, office, known, march(31))
 }
 
-fn without_secrets(acts: [Act]) -> List<Act> { acts.filter(act => act.deed is not :secret) }
+fn visible_acts(acts: [Act]) -> List<Act> { acts.filter(act => act.deed is not :secret) }
 
 test "a notice is the same whatever is hidden from the office" (early: Acts, late: Acts) {
   office = each(permit_for(["Au"]), billing_from(2))
   expect notice_of_story(early, late, "Berg", office)
-    == notice_of_story(without_secrets(early), without_secrets(late), "Celle", office)
+    == notice_of_story(visible_acts(early), visible_acts(late), "Celle", office)
 }
 
 test "in every short story, a notice is the same with a secret as without" {

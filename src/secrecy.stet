@@ -32,10 +32,6 @@ spec fn are_alike_effects(permit: Permit, a: Effect, b: Effect) -> Bool {
   }
 }
 
-spec fn without_secrets(history: History, permit: Permit, positions: [Size]) -> [Size] {
-  positions.filter(at => not is_secret(history, permit, at))
-}
-
 // Each change is a secret in both histories, and then its date and whether it counts may differ. Or
 // else it's the same in both, but for hidden fields and places.
 pub spec fn are_alike(permit: Permit, a: History, b: History) -> Bool {
