@@ -67,39 +67,14 @@ fn periods_of(stages: [Stage], first_day: time.Date) -> List<Period> {
   periods
 }
 
-// ## Corrections
+// All that the office would be due after just these changes.
+fn view_by(history: History, permit: Permit, positions: [Size], today: time.Date) -> View {
+  view_from(timeline(history, permit, positions), permit, today)
+}
 
-// The periods by the changes that a notice was based on, and by those of them that still stand.
-data Revision { told: List<Period>, standing: List<Period> }
-
-fn revision_of(
-  history: History,
-  permit: Permit,
-  basis: [Size],
-  first_day: time.Date,
-  today: time.Date,
-) -> Revision {
-  claim identical(result.told, built_from(stages_of(history, permit, basis), first_day))
-  claim identical(
-    result.standing,
-    built_from(stages_of(history, permit, history.still_in_force(basis, today)), first_day),
-  )
-
-  claim if history.are_by_date(basis) {
-    give_each_day(result.told, history, permit, basis, first_day)
-      and give_each_day(
-        result.standing,
-        history,
-        permit,
-        history.still_in_force(basis, today),
-        first_day,
-      )
-  }
-
-  Revision {
-    told: periods_by(history, permit, basis, first_day),
-    standing: periods_by(history, permit, history.still_in_force(basis, today), first_day),
-  }
+fn view_from(stages: [Stage], permit: Permit, today: time.Date) -> View {
+  first_day = permit.first_day(today) else return View { fields: view_after(stages) }
+  View { fields: view_after(stages), periods: periods_of(stages, first_day) }
 }
 
 fn periods_by(
@@ -127,100 +102,6 @@ fn periods_by(
   }
 
   periods_of(timeline(history, permit, positions), first_day)
-}
-
-// Returns whether `new` puts right a day of the office's list. `then` is the permit that it had for
-// that list, and only the days that both permits cover count.
-fn corrects_periods(
-  history: History,
-  permit: Permit,
-  then: Permit,
-  known: Knowledge,
-  new: [Period],
-  today: time.Date,
-) -> Bool {
-  // It only does if a retraction has changed some day, in a way that both permits show.
-  spec kept = history.still_in_force(known.basis, today)
-  claim if result { kept != known.basis }
-  claim if result and history.are_by_date(known.basis) {
-    any day: time.Date {
-      day <= today
-        and shows_difference(history, permit, known.basis, kept, day)
-        and shows_difference(history, then, known.basis, kept, day)
-    }
-  }
-
-  (some(from), some(from_then)) = (permit.periods_from, then.periods_from) else return false
-  first_day = max(from, from_then)
-  lists = Lists {
-    held: known.periods else [],
-    new,
-    now: revision_of(history, permit, known.basis, first_day, today),
-    then: revision_of(history, then, known.basis, first_day, today),
-  }
-
-  day = lists.find_corrected_day(first_day, today) else return false
-  proof revision_shows_difference(lists.now, history, permit, known.basis, kept, first_day, day)
-  proof revision_shows_difference(lists.then, history, then, known.basis, kept, first_day, day)
-  true
-}
-
-// All that a correction is judged by. `now` is by today's permit, and `then` by the earlier one.
-data Lists { held: List<Period>, new: List<Period>, now: Revision, then: Revision }
-
-// A day on which no list turns is judged like the one before it, so it needn't be looked at.
-fn Lists.find_corrected_day(self, first_day: time.Date, today: time.Date) -> time.Date? {
-  claim if result is some(day) {
-    first_day <= day <= today and @now.is_revised_on(day) and @then.is_revised_on(day)
-  }
-
-  days = [first_day]
-    + turning_days(@held)
-    + turning_days(@new)
-    + @now.turning_days()
-    + @then.turning_days()
-  for day in days {
-    if first_day <= day <= today and @is_corrected_on(day, first_day) { return day }
-  }
-
-  none
-}
-
-fn Revision.turning_days(self) -> List<time.Date> { turning_days(@told) + turning_days(@standing) }
-
-fn Lists.is_corrected_on(self, day: time.Date, first_day: time.Date) -> Bool {
-  @is_taken_back_on(day) and (@differ_on(day) or (first_day < day and @is_brought_forward(day)))
-}
-
-fn Lists.differ_on(self, day: time.Date) -> Bool { fields_on(@held, day) != fields_on(@new, day) }
-
-fn Lists.is_taken_back_on(self, day: time.Date) -> Bool {
-  claim if result { @now.is_revised_on(day) and @then.is_revised_on(day) }
-
-  (held, shown) = (fields_on(@held, day), fields_on(@then.told, day))
-
-  // A list from before `periods_from` is empty, whatever its changes say.
-  (held is none) == (shown is none)
-    and shown != fields_on(@then.standing, day)
-    and loses_something(held, fields_on(@now.told, day), fields_on(@now.standing, day))
-}
-
-// Whether something that the office was told began on this day is now so on the day before. A date
-// that's corrected to an earlier one changes none of the days that were taken back.
-fn Lists.is_brought_forward(self, day: time.Date) -> Bool {
-  eve = day_before(day) else return false
-  @differ_on(eve)
-    and has_begun(fields_on(@new, eve), fields_on(@now.told, eve), fields_on(@now.told, day))
-}
-
-// Whether `view` has any part of the change from `before` to `after`.
-fn has_begun(view: Fields?, before: Fields?, after: Fields?) -> Bool {
-  (some(has), some(was), some(became)) = (view, before, after)
-    else return (view is none) == (after is none) and (before is none) != (after is none)
-
-  (was.keys() + became.keys()).any(
-    name => has.get(name) == became.get(name) and was.get(name) != became.get(name)
-  )
 }
 
 // ## Terms for the claims
@@ -282,26 +163,4 @@ spec fn give_each_day(
       listed_on(periods, day) == view_of(history, permit, history.dated_by(positions, day))
     }
   }
-}
-
-spec fn Revision.is_revised_on(self, day: time.Date) -> Bool {
-  not identical(@told, @standing)
-    and if is_in_order(@told) and is_in_order(@standing) {
-      listed_on(@told, day) != listed_on(@standing, day)
-    }
-}
-
-// Whether the permit's periods cover this day, and give another view of it by the changes `a` than
-// by `b`.
-spec fn shows_difference(
-  history: History,
-  permit: Permit,
-  a: [Size],
-  b: [Size],
-  day: time.Date,
-) -> Bool {
-  permit.periods_from is some(from)
-    and from <= day
-    and view_of(history, permit, history.dated_by(a, day))
-      != view_of(history, permit, history.dated_by(b, day))
 }

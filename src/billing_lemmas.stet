@@ -89,30 +89,6 @@ proof fn same_changes_give_same_stages(a: History, b: History, permit: Permit, p
     and identical(stages_of(a, permit, positions), stages_of(b, permit, positions))
 }
 
-proof fn revision_shows_difference(
-  revision: Revision,
-  history: History,
-  permit: Permit,
-  basis: [Size],
-  kept: [Size],
-  first_day: time.Date,
-  day: time.Date,
-) {
-  require permit.periods_from is some(from) and from <= first_day <= day
-  require revision.is_revised_on(day)
-  claim if give_each_day(revision.told, history, permit, basis, first_day)
-      and give_each_day(revision.standing, history, permit, kept, first_day) {
-    shows_difference(history, permit, basis, kept, day)
-  } by {
-    equals_differ_alike(
-      listed_on(revision.told, day),
-      listed_on(revision.standing, day),
-      view_of(history, permit, history.dated_by(basis, day)),
-      view_of(history, permit, history.dated_by(kept, day)),
-    )
-  }
-}
-
 proof fn equals_differ_alike(a: Fields?, b: Fields?, like_a: Fields?, like_b: Fields?) {
   claim if a == like_a and b == like_b { (a == b) == (like_a == like_b) }
 }

@@ -1,7 +1,9 @@
 // Words the difference between what an office holds about a household and what it should hold.
 // Since a notice never describes a change itself, a backlog condenses to one notice, and a change
 // that's retracted in time leaves none.
-part billing, billing_lemmas, corrections, mends, secrecy
+part billing, billing_lemmas, secrecy
+part corrections/decision, corrections/by_fields, corrections/by_days, corrections/last_turn
+part corrections/made_good
 
 import json { Json }
 import time
@@ -244,133 +246,6 @@ fn timeline(history: History, permit: Permit, positions: [Size]) -> List<Stage> 
   stages
 }
 
-// Returns whether the office's last notice showed it something that has since been taken back.
-fn was_misinformed(
-  history: History,
-  permit: Permit,
-  then: Permit,
-  known: Knowledge,
-  stages: [Stage],
-  today: time.Date,
-) -> Bool {
-  spec shown = view_of(history, permit, known.basis)
-  spec stands = view_of(history, permit, history.still_in_force(known.basis, today))
-  claim result == needs_correction(
-    known,
-    shown,
-    since_of(stages_of(history, then, known.basis)),
-    stages_of(history, permit, history.still_in_force(known.basis, today)),
-    stages,
-  )
-  claim if result { shown != stands }
-  claim if known.fields == shown
-      and shown != stands
-      and view_after(stages) == stands
-      and (every stage in stages { known.basis.has(stage.position) }) {
-    result
-  }
-
-  kept = history.still_in_force(known.basis, today)
-  if kept.size == known.basis.size { return false }
-
-  told = permit.view(history.replay(known.basis))
-  since = since_of(timeline(history, then, known.basis))
-  standing = timeline(history, permit, kept)
-  loses_something(known.fields, told, view_after(standing))
-    and not came_true(told, since, standing, stages, Set.of(known.basis))
-}
-
-// The permit that the office had, less the fields that have been struck off since. Those are hidden
-// now, so they mustn't decide whether a notice is a correction.
-fn permit_then(told_under: Permit?, permit: Permit) -> Permit {
-  claim if told_under is none or identical(told_under, permit) { identical(result, permit) }
-  claim if told_under is some(earlier) {
-    identical(result.territory, earlier.territory)
-      and every name in result.fields { earlier.fields.has(name) }
-  }
-
-  earlier = told_under else return permit
-  Permit { ..earlier, fields: permit.fields.filter(name => earlier.fields.has(name)) }
-}
-
-// Returns whether what has been taken back was visible to the office when it got its last notice.
-fn could_see_mistake(
-  history: History,
-  told_under: Permit?,
-  permit: Permit,
-  known: Knowledge,
-  today: time.Date,
-) -> Bool {
-  spec shown = history.replayed(known.basis)
-  spec stands = history.replayed(history.still_in_force(known.basis, today))
-  claim result
-    == (permit_then(told_under, permit).view(shown) != permit_then(told_under, permit).view(stands))
-  claim if result and told_under is some(earlier) {
-    if earlier.view(shown) returns was {
-      if earlier.view(stands) returns now { was != now }
-    }
-  }
-
-  then = permit_then(told_under, permit)
-  kept = history.still_in_force(known.basis, today)
-  proof fewer_fields_show_less(told_under else permit, then, shown, stands)
-  then.view(history.replay(known.basis)) != then.view(history.replay(kept))
-}
-
-// `told` is worked out by today's permit. If that has been edited, it may have fields that the
-// office was never shown, and those don't count.
-fn loses_something(held: Fields?, told: Fields?, standing: Fields?) -> Bool {
-  claim result == is_contradicted(held, told, standing)
-  claim if held == told { result == (told != standing) }
-  claim if told == standing { not result }
-
-  (some(has), some(was), some(stands)) = (held, told, standing) else return told != standing
-  (was.keys() + stands.keys()).any(
-    name => was.get(name) == has.get(name) and was.get(name) != stands.get(name)
-  )
-}
-
-// A later change may have made it true after all, as when a move is retracted only to be reported
-// again with another date. What was only so before the last change that stands doesn't count, and
-// nor does what was over by `since`.
-fn came_true(
-  told: Fields?,
-  since: time.Date?,
-  standing: [Stage],
-  stages: [Stage],
-  basis: Set<Size>,
-) -> Bool {
-  claim result == any count in 0..=stages.size {
-    bears_out(stages, count, told, since) and every at in count..stages.size {
-      not basis.has(stages[at].position) and not precedes(stages[at], standing)
-    }
-  }
-
-  claim if (every stage in stages { basis.has(stage.position) }) {
-    result == (told == view_after(stages))
-  }
-
-  last_old = stages.find_last_where(
-    stage => basis.has(stage.position) or (standing.last() is some(last) and stage.is_before(last))
-  )
-  for count in (last_old else -1) + 1..stages.size + 1 {
-    if bears_out(stages, count, told, since) { return true }
-  }
-
-  false
-}
-
-// Whether the view after the first `count` stages is `told`, and isn't over before `since`.
-fn bears_out(stages: [Stage], count: Int, told: Fields?, since: time.Date?) -> Bool {
-  claim result == (stages.get(count - 1)?.view == told and not is_over_by(since, stages, count))
-
-  start = stages.get(count - 1)
-  if start?.view != told { return false }
-
-  (some(day), some(end)) = (since, stages.get(count)?.date) else return true
-  day < end or start?.date == day
-}
-
 // `with_previous` changes nothing else in a notice, nor whether there is one. Nothing calls this.
 pub fn previous_changes_nothing_else(
   household: Str,
@@ -451,44 +326,4 @@ spec fn stages_of(history: History, permit: Permit, positions: [Size]) -> [Stage
   view = view_of(history, permit, positions)
   if view == earlier.last()?.view { return earlier }
   earlier + [Stage { position, date: entry.change.date, view }]
-}
-
-// What the office was told is contradicted by the changes that stand, and hasn't been so at any
-// time from `since` on, after the last of those that it can see.
-spec fn needs_correction(
-  known: Knowledge,
-  told: Fields?,
-  since: time.Date?,
-  standing: [Stage],
-  stages: [Stage],
-) -> Bool {
-  is_contradicted(known.fields, told, standing.last()?.view) and not any count in 0..=stages.size {
-    bears_out(stages, count, told, since) and every at in count..stages.size {
-      not known.basis.has(stages[at].position) and not precedes(stages[at], standing)
-    }
-  }
-}
-
-spec fn is_contradicted(held: Fields?, told: Fields?, standing: Fields?) -> Bool {
-  if held is some(has) and told is some(was) and standing is some(stands) {
-    any name: Text {
-      was.get(name) == has.get(name) and was.get(name) != stands.get(name)
-    }
-  } else {
-    told != standing
-  }
-}
-
-// Whether this comes before the last of the stages that stand.
-spec fn precedes(stage: Stage, standing: [Stage]) -> Bool {
-  last = standing.last() else return false
-  stage.date < last.date or (stage.date == last.date and stage.position < last.position)
-}
-
-// Whether the stretch after the first `count` stages began before this day, and ended before it
-// too.
-spec fn is_over_by(since: time.Date?, stages: [Stage], count: Int) -> Bool {
-  (some(day), some(next)) = (since, stages.get(count)) else return false
-  stages.get(count - 1)?.date != day
-    and if day_before(next.date) is some(last_day) { last_day < day }
 }

@@ -2,9 +2,9 @@
 // the place of retracted ones, without altering an office's view of any day. It's only given what
 // that office may see.
 import time
-import ./changes { Address, Effect, Household }
-import ./history { Retraction }
-import ./permit { Permit }
+import ../changes { Address, Effect, Household }
+import ../history { Retraction }
+import ../permit { Permit }
 
 // From this many changes on, a history is too long to go through once for each new one.
 const long_history = 300

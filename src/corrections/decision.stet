@@ -45,6 +45,19 @@ fn is_correction(
   is_correction_after(mends, history, permit, told_under, known, today)
 }
 
+// The permit that the office had, less the fields that have been struck off since. Those are hidden
+// now, so they mustn't decide whether a notice is a correction.
+fn permit_then(told_under: Permit?, permit: Permit) -> Permit {
+  claim if told_under is none or identical(told_under, permit) { identical(result, permit) }
+  claim if told_under is some(earlier) {
+    identical(result.territory, earlier.territory)
+      and every name in result.fields { earlier.fields.has(name) }
+  }
+
+  earlier = told_under else return permit
+  Permit { ..earlier, fields: permit.fields.filter(name => earlier.fields.has(name)) }
+}
+
 fn is_correction_after(
   mends: Mends,
   history: History,
@@ -130,68 +143,6 @@ fn is_taken_back(
   // Before `periods_from` there's no day to judge, but a retracted move still needs correcting.
   (corrects_fields and view_after(stages) != known.fields)
     or corrects_periods(history, permit, then, known, periods_on(history, permit, today), today)
-}
-
-// What has become of the change that the office was last told of, on the day of its `since`.
-type Fate =
-  | upheld                      // It stands, or it came true after all.
-  | withdrawn                   // It doesn't, but a late report alters that day anyway.
-  | misleading(day: time.Date)  // Nothing but the retraction makes the notice wrong on that day.
-
-// What stands of a basis may give the told fields by chance, as when a departure and the
-// registration before it have both gone. So this judges a retraction beside the late reports.
-fn fate_of_last_turn(
-  history: History,
-  permit: Permit,
-  then: Permit,
-  known: Knowledge,
-  today: time.Date,
-) -> Fate {
-  since = since_of(timeline(history, then, known.basis)) else return :upheld
-  told = permit.view(history.replay(known.basis))
-  stages = timeline(history, permit, history.in_force(today))
-  if came_true(told, since, [], stages, Set()) { return :upheld }
-
-  basis = with_late_reports(history, permit, known.basis, since, today)
-  kept = history.still_in_force(basis, today)
-  (with_it, without_it) = (history.replay(basis), history.replay(kept))
-  if then.view(with_it) == then.view(without_it)
-      or not loses_something(known.fields, permit.view(with_it), permit.view(without_it)) {
-    return :upheld
-  }
-
-  if permit.view(with_it) == told { :misleading(min(since, today)) } else { :withdrawn }
-}
-
-// Returns the changes of the basis from `since` on, after all the others that count by then.
-fn with_late_reports(
-  history: History,
-  permit: Permit,
-  basis: [Size],
-  since: time.Date,
-  today: time.Date,
-) -> List<Size> {
-  spec earlier = without_secrets(history, permit, history.in_force(min(since, today)))
-  spec later = dated_from(history, permit, basis, since)
-  claim result == earlier.filter(at => not later.has(at)) + later
-
-  recent = dated_from(history, permit, basis, since)
-  is_recent = Set.of(recent)
-  visible_changes(history, permit, min(since, today)).filter(at => not is_recent.has(at)) + recent
-}
-
-fn dated_from(history: History, permit: Permit, basis: [Size], day: time.Date) -> List<Size> {
-  claim result == basis.filter(at => is_seen_from(history, permit, at, day))
-
-  basis.filter(at => not is_secret(history, permit, at) and day <= history.entries[at].change.date)
-}
-
-// An office mustn't seem to have been in the right just because something is left out that had come
-// by the last retraction. Returns the changes that can't be.
-fn settled_changes(history: History, permit: Permit, mends: Mends, turn: Fate) -> List<Size> {
-  needed = if turn is :misleading(day) { visible_changes(history, permit, day) } else { mends.due }
-
-  needed.filter(at => at < mends.count_at_retraction)
 }
 
 // ## Replacements
@@ -340,10 +291,4 @@ spec fn candidates_among(
   last = candidate_at(history, permit, then, count - 1, not basis.has(count - 1), today)
     else return earlier
   earlier + [last]
-}
-
-spec fn is_seen_from(history: History, permit: Permit, at: Int, day: time.Date) -> Bool {
-  not is_secret(history, permit, at)
-    and history.entries.get(at) is some(entry)
-    and day <= entry.change.date
 }

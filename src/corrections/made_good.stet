@@ -35,6 +35,14 @@ fn is_made_good(
   is_restored(known.view(), history, permit, given, today)
 }
 
+// An office mustn't seem to have been in the right just because something is left out that had come
+// by the last retraction. Returns the changes that can't be.
+fn settled_changes(history: History, permit: Permit, mends: Mends, turn: Fate) -> List<Size> {
+  needed = if turn is :misleading(day) { visible_changes(history, permit, day) } else { mends.due }
+
+  needed.filter(at => at < mends.count_at_retraction)
+}
+
 // Takes the new changes as they arrived, and returns whether at some point they give `held` again.
 fn is_restored(
   held: View,
@@ -151,16 +159,6 @@ fn Search.arrived(self, count: Int, news: Stage? = none) -> List<Size> {
 fn Report.is_before(self, end: Stage?) -> Bool {
   stage = end else return true
   (@date, @position) < (stage.date, stage.position)
-}
-
-// All that the office would be due after just these changes.
-fn view_by(history: History, permit: Permit, positions: [Size], today: time.Date) -> View {
-  view_from(timeline(history, permit, positions), permit, today)
-}
-
-fn view_from(stages: [Stage], permit: Permit, today: time.Date) -> View {
-  first_day = permit.first_day(today) else return View { fields: view_after(stages) }
-  View { fields: view_after(stages), periods: periods_of(stages, first_day) }
 }
 
 // ## Terms for the claims
