@@ -258,15 +258,15 @@ fn correct_alike(
   _ = is_correction(b, permit, told_under, known_b, today)
   then = permit_then(told_under, permit)
   take_back_alike(permit, told_under, a, known_a, b, known_b, today)
-  mends = find_mends_alike(permit, then, a, known_a, b, known_b, today) else return
+  found = find_replacements_alike(permit, then, a, known_a, b, known_b, today) else return
 
   (mended_a, mended_b) =
-    (Knowledge { ..known_a, basis: mends.basis }, Knowledge { ..known_b, basis: mends.basis })
-  proof same_secrets(permit, a, b, mends.basis)
+    (Knowledge { ..known_a, basis: found.basis }, Knowledge { ..known_b, basis: found.basis })
+  proof same_secrets(permit, a, b, found.basis)
   take_back_alike(permit, told_under, a, mended_a, b, mended_b, today)
 
   (timely_a, timely_b) =
-    (Knowledge { ..known_a, basis: mends.timely }, Knowledge { ..known_b, basis: mends.timely })
+    (Knowledge { ..known_a, basis: found.timely }, Knowledge { ..known_b, basis: found.timely })
   take_back_alike(permit, told_under, a, timely_a, b, timely_b, today)
 
   turn = fate_alike(permit, then, a, mended_a, b, mended_b, today)
@@ -275,11 +275,11 @@ fn correct_alike(
   }
 
   (settled, same) =
-    (settled_changes(a, permit, mends, turn), settled_changes(b, permit, mends, turn))
+    (settled_changes(a, permit, found, turn), settled_changes(b, permit, found, turn))
   prove settled == same
-  mend_alike(permit, then, a, known_a, b, known_b, settled, today)
-  first = is_correction_after(mends, a, permit, told_under, known_a, today)
-  second = is_correction_after(mends, b, permit, told_under, known_b, today)
+  made_good_alike(permit, then, a, known_a, b, known_b, settled, today)
+  first = is_correction_after(found, a, permit, told_under, known_a, today)
+  second = is_correction_after(found, b, permit, told_under, known_b, today)
   prove first == second
 }
 
@@ -317,7 +317,7 @@ fn take_back_alike(
   _ = is_taken_back(b, permit, told_under, known_b, today)
 }
 
-fn find_mends_alike(
+fn find_replacements_alike(
   permit: Permit,
   then: Permit,
   a: History,
@@ -325,16 +325,16 @@ fn find_mends_alike(
   b: History,
   known_b: Knowledge,
   today: time.Date,
-) -> Mends? {
+) -> Replacements? {
   proved require were_told_alike(permit, a, known_a, b, known_b)
   proved require were_told_alike(then, a, known_a, b, known_b)
-  claim result == find_mends(a, permit, then, known_a, today)
-    and result == find_mends(b, permit, then, known_b, today)
+  claim result == find_replacements(a, permit, then, known_a, today)
+    and result == find_replacements(b, permit, then, known_b, today)
 
   candidates_alike(permit, then, a, known_a.basis, b, known_b.basis, today)
   line_up(then, a, known_a.basis, b, known_b.basis)
-  _ = find_mends(b, permit, then, known_b, today)
-  find_mends(a, permit, then, known_a, today)
+  _ = find_replacements(b, permit, then, known_b, today)
+  find_replacements(a, permit, then, known_a, today)
 }
 
 fn candidates_alike(
@@ -419,7 +419,7 @@ fn late_reports_alike(
   with_late_reports(a, permit, basis, since, today)
 }
 
-fn mend_alike(
+fn made_good_alike(
   permit: Permit,
   then: Permit,
   a: History,
@@ -441,13 +441,13 @@ fn mend_alike(
   (given_a, given_b) = (known_a.basis + settled, known_b.basis + settled)
   proof same_secrets(permit, a, b, settled)
   proof same_secrets(then, a, b, settled)
-  restore_alike(shown_a, then, a, given_a, b, given_b, today)
-  restore_alike(known_a.view(), permit, a, given_a, b, given_b, today)
+  in_the_right_alike(shown_a, then, a, given_a, b, given_b, today)
+  in_the_right_alike(known_a.view(), permit, a, given_a, b, given_b, today)
   _ = is_made_good(a, permit, then, known_a, settled, today)
   _ = is_made_good(b, permit, then, known_b, settled, today)
 }
 
-fn restore_alike(
+fn in_the_right_alike(
   held: View,
   permit: Permit,
   a: History,
@@ -458,7 +458,8 @@ fn restore_alike(
 ) {
   proved require are_alike(permit, a, b)
   proved require without_secrets(a, permit, in_a) == without_secrets(b, permit, in_b)
-  claim is_restored(held, a, permit, in_a, today) == is_restored(held, b, permit, in_b, today)
+  claim was_in_the_right(held, a, permit, in_a, today)
+    == was_in_the_right(held, b, permit, in_b, today)
 
   from = permit.periods_from else return
   proof same_changes_count(permit, a, b, today)
@@ -466,12 +467,16 @@ fn restore_alike(
   prove reports == same
   search = Search { held, reports, from, today }
   if search.first_count() is some(first) { search_alike(search, first, permit, a, b) }
-  _ = (is_restored(held, a, permit, in_a, today), is_restored(held, b, permit, in_b, today))
+  _ = (
+    was_in_the_right(held, a, permit, in_a, today),
+    was_in_the_right(held, b, permit, in_b, today),
+  )
 }
 
 fn search_alike(search: Search, count: Int, permit: Permit, a: History, b: History) {
   proved require are_alike(permit, a, b)
-  claim search.finds_mend_from(count, a, permit) == search.finds_mend_from(count, b, permit)
+  claim search.finds_right_point_from(count, a, permit)
+    == search.finds_right_point_from(count, b, permit)
 
   day = wrong_day_alike(search, count, permit, a, b) else return
   next = search.next_count(count, day) else return

@@ -1,7 +1,7 @@
 // Decides whether a notice is a correction.
 part of notices
 
-import ./replacements { Candidate, Mends, deed_of }
+import ./replacements { Candidate, Replacements, deed_of }
 
 // Returns whether the office's next notice of this household is a correction.
 fn is_correction(
@@ -29,20 +29,20 @@ fn is_correction(
   }
 
   claim if any at in known.basis { not history.counts(at, today) } {
-    found = find_mends(history, permit, permit_then(told_under, permit), known, today)
     result
-      == if found is some(made) {
-        is_correction_after(made, history, permit, told_under, known, today)
-      } else {
-        is_taken_back(history, permit, told_under, known, today)
-      }
+      == if find_replacements(history, permit, permit_then(told_under, permit), known, today)
+          is some(made) {
+            is_correction_after(made, history, permit, told_under, known, today)
+          } else {
+            is_taken_back(history, permit, told_under, known, today)
+          }
   }
 
   if known.basis.all(at => history.entries[at].is_in_force(today)) { return false }
 
-  mends = find_mends(history, permit, permit_then(told_under, permit), known, today)
+  found = find_replacements(history, permit, permit_then(told_under, permit), known, today)
     else return is_taken_back(history, permit, told_under, known, today)
-  is_correction_after(mends, history, permit, told_under, known, today)
+  is_correction_after(found, history, permit, told_under, known, today)
 }
 
 // The permit that the office had, less the fields that have been struck off since. Those are hidden
@@ -59,7 +59,7 @@ fn permit_then(told_under: Permit?, permit: Permit) -> Permit {
 }
 
 fn is_correction_after(
-  mends: Mends,
+  found: Replacements,
   history: History,
   permit: Permit,
   told_under: Permit?,
@@ -69,14 +69,14 @@ fn is_correction_after(
   then = permit_then(told_under, permit)
 
   // A replacement that came after other news is too late to spare the office a correction.
-  mended = Knowledge { ..known, basis: mends.basis }
-  timely = Knowledge { ..known, basis: mends.timely }
+  mended = Knowledge { ..known, basis: found.basis }
+  timely = Knowledge { ..known, basis: found.timely }
   turn = fate_of_last_turn(history, permit, then, mended, today)
   is_wrong = turn is not :upheld
     or is_taken_back(history, permit, told_under, mended, today)
     or is_taken_back(history, permit, told_under, timely, today)
 
-  settled = settled_changes(history, permit, mends, turn)
+  settled = settled_changes(history, permit, found, turn)
   is_wrong and not is_made_good(history, permit, then, known, settled, today)
 }
 
@@ -149,13 +149,13 @@ fn is_taken_back(
 
 // Returns none unless one change has gone from the basis, and another is new. A replacement is
 // judged by what the office could see when it got its last notice.
-fn find_mends(
+fn find_replacements(
   history: History,
   permit: Permit,
   then: Permit,
   known: Knowledge,
   today: time.Date,
-) -> Mends? {
+) -> Replacements? {
   claim if result is not none {
     any at in known.basis { not history.counts(at, today) }
   }

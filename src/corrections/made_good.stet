@@ -29,22 +29,27 @@ fn is_made_good(
   // What it holds may have fields that have been struck off since, and those mustn't decide.
   if known.periods is not none {
     shown = view_by(history, then, known.basis, today)
-    if is_restored(shown, history, then, given, today) { return true }
+    if was_in_the_right(shown, history, then, given, today) { return true }
   }
 
-  is_restored(known.view(), history, permit, given, today)
+  was_in_the_right(known.view(), history, permit, given, today)
 }
 
 // An office mustn't seem to have been in the right just because something is left out that had come
 // by the last retraction. Returns the changes that can't be.
-fn settled_changes(history: History, permit: Permit, mends: Mends, turn: Fate) -> List<Size> {
-  needed = if turn is :misleading(day) { visible_changes(history, permit, day) } else { mends.due }
+fn settled_changes(
+  history: History,
+  permit: Permit,
+  found: Replacements,
+  turn: Fate,
+) -> List<Size> {
+  needed = if turn is :misleading(day) { visible_changes(history, permit, day) } else { found.due }
 
-  needed.filter(at => at < mends.count_at_retraction)
+  needed.filter(at => at < found.count_at_retraction)
 }
 
 // Takes the new changes as they arrived, and returns whether at some point they give `held` again.
-fn is_restored(
+fn was_in_the_right(
   held: View,
   history: History,
   permit: Permit,
@@ -57,7 +62,7 @@ fn is_restored(
 
   from = permit.periods_from else return false
   reports = reports_of(history, permit, basis, today)
-  Search { held, reports, from, today }.finds_mend(history, permit)
+  Search { held, reports, from, today }.finds_right_point(history, permit)
 }
 
 // A change that counts today. It's new if the office's last notice wasn't based on it.
@@ -83,8 +88,9 @@ fn reports_of(history: History, permit: Permit, basis: [Size], today: time.Date)
 // had arrived at some point.
 data Search { held: View, reports: List<Report>, from: time.Date, today: time.Date }
 
-fn Search.finds_mend(self, history: History, permit: Permit) -> Bool {
-  claim result == (@first_count() is some(first) and @finds_mend_from(first, history, permit))
+fn Search.finds_right_point(self, history: History, permit: Permit) -> Bool {
+  claim result
+    == (@first_count() is some(first) and @finds_right_point_from(first, history, permit))
   claim if result and @has_only_what_counts(history) {
     is_borne_out(@held, history, permit, @today)
   }
@@ -92,7 +98,8 @@ fn Search.finds_mend(self, history: History, permit: Permit) -> Bool {
   first = @first_count() else return false
   var count = first
   loop {
-    invariant @finds_mend_from(count, history, permit) == @finds_mend_from(first, history, permit)
+    invariant @finds_right_point_from(count, history, permit)
+      == @finds_right_point_from(first, history, permit)
 
     day = @wrong_day(count, history, permit) else return true
     count = @next_count(count, day) else return false
@@ -175,11 +182,11 @@ spec fn Search.has_only_what_counts(self, history: History) -> Bool {
   every report in @reports { history.counts(report.position, @today) }
 }
 
-// What the loop in `finds_mend` returns from this count on.
-spec fn Search.finds_mend_from(self, count: Int, history: History, permit: Permit) -> Bool {
+// What the loop in `finds_right_point` returns from this count on.
+spec fn Search.finds_right_point_from(self, count: Int, history: History, permit: Permit) -> Bool {
   decreases Size.largest() + 1 - count
 
   day = @wrong_day(count, history, permit) else return true
   next = @next_count(count, day) else return false
-  count < next <= Size.largest() + 1 and @finds_mend_from(next, history, permit)
+  count < next <= Size.largest() + 1 and @finds_right_point_from(next, history, permit)
 }

@@ -88,7 +88,7 @@ fn Candidate.is_new_at(self, point: Point) -> Bool {
   @is_new and has_arrived and not @is_retracted_at(point)
 }
 
-pub data Mends {
+pub data Replacements {
   // What the last notice would have been based on, had the replacements come before it.
   basis: List<Size>,
   // The same, but without the replacements that came after other news.
@@ -101,7 +101,7 @@ pub data Mends {
 
 // The candidates are in the order that they arrived. A day before `first_day` needn't keep its
 // view.
-pub fn find(candidates: [Candidate], first_day: time.Date?) -> Mends {
+pub fn find(candidates: [Candidate], first_day: time.Date?) -> Replacements {
   in_order = candidates.sorted_by(candidate => candidate.date)
   told = positions_of(in_order, candidate => not candidate.is_new)
   last_day = in_order.last_where(candidate => not candidate.is_new)?.date
@@ -119,7 +119,7 @@ pub fn find(candidates: [Candidate], first_day: time.Date?) -> Mends {
   story.replace_at(:end)
 
   timely = Set.of(story.timely)
-  Mends {
+  Replacements {
     basis: story.basis(),
     timely: story.timely,
     due: positions_of(

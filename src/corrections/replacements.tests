@@ -4,7 +4,12 @@ import ../permit { Fields }
 import ../samples { deregister, history_of, march, move, permit_for, register, update }
 
 // Au's office was told of `told`. Then one batch retracts some of those, and reports `new`.
-fn mends_of(told: [Change], retracted: [Size], new: [Change], first_day: Int = 1) -> Mends {
+fn replacements_of(
+  told: [Change],
+  retracted: [Size],
+  new: [Change],
+  first_day: Int = 1,
+) -> Replacements {
   batch = Span { start: told.size, end: told.size + new.size }
   var candidates = List<Candidate>()
   for position, change in told + new {
@@ -23,34 +28,36 @@ fn mends_of(told: [Change], retracted: [Size], new: [Change], first_day: Int = 1
 fn moved_out() -> List<Change> { [register("c0", 2, "Au"), move("c1", 5, "Berg")] }
 
 test "a replacement takes the retracted change's place, beside one that has none" {
-  expect mends_of(moved_out(), [0, 1], [register("c2", 2, "Au")]).basis == [2, 1]
-  expect mends_of(moved_out(), [0, 1], [deregister("c2", 5)]).basis == [0, 2]
+  expect replacements_of(moved_out(), [0, 1], [register("c2", 2, "Au")]).basis == [2, 1]
+  expect replacements_of(moved_out(), [0, 1], [deregister("c2", 5)]).basis == [0, 2]
 }
 
 test "a replacement may have several parts" {
   new = [register("c2", 1, "Celle"), move("c3", 2, "Au")]
-  expect mends_of(moved_out(), [0], new).basis == [2, 3, 1]
+  expect replacements_of(moved_out(), [0], new).basis == [2, 3, 1]
 }
 
 test "another date only replaces a change if no day that counts shows it" {
-  expect mends_of(moved_out(), [1], [move("c2", each(4, 6), "Berg")]).basis == [0, 1]
-  expect mends_of(moved_out(), [0], [register("c2", each(1, 3), "Au")], first_day: 3).basis
+  expect replacements_of(moved_out(), [1], [move("c2", each(4, 6), "Berg")]).basis == [0, 1]
+  expect replacements_of(moved_out(), [0], [register("c2", each(1, 3), "Au")], first_day: 3).basis
     == [2, 1]
 
   moved_on = moved_out() + [move("c2", 7, "Celle")]
-  expect mends_of(moved_on, [2], [move("c3", 8, "Celle"), move("c4", 9, "Berg")]).basis == [0, 1, 3]
+  expect replacements_of(moved_on, [2], [move("c3", 8, "Celle"), move("c4", 9, "Berg")]).basis
+    == [0, 1, 3]
 }
 
 test "a move that's reported again for a later day doesn't replace some other retracted change" {
   told = moved_out() + [move("c2", 7, "Celle")]
-  expect mends_of(told, [1, 2], [move("c3", 6, "Berg")]).basis == [0, 1]
-  expect mends_of(told, [1, 2], [move("c3", 7, "Celle", "Gasse 2")]).basis == [0, 1, 3]
+  expect replacements_of(told, [1, 2], [move("c3", 6, "Berg")]).basis == [0, 1]
+  expect replacements_of(told, [1, 2], [move("c3", 7, "Celle", "Gasse 2")]).basis == [0, 1, 3]
 }
 
 test "a replacement is only timely if any news before it is dated after the basis" {
   (day, timely) = each((6, [3, 1]), (3, [0, 1]))
-  mends = mends_of(moved_out(), [0], [move("c2", day, "Au", "Gasse 2"), register("c3", 2, "Au")])
-  expect mends.basis == [3, 1] and mends.timely == timely
+  found =
+    replacements_of(moved_out(), [0], [move("c2", day, "Au", "Gasse 2"), register("c3", 2, "Au")])
+  expect found.basis == [3, 1] and found.timely == timely
 }
 
 type Day = Int where 1 <= it <= 4
@@ -71,10 +78,10 @@ test "the replacements alter no day's view" (first: Reports, second: Reports, fi
   new = second.map(((day, report)) => change_of(day, report))
   history = history_of(told + new)
   retracted: List<Size> = each([0], [1], [0, 2], [0, 1, 2, 3, 4, 5])
-  mends = mends_of(told, retracted, new, first_day)
+  found = replacements_of(told, retracted, new, first_day)
   for day in first_day..=4 {
     view: Fields? = permit_for(["Au"]).view(history_of(told).state_on(march(day)))
-    for basis in [mends.basis, mends.timely] {
+    for basis in [found.basis, found.timely] {
       dated = basis.filter(at => history.entries[at].change.date <= march(day))
       expect permit_for(["Au"]).view(history.replay(dated)) == view
     }
