@@ -309,12 +309,12 @@ test "a field that has been struck off doesn't decide whether a retraction was m
 
 // Au is the territory. A secret is told in just one of two stories that are otherwise the same.
 type Day = Int where 1 <= it <= 4
-type Deed = move_in | move_within | move_out | rename | deregister | register_again | secret
-data Act { day: Day, deed: Deed, is_wrong: Bool }
+type Action = move_in | move_within | move_out | rename | deregister | register_again | secret
+data Act { day: Day, action: Action, is_wrong: Bool }
 type Acts = List<Act> where it.size <= 5
 
 fn Act.change(self, outside: Str) -> Change {
-  match @deed {
+  match @action {
     :move_in => move("c", @day, "Au")
     :move_within => move("c", @day, "Au", "Gasse 2")
     :move_out => move("c", @day, outside, "{outside}er Weg")
@@ -338,7 +338,7 @@ fn notice_of_story(early: [Act], late: [Act], outside: Str, office: Permit) -> N
   translate("h1", history, office, known, march(31))
 }
 
-fn visible_acts(acts: [Act]) -> List<Act> { acts.filter(act => act.deed is not :secret) }
+fn visible_acts(acts: [Act]) -> List<Act> { acts.filter(act => act.action is not :secret) }
 
 test "a notice is the same whatever is hidden from the office" (early: Acts, late: Acts) {
   office = each(permit_for(["Au"]), billing_from(2))
@@ -348,12 +348,12 @@ test "a notice is the same whatever is hidden from the office" (early: Acts, lat
 
 test "in every short story, a notice is the same with a secret as without" {
   office = each(permit_for(["Au"]), billing_from(1))
-  deeds = [Deed.move_in, :move_within, :move_out, :rename]
-  wrong = Act { day: each(1..=3), deed: each(deeds), is_wrong: true }
-  secret = Act { day: each(1..=3), deed: :secret, is_wrong: each(false, true) }
-  acts = deeds.flat_map(deed => [
-    Act { day: 1, deed, is_wrong: false },
-    Act { day: 2, deed, is_wrong: false },
+  actions = [Action.move_in, :move_within, :move_out, :rename]
+  wrong = Act { day: each(1..=3), action: each(actions), is_wrong: true }
+  secret = Act { day: each(1..=3), action: :secret, is_wrong: each(false, true) }
+  acts = actions.flat_map(action => [
+    Act { day: 1, action, is_wrong: false },
+    Act { day: 2, action, is_wrong: false },
   ])
   for first in acts {
     for second in acts {

@@ -331,7 +331,7 @@ fn find_replacements_alike(
   claim result == find_replacements(a, permit, then, known_a, today)
     and result == find_replacements(b, permit, then, known_b, today)
 
-  candidates_alike(permit, then, a, known_a.basis, b, known_b.basis, today)
+  _ = candidates_alike(permit, a, known_a.basis, b, known_b.basis, today)
   line_up(then, a, known_a.basis, b, known_b.basis)
   _ = find_replacements(b, permit, then, known_b, today)
   find_replacements(a, permit, then, known_a, today)
@@ -339,28 +339,25 @@ fn find_replacements_alike(
 
 fn candidates_alike(
   permit: Permit,
-  then: Permit,
   a: History,
   in_a: [Size],
   b: History,
   in_b: [Size],
   today: time.Date,
-) {
-  proved require are_alike(permit, a, b), are_alike(then, a, b)
+) -> List<Candidate> {
+  proved require are_alike(permit, a, b)
   proved require without_secrets(a, permit, in_a) == without_secrets(b, permit, in_b)
-  claim candidates_among(a, permit, then, in_a, today, a.entries.size)
-    == candidates_among(b, permit, then, in_b, today, b.entries.size)
+  claim result == candidates_of(a, permit, in_a, today)
+    and result == candidates_of(b, permit, in_b, today)
 
   for at in 0..a.entries.size {
     // Each change gives the same candidate in both, or none.
-    invariant candidates_among(a, permit, then, in_a, today, at)
-      == candidates_among(b, permit, then, in_b, today, at)
-
-    deeds_alike(then, a.entries[at].change.effect.value, b.entries[at].change.effect.value)
-    first = candidate_at(a, permit, then, at, not in_a.has(at), today)
-    second = candidate_at(b, permit, then, at, not in_b.has(at), today)
-    prove first == second
+    invariant candidates_among(a, permit, in_a, today, at)
+      == candidates_among(b, permit, in_b, today, at)
   }
+
+  _ = candidates_of(b, permit, in_b, today)
+  candidates_of(a, permit, in_a, today)
 }
 
 fn deeds_alike(permit: Permit, a: Effect, b: Effect) {
@@ -462,10 +459,7 @@ fn in_the_right_alike(
     == was_in_the_right(held, b, permit, in_b, today)
 
   from = permit.periods_from else return
-  proof same_changes_count(permit, a, b, today)
-  (reports, same) = (reports_of(a, permit, in_a, today), reports_of(b, permit, in_b, today))
-  prove reports == same
-  search = Search { held, reports, from, today }
+  search = Search.new(held, candidates_alike(permit, a, in_a, b, in_b, today), from, today)
   if search.first_count() is some(first) { search_alike(search, first, permit, a, b) }
   _ = (
     was_in_the_right(held, a, permit, in_a, today),

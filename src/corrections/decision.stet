@@ -1,7 +1,8 @@
 // Decides whether a notice is a correction.
 part of notices
 
-import ./replacements { Candidate, Replacements, deed_of }
+import ./candidates { Candidate, candidates_among, candidates_of, positions_of }
+import ./replacements { Deed, Replacements, deed_of }
 
 // Returns whether the office's next notice of this household is a correction.
 fn is_correction(
@@ -164,75 +165,20 @@ fn find_replacements(
     any at in history.in_force(today) { not known.basis.has(at) }
   }
 
-  candidates = candidates_of(history, permit, then, known.basis, today)
-  if not candidates.any(one => not one.is_new and one.retraction is not none) { return none }
-  if not candidates.any(one => one.is_new and one.retraction is none) { return none }
+  all = candidates_of(history, permit, known.basis, today)
+  if not all.any(one => not one.is_new and one.retraction is not none) { return none }
+  if not all.any(one => one.is_new and one.retraction is none) { return none }
 
   since = since_of(timeline(history, then, known.basis))
   had_periods = known.periods is not none and then.periods_from is not none
-  start = if had_periods { then.periods_from } else { first_registration(candidates) }
-  replacements.find(candidates, first_day_seen(start, since))
-}
-
-fn candidates_of(
-  history: History,
-  permit: Permit,
-  then: Permit,
-  basis: [Size],
-  today: time.Date,
-) -> List<Candidate> {
-  claim identical(
-    result,
-    candidates_among(history, permit, then, basis, today, history.entries.size),
-  )
-  claim every one in result {
-    one.is_new == not basis.has(one.position)
-      and (one.retraction is none) == history.counts(one.position, today)
-  }
-
-  told = Set.of(basis)
-  var candidates = List<Candidate>()
-  for position in 0..history.entries.size {
-    invariant identical(candidates, candidates_among(history, permit, then, basis, today, position))
-
-    if candidate_at(history, permit, then, position, not told.has(position), today) is some(one) {
-      candidates.push(one)
-    }
-  }
-
-  candidates
-}
-
-// Returns none for an update of hidden fields, and for a new change whose date hasn't come.
-fn candidate_at(
-  history: History,
-  permit: Permit,
-  then: Permit,
-  position: Size,
-  is_new: Bool,
-  today: time.Date,
-) -> Candidate? {
-  entry = history.entries[position]
-  if is_secret(history, permit, position) or (is_new and today < entry.change.date) { return none }
-
-  // A change that the office was told while the clock was ahead is in the future again. It's gone
-  // as if it were retracted, but nothing records when the clock went back. So it's gone from the
-  // outset.
-  var retraction = entry.retraction
-  if retraction is none and today < entry.change.date { retraction = :in_advance }
-
-  Candidate {
-    position,
-    date: entry.change.date,
-    deed: deed_of(entry.change.effect.value, then),
-    is_new,
-    retraction,
-  }
+  deeds = history.entries.map(entry => deed_of(entry.change.effect.value, then))
+  start = if had_periods { then.periods_from } else { first_registration(all, deeds) }
+  replacements.find(all, deeds, first_day_seen(start, since))
 }
 
 // Returns the date of the first registration, as it was or as it's been mended, whichever is later.
-fn first_registration(candidates: [Candidate]) -> time.Date? {
-  registrations = candidates.filter(candidate => candidate.deed is :register(_))
+fn first_registration(all: [Candidate], deeds: [Deed]) -> time.Date? {
+  registrations = all.filter(one => deeds[one.position] is :register(_))
   was = registrations.filter(one => not one.is_new).map(one => one.date)
   now = registrations.filter(one => one.retraction is none).map(one => one.date)
   max(try was.min(), try now.min())
@@ -274,21 +220,4 @@ spec fn has_lost_what_it_saw(
         if earlier.view(history.replayed(kept)) returns stands { shown != stands }
       }
     }
-}
-
-// The candidates among the first `count` changes.
-spec fn candidates_among(
-  history: History,
-  permit: Permit,
-  then: Permit,
-  basis: [Size],
-  today: time.Date,
-  count: Int,
-) -> [Candidate] {
-  if not 0 < count <= history.entries.size { return [] }
-
-  earlier = candidates_among(history, permit, then, basis, today, count - 1)
-  last = candidate_at(history, permit, then, count - 1, not basis.has(count - 1), today)
-    else return earlier
-  earlier + [last]
 }

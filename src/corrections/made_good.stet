@@ -61,32 +61,19 @@ fn was_in_the_right(
   }
 
   from = permit.periods_from else return false
-  reports = reports_of(history, permit, basis, today)
-  Search { held, reports, from, today }.finds_right_point(history, permit)
+  Search.new(held, candidates_of(history, permit, basis, today), from, today)
+    .finds_right_point(history, permit)
 }
 
-// A change that counts today. It's new if the office's last notice wasn't based on it.
-data Report { position: Size, date: time.Date, is_new: Bool }
+// The candidates count today, and are in the order that they apply. A `count` is how many of the
+// household's changes had arrived at some point.
+data Search { held: View, candidates: List<Candidate>, from: time.Date, today: time.Date }
 
-// Leaves out the updates of hidden fields, so that they can't sway the search.
-fn reports_of(history: History, permit: Permit, basis: [Size], today: time.Date) -> List<Report> {
-  spec positions = without_secrets(history, permit, history.in_force(today))
-  claim result.size == positions.size and every index, at in positions {
-    result[index]
-      == Report { position: at, date: history.entries[at].change.date, is_new: not basis.has(at) }
-  }
-
-  told = Set.of(basis)
-  visible_changes(history, permit, today).map(at => Report {
-    position: at,
-    date: history.entries[at].change.date,
-    is_new: not told.has(at),
-  })
+fn Search.new(take held: View, all: [Candidate], from: time.Date, today: time.Date) -> Search {
+  var standing = all.filter(one => one.retraction is none)
+  standing.sort_by(one => one.date)
+  Search { held, candidates: standing, from, today }
 }
-
-// The reports are in the order that they apply. A `count` is how many of the household's changes
-// had arrived at some point.
-data Search { held: View, reports: List<Report>, from: time.Date, today: time.Date }
 
 fn Search.finds_right_point(self, history: History, permit: Permit) -> Bool {
   claim result
@@ -112,7 +99,7 @@ fn Search.first_count(self) -> Int? {
   var count = 0
   for day in turning_days(@held.periods) {
     if day == @from { continue }
-    first = try @reports.get(@reports.partition_point(report => report.date < day))
+    first = try @candidates.get(@candidates.partition_point(one => one.date < day))
     if first.date != day { return none }
     if first.is_new { count = max(count, first.position + 1) }
   }
@@ -124,9 +111,8 @@ fn Search.first_count(self) -> Int? {
 fn Search.next_count(self, count: Int, day: time.Date) -> Int? {
   claim if result is some(next) { count < next <= Size.largest() + 1 }
 
-  later =
-    @reports.filter(report => report.is_new and report.position >= count and report.date <= day)
-  (try later.map(report => report.position).min()) + 1
+  later = positions_of(@candidates, one => one.is_new and one.position >= count and one.date <= day)
+  (try later.min()) + 1
 }
 
 // Returns the first day that's wrong at this count. It's none if all was right until a new change
@@ -155,17 +141,18 @@ fn Search.divergence(self, stages: [Stage], permit: Permit) -> (time.Date, Stage
 // Returns the changes at this count, less the new ones that apply at `news` or after it.
 fn Search.arrived(self, count: Int, news: Stage? = none) -> List<Size> {
   claim every at in result {
-    any report in @reports { report.position == at }
+    any one in @candidates { one.position == at }
   }
 
-  @reports
-    .filter(report => not report.is_new or (report.position < count and report.is_before(news)))
-    .map(report => report.position)
+  positions_of(
+    @candidates,
+    one => not one.is_new or (one.position < count and applies_before(one, news)),
+  )
 }
 
-fn Report.is_before(self, end: Stage?) -> Bool {
+fn applies_before(candidate: Candidate, end: Stage?) -> Bool {
   stage = end else return true
-  (@date, @position) < (stage.date, stage.position)
+  (candidate.date, candidate.position) < (stage.date, stage.position)
 }
 
 // ## Terms for the claims
@@ -179,7 +166,7 @@ spec fn is_borne_out(view: View, history: History, permit: Permit, today: time.D
 }
 
 spec fn Search.has_only_what_counts(self, history: History) -> Bool {
-  every report in @reports { history.counts(report.position, @today) }
+  every one in @candidates { history.counts(one.position, @today) }
 }
 
 // What the loop in `finds_right_point` returns from this count on.

@@ -3,8 +3,8 @@
 // that office may see.
 import time
 import ../changes { Address, Effect, Household }
-import ../history { Retraction }
 import ../permit { Permit }
+import ./candidates { Candidate, positions_of }
 
 // From this many changes on, a history is too long to go through once for each new one.
 const long_history = 300
@@ -55,37 +55,28 @@ fn look_alike(a: Outline?, b: Outline?) -> Bool {
   a == b or (a?.place is none and b?.place is none)
 }
 
-// A change is new if the office's last notice wasn't based on it.
-pub data Candidate {
-  position: Size,
-  date: time.Date,
-  deed: Deed,
-  is_new: Bool,
-  retraction: Retraction?,
-}
-
 // A point in a household's history: just before the change at this position came, just after it, or
 // after all the changes and retractions so far.
 type Point = before(Size) | after(Size) | end
 
 // A retraction counts from the first change of its batch on.
-fn Candidate.is_retracted_at(self, point: Point) -> Bool {
-  batch = @retraction?.span() else return false
-  match point {
+fn Point.has_retracted(self, candidate: Candidate) -> Bool {
+  batch = candidate.retraction?.span() else return false
+  match self {
     :before(position) => batch.end <= position
     :after(position) => batch.start <= position
     :end => true
   }
 }
 
-fn Candidate.is_new_at(self, point: Point) -> Bool {
-  has_arrived = match point {
-    :before(position) => @position < position
-    :after(position) => @position <= position
+fn Point.has_as_new(self, candidate: Candidate) -> Bool {
+  has_arrived = match self {
+    :before(position) => candidate.position < position
+    :after(position) => candidate.position <= position
     :end => true
   }
 
-  @is_new and has_arrived and not @is_retracted_at(point)
+  candidate.is_new and has_arrived and not @has_retracted(candidate)
 }
 
 pub data Replacements {
@@ -99,13 +90,13 @@ pub data Replacements {
   count_at_retraction: Size,
 }
 
-// The candidates are in the order that they arrived. A day before `first_day` needn't keep its
-// view.
-pub fn find(candidates: [Candidate], first_day: time.Date?) -> Replacements {
+// The candidates are in the order that they arrived, and `deeds` has one for each position in the
+// history. A day before `first_day` needn't keep its view.
+pub fn find(candidates: [Candidate], deeds: [Deed], first_day: time.Date?) -> Replacements {
   in_order = candidates.sorted_by(candidate => candidate.date)
   told = positions_of(in_order, candidate => not candidate.is_new)
   last_day = in_order.last_where(candidate => not candidate.is_new)?.date
-  var story = Story { candidates: in_order, chosen: Set.of(told), first_day, timely: told }
+  var story = Story { candidates: in_order, deeds, chosen: Set.of(told), first_day, timely: told }
 
   arrivals = positions_of(candidates, candidate => candidate.is_new)
   for round in arrivals.chunks(round_size(candidates.size)) {
@@ -135,13 +126,10 @@ pub fn find(candidates: [Candidate], first_day: time.Date?) -> Replacements {
 // the square keeps them near `long_history`², until there's just one round.
 fn round_size(count: Size) -> Int { 1 + (count / long_history).pow(2) }
 
-fn positions_of(candidates: [Candidate], is_wanted: fn(Candidate) -> Bool) -> List<Size> {
-  candidates.filter_map(one => if is_wanted(one) { some(one.position) } else { none })
-}
-
 data Story {
   // These are in the order that they apply. A replacement is no longer new once it's been found.
   candidates: List<Candidate>,
+  deeds: [Deed],
   // The changes with these positions always give each day the view that it had in the last notice.
   chosen: Set<Size>,
   first_day: time.Date?,
@@ -159,9 +147,9 @@ fn Story.basis(self) -> List<Size> { positions_of(@candidates, candidate => @has
 // can't see, some retracted ones can go. The new ones that are needed after that have replaced
 // them.
 fn Story.replace_at(edit self, point: Point) {
-  added = @add_unseen(one => one.is_new_at(point))
-  first_news = @candidates.first_where(one => one.is_new_at(point) and not @has(one))?.date
-  dropped = @drop_unseen(one => one.is_retracted_at(point))
+  added = @add_unseen(one => point.has_as_new(one))
+  first_news = @candidates.first_where(one => point.has_as_new(one) and not @has(one))?.date
+  dropped = @drop_unseen(one => point.has_retracted(one))
   needless = @drop_unseen(one => one.is_new)
 
   @count_vacancies(dropped: dropped.size, needed: added - needless.size)
@@ -199,7 +187,7 @@ fn Story.note_if_timely(edit self, first_news: time.Date?) {
 // Returns those that may fill a vacancy, as they arrived. While a retracted change is still chosen,
 // they may only be unseen because it covers them. So they then need the date of a dropped one.
 fn Story.spares_among(self, needless: Set<Size>, point: Point) -> List<Size> {
-  has_cover = @candidates.any(one => @has(one) and one.is_retracted_at(point))
+  has_cover = @candidates.any(one => @has(one) and point.has_retracted(one))
   var dates = Set<time.Date>()
   for candidate in @candidates {
     if not candidate.is_new and not @has(candidate) { dates.add(candidate.date) }
@@ -217,7 +205,7 @@ fn Story.add_unseen(edit self, is_wanted: fn(Candidate) -> Bool) -> Int {
   var states = Map<Size, Outline?>(), state: Outline? = none
   for at, candidate in @candidates {
     if @has(candidate) {
-      candidate.deed.apply(edit state)
+      @deeds[candidate.position].apply(edit state)
     } else if is_wanted(candidate) {
       states[at] = state
     }
@@ -250,7 +238,7 @@ fn Story.drop_unseen(edit self, is_unwanted: fn(Candidate) -> Bool) -> List<Size
       @chosen.swap_remove(candidate.position)
       dropped.push(candidate.position)
     } else {
-      candidate.deed.apply(edit state)
+      @deeds[candidate.position].apply(edit state)
     }
   }
 
@@ -262,15 +250,15 @@ fn Story.drop_unseen(edit self, is_unwanted: fn(Candidate) -> Bool) -> List<Size
 fn Story.is_seen(self, candidate: Candidate, before: Outline?, later: [Size]) -> Bool {
   var with_it = copy before, without_it = copy before
   var day = max(candidate.date, @first_day else candidate.date)
-  candidate.deed.apply(edit with_it)
+  @deeds[candidate.position].apply(edit with_it)
   for at in reverse later {
     next = @candidates[at]
     if with_it == without_it { return false }
     if day < next.date and not look_alike(with_it, without_it) { return true }
 
     day = max(day, next.date)
-    next.deed.apply(edit with_it)
-    next.deed.apply(edit without_it)
+    @deeds[next.position].apply(edit with_it)
+    @deeds[next.position].apply(edit without_it)
   }
 
   not look_alike(with_it, without_it)

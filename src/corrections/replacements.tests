@@ -16,13 +16,13 @@ fn replacements_of(
     candidates.push(Candidate {
       position,
       date: change.date,
-      deed: deed_of(change.effect.value, permit_for(["Au"])),
       is_new: position >= told.size,
       retraction: if retracted.has(position) { :in_batch(batch) } else { none },
     })
   }
 
-  find(candidates, march(first_day))
+  deeds = (told + new).map(change => deed_of(change.effect.value, permit_for(["Au"])))
+  find(candidates, deeds, march(first_day))
 }
 
 fn moved_out() -> List<Change> { [register("c0", 2, "Au"), move("c1", 5, "Berg")] }
