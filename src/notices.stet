@@ -116,13 +116,13 @@ pub fn translate(
   // retractions.
   claim if result is some(notice)
       and notice.kind is not :history
-      and has_only_retractions(history, permit, told_under, known, today) {
+      and has_only_retractions(history, permit, known, today, told_under) {
     notice.is_correction
   }
 
   claim if result is some(notice) {
     notice.since == since_of(stages_of(history, permit, history.in_force(today)))
-      and notice.is_correction == is_correction(history, permit, told_under, known, today)
+      and notice.is_correction == is_correction(history, permit, known, today, told_under)
   }
 
   fields = permit.view(history.state_on(today))
@@ -142,7 +142,7 @@ pub fn translate(
   Notice {
     household,
     kind,
-    is_correction: is_correction(history, permit, told_under, known, today),
+    is_correction: is_correction(history, permit, known, today, told_under),
     since: since_of(stages),
     fields,
     previous: if with_previous and kind is :change | :departure {

@@ -65,9 +65,9 @@ pub fn notice_hides_secrets(
   proved require identical(known_a.periods, known_b.periods)
   proved require without_secrets(a, permit, known_a.basis)
     == without_secrets(b, permit, known_b.basis)
-  proved require are_alike(permit_then(told_under, permit), a, b)
-  proved require without_secrets(a, permit_then(told_under, permit), known_a.basis)
-    == without_secrets(b, permit_then(told_under, permit), known_b.basis)
+  proved require are_alike(less_struck_off(told_under, permit), a, b)
+  proved require without_secrets(a, less_struck_off(told_under, permit), known_a.basis)
+    == without_secrets(b, less_struck_off(told_under, permit), known_b.basis)
   claim result
 
   (now_a, now_b) = (a.in_force(today), b.in_force(today))
@@ -239,6 +239,14 @@ proof fn same_dates(permit: Permit, a: History, b: History, basis: [Size], day: 
     == basis.filter(at => is_seen_from(b, permit, at, day))
 }
 
+spec fn are_alike_cases(a: Case, b: Case) -> Bool {
+  identical(a.permit, b.permit)
+    and identical(a.told_under, b.told_under)
+    and a.today == b.today
+    and were_told_alike(a.permit, a.history, a.known, b.history, b.known)
+    and were_told_alike(a.told_under, a.history, a.known, b.history, b.known)
+}
+
 // Each of these makes the calls that its claim compares, so that they're known to return.
 fn correct_alike(
   permit: Permit,
@@ -250,91 +258,73 @@ fn correct_alike(
   today: time.Date,
 ) {
   proved require were_told_alike(permit, a, known_a, b, known_b)
-  proved require were_told_alike(permit_then(told_under, permit), a, known_a, b, known_b)
-  claim is_correction(a, permit, told_under, known_a, today)
-    == is_correction(b, permit, told_under, known_b, today)
+  proved require were_told_alike(less_struck_off(told_under, permit), a, known_a, b, known_b)
+  claim is_correction(a, permit, known_a, today, told_under)
+    == is_correction(b, permit, known_b, today, told_under)
 
-  _ = is_correction(a, permit, told_under, known_a, today)
-  _ = is_correction(b, permit, told_under, known_b, today)
-  then = permit_then(told_under, permit)
-  take_back_alike(permit, told_under, a, known_a, b, known_b, today)
-  found = find_replacements_alike(permit, then, a, known_a, b, known_b, today) else return
+  decide_alike(
+    Case.new(a, permit, known_a, today, told_under),
+    Case.new(b, permit, known_b, today, told_under),
+  )
+  _ = is_correction(a, permit, known_a, today, told_under)
+  _ = is_correction(b, permit, known_b, today, told_under)
+}
 
-  (mended_a, mended_b) =
-    (Knowledge { ..known_a, basis: found.basis }, Knowledge { ..known_b, basis: found.basis })
-  proof same_secrets(permit, a, b, found.basis)
-  take_back_alike(permit, told_under, a, mended_a, b, mended_b, today)
+fn decide_alike(a: Case, b: Case) {
+  proved require are_alike_cases(a, b)
+  claim a.decide() == b.decide()
 
-  (timely_a, timely_b) =
-    (Knowledge { ..known_a, basis: found.timely }, Knowledge { ..known_b, basis: found.timely })
-  take_back_alike(permit, told_under, a, timely_a, b, timely_b, today)
+  _ = (a.decide(), b.decide())
+  take_back_alike(a, a.known.basis, b, b.known.basis)
+  found = find_replacements_alike(a, b) else return
 
-  turn = fate_alike(permit, then, a, mended_a, b, mended_b, today)
+  proof same_secrets(a.permit, a.history, b.history, found.basis)
+  take_back_alike(a, found.basis, b, found.basis)
+  take_back_alike(a, found.timely, b, found.timely)
+
+  turn = fate_alike(a, b, found.basis)
   if turn is :misleading(day) {
-    proof same_changes_count(permit, a, b, day)
+    proof same_changes_count(a.permit, a.history, b.history, day)
   }
 
-  (settled, same) =
-    (settled_changes(a, permit, found, turn), settled_changes(b, permit, found, turn))
+  (settled, same) = (a.settled_changes(found, turn), b.settled_changes(found, turn))
   prove settled == same
-  made_good_alike(permit, then, a, known_a, b, known_b, settled, today)
-  first = is_correction_after(found, a, permit, told_under, known_a, today)
-  second = is_correction_after(found, b, permit, told_under, known_b, today)
-  prove first == second
+  made_good_alike(a, b, settled)
 }
 
-fn take_back_alike(
-  permit: Permit,
-  told_under: Permit?,
-  a: History,
-  known_a: Knowledge,
-  b: History,
-  known_b: Knowledge,
-  today: time.Date,
-) {
-  proved require were_told_alike(permit, a, known_a, b, known_b)
-  proved require were_told_alike(permit_then(told_under, permit), a, known_a, b, known_b)
-  claim is_taken_back(a, permit, told_under, known_a, today)
-    == is_taken_back(b, permit, told_under, known_b, today)
+fn take_back_alike(a: Case, in_a: [Size], b: Case, in_b: [Size]) {
+  proved require are_alike_cases(a, b)
+  proved require without_secrets(a.history, a.permit, in_a)
+    == without_secrets(b.history, a.permit, in_b)
+  proved require without_secrets(a.history, a.told_under, in_a)
+    == without_secrets(b.history, a.told_under, in_b)
+  claim a.is_taken_back(in_a) == b.is_taken_back(in_b)
 
-  proof same_changes_count(permit, a, b, today)
-  line_up(permit, a, a.in_force(today), b, b.in_force(today))
-  line_up_bases(permit, a, known_a.basis, b, known_b.basis, today)
-  then = permit_then(told_under, permit)
-  line_up_bases(then, a, known_a.basis, b, known_b.basis, today)
-  prove every stage in stages_of(a, permit, a.in_force(today)) {
-    known_a.basis.has(stage.position)
-        == without_secrets(a, permit, known_a.basis).has(stage.position)
-      and known_b.basis.has(stage.position)
-        == without_secrets(b, permit, known_b.basis).has(stage.position)
+  Case { permit, today, told_under, .. } = a
+  proof same_changes_count(permit, a.history, b.history, today)
+  line_up(permit, a.history, a.history.in_force(today), b.history, b.history.in_force(today))
+  line_up_bases(permit, a.history, in_a, b.history, in_b, today)
+  line_up_bases(told_under, a.history, in_a, b.history, in_b, today)
+  prove every stage in stages_of(a.history, permit, a.history.in_force(today)) {
+    in_a.has(stage.position) == without_secrets(a.history, permit, in_a).has(stage.position)
+      and in_b.has(stage.position) == without_secrets(b.history, permit, in_b).has(stage.position)
   }
 
-  (new_a, new_b) = (periods_on(a, permit, today), periods_on(b, permit, today))
-  by_days_a = corrects_periods(a, permit, then, known_a, new_a, today)
-  by_days_b = corrects_periods(b, permit, then, known_b, new_b, today)
+  by_days_a = a.corrects_periods(in_a, periods_on(a.history, permit, today))
+  by_days_b = b.corrects_periods(in_b, periods_on(b.history, permit, today))
   prove by_days_a == by_days_b
-  _ = is_taken_back(a, permit, told_under, known_a, today)
-  _ = is_taken_back(b, permit, told_under, known_b, today)
+  _ = (a.is_taken_back(in_a), b.is_taken_back(in_b))
 }
 
-fn find_replacements_alike(
-  permit: Permit,
-  then: Permit,
-  a: History,
-  known_a: Knowledge,
-  b: History,
-  known_b: Knowledge,
-  today: time.Date,
-) -> Replacements? {
-  proved require were_told_alike(permit, a, known_a, b, known_b)
-  proved require were_told_alike(then, a, known_a, b, known_b)
-  claim result == find_replacements(a, permit, then, known_a, today)
-    and result == find_replacements(b, permit, then, known_b, today)
+fn find_replacements_alike(a: Case, b: Case) -> Replacements? {
+  proved require are_alike_cases(a, b)
+  claim result == a.find_replacements() and result == b.find_replacements()
 
-  _ = candidates_alike(permit, a, known_a.basis, b, known_b.basis, today)
-  line_up(then, a, known_a.basis, b, known_b.basis)
-  _ = find_replacements(b, permit, then, known_b, today)
-  find_replacements(a, permit, then, known_a, today)
+  _ = candidates_alike(a.permit, a.history, a.known.basis, b.history, b.known.basis, a.today)
+  deeds_alike(a.told_under, a.history, b.history)
+  line_up(a.told_under, a.history, a.known.basis, b.history, b.known.basis)
+  _ = b.find_replacements()
+  a.find_replacements()
 }
 
 fn candidates_alike(
@@ -360,88 +350,73 @@ fn candidates_alike(
   candidates_of(a, permit, in_a, today)
 }
 
-fn deeds_alike(permit: Permit, a: Effect, b: Effect) {
+fn deeds_alike(permit: Permit, a: History, b: History) {
+  proved require are_alike(permit, a, b)
+  claim deeds_of(a, permit) == deeds_of(b, permit)
+
+  (first, second) = (deeds_of(a, permit), deeds_of(b, permit))
+  for at in 0..a.entries.size {
+    invariant every done in 0..at { first[done] == second[done] }
+
+    deed_alike(permit, a.entries[at].change.effect.value, b.entries[at].change.effect.value)
+  }
+}
+
+fn deed_alike(permit: Permit, a: Effect, b: Effect) {
   proved require are_alike_effects(permit, a, b)
   claim deed_of(a, permit) == deed_of(b, permit)
 
   _ = (deed_of(a, permit), deed_of(b, permit))
 }
 
-fn fate_alike(
-  permit: Permit,
-  then: Permit,
-  a: History,
-  known_a: Knowledge,
-  b: History,
-  known_b: Knowledge,
-  today: time.Date,
-) -> Fate {
-  proved require are_alike(permit, a, b), are_alike(then, a, b)
-  proved require identical(known_a.fields, known_b.fields), known_a.basis == known_b.basis
-  claim result == fate_of_last_turn(a, permit, then, known_a, today)
-    and result == fate_of_last_turn(b, permit, then, known_b, today)
+fn fate_alike(a: Case, b: Case, basis: [Size]) -> Fate {
+  proved require are_alike_cases(a, b)
+  claim result == a.fate_of_last_turn(basis) and result == b.fate_of_last_turn(basis)
 
-  proof same_changes_count(permit, a, b, today)
-  line_up(permit, a, a.in_force(today), b, b.in_force(today))
-  proof same_secrets(permit, a, b, known_a.basis)
-  line_up(permit, a, known_a.basis, b, known_b.basis)
-  line_up(then, a, known_a.basis, b, known_b.basis)
-  if since_of(timeline(a, then, known_a.basis)) is some(since) {
-    basis = late_reports_alike(permit, a, b, known_a.basis, since, today)
-    line_up_bases(permit, a, basis, b, basis, today)
-    line_up_bases(then, a, basis, b, basis, today)
+  Case { permit, today, told_under, .. } = a
+  proof same_changes_count(permit, a.history, b.history, today)
+  line_up(permit, a.history, a.history.in_force(today), b.history, b.history.in_force(today))
+  proof same_secrets(permit, a.history, b.history, basis)
+  line_up(permit, a.history, basis, b.history, basis)
+  line_up(told_under, a.history, basis, b.history, basis)
+  if a.told_since(basis) is some(since) {
+    updated = late_reports_alike(a, b, basis, since)
+    line_up_bases(permit, a.history, updated, b.history, updated, today)
+    line_up_bases(told_under, a.history, updated, b.history, updated, today)
   }
 
-  _ = fate_of_last_turn(b, permit, then, known_b, today)
-  fate_of_last_turn(a, permit, then, known_a, today)
+  _ = b.fate_of_last_turn(basis)
+  a.fate_of_last_turn(basis)
 }
 
-fn late_reports_alike(
-  permit: Permit,
-  a: History,
-  b: History,
-  basis: [Size],
-  since: time.Date,
-  today: time.Date,
-) -> List<Size> {
-  proved require are_alike(permit, a, b)
-  claim result == with_late_reports(a, permit, basis, since, today)
-    and result == with_late_reports(b, permit, basis, since, today)
+fn late_reports_alike(a: Case, b: Case, basis: [Size], since: time.Date) -> List<Size> {
+  proved require are_alike_cases(a, b)
+  claim result == a.with_late_reports(basis, since) and result == b.with_late_reports(basis, since)
 
-  proof same_changes_count(permit, a, b, min(since, today))
-  (recent, same) = (dated_from(a, permit, basis, since), dated_from(b, permit, basis, since))
-  proof same_dates(permit, a, b, basis, since)
+  proof same_changes_count(a.permit, a.history, b.history, min(since, a.today))
+  (recent, same) =
+    (dated_from(a.history, a.permit, basis, since), dated_from(b.history, a.permit, basis, since))
+  proof same_dates(a.permit, a.history, b.history, basis, since)
   prove recent == same
-  _ = with_late_reports(b, permit, basis, since, today)
-  with_late_reports(a, permit, basis, since, today)
+  _ = b.with_late_reports(basis, since)
+  a.with_late_reports(basis, since)
 }
 
-fn made_good_alike(
-  permit: Permit,
-  then: Permit,
-  a: History,
-  known_a: Knowledge,
-  b: History,
-  known_b: Knowledge,
-  settled: [Size],
-  today: time.Date,
-) {
-  proved require were_told_alike(permit, a, known_a, b, known_b)
-  proved require were_told_alike(then, a, known_a, b, known_b)
-  claim is_made_good(a, permit, then, known_a, settled, today)
-    == is_made_good(b, permit, then, known_b, settled, today)
+fn made_good_alike(a: Case, b: Case, settled: [Size]) {
+  proved require are_alike_cases(a, b)
+  claim a.is_made_good(settled) == b.is_made_good(settled)
 
-  line_up(then, a, known_a.basis, b, known_b.basis)
-  (shown_a, shown_b) =
-    (view_by(a, then, known_a.basis, today), view_by(b, then, known_b.basis, today))
+  Case { permit, today, told_under, .. } = a
+  line_up(told_under, a.history, a.known.basis, b.history, b.known.basis)
+  shown_a = view_by(a.history, told_under, a.known.basis, today)
+  shown_b = view_by(b.history, told_under, b.known.basis, today)
   prove identical(shown_a, shown_b)
-  (given_a, given_b) = (known_a.basis + settled, known_b.basis + settled)
-  proof same_secrets(permit, a, b, settled)
-  proof same_secrets(then, a, b, settled)
-  in_the_right_alike(shown_a, then, a, given_a, b, given_b, today)
-  in_the_right_alike(known_a.view(), permit, a, given_a, b, given_b, today)
-  _ = is_made_good(a, permit, then, known_a, settled, today)
-  _ = is_made_good(b, permit, then, known_b, settled, today)
+  (given_a, given_b) = (a.known.basis + settled, b.known.basis + settled)
+  proof same_secrets(permit, a.history, b.history, settled)
+  proof same_secrets(told_under, a.history, b.history, settled)
+  in_the_right_alike(shown_a, told_under, a.history, given_a, b.history, given_b, today)
+  in_the_right_alike(a.known.view(), permit, a.history, given_a, b.history, given_b, today)
+  _ = (a.is_made_good(settled), b.is_made_good(settled))
 }
 
 fn in_the_right_alike(

@@ -35,56 +35,53 @@ fn revision_of(
   }
 }
 
-// Returns whether `new` puts right a day of the office's list. `then` is the permit that it had for
-// that list, and only the days that both permits cover count.
-fn corrects_periods(
-  history: History,
-  permit: Permit,
-  then: Permit,
-  known: Knowledge,
-  new: [Period],
-  today: time.Date,
-) -> Bool {
+// Returns whether `new` puts right a day of the office's list. Only
+// the days that both permits cover count.
+fn Case.corrects_periods(self, basis: [Size], new: [Period]) -> Bool {
   // It only does if a retraction has changed some day, in a way that both permits show.
-  spec kept = history.still_in_force(known.basis, today)
-  claim if result { kept != known.basis }
-  claim if result and history.are_by_date(known.basis) {
+  spec kept = @history.still_in_force(basis, @today)
+  claim if result { kept != basis }
+  claim if result and @history.are_by_date(basis) {
     any day: time.Date {
-      day <= today
-        and shows_difference(history, permit, known.basis, kept, day)
-        and shows_difference(history, then, known.basis, kept, day)
+      day <= @today
+        and shows_difference(@history, @permit, basis, kept, day)
+        and shows_difference(@history, @told_under, basis, kept, day)
     }
   }
 
-  (some(from), some(from_then)) = (permit.periods_from, then.periods_from) else return false
+  (some(from), some(from_then)) = (@permit.periods_from, @told_under.periods_from) else return false
   first_day = max(from, from_then)
   lists = Lists {
-    held: known.periods else [],
+    held: @known.periods else [],
     new,
-    now: revision_of(history, permit, known.basis, first_day, today),
-    then: revision_of(history, then, known.basis, first_day, today),
+    by_permit: revision_of(@history, @permit, basis, first_day, @today),
+    by_told_under: revision_of(@history, @told_under, basis, first_day, @today),
   }
 
-  day = lists.find_corrected_day(first_day, today) else return false
-  proof revision_shows_difference(lists.now, history, permit, known.basis, kept, first_day, day)
-  proof revision_shows_difference(lists.then, history, then, known.basis, kept, first_day, day)
+  day = lists.find_corrected_day(first_day, @today) else return false
+  proof revision_shows_difference(lists.by_permit, @history, @permit, basis, kept, first_day, day)
+  proof revision_shows_difference(
+    lists.by_told_under, @history, @told_under, basis, kept, first_day, day,
+  )
   true
 }
 
-// All that a correction is judged by. `now` is by today's permit, and `then` by the earlier one.
-data Lists { held: List<Period>, new: List<Period>, now: Revision, then: Revision }
+// All that a day is judged by.
+data Lists { held: List<Period>, new: List<Period>, by_permit: Revision, by_told_under: Revision }
 
 // A day on which no list turns is judged like the one before it, so it needn't be looked at.
 fn Lists.find_corrected_day(self, first_day: time.Date, today: time.Date) -> time.Date? {
   claim if result is some(day) {
-    first_day <= day <= today and @now.is_revised_on(day) and @then.is_revised_on(day)
+    first_day <= day <= today
+      and @by_permit.is_revised_on(day)
+      and @by_told_under.is_revised_on(day)
   }
 
   days = [first_day]
     + turning_days(@held)
     + turning_days(@new)
-    + @now.turning_days()
-    + @then.turning_days()
+    + @by_permit.turning_days()
+    + @by_told_under.turning_days()
   for day in days {
     if first_day <= day <= today and @is_corrected_on(day, first_day) { return day }
   }
@@ -101,14 +98,16 @@ fn Lists.is_corrected_on(self, day: time.Date, first_day: time.Date) -> Bool {
 fn Lists.differ_on(self, day: time.Date) -> Bool { fields_on(@held, day) != fields_on(@new, day) }
 
 fn Lists.is_taken_back_on(self, day: time.Date) -> Bool {
-  claim if result { @now.is_revised_on(day) and @then.is_revised_on(day) }
+  claim if result {
+    @by_permit.is_revised_on(day) and @by_told_under.is_revised_on(day)
+  }
 
-  (held, shown) = (fields_on(@held, day), fields_on(@then.told, day))
+  (held, shown) = (fields_on(@held, day), fields_on(@by_told_under.told, day))
 
   // A list from before `periods_from` is empty, whatever its changes say.
   (held is none) == (shown is none)
-    and shown != fields_on(@then.standing, day)
-    and loses_something(held, fields_on(@now.told, day), fields_on(@now.standing, day))
+    and shown != fields_on(@by_told_under.standing, day)
+    and loses_something(held, fields_on(@by_permit.told, day), fields_on(@by_permit.standing, day))
 }
 
 // Whether something that the office was told began on this day is now so on the day before. A date
@@ -116,7 +115,11 @@ fn Lists.is_taken_back_on(self, day: time.Date) -> Bool {
 fn Lists.is_brought_forward(self, day: time.Date) -> Bool {
   eve = day_before(day) else return false
   @differ_on(eve)
-    and has_begun(fields_on(@new, eve), fields_on(@now.told, eve), fields_on(@now.told, day))
+    and has_begun(
+      fields_on(@new, eve),
+      fields_on(@by_permit.told, eve),
+      fields_on(@by_permit.told, day),
+    )
 }
 
 // Whether `view` has any part of the change from `before` to `after`.

@@ -2,63 +2,43 @@
 part of notices
 
 // Returns whether the office's last notice showed it something that has since been taken back.
-fn was_misinformed(
-  history: History,
-  permit: Permit,
-  then: Permit,
-  known: Knowledge,
-  stages: [Stage],
-  today: time.Date,
-) -> Bool {
-  spec shown = view_of(history, permit, known.basis)
-  spec stands = view_of(history, permit, history.still_in_force(known.basis, today))
+fn Case.was_misinformed(self, basis: [Size], stages: [Stage]) -> Bool {
+  spec shown = view_of(@history, @permit, basis)
+  spec stands = view_of(@history, @permit, @history.still_in_force(basis, @today))
   claim result == needs_correction(
-    known,
+    @known.fields,
+    basis,
     shown,
-    since_of(stages_of(history, then, known.basis)),
-    stages_of(history, permit, history.still_in_force(known.basis, today)),
+    since_of(stages_of(@history, @told_under, basis)),
+    stages_of(@history, @permit, @history.still_in_force(basis, @today)),
     stages,
   )
   claim if result { shown != stands }
-  claim if known.fields == shown
+  claim if @known.fields == shown
       and shown != stands
       and view_after(stages) == stands
-      and (every stage in stages { known.basis.has(stage.position) }) {
+      and (every stage in stages { basis.has(stage.position) }) {
     result
   }
 
-  kept = history.still_in_force(known.basis, today)
-  if kept.size == known.basis.size { return false }
+  kept = @history.still_in_force(basis, @today)
+  if kept.size == basis.size { return false }
 
-  told = permit.view(history.replay(known.basis))
-  since = since_of(timeline(history, then, known.basis))
-  standing = timeline(history, permit, kept)
-  loses_something(known.fields, told, view_after(standing))
-    and not came_true(told, since, standing, stages, Set.of(known.basis))
+  told = @permit.view(@history.replay(basis))
+  since = @told_since(basis)
+  standing = timeline(@history, @permit, kept)
+  loses_something(@known.fields, told, view_after(standing))
+    and not came_true(told, since, standing, stages, Set.of(basis))
 }
 
 // Returns whether what has been taken back was visible to the office when it got its last notice.
-fn could_see_mistake(
-  history: History,
-  told_under: Permit?,
-  permit: Permit,
-  known: Knowledge,
-  today: time.Date,
-) -> Bool {
-  spec shown = history.replayed(known.basis)
-  spec stands = history.replayed(history.still_in_force(known.basis, today))
+fn Case.could_see_mistake(self, basis: [Size]) -> Bool {
   claim result
-    == (permit_then(told_under, permit).view(shown) != permit_then(told_under, permit).view(stands))
-  claim if result and told_under is some(earlier) {
-    if earlier.view(shown) returns was {
-      if earlier.view(stands) returns now { was != now }
-    }
-  }
+    == (view_of(@history, @told_under, basis)
+      != view_of(@history, @told_under, @history.still_in_force(basis, @today)))
 
-  then = permit_then(told_under, permit)
-  kept = history.still_in_force(known.basis, today)
-  proof fewer_fields_show_less(told_under else permit, then, shown, stands)
-  then.view(history.replay(known.basis)) != then.view(history.replay(kept))
+  kept = @history.still_in_force(basis, @today)
+  @told_under.view(@history.replay(basis)) != @told_under.view(@history.replay(kept))
 }
 
 // `told` is worked out by today's permit. If that has been edited, it may have fields that the
@@ -120,15 +100,16 @@ fn bears_out(stages: [Stage], count: Int, told: Fields?, since: time.Date?) -> B
 // What the office was told is contradicted by the changes that stand, and hasn't been so at any
 // time from `since` on, after the last of those that it can see.
 spec fn needs_correction(
-  known: Knowledge,
+  held: Fields?,
+  basis: [Size],
   told: Fields?,
   since: time.Date?,
   standing: [Stage],
   stages: [Stage],
 ) -> Bool {
-  is_contradicted(known.fields, told, standing.last()?.view) and not any count in 0..=stages.size {
+  is_contradicted(held, told, standing.last()?.view) and not any count in 0..=stages.size {
     bears_out(stages, count, told, since) and every at in count..stages.size {
-      not known.basis.has(stages[at].position) and not precedes(stages[at], standing)
+      not basis.has(stages[at].position) and not precedes(stages[at], standing)
     }
   }
 }

@@ -1,16 +1,47 @@
-// Decides whether a notice is a correction.
+// Decides whether a notice is a correction: whether what the office was told was wrong, and hasn't
+// merely gone out of date. The *basis* is the changes that counted when its last notice was
+// written.
+//
+// These are the steps. In each story, the office has Altdorf.
+//
+// 1. If all of the basis still counts, it's no correction.
+//    A move is reported months late. Nothing has been taken back, so that's ordinary news.
+//
+// 2. New changes take the place of the retracted ones that they replace (replacements.stet).
+//    A registration is retracted, and reported again with a hidden name spelled right. The office
+//    hears nothing, so its basis keeps the retracted one. Without this step, the household would
+//    seem never to have been registered, and later news would pass for a correction.
+//
+// 3. The last notice was wrong if what stands of the basis shows something else.
+//    a. By today's fields (by_fields.stet). A move to Neustadt is retracted, so the departure was
+//    wrong.
+//       But if it's reported again for a week later, that came true after all.
+//    b. By each day of the periods (by_days.stet). A stay in Altdorf that ended last year is
+//       retracted. Today's fields are the same, but the office has billed those days.
+//
+// 4. It was also wrong if the last turn that it told of has been taken back (last_turn.stet).
+//    A move to Neustadt is retracted, and the registration is reported again with other members.
+//    Nothing of the basis stands, so to step 3 the household isn't in Altdorf, just as the office
+//    was told. Yet it never left.
+//
+// 5. A wrong notice gets a correction, unless it has been made good (made_good.stet).
+//    The office's periods begin in October. A departure is redated from September to March, so it
+//    still holds just the right fields and periods. If a return is reported after that, it's news.
+//
+// Steps 2, 4 and 5 only apply if there's a new change. Steps 2 and 5 search the same candidates
+// (candidates.stet). No step may depend on what's hidden from the office, as ../secrecy.stet
+// proves.
 part of notices
 
 import ./candidates { Candidate, candidates_among, candidates_of, positions_of }
-import ./replacements { Deed, Replacements, deed_of }
+import ./replacements { Replacements, deed_of, deeds_of, first_day_seen }
 
-// Returns whether the office's next notice of this household is a correction.
 fn is_correction(
   history: History,
   permit: Permit,
-  told_under: Permit?,
   known: Knowledge,
   today: time.Date,
+  told_under: Permit?,
 ) -> Bool {
   // It takes a change behind the last notice that no longer counts.
   claim if result {
@@ -21,34 +52,52 @@ fn is_correction(
   claim if result
       and (permit.periods_from is none or known.periods is none)
       and (every at in history.in_force(today) { known.basis.has(at) }) {
-    has_lost_what_it_saw(history, permit, told_under, known.basis, today)
+    has_lost_what_it_saw(history, permit, known, today, told_under)
   }
 
-  claim if has_only_retractions(history, permit, told_under, known, today)
+  claim if has_only_retractions(history, permit, known, today, told_under)
       and known.fields != view_of(history, permit, history.in_force(today)) {
     result
   }
 
   claim if any at in known.basis { not history.counts(at, today) } {
-    result
-      == if find_replacements(history, permit, permit_then(told_under, permit), known, today)
-          is some(made) {
-            is_correction_after(made, history, permit, told_under, known, today)
-          } else {
-            is_taken_back(history, permit, told_under, known, today)
-          }
+    result == Case.new(history, permit, known, today, told_under).decide()
   }
 
   if known.basis.all(at => history.entries[at].is_in_force(today)) { return false }
 
-  found = find_replacements(history, permit, permit_then(told_under, permit), known, today)
-    else return is_taken_back(history, permit, told_under, known, today)
-  is_correction_after(found, history, permit, told_under, known, today)
+  case = Case.new(history, permit, known, today, told_under)
+  proof fewer_fields_show_less(
+    told_under else permit,
+    case.told_under,
+    history.replayed(known.basis),
+    history.replayed(known.basis.filter(at => history.counts(at, today))),
+  )
+  case.decide()
 }
 
-// The permit that the office had, less the fields that have been struck off since. Those are hidden
-// now, so they mustn't decide whether a notice is a correction.
-fn permit_then(told_under: Permit?, permit: Permit) -> Permit {
+// All that a correction is judged by.
+data Case {
+  history: read History,
+  permit: read Permit,
+  known: read Knowledge,
+  today: time.Date,
+  // The permit of the last notice, less the fields that have been struck off since. Those are
+  // hidden now, so they mustn't decide.
+  told_under: Permit,
+}
+
+fn Case.new(
+  history: History,
+  permit: Permit,
+  known: Knowledge,
+  today: time.Date,
+  told_under: Permit?,
+) -> Case {
+  Case { history, permit, known, today, told_under: less_struck_off(told_under, permit) }
+}
+
+fn less_struck_off(told_under: Permit?, permit: Permit) -> Permit {
   claim if told_under is none or identical(told_under, permit) { identical(result, permit) }
   claim if told_under is some(earlier) {
     identical(result.territory, earlier.territory)
@@ -59,135 +108,99 @@ fn permit_then(told_under: Permit?, permit: Permit) -> Permit {
   Permit { ..earlier, fields: permit.fields.filter(name => earlier.fields.has(name)) }
 }
 
-fn is_correction_after(
-  found: Replacements,
-  history: History,
-  permit: Permit,
-  told_under: Permit?,
-  known: Knowledge,
-  today: time.Date,
-) -> Bool {
-  then = permit_then(told_under, permit)
+// Steps 2 to 5.
+fn Case.decide(self) -> Bool {
+  found = @find_replacements() else return @is_taken_back(@known.basis)
+  turn = @fate_of_last_turn(found.basis)
 
   // A replacement that came after other news is too late to spare the office a correction.
-  mended = Knowledge { ..known, basis: found.basis }
-  timely = Knowledge { ..known, basis: found.timely }
-  turn = fate_of_last_turn(history, permit, then, mended, today)
-  is_wrong = turn is not :upheld
-    or is_taken_back(history, permit, told_under, mended, today)
-    or is_taken_back(history, permit, told_under, timely, today)
+  is_wrong = turn is not :upheld or @is_taken_back(found.basis) or @is_taken_back(found.timely)
+  is_wrong and not @is_made_good(@settled_changes(found, turn))
+}
 
-  settled = settled_changes(history, permit, found, turn)
-  is_wrong and not is_made_good(history, permit, then, known, settled, today)
+// Returns none unless one change has gone from the basis, and another is new. A replacement is
+// judged by what the office could see when it got its last notice.
+fn Case.find_replacements(self) -> Replacements? {
+  claim if result is not none {
+    any at in @known.basis { not @history.counts(at, @today) }
+  }
+
+  claim if result is not none {
+    any at in @history.in_force(@today) { not @known.basis.has(at) }
+  }
+
+  all = candidates_of(@history, @permit, @known.basis, @today)
+  if not all.any(one => not one.is_new and one.retraction is not none) { return none }
+  if not all.any(one => one.is_new and one.retraction is none) { return none }
+
+  deeds = deeds_of(@history, @told_under)
+  periods_from = if @known.periods is none { none } else { @told_under.periods_from }
+  replacements.find(all, deeds, first_day_seen(all, deeds, periods_from, @told_since(@known.basis)))
 }
 
 // Returns whether the next notice puts right something that rests on a retracted part of the basis.
-fn is_taken_back(
-  history: History,
-  permit: Permit,
-  told_under: Permit?,
-  known: Knowledge,
-  today: time.Date,
-) -> Bool {
-  spec kept = history.still_in_force(known.basis, today)
-  spec has_two_lists = permit.periods_from is not none and known.periods is not none
+fn Case.is_taken_back(self, basis: [Size]) -> Bool {
+  spec kept = @history.still_in_force(basis, @today)
+  spec shown = view_of(@history, @permit, basis)
+  spec saw_mistake = view_of(@history, @told_under, basis) != view_of(@history, @told_under, kept)
   claim if result {
-    any at in known.basis { not history.counts(at, today) }
+    any at in basis { not @history.counts(at, @today) }
   }
 
-  claim if result and not has_two_lists {
-    has_lost_what_it_saw(history, permit, told_under, known.basis, today)
+  claim if result and not @has_two_lists() {
+    shown != view_of(@history, @permit, kept) and saw_mistake
   }
 
-  claim if has_only_retractions(history, permit, told_under, known, today)
-      and known.fields != view_of(history, permit, kept) {
+  claim if identical(@told_under, @permit)
+      and @known.fields == shown
+      and @history.in_force(@today) == kept
+      and @known.fields != view_of(@history, @permit, kept) {
     result
   }
 
   // It comes from nothing but what the office may see.
-  spec then_permit = permit_then(told_under, permit)
-  spec now = stages_of(history, permit, history.in_force(today))
+  spec now = stages_of(@history, @permit, @history.in_force(@today))
   spec by_fields = needs_correction(
-    known,
-    view_of(history, permit, known.basis),
-    since_of(stages_of(history, then_permit, known.basis)),
-    stages_of(history, permit, kept),
+    @known.fields,
+    basis,
+    shown,
+    since_of(stages_of(@history, @told_under, basis)),
+    stages_of(@history, @permit, kept),
     now,
-  ) and view_of(history, then_permit, known.basis) != view_of(history, then_permit, kept)
+  ) and saw_mistake
   claim result
-    == if has_two_lists {
-      (by_fields and now.last()?.view != known.fields)
-        or corrects_periods(
-          history,
-          permit,
-          then_permit,
-          known,
-          periods_on(history, permit, today),
-          today,
-        )
+    == if @has_two_lists() {
+      (by_fields and now.last()?.view != @known.fields)
+        or @corrects_periods(basis, periods_on(@history, @permit, @today))
     } else {
       by_fields
     }
 
-  then = permit_then(told_under, permit)
-  stages = timeline(history, permit, history.in_force(today))
-  prove if history.in_force(today) == kept {
-    identical(view_of(history, permit, history.in_force(today)), view_of(history, permit, kept))
-      and every stage in stages { known.basis.has(stage.position) }
+  stages = timeline(@history, @permit, @history.in_force(@today))
+  prove if @history.in_force(@today) == kept {
+    identical(
+      view_of(@history, @permit, @history.in_force(@today)),
+      view_of(@history, @permit, kept),
+    ) and every stage in stages { basis.has(stage.position) }
   }
 
-  corrects_fields = was_misinformed(history, permit, then, known, stages, today)
-    and could_see_mistake(history, told_under, permit, known, today)
-  prove if (every at in known.basis { history.counts(at, today) }) { kept == known.basis }
-  if permit.periods_from is none or known.periods is none { return corrects_fields }
+  corrects_fields = @was_misinformed(basis, stages) and @could_see_mistake(basis)
+  prove if (every at in basis { @history.counts(at, @today) }) { kept == basis }
+  if not @has_two_lists() { return corrects_fields }
 
   // Before `periods_from` there's no day to judge, but a retracted move still needs correcting.
-  (corrects_fields and view_after(stages) != known.fields)
-    or corrects_periods(history, permit, then, known, periods_on(history, permit, today), today)
+  (corrects_fields and view_after(stages) != @known.fields)
+    or @corrects_periods(basis, periods_on(@history, @permit, @today))
 }
 
-// ## Replacements
-
-// Returns none unless one change has gone from the basis, and another is new. A replacement is
-// judged by what the office could see when it got its last notice.
-fn find_replacements(
-  history: History,
-  permit: Permit,
-  then: Permit,
-  known: Knowledge,
-  today: time.Date,
-) -> Replacements? {
-  claim if result is not none {
-    any at in known.basis { not history.counts(at, today) }
-  }
-
-  claim if result is not none {
-    any at in history.in_force(today) { not known.basis.has(at) }
-  }
-
-  all = candidates_of(history, permit, known.basis, today)
-  if not all.any(one => not one.is_new and one.retraction is not none) { return none }
-  if not all.any(one => one.is_new and one.retraction is none) { return none }
-
-  since = since_of(timeline(history, then, known.basis))
-  had_periods = known.periods is not none and then.periods_from is not none
-  deeds = history.entries.map(entry => deed_of(entry.change.effect.value, then))
-  start = if had_periods { then.periods_from } else { first_registration(all, deeds) }
-  replacements.find(all, deeds, first_day_seen(start, since))
+// Whether the last notice had periods, and the office still asks for them.
+fn Case.has_two_lists(self) -> Bool {
+  @permit.periods_from is not none and @known.periods is not none
 }
 
-// Returns the date of the first registration, as it was or as it's been mended, whichever is later.
-fn first_registration(all: [Candidate], deeds: [Deed]) -> time.Date? {
-  registrations = all.filter(one => deeds[one.position] is :register(_))
-  was = registrations.filter(one => not one.is_new).map(one => one.date)
-  now = registrations.filter(one => one.retraction is none).map(one => one.date)
-  max(try was.min(), try now.min())
-}
-
-// A mend may alter the days before `start`, unless that would move the `since` that the office
-// holds.
-fn first_day_seen(start: time.Date?, since: time.Date?) -> time.Date? {
-  min(try start, try day_before(try since))
+// The `since` of the last notice, had it been based on these changes.
+fn Case.told_since(self, basis: [Size]) -> time.Date? {
+  since_of(timeline(@history, @told_under, basis))
 }
 
 // ## Terms for the claims
@@ -196,9 +209,9 @@ fn first_day_seen(start: time.Date?, since: time.Date?) -> time.Date? {
 spec fn has_only_retractions(
   history: History,
   permit: Permit,
-  told_under: Permit?,
   known: Knowledge,
   today: time.Date,
+  told_under: Permit?,
 ) -> Bool {
   (told_under is none or identical(told_under, permit))
     and known.fields == view_of(history, permit, known.basis)
@@ -209,14 +222,14 @@ spec fn has_only_retractions(
 spec fn has_lost_what_it_saw(
   history: History,
   permit: Permit,
-  told_under: Permit?,
-  basis: [Size],
+  known: Knowledge,
   today: time.Date,
+  told_under: Permit?,
 ) -> Bool {
-  kept = basis.filter(at => history.counts(at, today))
-  view_of(history, permit, basis) != view_of(history, permit, kept)
+  kept = known.basis.filter(at => history.counts(at, today))
+  view_of(history, permit, known.basis) != view_of(history, permit, kept)
     and if told_under is some(earlier) {
-      if earlier.view(history.replayed(basis)) returns shown {
+      if earlier.view(history.replayed(known.basis)) returns shown {
         if earlier.view(history.replayed(kept)) returns stands { shown != stands }
       }
     }

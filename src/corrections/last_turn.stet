@@ -9,44 +9,33 @@ type Fate =
 
 // What stands of a basis may give the told fields by chance, as when a departure and the
 // registration before it have both gone. So this judges a retraction beside the late reports.
-fn fate_of_last_turn(
-  history: History,
-  permit: Permit,
-  then: Permit,
-  known: Knowledge,
-  today: time.Date,
-) -> Fate {
-  since = since_of(timeline(history, then, known.basis)) else return :upheld
-  told = permit.view(history.replay(known.basis))
-  stages = timeline(history, permit, history.in_force(today))
+fn Case.fate_of_last_turn(self, basis: [Size]) -> Fate {
+  since = @told_since(basis) else return :upheld
+  told = @permit.view(@history.replay(basis))
+  stages = timeline(@history, @permit, @history.in_force(@today))
   if came_true(told, since, [], stages, Set()) { return :upheld }
 
-  basis = with_late_reports(history, permit, known.basis, since, today)
-  kept = history.still_in_force(basis, today)
-  (with_it, without_it) = (history.replay(basis), history.replay(kept))
-  if then.view(with_it) == then.view(without_it)
-      or not loses_something(known.fields, permit.view(with_it), permit.view(without_it)) {
+  updated = @with_late_reports(basis, since)
+  kept = @history.still_in_force(updated, @today)
+  (with_it, without_it) = (@history.replay(updated), @history.replay(kept))
+  if @told_under.view(with_it) == @told_under.view(without_it)
+      or not loses_something(@known.fields, @permit.view(with_it), @permit.view(without_it)) {
     return :upheld
   }
 
-  if permit.view(with_it) == told { :misleading(min(since, today)) } else { :withdrawn }
+  if @permit.view(with_it) == told { :misleading(min(since, @today)) } else { :withdrawn }
 }
 
 // Returns the changes of the basis from `since` on, after all the others that count by then.
-fn with_late_reports(
-  history: History,
-  permit: Permit,
-  basis: [Size],
-  since: time.Date,
-  today: time.Date,
-) -> List<Size> {
-  spec earlier = without_secrets(history, permit, history.in_force(min(since, today)))
-  spec later = dated_from(history, permit, basis, since)
+fn Case.with_late_reports(self, basis: [Size], since: time.Date) -> List<Size> {
+  spec earlier = without_secrets(@history, @permit, @history.in_force(min(since, @today)))
+  spec later = dated_from(@history, @permit, basis, since)
   claim result == earlier.filter(at => not later.has(at)) + later
 
-  recent = dated_from(history, permit, basis, since)
+  recent = dated_from(@history, @permit, basis, since)
   is_recent = Set.of(recent)
-  visible_changes(history, permit, min(since, today)).filter(at => not is_recent.has(at)) + recent
+  visible_changes(@history, @permit, min(since, @today)).filter(at => not is_recent.has(at))
+    + recent
 }
 
 fn dated_from(history: History, permit: Permit, basis: [Size], day: time.Date) -> List<Size> {

@@ -1,49 +1,49 @@
 // A retraction is made good if the changes in its place leave the office holding just the right
 // fields and periods. That sends no notice, so the office's Knowledge still names the retracted
-// change. This finds such a moment again from the order in which the changes arrived.
+// change. This finds such a moment again from the order in which the changes arrived. decision.stet
+// has all the steps.
 part of notices
 
 // Returns whether an office with periods has been in the right since the last retraction, by the
 // permit of its last notice or by today's. The `settled` changes had arrived by then, so they
 // aren't new.
-fn is_made_good(
-  history: History,
-  permit: Permit,
-  then: Permit,
-  known: Knowledge,
-  settled: [Size],
-  today: time.Date,
-) -> Bool {
+fn Case.is_made_good(self, settled: [Size]) -> Bool {
   // It takes periods.
-  claim if result { permit.periods_from is not none or known.periods is not none }
+  claim if result {
+    @permit.periods_from is not none or @known.periods is not none
+  }
 
   // Changes that still count give all that the office holds, or was shown of what it may still see.
   claim if result {
-    is_borne_out(known.view(), history, permit, today)
-      or (known.periods is not none
-        and is_borne_out(view_by(history, then, known.basis, today), history, then, today))
+    is_borne_out(@known.view(), @history, @permit, @today)
+      or (@known.periods is not none
+        and is_borne_out(
+          view_by(@history, @told_under, @known.basis, @today),
+          @history,
+          @told_under,
+          @today,
+        ))
   }
 
-  given = known.basis + settled
+  given = @known.basis + settled
 
   // What it holds may have fields that have been struck off since, and those mustn't decide.
-  if known.periods is not none {
-    shown = view_by(history, then, known.basis, today)
-    if was_in_the_right(shown, history, then, given, today) { return true }
+  if @known.periods is not none {
+    shown = view_by(@history, @told_under, @known.basis, @today)
+    if was_in_the_right(shown, @history, @told_under, given, @today) { return true }
   }
 
-  was_in_the_right(known.view(), history, permit, given, today)
+  was_in_the_right(@known.view(), @history, @permit, given, @today)
 }
 
 // An office mustn't seem to have been in the right just because something is left out that had come
 // by the last retraction. Returns the changes that can't be.
-fn settled_changes(
-  history: History,
-  permit: Permit,
-  found: Replacements,
-  turn: Fate,
-) -> List<Size> {
-  needed = if turn is :misleading(day) { visible_changes(history, permit, day) } else { found.due }
+fn Case.settled_changes(self, found: Replacements, turn: Fate) -> List<Size> {
+  needed = if turn is :misleading(day) {
+    visible_changes(@history, @permit, day)
+  } else {
+    found.due
+  }
 
   needed.filter(at => at < found.count_at_retraction)
 }

@@ -3,6 +3,8 @@
 // that office may see.
 import time
 import ../changes { Address, Effect, Household }
+import ../history { History }
+import ../periods { day_before }
 import ../permit { Permit }
 import ./candidates { Candidate, positions_of }
 
@@ -18,6 +20,11 @@ pub data Outline { place: Values?, details: Values }
 
 // An effect, less all that's hidden. An update has none for a field that it leaves alone.
 pub type Deed = register(Outline) | move(place: Values?) | update(List<Text??>) | deregister
+
+// Returns the deed at each position of the history.
+pub fn deeds_of(history: History, permit: Permit) -> List<Deed> {
+  history.entries.map(entry => deed_of(entry.change.effect.value, permit))
+}
 
 pub fn deed_of(effect: Effect, permit: Permit) -> Deed {
   match effect {
@@ -90,8 +97,8 @@ pub data Replacements {
   count_at_retraction: Size,
 }
 
-// The candidates are in the order that they arrived, and `deeds` has one for each position in the
-// history. A day before `first_day` needn't keep its view.
+// The candidates are in the order that they arrived. A day before `first_day` needn't keep its
+// view.
 pub fn find(candidates: [Candidate], deeds: [Deed], first_day: time.Date?) -> Replacements {
   in_order = candidates.sorted_by(candidate => candidate.date)
   told = positions_of(in_order, candidate => not candidate.is_new)
@@ -119,6 +126,26 @@ pub fn find(candidates: [Candidate], deeds: [Deed], first_day: time.Date?) -> Re
     ),
     count_at_retraction: candidates.filter_map(one => one.retraction?.span().end).max() else 0,
   }
+}
+
+// Returns the first day whose view a replacement has to keep. It may alter the days before the
+// office's periods, or else the date of the first registration, unless that would move `since`.
+pub fn first_day_seen(
+  all: [Candidate],
+  deeds: [Deed],
+  periods_from: time.Date?,
+  since: time.Date?,
+) -> time.Date? {
+  start = periods_from else first_registration(all, deeds)
+  min(try start, try day_before(try since))
+}
+
+// Returns the date of the first registration, as it was or as it's been mended, whichever is later.
+fn first_registration(all: [Candidate], deeds: [Deed]) -> time.Date? {
+  registrations = all.filter(one => deeds[one.position] is :register(_))
+  was = registrations.filter(one => not one.is_new).map(one => one.date)
+  now = registrations.filter(one => one.retraction is none).map(one => one.date)
+  max(try was.min(), try now.min())
 }
 
 // Returns how many new changes to take at a time. One at a time is exact, but each round goes
