@@ -18,7 +18,8 @@ pub fn candidates_of(
 ) -> List<Candidate> {
   claim identical(result, candidates_among(history, permit, basis, today, history.entries.size))
   claim every one in result {
-    one.is_new == not basis.has(one.position)
+    not is_secret(history, permit, one.position)
+      and one.is_new == not basis.has(one.position)
       and (one.retraction is none) == history.counts(one.position, today)
   }
 

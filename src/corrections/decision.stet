@@ -14,8 +14,7 @@
 //
 // 3. The last notice was wrong if what stands of the basis shows something else.
 //    a. By today's fields (by_fields.stet). A move to Neustadt is retracted, so the departure was
-//    wrong.
-//       But if it's reported again for a week later, that came true after all.
+//       wrong. But if it's reported again for a week later, that came true after all.
 //    b. By each day of the periods (by_days.stet). A stay in Altdorf that ended last year is
 //       retracted. Today's fields are the same, but the office has billed those days.
 //
@@ -48,11 +47,14 @@ fn is_correction(
     any at in known.basis { not history.counts(at, today) }
   }
 
-  // Judged by its fields and with no new change, the office has to have seen what was taken back.
-  claim if result
-      and (permit.periods_from is none or known.periods is none)
-      and (every at in history.in_force(today) { known.basis.has(at) }) {
-    has_lost_what_it_saw(history, permit, known, today, told_under)
+  // If all the new changes are secrets, the office has to have seen what was taken back. `decide`
+  // claims that for any new changes, but of the basis as the steps have amended it.
+  claim if result and has_only_new_secrets(history, permit, known, today) {
+    if permit.periods_from is none or known.periods is none {
+      has_lost_what_it_saw(history, permit, known, today, told_under)
+    } else {
+      Case.new(history, permit, known, today, told_under).shows_loss(known.basis)
+    }
   }
 
   claim if has_only_retractions(history, permit, known, today, told_under)
@@ -110,6 +112,19 @@ fn less_struck_off(told_under: Permit?, permit: Permit) -> Permit {
 
 // Steps 2 to 5.
 fn Case.decide(self) -> Bool {
+  // Whatever is new, it takes a loss that the office can see: from its basis, from that with
+  // replacements, or from that with the late reports too.
+  claim if result {
+    if @find_replacements() is some(made) {
+      @shows_loss(made.basis)
+        or @shows_loss(made.timely)
+        or (@told_since(made.basis) is some(since)
+          and @shows_lost_fields(@with_late_reports(made.basis, since)))
+    } else {
+      @shows_loss(@known.basis)
+    }
+  }
+
   found = @find_replacements() else return @is_taken_back(@known.basis)
   turn = @fate_of_last_turn(found.basis)
 
@@ -125,9 +140,7 @@ fn Case.find_replacements(self) -> Replacements? {
     any at in @known.basis { not @history.counts(at, @today) }
   }
 
-  claim if result is not none {
-    any at in @history.in_force(@today) { not @known.basis.has(at) }
-  }
+  claim if has_only_new_secrets(@history, @permit, @known, @today) { result is none }
 
   all = candidates_of(@history, @permit, @known.basis, @today)
   if not all.any(one => not one.is_new and one.retraction is not none) { return none }
@@ -151,6 +164,7 @@ fn Case.is_taken_back(self, basis: [Size]) -> Bool {
     shown != view_of(@history, @permit, kept) and saw_mistake
   }
 
+  claim if result { @shows_loss(basis) }
   claim if identical(@told_under, @permit)
       and @known.fields == shown
       and @history.in_force(@today) == kept
@@ -233,4 +247,35 @@ spec fn has_lost_what_it_saw(
         if earlier.view(history.replayed(kept)) returns stands { shown != stands }
       }
     }
+}
+
+// Whether each change that has come to count since the last notice is an update of hidden fields.
+spec fn has_only_new_secrets(
+  history: History,
+  permit: Permit,
+  known: Knowledge,
+  today: time.Date,
+) -> Bool {
+  every at in history.in_force(today) { known.basis.has(at) or is_secret(history, permit, at) }
+}
+
+// Whether what stands of these changes gives another view by both permits, today or on a day of the
+// periods. Days only mean something if the changes are by date, as a notice's basis is.
+spec fn Case.shows_loss(self, changes: [Size]) -> Bool {
+  kept = changes.filter(at => @history.counts(at, @today))
+  @shows_lost_fields(changes)
+    or (@has_two_lists()
+      and if @history.are_by_date(changes) {
+        any day: time.Date {
+          day <= @today
+            and shows_difference(@history, @permit, changes, kept, day)
+            and shows_difference(@history, @told_under, changes, kept, day)
+        }
+      })
+}
+
+spec fn Case.shows_lost_fields(self, changes: [Size]) -> Bool {
+  kept = changes.filter(at => @history.counts(at, @today))
+  view_of(@history, @permit, changes) != view_of(@history, @permit, kept)
+    and view_of(@history, @told_under, changes) != view_of(@history, @told_under, kept)
 }

@@ -10,6 +10,10 @@ type Fate =
 // What stands of a basis may give the told fields by chance, as when a departure and the
 // registration before it have both gone. So this judges a retraction beside the late reports.
 fn Case.fate_of_last_turn(self, basis: [Size]) -> Fate {
+  claim if result is not :upheld {
+    @told_since(basis) is some(day) and @shows_lost_fields(@with_late_reports(basis, day))
+  }
+
   since = @told_since(basis) else return :upheld
   told = @permit.view(@history.replay(basis))
   stages = timeline(@history, @permit, @history.in_force(@today))
