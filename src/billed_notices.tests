@@ -1,12 +1,13 @@
 // Runs the real main while Au's office has periods.
 import json
 import server/scenarios {
-  Peers, checkpoint, day, move_clock, power_loss, set_peer, start_command, wait, write_file,
+  Peers, checkpoint, day, move_clock, power_loss, set_peer, wait, write_file,
 }
 import ./changes { Batch, Change }
-import ./main
-import ./samples { move, register, update }
-import ./scenes { FakeOffices, command, config_text, options, report, retract, status_of }
+import ./testing/samples { move, register, update }
+import ./testing/scenes {
+  FakeOffices, config_text, report, retract, run_once, start_worker, status_of, with_tool,
+}
 
 with scenarios, Peers = FakeOffices {}
 
@@ -19,15 +20,13 @@ fn set_periods_from(date: Str) {
 }
 
 // It's 20 March, and the periods begin on the 2nd.
-fn with_tool(scene: fn()) {
-  scenarios.run(main.main, autostart: false, () => {
+fn with_billing(scene: fn()) {
+  with_tool(() => {
     set_periods_from("2027-03-02")
     move_clock(day * 19)
     scene()
   })
 }
-
-fn run_once() -> Int { command("run --once").exit_code }
 
 // Catches up, and returns the JSON of the notices that Au's office is sent.
 fn next_notices() -> List<Text> {
@@ -51,7 +50,7 @@ fn held_periods() -> List<Text> {
 }
 
 test "a move that's reported after a later update is billed from its own date" {
-  with_tool(() => {
+  with_billing(() => {
     report("1", [register("c1", 1, "Berg"), update("c2", 15, "name", "Maier")])
     expect next_notices().is_empty()
 
@@ -68,7 +67,7 @@ test "a move that's reported after a later update is billed from its own date" {
 }
 
 test "a stay that's over before the office hears of it is history, with no fields" {
-  with_tool(() => {
+  with_billing(() => {
     report("1", [register("c1", 1, "Berg"), move("c2", 5, "Au"), move("c3", 9, "Berg")])
     expect next_notices() is [notice]
       and notice == concat([
@@ -82,7 +81,7 @@ test "a stay that's over before the office hears of it is history, with no field
 }
 
 test "a move away and back on one day doesn't show in since" {
-  with_tool(() => {
+  with_billing(() => {
     if each(false, true) { write_file("offices.json", config_text()) }
     report("1", [register("c1", 1, "Au"), move("c2", 9, "Berg"), move("c3", 9, "Au")])
     expect next_notices() is [notice] and notice.contains(`"since":"2027-03-01"`)
@@ -90,9 +89,9 @@ test "a move away and back on one day doesn't show in since" {
 }
 
 test "periods begin at midnight on periods_from, and a day that only passes is no news" {
-  with_tool(() => {
+  with_billing(() => {
     set_periods_from("2027-03-21")
-    _ = start_command("{options} run")
+    _ = start_worker()
     report("1", [register("c1", 1, "Au")])
     for (days, periods) in [(0, ""), (1, "21- Weg 1"), (1, "21- Weg 1"), (-2, "")] {
       move_clock(day * days)
@@ -105,7 +104,7 @@ test "periods begin at midnight on periods_from, and a day that only passes is n
 }
 
 test "ordinary notices follow periods_from as it's added, edited and removed" {
-  with_tool(() => {
+  with_billing(() => {
     write_file("offices.json", config_text())
     report("1", [register("c1", 1, "Au"), move("c2", 5, "Au", "Weg 2")])
     expect run_once() == 0 and Peers.au.lists.is_empty()
@@ -129,7 +128,7 @@ test "ordinary notices follow periods_from as it's added, edited and removed" {
 }
 
 test "a retracted stay that had ended is corrected, but only at the office with periods" {
-  with_tool(() => {
+  with_billing(() => {
     report("1", [register("c1", 1, "Berg"), move("c2", 5, "Au"), move("c3", 9, "Berg")])
     expect run_once() == 0
     retract("2", "c2")
@@ -143,9 +142,9 @@ test "a retracted stay that had ended is corrected, but only at the office with 
 }
 
 test "a rejected household is offered afresh when just its periods change" {
-  with_tool(() => {
+  with_billing(() => {
     Peers.au.unstorable = ["Bad 1"]
-    _ = start_command("{options} run")
+    _ = start_worker()
     report("1", [register("c1", 1, "Au"), move("c2", 5, "Au", "Bad 1"), move("c3", 9, "Au")])
     wait(5s)
     move_clock(day)
@@ -163,7 +162,7 @@ test "a rejected household is offered afresh when just its periods change" {
 }
 
 test "a list whose receipt was lost is emptied too, once periods_from is removed" {
-  with_tool(() => {
+  with_billing(() => {
     set_peer("au", :late(1s))
     report("1", [register("c1", 1, "Au")])
     expect run_once() == 3
@@ -178,7 +177,7 @@ test "a list whose receipt was lost is emptied too, once periods_from is removed
 
 test "whatever fails, the office hears of a past absence once" {
   set_time_limit(120s)
-  with_tool(() => {
+  with_billing(() => {
     report("1", [register("c1", 1, "Au")])
     expect run_once() == 0
     report("2", [move("c2", 5, "Celle"), move("c3", 9, "Au")])
@@ -199,7 +198,7 @@ fn mend(name: Str, id: Str, changes: [Change]) {
 }
 
 test "a move after a mend that sent nothing is ordinary news" {
-  with_tool(() => {
+  with_billing(() => {
     report("1", [register("r1", 1, "Au")])
     expect run_once() == 0
     mend("2", "r1", [register("r2", 1, "Au")])
@@ -221,7 +220,7 @@ test "a move after a mend that sent nothing is ordinary news" {
 }
 
 test "so is a late report in the mend's own batch, after a mended date before periods_from" {
-  with_tool(() => {
+  with_billing(() => {
     report("1", [register("r1", 1, "Au"), move("m1", 9, "Au", "Weg 2")])
     expect run_once() == 0
     mend("2", "r1", [register("r2", 2, "Au"), update("u1", 5, "name", "Maier")])
@@ -230,7 +229,7 @@ test "so is a late report in the mend's own batch, after a mended date before pe
 }
 
 test "so is a move that was held for later when the mend came" {
-  with_tool(() => {
+  with_billing(() => {
     report("1", [register("r1", 1, "Au"), move("m1", 21, "Berg")])
     expect run_once() == 0
     mend("2", "r1", [register("r2", 1, "Au")])
@@ -242,7 +241,7 @@ test "so is a move that was held for later when the mend came" {
 }
 
 test "so is a move after a mend that came while the receipt was missing" {
-  with_tool(() => {
+  with_billing(() => {
     set_peer("au", :late(1s))
     report("1", [register("r1", 1, "Au")])
     expect run_once() == 3
@@ -256,7 +255,7 @@ test "so is a move after a mend that came while the receipt was missing" {
 }
 
 test "retracting what mended a change is a correction" {
-  with_tool(() => {
+  with_billing(() => {
     report("1", [register("r1", 1, "Au")])
     expect run_once() == 0
     mend("2", "r1", [register("r2", 1, "Au")])

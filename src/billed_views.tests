@@ -2,11 +2,10 @@
 import format
 import json
 import time
-import server/scenarios { CommandResult, Peers, write_file }
+import server/scenarios { Peers, write_file }
 import ./changes { Batch, Change, Effect, Household, Move, Update }
-import ./main
-import ./samples { address }
-import ./scenes { FakeOffices, command, report, retract }
+import ./testing/samples { address }
+import ./testing/scenes { FakeOffices, catch_up, command, prints, report, retract, with_config }
 
 with scenarios, Peers = FakeOffices {}
 
@@ -21,9 +20,7 @@ fn config(periods_from: Str) -> Text {
     """
 }
 
-fn with_periods_from(date: Str, scene: fn()) {
-  scenarios.run(main.main, autostart: false, files: [("offices.json", config(date))], scene)
-}
+fn with_periods_from(date: Str, scene: fn()) { with_config(config(date), scene) }
 
 // The digit in a change's id is its household's.
 fn change(id: Str, day: Str, effect: Effect) -> Change {
@@ -75,18 +72,9 @@ fn with_five_households(scene: fn()) {
       move("m5", "2026-05-10", "Altdorf", "Markt 7"),
       move("n5", "2026-05-11", "Neustadt", "Ring 5"),
     ])
-    run_once()
+    catch_up()
     scene()
   })
-}
-
-fn run_once() {
-  expect command("run --once") is CommandResult { exit_code: 0, stdout: "", .. }
-}
-
-// An indented line continues the one above.
-fn prints(arguments: Str, lines: [Str]) {
-  expect command(arguments) == CommandResult { stdout: "{lines.join("\n").replace("\n  ", "")}\n" }
 }
 
 test "a view lists each household that has fields or periods" {
@@ -124,7 +112,7 @@ fn correct_the_registry() {
     retractions: ["m1", "m3", "m4", "m5"],
   }))
 
-  run_once()
+  catch_up()
 }
 
 test "periods follow a corrected registry, and only the office that asks for them has any" {
@@ -167,14 +155,14 @@ test "a mended typo leaves the periods as they were, and later reports build on 
     report("1", [register("r1", "2025-01-01", "Altdorf", "Am Bach 2", "2")])
     mended = register("s1", "2025-01-01", "Altdorf", "Am Bach 2", "2", "Meier")
     write_file("data/inbox/2.json", json.encode(Batch { changes: [mended], retractions: ["r1"] }))
-    run_once()
+    catch_up()
     prints("view waste", [
       `{"household":"h1","fields":{"street":"Am Bach 2","members":"2"},"periods":[`,
       `  {"from":"2026-01-01","fields":{"street":"Am Bach 2","members":"2"}}]}`,
     ])
 
     report("3", [move("m1", "2026-09-01", "Altdorf", "Lindenweg 3")])
-    run_once()
+    catch_up()
     prints("view waste", [
       `{"household":"h1","fields":{"street":"Lindenweg 3","members":"2"},"periods":[`,
       `  {"from":"2026-01-01","through":"2026-08-31","fields":{"street":"Am Bach 2","members":"2"}},`,
@@ -182,7 +170,7 @@ test "a mended typo leaves the periods as they were, and later reports build on 
     ])
 
     report("4", [update("u1", "2026-03-01", "members", "3")])
-    run_once()
+    catch_up()
     prints("view waste", [
       `{"household":"h1","fields":{"street":"Lindenweg 3","members":"3"},"periods":[`,
       `  {"from":"2026-01-01","through":"2026-02-28","fields":{"street":"Am Bach 2","members":"2"}},`,
@@ -191,7 +179,7 @@ test "a mended typo leaves the periods as they were, and later reports build on 
     ])
 
     retract("5", "s1")
-    run_once()
+    catch_up()
     prints("status", [
       "inbox: 0 waiting, 0 refused",
       "registry: 0 households, 0 changes held for later",

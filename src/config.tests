@@ -1,7 +1,6 @@
 // Runs the real main with slips in its config. The offices are never open.
 import server/scenarios { CommandResult, Peers, run_command, write_file }
-import ./main
-import ./scenes { FakeOffices, command, options }
+import ./testing/scenes { FakeOffices, command, options, run_once, with_config, with_tool }
 
 with scenarios, Peers = FakeOffices {}
 
@@ -38,7 +37,7 @@ fn report(name: Str, changes: [Text]) {
 }
 
 fn with_three_households(scene: fn()) {
-  scenarios.run(main.main, autostart: false, () => {
+  with_tool(() => {
     set_area(north)
     move = `"household": "h1", "type": "move", "date": "2026-09-01"`
     away = `"address": {"town": "Neustadt", "postcode": "91413", "street": "Am Wall 8"}`
@@ -121,8 +120,8 @@ fn positions_after(text: Str) -> List<Size> {
 }
 
 fn expect_wrong_config(text: Str, key: Str) {
-  scenarios.run(main.main, autostart: false, files: [("offices.json", full_config)], () => {
-    expect command("run --once").exit_code == 0
+  with_config(full_config, () => {
+    expect run_once() == 0
     write_file("offices.json", text)
     expect_refusal("run --once", key)
   })

@@ -1,7 +1,7 @@
 import time
 import web
 import ./hours { Hours, Weekday, Window }
-import ./samples { march, permit_for }
+import ./testing/samples { march, permit_for }
 
 fn waste(days: [Weekday]) -> Office {
   midnight = time.TimeOfDay.from_ms_since_midnight(0)

@@ -4,7 +4,7 @@ import time
 import ./changes { Address, Batch, Change, Effect, Household, Move, Update }
 import ./periods { Period }
 import ./permit { Area, Fields }
-import ./samples { march, permit_for, register }
+import ./testing/samples { march, move, permit_for, register, update }
 
 type Family = h1 | h2
 type Place = au_north | au_south | berg | abroad

@@ -1,19 +1,14 @@
 // Runs the real main while offices, the network and the machine fail.
 import server/scenarios {
-  Peers, checkpoint, read_file, read_file_bytes, set_disk_fault, set_peer, start_command, wait,
-  write_file, power_loss, move_clock, day,
+  Peers, checkpoint, day, move_clock, power_loss, read_file, read_file_bytes, set_disk_fault,
+  set_peer, wait, write_file,
 }
-import ./main
-import ./samples { move, register, update }
-import ./scenes { FakeOffices, command, config_text, options, report, retract }
+import ./testing/samples { move, register, update }
+import ./testing/scenes {
+  FakeOffices, command, config_text, report, retract, run_once, start_worker, with_tool,
+}
 
 with scenarios, Peers = FakeOffices {}
-
-fn with_tool(scene: fn()) {
-  scenarios.run(main.main, autostart: false, files: [("offices.json", config_text())], scene)
-}
-
-fn run_once() -> Int { command("run --once").exit_code }
 
 test "a move that's retracted while the office is failing leaves no notice" {
   with_tool(() => {
@@ -88,7 +83,7 @@ test "a failing office is tried less and less often, and catches up when it's ba
     set_peer("au", :status(500))
     report("1", [register("c1", 1, "Au")])
     since = checkpoint()
-    _ = start_command("{options} run")
+    _ = start_worker()
     wait(100s)
     expect since.outgoing_calls("POST").count(call => call.peer == "au") == 7
     expect since.places_reached("Müller") == [:peer("au")]
@@ -104,7 +99,7 @@ test "the wait between tries doubles from 1 s up to 5 minutes, and the tries nev
     set_peer("au", :status(500))
     report("1", [register("c1", 1, "Au")])
     since = checkpoint()
-    _ = start_command("{options} run")
+    _ = start_worker()
     for _ in 0..3 { wait(10m) }
 
     // A try begins at the first look at the clock after its wait, which is up to a second later.
@@ -130,7 +125,7 @@ test "an office that answers recalls but chokes on notices isn't called without 
   with_tool(() => {
     Peers.au.chokes_on_notices = true
     report("1", [register("c1", 1, "Au")])
-    _ = start_command("{options} run")
+    _ = start_worker()
     wait(100s)
     expect Peers.au.counts == [0, 0, 0, 0, 0, 0]
 
@@ -178,7 +173,7 @@ test "batches that arrive while calls are under way reach flaky offices" {
   set_time_limit(120s)
   with_tool(() => {
     for office in ["au", "berg", "tax"] { set_peer(office, :flaky(40)) }
-    _ = start_command("{options} run")
+    _ = start_worker()
     simulate(only: [], () => {
       report("1", [register("c1", 1, "Au")])
       for number in 2..=6 {

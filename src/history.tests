@@ -1,4 +1,4 @@
-import ./samples { deregister, history_of, march, move, register, update }
+import ./testing/samples { deregister, history_of, march, move, register, update }
 
 fn History.town_on(self, day: Int) -> Text? { @state_on(march(day))?.address.town }
 

@@ -1,6 +1,6 @@
 import ./desk { Item }
 import ./notices { Notice }
-import ./samples { march, move, register }
+import ./testing/samples { march, move, register }
 
 fn arrival(number: Int) -> Delivery {
   fields = Map.of_pairs([(copy "street", copy "Weg 1")])

@@ -1,17 +1,14 @@
 // These tests run the real main on a simulated machine.
 import server/scenarios {
-  CommandResult, Peers, HostProcess, start_command, wait, set_peer, checkpoint, move_clock, day,
-  read_file, write_file,
+  CommandResult, Peers, checkpoint, day, move_clock, read_file, set_peer, wait, write_file,
 }
 import ./changes { Change }
-import ./samples { move, register, update }
-import ./scenes { FakeOffices, command, options, config_text, report, retract }
+import ./testing/samples { move, register, update }
+import ./testing/scenes {
+  FakeOffices, command, config_text, report, retract, run_once, start_worker, with_tool,
+}
 
 with scenarios, Peers = FakeOffices {}
-
-fn with_tool(scene: fn()) {
-  scenarios.run(main, autostart: false, files: [("offices.json", config_text())], scene)
-}
 
 const at_home = `{"household":"h1","fields":{"street":"Weg 1","name":"Müller"}}`
 
@@ -20,7 +17,7 @@ test "batches are taken in the order of their names, and kept" {
     retract("2", "c2")
     report("1", [register("c1", 1, "Au"), move("c2", 1, "Berg")])
     write_file("data/inbox/3.part", "\{")
-    expect command("run --once").exit_code == 0
+    expect run_once() == 0
 
     expect read_file("data/inbox/1.json") is none and read_file("data/inbox/3.part") == "\{"
     expect command("view au") == CommandResult { stdout: "{at_home}\n" }
@@ -91,8 +88,6 @@ test "a view needs a known office and a journal" {
   })
 }
 
-fn start_worker() -> HostProcess { start_command("{options} run") }
-
 test "a move is held until midnight in Germany, and then reaches each office in its own form" {
   with_tool(() => {
     _ = start_worker()
@@ -155,15 +150,15 @@ test "a move that was sent while the clock was ahead is corrected, and sent agai
 test "an office that's taken out of the config is told nothing, and carries on when it's back" {
   with_tool(() => {
     report("1", [register("c1", 1, "Au")])
-    expect command("run --once").exit_code == 0
+    expect run_once() == 0
 
     write_file("offices.json", `{"offices": []}`)
     report("2", [move("c2", 1, "Berg")])
-    expect command("run --once").exit_code == 0
+    expect run_once() == 0
     expect Peers.au.heard == ["arrival"] and Peers.berg.heard.is_empty()
 
     write_file("offices.json", config_text())
-    expect command("run --once").exit_code == 0
+    expect run_once() == 0
     expect Peers.au.heard == ["arrival", "departure"] and Peers.berg.heard == ["arrival"]
   })
 }
@@ -172,7 +167,7 @@ test "after the territory grows, only a move that the office could see needs a c
   (wrong, arrival) = each((["c3"], "arrival"), (["c2", "c3"], "correcting arrival"))
   with_tool(() => {
     report("1", [register("c1", 1, "Au")])
-    expect command("run --once").exit_code == 0
+    expect run_once() == 0
 
     // The receipt is lost, so the departure is only settled under the new permit.
     set_peer("au", each(:ok, :late(1s)))
@@ -184,7 +179,7 @@ test "after the territory grows, only a move that the office could see needs a c
     for id in wrong { retract(id, id) }
     wider = config_text().replace(`[{"town": "Au"}]`, `[{"town": "Au"}, {"town": "Berg"}]`)
     write_file("offices.json", wider)
-    expect command("run --once").exit_code == 0
+    expect run_once() == 0
     expect Peers.au.heard == ["arrival", "departure", arrival]
     expect Peers.au.holdings["h1"]["street"] == if wrong.size == 1 { "y" } else { "Weg 1" }
   })
@@ -197,7 +192,7 @@ test "a long backlog goes out in deliveries of 500 notices" {
       household: "h{n}",
     }))
 
-    expect command("run --once").exit_code == 0
+    expect run_once() == 0
     expect Peers.au.counts == [500, 500, 1] and Peers.au.holdings.size == 1001
   })
 }
@@ -218,7 +213,7 @@ test "a second worker refuses to start" {
   with_tool(() => {
     _ = start_worker()
     wait(1s)
-    expect command("run --once").exit_code == 1
+    expect run_once() == 1
   })
 }
 

@@ -1,13 +1,7 @@
 import format
 import ./changes { Change, Effect, Update }
-import ./samples { deregister, history_of, march, move, permit_for, register, update }
-
-fn caught_up_on(day: Int, history: History, office: Permit) -> Knowledge {
-  Knowledge {
-    fields: office.view(history.state_on(march(day))),
-    basis: history.in_force(march(day)),
-    periods: office.periods_from.map(_ => periods_on(history, office, march(day))),
-  }
+import ./testing/samples {
+  caught_up_on, deregister, history_of, march, move, permit_for, register, update,
 }
 
 // Returns the notice on 31 March, for an office that last caught up on `last_day`.

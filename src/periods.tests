@@ -1,4 +1,4 @@
-import ./samples { march }
+import ./testing/samples { march }
 
 fn at(street: Str, from: Int, through: Int? = none) -> Period {
   fields = Map.of_pairs([(copy "street", copy street)])

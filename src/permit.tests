@@ -1,4 +1,4 @@
-import ./samples { address }
+import ./testing/samples { address }
 
 fn waste() -> Permit {
   Permit {

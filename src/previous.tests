@@ -1,13 +1,14 @@
 // Runs the real main while Au's office asks what each notice replaces.
 import json
 import server/scenarios {
-  CommandResult, Peers, checkpoint, day, move_clock, set_peer, start_command, wait, write_file,
+  CommandResult, Peers, checkpoint, day, move_clock, set_peer, wait, write_file,
 }
 import ./changes { Change }
-import ./main
 import ./permit { Fields }
-import ./samples { deregister, move, register, update }
-import ./scenes { FakeOffices, command, config_text, options, report, retract }
+import ./testing/samples { deregister, move, register, update }
+import ./testing/scenes {
+  FakeOffices, catch_up, command, config_text, report, retract, run_once, start_worker, with_tool,
+}
 
 with scenarios, Peers = FakeOffices {}
 
@@ -16,16 +17,14 @@ fn config_with(setting: Str = `"with_previous": true`, office: Str = "au") -> Te
   config_text().replace(name, "{name}, {setting}")
 }
 
-fn catch_up() { expect command("run --once").exit_code == 0 }
-
 fn deliver(name: Str, changes: [Change]) {
   report(name, changes)
   catch_up()
 }
 
 // The offices have taken h1's arrival at Weg 1 in Au, before any of them had the option.
-fn with_tool(scene: fn()) {
-  scenarios.run(main.main, autostart: false, files: [("offices.json", config_text())], () => {
+fn after_arrival(scene: fn()) {
+  with_tool(() => {
     deliver("1", [register("c1", 1, "Au")])
     write_file("offices.json", config_with())
     scene()
@@ -39,7 +38,7 @@ test "a change says what it replaces, just to an office that asks" {
     (`"with_previous": true`, `,"previous":{"street":"Weg 1","name":"Müller"}`),
     (`"with_previous": false`, ""),
   )
-  with_tool(() => {
+  after_arrival(() => {
     write_file("offices.json", config_with(setting))
     since = checkpoint()
     deliver("2", [move("c2", 1, "Au", "Weg 2"), update("c3", 1, "religion", "ev")])
@@ -55,7 +54,7 @@ test "a change says what it replaces, just to an office that asks" {
 }
 
 test "a departure has previous, and an arrival hasn't" {
-  with_tool(() => {
+  after_arrival(() => {
     deliver("2", [each(move("c2", 1, "Berg", "Gasse 2"), deregister("c2", 1))])
     deliver("3", [register("c3", 1, "Au")])
     expect Peers.au.heard == ["arrival", "departure", "arrival"]
@@ -64,7 +63,7 @@ test "a departure has previous, and an arrival hasn't" {
 }
 
 test "with periods, previous has just the fields, and a history notice has none" {
-  with_tool(() => {
+  after_arrival(() => {
     write_file("offices.json", config_with(`"with_previous": true, "periods_from": "2027-03-01"`))
     catch_up()
     move_clock(day)
@@ -75,7 +74,7 @@ test "with periods, previous has just the fields, and a history notice has none"
 }
 
 test "a correction shows what the office was wrongly told" {
-  with_tool(() => {
+  after_arrival(() => {
     move_clock(day)
     deliver("2", [move("c2", 2, "Au", "Weg 2")])
     if each(true, false) { retract("3", "c2") } else { move_clock(-day) }
@@ -86,10 +85,10 @@ test "a correction shows what the office was wrongly told" {
 }
 
 test "after a closure, previous is from before it" {
-  with_tool(() => {
+  after_arrival(() => {
     write_file("offices.json", config_with(office: "tax"))
     move_clock(3h)
-    _ = start_command("{options} run")
+    _ = start_worker()
     for town in ["Berg", "Celle"] {
       report(town, [move(town, 1, town)])
       wait(5s)
@@ -103,10 +102,10 @@ test "after a closure, previous is from before it" {
 }
 
 test "a notice that the office rejected doesn't count" {
-  with_tool(() => {
+  after_arrival(() => {
     Peers.au.unstorable = ["Weg 2"]
     report("2", [move("c2", 1, "Au", "Weg 2")])
-    expect command("run --once").exit_code == 3
+    expect run_once() == 3
 
     deliver("3", [move("c3", 1, "Au", "Weg 3")])
     expect Peers.au.replaced == [at("Weg 1")]
@@ -115,10 +114,10 @@ test "a notice that the office rejected doesn't count" {
 
 test "a notice that got no receipt counts just if the office took it" {
   is_taken = each(false, true)
-  with_tool(() => {
+  after_arrival(() => {
     set_peer("au", if is_taken { :late(1s) } else { :down })
     report("2", [move("c2", 1, "Au", "Weg 2")])
-    expect command("run --once").exit_code == 3
+    expect run_once() == 3
 
     wait(5s)
     set_peer("au", :ok)
@@ -129,7 +128,7 @@ test "a notice that got no receipt counts just if the office took it" {
 }
 
 test "switching the option on or off sends nothing" {
-  with_tool(() => {
+  after_arrival(() => {
     since = checkpoint()
     catch_up()
     write_file("offices.json", config_text())
@@ -139,7 +138,7 @@ test "switching the option on or off sends nothing" {
 }
 
 test "previous has neither a field that's been struck off, nor one that's been added" {
-  with_tool(() => {
+  after_arrival(() => {
     config = config_with(office: "tax")
     write_file("offices.json", config.replace(`["town", "religion"]`, `["town"]`))
     catch_up()
@@ -162,7 +161,7 @@ fn while_it_has_berg(scene: fn()) {
 
 test "previous shows nothing of a place that the office has lost" {
   (town, kind) = each(("Berg", "departure"), ("Au", "change"))
-  with_tool(() => {
+  after_arrival(() => {
     while_it_has_berg(() => deliver("2", [move("c2", 1, "Berg", "Gasse 2")]))
     deliver("3", [move("c3", 1, town, "Weg 3")])
     expect Peers.au.heard == ["arrival", "change", kind]
@@ -171,7 +170,7 @@ test "previous shows nothing of a place that the office has lost" {
 }
 
 test "what the office took of a lost place is repeated if it was true in its territory too" {
-  with_tool(() => {
+  after_arrival(() => {
     while_it_has_berg(() => {
       deliver("2", [move("c2", 1, "Berg", "Grenzweg 2")])
       deliver("3", [move("c3", 1, "Au", "Grenzweg 2")])
@@ -184,7 +183,7 @@ test "what the office took of a lost place is repeated if it was true in its ter
 
 test "whatever fails, previous is what the office last took" {
   set_time_limit(120s)
-  with_tool(() => {
+  after_arrival(() => {
     report("2", [move("c2", 1, "Au", "Weg 2")])
     _ = simulate(() => command("run --once"))
 
@@ -200,7 +199,7 @@ test "whatever fails, previous is what the office last took" {
 
 test "with_previous has to be true or false" {
   value = each(`"yes"`, `"true"`, "null", "1", "[]")
-  with_tool(() => {
+  after_arrival(() => {
     write_file("offices.json", config_with("\"with_previous\": {value}"))
     for arguments in ["status", "run --once", "view au"] {
       result = command(arguments)
@@ -221,7 +220,7 @@ fn configure_closed_office(settings: Str) {
 }
 
 test "view and status don't show the option" {
-  scenarios.run(main.main, autostart: false, () => {
+  with_tool(() => {
     configure_closed_office(`"with_previous": true`)
     write_file("data/inbox/1.json", concat([
       `{"changes": [{"id": "r1", "household": "h1", "type": "register", "date": "2025-01-01",`,

@@ -2,15 +2,10 @@
 import sim
 import server/scenarios { Peers, kill, read_file, set_disk_fault, start_command, wait_for }
 import ./changes { Change }
-import ./main
-import ./samples { move, register }
-import ./scenes { FakeOffices, command, config_text, options, report, retract }
+import ./testing/samples { move, register }
+import ./testing/scenes { FakeOffices, command, options, report, retract, run_once, with_tool }
 
 with scenarios, Peers = FakeOffices {}
-
-fn with_tool(scene: fn()) {
-  scenarios.run(main.main, autostart: false, files: [("offices.json", config_text())], scene)
-}
 
 // A run in these tests has fewer file operations than this.
 const max_operations = 200
@@ -31,7 +26,7 @@ test "a batch that replaces one of its name isn't deleted unread" {
     (exit_code, _) =
       run_while(() => report("today", [register("c1", 1, "Au"), move("c2", 1, "Berg")]))
 
-    expect exit_code == 0 and command("run --once").exit_code == 0
+    expect exit_code == 0 and run_once() == 0
     expect Peers.berg.heard == ["arrival"] and Peers.au.holdings.is_empty()
   })
 }
@@ -51,7 +46,7 @@ test "a good batch is only ever lost if the registry replaces it" {
       was_there
     })
 
-    expect (is_killed or exit_code == 0) and command("run --once").exit_code == 0
+    expect (is_killed or exit_code == 0) and run_once() == 0
     expect Peers.berg.heard == ["arrival"]
     if is_first_good and not was_replaced { expect Peers.au.heard == ["arrival"] }
     expect command("status").stdout.starts_with("inbox: 0 waiting")
@@ -61,7 +56,7 @@ test "a good batch is only ever lost if the registry replaces it" {
 test "a retraction that arrives while its move is being taken in stops the notices" {
   with_tool(() => {
     report("1", [register("c1", 1, "Au")])
-    expect command("run --once").exit_code == 0
+    expect run_once() == 0
 
     // A slow disk stands in for a large batch.
     report("2", [move("c2", 1, "Berg")])

@@ -1,4 +1,4 @@
-import ./samples { march, move, register }
+import ./testing/samples { march, move, register }
 
 fn Registry.accept(edit self, batch: Batch) -> Set<Text> {
   @check(batch)

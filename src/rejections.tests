@@ -1,24 +1,19 @@
 // Runs the real main with an office that can't store some of its notices.
-import server/scenarios {
-  HostProcess, Peers, day, move_clock, power_loss, set_peer, start_command, wait, write_file,
-}
+import server/scenarios { Peers, day, move_clock, power_loss, set_peer, wait, write_file }
 import ./changes { Change }
-import ./main
-import ./samples { deregister, move, newcomer, register, update }
-import ./scenes { FakeOffices, command, config_text, options, report, retract, status_of }
+import ./testing/samples { deregister, move, newcomer, register, update }
+import ./testing/scenes {
+  FakeOffices, command, report, retract, run_once, start_worker, status_of, with_tool,
+}
 
 with scenarios, Peers = FakeOffices {}
 
-fn with_tool(scene: fn()) {
-  scenarios.run(main.main, autostart: false, files: [("offices.json", config_text())], () => {
+fn with_picky_office(scene: fn()) {
+  with_tool(() => {
     Peers.au.unstorable = ["Bad 1", "Bad 2"]
     scene()
   })
 }
-
-fn run_once() -> Int { command("run --once").exit_code }
-
-fn start_worker() -> HostProcess { start_command("{options} run") }
 
 // A household that comes to Au, at a street that its office can't store.
 fn bad_newcomer(household: Str) -> List<Change> {
@@ -32,7 +27,7 @@ fn report_live(name: Str, changes: [Change]) {
 }
 
 test "an office that rejects one notice of 21 holds the other 20" {
-  with_tool(() => {
+  with_picky_office(() => {
     report("1", List.filled_by(21, n => newcomer("h{n + 1}", "Au")) + bad_newcomer("h7"))
     for _ in 0..4 {
       result = command("run --once")
@@ -48,7 +43,7 @@ test "an office that rejects one notice of 21 holds the other 20" {
 }
 
 test "a recall's receipt rejects too" {
-  with_tool(() => {
+  with_picky_office(() => {
     set_peer("au", :late(1s))
     report("1", bad_newcomer("h9") + bad_newcomer("h10") + [newcomer("h2", "Au")])
     expect run_once() == 3
@@ -62,7 +57,7 @@ test "a recall's receipt rejects too" {
 }
 
 test "a rejected household is offered afresh only when the office's view of it changes" {
-  with_tool(() => {
+  with_picky_office(() => {
     _ = start_worker()
     report_live("1", bad_newcomer("h1"))
     report_live("2", [update("c2", 1, "religion", "ev"), newcomer("h2", "Au")])
@@ -80,7 +75,7 @@ test "a rejected household is offered afresh only when the office's view of it c
 }
 
 test "a rejected move that's retracted needs no correction" {
-  with_tool(() => {
+  with_picky_office(() => {
     report("1", [register("c1", 1, "Au")])
     expect run_once() == 0
     report("2", [move("c2", 1, "Au", "Bad 1")])
@@ -94,7 +89,7 @@ test "a rejected move that's retracted needs no correction" {
 
 test "a rejection is over once the office needs no notice, even if it needs one again later" {
   (leaves_on, returns_on) = each((1, 2), (2, 3))
-  with_tool(() => {
+  with_picky_office(() => {
     _ = start_worker()
     report_live("1", bad_newcomer("h1"))
     report_live("2", [move("c2", leaves_on, "Celle"), move("c3", returns_on, "Au", "Bad 1")])
@@ -112,7 +107,7 @@ test "a rejection is over once the office needs no notice, even if it needs one 
 }
 
 test "the status leaves out a rejection that needs no notice by now, though no worker has run" {
-  with_tool(() => {
+  with_picky_office(() => {
     report("1", bad_newcomer("h1") + [deregister("c2", 2)])
     expect run_once() == 3
     move_clock(day)
@@ -125,7 +120,7 @@ test "the status leaves out a rejection that needs no notice by now, though no w
 }
 
 test "a change that's retracted while the office is closed doesn't bring a rejected notice back" {
-  with_tool(() => {
+  with_picky_office(() => {
     Peers.tax.unstorable = ["rk"]
     _ = start_worker()
     report_live("1", [register("c1", 1, "Au")])
@@ -142,7 +137,7 @@ test "a change that's retracted while the office is closed doesn't bring a rejec
 }
 
 test "more rejected notices than a delivery holds don't keep out the next one" {
-  with_tool(() => {
+  with_picky_office(() => {
     bad = List.filled_by(501, n => bad_newcomer("h{n}")).flat_map(changes => changes)
     report("1", bad + [newcomer("last", "Au")])
     expect run_once() == 3
@@ -152,7 +147,7 @@ test "more rejected notices than a delivery holds don't keep out the next one" {
 
 test "whatever fails, a rejected notice isn't counted as taken, and the rest arrive once" {
   set_time_limit(120s)
-  with_tool(() => {
+  with_picky_office(() => {
     report("1", bad_newcomer("h1") + [newcomer("h2", "Au")])
     _ = simulate(() => run_once())
 
@@ -192,7 +187,7 @@ test "whatever an office rejects, it holds all the rest, and the status names wh
   steps: Steps,
 ) {
   set_time_limit(120s)
-  with_tool(() => {
+  with_picky_office(() => {
     var worker = start_worker(), homes = Homes { h1: :away, h2: :away, h3: :away }, bad_offers = 0
     report_live("0", Family.all.map(family => newcomer(family.name, "Celle")))
     for at, step in steps {

@@ -1,16 +1,9 @@
 // Runs the real main on a data folder that's put back to an older copy.
 import server/scenarios { Peers, read_file_bytes, set_peer, wait, write_file }
-import ./main
-import ./samples { move, newcomer, register }
-import ./scenes { FakeOffices, command, config_text, report, status_of }
+import ./testing/samples { move, newcomer, register }
+import ./testing/scenes { FakeOffices, command, report, run_once, status_of, with_tool }
 
 with scenarios, Peers = FakeOffices {}
-
-fn with_tool(scene: fn()) {
-  scenarios.run(main.main, autostart: false, files: [("offices.json", config_text())], scene)
-}
-
-fn run_once() -> Int { command("run --once").exit_code }
 
 // The contents of the journal's two files.
 data Backup { files: List<List<u8>> }

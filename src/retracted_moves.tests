@@ -4,9 +4,8 @@ import json
 import time
 import server/scenarios { Peers, write_file }
 import ./changes { Batch, Change, Effect, Household, Move, Update }
-import ./main
-import ./samples { address }
-import ./scenes { FakeOffices, command, config_text }
+import ./testing/samples { address }
+import ./testing/scenes { FakeOffices, config_text, run_once, with_config }
 
 with scenarios, Peers = FakeOffices {}
 
@@ -48,11 +47,11 @@ fn heard_after(batches: [Batch], periods_from: Str? = none) -> List<Text> {
   var terms: Text = `["street", "members"]`
   if periods_from is some(date) { terms.add(", \"periods_from\": \"{date}\"") }
   config = config_text().replace(`"Au"`, `"Altdorf"`).replace(`["street", "name"]`, terms)
-  scenarios.run(main.main, autostart: false, files: [("offices.json", config)], () => {
+  with_config(config, () => {
     Peers.au.permitted = ["street", "members"]
     for each_batch in batches {
       write_file("data/inbox/batch.json", json.encode(each_batch))
-      expect command("run --once").exit_code == 0
+      expect run_once() == 0
     }
   })
 

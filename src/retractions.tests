@@ -1,14 +1,11 @@
 // Runs the real main on retractions that come before their changes.
-import server/scenarios { CommandResult, Peers, write_file }
-import ./main
-import ./samples { move, register }
-import ./scenes { FakeOffices, command, config_text, report, retract }
+import server/scenarios { Peers, write_file }
+import ./testing/samples { move, register }
+import ./testing/scenes {
+  FakeOffices, command, config_text, prints, report, retract, run_once, with_config,
+}
 
 with scenarios, Peers = FakeOffices {}
-
-fn with_config(config: Str, scene: fn()) {
-  scenarios.run(main.main, autostart: false, files: [("offices.json", config)], scene)
-}
 
 const never_open = """
   \{"offices": [\{"name": "waste", "url": "http://127.0.0.1:9", "territory": [\{"town": "Altdorf"}],
@@ -34,10 +31,6 @@ fn run_and_refuse_one() {
   expect result.exit_code == 0 and result.stdout == "" and result.stderr.count("refused") == 1
 }
 
-fn prints(arguments: Str, lines: [Str]) {
-  expect command(arguments) == CommandResult { stdout: "{lines.join("\n")}\n" }
-}
-
 fn first_household() -> Text { change("r1", "h1", "register", "2026-01-01", "Lindenweg 3") }
 
 test "a move in a refused batch is retracted when the batch is mended" {
@@ -58,7 +51,7 @@ test "a move in a refused batch is retracted when the batch is mended" {
     }
 
     write_batch(4, [wrong_move, change("r2", "h2", "register", "2026-02-28", "Am Bach 2")])
-    expect command("run --once").exit_code == 0
+    expect run_once() == 0
     prints("view waste", [
       `{"household":"h1","fields":{"street":"Lindenweg 3"}}`,
       `{"household":"h2","fields":{"street":"Am Bach 2"}}`,
@@ -99,11 +92,11 @@ test "no office hears of a move whose retraction came first" {
   with_config(config_text(), () => {
     report("1", [register("c1", 1, "Au")])
     retract("2", id)
-    expect command("run --once").exit_code == 0
+    expect run_once() == 0
     waiting = command("status").stdout
 
     report("3", [move(id, 1, "Berg")])
-    expect command("run --once").exit_code == 0
+    expect run_once() == 0
     expect Peers.au.heard == ["arrival"] and Peers.berg.counts.is_empty()
     expect waiting.lines()[2] == `retraction waits for "m\"1\n"`
   })

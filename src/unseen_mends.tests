@@ -5,7 +5,9 @@ import ./changes { Change }
 import ./history { History, Span }
 import ./notices { Knowledge, Notice }
 import ./permit { Fields, Permit }
-import ./samples { deregister, history_of, march, move, permit_for, register, update }
+import ./testing/samples {
+  caught_up_on, deregister, history_of, march, move, permit_for, register, update,
+}
 
 const last_day = 6
 
@@ -88,15 +90,6 @@ fn daily_views(history: History, office: Permit) -> List<Fields?> {
   views[min((office.periods_from?.day else 1) - 1, eve_of_since)..]
 }
 
-fn caught_up(history: History, office: Permit) -> Knowledge {
-  view = notices.view_on(history, office, march(last_day))
-  Knowledge {
-    fields: view.fields,
-    basis: history.in_force(march(last_day)),
-    periods: office.periods_from.map(_ => view.periods),
-  }
-}
-
 fn next_notice(history: History, office: Permit, known: Knowledge) -> Notice? {
   notices.translate("h1", history, office, known, march(last_day))
 }
@@ -104,10 +97,10 @@ fn next_notice(history: History, office: Permit, known: Knowledge) -> Notice? {
 fn check_story(office: Permit, edit rng: random.Rng) {
   var history = history_of([register("c", 1, "Au")])
   for _ in 0..rng.below(5) { _ = history.add(draw_change(edit rng)) }
-  told_before = caught_up(history, office)
+  told_before = caught_up_on(last_day, history, office)
   if not draw_mend(edit history, office, edit rng) { return }
 
-  told_after = caught_up(history, office)
+  told_after = caught_up_on(last_day, history, office)
   for step in 0..4 {
     // With no change since the mend's own retraction, another would count as part of its batch.
     is_mend_open = step == 0

@@ -1,7 +1,7 @@
 import ../changes { Change }
 import ../history { Span }
 import ../permit { Fields }
-import ../samples { deregister, history_of, march, move, permit_for, register, update }
+import ../testing/samples { deregister, history_of, march, move, permit_for, register, update }
 
 // Au's office was told of `told`. Then one batch retracts some of those, and reports `new`.
 fn replacements_of(

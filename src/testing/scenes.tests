@@ -2,9 +2,11 @@
 // Germany.
 import json { Json }
 import server/scenarios {
-  CommandResult, FakeResponse, PeerRequest, Peers, peer_address, run_command, write_file,
+  CommandResult, FakeResponse, HostProcess, PeerRequest, Peers, peer_address, run_command,
+  start_command, write_file,
 }
-import ./changes { Batch, Change }
+import ../changes { Batch, Change }
+import ../main
 
 pub const options = "--config offices.json --data data"
 
@@ -30,7 +32,28 @@ pub fn config_text() -> Text {
   "\{\"offices\": [{offices.join(",")}]}"
 }
 
+// The program only runs when the scene gives a command.
+pub fn with_config(config: Str, scene: fn()) {
+  scenarios.run(main.main, autostart: false, files: [("offices.json", config)], scene)
+}
+
+pub fn with_tool(scene: fn()) { with_config(config_text(), scene) }
+
 pub fn command(arguments: Str) -> CommandResult { run_command("{options} {arguments}") }
+
+pub fn run_once() -> Int { command("run --once").exit_code }
+
+// Runs once, which has to go well.
+pub fn catch_up() {
+  expect command("run --once") is CommandResult { exit_code: 0, stdout: "", .. }
+}
+
+pub fn start_worker() -> HostProcess { start_command("{options} run") }
+
+// An indented line continues the one above.
+pub fn prints(arguments: Str, lines: [Str]) {
+  expect command(arguments) == CommandResult { stdout: "{lines.join("\n").replace("\n  ", "")}\n" }
+}
 
 // What `status` says of an office.
 pub fn status_of(office: Str) -> List<Text> {

@@ -1,9 +1,10 @@
 // Short ways to write the changes that the tests need. Most are about the household h1.
 import format
 import time
-import ./changes { Address, Change, Effect, Household, Move, Update }
-import ./history { History }
-import ./permit { Area, Permit }
+import ../changes { Address, Change, Effect, Household, Move, Update }
+import ../history { History }
+import ../notices { Knowledge, periods_on }
+import ../permit { Area, Permit }
 
 pub fn march(day: Int) -> time.Date { time.Date.of(2027, 3, day) else panic("March has that day") }
 
@@ -48,4 +49,13 @@ pub fn history_of(changes: [Change]) -> History {
 // An office that may see the street and the name of those who live in these towns.
 pub fn permit_for(towns: [Str]) -> Permit {
   Permit { territory: towns.map(town => Area { town }), fields: ["street", "name"] }
+}
+
+// What an office knows once it has taken a notice on this day.
+pub fn caught_up_on(day: Int, history: History, office: Permit) -> Knowledge {
+  Knowledge {
+    fields: office.view(history.state_on(march(day))),
+    basis: history.in_force(march(day)),
+    periods: office.periods_from.map(_ => periods_on(history, office, march(day))),
+  }
 }
