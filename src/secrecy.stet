@@ -320,8 +320,8 @@ fn find_replacements_alike(a: Case, b: Case) -> Replacements? {
   proved require are_alike_cases(a, b)
   claim result == a.find_replacements() and result == b.find_replacements()
 
-  _ = candidates_alike(a.permit, a.history, a.known.basis, b.history, b.known.basis, a.today)
-  deeds_alike(a.told_under, a.history, b.history)
+  arrived = candidates_alike(a.permit, a.history, a.known.basis, b.history, b.known.basis, a.today)
+  deeds_alike(a.told_under, a.history, b.history, in_applying_order(arrived))
   line_up(a.told_under, a.history, a.known.basis, b.history, b.known.basis)
   _ = b.find_replacements()
   a.find_replacements()
@@ -350,14 +350,15 @@ fn candidates_alike(
   candidates_of(a, permit, in_a, today)
 }
 
-fn deeds_alike(permit: Permit, a: History, b: History) {
+fn deeds_alike(permit: Permit, a: History, b: History, all: [Candidate]) {
   proved require are_alike(permit, a, b)
-  claim deeds_of(a, permit) == deeds_of(b, permit)
+  claim deeds_of(a, permit, all) == deeds_of(b, permit, all)
 
-  (first, second) = (deeds_of(a, permit), deeds_of(b, permit))
-  for at in 0..a.entries.size {
-    invariant every done in 0..at { first[done] == second[done] }
+  (first, second) = (deeds_of(a, permit, all), deeds_of(b, permit, all))
+  for done, one in all {
+    invariant every index in 0..done { first[index] == second[index] }
 
+    at = one.position
     deed_alike(permit, a.entries[at].change.effect.value, b.entries[at].change.effect.value)
   }
 }

@@ -57,6 +57,11 @@ fn candidate_at(
   Candidate { position, date: entry.change.date, is_new, retraction }
 }
 
+pub fn in_applying_order(take candidates: List<Candidate>) -> List<Candidate> {
+  candidates.sort_by(one => one.date)
+  candidates
+}
+
 pub fn positions_of(candidates: [Candidate], is_wanted: fn(Candidate) -> Bool) -> List<Size> {
   candidates.filter_map(one => if is_wanted(one) { some(one.position) } else { none })
 }

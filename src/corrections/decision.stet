@@ -32,7 +32,7 @@
 // proves.
 part of notices
 
-import ./candidates { Candidate, candidates_among, candidates_of, positions_of }
+import ./candidates { Candidate, candidates_among, candidates_of, in_applying_order, positions_of }
 import ./replacements { Replacements, deed_of, deeds_of, first_day_seen }
 
 fn is_correction(
@@ -142,11 +142,12 @@ fn Case.find_replacements(self) -> Replacements? {
 
   claim if has_only_new_secrets(@history, @permit, @known, @today) { result is none }
 
-  all = candidates_of(@history, @permit, @known.basis, @today)
-  if not all.any(one => not one.is_new and one.retraction is not none) { return none }
-  if not all.any(one => one.is_new and one.retraction is none) { return none }
+  arrived = candidates_of(@history, @permit, @known.basis, @today)
+  if not arrived.any(one => not one.is_new and one.retraction is not none) { return none }
+  if not arrived.any(one => one.is_new and one.retraction is none) { return none }
 
-  deeds = deeds_of(@history, @told_under)
+  all = in_applying_order(arrived)
+  deeds = deeds_of(@history, @told_under, all)
   periods_from = if @known.periods is none { none } else { @told_under.periods_from }
   replacements.find(all, deeds, first_day_seen(all, deeds, periods_from, @told_since(@known.basis)))
 }

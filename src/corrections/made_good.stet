@@ -70,8 +70,7 @@ fn was_in_the_right(
 data Search { held: View, candidates: List<Candidate>, from: time.Date, today: time.Date }
 
 fn Search.new(take held: View, all: [Candidate], from: time.Date, today: time.Date) -> Search {
-  var standing = all.filter(one => one.retraction is none)
-  standing.sort_by(one => one.date)
+  standing = in_applying_order(all.filter(one => one.retraction is none))
   Search { held, candidates: standing, from, today }
 }
 

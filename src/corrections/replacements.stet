@@ -21,9 +21,9 @@ pub data Outline { place: Values?, details: Values }
 // An effect, less all that's hidden. An update has none for a field that it leaves alone.
 pub type Deed = register(Outline) | move(place: Values?) | update(List<Text??>) | deregister
 
-// Returns the deed at each position of the history.
-pub fn deeds_of(history: History, permit: Permit) -> List<Deed> {
-  history.entries.map(entry => deed_of(entry.change.effect.value, permit))
+// Returns a deed for each candidate, in the same order.
+pub fn deeds_of(history: History, permit: Permit, candidates: [Candidate]) -> List<Deed> {
+  candidates.map(one => deed_of(history.entries[one.position].change.effect.value, permit))
 }
 
 pub fn deed_of(effect: Effect, permit: Permit) -> Deed {
@@ -97,15 +97,14 @@ pub data Replacements {
   count_at_retraction: Size,
 }
 
-// The candidates are in the order that they arrived. A day before `first_day` needn't keep its
-// view.
+// The candidates are in the order that they apply, each with its deed. A day before `first_day`
+// needn't keep its view.
 pub fn find(candidates: [Candidate], deeds: [Deed], first_day: time.Date?) -> Replacements {
-  in_order = candidates.sorted_by(candidate => candidate.date)
-  told = positions_of(in_order, candidate => not candidate.is_new)
-  last_day = in_order.last_where(candidate => not candidate.is_new)?.date
-  var story = Story { candidates: in_order, deeds, chosen: Set.of(told), first_day, timely: told }
+  told = positions_of(candidates, candidate => not candidate.is_new)
+  last_day = candidates.last_where(candidate => not candidate.is_new)?.date
+  var story = Story { candidates, deeds, chosen: Set.of(told), first_day, timely: told }
 
-  arrivals = positions_of(candidates, candidate => candidate.is_new)
+  arrivals = positions_of(candidates, candidate => candidate.is_new).sorted()
   for round in arrivals.chunks(round_size(candidates.size)) {
     // A replacement may come a batch before its retraction. It has to be found before the next
     // change is looked at, or that would seem to be news that came first.
@@ -131,18 +130,22 @@ pub fn find(candidates: [Candidate], deeds: [Deed], first_day: time.Date?) -> Re
 // Returns the first day whose view a replacement has to keep. It may alter the days before the
 // office's periods, or else the date of the first registration, unless that would move `since`.
 pub fn first_day_seen(
-  all: [Candidate],
+  candidates: [Candidate],
   deeds: [Deed],
   periods_from: time.Date?,
   since: time.Date?,
 ) -> time.Date? {
-  start = periods_from else first_registration(all, deeds)
+  start = periods_from else first_registration(candidates, deeds)
   min(try start, try day_before(try since))
 }
 
 // Returns the date of the first registration, as it was or as it's been mended, whichever is later.
-fn first_registration(all: [Candidate], deeds: [Deed]) -> time.Date? {
-  registrations = all.filter(one => deeds[one.position] is :register(_))
+fn first_registration(candidates: [Candidate], deeds: [Deed]) -> time.Date? {
+  var registrations = List<Candidate>()
+  for at, deed in deeds {
+    if deed is :register(_) { registrations.push(candidates[at]) }
+  }
+
   was = registrations.filter(one => not one.is_new).map(one => one.date)
   now = registrations.filter(one => one.retraction is none).map(one => one.date)
   max(try was.min(), try now.min())
@@ -232,7 +235,7 @@ fn Story.add_unseen(edit self, is_wanted: fn(Candidate) -> Bool) -> Int {
   var states = Map<Size, Outline?>(), state: Outline? = none
   for at, candidate in @candidates {
     if @has(candidate) {
-      @deeds[candidate.position].apply(edit state)
+      @deeds[at].apply(edit state)
     } else if is_wanted(candidate) {
       states[at] = state
     }
@@ -240,7 +243,7 @@ fn Story.add_unseen(edit self, is_wanted: fn(Candidate) -> Bool) -> Int {
 
   var later = List<Size>(), count = 0
   for at, candidate in reverse @candidates {
-    if states.get(at) is some(before) and not @is_seen(candidate, before, later) {
+    if states.get(at) is some(before) and not @is_seen(at, before, later) {
       @chosen.add(candidate.position)
       count += 1
     }
@@ -261,31 +264,31 @@ fn Story.drop_unseen(edit self, is_unwanted: fn(Candidate) -> Bool) -> List<Size
   var dropped = List<Size>(), state: Outline? = none
   while later.pop() is some(at) {
     candidate = @candidates[at]
-    if is_unwanted(candidate) and not @is_seen(candidate, state, later) {
+    if is_unwanted(candidate) and not @is_seen(at, state, later) {
       @chosen.swap_remove(candidate.position)
       dropped.push(candidate.position)
     } else {
-      @deeds[candidate.position].apply(edit state)
+      @deeds[at].apply(edit state)
     }
   }
 
   dropped
 }
 
-// Whether some day ends with another view if this candidate is chosen than if it isn't. `later` has
-// the indexes of the chosen ones that apply after it, with the last first.
-fn Story.is_seen(self, candidate: Candidate, before: Outline?, later: [Size]) -> Bool {
+// Whether some day ends with another view if the candidate at this index is chosen than if it
+// isn't. `later` has the indexes of the chosen ones that apply after it, with the last first.
+fn Story.is_seen(self, at: Size, before: Outline?, later: [Size]) -> Bool {
   var with_it = copy before, without_it = copy before
-  var day = max(candidate.date, @first_day else candidate.date)
-  @deeds[candidate.position].apply(edit with_it)
-  for at in reverse later {
-    next = @candidates[at]
+  var day = max(@candidates[at].date, @first_day else @candidates[at].date)
+  @deeds[at].apply(edit with_it)
+  for next in reverse later {
+    next_day = @candidates[next].date
     if with_it == without_it { return false }
-    if day < next.date and not look_alike(with_it, without_it) { return true }
+    if day < next_day and not look_alike(with_it, without_it) { return true }
 
-    day = max(day, next.date)
-    @deeds[next.position].apply(edit with_it)
-    @deeds[next.position].apply(edit without_it)
+    day = max(day, next_day)
+    @deeds[next].apply(edit with_it)
+    @deeds[next].apply(edit without_it)
   }
 
   not look_alike(with_it, without_it)

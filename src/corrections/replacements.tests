@@ -21,7 +21,8 @@ fn replacements_of(
     })
   }
 
-  deeds = (told + new).map(change => deed_of(change.effect.value, permit_for(["Au"])))
+  candidates.sort_by(one => one.date)
+  deeds = deeds_of(history_of(told + new), permit_for(["Au"]), candidates)
   find(candidates, deeds, march(first_day))
 }
 
