@@ -4,19 +4,17 @@ import server/scenarios {
   Peers, checkpoint, day, move_clock, power_loss, set_peer, wait, write_file,
 }
 import ./changes { Batch, Change }
+import ./testing/configs { OfficeConfig, au_office, usual_offices }
 import ./testing/samples { move, register, update }
 import ./testing/scenes {
-  FakeOffices, config_text, report, retract, run_once, start_worker, status_of, with_tool,
+  FakeOffices, configure, edit_office, report, retract, run_once, start_worker, status_of,
+  with_tool,
 }
 
 with scenarios, Peers = FakeOffices {}
 
 fn set_periods_from(date: Str) {
-  office = `"name": "au"`
-  write_file(
-    "offices.json",
-    config_text().replace(office, "{office}, \"periods_from\": \"{date}\""),
-  )
+  edit_office(OfficeConfig { ..au_office(), periods_from: date })
 }
 
 // It's 20 March, and the periods begin on the 2nd.
@@ -82,7 +80,7 @@ test "a stay that's over before the office hears of it is history, with no field
 
 test "a move away and back on one day doesn't show in since" {
   with_billing(() => {
-    if each(false, true) { write_file("offices.json", config_text()) }
+    if each(false, true) { configure(usual_offices()) }
     report("1", [register("c1", 1, "Au"), move("c2", 9, "Berg"), move("c3", 9, "Au")])
     expect next_notices() is [notice] and notice.contains(`"since":"2027-03-01"`)
   })
@@ -105,7 +103,7 @@ test "periods begin at midnight on periods_from, and a day that only passes is n
 
 test "ordinary notices follow periods_from as it's added, edited and removed" {
   with_billing(() => {
-    write_file("offices.json", config_text())
+    configure(usual_offices())
     report("1", [register("c1", 1, "Au"), move("c2", 5, "Au", "Weg 2")])
     expect run_once() == 0 and Peers.au.lists.is_empty()
 
@@ -114,7 +112,7 @@ test "ordinary notices follow periods_from as it's added, edited and removed" {
     set_periods_from("2027-03-09")
     expect run_once() == 0 and held_periods() == ["09- Weg 2"]
 
-    write_file("offices.json", config_text())
+    configure(usual_offices())
     expect next_notices() is [last]
       and last == concat([
         `{"household":"h1","kind":"history","correction":false,"since":"2027-03-05",`,
@@ -169,7 +167,7 @@ test "a list whose receipt was lost is emptied too, once periods_from is removed
 
     wait(5s)
     set_peer("au", :ok)
-    write_file("offices.json", config_text())
+    configure(usual_offices())
     expect run_once() == 0
     expect Peers.au.heard == ["arrival", "history"] and held_periods().is_empty()
   })

@@ -4,23 +4,15 @@ import json
 import time
 import server/scenarios { Peers, write_file }
 import ./changes { Batch, Change, Effect, Household, Move, Update }
+import ./testing/configs { OfficeConfig, closed_office }
 import ./testing/samples { address }
-import ./testing/scenes { FakeOffices, catch_up, command, prints, report, retract, with_config }
+import ./testing/scenes { FakeOffices, catch_up, configure, prints, report, retract, with_offices }
 
 with scenarios, Peers = FakeOffices {}
 
-fn config(periods_from: Str) -> Text {
-  rest = """
-    "url": "http://127.0.0.1:9", "territory": [\{"town": "Altdorf"}],
-    "fields": ["street", "members"], "hours": \{"open": []}
-    """
-  """
-    \{"offices": [\{"name": "waste", {rest}, "periods_from": {periods_from}},
-                 \{"name": "school", {rest}}]}
-    """
+fn waste_and_school(periods_from: Str) -> List<OfficeConfig> {
+  [OfficeConfig { ..closed_office("waste"), periods_from }, closed_office("school")]
 }
-
-fn with_periods_from(date: Str, scene: fn()) { with_config(config(date), scene) }
 
 // The digit in a change's id is its household's.
 fn change(id: Str, day: Str, effect: Effect) -> Change {
@@ -54,7 +46,7 @@ fn update(id: Str, day: Str, name: Str, value: Text?) -> Change {
 }
 
 fn with_five_households(scene: fn()) {
-  with_periods_from(`"2026-01-01"`, () => {
+  with_offices(waste_and_school(periods_from: "2026-01-01"), () => {
     report("1", [
       register("r1", "2025-01-01", "Neustadt", "Ring 1", "2"),
       update("u1", "2026-12-01", "members", "3"),
@@ -141,7 +133,7 @@ test "periods follow a corrected registry, and only the office that asks for the
 test "while periods_from is in the future, every list is empty" {
   with_five_households(() => {
     correct_the_registry()
-    write_file("offices.json", config(`"2098-01-01"`))
+    configure(waste_and_school(periods_from: "2098-01-01"))
     prints("view waste", [
       `{"household":"h1","fields":{"street":"Lindenweg 3","members":"3"},"periods":[]}`,
       `{"household":"h2","fields":{"street":"Am Bach 2","members":"1"},"periods":[]}`,
@@ -151,7 +143,7 @@ test "while periods_from is in the future, every list is empty" {
 }
 
 test "a mended typo leaves the periods as they were, and later reports build on it" {
-  with_periods_from(`"2026-01-01"`, () => {
+  with_offices(waste_and_school(periods_from: "2026-01-01"), () => {
     report("1", [register("r1", "2025-01-01", "Altdorf", "Am Bach 2", "2")])
     mended = register("s1", "2025-01-01", "Altdorf", "Am Bach 2", "2", "Meier")
     write_file("data/inbox/2.json", json.encode(Batch { changes: [mended], retractions: ["r1"] }))
@@ -186,22 +178,5 @@ test "a mended typo leaves the periods as they were, and later reports build on 
       "waste: closed, 0 behind, holds 0 households",
       "school: closed, 0 behind, holds 0 households",
     ])
-  })
-}
-
-test "a periods_from that isn't a date is a mistake in the config" {
-  wrong = each(
-    `"2026-02-30"`,
-    `"2026-1-1"`,
-    `"2026-01-01T00:00:00Z"`,
-    `""`,
-    "20260101",
-    "true",
-    "null",
-    "[]",
-  )
-  with_periods_from(wrong, () => {
-    result = command("status")
-    expect result.exit_code == 2 and result.stdout == "" and result.stderr.contains("periods_from")
   })
 }

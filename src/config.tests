@@ -1,21 +1,20 @@
-// Runs the real main with slips in its config. The offices are never open.
+// Runs the real main with slips in its config.
 import server/scenarios { CommandResult, Peers, run_command, write_file }
-import ./testing/scenes { FakeOffices, command, options, run_once, with_config, with_tool }
+import ./testing/configs {
+  AreaConfig, OfficeConfig, au_office, berg_office, closed_office, config_of,
+}
+import ./testing/scenes {
+  FakeOffices, command, configure, options, run_once, with_offices, with_tool,
+}
 
 with scenarios, Peers = FakeOffices {}
 
-const north = `{"town": "Altdorf", "district": "Nord"}`
-
-fn set_area(area: Str) {
-  rest = `"url": "http://127.0.0.1:9", "fields": ["street", "members"], "hours": {"open": []}`
-  write_file(
-    "offices.json",
-    """
-      \{"offices": [
-        \{"name": "waste", "territory": [{area}], {rest}},
-        \{"name": "tax", "territory": [\{"town": "Altdorf"}], {rest}, "periods_from": "2026-01-01"}]}
-      """,
-  )
+fn district_and_town() -> List<OfficeConfig> {
+  north = AreaConfig { town: "Altdorf", district: "Nord" }
+  [
+    OfficeConfig { ..closed_office("waste"), territory: [north] },
+    OfficeConfig { ..closed_office("tax"), periods_from: "2026-01-01" },
+  ]
 }
 
 // `district` is JSON.
@@ -37,8 +36,7 @@ fn report(name: Str, changes: [Text]) {
 }
 
 fn with_three_households(scene: fn()) {
-  with_tool(() => {
-    set_area(north)
+  with_offices(district_and_town(), () => {
     move = `"household": "h1", "type": "move", "date": "2026-09-01"`
     away = `"address": {"town": "Neustadt", "postcode": "91413", "street": "Am Wall 8"}`
     home = address(`"Nord"`, "Am Bach 2")
@@ -78,16 +76,13 @@ fn expect_refusal(arguments: Str, key: Str) {
 }
 
 test "a slip in a district stops every command, whatever the environment says" {
-  (area, key) = each(
-    (`{"town": "Altdorf", "district": null}`, "district"),
-    (`{"town": "Altdorf", "distrikt": "Nord"}`, "distrikt"),
-  )
+  (slip, key) = each((`"district":null`, "district"), (`"distrikt":"Nord"`, "distrikt"))
   with_three_households(() => {
-    set_area(area)
+    write_file("offices.json", config_of(district_and_town()).replace(`"district":"Nord"`, slip))
     report("2", [register(4, `"West"`, "Ring 5")])
     for arguments in ["view waste", "run --once", "status"] { expect_refusal(arguments, key) }
 
-    set_area(north)
+    configure(district_and_town())
     expect command("status") == CommandResult {
       stdout: """
         inbox: 1 waiting, 0 refused
@@ -119,11 +114,19 @@ fn positions_after(text: Str) -> List<Size> {
   positions
 }
 
+// Returns the full config with this JSON in place of the value that begins here.
+fn with_value_at(at: Size, value: Str) -> Text {
+  var end = at + 1
+  while json.find_error(full_config[at..end], from_request: false) is not none { end += 1 }
+  "{full_config[..at]}{value}{full_config[end..]}"
+}
+
 fn expect_wrong_config(text: Str, key: Str) {
-  with_config(full_config, () => {
+  with_tool(() => {
+    write_file("offices.json", full_config)
     expect run_once() == 0
     write_file("offices.json", text)
-    expect_refusal("run --once", key)
+    for arguments in ["run --once", "status", "view waste"] { expect_refusal(arguments, key) }
   })
 }
 
@@ -135,7 +138,43 @@ test "no object in the config takes an unknown key" {
 test "no key in the config takes null" {
   at = each(positions_after(`": `))
   key = full_config[..at - 3].cut_last('"').1 else panic("a key is in quotes")
-  var end = at + 1
-  while json.find_error(full_config[at..end], from_request: false) is not none { end += 1 }
-  expect_wrong_config("{full_config[..at]}null{full_config[end..]}", key)
+  expect_wrong_config(with_value_at(at, "null"), key)
+}
+
+fn expect_wrong_value(key: Str, value: Str) {
+  expect_wrong_config(with_value_at(positions_after("\"{key}\": ")[0], value), key)
+}
+
+test "periods_from has to be a date" {
+  wrong = each(
+    `"2026-02-30"`,
+    `"2026-1-1"`,
+    `"2026-01-01T00:00:00Z"`,
+    `""`,
+    "20260101",
+    "true",
+    "null",
+    "[]",
+  )
+  expect_wrong_value("periods_from", wrong)
+}
+
+test "with_previous has to be true or false" {
+  expect_wrong_value("with_previous", each(`"yes"`, `"true"`, "null", "1", "[]"))
+}
+
+test "a mistake in the config stops the program" {
+  (wrong, message) = each(
+    (
+      config_of([au_office(), OfficeConfig { ..berg_office(), name: "au" }]),
+      "two offices are named au",
+    ),
+    (
+      config_of([OfficeConfig { ..au_office(), url: "ftp://127.0.0.1:9" }]),
+      "the url of the office au",
+    ),
+    (full_config.replace(`"Neustadt"`, `"Neustadt", "distrikt": "Nord"`), "distrikt"),
+    (full_config.replace("09:00", "25:00"), "until"),
+  )
+  expect_wrong_config(wrong, message)
 }

@@ -3,9 +3,10 @@ import server/scenarios {
   Peers, checkpoint, day, move_clock, power_loss, read_file, read_file_bytes, set_disk_fault,
   set_peer, wait, write_file,
 }
+import ./testing/configs { OfficeConfig, tax_office }
 import ./testing/samples { move, register, update }
 import ./testing/scenes {
-  FakeOffices, command, config_text, report, retract, run_once, start_worker, with_tool,
+  FakeOffices, command, edit_office, report, retract, run_once, start_worker, with_tool,
 }
 
 with scenarios, Peers = FakeOffices {}
@@ -69,7 +70,7 @@ test "a field that's struck off the list isn't sent by a retry" {
     report("1", [register("c1", 1, "Au")])
     expect run_once() == 3
 
-    write_file("offices.json", config_text().replace(`["town", "religion"]`, `["town"]`))
+    edit_office(OfficeConfig { ..tax_office(), fields: ["town"] })
     set_peer("tax", :ok)
     since = checkpoint()
     expect run_once() == 0

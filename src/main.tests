@@ -3,9 +3,10 @@ import server/scenarios {
   CommandResult, Peers, checkpoint, day, move_clock, read_file, set_peer, wait, write_file,
 }
 import ./changes { Change }
+import ./testing/configs { OfficeConfig, au_office, towns, usual_offices }
 import ./testing/samples { move, register, update }
 import ./testing/scenes {
-  FakeOffices, command, config_text, report, retract, run_once, start_worker, with_tool,
+  FakeOffices, command, configure, edit_office, report, retract, run_once, start_worker, with_tool,
 }
 
 with scenarios, Peers = FakeOffices {}
@@ -63,20 +64,6 @@ test "the log doesn't show a field's value, even one that gets its batch refused
     log = command("run --once").stderr
     expect log.contains("refused 1.json") and log.contains("took 2.json")
     expect not log.contains("Geheim")
-  })
-}
-
-test "a mistake in the config stops the program" {
-  (right, wrong, message) = each(
-    (`"name": "berg"`, `"name": "au"`, "two offices are named au"),
-    ("http://", "ftp://", "the url of the office au"),
-    (`"town": "Au"`, `"town": "Au", "distrikt": "Nord"`, "distrikt"),
-    ("12:00", "25:00", "until"),
-  )
-  with_tool(() => {
-    write_file("offices.json", config_text().replace(right, wrong))
-    result = command("run --once")
-    expect result.exit_code == 2 and result.stderr.contains(message)
   })
 }
 
@@ -152,12 +139,12 @@ test "an office that's taken out of the config is told nothing, and carries on w
     report("1", [register("c1", 1, "Au")])
     expect run_once() == 0
 
-    write_file("offices.json", `{"offices": []}`)
+    configure([])
     report("2", [move("c2", 1, "Berg")])
     expect run_once() == 0
     expect Peers.au.heard == ["arrival"] and Peers.berg.heard.is_empty()
 
-    write_file("offices.json", config_text())
+    configure(usual_offices())
     expect run_once() == 0
     expect Peers.au.heard == ["arrival", "departure"] and Peers.berg.heard == ["arrival"]
   })
@@ -177,8 +164,7 @@ test "after the territory grows, only a move that the office could see needs a c
     set_peer("au", :ok)
 
     for id in wrong { retract(id, id) }
-    wider = config_text().replace(`[{"town": "Au"}]`, `[{"town": "Au"}, {"town": "Berg"}]`)
-    write_file("offices.json", wider)
+    edit_office(OfficeConfig { ..au_office(), territory: towns(["Au", "Berg"]) })
     expect run_once() == 0
     expect Peers.au.heard == ["arrival", "departure", arrival]
     expect Peers.au.holdings["h1"]["street"] == if wrong.size == 1 { "y" } else { "Weg 1" }
@@ -236,7 +222,7 @@ test "the status shows what's held, behind and unacknowledged, while the worker 
     )
     expect lines[4] == "tax: closed, 2 behind, holds 0 households"
 
-    write_file("offices.json", `{"offices": []}`)
+    configure([])
     expect command("status").stdout
       .contains("berg: not in the config, holds 0 households, delivery 1")
   })

@@ -5,17 +5,18 @@ import server/scenarios {
 }
 import ./changes { Change }
 import ./permit { Fields }
+import ./testing/configs {
+  OfficeConfig, au_office, closed_office, tax_office, towns, usual_offices,
+}
 import ./testing/samples { deregister, move, register, update }
 import ./testing/scenes {
-  FakeOffices, catch_up, command, config_text, report, retract, run_once, start_worker, with_tool,
+  FakeOffices, catch_up, command, configure, edit_office, report, retract, run_once, start_worker,
+  with_offices, with_tool,
 }
 
 with scenarios, Peers = FakeOffices {}
 
-fn config_with(setting: Str = `"with_previous": true`, office: Str = "au") -> Text {
-  name = "\"name\": \"{office}\""
-  config_text().replace(name, "{name}, {setting}")
-}
+fn asking(office: OfficeConfig) -> OfficeConfig { OfficeConfig { ..office, with_previous: true } }
 
 fn deliver(name: Str, changes: [Change]) {
   report(name, changes)
@@ -26,7 +27,7 @@ fn deliver(name: Str, changes: [Change]) {
 fn after_arrival(scene: fn()) {
   with_tool(() => {
     deliver("1", [register("c1", 1, "Au")])
-    write_file("offices.json", config_with())
+    edit_office(asking(au_office()))
     scene()
   })
 }
@@ -34,12 +35,10 @@ fn after_arrival(scene: fn()) {
 fn at(street: Str) -> Fields { Map.of_pairs([("street", copy street), ("name", "Müller")]) }
 
 test "a change says what it replaces, just to an office that asks" {
-  (setting, previous) = each(
-    (`"with_previous": true`, `,"previous":{"street":"Weg 1","name":"Müller"}`),
-    (`"with_previous": false`, ""),
-  )
+  (with_previous, previous) =
+    each((true, `,"previous":{"street":"Weg 1","name":"Müller"}`), (false, ""))
   after_arrival(() => {
-    write_file("offices.json", config_with(setting))
+    edit_office(OfficeConfig { ..au_office(), with_previous })
     since = checkpoint()
     deliver("2", [move("c2", 1, "Au", "Weg 2"), update("c3", 1, "religion", "ev")])
     expect since.outgoing_calls("POST").filter(call => call.peer == "au") is [sent]
@@ -64,7 +63,7 @@ test "a departure has previous, and an arrival hasn't" {
 
 test "with periods, previous has just the fields, and a history notice has none" {
   after_arrival(() => {
-    write_file("offices.json", config_with(`"with_previous": true, "periods_from": "2027-03-01"`))
+    edit_office(OfficeConfig { ..asking(au_office()), periods_from: "2027-03-01" })
     catch_up()
     move_clock(day)
     deliver("2", [move("c2", 2, "Au", "Weg 2")])
@@ -86,7 +85,7 @@ test "a correction shows what the office was wrongly told" {
 
 test "after a closure, previous is from before it" {
   after_arrival(() => {
-    write_file("offices.json", config_with(office: "tax"))
+    edit_office(asking(tax_office()))
     move_clock(3h)
     _ = start_worker()
     for town in ["Berg", "Celle"] {
@@ -131,7 +130,7 @@ test "switching the option on or off sends nothing" {
   after_arrival(() => {
     since = checkpoint()
     catch_up()
-    write_file("offices.json", config_text())
+    configure(usual_offices())
     catch_up()
     expect since.outgoing_calls("POST").is_empty()
   })
@@ -139,10 +138,9 @@ test "switching the option on or off sends nothing" {
 
 test "previous has neither a field that's been struck off, nor one that's been added" {
   after_arrival(() => {
-    config = config_with(office: "tax")
-    write_file("offices.json", config.replace(`["town", "religion"]`, `["town"]`))
+    edit_office(OfficeConfig { ..asking(tax_office()), fields: ["town"] })
     catch_up()
-    write_file("offices.json", config)
+    edit_office(asking(tax_office()))
     catch_up()
     town: Fields = Map.of_pairs([("town", "Au")])
     expect Peers.tax.replaced == [town, town]
@@ -151,12 +149,9 @@ test "previous has neither a field that's been struck off, nor one that's been a
 
 // Au's office has Berg too during the scene, and then loses it.
 fn while_it_has_berg(scene: fn()) {
-  write_file(
-    "offices.json",
-    config_with().replace(`[{"town": "Au"}]`, `[{"town": "Au"}, {"town": "Berg"}]`),
-  )
+  edit_office(OfficeConfig { ..asking(au_office()), territory: towns(["Au", "Berg"]) })
   scene()
-  write_file("offices.json", config_with())
+  edit_office(asking(au_office()))
 }
 
 test "previous shows nothing of a place that the office has lost" {
@@ -197,31 +192,9 @@ test "whatever fails, previous is what the office last took" {
   })
 }
 
-test "with_previous has to be true or false" {
-  value = each(`"yes"`, `"true"`, "null", "1", "[]")
-  after_arrival(() => {
-    write_file("offices.json", config_with("\"with_previous\": {value}"))
-    for arguments in ["status", "run --once", "view au"] {
-      result = command(arguments)
-      expect result.exit_code == 2
-        and result.stdout == ""
-        and result.stderr.contains("with_previous")
-    }
-  })
-}
-
-fn configure_closed_office(settings: Str) {
-  write_file("offices.json", concat([
-    `{"offices": [{"name": "waste", "url": "http://127.0.0.1:9", "hours": {"open": []},`,
-    `"territory": [{"town": "Altdorf"}], "fields": ["street", "members"], `,
-    settings,
-    "}]}",
-  ]))
-}
-
 test "view and status don't show the option" {
-  with_tool(() => {
-    configure_closed_office(`"with_previous": true`)
+  waste = asking(closed_office("waste"))
+  with_offices([waste], () => {
     write_file("data/inbox/1.json", concat([
       `{"changes": [{"id": "r1", "household": "h1", "type": "register", "date": "2025-01-01",`,
       `"address": {"town": "Altdorf", "postcode": "90518", "street": "Am Bach 2"},`,
@@ -233,7 +206,7 @@ test "view and status don't show the option" {
 
     row = `{"household":"h1","fields":{"street":"Lindenweg 3","members":"2"}`
     for value in [true, false] {
-      configure_closed_office("\"with_previous\": {value}")
+      configure([OfficeConfig { ..waste, with_previous: value }])
       expect command("view waste") == CommandResult { stdout: "{row}}\n" }
       expect command("status") == CommandResult {
         stdout: """
@@ -244,7 +217,7 @@ test "view and status don't show the option" {
       }
     }
 
-    configure_closed_office(`"periods_from": "2026-01-01", "with_previous": true`)
+    configure([OfficeConfig { ..waste, periods_from: "2026-01-01" }])
     periods = [
       `{"from":"2026-01-01","through":"2026-08-31","fields":{"street":"Am Bach 2","members":"2"}}`,
       `{"from":"2026-09-01","fields":{"street":"Lindenweg 3","members":"2"}}`,

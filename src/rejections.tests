@@ -1,9 +1,9 @@
 // Runs the real main with an office that can't store some of its notices.
-import server/scenarios { Peers, day, move_clock, power_loss, set_peer, wait, write_file }
+import server/scenarios { Peers, day, move_clock, power_loss, set_peer, wait }
 import ./changes { Change }
 import ./testing/samples { deregister, move, newcomer, register, update }
 import ./testing/scenes {
-  FakeOffices, command, report, retract, run_once, start_worker, status_of, with_tool,
+  FakeOffices, command, configure, report, retract, run_once, start_worker, status_of, with_tool,
 }
 
 with scenarios, Peers = FakeOffices {}
@@ -114,7 +114,7 @@ test "the status leaves out a rejection that needs no notice by now, though no w
     expect status_of("au") == ["au: open, 0 behind, holds 0 households"]
 
     // Nothing says what an office needs if it isn't in the config.
-    write_file("offices.json", `{"offices": []}`)
+    configure([])
     expect status_of("au") == ["au: not in the config, holds 0 households", `au rejected "h1"`]
   })
 }

@@ -4,8 +4,9 @@ import json
 import time
 import server/scenarios { Peers, write_file }
 import ./changes { Batch, Change, Effect, Household, Move, Update }
+import ./testing/configs { OfficeConfig, au_office, berg_office, tax_office, towns }
 import ./testing/samples { address }
-import ./testing/scenes { FakeOffices, config_text, run_once, with_config }
+import ./testing/scenes { FakeOffices, run_once, with_offices }
 
 with scenarios, Peers = FakeOffices {}
 
@@ -44,10 +45,15 @@ fn batch(changes: [Change], retracted: [Str] = []) -> Batch {
 // Each batch is followed by `run --once`. Returns what an office hears that has Altdorf, and the
 // fields `street` and `members`.
 fn heard_after(batches: [Batch], periods_from: Str? = none) -> List<Text> {
-  var terms: Text = `["street", "members"]`
-  if periods_from is some(date) { terms.add(", \"periods_from\": \"{date}\"") }
-  config = config_text().replace(`"Au"`, `"Altdorf"`).replace(`["street", "name"]`, terms)
-  with_config(config, () => {
+  altdorf = OfficeConfig {
+    ..au_office(),
+    territory: towns(["Altdorf"]),
+    fields: ["street", "members"],
+    periods_from,
+  }
+
+  tax = OfficeConfig { ..tax_office(), territory: towns(["Altdorf", "Berg"]) }
+  with_offices([altdorf, berg_office(), tax], () => {
     Peers.au.permitted = ["street", "members"]
     for each_batch in batches {
       write_file("data/inbox/batch.json", json.encode(each_batch))

@@ -1,16 +1,16 @@
 // Runs the real main on retractions that come before their changes.
 import server/scenarios { Peers, write_file }
+import ./testing/configs { OfficeConfig, closed_office }
 import ./testing/samples { move, register }
 import ./testing/scenes {
-  FakeOffices, command, config_text, prints, report, retract, run_once, with_config,
+  FakeOffices, command, prints, report, retract, run_once, with_offices, with_tool,
 }
 
 with scenarios, Peers = FakeOffices {}
 
-const never_open = """
-  \{"offices": [\{"name": "waste", "url": "http://127.0.0.1:9", "territory": [\{"town": "Altdorf"}],
-    "fields": ["street"], "hours": \{"open": []}}]}
-  """
+fn street_office() -> OfficeConfig {
+  OfficeConfig { ..closed_office("waste"), fields: ["street"] }
+}
 
 fn change(id: Str, household: Str, kind: Str, date: Str, street: Str) -> Text {
   """
@@ -36,7 +36,7 @@ fn first_household() -> Text { change("r1", "h1", "register", "2026-01-01", "Lin
 test "a move in a refused batch is retracted when the batch is mended" {
   is_mended_at_once = each(false, true)
   wrong_move = change("m1", "h1", "move", "2026-02-01", "Markt 1")
-  with_config(never_open, () => {
+  with_offices([street_office()], () => {
     write_batch(1, [first_household()])
     write_batch(2, [wrong_move, change("r2", "h2", "register", "2026-02-30", "Am Bach 2")])
     write_batch(3, [], `"m1"`)
@@ -65,7 +65,7 @@ test "a move in a refused batch is retracted when the batch is mended" {
 }
 
 test "each retraction that waits is listed once and in order, unless its batch was refused" {
-  with_config(never_open, () => {
+  with_offices([street_office()], () => {
     write_batch(1, [first_household()], `"z9", "r2", "m5", "f1"`)
     write_batch(2, [], `"m5"`)
     write_batch(3, [
@@ -89,7 +89,7 @@ test "each retraction that waits is listed once and in order, unless its batch w
 
 test "no office hears of a move whose retraction came first" {
   id = "m\"1\n"
-  with_config(config_text(), () => {
+  with_tool(() => {
     report("1", [register("c1", 1, "Au")])
     retract("2", id)
     expect run_once() == 0

@@ -2,42 +2,28 @@
 // Germany.
 import json { Json }
 import server/scenarios {
-  CommandResult, FakeResponse, HostProcess, PeerRequest, Peers, peer_address, run_command,
-  start_command, write_file,
+  CommandResult, FakeResponse, HostProcess, PeerRequest, Peers, run_command, start_command,
+  write_file,
 }
 import ../changes { Batch, Change }
 import ../main
+import ./configs { OfficeConfig, config_of, usual_offices }
 
 pub const options = "--config offices.json --data data"
 
-fn office(name: Str, towns: Str, fields: Str, hours: Str) -> Text {
-  """
-    \{"name": "{name}", "url": "{peer_address(name)}", "territory": {towns}, "fields": {fields},
-     "hours": \{"open": [{hours}]}}
-    """
-}
-
-// Au and Berg each have a waste office that's always open. They share a tax office, which is open
-// on Monday and Wednesday mornings.
-pub fn config_text() -> Text {
-  always = """
-    \{"days": ["mon", "tue", "wed", "thu", "fri", "sat", "sun"], "from": "00:00", "until": "00:00"}
-    """
-  mornings = `{"days": ["mon", "wed"], "from": "08:00", "until": "12:00"}`
-  offices = [
-    office("au", `[{"town": "Au"}]`, `["street", "name"]`, always),
-    office("berg", `[{"town": "Berg"}]`, `["street", "name"]`, always),
-    office("tax", `[{"town": "Au"}, {"town": "Berg"}]`, `["town", "religion"]`, mornings),
-  ]
-  "\{\"offices\": [{offices.join(",")}]}"
-}
-
 // The program only runs when the scene gives a command.
-pub fn with_config(config: Str, scene: fn()) {
-  scenarios.run(main.main, autostart: false, files: [("offices.json", config)], scene)
+pub fn with_offices(offices: [OfficeConfig], scene: fn()) {
+  scenarios.run(main.main, autostart: false, files: [("offices.json", config_of(offices))], scene)
 }
 
-pub fn with_tool(scene: fn()) { with_config(config_text(), scene) }
+pub fn with_tool(scene: fn()) { with_offices(usual_offices(), scene) }
+
+pub fn configure(offices: [OfficeConfig]) { write_file("offices.json", config_of(offices)) }
+
+// Configures the usual offices, with this in place of the one of its name.
+pub fn edit_office(edited: OfficeConfig) {
+  configure(usual_offices().map(office => if office.name == edited.name { edited } else { office }))
+}
 
 pub fn command(arguments: Str) -> CommandResult { run_command("{options} {arguments}") }
 
