@@ -1,9 +1,6 @@
 // Runs the real main while Au's office has periods.
 import json
-import server/scenarios {
-  Peers, checkpoint, day, move_clock, power_loss, set_peer, wait, write_file,
-}
-import ./changes { Batch, Change }
+import server/scenarios { Peers, checkpoint, day, move_clock, power_loss, set_peer, wait }
 import ./testing/configs { OfficeConfig, au_office, usual_offices }
 import ./testing/samples { move, register, update }
 import ./testing/scenes {
@@ -190,16 +187,11 @@ test "whatever fails, the office hears of a past absence once" {
 
 // ## Mends
 
-// Reports the changes in place of the one with this id.
-fn mend(name: Str, id: Str, changes: [Change]) {
-  write_file("data/inbox/{name}.json", json.encode(Batch { changes, retractions: [id] }))
-}
-
 test "a move after a mend that sent nothing is ordinary news" {
   with_billing(() => {
     report("1", [register("r1", 1, "Au")])
     expect run_once() == 0
-    mend("2", "r1", [register("r2", 1, "Au")])
+    report("2", [register("r2", 1, "Au")], retractions: ["r1"])
     expect next_notices().is_empty()
 
     report("3", [move("m1", 9, "Au", "Weg 2")])
@@ -221,7 +213,7 @@ test "so is a late report in the mend's own batch, after a mended date before pe
   with_billing(() => {
     report("1", [register("r1", 1, "Au"), move("m1", 9, "Au", "Weg 2")])
     expect run_once() == 0
-    mend("2", "r1", [register("r2", 2, "Au"), update("u1", 5, "name", "Maier")])
+    report("2", [register("r2", 2, "Au"), update("u1", 5, "name", "Maier")], retractions: ["r1"])
     expect run_once() == 0 and Peers.au.heard == ["arrival", "change"]
   })
 }
@@ -230,7 +222,7 @@ test "so is a move that was held for later when the mend came" {
   with_billing(() => {
     report("1", [register("r1", 1, "Au"), move("m1", 21, "Berg")])
     expect run_once() == 0
-    mend("2", "r1", [register("r2", 1, "Au")])
+    report("2", [register("r2", 1, "Au")], retractions: ["r1"])
     expect next_notices().is_empty()
 
     move_clock(day)
@@ -246,7 +238,7 @@ test "so is a move after a mend that came while the receipt was missing" {
 
     wait(5s)
     set_peer("au", :ok)
-    mend("2", "r1", [register("r2", 1, "Au")])
+    report("2", [register("r2", 1, "Au")], retractions: ["r1"])
     report("3", [move("m1", 9, "Berg")])
     expect run_once() == 0 and Peers.au.heard == ["arrival", "departure"]
   })
@@ -256,7 +248,7 @@ test "retracting what mended a change is a correction" {
   with_billing(() => {
     report("1", [register("r1", 1, "Au")])
     expect run_once() == 0
-    mend("2", "r1", [register("r2", 1, "Au")])
+    report("2", [register("r2", 1, "Au")], retractions: ["r1"])
     expect next_notices().is_empty()
 
     retract("3", "r2")

@@ -1,11 +1,7 @@
 // Runs the real main's commands for an office that has periods, and is never open.
-import format
-import json
-import time
-import server/scenarios { Peers, write_file }
-import ./changes { Batch, Change, Effect, Household, Move, Update }
+import server/scenarios { Peers }
 import ./testing/configs { OfficeConfig, closed_office }
-import ./testing/samples { address }
+import ./testing/samples { about, deregister_on, move_on, register_on, update_on }
 import ./testing/scenes { FakeOffices, catch_up, configure, prints, report, retract, with_offices }
 
 with scenarios, Peers = FakeOffices {}
@@ -14,56 +10,34 @@ fn waste_and_school(periods_from: Str) -> List<OfficeConfig> {
   [OfficeConfig { ..closed_office("waste"), periods_from }, closed_office("school")]
 }
 
-// The digit in a change's id is its household's.
-fn change(id: Str, day: Str, effect: Effect) -> Change {
-  date = time.Date.parse(day) else panic("it's a date")
-  Change { id, household: "h{id[1..2]}", date, effect: format.Flat(effect) }
-}
-
-fn register(
-  id: Str,
-  day: Str,
-  town: Str,
-  street: Str,
-  members: Str,
-  name: Str = "Maier",
-) -> Change {
-  var household = Household { address: address(town, street) }
-  household.details["members"] = members
-  household.details["name"] = name
-  household.details["religion"] = "rk"
-  change(id, day, :register(household))
-}
-
-fn move(id: Str, day: Str, town: Str, street: Str) -> Change {
-  change(id, day, :move(Move { address: address(town, street) }))
-}
-
-fn update(id: Str, day: Str, name: Str, value: Text?) -> Change {
-  var update = Update { details: Map() }
-  update.details[name] = value
-  change(id, day, :update(update))
-}
-
 fn with_five_households(scene: fn()) {
   with_offices(waste_and_school(periods_from: "2026-01-01"), () => {
-    report("1", [
-      register("r1", "2025-01-01", "Neustadt", "Ring 1", "2"),
-      update("u1", "2026-12-01", "members", "3"),
-      move("m1", "2026-09-01", "Altdorf", "Lindenweg 3"),
-      register("r2", "2020-05-05", "Altdorf", "Am Bach 2", "1"),
-      update("u2", "2026-04-01", "religion", none),
-      move("m2", "2099-01-01", "Neustadt", "Ring 2"),
-      register("r3", "2026-02-01", "Altdorf", "Markt 5", "4"),
-      move("m3", "2026-03-01", "Neustadt", "Ring 3"),
-      move("n3", "2026-03-02", "Altdorf", "Markt 5"),
-      change("d3", "2026-07-01", :deregister),
-      register("r4", "2025-06-01", "Altdorf", "Markt 6", "1"),
-      move("m4", "2026-01-01", "Neustadt", "Ring 4"),
-      register("r5", "2025-06-01", "Neustadt", "Ring 5", "2"),
-      move("m5", "2026-05-10", "Altdorf", "Markt 7"),
-      move("n5", "2026-05-11", "Neustadt", "Ring 5"),
+    h1 = about("h1", [
+      register_on("r1", "2025-01-01", "Neustadt", "Ring 1", "2"),
+      update_on("u1", "2026-12-01", "members", "3"),
+      move_on("m1", "2026-09-01", "Altdorf", "Lindenweg 3"),
     ])
+    h2 = about("h2", [
+      register_on("r2", "2020-05-05", "Altdorf", "Am Bach 2", "1"),
+      update_on("u2", "2026-04-01", "religion", none),
+      move_on("m2", "2099-01-01", "Neustadt", "Ring 2"),
+    ])
+    h3 = about("h3", [
+      register_on("r3", "2026-02-01", "Altdorf", "Markt 5", "4"),
+      move_on("m3", "2026-03-01", "Neustadt", "Ring 3"),
+      move_on("n3", "2026-03-02", "Altdorf", "Markt 5"),
+      deregister_on("d3", "2026-07-01"),
+    ])
+    h4 = about("h4", [
+      register_on("r4", "2025-06-01", "Altdorf", "Markt 6", "1"),
+      move_on("m4", "2026-01-01", "Neustadt", "Ring 4"),
+    ])
+    h5 = about("h5", [
+      register_on("r5", "2025-06-01", "Neustadt", "Ring 5", "2"),
+      move_on("m5", "2026-05-10", "Altdorf", "Markt 7"),
+      move_on("n5", "2026-05-11", "Neustadt", "Ring 5"),
+    ])
+    report("1", h1 + h2 + h3 + h4 + h5)
     catch_up()
     scene()
   })
@@ -95,15 +69,12 @@ test "a household is behind if just its periods differ" {
 }
 
 fn correct_the_registry() {
-  write_file("data/inbox/2.json", json.encode(Batch {
-    changes: [
-      move("m1b", "2026-06-01", "Altdorf", "Lindenweg 3"),
-      move("o2", "2026-08-08", "Neustadt", "Ring 9"),
-      move("p2", "2026-08-08", "Altdorf", "Am Bach 2"),
-    ],
-    retractions: ["m1", "m3", "m4", "m5"],
-  }))
-
+  earlier = move_on("m1b", "2026-06-01", "Altdorf", "Lindenweg 3")
+  away_and_back = about("h2", [
+    move_on("o2", "2026-08-08", "Neustadt", "Ring 9"),
+    move_on("p2", "2026-08-08", "Altdorf", "Am Bach 2"),
+  ])
+  report("2", [earlier] + away_and_back, retractions: ["m1", "m3", "m4", "m5"])
   catch_up()
 }
 
@@ -144,16 +115,16 @@ test "while periods_from is in the future, every list is empty" {
 
 test "a mended typo leaves the periods as they were, and later reports build on it" {
   with_offices(waste_and_school(periods_from: "2026-01-01"), () => {
-    report("1", [register("r1", "2025-01-01", "Altdorf", "Am Bach 2", "2")])
-    mended = register("s1", "2025-01-01", "Altdorf", "Am Bach 2", "2", "Meier")
-    write_file("data/inbox/2.json", json.encode(Batch { changes: [mended], retractions: ["r1"] }))
+    report("1", [register_on("r1", "2025-01-01", "Altdorf", "Am Bach 2", "2")])
+    mended = register_on("s1", "2025-01-01", "Altdorf", "Am Bach 2", "2", "Meier")
+    report("2", [mended], retractions: ["r1"])
     catch_up()
     prints("view waste", [
       `{"household":"h1","fields":{"street":"Am Bach 2","members":"2"},"periods":[`,
       `  {"from":"2026-01-01","fields":{"street":"Am Bach 2","members":"2"}}]}`,
     ])
 
-    report("3", [move("m1", "2026-09-01", "Altdorf", "Lindenweg 3")])
+    report("3", [move_on("m1", "2026-09-01", "Altdorf", "Lindenweg 3")])
     catch_up()
     prints("view waste", [
       `{"household":"h1","fields":{"street":"Lindenweg 3","members":"2"},"periods":[`,
@@ -161,7 +132,7 @@ test "a mended typo leaves the periods as they were, and later reports build on 
       `  {"from":"2026-09-01","fields":{"street":"Lindenweg 3","members":"2"}}]}`,
     ])
 
-    report("4", [update("u1", "2026-03-01", "members", "3")])
+    report("4", [update_on("u1", "2026-03-01", "members", "3")])
     catch_up()
     prints("view waste", [
       `{"household":"h1","fields":{"street":"Lindenweg 3","members":"3"},"periods":[`,

@@ -3,8 +3,9 @@ import server/scenarios { CommandResult, Peers, run_command, write_file }
 import ./testing/configs {
   AreaConfig, OfficeConfig, au_office, berg_office, closed_office, config_of,
 }
+import ./testing/samples { newcomer }
 import ./testing/scenes {
-  FakeOffices, command, configure, options, run_once, with_offices, with_tool,
+  FakeOffices, catch_up, command, configure, options, report, run_once, with_offices, with_tool,
 }
 
 with scenarios, Peers = FakeOffices {}
@@ -17,37 +18,28 @@ fn district_and_town() -> List<OfficeConfig> {
   ]
 }
 
-// `district` is JSON.
-fn address(district: Str, street: Str) -> Text {
+// This is written out, since the batches that `report` writes have no nulls.
+const three_households = """
+  \{"changes": [
+    \{"id": "r1", "household": "h1", "type": "register", "date": "2025-01-01",
+     "address": \{"town": "Altdorf", "district": "Nord", "postcode": "90518", "street": "Am Bach 2"},
+     "details": \{"members": "2", "name": "Maier"}},
+    \{"id": "r2", "household": "h2", "type": "register", "date": "2025-01-01",
+     "address": \{"town": "Altdorf", "district": "West", "postcode": "90518", "street": "Lindenweg 3"},
+     "details": \{"members": "2", "name": "Maier"}},
+    \{"id": "r3", "household": "h3", "type": "register", "date": "2025-01-01",
+     "address": \{"town": "Altdorf", "district": null, "postcode": "90518", "street": "Markt 1"},
+     "details": \{"members": "2", "name": "Maier"}},
+    \{"id": "m1", "household": "h1", "type": "move", "date": "2026-09-01",
+     "address": \{"town": "Neustadt", "postcode": "91413", "street": "Am Wall 8"}},
+    \{"id": "m2", "household": "h1", "type": "move", "date": "2026-09-01",
+     "address": \{"town": "Altdorf", "district": "Nord", "postcode": "90518", "street": "Am Bach 2"}}]}
   """
-    "address": \{"town": "Altdorf", "district": {district}, "postcode": "90518", "street": "{street}"}
-    """
-}
-
-fn register(number: Int, district: Str, street: Str) -> Text {
-  """
-    \{"id": "r{number}", "household": "h{number}", "type": "register", "date": "2025-01-01",
-     {address(district, street)}, "details": \{"members": "2", "name": "Maier"}}
-    """
-}
-
-fn report(name: Str, changes: [Text]) {
-  write_file("data/inbox/{name}.json", "\{\"changes\": [{changes.join(",")}]}")
-}
 
 fn with_three_households(scene: fn()) {
   with_offices(district_and_town(), () => {
-    move = `"household": "h1", "type": "move", "date": "2026-09-01"`
-    away = `"address": {"town": "Neustadt", "postcode": "91413", "street": "Am Wall 8"}`
-    home = address(`"Nord"`, "Am Bach 2")
-    report("1", [
-      register(1, `"Nord"`, "Am Bach 2"),
-      register(2, `"West"`, "Lindenweg 3"),
-      register(3, "null", "Markt 1"),
-      "\{\"id\": \"m1\", {move}, {away}}",
-      "\{\"id\": \"m2\", {move}, {home}}",
-    ])
-    expect command("run --once") is CommandResult { exit_code: 0, stdout: "", .. }
+    write_file("data/inbox/1.json", three_households)
+    catch_up()
     scene()
   })
 }
@@ -79,7 +71,7 @@ test "a slip in a district stops every command, whatever the environment says" {
   (slip, key) = each((`"district":null`, "district"), (`"distrikt":"Nord"`, "distrikt"))
   with_three_households(() => {
     write_file("offices.json", config_of(district_and_town()).replace(`"district":"Nord"`, slip))
-    report("2", [register(4, `"West"`, "Ring 5")])
+    report("2", [newcomer("h4", "Altdorf")])
     for arguments in ["view waste", "run --once", "status"] { expect_refusal(arguments, key) }
 
     configure(district_and_town())

@@ -1,5 +1,4 @@
-import format
-import ./changes { Change, Effect, Update }
+import ./changes { Change }
 import ./testing/samples {
   caught_up_on, deregister, history_of, march, move, permit_for, register, update,
 }
@@ -167,11 +166,9 @@ test "a field that's added to the list isn't a correction for what was retracted
 
 test "a field that has been struck off doesn't decide whether a notice is a correction" {
   // The name's removal was hidden then, and the religion is hidden now.
-  var removal = Update { details: Map() }
-  removal.details["name"] = none
   var history = history_of([
     register("c1", 1, "Au"),
-    Change { ..deregister("c2", 5), effect: format.Flat(Effect.update(removal)) },
+    update("c2", 5, "name", none),
     update("c3", 5, "religion", "ev"),
   ])
   earlier = Permit { ..permit_for(["Au"]), fields: ["street", "religion"] }

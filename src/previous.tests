@@ -1,14 +1,12 @@
 // Runs the real main while Au's office asks what each notice replaces.
 import json
-import server/scenarios {
-  CommandResult, Peers, checkpoint, day, move_clock, set_peer, wait, write_file,
-}
+import server/scenarios { CommandResult, Peers, checkpoint, day, move_clock, set_peer, wait }
 import ./changes { Change }
 import ./permit { Fields }
 import ./testing/configs {
   OfficeConfig, au_office, closed_office, tax_office, towns, usual_offices,
 }
-import ./testing/samples { deregister, move, register, update }
+import ./testing/samples { deregister, move, move_on, register, register_on, update }
 import ./testing/scenes {
   FakeOffices, catch_up, command, configure, edit_office, report, retract, run_once, start_worker,
   with_offices, with_tool,
@@ -195,14 +193,11 @@ test "whatever fails, previous is what the office last took" {
 test "view and status don't show the option" {
   waste = asking(closed_office("waste"))
   with_offices([waste], () => {
-    write_file("data/inbox/1.json", concat([
-      `{"changes": [{"id": "r1", "household": "h1", "type": "register", "date": "2025-01-01",`,
-      `"address": {"town": "Altdorf", "postcode": "90518", "street": "Am Bach 2"},`,
-      `"details": {"members": "2", "name": "Meier"}},`,
-      `{"id": "m1", "household": "h1", "type": "move", "date": "2026-09-01",`,
-      `"address": {"town": "Altdorf", "postcode": "90518", "street": "Lindenweg 3"}}]}`,
-    ]))
-    expect command("run --once") is CommandResult { exit_code: 0, stdout: "", .. }
+    report("1", [
+      register_on("r1", "2025-01-01", name: "Meier"),
+      move_on("m1", "2026-09-01", "Altdorf", "Lindenweg 3"),
+    ])
+    catch_up()
 
     row = `{"household":"h1","fields":{"street":"Lindenweg 3","members":"2"}`
     for value in [true, false] {

@@ -1,40 +1,24 @@
 // Runs the real main through stories that end in a notice, and looks at its `correction`.
-import format
 import json
-import time
 import server/scenarios { Peers, write_file }
-import ./changes { Batch, Change, Effect, Household, Move, Update }
+import ./changes { Batch, Change }
 import ./testing/configs { OfficeConfig, au_office, berg_office, tax_office, towns }
-import ./testing/samples { address }
+import ./testing/samples { deregister_on, move_on, register_on, update_on }
 import ./testing/scenes { FakeOffices, run_once, with_offices }
 
 with scenarios, Peers = FakeOffices {}
 
-fn change(id: Str, day: Str, effect: Effect) -> Change {
-  date = time.Date.parse(day) else panic("it's a date")
-  Change { id, household: "h1", date, effect: format.Flat(effect) }
+fn registration() -> Change { register_on("r1", "2025-01-01") }
+
+fn set_members(id: Str, day: Str, members: Text) -> Change {
+  update_on(id, day, "members", members)
 }
 
-fn register(id: Str, day: Str = "2025-01-01", members: Str = "2", name: Str = "Maier") -> Change {
-  var household = Household { address: address("Altdorf", "Am Bach 2") }
-  household.details["members"] = members
-  household.details["name"] = name
-  change(id, day, :register(household))
+fn departure(id: Str, day: Str = "2026-09-01") -> Change {
+  move_on(id, day, "Neustadt", "Am Wall 8")
 }
 
-fn move(id: Str, day: Str, town: Str, street: Str) -> Change {
-  change(id, day, :move(Move { address: address(town, street) }))
-}
-
-fn set_members(id: Str, day: Str, members: Str) -> Change {
-  var update = Update { details: Map() }
-  update.details["members"] = members
-  change(id, day, :update(update))
-}
-
-fn departure(id: Str, day: Str = "2026-09-01") -> Change { move(id, day, "Neustadt", "Am Wall 8") }
-
-fn way_back(id: Str, day: Str) -> Change { move(id, day, "Altdorf", "Am Bach 2") }
+fn way_back(id: Str, day: Str) -> Change { move_on(id, day, "Altdorf", "Am Bach 2") }
 
 fn batch(changes: [Change], retracted: [Str] = []) -> Batch {
   var batch = Batch { changes }
@@ -69,13 +53,13 @@ fn heard_after(batches: [Batch], periods_from: Str? = none) -> List<Text> {
 // The office takes h1's arrival, and then `wrong`. That's retracted after `late`, in the same batch
 // or the next.
 fn heard_after_late(wrong: Change, late: [Change]) -> List<Text> {
-  told: List<Batch> = [batch([register("r1")]), batch([wrong])]
+  told: List<Batch> = [batch([registration()]), batch([wrong])]
   if each(false, true) { return heard_after(told + [batch(late, [wrong.id])]) }
   heard_after(told + [batch(late), batch([], [wrong.id])])
 }
 
 test "an earlier month away doesn't make a retracted departure true" {
-  late = [move("m2", "2025-03-01", "Burgthann", "Ring 1"), way_back("m3", "2025-04-01")]
+  late = [move_on("m2", "2025-03-01", "Burgthann", "Ring 1"), way_back("m3", "2025-04-01")]
   expect heard_after_late(departure("m1"), late) == ["arrival", "departure", "correcting arrival"]
 }
 
@@ -93,7 +77,7 @@ test "an absence makes it true if it includes the date that the office was told,
     ("2026-10-01", "2026-11-01", "arrival"),
   )
   expect heard_after([
-    batch([register("r1")]),
+    batch([registration()]),
     batch([departure("m1")]),
     batch([departure("m2", out), way_back("m3", back)], ["m1"]),
   ]) == ["arrival", "departure", arrival]
@@ -101,27 +85,27 @@ test "an absence makes it true if it includes the date that the office was told,
 
 // ## Mends
 
-fn mend(day: Str = "2025-01-01") -> Batch { batch([register("r2", day, name: "Meier")], ["r1"]) }
+fn mend(day: Str = "2025-01-01") -> Batch { batch([register_on("r2", day, name: "Meier")], ["r1"]) }
 
 fn with_and_without_periods() -> Str? { each(none, "2026-01-01") }
 
 test "a retracted departure is corrected after a mended name or date" {
-  wrong = each(departure("m1"), change("m1", "2026-09-01", :deregister))
+  wrong = each(departure("m1"), deregister_on("m1", "2026-09-01"))
   day = each("2025-01-01", "2025-02-01", "2024-12-01")
-  story = [batch([register("r1")]), batch([wrong]), mend(day), batch([], ["m1"])]
+  story = [batch([registration()]), batch([wrong]), mend(day), batch([], ["m1"])]
   expect heard_after(story, with_and_without_periods())
     == ["arrival", "departure", "correcting arrival"]
 }
 
 test "so it is if the mend comes in the same batch" {
-  story = [batch([register("r1")]), batch([departure("m1")]), batch(mend().changes, ["r1", "m1"])]
+  story = [batch([registration()]), batch([departure("m1")]), batch(mend().changes, ["r1", "m1"])]
   expect heard_after(story, with_and_without_periods())
     == ["arrival", "departure", "correcting arrival"]
 }
 
 test "a departure's date is corrected after a mend" {
   story = [
-    batch([register("r1")]),
+    batch([registration()]),
     batch([departure("m1")]),
     mend(each("2025-01-01", "2025-02-01")),
     batch([departure("m2", each("2026-10-01", "2026-08-01"))], ["m1"]),
@@ -131,10 +115,10 @@ test "a departure's date is corrected after a mend" {
 
 test "a retracted return is corrected after a mended street outside the territory" {
   story = [
-    batch([register("r1")]),
+    batch([registration()]),
     batch([departure("m1")]),
     batch([way_back("m2", "2026-11-01")]),
-    batch([move("m3", "2026-09-01", "Neustadt", "Am Wall 9")], ["m1"]),
+    batch([move_on("m3", "2026-09-01", "Neustadt", "Am Wall 9")], ["m1"]),
     batch([], ["m2"]),
   ]
   expect heard_after(story, with_and_without_periods())
@@ -143,39 +127,39 @@ test "a retracted return is corrected after a mended street outside the territor
 
 test "a retracted departure is corrected even if the registration was wrong in what the office saw" {
   story = [
-    batch([register("r1")]),
+    batch([registration()]),
     batch([departure("m1")]),
-    batch([register("r2", members: "3")], ["r1"]),
+    batch([register_on("r2", "2025-01-01", members: "3")], ["r1"]),
     batch([], ["m1"]),
   ]
   expect heard_after(story) == ["arrival", "departure", "correcting arrival"]
 }
 
 test "a late report after a mend is ordinary news" {
-  lindenweg = move("m1", "2026-09-01", "Altdorf", "Lindenweg 3")
+  lindenweg = move_on("m1", "2026-09-01", "Altdorf", "Lindenweg 3")
   (held, late) = each(
     (set_members("u1", "2026-12-01", "3"), lindenweg),
     (lindenweg, set_members("u1", "2026-03-01", "3")),
   )
-  story = [batch([register("r1"), held]), mend(each("2025-01-01", "2025-02-01")), batch([late])]
+  story = [batch([registration(), held]), mend(each("2025-01-01", "2025-02-01")), batch([late])]
   expect heard_after(story, with_and_without_periods()) == ["arrival", "change"]
 }
 
 test "so it is if the replacement came a batch before the retraction" {
   story = [
-    batch([register("r1"), set_members("u1", "2026-12-01", "3")]),
+    batch([registration(), set_members("u1", "2026-12-01", "3")]),
     batch(mend().changes),
     batch([], ["r1"]),
-    batch([move("m1", "2026-09-01", "Altdorf", "Lindenweg 3")]),
+    batch([move_on("m1", "2026-09-01", "Altdorf", "Lindenweg 3")]),
   ]
   expect heard_after(story, with_and_without_periods()) == ["arrival", "change"]
 }
 
 test "a date that the office was told isn't mended by reporting another" {
   story = [
-    batch([register("r1"), set_members("u1", "2026-12-01", "3")]),
+    batch([registration(), set_members("u1", "2026-12-01", "3")]),
     batch([set_members("u2", each("2026-11-01", "2026-12-15"), "3")], ["u1"]),
-    batch([move("m1", "2026-09-01", "Altdorf", "Lindenweg 3")]),
+    batch([move_on("m1", "2026-09-01", "Altdorf", "Lindenweg 3")]),
   ]
   expect heard_after(story) == ["arrival", "correcting change"]
 }
@@ -189,17 +173,17 @@ test "an empty list of periods doesn't hide a correction" {
   ending: List<Batch> = each(
     [mend(), batch([], ["m1"])],
     [batch(mend().changes, ["r1", "m1"])],
-    [batch([register("r2", members: "3")], ["r1"]), batch([], ["m1"])],
+    [batch([register_on("r2", "2025-01-01", members: "3")], ["r1"]), batch([], ["m1"])],
     [batch(late), batch([], ["m1"])],
     [batch(late, ["m1"])],
   )
-  expect heard_after([batch([register("r1")]), batch([departure("m1")])] + ending, later_periods())
+  expect heard_after([batch([registration()]), batch([departure("m1")])] + ending, later_periods())
     == ["arrival", "departure", "correcting arrival"]
 }
 
 test "a later return is ordinary news if it comes with a date that's mended before the periods" {
   story = [
-    batch([register("r1")]),
+    batch([registration()]),
     batch([departure("m1")]),
     batch([departure("m2", "2025-03-01"), way_back("m3", "2026-11-01")], ["m1"]),
   ]
@@ -208,7 +192,7 @@ test "a later return is ordinary news if it comes with a date that's mended befo
 
 test "a return is ordinary news once a mended date has left the periods right" {
   story = [
-    batch([register("r1")]),
+    batch([registration()]),
     batch([departure("m1")]),
     batch([departure("m2", "2025-03-01")], ["m1"]),
     batch([way_back("m3", "2025-04-01")]),

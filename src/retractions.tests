@@ -1,7 +1,9 @@
 // Runs the real main on retractions that come before their changes.
+import json
 import server/scenarios { Peers, write_file }
+import ./changes { Batch, Change }
 import ./testing/configs { OfficeConfig, closed_office }
-import ./testing/samples { move, register }
+import ./testing/samples { about, move, move_on, register, register_on }
 import ./testing/scenes {
   FakeOffices, command, prints, report, retract, run_once, with_offices, with_tool,
 }
@@ -12,35 +14,22 @@ fn street_office() -> OfficeConfig {
   OfficeConfig { ..closed_office("waste"), fields: ["street"] }
 }
 
-fn change(id: Str, household: Str, kind: Str, date: Str, street: Str) -> Text {
-  """
-    \{"id": "{id}", "household": "{household}", "type": "{kind}", "date": "{date}",
-     "address": \{"town": "Altdorf", "postcode": "90518", "street": "{street}"}}
-    """
-}
-
-fn write_batch(number: Int, changes: [Text], retractions: Str = "") {
-  write_file(
-    "data/inbox/{number}.json",
-    "\{\"changes\": [{changes.join(",")}], \"retractions\": [{retractions}]}",
-  )
-}
-
 fn run_and_refuse_one() {
   result = command("run --once")
   expect result.exit_code == 0 and result.stdout == "" and result.stderr.count("refused") == 1
 }
 
-fn first_household() -> Text { change("r1", "h1", "register", "2026-01-01", "Lindenweg 3") }
+fn first_household() -> Change { register_on("r1", "2026-01-01", "Altdorf", "Lindenweg 3") }
 
-test "a move in a refused batch is retracted when the batch is mended" {
-  is_mended_at_once = each(false, true)
-  wrong_move = change("m1", "h1", "move", "2026-02-01", "Markt 1")
+test "a move in a refused batch is retracted when the batch is put right" {
+  is_resent_at_once = each(false, true)
+  wrong_move = move_on("m1", "2026-02-01", "Altdorf", "Markt 1")
+  changes = [wrong_move] + about("h2", [register_on("r2", "2026-02-28")])
   with_offices([street_office()], () => {
-    write_batch(1, [first_household()])
-    write_batch(2, [wrong_move, change("r2", "h2", "register", "2026-02-30", "Am Bach 2")])
-    write_batch(3, [], `"m1"`)
-    if not is_mended_at_once {
+    report("1", [first_household()])
+    write_file("data/inbox/2.json", json.encode(Batch { changes }).replace("02-28", "02-30"))
+    report("3", [], retractions: ["m1"])
+    if not is_resent_at_once {
       run_and_refuse_one()
       prints("status", [
         "inbox: 0 waiting, 1 refused",
@@ -50,7 +39,7 @@ test "a move in a refused batch is retracted when the batch is mended" {
       ])
     }
 
-    write_batch(4, [wrong_move, change("r2", "h2", "register", "2026-02-28", "Am Bach 2")])
+    report("4", changes)
     expect run_once() == 0
     prints("view waste", [
       `{"household":"h1","fields":{"street":"Lindenweg 3"}}`,
@@ -66,15 +55,22 @@ test "a move in a refused batch is retracted when the batch is mended" {
 
 test "each retraction that waits is listed once and in order, unless its batch was refused" {
   with_offices([street_office()], () => {
-    write_batch(1, [first_household()], `"z9", "r2", "m5", "f1"`)
-    write_batch(2, [], `"m5"`)
-    write_batch(3, [
-      change("r2", "h2", "register", "2026-01-01", "Am Bach 2"),
-      change("m2", "h2", "move", "2026-03-01", "Markt 1"),
-      change("f1", "h1", "move", "2099-01-01", "Markt 2"),
-      change("f2", "h1", "move", "2099-02-01", "Markt 3"),
+    report("1", [first_household()], retractions: ["z9", "r2", "m5", "f1"])
+    report("2", [], retractions: ["m5"])
+    h2 = about("h2", [
+      register_on("r2", "2026-01-01"),
+      move_on("m2", "2026-03-01", "Altdorf", "Markt 1"),
     ])
-    write_batch(4, [change("m7", "nobody", "move", "2026-03-01", "Markt 4")], `"a1"`)
+    report(
+      "3",
+      h2 + [
+        move_on("f1", "2099-01-01", "Altdorf", "Markt 2"),
+        move_on("f2", "2099-02-01", "Altdorf", "Markt 3"),
+      ],
+    )
+    report("4", about("nobody", [move_on("m7", "2026-03-01", "Altdorf", "Markt 4")]), retractions: [
+      "a1",
+    ])
     run_and_refuse_one()
     prints("status", [
       "inbox: 0 waiting, 1 refused",

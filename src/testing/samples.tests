@@ -12,33 +12,76 @@ pub fn address(town: Str, street: Str = "Weg 1") -> Address {
   Address { town, postcode: "12345", street }
 }
 
-fn change(id: Str, day: Int, effect: Effect) -> Change {
-  Change { id, household: "h1", date: march(day), effect: format.Flat(effect) }
+fn change(id: Str, date: time.Date, effect: Effect) -> Change {
+  Change { id, household: "h1", date, effect: format.Flat(effect) }
 }
+
+// A value of none removes the detail.
+fn setting(name: Str, value: Text?) -> Effect {
+  var update = Update { details: Map() }
+  update.details[name] = value
+  :update(update)
+}
+
+// Returns these changes for another household.
+pub fn about(household: Str, changes: [Change]) -> List<Change> {
+  changes.map(one => Change { ..one, household })
+}
+
+// ## On a day of March 2027, when the simulated clock starts
 
 pub fn register(id: Str, day: Int, town: Str) -> Change {
   var household = Household { address: address(town) }
   household.details["name"] = "Müller"
   household.details["religion"] = "rk"
-  change(id, day, :register(household))
+  change(id, march(day), :register(household))
 }
 
 pub fn move(id: Str, day: Int, town: Str, street: Str = "Weg 1") -> Change {
-  change(id, day, :move(Move { address: address(town, street) }))
+  change(id, march(day), :move(Move { address: address(town, street) }))
 }
 
-pub fn update(id: Str, day: Int, name: Str, value: Str) -> Change {
-  var update = Update { details: Map() }
-  update.details[name] = value
-  change(id, day, :update(update))
+pub fn update(id: Str, day: Int, name: Str, value: Text?) -> Change {
+  change(id, march(day), setting(name, value))
 }
 
-pub fn deregister(id: Str, day: Int) -> Change { change(id, day, :deregister) }
+pub fn deregister(id: Str, day: Int) -> Change { change(id, march(day), :deregister) }
 
 // Another household's registration.
 pub fn newcomer(household: Str, town: Str) -> Change {
   Change { ..register("r-{household}", 1, town), household }
 }
+
+// ## On any date, for stories that take years
+
+fn date_of(text: Str) -> time.Date { time.Date.parse(text) else panic("it's a date") }
+
+pub fn register_on(
+  id: Str,
+  date: Str,
+  town: Str = "Altdorf",
+  street: Str = "Am Bach 2",
+  members: Str = "2",
+  name: Str = "Maier",
+) -> Change {
+  var household = Household { address: address(town, street) }
+  household.details["members"] = members
+  household.details["name"] = name
+  household.details["religion"] = "rk"
+  change(id, date_of(date), :register(household))
+}
+
+pub fn move_on(id: Str, date: Str, town: Str, street: Str) -> Change {
+  change(id, date_of(date), :move(Move { address: address(town, street) }))
+}
+
+pub fn update_on(id: Str, date: Str, name: Str, value: Text?) -> Change {
+  change(id, date_of(date), setting(name, value))
+}
+
+pub fn deregister_on(id: Str, date: Str) -> Change { change(id, date_of(date), :deregister) }
+
+// ## Histories and offices
 
 pub fn history_of(changes: [Change]) -> History {
   var history = History.new()

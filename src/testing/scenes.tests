@@ -5,7 +5,7 @@ import server/scenarios {
   CommandResult, FakeResponse, HostProcess, PeerRequest, Peers, run_command, start_command,
   write_file,
 }
-import ../changes { Batch, Change }
+import ../changes { Batch, Change, Name }
 import ../main
 import ./configs { OfficeConfig, config_of, usual_offices }
 
@@ -46,13 +46,11 @@ pub fn status_of(office: Str) -> List<Text> {
   command("status").stdout.lines().filter(line => line.starts_with(office)).map(line => copy line)
 }
 
-pub fn report(name: Str, changes: [Change]) {
-  write_file("data/inbox/{name}.json", json.encode(Batch { changes }))
+pub fn report(name: Str, changes: [Change], retractions: List<Name> = []) {
+  write_file("data/inbox/{name}.json", json.encode(Batch { changes, retractions }))
 }
 
-pub fn retract(name: Str, id: Str) {
-  write_file("data/inbox/{name}.json", json.encode(Batch { retractions: [id] }))
-}
+pub fn retract(name: Str, id: Str) { report(name, [], retractions: [id]) }
 
 pub data Period { from: Text, through: Text?, fields: Map<Text, Text> }
 
