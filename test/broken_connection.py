@@ -3,15 +3,11 @@
 has used before breaks. A scene can't show that, since its offices get a new one for each call.
 """
 import json
-import os
 import subprocess
-import threading
 import time
 from http.server import BaseHTTPRequestHandler, ThreadingHTTPServer
 
-PORT = int(os.environ["PORT"])
-COMMAND = [os.environ["PROGRAM"], "--config", "offices.json", "--data", "data", "run", "--once"]
-ALWAYS = {"days": "mon tue wed thu fri sat sun".split(), "from": "00:00", "until": "00:00"}
+from harness import PORT, RUN_ONCE, configure, newcomers, office_config, start, submit
 
 calls = []  # The number of each, and how many notices it had.
 
@@ -44,23 +40,12 @@ class Office(BaseHTTPRequestHandler):
         pass
 
 
-def save(path, value):
-    with open(path, "w") as file:
-        json.dump(value, file)
-
-
-threading.Thread(target=ThreadingHTTPServer(("127.0.0.1", PORT), Office).serve_forever,
-                 daemon=True).start()
-save("offices.json", {"offices": [
-    {"name": "waste", "url": f"http://127.0.0.1:{PORT}", "territory": [{"town": "Au"}],
-     "fields": ["street"], "hours": {"open": [ALWAYS]}}]})
+start(ThreadingHTTPServer(("127.0.0.1", PORT), Office))
+configure([office_config("waste")])
 
 # These take two deliveries, one straight after the other.
-os.makedirs("data/inbox")
-save("data/inbox/1.json", {"changes": [
-    {"id": f"c{n}", "household": f"h{n}", "date": "2020-01-01", "type": "register",
-     "address": {"town": "Au", "postcode": "1", "street": "Weg 1"}} for n in range(501)]})
+submit("1", {"changes": newcomers(501)})
 
-exit_codes = [subprocess.run(COMMAND, timeout=120).returncode for _ in range(2)]
+exit_codes = [subprocess.run(RUN_ONCE, timeout=120).returncode for _ in range(2)]
 assert calls == [(1, 500), (2, 1), (2, 0), (3, 1)], calls
 assert exit_codes == [3, 0], exit_codes

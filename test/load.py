@@ -6,25 +6,18 @@ have periods, and the offices of every second town have with_previous.
 Usage: load.py [HOUSEHOLDS]
 """
 import json
-import os
 import random
 import subprocess
 import sys
-import threading
 import time
 
-sys.dont_write_bytecode = True
-sys.path.insert(0, os.path.join(os.path.dirname(__file__), "..", "demo"))
-from offices import serve
+from harness import COMMAND, RUN_ONCE, configure, office_config, offices_server, start, submit
 
 HOUSEHOLDS = int(sys.argv[1]) if len(sys.argv) > 1 else 50_000
-PORT = int(os.environ["PORT"])
-COMMAND = [os.environ["PROGRAM"], "--config", "offices.json", "--data", "data"]
 TOWNS = [f"town{n}" for n in range(10)]
 FIELDS = {"waste": ["street", "members"], "school": ["name", "street", "children"],
           "tax": ["name", "town", "religion"]}
 WITH_PREVIOUS = {f"{kind}-{town}" for kind in FIELDS for town in TOWNS[::2]}
-ALWAYS = {"days": "mon tue wed thu fri sat sun".split(), "from": "00:00", "until": "00:00"}
 
 rng = random.Random(1)
 holdings = {f"{kind}-{town}": {} for kind in FIELDS for town in TOWNS}
@@ -56,21 +49,15 @@ def address():
     return {"town": rng.choice(TOWNS), "postcode": "00101", "street": f"Weg {rng.randrange(999)}"}
 
 
-def submit(name, batch):
-    with open("batch", "w") as file:
-        json.dump(batch, file)
-    os.rename("batch", f"data/inbox/{name}.json")
-
-
 def timed(*arguments):
-    start = time.monotonic()
+    began = time.monotonic()
     output = subprocess.run(COMMAND + list(arguments), check=True, capture_output=True, timeout=600)
-    print(f"{' '.join(arguments)}: {time.monotonic() - start:.1f} s")
+    print(f"{' '.join(arguments)}: {time.monotonic() - began:.1f} s")
     return output.stdout.decode()
 
 
 def kill_while_delivering():
-    worker = subprocess.Popen(COMMAND + ["run", "--once"], stderr=subprocess.DEVNULL)
+    worker = subprocess.Popen(RUN_ONCE, stderr=subprocess.DEVNULL)
     goal = notice_count + HOUSEHOLDS // 4
     while notice_count < goal and worker.poll() is None:
         time.sleep(0.005)
@@ -93,15 +80,11 @@ def expected_periods(before, after):
     return [period for period in periods if period["fields"]]
 
 
-threading.Thread(target=serve(PORT, take).serve_forever, daemon=True).start()
-os.makedirs("data/inbox")
-with open("offices.json", "w") as file:
-    json.dump({"offices": [
-        {"name": f"{kind}-{town}", "url": f"http://127.0.0.1:{PORT}", "territory": [{"town": town}],
-         "fields": fields, "hours": {"open": [ALWAYS]}}
-        | ({"periods_from": "2020-07-01"} if kind == "waste" else {})
-        | ({"with_previous": True} if f"{kind}-{town}" in WITH_PREVIOUS else {})
-        for kind, fields in FIELDS.items() for town in TOWNS]}, file)
+start(offices_server(take))
+configure([office_config(f"{kind}-{town}", town, fields)
+           | ({"periods_from": "2020-07-01"} if kind == "waste" else {})
+           | ({"with_previous": True} if f"{kind}-{town}" in WITH_PREVIOUS else {})
+           for kind, fields in FIELDS.items() for town in TOWNS])
 
 ids = [f"h{n}" for n in range(HOUSEHOLDS)]
 registrations = [

@@ -5,22 +5,14 @@ good time.
 
 Usage: long_history.py [MOVES]
 """
-import json
-import os
 import subprocess
 import sys
-import threading
 import time
 from datetime import date, timedelta
 
-sys.dont_write_bytecode = True
-sys.path.insert(0, os.path.join(os.path.dirname(__file__), "..", "demo"))
-from offices import serve
+from harness import RUN_ONCE, configure, office_config, offices_server, start, submit
 
 MOVES = int(sys.argv[1]) if len(sys.argv) > 1 else 20_000
-PORT = int(os.environ["PORT"])
-COMMAND = [os.environ["PROGRAM"], "--config", "offices.json", "--data", "data", "run", "--once"]
-ALWAYS = {"days": "mon tue wed thu fri sat sun".split(), "from": "00:00", "until": "00:00"}
 FIRST_DAY = date(2020, 1, 1) - timedelta(days=2 * MOVES)
 
 heard = []
@@ -35,25 +27,17 @@ def changes(prefix, days, street="Weg"):
 
 
 def is_correction(title, reported, retracted):
-    batch = {"changes": reported, "retractions": [change["id"] for change in retracted]}
-    with open("data/inbox/batch.json", "w") as file:
-        json.dump(batch, file)
+    submit("batch", {"changes": reported, "retractions": [change["id"] for change in retracted]})
     heard.clear()
-    start = time.monotonic()
-    subprocess.run(COMMAND, check=True, capture_output=True, timeout=30)
-    print(f"{title}: {time.monotonic() - start:.1f} s", flush=True)
+    began = time.monotonic()
+    subprocess.run(RUN_ONCE, check=True, capture_output=True, timeout=30)
+    print(f"{title}: {time.monotonic() - began:.1f} s", flush=True)
     assert heard in ([False, False], [True, True]), title
     return heard[0]
 
 
-server = serve(PORT, lambda _, notice: heard.append(notice["correction"]))
-threading.Thread(target=server.serve_forever, daemon=True).start()
-os.makedirs("data/inbox")
-school = {"name": "school", "url": f"http://127.0.0.1:{PORT}", "territory": [{"town": "Au"}],
-          "fields": ["street"], "hours": {"open": [ALWAYS]}}
-waste = school | {"name": "waste", "periods_from": str(FIRST_DAY)}
-with open("offices.json", "w") as file:
-    json.dump({"offices": [school, waste]}, file)
+start(offices_server(lambda _, notice: heard.append(notice["correction"])))
+configure([office_config("school"), office_config("waste") | {"periods_from": str(FIRST_DAY)}])
 
 first, second, third = (changes(prefix, range(MOVES)) for prefix in "abc")
 late = changes("late", [MOVES], "Gasse")
