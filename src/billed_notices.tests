@@ -1,40 +1,13 @@
 // Runs the real main while Au's office has periods.
-import json
-import server/scenarios { Peers, checkpoint, day, move_clock, power_loss, set_peer, wait }
-import ./testing/configs { OfficeConfig, au_office, usual_offices }
+import server/scenarios { Peers, day, move_clock, power_loss, set_peer, wait }
+import ./testing/configs { usual_offices }
 import ./testing/samples { move, register, update }
 import ./testing/scenes {
-  FakeOffices, configure, edit_office, report, retract, run_once, start_worker, status_of,
-  with_tool,
+  FakeOffices, configure, next_notices, report, retract, run_once, set_periods_from, start_worker,
+  status_of, with_billing,
 }
 
 with scenarios, Peers = FakeOffices {}
-
-fn set_periods_from(date: Str) {
-  edit_office(OfficeConfig { ..au_office(), periods_from: date })
-}
-
-// It's 20 March, and the periods begin on the 2nd.
-fn with_billing(scene: fn()) {
-  with_tool(() => {
-    set_periods_from("2027-03-02")
-    move_clock(day * 19)
-    scene()
-  })
-}
-
-// Catches up, and returns the JSON of the notices that Au's office is sent.
-fn next_notices() -> List<Text> {
-  since = checkpoint()
-  expect run_once() == 0
-  var notices = List<Text>()
-  for call in since.outgoing_calls("POST").filter(call => call.peer == "au") {
-    body = json.parse(call.body)
-    for notice in body.at("notices").items() { notices.push("{notice.json()}") }
-  }
-
-  notices
-}
 
 // The periods that it holds of h1, by their days in March and their streets.
 fn held_periods() -> List<Text> {
@@ -119,20 +92,6 @@ test "ordinary notices follow periods_from as it's added, edited and removed" {
     expect next_notices()
       == [`{"household":"h1","kind":"departure","correction":false,"since":"2027-03-09"}`]
     expect Peers.au.heard == ["arrival", "history", "history", "history", "departure"]
-  })
-}
-
-test "a retracted stay that had ended is corrected, but only at the office with periods" {
-  with_billing(() => {
-    report("1", [register("c1", 1, "Berg"), move("c2", 5, "Au"), move("c3", 9, "Berg")])
-    expect run_once() == 0
-    retract("2", "c2")
-    expect next_notices() is [notice]
-      and notice == concat([
-        `{"household":"h1","kind":"history","correction":true,"periods":[],`,
-        `"differs_from":"2027-03-05"}`,
-      ])
-    expect Peers.berg.heard == ["arrival"]
   })
 }
 

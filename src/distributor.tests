@@ -1,8 +1,8 @@
 // Plays steps in a World, which checks each notice (testing/world.tests).
 import ./changes { Batch }
-import ./testing/model { Day, Office, Place, Report, Reported }
+import ./testing/model { Day, Office, Report, Reported }
 import ./testing/samples { march, permit_for, register }
-import ./testing/world { Step, World }
+import ./testing/world { Rumor, Rumors, Step, World }
 
 test "whatever happens, offices hear only news, and end up with their views" (steps: List<Step>) {
   var world = World.new(max_notices: each(1, 2))
@@ -12,55 +12,6 @@ test "whatever happens, offices hear only news, and end up with their views" (st
 
   // After a restart nothing is set aside, so each office has to end up with all of its view.
   world.step(:restart)
-  world.catch_up()
-}
-
-// Random steps seldom retract what an office has heard, so these do little else.
-data Rumor { day: Day, report: Report, is_wrong: Bool }
-type Rumors = List<Rumor> where it.size <= 5
-
-test "an office gets a correction just when a retraction took back what it was shown" (
-  first: Rumors,
-  second: Rumors,
-  third: Rumors,
-) {
-  var world = World.new(max_notices: 2)
-  world.step(:set_date(4))
-  world.give_all_periods(from: each(none, 1, 3))
-  for rumors in [first, second, third] {
-    for rumor in rumors { world.report(:h1, rumor.day, rumor.report) }
-    world.catch_up()
-    for at, rumor in rumors {
-      if rumor.is_wrong { world.step(:retract(u8(rumors.size - 1 - at))) }
-    }
-  }
-
-  world.catch_up()
-}
-
-test "no late report or mend hides a correction" (
-  known: Rumors,
-  wrong: Rumor,
-  late: Rumors,
-  home: Place?,
-) {
-  var world = World.new(max_notices: 2)
-  world.step(:set_date(4))
-  world.give_all_periods(from: each(none, 1, 4))
-  for rumor in known { world.report(:h1, rumor.day, rumor.report) }
-  world.report(:h1, wrong.day, wrong.report)
-  world.catch_up()
-
-  at = world.model.reports.size - 1
-  if home is some(place) {
-    world.retract(0)
-    world.report(:h1, 1, :register(place))
-  }
-
-  // The same was so for a while, from an earlier day.
-  if each(none, 1, 2) is some(day) { world.report(:h1, day, wrong.report) }
-  for rumor in late { world.report(:h1, rumor.day, rumor.report) }
-  world.retract(at)
   world.catch_up()
 }
 
@@ -106,21 +57,6 @@ test "a late report is ordinary even if it voids a replacement, and wouldn't hav
   world.report(:h1, 1, :deregister)
   world.dispatch(:waste)
   expect world.distributor.outstanding("waste")?.items[0].notice.is_correction == false
-}
-
-test "a departure that was sent too early is corrected, also beside a late report" {
-  var world = World.new(max_notices: 2)
-  world.catch_up()
-  world.step(:set_date(4))
-  world.report(:h1, 2, :deregister)
-  world.report(:h1, 3, :register(:berg))
-  world.report(:h1, 4, :deregister)
-  world.catch_up()
-
-  world.report(:h1, 2, :register(:berg))
-  world.step(:set_date(2))
-  world.dispatch(:tax)
-  expect world.distributor.outstanding("tax")?.items[0].notice.is_correction == true
 }
 
 test "a change that was held for later doesn't hide that an office had been in the right" {

@@ -119,21 +119,6 @@ test "a closed office gets its backlog condensed, and never hears of a retracted
   })
 }
 
-test "a move that was sent while the clock was ahead is corrected, and sent again on its date" {
-  with_tool(() => {
-    _ = start_worker()
-    report("1", [register("c1", 1, "Au"), move("c2", 2, "Berg")])
-    wait(5s)
-    for jump in [day, -day, day] {
-      move_clock(jump)
-      wait(5s)
-    }
-
-    expect Peers.au.heard == ["arrival", "departure", "correcting arrival", "departure"]
-    expect Peers.berg.heard == ["arrival", "correcting departure", "arrival"]
-  })
-}
-
 test "an office that's taken out of the config is told nothing, and carries on when it's back" {
   with_tool(() => {
     report("1", [register("c1", 1, "Au")])

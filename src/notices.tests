@@ -2,15 +2,8 @@ import ./changes { Change }
 import ./testing/samples {
   caught_up_on, deregister, history_of, march, move, permit_for, register, update,
 }
-
-// Returns the notice on 31 March, for an office that last caught up on `last_day`.
-fn notice_after(last_day: Int, history: History, towns: [Str]) -> Notice? {
-  office = permit_for(towns)
-  translate("h1", history, office, caught_up_on(last_day, history, office), march(31))
-}
-
-fn seen(street: Str, name: Str = "Müller") -> Fields {
-  Map.of_pairs([("street", copy street), ("name", copy name)])
+import ./testing/stories {
+  after_retracting, billing_from, is_corrected, notice_after, seen, wrong_move,
 }
 
 test "one move is a departure, an arrival, a change or nothing, by the office's territory" {
@@ -50,49 +43,13 @@ test "changes that undo each other give no notice" {
   expect notice_after(1, history, each(["Au"], ["Berg"])) is none
 }
 
-// The household registers in Au on the 1st, and `wrong` is reported for the 5th. After the office
-// has caught up on `last_day`, that's retracted and `later` is reported.
-fn after_retracting(wrong: Change, last_day: Int, later: [Change], towns: [Str]) -> Notice? {
-  var history = history_of([register("c1", 1, "Au"), wrong])
-  office = permit_for(towns)
-  known = caught_up_on(last_day, history, office)
-  history.retract(1)
-  for change in later { _ = history.add(change) }
-  translate("h1", history, office, known, march(31))
-}
-
-fn wrong_move() -> Change { move("c2", 5, "Berg", "Gasse 2") }
-
 test "a move that's retracted before an office hears of it leaves no notice" {
   expect after_retracting(wrong_move(), 4, [], each(["Au"], ["Berg"])) is none
-}
-
-test "each office that heard of a retracted move gets its own correction" {
-  back = Notice {
-    household: "h1",
-    kind: :arrival,
-    is_correction: true,
-    since: march(1),
-    fields: seen("Weg 1"),
-  }
-
-  expect after_retracting(wrong_move(), 5, [], ["Au"]) == back
-  expect after_retracting(wrong_move(), 5, [], ["Au", "Berg"]) == Notice { ..back, kind: :change }
-  expect after_retracting(wrong_move(), 5, [], ["Berg"])
-    == Notice { ..back, kind: :departure, since: none, fields: none }
-  expect after_retracting(wrong_move(), 5, [], ["Celle"]) is none
 }
 
 test "there's no since if the household never ended a day in the territory" {
   later = [move("c3", 2, "Berg"), move("c4", 2, "Au")]
   expect after_retracting(wrong_move(), 5, later, ["Berg"]) is some(notice) and notice.since is none
-}
-
-test "a move to the wrong town is corrected only where it mattered" {
-  right = [move("c3", 5, "Celle")]
-  expect after_retracting(wrong_move(), 5, right, ["Au"]) is none
-  expect after_retracting(wrong_move(), 5, right, ["Berg"])?.is_correction == true
-  expect after_retracting(wrong_move(), 5, right, ["Celle"])?.is_correction == false
 }
 
 test "a move whose date was wrong doesn't make the next one a correction" {
@@ -105,20 +62,6 @@ test "a move whose date was wrong doesn't make the next one a correction" {
 test "the retraction of a hidden field doesn't show in the next notice" {
   notice = after_retracting(update("c2", 5, "religion", "ev"), 5, [move("c3", 9, "Berg")], ["Au"])
   expect notice?.is_correction == false
-}
-
-test "a change that's reported late isn't a correction" {
-  var history = history_of([register("c1", 1, "Au")])
-  known = caught_up_on(20, history, permit_for(["Au"]))
-  _ = history.add(move("c2", 5, "Berg"))
-  expect translate("h1", history, permit_for(["Au"]), known, march(31))?.is_correction == false
-}
-
-test "what was sent while the clock was ahead is corrected" {
-  history = history_of([register("c1", 1, "Au"), move("c2", 20, "Berg")])
-  known = caught_up_on(31, history, permit_for(["Berg"]))
-  notice = translate("h1", history, permit_for(["Berg"]), known, march(2))
-  expect notice?.kind == :departure and notice?.is_correction == true
 }
 
 test "a hidden change doesn't decide whether a notice is a correction" {
@@ -141,16 +84,6 @@ test "a departure has the date on which the household left, whatever it has done
     each(move("c3", 9, "Celle"), update("c3", 9, "name", "Maier"), deregister("c3", 9)),
   ])
   expect notice_after(1, history, ["Au"])?.since == march(5)
-}
-
-test "a wrong move back to an earlier address is corrected at both offices" {
-  (out, back) = each((1, 1), (3, 3), (3, 5))
-  office = permit_for(each(["Au"], ["Berg"]))
-  var history =
-    history_of([register("c1", 1, "Au"), move("c2", out, "Berg"), move("c3", back, "Au")])
-  known = caught_up_on(9, history, office)
-  history.retract(2)
-  expect translate("h1", history, office, known, march(31))?.is_correction == true
 }
 
 test "a field that's added to the list isn't a correction for what was retracted while hidden" {
@@ -178,58 +111,6 @@ test "a field that has been struck off doesn't decide whether a notice is a corr
 
   expect translate("h1", history, permit_for(["Au"]), known, march(31), earlier)?.is_correction
     == false
-}
-
-// ## Corrections of periods
-
-fn billing_from(day: Int) -> Permit { Permit { ..permit_for(["Au"]), periods_from: march(day) } }
-
-// The office catches up on `early` on the 20th. Then the second change is retracted, and `later` is
-// reported.
-fn is_corrected(early: [Change], later: [Change], office: Permit, today: Int = 20) -> Bool? {
-  var history = history_of(early)
-  known = caught_up_on(20, history, office)
-  history.retract(1)
-  for change in later { _ = history.add(change) }
-  translate("h1", history, office, known, march(today))?.is_correction
-}
-
-test "a corrected date is a correction" {
-  (from, to) = each(("Berg", "Au"), ("Au", "Berg"), ("Au", "Au"))
-  early = [register("c1", 1, from), move("c2", 9, to, "Gasse 2")]
-  expect is_corrected(early, [move("c3", each(2, 8, 10, 25), to, "Gasse 2")], billing_from(3))
-    == true
-  expect is_corrected(early, [move("c3", 9, to, "Gasse 2")], billing_from(3)) is none
-  expect is_corrected(early, [move("c3", 11, to, "Gasse 2")], billing_from(11)) is none
-}
-
-test "an arrival that's brought forward past another change is a correction" {
-  early = [
-    register("c1", 1, "Berg"),
-    move("c2", 9, "Au"),
-    update("c3", each(7, 9), "name", "Maier"),
-  ]
-  expect is_corrected(early, [move("c4", 5, "Au")], billing_from(3)) == true
-}
-
-test "a retracted stay or absence is a correction, even if it was over" {
-  (home, away) = each(("Berg", "Au"), ("Au", "Berg"))
-  early = [register("c1", 1, home), move("c2", 5, away), move("c3", 6, home)]
-  expect is_corrected(early, [], billing_from(5)) == true
-
-  // What was taken back before periods_from doesn't show in the next notice.
-  expect is_corrected(early, [move("c4", 9, away)], billing_from(6)) == false
-}
-
-test "a late report is ordinary news, also beside a retraction that changed no day" {
-  early = [register("c1", 1, "Au"), move("c2", 9, "Berg")]
-  later = [move("c3", 9, "Celle"), update("c4", 5, "name", "Maier")]
-  expect is_corrected(early, later, billing_from(3)) == false
-}
-
-test "a retracted move is corrected even if it was sent before periods_from" {
-  early = [register("c1", 1, each("Au", "Berg")), move("c2", 5, "Au", "Gasse 2")]
-  expect is_corrected(early, [], billing_from(25), today: each(20, 26)) == true
 }
 
 // ## Mends

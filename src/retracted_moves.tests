@@ -1,87 +1,11 @@
 // Runs the real main through stories that end in a notice, and looks at its `correction`.
-import json
-import server/scenarios { Peers, write_file }
+import server/scenarios { Peers }
 import ./changes { Batch, Change }
-import ./testing/configs { OfficeConfig, au_office, berg_office, tax_office, towns }
-import ./testing/samples { deregister_on, move_on, register_on, update_on }
-import ./testing/scenes { FakeOffices, run_once, with_offices }
+import ./testing/altdorf { batch, departure, heard_after, registration, set_members, way_back }
+import ./testing/samples { deregister_on, move_on, register_on }
+import ./testing/scenes { FakeOffices }
 
 with scenarios, Peers = FakeOffices {}
-
-fn registration() -> Change { register_on("r1", "2025-01-01") }
-
-fn set_members(id: Str, day: Str, members: Text) -> Change {
-  update_on(id, day, "members", members)
-}
-
-fn departure(id: Str, day: Str = "2026-09-01") -> Change {
-  move_on(id, day, "Neustadt", "Am Wall 8")
-}
-
-fn way_back(id: Str, day: Str) -> Change { move_on(id, day, "Altdorf", "Am Bach 2") }
-
-fn batch(changes: [Change], retracted: [Str] = []) -> Batch {
-  var batch = Batch { changes }
-  for id in retracted { batch.retractions.push(id) }
-  batch
-}
-
-// Each batch is followed by `run --once`. Returns what an office hears that has Altdorf, and the
-// fields `street` and `members`.
-fn heard_after(batches: [Batch], periods_from: Str? = none) -> List<Text> {
-  altdorf = OfficeConfig {
-    ..au_office(),
-    territory: towns(["Altdorf"]),
-    fields: ["street", "members"],
-    periods_from,
-  }
-
-  tax = OfficeConfig { ..tax_office(), territory: towns(["Altdorf", "Berg"]) }
-  with_offices([altdorf, berg_office(), tax], () => {
-    Peers.au.permitted = ["street", "members"]
-    for each_batch in batches {
-      write_file("data/inbox/batch.json", json.encode(each_batch))
-      expect run_once() == 0
-    }
-  })
-
-  Peers.au.heard
-}
-
-// ## Late reports
-
-// The office takes h1's arrival, and then `wrong`. That's retracted after `late`, in the same batch
-// or the next.
-fn heard_after_late(wrong: Change, late: [Change]) -> List<Text> {
-  told: List<Batch> = [batch([registration()]), batch([wrong])]
-  if each(false, true) { return heard_after(told + [batch(late, [wrong.id])]) }
-  heard_after(told + [batch(late), batch([], [wrong.id])])
-}
-
-test "an earlier month away doesn't make a retracted departure true" {
-  late = [move_on("m2", "2025-03-01", "Burgthann", "Ring 1"), way_back("m3", "2025-04-01")]
-  expect heard_after_late(departure("m1"), late) == ["arrival", "departure", "correcting arrival"]
-}
-
-test "an earlier month with the same value doesn't make a retracted update true" {
-  late = [set_members("u2", "2025-03-01", "3"), set_members("u3", "2025-04-01", "2")]
-  expect heard_after_late(set_members("u1", "2026-09-01", "3"), late)
-    == ["arrival", "change", "correcting change"]
-}
-
-test "an absence makes it true if it includes the date that the office was told, or begins later" {
-  (out, back, arrival) = each(
-    ("2026-08-01", "2026-09-01", "correcting arrival"),
-    ("2026-08-01", "2026-09-02", "arrival"),
-    ("2026-09-01", "2026-09-02", "arrival"),
-    ("2026-10-01", "2026-11-01", "arrival"),
-  )
-  expect heard_after([
-    batch([registration()]),
-    batch([departure("m1")]),
-    batch([departure("m2", out), way_back("m3", back)], ["m1"]),
-  ]) == ["arrival", "departure", arrival]
-}
 
 // ## Mends
 

@@ -2,12 +2,12 @@
 // Germany.
 import json { Json }
 import server/scenarios {
-  CommandResult, FakeResponse, HostProcess, PeerRequest, Peers, run_command, start_command,
-  write_file,
+  CommandResult, FakeResponse, HostProcess, PeerRequest, Peers, checkpoint, day, move_clock,
+  run_command, start_command, write_file,
 }
 import ../changes { Batch, Change, Name }
 import ../main
-import ./configs { OfficeConfig, config_of, usual_offices }
+import ./configs { OfficeConfig, au_office, config_of, usual_offices }
 
 pub const options = "--config offices.json --data data"
 
@@ -51,6 +51,36 @@ pub fn report(name: Str, changes: [Change], retractions: List<Name> = []) {
 }
 
 pub fn retract(name: Str, id: Str) { report(name, [], retractions: [id]) }
+
+// ## With periods for Au's office
+
+pub fn set_periods_from(date: Str) {
+  edit_office(OfficeConfig { ..au_office(), periods_from: date })
+}
+
+// It's 20 March, and the periods begin on the 2nd.
+pub fn with_billing(scene: fn()) {
+  with_tool(() => {
+    set_periods_from("2027-03-02")
+    move_clock(day * 19)
+    scene()
+  })
+}
+
+// Catches up, and returns the JSON of the notices that Au's office is sent.
+pub fn next_notices() -> List<Text> {
+  since = checkpoint()
+  expect run_once() == 0
+  var notices = List<Text>()
+  for call in since.outgoing_calls("POST").filter(call => call.peer == "au") {
+    body = json.parse(call.body)
+    for notice in body.at("notices").items() { notices.push("{notice.json()}") }
+  }
+
+  notices
+}
+
+// ## The offices
 
 pub data Period { from: Text, through: Text?, fields: Map<Text, Text> }
 

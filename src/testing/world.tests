@@ -30,6 +30,10 @@ pub type Step =
   | edit_permit(Office, like: Office)
   | set_periods_from(Office, Day?)
 
+// Random steps seldom retract what an office has heard, so tests that take these do little else.
+pub data Rumor { day: Day, report: Report, is_wrong: Bool }
+pub type Rumors = List<Rumor> where it.size <= 5
+
 table address_of(place: Place) -> Address {
   :au_north => Address { town: "Au", district: "Nord", postcode: "1", street: "au_north" }
   :au_south => Address { town: "Au", district: "Süd", postcode: "1", street: "au_south" }
