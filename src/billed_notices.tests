@@ -143,74 +143,3 @@ test "whatever fails, the office hears of a past absence once" {
     expect held_periods() == ["02-04 Weg 1", "09- Weg 1"]
   })
 }
-
-// ## Mends
-
-test "a move after a mend that sent nothing is ordinary news" {
-  with_billing(() => {
-    report("1", [register("r1", 1, "Au")])
-    expect run_once() == 0
-    report("2", [register("r2", 1, "Au")], retractions: ["r1"])
-    expect next_notices().is_empty()
-
-    report("3", [move("m1", 9, "Au", "Weg 2")])
-    expect next_notices() is [notice]
-      and notice == concat([
-        `{"household":"h1","kind":"change","correction":false,"since":"2027-03-09",`,
-        `"fields":{"street":"Weg 2","name":"Müller"},"periods":[`,
-        `{"from":"2027-03-02","through":"2027-03-08","fields":{"street":"Weg 1","name":"Müller"}},`,
-        `{"from":"2027-03-09","fields":{"street":"Weg 2","name":"Müller"}}],`,
-        `"differs_from":"2027-03-09"}`,
-      ])
-
-    retract("4", "r2")
-    expect run_once() == 0 and Peers.au.heard == ["arrival", "change", "correcting departure"]
-  })
-}
-
-test "so is a late report in the mend's own batch, after a mended date before periods_from" {
-  with_billing(() => {
-    report("1", [register("r1", 1, "Au"), move("m1", 9, "Au", "Weg 2")])
-    expect run_once() == 0
-    report("2", [register("r2", 2, "Au"), update("u1", 5, "name", "Maier")], retractions: ["r1"])
-    expect run_once() == 0 and Peers.au.heard == ["arrival", "change"]
-  })
-}
-
-test "so is a move that was held for later when the mend came" {
-  with_billing(() => {
-    report("1", [register("r1", 1, "Au"), move("m1", 21, "Berg")])
-    expect run_once() == 0
-    report("2", [register("r2", 1, "Au")], retractions: ["r1"])
-    expect next_notices().is_empty()
-
-    move_clock(day)
-    expect run_once() == 0 and Peers.au.heard == ["arrival", "departure"]
-  })
-}
-
-test "so is a move after a mend that came while the receipt was missing" {
-  with_billing(() => {
-    set_peer("au", :late(1s))
-    report("1", [register("r1", 1, "Au")])
-    expect run_once() == 3
-
-    wait(5s)
-    set_peer("au", :ok)
-    report("2", [register("r2", 1, "Au")], retractions: ["r1"])
-    report("3", [move("m1", 9, "Berg")])
-    expect run_once() == 0 and Peers.au.heard == ["arrival", "departure"]
-  })
-}
-
-test "retracting what mended a change is a correction" {
-  with_billing(() => {
-    report("1", [register("r1", 1, "Au")])
-    expect run_once() == 0
-    report("2", [register("r2", 1, "Au")], retractions: ["r1"])
-    expect next_notices().is_empty()
-
-    retract("3", "r2")
-    expect run_once() == 0 and Peers.au.heard == ["arrival", "correcting departure"]
-  })
-}

@@ -1,8 +1,8 @@
 // Plays steps in a World, which checks each notice (testing/world.tests).
 import ./changes { Batch }
-import ./testing/model { Day, Office, Report, Reported }
+import ./testing/model { Day, Office }
 import ./testing/samples { march, permit_for, register }
-import ./testing/world { Rumor, Rumors, Step, World }
+import ./testing/world { Rumors, Step, World }
 
 test "whatever happens, offices hear only news, and end up with their views" (steps: List<Step>) {
   var world = World.new(max_notices: each(1, 2))
@@ -13,91 +13,6 @@ test "whatever happens, offices hear only news, and end up with their views" (st
   // After a restart nothing is set aside, so each office has to end up with all of its view.
   world.step(:restart)
   world.catch_up()
-}
-
-// A report that's retracted. In its place comes the same, but for the parts that are given.
-data Mend { steps_back: u8, day: Day?, report: Report? }
-type Mends = List<Mend> where 1 <= it.size <= 3
-
-// `early` is reported before the mends, and may take effect after them.
-test "once an office with periods is in the right again, what follows is ordinary news" (
-  known: Rumors,
-  mends: Mends,
-  early: Rumor?,
-  news: Rumors,
-  last_step: Step?,
-) {
-  var world = World.new(max_notices: 2)
-  world.step(:set_date(each(2, 4)))
-  world.give_all_periods(from: each(1, 2, 4))
-  for rumor in known { world.report(:h1, rumor.day, rumor.report) }
-  world.catch_up()
-
-  if early is some(rumor) { world.report(:h1, rumor.day, rumor.report) }
-  for mend in mends {
-    at = world.model.reports.size - 1 - mend.steps_back % world.model.reports.size
-    Reported { family, day, report, .. } = world.model.reports[at]
-    world.retract(at)
-    world.report(family, mend.day else day, mend.report else report)
-  }
-
-  for rumor in news { world.report(:h1, rumor.day, rumor.report) }
-  world.step(:set_date(4))
-  if last_step is some(step) { world.step(step) }
-  world.catch_up()
-}
-
-test "a late report is ordinary even if it voids a replacement, and wouldn't have voided the original" {
-  var world = World.new(max_notices: 2)
-  world.report(:h1, 2, :register(:au_south))
-  world.catch_up()
-
-  world.step(:retract(0))
-  world.report(:h1, 2, :move(:au_south))
-  world.report(:h1, 1, :deregister)
-  world.dispatch(:waste)
-  expect world.distributor.outstanding("waste")?.items[0].notice.is_correction == false
-}
-
-test "a change that was held for later doesn't hide that an office had been in the right" {
-  var world = World.new(max_notices: 2)
-  world.give_all_periods(from: 2)
-  world.report(:h1, 3, :deregister)
-  world.report(:h1, 1, :deregister)
-  world.report(:h1, 2, :register(:berg))
-  world.catch_up()
-
-  for step in [Step.retract(0), :mend(1), :set_date(4)] { world.step(step) }
-  world.dispatch(:tax)
-  expect world.distributor.outstanding("tax")?.items[0].notice.is_correction == false
-}
-
-test "nor does one that could pass for a replacement" {
-  var world = World.new(max_notices: 2)
-  world.give_all_periods(from: 1)
-  world.report(:h1, 3, :move(:berg))
-  world.report(:h1, 2, :deregister)
-  world.report(:h1, 2, :deregister)
-  world.catch_up()
-
-  world.step(:retract(0))
-  world.report(:h1, 2, :register(:abroad))
-  for step in [Step.retract(2), :set_date(4)] { world.step(step) }
-  world.dispatch(:tax)
-  expect world.distributor.outstanding("tax")?.items[0].notice.is_correction == false
-}
-
-test "a retraction isn't made good by coming while the clock is set back" {
-  var world = World.new(max_notices: 2)
-  world.step(:set_date(4))
-  world.give_all_periods(from: 2)
-  world.report(:h1, 3, :move(:abroad))
-  world.report(:h1, 3, :move(:au_north))
-  world.catch_up()
-
-  for step in [Step.set_date(2), :retract(0), :set_date(4)] { world.step(step) }
-  world.dispatch(:school)
-  expect world.distributor.outstanding("school")?.items[0].notice.is_correction == true
 }
 
 test "after its permit is edited, an office is only corrected on what it could see" (

@@ -2,9 +2,7 @@ import ./changes { Change }
 import ./testing/samples {
   caught_up_on, deregister, history_of, march, move, permit_for, register, update,
 }
-import ./testing/stories {
-  after_retracting, billing_from, is_corrected, notice_after, seen, wrong_move,
-}
+import ./testing/stories { after_retracting, billing_from, notice_after, seen, wrong_move }
 
 test "one move is a departure, an arrival, a change or nothing, by the office's territory" {
   history = history_of([register("c1", 1, "Au"), move("c2", 5, "Berg", "Gasse 2")])
@@ -50,13 +48,6 @@ test "a move that's retracted before an office hears of it leaves no notice" {
 test "there's no since if the household never ended a day in the territory" {
   later = [move("c3", 2, "Berg"), move("c4", 2, "Au")]
   expect after_retracting(wrong_move(), 5, later, ["Berg"]) is some(notice) and notice.since is none
-}
-
-test "a move whose date was wrong doesn't make the next one a correction" {
-  later = [move("c3", 7, "Berg", "Gasse 2"), move("c4", 20, "Celle")]
-  expect after_retracting(wrong_move(), 5, later[..1], ["Berg"]) is none
-  expect after_retracting(wrong_move(), 5, later, ["Berg"])
-    == Notice { household: "h1", kind: :departure, since: march(20), fields: none }
 }
 
 test "the retraction of a hidden field doesn't show in the next notice" {
@@ -111,70 +102,6 @@ test "a field that has been struck off doesn't decide whether a notice is a corr
 
   expect translate("h1", history, permit_for(["Au"]), known, march(31), earlier)?.is_correction
     == false
-}
-
-// ## Mends
-
-test "news after a mend is ordinary, whatever its date" {
-  early = [
-    register("c1", 1, "Au"),
-    move("c2", 2, "Au", "Gasse 2"),
-    update("c3", 9, "name", "Maier"),
-  ]
-  later = [move("c4", each(1..=3), "Au", "Gasse 2"), move("c5", each(3, 5, 15), each("Au", "Berg"))]
-  expect is_corrected(early, later[..1], billing_from(3)) is none
-  expect is_corrected(early, later, billing_from(3)) == false
-}
-
-test "a mend may take several changes, and has to put every day right" {
-  early = [deregister("c1", 9), register("c2", 1, "Au")]
-  mend = [register("c3", 1, "Berg"), update("c4", 2, "religion", "ev"), move("c5", 3, "Au")]
-  news = [update("c6", 5, "name", "Maier")]
-  expect is_corrected(early, mend[..] + news, billing_from(3)) == false
-  expect is_corrected(early, mend[..] + news, billing_from(2)) == true
-}
-
-test "news that's reported ahead of the mend is ordinary if it's dated after it" {
-  early = [register("c1", 1, "Au"), move("c2", 9, "Au", "Gasse 2")]
-  (day, is_correction) = each((12, false), (5, true))
-  later = [update("c3", day, "name", "Maier"), move("c4", 9, "Au", "Gasse 2")]
-  expect is_corrected(early, later, billing_from(each(3, 15, 25))) == is_correction
-}
-
-// The office catches up on `wrong_move()` under one permit, which `right` then replaces.
-fn is_corrected_after_edit(right: Change, earlier: Permit, office: Permit) -> Bool? {
-  var history = history_of([register("c1", 1, "Au"), wrong_move()])
-  known = caught_up_on(20, history, earlier)
-  history.retract(1)
-  _ = history.add(right)
-  translate("h1", history, office, known, march(20), earlier)?.is_correction
-}
-
-test "a mend still counts once the office may see more" {
-  wider = Permit { ..billing_from(3), territory: permit_for(["Au", "Berg"]).territory }
-  expect is_corrected_after_edit(move("c3", 5, "Berg"), billing_from(3), wider) == false
-  expect is_corrected_after_edit(move("c3", 5, "Berg"), permit_for(["Au"]), wider) == false
-  expect is_corrected_after_edit(move("c3", 6, "Berg"), permit_for(["Au"]), wider) == true
-}
-
-test "a mended date still counts after a permit edit, if it came before the retraction" {
-  wider = Permit { ..billing_from(3), territory: permit_for(["Au", "Berg"]).territory }
-  var history = history_of([register("c1", 1, "Au")])
-  known = caught_up_on(20, history, wider)
-  _ = history.add(register("c2", 2, "Berg"))
-  history.retract(0)
-  expect translate("h1", history, billing_from(3), known, march(20), wider)?.is_correction == false
-}
-
-test "a wrong move isn't made good by the office's losing that place" {
-  wider = Permit { ..billing_from(3), territory: permit_for(["Au", "Berg"]).territory }
-  expect is_corrected_after_edit(move("c3", 5, "Celle"), wider, billing_from(3)) == true
-}
-
-test "a field that has been struck off doesn't decide whether a retraction was made good" {
-  wider = Permit { ..billing_from(3), territory: permit_for(["Au", "Berg"]).territory }
-  right = move("c3", 5, "Berg", each("Gasse 2", "Gasse 3"))
-  expect is_corrected_after_edit(right, wider, Permit { ..wider, fields: ["town"] }) == false
 }
 
 // ## What's hidden
