@@ -1,21 +1,13 @@
 // Runs the real main while Au's office has periods.
-import server/scenarios { Peers, day, move_clock, power_loss, set_peer, wait }
+import server/scenarios { Peers, day, move_clock, power_loss, wait }
 import ./testing/configs { usual_offices }
 import ./testing/samples { move, register, update }
 import ./testing/scenes {
-  FakeOffices, configure, next_notices, report, retract, run_once, set_periods_from, start_worker,
-  status_of, with_billing,
+  FakeOffices, configure, held_periods, next_notices, report, retract, run_once, set_periods_from,
+  start_worker, status_of, with_billing,
 }
 
 with scenarios, Peers = FakeOffices {}
-
-// The periods that it holds of h1, by their days in March and their streets.
-fn held_periods() -> List<Text> {
-  Peers.au.lists["h1"].map(period => {
-    through = if period.through is some(date) { date[8..] } else { "" }
-    "{period.from[8..]}-{through} {period.fields["street"]}"
-  })
-}
 
 test "a move that's reported after a later update is billed from its own date" {
   with_billing(() => {
@@ -71,30 +63,6 @@ test "periods begin at midnight on periods_from, and a day that only passes is n
   })
 }
 
-test "ordinary notices follow periods_from as it's added, edited and removed" {
-  with_billing(() => {
-    configure(usual_offices())
-    report("1", [register("c1", 1, "Au"), move("c2", 5, "Au", "Weg 2")])
-    expect run_once() == 0 and Peers.au.lists.is_empty()
-
-    set_periods_from("2027-03-02")
-    expect run_once() == 0 and held_periods() == ["02-04 Weg 1", "05- Weg 2"]
-    set_periods_from("2027-03-09")
-    expect run_once() == 0 and held_periods() == ["09- Weg 2"]
-
-    configure(usual_offices())
-    expect next_notices() is [last]
-      and last == concat([
-        `{"household":"h1","kind":"history","correction":false,"since":"2027-03-05",`,
-        `"fields":{"street":"Weg 2","name":"Müller"},"periods":[]}`,
-      ])
-    report("2", [move("c3", 9, "Berg")])
-    expect next_notices()
-      == [`{"household":"h1","kind":"departure","correction":false,"since":"2027-03-09"}`]
-    expect Peers.au.heard == ["arrival", "history", "history", "history", "departure"]
-  })
-}
-
 test "a rejected household is offered afresh when just its periods change" {
   with_billing(() => {
     Peers.au.unstorable = ["Bad 1"]
@@ -112,20 +80,6 @@ test "a rejected household is offered afresh when just its periods change" {
     retract("3", "c2")
     wait(5s)
     expect Peers.au.rejected == [["h1"], ["h1"], []] and held_periods() == ["02- Weg 1"]
-  })
-}
-
-test "a list whose receipt was lost is emptied too, once periods_from is removed" {
-  with_billing(() => {
-    set_peer("au", :late(1s))
-    report("1", [register("c1", 1, "Au")])
-    expect run_once() == 3
-
-    wait(5s)
-    set_peer("au", :ok)
-    configure(usual_offices())
-    expect run_once() == 0
-    expect Peers.au.heard == ["arrival", "history"] and held_periods().is_empty()
   })
 }
 

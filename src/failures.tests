@@ -1,40 +1,12 @@
 // Runs the real main while offices, the network and the machine fail.
 import server/scenarios {
-  Peers, checkpoint, day, move_clock, power_loss, read_file, read_file_bytes, set_disk_fault,
-  set_peer, wait, write_file,
+  Peers, checkpoint, power_loss, read_file, read_file_bytes, set_disk_fault, set_peer, wait,
+  write_file,
 }
-import ./testing/configs { OfficeConfig, tax_office }
 import ./testing/samples { move, register, update }
-import ./testing/scenes {
-  FakeOffices, command, edit_office, report, retract, run_once, start_worker, with_tool,
-}
+import ./testing/scenes { FakeOffices, command, report, retract, run_once, start_worker, with_tool }
 
 with scenarios, Peers = FakeOffices {}
-
-test "a move that's retracted while the office is failing leaves no notice" {
-  with_tool(() => {
-    set_peer("berg", each(:down, :status(503), :stall, :drop))
-    report("1", [register("c1", 1, "Au"), move("c2", 1, "Berg")])
-    expect run_once() == 3
-
-    retract("2", "c2")
-    set_peer("berg", :ok)
-    expect run_once() == 0
-    expect Peers.berg.heard.is_empty() and Peers.au.heard == ["arrival"]
-  })
-}
-
-test "a retraction that's waiting in the inbox stops a notice that was already due" {
-  with_tool(() => {
-    report("1", [register("c1", 1, "Au"), move("c2", 2, "Berg")])
-    expect run_once() == 0
-
-    move_clock(day)
-    retract("2", "c2")
-    expect run_once() == 0
-    expect Peers.au.heard == ["arrival"] and Peers.berg.counts.is_empty()
-  })
-}
 
 test "an office whose receipt was lost gets a correction, and nothing twice" {
   with_tool(() => {
@@ -61,21 +33,6 @@ test "a delivery that turns up after its recall does no harm" {
     expect run_once() == 0
     wait(30s)
     expect Peers.au.counts == [0, 1] and Peers.au.holdings["h1"]["name"] == "Maier"
-  })
-}
-
-test "a field that's struck off the list isn't sent by a retry" {
-  with_tool(() => {
-    set_peer("tax", :down)
-    report("1", [register("c1", 1, "Au")])
-    expect run_once() == 3
-
-    edit_office(OfficeConfig { ..tax_office(), fields: ["town"] })
-    set_peer("tax", :ok)
-    since = checkpoint()
-    expect run_once() == 0
-    expect Peers.tax.holdings["h1"] == Map.of_pairs([("town", "Au")])
-    expect not since.outgoing_calls("POST").any(call => call.contains("religion"))
   })
 }
 

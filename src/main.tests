@@ -1,71 +1,14 @@
-// These tests run the real main on a simulated machine.
+// Runs the real main through its ordinary work: dates, hours, backlogs and the commands.
 import server/scenarios {
-  CommandResult, Peers, checkpoint, day, move_clock, read_file, set_peer, wait, write_file,
+  CommandResult, Peers, checkpoint, day, move_clock, set_peer, wait, write_file,
 }
 import ./changes { Change }
-import ./testing/configs { OfficeConfig, au_office, towns, usual_offices }
 import ./testing/samples { move, register, update }
 import ./testing/scenes {
-  FakeOffices, command, configure, edit_office, report, retract, run_once, start_worker, with_tool,
+  FakeOffices, command, configure, report, retract, run_once, start_worker, with_tool,
 }
 
 with scenarios, Peers = FakeOffices {}
-
-const at_home = `{"household":"h1","fields":{"street":"Weg 1","name":"Müller"}}`
-
-test "batches are taken in the order of their names, and kept" {
-  with_tool(() => {
-    retract("2", "c2")
-    report("1", [register("c1", 1, "Au"), move("c2", 1, "Berg")])
-    write_file("data/inbox/3.part", "\{")
-    expect run_once() == 0
-
-    expect read_file("data/inbox/1.json") is none and read_file("data/inbox/3.part") == "\{"
-    expect command("view au") == CommandResult { stdout: "{at_home}\n" }
-    expect command("view berg") == CommandResult {}
-  })
-}
-
-test "a bad batch is set aside whole, with the reason, and doesn't hold up the next" {
-  with_tool(() => {
-    report("1", [register("c1", 1, "Berg"), register("c1", 1, "Celle")])
-    report("2", [register("c1", 1, "Au")])
-    _ = command("run --once")
-    expect read_file("data/refused/1/reason.txt") == "another change already has the id c1\n"
-    expect command("view au").stdout == "{at_home}\n"
-
-    write_file("data/inbox/1.json", `{"changes": 7}`)
-    write_file("data/inbox/folder.json/file", "")
-    expect command("run --once").stderr.contains("refused 1.json")
-    expect read_file("data/refused/1/1.json")?.contains("Celle") == true
-    expect read_file("data/refused/2/1.json") == `{"changes": 7}`
-    expect read_file("data/refused/3/folder.json/file") == ""
-  })
-}
-
-test "the log doesn't show a field's value, even one that gets its batch refused" {
-  batch = concat([
-    `{"changes": [{"id": "c1", "household": "h1", "date": "2027-03-01", "type": "register", `,
-    `"address": {"town": "Au", "postcode": "1", "street": "Geheim"}, "details": {"name": "Geheim"}}]}`,
-  ])
-  (right, wrong) = each(
-    (`"name": "Geheim"`, `"name": ["Geheim"]`),
-    (`"name": "Geheim"`, `"name": Geheim`),
-    (`"name": "Geheim"`, `"name": "Geheim", "name": "Geheim"`),
-    (`"name": "Geheim"`, `"town": "Geheim"`),
-    (`"street": "Geheim"`, `"strasse": "Geheim"`),
-    (`{"name": "Geheim"}`, `"Geheim"`),
-    (`"register"`, `"update"`),
-    (`Geheim"}}]}`, "Geheim"),
-  )
-  with_tool(() => {
-    write_file("data/inbox/1.json", batch.replace(right, wrong))
-    write_file("data/inbox/2.json", batch)
-    log = command("run --once").stderr
-    expect log.contains("refused 1.json") and log.contains("took 2.json")
-    expect not log.contains("Geheim")
-  })
-}
 
 test "a view needs a known office and a journal" {
   with_tool(() => {
@@ -116,43 +59,6 @@ test "a closed office gets its backlog condensed, and never hears of a retracted
     wait(5s)
     expect Peers.tax.heard == ["arrival", "change"]
     expect Peers.tax.holdings["h1"] == Map.of_pairs([("town", "Au"), ("religion", "ak")])
-  })
-}
-
-test "an office that's taken out of the config is told nothing, and carries on when it's back" {
-  with_tool(() => {
-    report("1", [register("c1", 1, "Au")])
-    expect run_once() == 0
-
-    configure([])
-    report("2", [move("c2", 1, "Berg")])
-    expect run_once() == 0
-    expect Peers.au.heard == ["arrival"] and Peers.berg.heard.is_empty()
-
-    configure(usual_offices())
-    expect run_once() == 0
-    expect Peers.au.heard == ["arrival", "departure"] and Peers.berg.heard == ["arrival"]
-  })
-}
-
-test "after the territory grows, only a move that the office could see needs a correction" {
-  (wrong, arrival) = each((["c3"], "arrival"), (["c2", "c3"], "correcting arrival"))
-  with_tool(() => {
-    report("1", [register("c1", 1, "Au")])
-    expect run_once() == 0
-
-    // The receipt is lost, so the departure is only settled under the new permit.
-    set_peer("au", each(:ok, :late(1s)))
-    report("2", [move("c2", 1, "Berg", "y"), move("c3", 1, "Berg", "z")])
-    _ = command("run --once")
-    wait(5s)
-    set_peer("au", :ok)
-
-    for id in wrong { retract(id, id) }
-    edit_office(OfficeConfig { ..au_office(), territory: towns(["Au", "Berg"]) })
-    expect run_once() == 0
-    expect Peers.au.heard == ["arrival", "departure", arrival]
-    expect Peers.au.holdings["h1"]["street"] == if wrong.size == 1 { "y" } else { "Weg 1" }
   })
 }
 

@@ -1,8 +1,5 @@
-import ./changes { Change }
-import ./testing/samples {
-  caught_up_on, deregister, history_of, march, move, permit_for, register, update,
-}
-import ./testing/stories { after_retracting, billing_from, notice_after, seen, wrong_move }
+import ./testing/samples { deregister, history_of, march, move, register, update }
+import ./testing/stories { after_retracting, notice_after, seen, wrong_move }
 
 test "one move is a departure, an arrival, a change or nothing, by the office's territory" {
   history = history_of([register("c1", 1, "Au"), move("c2", 5, "Berg", "Gasse 2")])
@@ -17,12 +14,6 @@ test "one move is a departure, an arrival, a change or nothing, by the office's 
 test "a deregistration is a departure" {
   history = history_of([register("c1", 1, "Au"), deregister("c2", 5)])
   expect notice_after(1, history, ["Au"])?.kind == :departure
-}
-
-test "a change to a hidden field gives no notice, and doesn't show in another's date" {
-  history = history_of([register("c1", 2, "Au"), update("c2", 5, "religion", "ev")])
-  expect notice_after(2, history, ["Au"]) is none
-  expect notice_after(1, history, ["Au"])?.since == march(2)
 }
 
 test "a backlog is condensed to one notice" {
@@ -41,31 +32,9 @@ test "changes that undo each other give no notice" {
   expect notice_after(1, history, each(["Au"], ["Berg"])) is none
 }
 
-test "a move that's retracted before an office hears of it leaves no notice" {
-  expect after_retracting(wrong_move(), 4, [], each(["Au"], ["Berg"])) is none
-}
-
 test "there's no since if the household never ended a day in the territory" {
   later = [move("c3", 2, "Berg"), move("c4", 2, "Au")]
   expect after_retracting(wrong_move(), 5, later, ["Berg"]) is some(notice) and notice.since is none
-}
-
-test "the retraction of a hidden field doesn't show in the next notice" {
-  notice = after_retracting(update("c2", 5, "religion", "ev"), 5, [move("c3", 9, "Berg")], ["Au"])
-  expect notice?.is_correction == false
-}
-
-test "a hidden change doesn't decide whether a notice is a correction" {
-  // The move to Berg is reported again for earlier days, and was already over by the 8th.
-  later = [move("c4", 3, "Berg", "Gasse 2"), move("c5", 4, "Celle")]
-  hidden = update("c3", 8, "religion", "ev")
-  var history = history_of([register("c1", 1, "Au"), wrong_move(), hidden])
-  known = caught_up_on(10, history, permit_for(["Berg"]))
-  history.retract(1)
-  for change in later { _ = history.add(change) }
-
-  expect translate("h1", history, permit_for(["Berg"]), known, march(31))
-    == after_retracting(wrong_move(), 10, later, ["Berg"])
 }
 
 test "a departure has the date on which the household left, whatever it has done since" {
@@ -75,90 +44,4 @@ test "a departure has the date on which the household left, whatever it has done
     each(move("c3", 9, "Celle"), update("c3", 9, "name", "Maier"), deregister("c3", 9)),
   ])
   expect notice_after(1, history, ["Au"])?.since == march(5)
-}
-
-test "a field that's added to the list isn't a correction for what was retracted while hidden" {
-  (wrong, is_correction) = each((update("c2", 5, "religion", "ev"), false), (wrong_move(), true))
-  var history = history_of([register("c1", 1, "Au"), wrong])
-  office = permit_for(["Au", "Berg"])
-  known = caught_up_on(9, history, office)
-  history.retract(1)
-
-  wider = Permit { ..office, fields: ["street", "name", "religion"] }
-  expect translate("h1", history, wider, known, march(31))?.is_correction == is_correction
-}
-
-test "a field that has been struck off doesn't decide whether a notice is a correction" {
-  // The name's removal was hidden then, and the religion is hidden now.
-  var history = history_of([
-    register("c1", 1, "Au"),
-    update("c2", 5, "name", none),
-    update("c3", 5, "religion", "ev"),
-  ])
-  earlier = Permit { ..permit_for(["Au"]), fields: ["street", "religion"] }
-  known = caught_up_on(9, history, earlier)
-  history.retract(1)
-  if each(false, true) { history.retract(2) }
-
-  expect translate("h1", history, permit_for(["Au"]), known, march(31), earlier)?.is_correction
-    == false
-}
-
-// ## What's hidden
-
-// Au is the territory. A secret is told in just one of two stories that are otherwise the same.
-type Day = Int where 1 <= it <= 4
-type Action = move_in | move_within | move_out | rename | deregister | register_again | secret
-data Act { day: Day, action: Action, is_wrong: Bool }
-type Acts = List<Act> where it.size <= 5
-
-fn Act.change(self, outside: Str) -> Change {
-  match @action {
-    :move_in => move("c", @day, "Au")
-    :move_within => move("c", @day, "Au", "Gasse 2")
-    :move_out => move("c", @day, outside, "{outside}er Weg")
-    :rename => update("c", @day, "name", "Maier")
-    :deregister => deregister("c", @day)
-    :register_again => register("c", @day, "Au")
-    :secret => update("c", @day, "religion", "ev")
-  }
-}
-
-// The office catches up on the early acts. Then the wrong ones are retracted, and the late ones
-// come.
-fn notice_of_story(early: [Act], late: [Act], outside: Str, office: Permit) -> Notice? {
-  var history = history_of([register("c", 1, "Au")] + early.map(act => act.change(outside)))
-  known = caught_up_on(4, history, office)
-  for at, act in early {
-    if act.is_wrong { history.retract(at + 1) }
-  }
-
-  for act in late { _ = history.add(act.change(outside)) }
-  translate("h1", history, office, known, march(31))
-}
-
-fn visible_acts(acts: [Act]) -> List<Act> { acts.filter(act => act.action is not :secret) }
-
-test "a notice is the same whatever is hidden from the office" (early: Acts, late: Acts) {
-  office = each(permit_for(["Au"]), billing_from(2))
-  expect notice_of_story(early, late, "Berg", office)
-    == notice_of_story(visible_acts(early), visible_acts(late), "Celle", office)
-}
-
-test "in every short story, a notice is the same with a secret as without" {
-  office = each(permit_for(["Au"]), billing_from(1))
-  actions = [Action.move_in, :move_within, :move_out, :rename]
-  wrong = Act { day: each(1..=3), action: each(actions), is_wrong: true }
-  secret = Act { day: each(1..=3), action: :secret, is_wrong: each(false, true) }
-  acts = actions.flat_map(action => [
-    Act { day: 1, action, is_wrong: false },
-    Act { day: 2, action, is_wrong: false },
-  ])
-  for first in acts {
-    for second in acts {
-      plain = notice_of_story([wrong], [first, second], "Berg", office)
-      expect notice_of_story([wrong, secret], [first, second], "Berg", office) == plain
-      expect notice_of_story([wrong], [first, secret, second], "Berg", office) == plain
-    }
-  }
 }

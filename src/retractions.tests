@@ -1,12 +1,14 @@
-// Runs the real main on retractions that come before their changes.
+// A change that's retracted before it's sent leaves no notice, even if the retraction came first.
+// The tests of retractions that come later are in corrections/.
 import json
-import server/scenarios { Peers, write_file }
+import server/scenarios { Peers, day, move_clock, set_peer, write_file }
 import ./changes { Batch, Change }
 import ./testing/configs { OfficeConfig, closed_office }
 import ./testing/samples { about, move, move_on, register, register_on }
 import ./testing/scenes {
   FakeOffices, command, prints, report, retract, run_once, with_offices, with_tool,
 }
+import ./testing/stories { after_retracting, wrong_move }
 
 with scenarios, Peers = FakeOffices {}
 
@@ -95,5 +97,34 @@ test "no office hears of a move whose retraction came first" {
     expect run_once() == 0
     expect Peers.au.heard == ["arrival"] and Peers.berg.counts.is_empty()
     expect waiting.lines()[2] == `retraction waits for "m\"1\n"`
+  })
+}
+
+test "a move that's retracted before an office hears of it leaves no notice" {
+  expect after_retracting(wrong_move(), 4, [], each(["Au"], ["Berg"])) is none
+}
+
+test "a move that's retracted while the office is failing leaves no notice" {
+  with_tool(() => {
+    set_peer("berg", each(:down, :status(503), :stall, :drop))
+    report("1", [register("c1", 1, "Au"), move("c2", 1, "Berg")])
+    expect run_once() == 3
+
+    retract("2", "c2")
+    set_peer("berg", :ok)
+    expect run_once() == 0
+    expect Peers.berg.heard.is_empty() and Peers.au.heard == ["arrival"]
+  })
+}
+
+test "a retraction that's waiting in the inbox stops a notice that was already due" {
+  with_tool(() => {
+    report("1", [register("c1", 1, "Au"), move("c2", 2, "Berg")])
+    expect run_once() == 0
+
+    move_clock(day)
+    retract("2", "c2")
+    expect run_once() == 0
+    expect Peers.au.heard == ["arrival"] and Peers.berg.counts.is_empty()
   })
 }

@@ -9,6 +9,8 @@ import ../changes { Batch, Change, Name }
 import ../main
 import ./configs { OfficeConfig, au_office, config_of, usual_offices }
 
+with scenarios, Peers = FakeOffices {}
+
 pub const options = "--config offices.json --data data"
 
 // The program only runs when the scene gives a command.
@@ -78,6 +80,14 @@ pub fn next_notices() -> List<Text> {
   }
 
   notices
+}
+
+// The periods that it holds of h1, by their days in March and their streets.
+pub fn held_periods() -> List<Text> {
+  Peers.au.lists["h1"].map(period => {
+    through = if period.through is some(date) { date[8..] } else { "" }
+    "{period.from[8..]}-{through} {period.fields["street"]}"
+  })
 }
 
 // ## The offices
