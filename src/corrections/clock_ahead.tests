@@ -3,6 +3,7 @@ import server/scenarios { Peers, day, move_clock, wait }
 import ../notices { translate }
 import ../testing/samples { caught_up_on, history_of, march, move, permit_for, register }
 import ../testing/scenes { FakeOffices, report, start_worker, with_tool }
+import ../testing/stories { billing_from }
 import ../testing/world { World }
 
 with scenarios, Peers = FakeOffices {}
@@ -42,4 +43,11 @@ test "a departure that was sent too early is corrected, also beside a late repor
   world.step(:set_date(2))
   world.dispatch(:tax)
   expect world.distributor.outstanding("tax")?.items[0].notice.is_correction == true
+}
+
+test "an absence that was sent while the clock was ahead is withdrawn as ordinary news" {
+  history = history_of([register("c1", 1, "Au"), move("c2", 20, "Berg"), move("c3", 25, "Au")])
+  known = caught_up_on(31, history, billing_from(1))
+  notice = translate("h1", history, billing_from(1), known, march(2)) else panic("the list differs")
+  expect notice.kind is :history and not notice.is_correction and notice.differs_from is none
 }
