@@ -3,7 +3,7 @@ import web
 import ./hours { Hours, Weekday, Window }
 import ./testing/samples { march, permit_for }
 
-fn waste(days: [Weekday]) -> Office {
+fn office_open_on(days: [Weekday]) -> Office {
   midnight = time.TimeOfDay.from_ms_since_midnight(0)
   Office {
     name: "waste",
@@ -26,7 +26,7 @@ fn recall() -> Errand { :recall(["h1", "h2"]) }
 fn outcome_of(errand: Errand, status: u16, reply: Str) -> Outcome? {
   var http = web.FakeHttp { replies: [web.reply(status, reply)] }
   with Http = edit http {
-    run(waste(Weekday.all), 7, "s7", errand) catch _ { none }
+    run(office_open_on(Weekday.all), 7, "s7", errand) catch _ { none }
   }
 }
 
@@ -85,13 +85,18 @@ test "a receipt with another stamp is out of step, whatever its count" {
   }
 
   with Http = edit http {
-    expect run(waste(Weekday.all), 7, stamp, errand) fails NoReceipt { is_out_of_step: true, .. }
+    expect run(office_open_on(Weekday.all), 7, stamp, errand) fails NoReceipt {
+      is_out_of_step: true,
+      ..,
+    }
   }
 }
 
 test "a delivery from before there were stamps is recalled without one" {
   var http = web.FakeHttp { replies: [web.reply(200, `{"number":7,"notices":2}`)] }
-  with Http = edit http { expect run(waste(Weekday.all), 7, none, recall()) == :taken }
+  with Http = edit http {
+    expect run(office_open_on(Weekday.all), 7, none, recall()) == :taken
+  }
 
   expect http.sent[0].body == `{"office":"waste","number":7,"notices":[]}`
 }
@@ -99,8 +104,8 @@ test "a delivery from before there were stamps is recalled without one" {
 test "what an office is sent" {
   var http = web.FakeHttp { replies: [web.reply(503), web.reply(503)] }
   with Http = edit http {
-    expect run(waste(Weekday.all), 7, "s7", two_notices()) fails NoReceipt { .. }
-    expect run(waste(Weekday.all), 7, "s7", recall()) fails NoReceipt { .. }
+    expect run(office_open_on(Weekday.all), 7, "s7", two_notices()) fails NoReceipt { .. }
+    expect run(office_open_on(Weekday.all), 7, "s7", recall()) fails NoReceipt { .. }
   }
 
   expect http.sent[0].body == concat([
@@ -115,7 +120,7 @@ test "what an office is sent" {
 test "a closed office isn't called" {
   var http = web.FakeHttp { replies: [] }
   with Http = edit http {
-    expect run(waste([:sun]), 7, "s7", two_notices()) fails NoReceipt { .. }
+    expect run(office_open_on([:sun]), 7, "s7", two_notices()) fails NoReceipt { .. }
   }
 
   expect http.sent.is_empty()
@@ -128,7 +133,9 @@ test "an office's hours are tested by the time in Germany" {
   hours = Hours { open: [Window { days: [:mon], from, until: from.plus(1h) }] }
   var http = web.FakeHttp { replies: List.filled(call_count, web.reply(503)) }
   with Http = edit http {
-    expect run(Office { ..waste([]), hours }, 7, "s7", two_notices()) fails NoReceipt { .. }
+    expect run(Office { ..office_open_on([]), hours }, 7, "s7", two_notices()) fails NoReceipt {
+      ..,
+    }
   }
 
   expect http.sent.size == call_count

@@ -1,6 +1,6 @@
 import ./testing/samples { march }
 
-fn at(street: Str, from: Int, through: Int? = none) -> Period {
+fn period_at(street: Str, from: Int, through: Int? = none) -> Period {
   fields = Map.of_pairs([(copy "street", copy street)])
   Period { from: march(from), through: through.map(day => march(day)), fields }
 }
@@ -12,25 +12,25 @@ fn differs_from(held: [Period], new: [Period]) -> Int? {
 
 test differs_from {
   [], []                                      => none
-  [], [at("a", 5)]                            => 5
-  [at("a", 5, 9)], []                         => 5
-  [at("a", 5)], [at("a", 5, 9)]               => 10
-  [at("a", 5)], [at("a", 5, 19), at("b", 20)] => 20
-  [at("a", 5, 9), at("a", 11)], [at("a", 5)]  => 10
-  [at("a", 5)], [at("a", 4)]                  => 4
+  [], [period_at("a", 5)]                     => 5
+  [period_at("a", 5, 9)], []                  => 5
+  [period_at("a", 5)], [period_at("a", 5, 9)] => 10
+  [period_at("a", 5)], [period_at("a", 5, 19), period_at("b", 20)] => 20
+  [period_at("a", 5, 9), period_at("a", 11)], [period_at("a", 5)] => 10
+  [period_at("a", 5)], [period_at("a", 4)]    => 4
 
   // periods_from used to be earlier.
-  [at("a", 1)], [at("a", 3)]                  => none
-  [at("a", 1)], []                            => 3
-  [at("a", 1, 2)], []                         => none
+  [period_at("a", 1)], [period_at("a", 3)]    => none
+  [period_at("a", 1)], []                     => 3
+  [period_at("a", 1, 2)], []                  => none
 
   // The clock was ahead.
-  [at("a", 5, 20), at("b", 21)], [at("a", 5)] => none
+  [period_at("a", 5, 20), period_at("b", 21)], [period_at("a", 5)] => none
 }
 
 test "a period may begin on the first day of the calendar" {
   first = time.Date.of(0, 1, 1) else panic("it's a date")
   var periods = List<Period>()
-  for street in ["a", "b"] { set_from(edit periods, first, at(street, 1).fields) }
-  expect periods == [Period { ..at("b", 1), from: first }]
+  for street in ["a", "b"] { set_from(edit periods, first, period_at(street, 1).fields) }
+  expect periods == [Period { ..period_at("b", 1), from: first }]
 }

@@ -11,6 +11,7 @@ import ./testing/scenes {
   FakeOffices, catch_up, command, configure, edit_office, report, retract, run_once, start_worker,
   with_offices, with_tool,
 }
+import ./testing/stories { seen }
 
 with scenarios, Peers = FakeOffices {}
 
@@ -29,8 +30,6 @@ fn after_arrival(scene: fn()) {
     scene()
   })
 }
-
-fn at(street: Str) -> Fields { Map.of_pairs([("street", copy street), ("name", "Müller")]) }
 
 test "a change says what it replaces, just to an office that asks" {
   (with_previous, previous) =
@@ -55,7 +54,7 @@ test "a departure has previous, and an arrival hasn't" {
     deliver("2", [each(move("c2", 1, "Berg", "Gasse 2"), deregister("c2", 1))])
     deliver("3", [register("c3", 1, "Au")])
     expect Peers.au.heard == ["arrival", "departure", "arrival"]
-    expect Peers.au.replaced == [at("Weg 1")]
+    expect Peers.au.replaced == [seen("Weg 1")]
   })
 }
 
@@ -66,7 +65,7 @@ test "with periods, previous has just the fields, and a history notice has none"
     move_clock(day)
     deliver("2", [move("c2", 2, "Au", "Weg 2")])
     expect Peers.au.heard == ["arrival", "history", "change"] and Peers.au.lists["h1"].size == 2
-    expect Peers.au.replaced == [at("Weg 1")]
+    expect Peers.au.replaced == [seen("Weg 1")]
   })
 }
 
@@ -77,7 +76,7 @@ test "a correction shows what the office was wrongly told" {
     if each(true, false) { retract("3", "c2") } else { move_clock(-day) }
     catch_up()
     expect Peers.au.heard == ["arrival", "change", "correcting change"]
-    expect Peers.au.replaced == [at("Weg 1"), at("Weg 2")]
+    expect Peers.au.replaced == [seen("Weg 1"), seen("Weg 2")]
   })
 }
 
@@ -105,7 +104,7 @@ test "a notice that the office rejected doesn't count" {
     expect run_once() == 3
 
     deliver("3", [move("c3", 1, "Au", "Weg 3")])
-    expect Peers.au.replaced == [at("Weg 1")]
+    expect Peers.au.replaced == [seen("Weg 1")]
   })
 }
 
@@ -119,8 +118,8 @@ test "a notice that got no receipt counts just if the office took it" {
     wait(5s)
     set_peer("au", :ok)
     deliver("3", [move("c3", 1, "Au", "Weg 3")])
-    expect Peers.au.replaced[0] == at("Weg 1")
-    expect Peers.au.replaced.get(1) == if is_taken { some(at("Weg 2")) } else { none }
+    expect Peers.au.replaced[0] == seen("Weg 1")
+    expect Peers.au.replaced.get(1) == if is_taken { some(seen("Weg 2")) } else { none }
   })
 }
 
@@ -158,7 +157,7 @@ test "previous shows nothing of a place that the office has lost" {
     while_it_has_berg(() => deliver("2", [move("c2", 1, "Berg", "Gasse 2")]))
     deliver("3", [move("c3", 1, town, "Weg 3")])
     expect Peers.au.heard == ["arrival", "change", kind]
-    expect Peers.au.replaced == [at("Weg 1"), Map()]
+    expect Peers.au.replaced == [seen("Weg 1"), Map()]
   })
 }
 
@@ -170,7 +169,7 @@ test "what the office took of a lost place is repeated if it was true in its ter
     })
 
     deliver("4", [move("c4", 1, "Au", "Weg 4")])
-    expect Peers.au.replaced == [at("Weg 1"), at("Grenzweg 2")]
+    expect Peers.au.replaced == [seen("Weg 1"), seen("Grenzweg 2")]
   })
 }
 
@@ -182,10 +181,10 @@ test "whatever fails, previous is what the office last took" {
 
     deliver("3", [move("c3", 1, "Berg")])
     if Peers.au.heard == ["arrival", "departure"] {
-      expect Peers.au.replaced == [at("Weg 1")]
+      expect Peers.au.replaced == [seen("Weg 1")]
     } else {
       expect Peers.au.heard == ["arrival", "change", "departure"]
-      expect Peers.au.replaced == [at("Weg 1"), at("Weg 2")]
+      expect Peers.au.replaced == [seen("Weg 1"), seen("Weg 2")]
     }
   })
 }

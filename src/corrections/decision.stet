@@ -10,7 +10,7 @@
 // 2. New changes take the place of the retracted ones that they replace (replacements.stet).
 //    A registration is retracted, and reported again with a hidden name spelled right. The office
 //    hears nothing, so its basis keeps the retracted one. Without this step, the household would
-//    seem never to have been registered, and later news would pass for a correction.
+//    seem never to have been registered, and a late report could pass for a correction.
 //
 // 3. The last notice was wrong if what stands of the basis shows something else.
 //    a. By today's fields (by_fields.stet). A move to Neustadt is retracted, so the departure was
@@ -25,7 +25,8 @@
 //
 // 5. A wrong notice gets a correction, unless it has been made good (made_good.stet).
 //    The office's periods begin in October. A departure is redated from September to March, so it
-//    still holds just the right fields and periods. If a return is reported after that, it's news.
+//    still holds just the right fields and periods. If a return in April is reported after that,
+//    it's news.
 //
 // Steps 2, 4 and 5 only apply if there's a new change. Steps 2 and 5 search the same candidates
 // (candidates.stet). No step may depend on what's hidden from the office, as ../secrecy.stet

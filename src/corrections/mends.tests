@@ -385,7 +385,7 @@ fn draw_change(edit rng: random.Rng) -> Change {
   }
 }
 
-fn is_hidden(change: Change) -> Bool {
+fn sets_religion(change: Change) -> Bool {
   change.effect.value is :update(hidden) and hidden.details.has("religion")
 }
 
@@ -400,7 +400,7 @@ fn draw_mend(edit history: History, office: Permit, edit rng: random.Rng) -> Boo
   if rng.below(2) == 0 { first.effect = wrong.effect }
 
   // An update of a hidden field mustn't sway a notice, so it can't pair with any other change.
-  if is_hidden(wrong) != is_hidden(first) { return false }
+  if sets_religion(wrong) != sets_religion(first) { return false }
 
   second = draw_change(edit rng)
   parts: List<List<Change>> = [[first], [second], [first, second]]
