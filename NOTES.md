@@ -41,11 +41,10 @@ There's no open question about the spec. README.md explains the terms that are u
 
 ### Batches and changes
 - A household's changes apply in the order of their dates, and on the same date as they arrived.
-  Batches arrive in the order of their names.
 - A move or an update has no effect if the household isn't registered on its date.
 - A batch is refused if it gives a used id to another change, or names a household that was never
   registered. So is anything in the inbox that's named like a batch but isn't a regular file. Later
-  batches go on, and don't wait for it to be put right. The retractions in a refused batch don't count.
+  batches go on, and don't wait for it to be put right.
 - A retraction waits for its change with no time limit. That change is checked like any other, and a
   retracted registration still lets a batch name its household.
 - A change or a retraction that comes again is ignored. A retraction is final.
@@ -54,8 +53,7 @@ There's no open question about the spec. README.md explains the terms that are u
   stays there until it's in the journal or refused, and a restart begins with it.
 
 ### Notices
-- Towns, districts and fields are matched by their exact spelling. An address with no district is
-  only in a territory that has its whole town.
+- An address with no district is only in a territory that has its whole town.
 - An office without `periods_from` can see only fields, and not dates. So moving a change from one
   past date to another sends it nothing, and it keeps the first `since`. It doesn't hear of a stay
   that began and ended during its closure, or that a stay which it has seen end was retracted.
@@ -63,7 +61,8 @@ There's no open question about the spec. README.md explains the terms that are u
 - The order of notices may depend on hidden changes. It follows the order of a batch, where an
   update of a hidden field can put its household first.
 - The date follows the clock, even backward. What was sent while the clock was ahead is corrected,
-  and the correction's `previous` repeats what the office was told too early.
+  and the correction's `previous` repeats what the office was told too early. README.md gives a
+  limit.
 
 ### Corrections
 - A notice counts as sent when the office has taken it. So a retraction also cancels one that was
@@ -74,8 +73,8 @@ There's no open question about the spec. README.md explains the terms that are u
   before the `since` that it was told. That `since` is worked out afresh, without any fields that
   have been struck off.
 - It's also one if the change behind that `since` was retracted, the told fields haven't been true
-  from then on, and the retraction alters the view once late reports up to that day are counted. So a
-  retracted departure is corrected even if the registration before it was wrong too.
+  from then on, and the retraction alters the view once late reports up to that day are counted. So
+  a retracted departure is corrected even if the registration before it was wrong too.
 - A notice is only judged day by day if it and the household's last both have `periods`. A date
   that's corrected to an earlier one counts too: a retraction took back a day on which something
   began, and the new list has that on the day before as well.
@@ -122,9 +121,9 @@ There's no open question about the spec. README.md explains the terms that are u
   permits is judged by today's alone, leaving out values that the office doesn't hold. A day only
   counts if both permits have a `periods_from` that isn't after it.
 - Today's permit says whether a later change made it true after all. Suppose that an office took a
-  departure to B, street y, and that move is retracted and reported again with street z. If B is then
-  added to its territory, the arrival is ordinary news. It's a correction if the move was also given
-  another date, and the office had no periods.
+  departure to B, street y, and that move is retracted and reported again with street z. If B is
+  then added to its territory, the arrival is ordinary news. It's a correction if the move was also
+  given another date, and the office had no periods.
 - By rules 1 and 4, `previous` is empty if the last notice was about a place that the office has
   since lost, unless the household has also had all those values at once in today's territory, as
   after a move that changed none of them.

@@ -1,5 +1,5 @@
 #!/bin/sh
-# Plays the README's demo with the built program, $PROGRAM, over real HTTP.
+# Plays the batches in demo/ with the built program, $PROGRAM, over real HTTP.
 set -eu
 demo=$(dirname "$0")/../demo
 
